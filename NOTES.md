@@ -1,0 +1,38 @@
+# Notes
+
+## Open questions
+The brief leaves these open. This is what the app does until the owner says otherwise.
+
+- **Who counts as "the manager"?** Anyone with the role of manager or owner, since shifts have different managers.
+- **Does a claim outrank the plan?** Yes. Claimed jobs are placed first, with whoever claimed them, and the remaining jobs fill the gaps. A claimed job that stops fitting is shown as unplaced, and stays claimed until its claimer or a manager lets it go.
+- **May a manager send someone home when a job then wouldn't fit?** Yes, after seeing which. The job stays on the list as unplaced.
+- **May staff move their own leaving time earlier?** Yes, since they enter it. Their claims stay theirs, and whatever no longer fits is shown to everyone.
+- **May a job be ticked off while its station is still in use?** No, since the station would get dirty again. A manager can close the station early.
+
+## Rules that must always hold
+
+### Who may see and do what
+- A visitor sees only the sign-in form. Nobody joins without a manager's invitation.
+- **Crew** see tonight's list, its plan and earlier nights. They enter their own leaving time, claim free jobs, and start, tick off or give back their own.
+- **Managers** also start the night's list, edit its stations and jobs, set anyone's leaving time, reassign any job, send people home, and invite crew.
+- **Owners** also give out roles.
+- Only managers and owners see email addresses.
+
+### The plan
+- The plan never starts a job before its station closes, before the job's own earliest time, or in the past.
+- The plan never runs a job past the leaving time of the person who has it.
+- Nobody is given two jobs at once.
+- Every unfinished job is either placed once or shown as unplaced. None disappears.
+- A claimed job is never planned for anyone else.
+- The remaining jobs are placed in order of availability, each with whoever can finish it first.
+- A job is only unplaced if nobody who may do it has a long enough gap.
+
+### The list
+- Only a manager can reassign, or otherwise change, a job that someone else has claimed or ticked off.
+- Crew can't claim a job in someone else's name, or set someone else's leaving time.
+- Only a manager can change the stations, or what a job is.
+- Sending someone home does what its preview showed. If the outcome has changed since, nothing is saved.
+- A night that's over never changes.
+
+## Other rules
+- A night runs from 6:00 AM to 6:00 AM in the kitchen's time zone, so 12:30 AM comes after 11:00 PM.
