@@ -1,0 +1,163 @@
+// Places a night's unfinished jobs with the people who are still there. It knows nothing of the
+// store or the wall clock, so that a preview can ask it about a night that hasn't happened.
+import ./kitchen_clock { Minute }
+
+pub type Minutes = Int where 1 <= it <= 240, "Enter from 1 to 240 minutes."
+
+pub data Worker { id: Text, leaves: Minute }
+
+// An unfinished job. `holder` has claimed it, and `minutes` is how much of it is left.
+pub data Task {
+  id: Text,
+  ready: Minute,
+  minutes: Minutes,
+  holder: Text? = none,
+  is_under_way: Bool = false,
+}
+
+pub data Slot { worker: Worker, start: Minute, end: Minute }
+
+// A task with no slot is unplaced.
+pub data Placement { task: Task, slot: Slot? }
+
+// Returns the tasks in the order that they were placed.
+pub fn plan(tasks: [Task], workers: [Worker], now: Minute) -> List<Placement> {
+  // No job is lost or repeated.
+  claim is_permutation(result.map(placed => placed.task), tasks)
+
+  // No job starts early, is cut short, runs past its person's leaving time or leaves its holder.
+  claim every placed in result {
+    if placed.slot is some(slot) {
+      slot.start >= placed.task.ready
+        and slot.start >= now
+        and slot.end == slot.start + placed.task.minutes
+        and slot.end <= slot.worker.leaves
+        and workers.has(slot.worker)
+        and (placed.task.holder is none or placed.task.holder == slot.worker.id)
+    }
+  }
+
+  // Nobody has two jobs at once.
+  claim every i in 0..result.size {
+    every j in 0..i {
+      if result[i].slot is some(a) and result[j].slot is some(b) and a.worker.id == b.worker.id {
+        a.end <= b.start or b.end <= a.start
+      }
+    }
+  }
+
+  // Claimed jobs are placed first, and the rest in order of availability.
+  claim every i in 1..result.size {
+    spec (earlier, later) = (result[i - 1].task, result[i].task)
+    if earlier.holder is none { later.holder is none and earlier.ready <= later.ready }
+  }
+
+  // When its turn came, nobody could have finished a job sooner, or an unplaced one at all.
+  claim every i in 0..result.size {
+    is_soonest(result[i].slot, result[i].task, workers, result[..i], now)
+  }
+
+  var placements = List<Placement>()
+  queue = tasks.sorted_by(turn)
+  for done, task in queue {
+    invariant placements.map(placed => placed.task) == queue[..done]
+    placements.push(Placement { task, slot: soonest_slot(task, workers, placements, now) })
+  }
+
+  placements
+}
+
+// Of two jobs that are available together, the longer goes first, since it's harder to fit.
+fn turn(task: Task) -> (Int, Int, Int) {
+  rank = if task.holder is none { 2 } else if task.is_under_way { 0 } else { 1 }
+  (rank, task.ready, -task.minutes)
+}
+
+// Of two people who would finish together, the one with less to do gets the job.
+fn soonest_slot(task: Task, workers: [Worker], placed: [Placement], now: Minute) -> Slot? {
+  claim is_soonest(result, task, workers, placed, now)
+  claim if result is some(slot) {
+    workers.has(slot.worker)
+      and could_start(task, slot.worker, slot.start, placed, now)
+      and slot.end == slot.start + task.minutes
+  }
+
+  var best: Slot? = none
+  for worker in workers {
+    start = first_gap(task, worker, placed, now) else continue
+    if best is some(rival)
+        and (rival.start, workload(rival.worker, placed)) <= (start, workload(worker, placed)) {
+      continue
+    }
+
+    best = Slot { worker, start, end: start + task.minutes }
+  }
+
+  best
+}
+
+// The first minute at which this worker could start the task, if there is one.
+fn first_gap(task: Task, worker: Worker, placed: [Placement], now: Minute) -> Minute? {
+  claim if result is some(start) { could_start(task, worker, start, placed, now) }
+  claim every minute: Int {
+    if could_start(task, worker, minute, placed, now) { result is some(start) and start <= minute }
+  }
+
+  if task.holder is some(holder) and holder != worker.id { return none }
+
+  var start = max(task.ready, now)
+  while start + task.minutes <= worker.leaves {
+    start = busy_until(worker, start, start + task.minutes, placed) else return start
+  }
+
+  none
+}
+
+// The end of one of the worker's slots that overlaps this stretch, or none if they're free for it.
+fn busy_until(worker: Worker, start: Minute, end: Minute, placed: [Placement]) -> Minute? {
+  for other in placed {
+    slot = other.slot else continue
+    if slot.start < end and start < slot.end and slot.worker.id == worker.id { return slot.end }
+  }
+
+  none
+}
+
+fn workload(worker: Worker, placed: [Placement]) -> Int {
+  placed.sum(other => if other.slot?.worker.id == worker.id { other.task.minutes } else { 0 })
+}
+
+// ## What the claims mean
+
+spec fn could_start(
+  task: Task,
+  worker: Worker,
+  start: Int,
+  placed: [Placement],
+  now: Minute,
+) -> Bool {
+  (task.holder is none or task.holder == worker.id)
+    and start >= max(task.ready, now)
+    and start + task.minutes <= worker.leaves
+    and every other in placed {
+      if other.slot is some(slot) and slot.worker.id == worker.id {
+        slot.end <= start or start + task.minutes <= slot.start
+      }
+    }
+}
+
+spec fn is_soonest(
+  chosen: Slot?,
+  task: Task,
+  workers: [Worker],
+  placed: [Placement],
+  now: Minute,
+) -> Bool {
+  every worker in workers {
+    every start: Int {
+      if could_start(task, worker, start, placed, now) {
+        chosen is some(slot) and slot.start <= start
+      }
+    }
+  }
+}

@@ -1,0 +1,52 @@
+fn worker(id: Str, leaves: Minute) -> Worker { Worker { id, leaves } }
+
+fn task(id: Str, ready: Minute, minutes: Minutes, holder: Text? = none) -> Task {
+  Task { id, ready, minutes, holder }
+}
+
+fn outline(tasks: [Task], workers: [Worker], now: Minute = 0) -> List<Text> {
+  plan(tasks, workers, now).map(placed => match placed.slot {
+    some(slot) => "{placed.task.id}: {slot.worker.id} {slot.start}-{slot.end}"
+    none => "{placed.task.id}: unplaced"
+  })
+}
+
+test "jobs go in order of availability to whoever can finish first" {
+  tasks = [task("oven", 30, 20), task("dough", 0, 40), task("sink", 10, 25)]
+  expect outline(tasks, [worker("ann", 100), worker("bo", 100)])
+    == ["dough: ann 0-40", "sink: bo 10-35", "oven: bo 35-55"]
+}
+
+test "a job may end just as someone leaves, but not a minute later" {
+  expect outline([task("mop", 40, 20)], [worker("ann", 60)]) == ["mop: ann 40-60"]
+  expect outline([task("mop", 41, 20)], [worker("ann", 60)]) == ["mop: unplaced"]
+  expect outline([task("mop", 0, 20)], [worker("ann", 60)], now: 41) == ["mop: unplaced"]
+}
+
+test "the remaining jobs fit around a claim, and never push it out" {
+  tasks = [task("long", 0, 40), task("short", 5, 10), task("mine", 30, 30, holder: "ann")]
+  expect outline(tasks, [worker("ann", 60)])
+    == ["mine: ann 30-60", "long: unplaced", "short: ann 5-15"]
+}
+
+test "a claim that doesn't fit isn't given to someone who has time" {
+  tasks = [task("oven", 50, 30, holder: each("ann", "gone"))]
+  expect outline(tasks, [worker("ann", 60), worker("bo", 200)]) == ["oven: unplaced"]
+}
+
+test "a job that's under way comes before its holder's other claims" {
+  started = Task { ..task("sink", 10, 5, holder: "ann"), is_under_way: true }
+  expect outline([task("dough", 0, 10, holder: "ann"), started], [worker("ann", 60)], now: 20)
+    == ["sink: ann 20-25", "dough: ann 25-35"]
+}
+
+test "in a tie the longer job goes first, and to the person with less to do" {
+  tasks = [task("dough", 0, 10), task("bins", 30, 5), task("oven", 30, 20)]
+  expect outline(tasks, [worker("ann", 100), worker("bo", 100)])
+    == ["dough: ann 0-10", "oven: bo 30-50", "bins: ann 30-35"]
+}
+
+test "with nobody there, every job is unplaced" {
+  expect outline([task("mop", 0, 5)], []) == ["mop: unplaced"]
+  expect outline([], [worker("ann", 60)]).is_empty()
+}
