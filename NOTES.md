@@ -36,3 +36,7 @@ The brief leaves these open. This is what the app does until the owner says othe
 
 ## Other rules
 - A night runs from 6:00 AM to 6:00 AM in the kitchen's time zone, so 12:30 AM comes after 11:00 PM.
+- The time zone can't be changed at a moment when that would change which night it is.
+- When the clocks change, a time that comes twice means the first, and one that's skipped means the jump.
+- Of two jobs that are available together, the longer is placed first. Of two people who would finish a job together, the one with less work gets it.
+- A night has up to 100 jobs, of 1 to 240 minutes each. Its stations have different names, and one can't be removed while it has jobs.

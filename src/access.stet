@@ -1,5 +1,26 @@
 // Who may do what. An export that takes `Staff` is only for managers, and the rest ask here.
+import calls
+import time { Date }
 import server/backend { User }
 import ./roles { Role }
+import ./state { Job, State, Station }
 
 pub fn is_manager(user: User) -> Bool { user.role >= Role.manager.rank() }
+
+// The date of the only list that can be changed.
+pub fn tonight(db: State, now: Moment) -> Date {
+  date = db.clock(now).date
+  if not db.nights.has(date) {
+    fail calls.invalid("Tonight's list hasn't been started yet.")
+  }
+
+  date
+}
+
+pub fn station(db: State, date: Date, id: Str) -> Station {
+  db.stations.get((date, id)) else fail calls.not_found("That station isn't on tonight's list.")
+}
+
+pub fn job(db: State, date: Date, id: Str) -> Job {
+  db.jobs.get((date, id)) else fail calls.not_found("That job isn't on tonight's list.")
+}

@@ -27,6 +27,10 @@ test "only managers can tell what a member's email address is" with scenarios {
   })
 }
 
+const only_for_managers = """
+  /_calls/people/* /_calls/stations/* /_calls/jobs/* /_calls/nights/start /_calls/nights/set_zone
+  """
+
 // List what a lower role may use after `except`, so that a route that's added later is refused too.
 const only_for_owners = """
   /_calls/people/* except /_calls/people/list /_calls/people/invite /_calls/people/withdraw
@@ -43,7 +47,7 @@ fn set_up_users(name: Str) -> Customer {
   Customer {
     people: [user],
     staff: [copy admin, copy manager],  // They may see every user's data.
-    staff_only: ["/_calls/people/*", "/_calls/nights/start"],
+    staff_only: [only_for_managers],
     refused: [(signed_out, "/_calls/account/my_name"), (manager, only_for_owners)],
     leavers: [(leaver, admin.new_call(Server.people.set_disabled(leaver_id, true)))],
   }

@@ -61,6 +61,7 @@ pub fn plan(tasks: [Task], workers: [Worker], now: Minute) -> List<Placement> {
   queue = tasks.sorted_by(turn)
   for done, task in queue {
     invariant placements.map(placed => placed.task) == queue[..done]
+
     placements.push(Placement { task, slot: soonest_slot(task, workers, placements, now) })
   }
 

@@ -1,23 +1,54 @@
 // What the server saves, and the rules that every change has to follow.
-import time { Date }
+import time { Date, TimeOfDay }
 import server/members
 import server/saved_state
 import server/store
 import ./kitchen_clock { KitchenClock }
+import ./planner { Minutes }
 import ./roles { Role }
 
 // A form shows the message that follows each `where`.
 pub type UserName = Text
   where not it.is_blank() and it.char_count() <= 100, "Enter a name of up to 100 characters."
 
+pub type Title = Text
+  where not it.is_blank() and it.char_count() <= 60, "Enter a name of up to 60 characters."
+
 // A night's list exists once a manager has started it.
 pub data Night { started_by: Text }
+
+// A part of the kitchen, which can't be cleaned until it closes.
+pub data Station { details: StationDetails }
+pub data StationDetails { name: Title, closes: TimeOfDay }
+
+// What a job is. `not_before` holds it back after its station has closed, as while an oven cools.
+pub data JobDetails {
+  name: Title,
+  station_id: Text,
+  minutes: Minutes,
+  not_before: TimeOfDay? = none,
+  is_one_off: Bool = false,
+}
+
+pub data Job { details: JobDetails }
+
+pub data JobIndexes { station: store.Index<(Date, Text)> }
+
+pub JobIndexes is store.Indexes<(Date, Text), Job> {
+  fn add_keys(edit self, key: (Date, Text), job: Job) {
+    @station.add((key.0, job.details.station_id))
+  }
+}
 
 // Everyone who works in the kitchen may see all of these rows.
 pub type State {
   pub zone: Text = "UTC",                                  // the name of the kitchen's time zone
   pub names: store.Table<Text, UserName> = store.Table(),  // by account id
   pub nights: store.Table<Date, Night> = store.Table(),
+
+  // Each night has its own rows, under its date and an id.
+  pub stations: store.Table<(Date, Text), Station> = store.Table(),
+  pub jobs: store.Table<(Date, Text), Job, store.InMemory, JobIndexes> = store.Table(),
 }
 
 pub State is store.Tables
@@ -45,14 +76,41 @@ pub State is saved_state.Stored {
 
   // This runs after every change. If a rule is broken, nothing is saved.
   fn rules(before: State, after: State, edit tx: saved_state.Tx) {
-    State { zone, names, nights } = after
+    State { zone, names, nights, stations, jobs } = after
     is_manager = tx.role >= Role.manager.rank()
 
     only_own_name = names.all_changes(before.names, (member_id, _, _) => member_id == tx.user_id)
     tx.guard_rule("only a manager can set someone else's name", is_manager or only_own_name)
 
-    same_setup = zone == before.zone and nights.all_changes(before.nights, (_, _, _) => false)
+    same_setup = zone == before.zone
+      and nights.all_changes(before.nights, (_, _, _) => false)
+      and stations.all_changes(before.stations, (_, _, _) => false)
+      and jobs.all_changes(before.jobs, (_, was, job) => was?.details == job?.details)
     kept_setup = tx.keeps_rule("only a manager can set up a night", is_manager or same_setup)
     proved require kept_setup
+
+    tonight = before.clock(tx.now).date
+    only_tonight = nights.all_changes(before.nights, (date, _, _) => date == tonight)
+      and stations.all_changes(before.stations, (key, _, _) => key.0 == tonight)
+      and jobs.all_changes(before.jobs, (key, _, _) => key.0 == tonight)
+    kept_history = tx.keeps_rule("only tonight's list can change", only_tonight)
+    proved require kept_history
+  }
+
+  fn invariants(before: State, after: State, edit checks: saved_state.Checks) {
+    State { stations, jobs, .. } = after
+
+    has_station = jobs.all_changes(before.jobs, (key, _, changed) => {
+      job = changed else return true
+      stations.has((key.0, job.details.station_id))
+    })
+
+    checks.guard_rule("a job's station exists", has_station)
+
+    no_jobs_left = stations.all_changes(before.stations, (key, _, station) => {
+      station is not none or jobs.count_by(it => it.station, key) == 0
+    })
+
+    checks.guard_rule("a station that has jobs isn't removed", no_jobs_left)
   }
 }

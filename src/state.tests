@@ -3,7 +3,7 @@
 
 // Returns whether the rules let this person make the edit. Maria is the only manager.
 fn is_allowed(user_id: Str, make_edit: fn(edit State)) -> Bool {
-  before = State {}
+  before = sample()
   role = if user_id == "maria" { Role.manager } else { Role.crew }
   var after = copy before, tx = saved_state.fake_tx(user_id, evening, role.rank())
   make_edit(edit after)
@@ -12,7 +12,22 @@ fn is_allowed(user_id: Str, make_edit: fn(edit State)) -> Bool {
 }
 
 const tonight = Date { year: 2027, month: 3, day: 1 }
+const yesterday = Date { year: 2027, month: 2, day: 28 }
 const evening = tonight.start_of_day() + 21h
+
+const oven = Station { details: StationDetails { name: "Oven", closes: time.time_of_day(evening) } }
+const scrape = Job { details: JobDetails { name: "Scrape", station_id: "oven", minutes: 20 } }
+
+// Last night and tonight each have an oven to scrape.
+fn sample() -> State {
+  var db = State {}
+  for date in [yesterday, tonight] {
+    db.stations.put((date, "oven"), oven)
+    db.jobs.put((date, "scrape"), scrape)
+  }
+
+  db
+}
 
 test "only a manager can set someone else's name" {
   expect is_allowed(each("ann", "maria"), db => db.names.put("ann", "Ann"))
@@ -24,4 +39,21 @@ test "only a manager can set up a night" {
   is_manager = who == "maria"
   expect is_allowed(who, db => db.nights.put(tonight, Night { started_by: who })) == is_manager
   expect is_allowed(who, db => { db.zone = "Europe/Rome" }) == is_manager
+  expect is_allowed(who, db => db.stations.put((tonight, "second"), oven)) == is_manager
+  expect is_allowed(who, db => db.jobs.remove((tonight, "scrape"))) == is_manager
+
+  shorter = Job { details: JobDetails { ..scrape.details, minutes: 1 } }
+  expect is_allowed(who, db => db.jobs.put((tonight, each("scrape", "new")), shorter)) == is_manager
+}
+
+test "only tonight's list can change" {
+  expect not is_allowed("maria", db => db.nights.put(yesterday, Night { started_by: "maria" }))
+  expect not is_allowed("maria", db => db.stations.put((yesterday, "second"), oven))
+  expect not is_allowed("maria", db => db.jobs.remove((yesterday, "scrape")))
+}
+
+test "a job always has a station" {
+  lost = Job { details: JobDetails { ..scrape.details, station_id: "nowhere" } }
+  expect not is_allowed("maria", db => db.jobs.put((tonight, "scrape"), lost))
+  expect not is_allowed("maria", db => db.stations.remove((tonight, "oven")))
 }

@@ -12,8 +12,6 @@ view TonightScreen() at "/" in Shell {
   if @tonight is some(date) {
     <p>{locale.date(date, :full)}</p>
   } else if @is_manager {
-    <button class="primary" on.click={await Server.nights.start(locale.zone_name() else "UTC")}>
-      "Start tonight's list"
-    </button>
+    <button class="primary" on.click={await Server.nights.start()}>"Start tonight's list"</button>
   }
 }

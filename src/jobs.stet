@@ -1,0 +1,48 @@
+// A manager's changes to what tonight's jobs are.
+import calls { Edit, Seen }
+import server/backend { Now, Staff, Tx }
+import ./access
+import ./state { Job, JobDetails, State }
+
+// The whole night is planned many times for each screen, so its list has to stay a modest size.
+const max_jobs = 100
+
+// Returns the new job's id.
+export mutation add(_manager: Staff, edit db: State, edit tx: Tx, details: JobDetails) -> Text {
+  date = access.tonight(db, tx.now)
+  _ = access.station(db, date, details.station_id)
+  if db.jobs.count_under(date) >= max_jobs {
+    fail calls.invalid("A night's list can have up to {max_jobs} jobs.")
+  }
+
+  id = tx.new_id()
+  db.jobs.insert((date, id), Job { details })
+  id
+}
+
+export mutation update(
+  _manager: Staff,
+  edit db: State,
+  now: Now,
+  id: Text,
+  change: Edit<JobDetails>,
+) -> JobDetails {
+  date = access.tonight(db, now)
+  var job = access.job(db, date, id)
+  job.details = change.over(job.details)
+  _ = access.station(db, date, job.details.station_id)
+  db.jobs.put((date, id), job)
+  job.details
+}
+
+export mutation remove(
+  _manager: Staff,
+  edit db: State,
+  now: Now,
+  id: Text,
+  seen: Seen<JobDetails>,
+) {
+  date = access.tonight(db, now)
+  seen.check_unchanged(access.job(db, date, id).details)
+  db.jobs.remove((date, id))
+}
