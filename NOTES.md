@@ -40,3 +40,5 @@ The brief leaves these open. This is what the app does until the owner says othe
 - When the clocks change, a time that comes twice means the first, and one that's skipped means the jump.
 - Of two jobs that are available together, the longer is placed first. Of two people who would finish a job together, the one with less work gets it.
 - A night has up to 100 jobs, of 1 to 240 minutes each. Its stations have different names, and one can't be removed while it has jobs.
+- A leaving time can't be one that has passed. Someone counts as being in the kitchen from when it's entered.
+- Taking someone off the crew, or disabling their account, frees their unfinished jobs.

@@ -30,7 +30,18 @@ pub data JobDetails {
   is_one_off: Bool = false,
 }
 
-pub data Job { details: JobDetails }
+pub type Progress = waiting | started(at: Moment) | done(by: Text, at: Moment)
+
+// `holder` is the id of whoever has claimed it.
+pub data Job { details: JobDetails, holder: Text? = none, progress: Progress = :waiting }
+
+pub fn Job.is_done(self) -> Bool { @progress is :done(..) }
+
+// Whoever gets a job that had been started begins it afresh.
+pub fn Job.hand_to(edit self, take holder: Text?) {
+  @holder = holder
+  @progress = :waiting
+}
 
 pub data JobIndexes { station: store.Index<(Date, Text)> }
 
@@ -39,6 +50,9 @@ pub JobIndexes is store.Indexes<(Date, Text), Job> {
     @station.add((key.0, job.details.station_id))
   }
 }
+
+// Someone's place on a night's crew.
+pub data Shift { leaves: TimeOfDay, was_sent_home: Bool = false }
 
 // Everyone who works in the kitchen may see all of these rows.
 pub type State {
@@ -49,6 +63,7 @@ pub type State {
   // Each night has its own rows, under its date and an id.
   pub stations: store.Table<(Date, Text), Station> = store.Table(),
   pub jobs: store.Table<(Date, Text), Job, store.InMemory, JobIndexes> = store.Table(),
+  pub shifts: store.Table<(Date, Text), Shift> = store.Table(),  // The id is the person's.
 }
 
 pub State is store.Tables
@@ -76,7 +91,7 @@ pub State is saved_state.Stored {
 
   // This runs after every change. If a rule is broken, nothing is saved.
   fn rules(before: State, after: State, edit tx: saved_state.Tx) {
-    State { zone, names, nights, stations, jobs } = after
+    State { zone, names, nights, stations, jobs, shifts } = after
     is_manager = tx.role >= Role.manager.rank()
 
     only_own_name = names.all_changes(before.names, (member_id, _, _) => member_id == tx.user_id)
@@ -89,10 +104,18 @@ pub State is saved_state.Stored {
     kept_setup = tx.keeps_rule("only a manager can set up a night", is_manager or same_setup)
     proved require kept_setup
 
+    only_own_shift = shifts.all_changes(before.shifts, (key, _, _) => key.1 == tx.user_id)
+    kept_shifts = tx.keeps_rule(
+      "only a manager can set someone else's leaving time",
+      is_manager or only_own_shift,
+    )
+    proved require kept_shifts
+
     tonight = before.clock(tx.now).date
     only_tonight = nights.all_changes(before.nights, (date, _, _) => date == tonight)
       and stations.all_changes(before.stations, (key, _, _) => key.0 == tonight)
       and jobs.all_changes(before.jobs, (key, _, _) => key.0 == tonight)
+      and shifts.all_changes(before.shifts, (key, _, _) => key.0 == tonight)
     kept_history = tx.keeps_rule("only tonight's list can change", only_tonight)
     proved require kept_history
   }

@@ -46,7 +46,15 @@ test "only a manager can set up a night" {
   expect is_allowed(who, db => db.jobs.put((tonight, each("scrape", "new")), shorter)) == is_manager
 }
 
+const shift = Shift { leaves: time.time_of_day(evening) }
+
+test "only a manager can set someone else's leaving time" {
+  expect is_allowed(each("ann", "maria"), db => db.shifts.put((tonight, "ann"), shift))
+  expect not is_allowed("bo", db => db.shifts.put((tonight, "ann"), shift))
+}
+
 test "only tonight's list can change" {
+  expect not is_allowed("maria", db => db.shifts.put((yesterday, "ann"), shift))
   expect not is_allowed("maria", db => db.nights.put(yesterday, Night { started_by: "maria" }))
   expect not is_allowed("maria", db => db.stations.put((yesterday, "second"), oven))
   expect not is_allowed("maria", db => db.jobs.remove((yesterday, "scrape")))

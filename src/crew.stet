@@ -1,0 +1,98 @@
+// Who is working tonight, and until when.
+import calls { Edit, Seen }
+import time { Date, TimeOfDay }
+import server/backend { Now, Staff, Tx, User }
+import ./access
+import ./account
+import ./kitchen_clock { minute_of }
+import ./state { database, Job, Shift, State }
+
+pub data Person { key id: Text, name: Text }
+
+// The people whom a manager could still add to tonight's crew.
+export query not_on_crew(_manager: Staff, now: Now) -> List<Person> {
+  db = database.state()
+  date = db.clock(now).date
+  database.members()
+    .list().items
+    .filter(member => not member.disabled and not db.shifts.has((date, member.id)))
+    .map(member => Person { id: member.id, name: account.name_of(db, member.id) })
+    .sorted_by(person => person.name)
+}
+
+export mutation add(user: User, edit db: State, edit tx: Tx, person_id: Text, leaves: TimeOfDay) {
+  date = access.tonight(db, tx.now)
+  access.check_may_schedule(user, person_id)
+  if tx.members.get(person_id)?.disabled != false {
+    fail calls.not_found("That person doesn't work here any more.")
+  }
+
+  if db.shifts.has((date, person_id)) {
+    fail calls.invalid("{account.name_of(db, person_id)} is already on tonight's crew.")
+  }
+
+  check_not_past(db, tx.now, leaves)
+  db.shifts.put((date, person_id), Shift { leaves })
+}
+
+export mutation set_leaving(
+  user: User,
+  edit db: State,
+  now: Now,
+  person_id: Text,
+  change: Edit<TimeOfDay>,
+) -> TimeOfDay {
+  date = access.tonight(db, now)
+  access.check_may_schedule(user, person_id)
+  saved = access.shift(db, date, person_id)
+  leaves = change.over(saved.leaves)
+  if leaves != saved.leaves {
+    check_not_past(db, now, leaves)
+    db.shifts.put((date, person_id), Shift { leaves })
+  }
+
+  leaves
+}
+
+// For someone who isn't working tonight after all.
+export mutation remove(
+  user: User,
+  edit db: State,
+  now: Now,
+  person_id: Text,
+  seen: Seen<TimeOfDay>,
+) {
+  date = access.tonight(db, now)
+  access.check_may_schedule(user, person_id)
+  seen.check_unchanged(access.shift(db, date, person_id).leaves)
+  take_off(edit db, date, person_id)
+}
+
+// Takes someone off the crew, and frees their unfinished jobs.
+pub fn take_off(edit db: State, date: Date, person_id: Str) {
+  db.shifts.remove((date, person_id))
+  for (_, id) in db.jobs.all().under(date).keys() {
+    invariant every key: (Date, Text) {
+      spec (was, job) = ((old db).jobs.row(key), db.jobs.row(key))
+      job == was
+        or (key.0 == date
+          and was?.holder == person_id
+          and was is some(held)
+          and not held.is_done()
+          and job == Job { details: held.details })
+    }
+
+    _ = db.jobs.update((date, id), job => {
+      if job.holder == person_id and not job.is_done() { job.hand_to(none) }
+    })
+  }
+}
+
+// A time that has passed is most often AM for PM.
+fn check_not_past(db: State, now: Moment, leaves: TimeOfDay) {
+  clock = db.clock(now)
+  minute = clock.minute(leaves)
+  if minute < minute_of(now) {
+    fail calls.invalid("{clock.words(minute)} has already passed.")
+  }
+}

@@ -1,0 +1,57 @@
+import server/scenarios
+import ./helpers { hire, move_leaving, open_kitchen }
+import ./kitchen_clock { at }
+import ./main { play }
+import ./people
+
+with scenarios
+
+test "crew set only their own leaving time, and a manager sets anyone's" {
+  play(() => {
+    k = open_kitchen()
+    refusal = "Only a manager can change someone else's leaving time."
+    expect move_leaving(k.ann, k.bo, "23:00", "23:30") fails e and e.message == refusal
+    expect k.ann.client.send(Server.crew.add(k.maria.id, at("23:00"))) fails e
+      and e.message == refusal
+    expect k.ann.client.send(Server.crew.remove(k.bo.id, Seen.of(at("23:00")))) fails e
+      and e.message == refusal
+
+    move_leaving(k.bo, k.bo, "23:00", "23:30")
+    move_leaving(k.maria, k.bo, "23:30", "00:15")
+  })
+}
+
+test "a screen that's behind can't undo a newer leaving time" {
+  play(() => {
+    k = open_kitchen()
+    move_leaving(k.maria, k.ann, "22:30", "22:00")
+    expect move_leaving(k.ann, k.ann, "22:30", "23:00") fails e and e.code == "changed_elsewhere"
+    expect k.ann.client.send(Server.crew.add(k.ann.id, at("23:00"))) fails e
+      and e.message == "Ann is already on tonight's crew."
+  })
+}
+
+test "a leaving time can't be one that has passed" {
+  play(() => {
+    k = open_kitchen()
+    expect move_leaving(k.ann, k.ann, "22:30", "10:30") fails e
+      and e.message == "10:30 AM has already passed."
+    expect k.maria.client.send(Server.crew.add(k.maria.id, at("20:59"))) fails e
+      and e.message == "8:59 PM has already passed."
+    move_leaving(k.ann, k.ann, "22:30", "21:00")
+  })
+}
+
+test "someone whose account is disabled comes off the crew, and can't be put back" {
+  play(() => {
+    k = open_kitchen()
+    manager = k.maria.client
+    manager.send(Server.people.set_disabled(k.ann.id, true))
+    expect manager.send(Server.crew.not_on_crew()).map(it => it.name) == ["Maria", "Owner"]
+    expect manager.send(Server.crew.add(each(k.ann.id, "nobody"), at("23:00"))) fails e
+      and e.message == "That person doesn't work here any more."
+
+    manager.send(Server.people.set_disabled(k.ann.id, false))
+    expect manager.send(Server.crew.not_on_crew()).map(it => it.name) == ["Ann", "Maria", "Owner"]
+  })
+}

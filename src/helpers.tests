@@ -1,0 +1,80 @@
+// The kitchen that most scenes play in.
+import calls { Edit }
+import time
+import server/scenarios { TestClient, wait }
+import ./crew
+import ./jobs
+import ./kitchen_clock { at }
+import ./nights
+import ./people { invited }
+import ./state { JobDetails, StationDetails }
+import ./stations
+import ./roles
+
+pub data Person { client: TestClient, id: Text }
+
+// Maria is the manager, and isn't on the crew. The other fields are the jobs' ids.
+pub data Kitchen {
+  maria: Person,
+  ann: Person,
+  bo: Person,
+  dough: Text,
+  mixer: Text,
+  oven: Text,
+  mop: Text,
+}
+
+// It's just after 9:00 PM. Ann leaves at 10:30 and Bo at 11:00, and the jobs are:
+//
+//     Scrape dough table  20 min  from 9:00, when the dough table closes
+//     Wash mixer          15 min  from 9:00
+//     Brush oven          25 min  from 10:00, when the oven closes
+//     Mop                 20 min  from 10:15, though its station is the oven
+pub fn open_kitchen() -> Kitchen {
+  (maria, ann, bo) = (hire("Maria", :manager), hire("Ann", :crew), hire("Bo", :crew))
+  wait_until("21:00")
+  maria.client.send(Server.nights.start())
+  table_id = add_station(maria, "Dough table", "21:00")
+  oven_id = add_station(maria, "Oven", "22:00")
+  ann.client.send(Server.crew.add(ann.id, at("22:30")))
+  bo.client.send(Server.crew.add(bo.id, at("23:00")))
+  Kitchen {
+    dough: add_job(maria, "Scrape dough table", table_id, 20),
+    mixer: add_job(maria, "Wash mixer", table_id, 15),
+    oven: add_job(maria, "Brush oven", oven_id, 25),
+    mop: add_job(maria, "Mop", oven_id, 20, not_before: "22:15"),
+    maria,
+    ann,
+    bo,
+  }
+}
+
+pub fn hire(name: Str, role: roles.Role) -> Person {
+  (client, id) = invited(name, role)
+  Person { client, id }
+}
+
+// Waits until the kitchen's clock, which is on UTC, next shows this time.
+pub fn wait_until(clock: Str) {
+  ahead = at(clock).ms_since_midnight() - time.time_of_day(Clock.now()).ms_since_midnight()
+  wait(Duration.from_ms(ahead.floor_mod(24h.ms())))
+}
+
+fn add_station(manager: Person, name: Str, closes: Str) -> Text {
+  manager.client.send(Server.stations.add(StationDetails { name, closes: at(closes) }))
+}
+
+fn add_job(
+  manager: Person,
+  name: Str,
+  station_id: Str,
+  minutes: Int,
+  not_before: Str? = none,
+) -> Text {
+  details = JobDetails { name, station_id, minutes, not_before: not_before.map(at) }
+  manager.client.send(Server.jobs.add(details))
+}
+
+pub fn move_leaving(by: Person, person: Person, from: Str, to: Str) {
+  _ = by.client.send(Server.crew.set_leaving(person.id, Edit.of(at(from), at(to))))
+}
