@@ -42,3 +42,4 @@ The brief leaves these open. This is what the app does until the owner says othe
 - A night has up to 100 jobs, of 1 to 240 minutes each. Its stations have different names, and one can't be removed while it has jobs.
 - A leaving time can't be one that has passed. Someone counts as being in the kitchen from when it's entered.
 - Taking someone off the crew, or disabling their account, frees their unfinished jobs.
+- A started job needs only the minutes that are left of it, or one more if it's running over. If its station reopens or it changes hands, it begins again.

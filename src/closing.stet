@@ -1,0 +1,117 @@
+// A copy of one night's rows at one moment, which can be planned. Changing the copy saves nothing,
+// so it's also how the app asks "what if?".
+import ./account
+import ./kitchen_clock { KitchenClock, Minute, minute_of }
+import ./planner
+import ./planner { Minutes, Placement, Task, Worker }
+import ./state { Job, Shift, State, StationDetails }
+
+pub data Closing {
+  clock: KitchenClock,
+  now: Minute,
+  stations: Map<Text, StationDetails> = Map(),
+  jobs: Map<Text, Job> = Map(),
+  shifts: Map<Text, Shift> = Map(),  // by person, in the order of their names
+}
+
+pub fn Closing.tonight(db: State, now: Moment) -> Closing {
+  var closing = Closing { clock: db.clock(now), now: minute_of(now) }
+  date = closing.clock.date
+  for row in db.stations.all().under(date) { closing.stations[row.key().1] = row.value().details }
+  for row in db.jobs.all().under(date) { closing.jobs[row.key().1] = row.value() }
+
+  shifts = db.shifts.all().under(date).to_list()
+  for (key, shift) in shifts.sorted_by(((key, _)) => account.name_of(db, key.1)) {
+    closing.shifts[key.1] = shift
+  }
+
+  closing
+}
+
+pub fn Closing.plan(self) -> List<Placement> {
+  // The brief's rules, in terms of the rows as they were entered.
+  claim every placed in result {
+    if placed.slot is some(slot) {
+      @jobs.get(placed.task.id) is some(job)
+        and @stations.get(job.details.station_id) is some(station)
+        and slot.start >= @clock.minute(station.closes)
+        and (if job.details.not_before is some(held) { slot.start >= @clock.minute(held) })
+        and (if job.progress is :waiting { slot.end == slot.start + job.details.minutes })
+        and @shifts.get(slot.worker.id) is some(shift)
+        and slot.end <= @clock.minute(shift.leaves)
+        and (job.holder is none or job.holder == slot.worker.id)
+    }
+  }
+
+  claim every id, job in @jobs {
+    job.is_done() or any placed in result { placed.task.id == id }
+  }
+
+  (tasks, workers) = (@tasks(), @workers())
+  placements = planner.plan(tasks, workers, @now)
+  prove every placed in placements { tasks.has(placed.task) }
+  prove every task in tasks {
+    any placed in placements { placed.task == task }
+  }
+
+  placements
+}
+
+fn Closing.tasks(self) -> List<Task> {
+  claim every task in result { @is_faithful(task) }
+  claim every id, job in @jobs {
+    job.is_done() or any task in result { task.id == id }
+  }
+
+  var tasks = List<Task>()
+  for id, job in @jobs {
+    if not job.is_done() { tasks.push(@task(id, job)) }
+  }
+
+  tasks
+}
+
+spec fn Closing.is_faithful(self, task: Task) -> Bool {
+  @jobs.get(task.id) is some(job)
+    and @stations.get(job.details.station_id) is some(station)
+    and task.ready >= @clock.minute(station.closes)
+    and (if job.details.not_before is some(held) { task.ready >= @clock.minute(held) })
+    and (if job.progress is :waiting { task.minutes == job.details.minutes })
+    and task.holder == job.holder
+}
+
+fn Closing.workers(self) -> List<Worker> {
+  claim every worker in result {
+    @shifts.get(worker.id) is some(shift) and worker.leaves == @clock.minute(shift.leaves)
+  }
+
+  var workers = List<Worker>()
+  for id, shift in @shifts {
+    workers.push(Worker { id, leaves: @clock.minute(shift.leaves) })
+  }
+
+  workers
+}
+
+// The earliest that a job can start.
+pub fn Closing.ready(self, job: Job) -> Minute {
+  station = @stations.get(job.details.station_id) else panic("a job's station exists")
+  closes = @clock.minute(station.closes)
+  if job.details.not_before is some(held) { max(closes, @clock.minute(held)) } else { closes }
+}
+
+pub fn Closing.leaves(self, person_id: Str) -> Minute? {
+  @clock.minute((try @shifts.get(person_id)).leaves)
+}
+
+// A job that's running over is taken to need one more minute. One whose station has been reopened
+// has to begin again.
+fn Closing.task(self, id: Str, job: Job) -> Task {
+  var task = Task { id, ready: @ready(job), minutes: job.details.minutes, holder: job.holder }
+  if job.progress is :started(at) and task.ready <= @now {
+    task.minutes = (minute_of(at) + task.minutes - @now).clamp(1, task.minutes)
+    task.is_under_way = true
+  }
+
+  task
+}

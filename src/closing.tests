@@ -1,0 +1,72 @@
+import time
+import ./kitchen_clock { at }
+import ./state { JobDetails }
+
+fn moment(clock: Str) -> Moment { time.Date { year: 2027, month: 3, day: 1 }.at(at(clock)) }
+
+// The counter closes at 9:00 PM and the oven at 11:30.
+pub fn closing_at(now: Str, crew: [(Str, Str)]) -> Closing {
+  clock = KitchenClock.at("UTC", moment(now)) else panic("that's a zone")
+  var closing = Closing { clock, now: minute_of(moment(now)) }
+  closing.stations["counter"] = StationDetails { name: "Counter", closes: at("21:00") }
+  closing.stations["oven"] = StationDetails { name: "Oven", closes: at("23:30") }
+  for (id, leaves) in crew { closing.shifts[id] = Shift { leaves: at(leaves) } }
+  closing
+}
+
+pub fn job_at(station_id: Str, minutes: Minutes, from: Str? = none, holder: Text? = none) -> Job {
+  Job {
+    details: JobDetails { name: "A job", station_id, minutes, not_before: from.map(at) },
+    holder,
+  }
+}
+
+pub fn outline(closing: Closing) -> List<Text> {
+  closing.plan().map(placed => {
+    slot = placed.slot else return "{placed.task.id}: unplaced"
+    (start, end) = (closing.clock.words(slot.start), closing.clock.words(slot.end))
+    "{placed.task.id}: {slot.worker.id} {start} to {end}"
+  })
+}
+
+test "a job can run past midnight" {
+  var closing = closing_at("22:00", [("ann", "23:45"), ("bo", "00:30")])
+  closing.jobs["brush"] = job_at("oven", 45)
+  expect outline(closing) == ["brush: bo 11:30 PM to 12:15 AM"]
+}
+
+test "a job waits for the later of its station's time and its own" {
+  var closing = closing_at("21:00", [("ann", "01:00")])
+  closing.jobs["early"] = job_at("oven", 10, from: "22:00")
+  closing.jobs["late"] = job_at("oven", 10, from: "00:10")
+  expect outline(closing) == ["early: ann 11:30 PM to 11:40 PM", "late: ann 12:10 AM to 12:20 AM"]
+}
+
+test "a finished job isn't planned" {
+  var closing = closing_at("21:00", [("ann", "22:00")])
+  closing.jobs["wipe"] = Job {
+    ..job_at("counter", 10),
+    progress: :done(by: "ann", at: moment("21:00")),
+  }
+
+  expect outline(closing).is_empty()
+}
+
+fn started_at_nine(now: Str, station_id: Str) -> List<Text> {
+  var closing = closing_at(now, [("ann", "00:30")])
+  closing.jobs["wipe"] = Job {
+    ..job_at(station_id, 20, holder: "ann"),
+    progress: :started(moment("21:00")),
+  }
+
+  outline(closing)
+}
+
+test "a started job needs only what's left of it" {
+  expect started_at_nine("21:15", "counter") == ["wipe: ann 9:15 PM to 9:20 PM"]
+  expect started_at_nine("21:40", "counter") == ["wipe: ann 9:40 PM to 9:41 PM"]
+}
+
+test "a started job begins again if its station is back in use" {
+  expect started_at_nine("21:15", "oven") == ["wipe: ann 11:30 PM to 11:50 PM"]
+}
