@@ -43,3 +43,6 @@ The brief leaves these open. This is what the app does until the owner says othe
 - A leaving time can't be one that has passed. Someone counts as being in the kitchen from when it's entered.
 - Taking someone off the crew, or disabling their account, frees their unfinished jobs.
 - A started job needs only the minutes that are left of it, or one more if it's running over. If its station reopens or it changes hands, it begins again.
+- Nobody can claim, start or be assigned a job unless they have time for it and for their other claims.
+- Starting a job claims it, and a person has one started job at a time.
+- A claimed job counts as its claimer's work even when a manager ticks it off.

@@ -2,6 +2,7 @@
 import calls
 import time { Date }
 import server/backend { User }
+import ./account
 import ./roles { Role }
 import ./state { Job, Shift, State, Station }
 
@@ -23,6 +24,23 @@ pub fn station(db: State, date: Date, id: Str) -> Station {
 
 pub fn job(db: State, date: Date, id: Str) -> Job {
   db.jobs.get((date, id)) else fail calls.not_found("That job isn't on tonight's list.")
+}
+
+// A job that's free or is already the user's. Even a manager gets no other this way, so that a
+// screen that's behind can't take one by accident.
+pub fn own_job(db: State, user: User, date: Date, id: Str) -> Job {
+  found = job(db, date, id)
+  owner = account.name_of(db, found.other_owner(user.id) else return found)
+  if found.is_done() { fail calls.forbidden("{owner} has already done that job.") }
+  fail calls.forbidden("{owner} has claimed that job. Only a manager can reassign it.")
+}
+
+pub fn may_tick(user: User, saved: Job) -> Bool {
+  is_manager(user) or saved.other_owner(user.id) is none
+}
+
+pub fn job_to_tick(db: State, user: User, date: Date, id: Str) -> Job {
+  if is_manager(user) { job(db, date, id) } else { own_job(db, user, date, id) }
 }
 
 pub fn check_may_schedule(user: User, person_id: Str) {

@@ -57,6 +57,11 @@ pub fn Closing.plan(self) -> List<Placement> {
   placements
 }
 
+// The ids of the jobs that don't fit.
+pub fn Closing.unplaced(self) -> List<Text> {
+  @plan().filter(placed => placed.slot is none).map(placed => placed.task.id)
+}
+
 fn Closing.tasks(self) -> List<Task> {
   claim every task in result { @is_faithful(task) }
   claim every id, job in @jobs {

@@ -37,6 +37,17 @@ pub data Job { details: JobDetails, holder: Text? = none, progress: Progress = :
 
 pub fn Job.is_done(self) -> Bool { @progress is :done(..) }
 
+// The id of someone other than this person who has claimed the job or ticked it off.
+pub fn Job.other_owner(self, person_id: Str) -> Text? {
+  // The rules and the code both call this, so only this claim would notice a mistake in it.
+  claim (result is none)
+    == ((@holder is none or @holder == person_id)
+      and (if @progress is :done(by, _) { by == person_id }))
+
+  if @progress is :done(by, _) and by != person_id { return by }
+  if @holder == person_id { none } else { @holder }
+}
+
 // Whoever gets a job that had been started begins it afresh.
 pub fn Job.hand_to(edit self, take holder: Text?) {
   @holder = holder
@@ -103,6 +114,16 @@ pub State is saved_state.Stored {
       and jobs.all_changes(before.jobs, (_, was, job) => was?.details == job?.details)
     kept_setup = tx.keeps_rule("only a manager can set up a night", is_manager or same_setup)
     proved require kept_setup
+
+    only_own_jobs = jobs.all_changes(before.jobs, (_, was, job) => {
+      was?.other_owner(tx.user_id) is none and job?.other_owner(tx.user_id) is none
+    })
+
+    kept_claims = tx.keeps_rule(
+      "only a manager can take a job from someone else, or give them one",
+      is_manager or only_own_jobs,
+    )
+    proved require kept_claims
 
     only_own_shift = shifts.all_changes(before.shifts, (key, _, _) => key.1 == tx.user_id)
     kept_shifts = tx.keeps_rule(

@@ -18,7 +18,8 @@ const evening = tonight.start_of_day() + 21h
 const oven = Station { details: StationDetails { name: "Oven", closes: time.time_of_day(evening) } }
 const scrape = Job { details: JobDetails { name: "Scrape", station_id: "oven", minutes: 20 } }
 
-// Last night and tonight each have an oven to scrape.
+// Last night and tonight each have an oven to scrape. Ann has also claimed one job and done
+// another.
 fn sample() -> State {
   var db = State {}
   for date in [yesterday, tonight] {
@@ -26,6 +27,8 @@ fn sample() -> State {
     db.jobs.put((date, "scrape"), scrape)
   }
 
+  db.jobs.put((tonight, "claimed"), Job { ..scrape, holder: "ann" })
+  db.jobs.put((tonight, "done"), Job { ..scrape, progress: :done(by: "ann", at: evening) })
   db
 }
 
@@ -44,6 +47,19 @@ test "only a manager can set up a night" {
 
   shorter = Job { details: JobDetails { ..scrape.details, minutes: 1 } }
   expect is_allowed(who, db => db.jobs.put((tonight, each("scrape", "new")), shorter)) == is_manager
+}
+
+test "only a manager can take a job from someone else" {
+  (id, who) = (each("claimed", "done"), each("ann", "bo", "maria"))
+  taken = Job { ..scrape, holder: if each(true, false) { some(Text(who)) } else { none } }
+  expect is_allowed(who, db => db.jobs.put((tonight, id), taken)) == (who != "bo")
+}
+
+test "only a manager can put a job in someone else's name" {
+  who = each("ann", "bo", "maria")
+  anns =
+    each(Job { ..scrape, holder: "ann" }, Job { ..scrape, progress: :done(by: "ann", at: evening) })
+  expect is_allowed(who, db => db.jobs.put((tonight, "scrape"), anns)) == (who != "bo")
 }
 
 const shift = Shift { leaves: time.time_of_day(evening) }

@@ -1,0 +1,115 @@
+// Claiming jobs, starting them and ticking them off.
+import calls { Seen }
+import server/backend { Now, Staff, User }
+import ./access
+import ./account
+import ./closing { Closing }
+import ./state { Job, State }
+
+export mutation claim_job(user: User, edit db: State, now: Now, id: Text) {
+  date = access.tonight(db, now)
+  var job = access.own_job(db, user, date, id)
+  check_unfinished(job)
+  if job.holder == user.id { return }
+
+  job.hand_to(user.id)
+  check_fits(db, now, id, job, user.id)
+  db.jobs.put((date, id), job)
+}
+
+export mutation give_back(user: User, edit db: State, now: Now, id: Text) {
+  date = access.tonight(db, now)
+  var job = access.own_job(db, user, date, id)
+  check_unfinished(job)
+  job.hand_to(none)
+  db.jobs.put((date, id), job)
+}
+
+// Gives a job to someone, or with none leaves it to the plan. `seen_holder` is who the manager
+// thinks has it.
+export mutation assign(
+  _manager: Staff,
+  edit db: State,
+  now: Now,
+  id: Text,
+  seen_holder: Seen<Text?>,
+  holder: Text?,
+) {
+  date = access.tonight(db, now)
+  var job = access.job(db, date, id)
+  check_unfinished(job)
+  seen_holder.check_unchanged(job.holder)
+  if job.holder == holder { return }
+
+  job.hand_to(holder)
+  if holder is some(person_id) { check_fits(db, now, id, job, person_id) }
+  db.jobs.put((date, id), job)
+}
+
+// Starting a job also claims it.
+export mutation start(user: User, edit db: State, now: Now, id: Text) {
+  date = access.tonight(db, now)
+  var job = access.own_job(db, user, date, id)
+  check_unfinished(job)
+  if job.progress is :started(_) { return }
+
+  check_available(db, now, job)
+  check_hands_are_free(db, now, user.id)
+  job.holder = user.id
+  job.progress = :started(now)
+  check_fits(db, now, id, job, user.id)
+  db.jobs.put((date, id), job)
+}
+
+// A claimed job counts as its holder's work, even if a manager ticks it off for them.
+export mutation set_done(user: User, edit db: State, now: Now, id: Text, is_done: Bool) {
+  date = access.tonight(db, now)
+  var job = access.job_to_tick(db, user, date, id)
+  if job.is_done() == is_done { return }
+
+  if is_done { check_available(db, now, job) }
+  job.progress = if is_done { :done(by: job.holder else user.id, at: now) } else { :waiting }
+  db.jobs.put((date, id), job)
+}
+
+fn check_unfinished(job: Job) {
+  if job.is_done() { fail calls.invalid("That job has already been done.") }
+}
+
+fn check_available(db: State, now: Moment, job: Job) {
+  tonight = Closing.tonight(db, now)
+  ready = tonight.ready(job)
+  if ready > tonight.now {
+    fail calls.invalid("“{job.details.name}” can't start until {tonight.clock.words(ready)}.")
+  }
+}
+
+fn check_hands_are_free(db: State, now: Moment, person_id: Str) {
+  for placed in Closing.tonight(db, now).plan() {
+    if placed.task.is_under_way and placed.task.holder == person_id {
+      fail calls.invalid("Finish or give back the job that you've started first.")
+    }
+  }
+}
+
+// A claim keeps a job from everyone else, so it's refused unless its holder has time for it, as
+// well as for the jobs that they'd already claimed.
+fn check_fits(db: State, now: Moment, id: Str, job: Job, person_id: Str) {
+  name = account.name_of(db, person_id)
+  var tonight = Closing.tonight(db, now)
+  leaves =
+    tonight.leaves(person_id) else fail calls.invalid("Enter a leaving time for {name} first.")
+
+  already_unplaced = tonight.unplaced()
+  tonight.jobs[id] = job
+  is_squeezed = tonight.unplaced().any(other => {
+    other == id
+      or (tonight.jobs.get(other)?.holder == person_id and not already_unplaced.has(other))
+  })
+
+  if is_squeezed {
+    fail calls.invalid(
+      "{name} doesn't have time for that before leaving at {tonight.clock.words(leaves)}."
+    )
+  }
+}

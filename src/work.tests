@@ -1,0 +1,125 @@
+import tasks
+import server/scenarios { kill }
+import ./helpers { Person, move_leaving, open_kitchen, wait_until }
+import ./main { play }
+
+with scenarios
+
+fn claims(person: Person, id: Str) { person.client.send(Server.work.claim_job(id)) }
+fn starts(person: Person, id: Str) { person.client.send(Server.work.start(id)) }
+
+fn ticks(person: Person, id: Str, is_done: Bool = true) {
+  person.client.send(Server.work.set_done(id, is_done))
+}
+
+fn assigns(person: Person, id: Str, from: Text?, to: Text?) {
+  person.client.send(Server.work.assign(id, Seen.of(from), to))
+}
+
+const anns = "Ann has claimed that job. Only a manager can reassign it."
+
+test "only a manager can reassign a job that someone else has claimed" {
+  play(() => {
+    k = open_kitchen()
+    claims(k.ann, k.dough)
+    expect claims(k.bo, k.dough) fails e and e.message == anns
+    expect starts(k.bo, k.dough) fails e and e.message == anns
+    expect ticks(k.bo, k.dough) fails e and e.message == anns
+    expect k.bo.client.send(Server.work.give_back(k.dough)) fails e and e.message == anns
+    expect assigns(k.bo, k.dough, k.ann.id, k.bo.id) fails e and e.kind is :forbidden
+
+    assigns(k.maria, k.dough, k.ann.id, k.bo.id)
+    expect ticks(k.ann, k.dough) fails e and e.message.starts_with("Bo has claimed")
+    k.bo.client.send(Server.work.give_back(k.dough))
+    claims(k.ann, k.dough)
+  })
+}
+
+test "a manager whose screen is behind doesn't undo a claim" {
+  play(() => {
+    k = open_kitchen()
+    claims(k.ann, k.dough)
+    expect assigns(k.maria, k.dough, none, k.bo.id) fails e and e.code == "changed_elsewhere"
+    expect claims(k.maria, k.dough) fails e and e.message == anns
+  })
+}
+
+test "of two people who claim a job at once, exactly one gets it" {
+  play(() => {
+    k = open_kitchen()
+    simulate(only: [], () => {
+      rivals = [copy k.ann.client, copy k.bo.client]
+      replies = tasks.map_index(2, i => rivals[i].post_call(Server.work.claim_job(k.dough)))
+      expect replies.map(reply => reply.status()).sorted() == [200, 403]
+    })
+  })
+}
+
+test "a claim outlasts a crash" {
+  play(() => {
+    k = open_kitchen()
+    claims(k.ann, k.dough)
+    kill()
+    scenarios.start([])
+    expect claims(k.bo, k.dough) fails e and e.message == anns
+  })
+}
+
+test "nobody gets a job that they don't have time for, or that squeezes out one of theirs" {
+  play(() => {
+    k = open_kitchen()
+    no_time = "Ann doesn't have time for that before leaving at 10:30 PM."
+    expect claims(k.ann, k.mop) fails e and e.message == no_time
+    expect assigns(k.maria, k.mop, none, k.ann.id) fails e and e.message == no_time
+    expect claims(k.maria, k.mop) fails e and e.message == "Enter a leaving time for Maria first."
+
+    // The oven fits by itself, from 10:00 to 10:25, but would push the mop to 10:45.
+    move_leaving(k.ann, k.ann, "22:30", "22:40")
+    claims(k.ann, k.mop)
+    expect claims(k.ann, k.oven) fails e and e.message.contains("before leaving at 10:40 PM")
+  })
+}
+
+test "a job can't be started or ticked off while its station is in use" {
+  play(() => {
+    k = open_kitchen()
+    too_soon = "“Brush oven” can't start until 10:00 PM."
+    wait_until("21:59")
+    expect starts(k.ann, k.oven) fails e and e.message == too_soon
+    expect ticks(k.maria, k.oven) fails e and e.message == too_soon
+    wait_until("22:00")
+    starts(k.ann, k.oven)
+    expect ticks(k.bo, k.mop) fails e and e.message == "“Mop” can't start until 10:15 PM."
+  })
+}
+
+test "someone works on one job at a time" {
+  play(() => {
+    k = open_kitchen()
+    starts(k.ann, k.dough)
+    expect starts(k.ann, k.mixer) fails e and e.message.starts_with("Finish or give back")
+    ticks(k.ann, k.dough)
+    starts(k.ann, k.mixer)
+  })
+}
+
+test "a tick is only undone by whoever did the job, or by a manager" {
+  play(() => {
+    k = open_kitchen()
+    ticks(k.ann, k.dough)
+    expect ticks(k.bo, k.dough, is_done: false) fails e
+      and e.message == "Ann has already done that job."
+    expect claims(k.ann, k.dough) fails e and e.message == "That job has already been done."
+    ticks(if each(true, false) { k.ann } else { k.maria }, k.dough, is_done: false)
+    claims(k.bo, k.dough)
+  })
+}
+
+test "last night's jobs can't be touched" {
+  play(() => {
+    k = open_kitchen()
+    wait_until("06:00")
+    expect ticks(k.maria, k.dough) fails e
+      and e.message == "Tonight's list hasn't been started yet."
+  })
+}
