@@ -9,6 +9,8 @@ import ./state { database, Job, Shift, State }
 
 pub data Person { key id: Text, name: Text }
 
+pub fn Person.new(db: State, id: Str) -> Person { Person { id, name: account.name_of(db, id) } }
+
 // The people whom a manager could still add to tonight's crew.
 export query not_on_crew(_manager: Staff, now: Now) -> List<Person> {
   db = database.state()
@@ -16,7 +18,7 @@ export query not_on_crew(_manager: Staff, now: Now) -> List<Person> {
   database.members()
     .list().items
     .filter(member => not member.disabled and not db.shifts.has((date, member.id)))
-    .map(member => Person { id: member.id, name: account.name_of(db, member.id) })
+    .map(member => Person(db, member.id))
     .sorted_by(person => person.name)
 }
 

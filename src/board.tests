@@ -1,0 +1,74 @@
+import server/scenarios { TestClient }
+import ./helpers { move_leaving, open_kitchen, wait_until }
+import ./main { play }
+import ./schedule { ListedJob }
+import ./work
+import ./kitchen_clock
+
+with scenarios
+
+// Tonight's plan in words, with a line for each job.
+pub fn plan_seen_by(client: TestClient) -> List<Text> {
+  board = client.send(Server.board.tonight()) else panic("there's no list")
+  board.schedule.jobs.map(describe)
+}
+
+pub fn describe(job: ListedJob) -> Text {
+  status = match job.status {
+    :planned(turn) => "{turn.person.name} {hhmm(turn.start)}-{hhmm(turn.end)}"
+    :under_way(turn) => "{turn.person.name} since {hhmm(turn.start)}"
+    :unplaced(reason) => Text(reason)
+    :done(by, at) => "done by {by.name} at {hhmm(at)}"
+  }
+
+  "{job.details.name}: {status}"
+}
+
+fn hhmm(shown: kitchen_clock.Time) -> Text { "{shown.clock.hour}:{shown.clock.minute.zero_pad(2)}" }
+
+test "the plan follows what people do" {
+  play(() => {
+    k = open_kitchen()
+    expect plan_seen_by(k.ann.client) == [
+      "Scrape dough table: Ann 21:00-21:20",
+      "Wash mixer: Bo 21:00-21:15",
+      "Brush oven: Bo 22:00-22:25",
+      "Mop: Bo 22:25-22:45",
+    ]
+
+    k.bo.client.send(Server.work.start(k.dough))
+    k.ann.client.send(Server.work.claim_job(k.mixer))
+    k.ann.client.send(Server.work.claim_job(k.oven))
+    wait_until("21:10")
+    k.maria.client.send(Server.work.set_done(k.mixer, true))
+    expect plan_seen_by(k.ann.client) == [
+      "Scrape dough table: Bo since 21:00",
+      "Wash mixer: done by Ann at 21:10",
+      "Brush oven: Ann 22:00-22:25",
+      "Mop: Bo 22:15-22:35",
+    ]
+  })
+}
+
+test "a job that doesn't fit stays on the list, with the reason" {
+  play(() => {
+    k = open_kitchen()
+    k.ann.client.send(Server.work.claim_job(k.dough))
+    move_leaving(k.ann, k.ann, "22:30", "21:10")
+    move_leaving(k.bo, k.bo, "23:00", "22:40")
+    expect plan_seen_by(k.bo.client) == [
+      "Scrape dough table: Ann has it, but leaves at 9:10 PM.",
+      "Wash mixer: Bo 21:00-21:15",
+      "Brush oven: Bo 22:00-22:25",
+      "Mop: Everyone who stays late enough is busy.",
+    ]
+
+    wait_until("22:25")
+    expect plan_seen_by(k.bo.client) == [
+      "Scrape dough table: Ann has it, but left at 9:10 PM.",
+      "Wash mixer: Bo 22:25-22:40",
+      "Brush oven: Someone would have to stay until 10:50 PM.",
+      "Mop: Someone would have to stay until 10:45 PM.",
+    ]
+  })
+}

@@ -1,0 +1,118 @@
+// A night's plan as the screens show it, with names and clock times in place of ids and minutes.
+import server/backend { User }
+import ./access
+import ./account
+import ./closing { Closing }
+import ./crew { Person }
+import ./kitchen_clock { Time, minute_of }
+import ./planner { Placement, Slot, Task }
+import ./state { Job, JobDetails, State }
+
+// Who is doing a job, and when.
+pub data Turn { person: Person, start: Time, end: Time }
+
+pub type Status =
+  | planned(Turn)
+  | under_way(Turn)
+  | unplaced(reason: Text)
+  | done(by: Person, at: Time)
+
+pub data ListedJob {
+  key id: Text,
+  details: JobDetails,
+  ready: Time,
+  is_available: Bool,
+  holder: Person?,
+  status: Status,
+  may_tick: Bool,
+}
+
+pub data Member { key id: Text, name: Text, leaves: Time, was_sent_home: Bool }
+
+pub data ListedStation { key id: Text, details: state.StationDetails, is_closed: Bool }
+
+// The stations are in the order that they close, and the jobs in the order that they're available.
+pub data Schedule {
+  now: Time,
+  stations: List<ListedStation>,
+  jobs: List<ListedJob>,
+  crew: List<Member>,
+}
+
+pub fn of(closing: Closing, db: State, user: User) -> Schedule {
+  Schedule {
+    now: closing.clock.time(closing.now),
+    stations: listed_stations(closing),
+    jobs: listed_jobs(closing, db, user),
+    crew: closing.shifts.map((id, shift) => Member {
+      id,
+      name: account.name_of(db, id),
+      leaves: closing.clock.time(closing.clock.minute(shift.leaves)),
+      was_sent_home: shift.was_sent_home,
+    }),
+  }
+}
+
+fn listed_stations(closing: Closing) -> List<ListedStation> {
+  stations = closing.stations.map((id, details) => ListedStation {
+    id,
+    details,
+    is_closed: closing.clock.minute(details.closes) <= closing.now,
+  })
+
+  stations.sorted_by(station => closing.clock.minute(station.details.closes))
+}
+
+fn listed_jobs(closing: Closing, db: State, user: User) -> List<ListedJob> {
+  placements = closing.plan()
+  jobs = closing.jobs.map((id, job) => ListedJob {
+    id,
+    details: job.details,
+    ready: closing.clock.time(closing.ready(job)),
+    is_available: closing.ready(job) <= closing.now,
+    holder: job.holder.map(holder => Person(db, holder)),
+    status: status_of(closing, db, job, placements.first_where(placed => placed.task.id == id)),
+    may_tick: access.may_tick(user, job),
+  })
+
+  jobs.sorted_by(job => job.ready.minute)
+}
+
+fn status_of(closing: Closing, db: State, job: Job, placement: read Placement?) -> Status {
+  clock = closing.clock
+  if job.progress is :done(by, at) {
+    return :done(by: Person(db, by), at: clock.time(minute_of(at)))
+  }
+
+  Placement { task, slot: found } = placement else panic("every unfinished job is in the plan")
+  slot = found else return :unplaced(why_unplaced(closing, db, task))
+  turn = Turn {
+    person: Person(db, slot.worker.id),
+    start: clock.time(slot.start),
+    end: clock.time(slot.end),
+  }
+
+  if task.is_under_way and job.progress is :started(at) {
+    return :under_way(Turn { ..turn, start: clock.time(minute_of(at)) })
+  }
+
+  :planned(turn)
+}
+
+fn why_unplaced(closing: Closing, db: State, task: Task) -> Text {
+  if task.holder is some(holder) {
+    leaves = closing.leaves(holder)
+      else return "{account.name_of(db, holder)} has it, but isn't on the crew."
+    verb = if leaves <= closing.now { "left" } else { "leaves" }
+    return "{account.name_of(db, holder)} has it, but {verb} at {closing.clock.words(leaves)}."
+  }
+
+  if closing.shifts.size == 0 { return "Nobody has entered a leaving time." }
+
+  soonest_end = max(task.ready, closing.now) + task.minutes
+  if closing.shifts.any((_, shift) => closing.clock.minute(shift.leaves) >= soonest_end) {
+    "Everyone who stays late enough is busy."
+  } else {
+    "Someone would have to stay until {closing.clock.words(soonest_end)}."
+  }
+}
