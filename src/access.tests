@@ -28,7 +28,7 @@ test "only managers can tell what a member's email address is" with scenarios {
 }
 
 const only_for_managers = """
-  /_calls/people/* /_calls/stations/* /_calls/jobs/* /_calls/nights/start /_calls/nights/set_zone
+  /_calls/people/* /_calls/stations/* /_calls/jobs/* /_calls/nights/*
   /_calls/crew/not_on_crew /_calls/work/assign
   """
 

@@ -4,6 +4,7 @@ import ./main { play }
 import ./schedule { ListedJob }
 import ./work
 import ./kitchen_clock
+import ./stations
 
 with scenarios
 
@@ -70,5 +71,18 @@ test "a job that doesn't fit stays on the list, with the reason" {
       "Brush oven: Someone would have to stay until 10:50 PM.",
       "Mop: Someone would have to stay until 10:45 PM.",
     ]
+  })
+}
+
+test "closing a station early brings its jobs forward, until it's reopened" {
+  play(() => {
+    k = open_kitchen()
+    manager = k.maria.client
+    oven = (manager.send(Server.board.tonight()) else never).schedule.stations[1].id
+    wait_until("21:30")
+    manager.send(Server.stations.set_closed_early(oven, true))
+    expect plan_seen_by(manager).has("Brush oven: Bo 21:45-22:10")
+    manager.send(Server.stations.set_closed_early(oven, false))
+    expect plan_seen_by(manager).has("Brush oven: Bo 22:00-22:25")
   })
 }

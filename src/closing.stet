@@ -4,12 +4,12 @@ import ./account
 import ./kitchen_clock { KitchenClock, Minute, minute_of }
 import ./planner
 import ./planner { Minutes, Placement, Task, Worker }
-import ./state { Job, Shift, State, StationDetails }
+import ./state { Job, Shift, State, Station }
 
 pub data Closing {
   clock: KitchenClock,
   now: Minute,
-  stations: Map<Text, StationDetails> = Map(),
+  stations: Map<Text, Station> = Map(),
   jobs: Map<Text, Job> = Map(),
   shifts: Map<Text, Shift> = Map(),  // by person, in the order of their names
 }
@@ -17,7 +17,7 @@ pub data Closing {
 pub fn Closing.tonight(db: State, now: Moment) -> Closing {
   var closing = Closing { clock: db.clock(now), now: minute_of(now) }
   date = closing.clock.date
-  for row in db.stations.all().under(date) { closing.stations[row.key().1] = row.value().details }
+  for row in db.stations.all().under(date) { closing.stations[row.key().1] = row.value() }
   for row in db.jobs.all().under(date) { closing.jobs[row.key().1] = row.value() }
 
   shifts = db.shifts.all().under(date).to_list()
@@ -34,7 +34,7 @@ pub fn Closing.plan(self) -> List<Placement> {
     if placed.slot is some(slot) {
       @jobs.get(placed.task.id) is some(job)
         and @stations.get(job.details.station_id) is some(station)
-        and slot.start >= @clock.minute(station.closes)
+        and slot.start >= @clock.minute(station.closes())
         and (if job.details.not_before is some(held) { slot.start >= @clock.minute(held) })
         and (if job.progress is :waiting { slot.end == slot.start + job.details.minutes })
         and @shifts.get(slot.worker.id) is some(shift)
@@ -79,7 +79,7 @@ fn Closing.tasks(self) -> List<Task> {
 spec fn Closing.is_faithful(self, task: Task) -> Bool {
   @jobs.get(task.id) is some(job)
     and @stations.get(job.details.station_id) is some(station)
-    and task.ready >= @clock.minute(station.closes)
+    and task.ready >= @clock.minute(station.closes())
     and (if job.details.not_before is some(held) { task.ready >= @clock.minute(held) })
     and (if job.progress is :waiting { task.minutes == job.details.minutes })
     and task.holder == job.holder
@@ -101,7 +101,7 @@ fn Closing.workers(self) -> List<Worker> {
 // The earliest that a job can start.
 pub fn Closing.ready(self, job: Job) -> Minute {
   station = @stations.get(job.details.station_id) else panic("a job's station exists")
-  closes = @clock.minute(station.closes)
+  closes = @clock.minute(station.closes())
   if job.details.not_before is some(held) { max(closes, @clock.minute(held)) } else { closes }
 }
 

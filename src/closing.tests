@@ -1,6 +1,6 @@
 import time
 import ./kitchen_clock { at }
-import ./state { JobDetails }
+import ./state { JobDetails, StationDetails }
 
 fn moment(clock: Str) -> Moment { time.Date { year: 2027, month: 3, day: 1 }.at(at(clock)) }
 
@@ -8,8 +8,14 @@ fn moment(clock: Str) -> Moment { time.Date { year: 2027, month: 3, day: 1 }.at(
 pub fn closing_at(now: Str, crew: [(Str, Str)]) -> Closing {
   clock = KitchenClock.at("UTC", moment(now)) else panic("that's a zone")
   var closing = Closing { clock, now: minute_of(moment(now)) }
-  closing.stations["counter"] = StationDetails { name: "Counter", closes: at("21:00") }
-  closing.stations["oven"] = StationDetails { name: "Oven", closes: at("23:30") }
+  closing.stations["counter"] = Station {
+    details: StationDetails { name: "Counter", closes: at("21:00") },
+  }
+
+  closing.stations["oven"] = Station {
+    details: StationDetails { name: "Oven", closes: at("23:30") },
+  }
+
   for (id, leaves) in crew { closing.shifts[id] = Shift { leaves: at(leaves) } }
   closing
 }

@@ -33,7 +33,7 @@ pub data Kitchen {
 pub fn open_kitchen() -> Kitchen {
   (maria, ann, bo) = (hire("Maria", :manager), hire("Ann", :crew), hire("Bo", :crew))
   wait_until("21:00")
-  maria.client.send(Server.nights.start())
+  maria.client.send(Server.nights.start(:blank))
   table_id = add_station(maria, "Dough table", "21:00")
   oven_id = add_station(maria, "Oven", "22:00")
   ann.client.send(Server.crew.add(ann.id, at("22:30")))

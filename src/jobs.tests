@@ -13,7 +13,7 @@ fn oven() -> StationDetails { StationDetails { name: "Oven", closes: at("22:00")
 // Returns the manager, and a job that they could add.
 fn with_an_oven() -> (TestClient, JobDetails) {
   manager = signed_in("admin")
-  manager.send(Server.nights.start())
+  manager.send(Server.nights.start(:blank))
   station_id = manager.send(Server.stations.add(oven()))
   (manager, JobDetails { name: "Scrape", station_id, minutes: 20 })
 }

@@ -1,21 +1,60 @@
 import test_tabs
-import server/scenarios { wait }
+import server/scenarios { TestClient, wait }
 import ./account { joined, signed_in }
+import ./board { Board, plan_seen_by }
+import ./helpers { open_kitchen, wait_until }
+import ./kitchen_clock { at }
 import ./main { play }
+import ./jobs
+import ./stations
+import ./work
+import ./crew
 
 with scenarios
+
+fn tonight(client: TestClient) -> Board {
+  client.send(Server.board.tonight()) else panic("there's no list")
+}
 
 test "a manager starts one list a night, and crew can't" with test_tabs {
   play(() => {
     (manager, ann) = (signed_in("admin"), joined("ann"))
-    expect ann.send(Server.nights.start()) fails e and e.kind is :forbidden
-    manager.open_tab("/").click("Start tonight's list")
-    expect ann.send(Server.nights.tonight()) == Date.of(2027, 3, 1)
-    expect manager.send(Server.nights.start()) fails e
+    expect ann.send(Server.nights.start(:blank)) fails e and e.kind is :forbidden
+    expect ann.open_tab("/").is_visible("Tonight's list hasn't been started")
+
+    tab = manager.open_tab("/")
+    tab.type("The kitchen's time zone", "Europe/Rome")
+    tab.click("Start tonight's list")
+    expect tonight(ann).schedule.jobs.size == 13 and tonight(ann).schedule.now.clock.hour == 10
+    expect manager.send(Server.nights.start(:blank)) fails e
       and e.message == "Tonight's list has already been started."
 
-    wait(21h)
-    expect ann.send(Server.nights.tonight()) is none
+    wait(20h)
+    expect ann.send(Server.board.tonight()) is none
+  })
+}
+
+test "a copy has the night's stations and usual jobs, but not what happened on it" with test_tabs {
+  play(() => {
+    k = open_kitchen()
+    (maria, before) = (copy k.maria.client, tonight(k.maria.client).schedule)
+    mixer = before.jobs[1].details
+    _ = maria.send(Server.jobs.update(k.mixer, calls.Edit.of(mixer, JobDetails {
+      ..mixer,
+      is_one_off: true,
+    })))
+
+    maria.send(Server.stations.set_closed_early(before.stations[1].id, true))
+    k.ann.client.send(Server.work.set_done(k.dough, true))
+    k.ann.client.send(Server.work.claim_job(k.oven))
+
+    wait_until("20:00")
+    maria.open_tab("/").click("Start tonight's list")
+    k.bo.client.send(Server.crew.add(k.bo.id, at("23:00")))
+    expect plan_seen_by(maria)
+      == ["Scrape dough table: Bo 21:00-21:20", "Brush oven: Bo 22:00-22:25", "Mop: Bo 22:25-22:45"]
+    expect maria.send(Server.work.set_done(k.dough, true)) fails e
+      and e.message == "That job isn't on tonight's list."
   })
 }
 
@@ -23,12 +62,12 @@ test "the time zone can be corrected, unless that would change which night it is
   play(() => {
     manager = signed_in("admin")
     manager.send(Server.nights.set_zone("America/Chicago"))  // It's 3 AM there.
-    manager.send(Server.nights.start())
+    manager.send(Server.nights.start(:blank))
     manager.send(Server.nights.set_zone("America/New_York"))
     expect manager.send(Server.nights.set_zone("Europe/Rome")) fails e
       and e.message.starts_with("It's a different night there")
     expect manager.send(Server.nights.set_zone("Mars")) fails e
       and e.message == "That isn't a time zone."
-    expect manager.send(Server.nights.tonight()) == Date.of(2027, 2, 28)
+    expect "{tonight(manager).date}" == "2027-02-28"
   })
 }

@@ -6,7 +6,7 @@ import ./closing { Closing }
 import ./crew { Person }
 import ./kitchen_clock { Time, minute_of }
 import ./planner { Placement, Slot, Task }
-import ./state { Job, JobDetails, State }
+import ./state { Job, JobDetails, State, StationDetails }
 
 // Who is doing a job, and when.
 pub data Turn { person: Person, start: Time, end: Time }
@@ -29,7 +29,13 @@ pub data ListedJob {
 
 pub data Member { key id: Text, name: Text, leaves: Time, was_sent_home: Bool }
 
-pub data ListedStation { key id: Text, details: state.StationDetails, is_closed: Bool }
+pub data ListedStation {
+  key id: Text,
+  details: StationDetails,
+  closes: Time,
+  is_closed: Bool,
+  was_closed_early: Bool,
+}
 
 // The stations are in the order that they close, and the jobs in the order that they're available.
 pub data Schedule {
@@ -54,13 +60,18 @@ pub fn of(closing: Closing, db: State, user: User) -> Schedule {
 }
 
 fn listed_stations(closing: Closing) -> List<ListedStation> {
-  stations = closing.stations.map((id, details) => ListedStation {
-    id,
-    details,
-    is_closed: closing.clock.minute(details.closes) <= closing.now,
+  stations = closing.stations.map((id, station) => {
+    closes = closing.clock.minute(station.closes())
+    ListedStation {
+      id,
+      details: station.details,
+      closes: closing.clock.time(closes),
+      is_closed: closes <= closing.now,
+      was_closed_early: station.closed_early is not none,
+    }
   })
 
-  stations.sorted_by(station => closing.clock.minute(station.details.closes))
+  stations.sorted_by(station => station.closes.minute)
 }
 
 fn listed_jobs(closing: Closing, db: State, user: User) -> List<ListedJob> {

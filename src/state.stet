@@ -18,8 +18,12 @@ pub type Title = Text
 pub data Night { started_by: Text }
 
 // A part of the kitchen, which can't be cleaned until it closes.
-pub data Station { details: StationDetails }
 pub data StationDetails { name: Title, closes: TimeOfDay }
+
+// An early close is kept apart from the usual time, so that the next night doesn't inherit it.
+pub data Station { details: StationDetails, closed_early: TimeOfDay? = none }
+
+pub fn Station.closes(self) -> TimeOfDay { @closed_early else @details.closes }
 
 // What a job is. `not_before` holds it back after its station has closed, as while an oven cools.
 pub data JobDetails {

@@ -24,18 +24,27 @@ export mutation update(
   change: Edit<StationDetails>,
 ) -> StationDetails {
   date = access.tonight(db, now)
-  details = change.over(access.station(db, date, id).details)
+  saved = access.station(db, date, id)
+  details = change.over(saved.details)
   check_name_is_free(db, date, id, details.name)
-  db.stations.put((date, id), Station { details })
+  closed_early = if details.closes == saved.details.closes { saved.closed_early } else { none }
+  db.stations.put((date, id), Station { details, closed_early })
   details
 }
 
-// For a slow night. A station that has already closed keeps its time.
-export mutation close_now(_manager: Staff, edit db: State, now: Now, id: Text) {
+// Closes a station now, as on a slow night, or takes that back. One that has already closed keeps
+// its time.
+export mutation set_closed_early(
+  _manager: Staff,
+  edit db: State,
+  now: Now,
+  id: Text,
+  is_closed: Bool,
+) {
   (date, clock) = (access.tonight(db, now), db.clock(now))
   var station = access.station(db, date, id)
-  if clock.minute(station.details.closes) <= minute_of(now) { return }
-  station.details.closes = clock.time(minute_of(now)).clock
+  if is_closed and clock.minute(station.closes()) <= minute_of(now) { return }
+  station.closed_early = if is_closed { clock.time(minute_of(now)).clock } else { none }
   db.stations.put((date, id), station)
 }
 

@@ -1,14 +1,16 @@
 // A user's own account.
 import ../../src/account
 import ./layout { Field, Shell }
+import ./zone_forms { ZoneForm }
 
 view AccountScreen() at "/account" in Shell {
+  live is_manager = await Server.account.is_manager()
   var is_changed = false
 
   <title>"Your account"</title>
   <h1>"Your account"</h1>
   <form
-    class="card"
+    class="card short-form"
     on.submit={
       @is_changed = false
       await Server.account.change_password(form)
@@ -35,4 +37,5 @@ view AccountScreen() at "/account" in Shell {
       if @is_changed { "Your password has been changed." }
     </p>
   </form>
+  if @is_manager { <ZoneForm/> }
 }
