@@ -31,3 +31,13 @@ fieldset[name=code] { display: contents }
 .short-form { max-width: 28rem }
 .not-started { width: 100%; max-width: 30rem; margin: 6vh auto 0 }
 .not-started > svg { width: 2.5rem; height: 2.5rem; color: var(--tomato) }
+
+.jobs { margin: 0; padding: 0; list-style: none }
+
+/* A station's color, which its jobs share. */
+.tone-1 { --tone: var(--tint-1); --tone-ink: var(--ink-1) }
+.tone-2 { --tone: var(--tint-2); --tone-ink: var(--ink-2) }
+.tone-3 { --tone: var(--tint-3); --tone-ink: var(--ink-3) }
+.tone-4 { --tone: var(--tint-4); --tone-ink: var(--ink-4) }
+.tone-5 { --tone: var(--tint-5); --tone-ink: var(--ink-5) }
+.tone-6 { --tone: var(--tint-6); --tone-ink: var(--ink-6) }

@@ -1,5 +1,6 @@
 // The kitchen that most scenes play in.
 import calls { Edit }
+import test_tabs { BrowserTab, css }
 import time
 import server/scenarios { TestClient, wait }
 import ./crew
@@ -77,4 +78,9 @@ fn add_job(
 
 pub fn move_leaving(by: Person, person: Person, from: Str, to: Str) {
   _ = by.client.send(Server.crew.set_leaving(person.id, Edit.of(at(from), at(to))))
+}
+
+// What each element that matches says, with a plain space before AM or PM.
+pub fn texts(tab: BrowserTab, selector: Str) -> List<Text> {
+  tab.texts(css(selector)).map(text => text.replace("\u{202f}", " "))
 }

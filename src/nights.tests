@@ -24,6 +24,7 @@ test "a manager starts one list a night, and crew can't" with test_tabs {
 
     tab = manager.open_tab("/")
     tab.type("The kitchen's time zone", "Europe/Rome")
+    tab.press("tab")
     tab.click("Start tonight's list")
     expect tonight(ann).schedule.jobs.size == 13 and tonight(ann).schedule.now.clock.hour == 10
     expect manager.send(Server.nights.start(:blank)) fails e

@@ -39,12 +39,23 @@ pub view Shell(children: view()) in Layout {
 
   task live { await Server.follow_changes() }
 
+  // The plan moves with the clock, even when nobody changes anything.
+  task keep_time {
+    loop {
+      await sleep(20s)
+      Server.refresh()
+    }
+  }
+
   <div class="shell">
     <header>
       <a class="brand" href="/"><Icon name={icons.pizza}/>"Who Can Go Home"</a>
       <nav>
         <NavLink href="/" is_current={@section == ""}>
           <Icon name={icons.door_open}/>"Tonight"
+        </NavLink>
+        <NavLink href="/list" is_current={@section == "list"}>
+          <Icon name={icons.list_checks}/>"Closing list"
         </NavLink>
         if @is_manager {
           <NavLink href="/people" is_current={@section == "people"}>

@@ -1,0 +1,10 @@
+// How times and amounts of work are written.
+import locale
+import ../../src/kitchen_clock { Time }
+
+pub fn clock(time: Time) -> Text { locale.time(time.clock) }
+
+pub fn work(minutes: Int) -> Text {
+  if minutes < 60 { return "{minutes} min" }
+  if minutes % 60 == 0 { "{minutes / 60} h" } else { "{minutes / 60} h {minutes % 60} min" }
+}

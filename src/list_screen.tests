@@ -1,0 +1,75 @@
+// The closing list, through the page.
+import test_tabs { css }
+import server/scenarios { becomes_true, wait }
+import ./helpers { open_kitchen, texts, wait_until }
+import ./main { play }
+import ./work
+
+with scenarios
+
+test "the list shows each station, and who has each job" with test_tabs {
+  play(() => {
+    k = open_kitchen()
+    tab = k.ann.client.open_tab("/list")
+    expect texts(tab, ".station h2") == ["Dough table", "Oven"]
+    expect texts(tab, ".station .badge") == ["Closed at 9:00 PM", "In use until 10:00 PM"]
+    expect texts(tab, ".job .length") == ["20 min", "15 min", "25 min", "20 min"]
+    expect tab.is_disabled("Brush oven")
+
+    tab.click("Start Scrape dough table")
+    tab.click("Claim Brush oven")
+    k.bo.client.send(Server.work.set_done(k.mixer, true))
+    wait(2s)
+    expect texts(tab, ".job-status") == [
+      "Ann is on it · until 9:20 PM",
+      "Done by Bo · 9:00 PM",
+      "Claimed by Ann · 10:00 PM",
+      "Planned for Bo · 10:15 PM",
+    ]
+    expect tab.is_visible("1 of 4 jobs done") and tab.is_disabled("Wash mixer")
+
+    tab.click("Give back Brush oven")
+    tab.click("Scrape dough table")
+    expect tab.is_visible("2 of 4 jobs done") and tab.is_visible("Claim Brush oven")
+  })
+}
+
+test "the list keeps up with the clock by itself" with test_tabs {
+  play(() => {
+    k = open_kitchen()
+    tab = k.ann.client.open_tab("/list")
+    tab.click("Start Scrape dough table")
+    wait_until("21:22")
+    expect texts(tab, ".job-status")[0] == "Ann is running over · started 9:00 PM"
+  })
+}
+
+test "of two people who both see a job as free, the second is told who has it" with test_tabs {
+  play(() => {
+    k = open_kitchen()
+    (ann, bo) = (k.ann.client.open_tab("/list"), k.bo.client.open_tab("/list"))
+    bo.set_network(:late_request(2s))
+    bo.click("Claim Wash mixer")
+    ann.click("Claim Wash mixer")
+    expect becomes_true(
+      5s,
+      () => bo.is_visible("Ann has claimed that job. Only a manager can reassign it."),
+    )
+    expect not bo.is_visible("Claim Wash mixer") and bo.is_disabled("Wash mixer")
+  })
+}
+
+test "a tick survives a lost reply, and goes back if it can't be saved" with test_tabs {
+  play(() => {
+    tab = open_kitchen().ann.client.open_tab("/list")
+    tab.set_network(:lost_reply(1))
+    tab.click("Wash mixer")
+    wait(45s)
+    tab.set_network(:offline)
+    tab.click("Scrape dough table")
+    expect tab.is_checked("Scrape dough table")
+    wait(1m)
+    expect tab.is_checked("Wash mixer") and not tab.is_checked("Scrape dough table")
+    expect tab.has_text(css("body"), "The server can't be reached")
+  })
+}
