@@ -41,3 +41,5 @@ fieldset[name=code] { display: contents }
 .tone-4 { --tone: var(--tint-4); --tone-ink: var(--ink-4) }
 .tone-5 { --tone: var(--tint-5); --tone-ink: var(--ink-5) }
 .tone-6 { --tone: var(--tint-6); --tone-ink: var(--ink-6) }
+
+dialog.form-dialog { width: 26rem }

@@ -1,5 +1,5 @@
 // The closing list, through the page.
-import test_tabs { css }
+import test_tabs { BrowserTab, css }
 import server/scenarios { becomes_true, wait }
 import ./helpers { open_kitchen, texts, wait_until }
 import ./main { play }
@@ -72,4 +72,71 @@ test "a tick survives a lost reply, and goes back if it can't be saved" with tes
     expect tab.is_checked("Wash mixer") and not tab.is_checked("Scrape dough table")
     expect tab.has_text(css("body"), "The server can't be reached")
   })
+}
+
+// ## As a manager
+
+test "a manager adds a station and a job, edits the job, and removes both" with test_tabs {
+  play(() => {
+    tab = open_kitchen().maria.client.open_tab("/list")
+    tab.click("Add a station")
+    tab.type("Station", "Counter")
+    tab.type("Closes at", "21:30")
+    tab.click("Add station")
+    expect texts(tab, ".station h2") == ["Dough table", "Counter", "Oven"]
+
+    tab.click("Add a job to Counter")
+    tab.type("Job", "Count the till")
+    tab.type("Minutes", "0")
+    tab.click("Add job")
+    expect tab.is_visible("Enter from 1 to 240 minutes.")
+    tab.type("Minutes", "10")
+    tab.click("Add job")
+    expect texts(tab, ".job-status")[2] == "Planned for Bo · 9:30 PM"
+
+    choose(tab, "Count the till", "Edit job")
+    tab.type("Not before", "21:45")
+    tab.click("Save")
+    expect texts(tab, ".job-status")[2] == "Planned for Bo · 9:45 PM"
+
+    choose(tab, "Count the till", "Remove job")
+    tab.click("Remove")
+    choose(tab, "Counter", "Remove station")
+    tab.click("Remove")
+    expect texts(tab, ".station h2") == ["Dough table", "Oven"]
+  })
+}
+
+test "a manager reassigns a claimed job, and crew have no such menu" with test_tabs {
+  play(() => {
+    k = open_kitchen()
+    k.ann.client.send(Server.work.claim_job(k.dough))
+    tab = k.maria.client.open_tab("/list")
+    choose(tab, "Scrape dough table", "Give to Bo")
+    expect texts(tab, ".job-status")[0] == "Claimed by Bo · 9:00 PM"
+    choose(tab, "Scrape dough table", "Leave it to the plan")
+    expect texts(tab, ".job-status")[0] == "Planned for Ann · 9:00 PM"
+
+    anns = k.ann.client.open_tab("/list")
+    expect not anns.is_visible("Options for Mop") and not anns.is_visible("Add a station")
+  })
+}
+
+test "a manager closes a station early, and then gives it a new time" with test_tabs {
+  play(() => {
+    tab = open_kitchen().maria.client.open_tab("/list")
+    choose(tab, "Oven", "Close it now")
+    expect texts(tab, ".station .badge")[1] == "Closed at 9:00 PM" and tab.is_enabled("Brush oven")
+
+    choose(tab, "Oven", "Edit station")
+    tab.type("Closes at", "22:50")
+    tab.click("Save")
+    expect texts(tab, ".station .badge")[1] == "In use until 10:50 PM"
+    expect texts(tab, ".job-status")[2] == "Doesn't fit. Someone would have to stay until 11:15 PM."
+  })
+}
+
+fn choose(tab: BrowserTab, menu: Str, item: Str) {
+  tab.click("Options for {menu}")
+  tab.click(item)
 }

@@ -20,7 +20,8 @@ test "a manager starts one list a night, and crew can't" with test_tabs {
   play(() => {
     (manager, ann) = (signed_in("admin"), joined("ann"))
     expect ann.send(Server.nights.start(:blank)) fails e and e.kind is :forbidden
-    expect ann.open_tab("/").is_visible("Tonight's list hasn't been started")
+    anns_tab = ann.open_tab("/")
+    expect anns_tab.is_visible("Tonight's list hasn't been started")
 
     tab = manager.open_tab("/")
     tab.type("The kitchen's time zone", "Europe/Rome")
@@ -30,6 +31,7 @@ test "a manager starts one list a night, and crew can't" with test_tabs {
     expect manager.send(Server.nights.start(:blank)) fails e
       and e.message == "Tonight's list has already been started."
 
+    for open in [tab, anns_tab] { open.close() }
     wait(20h)
     expect ann.send(Server.board.tonight()) is none
   })

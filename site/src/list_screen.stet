@@ -1,10 +1,13 @@
 // Tonight's jobs, station by station.
+import icons { Icon }
 import ../../src/board { Board }
 import ../../src/schedule { ListedStation }
+import ./job_editing { JobMenu, NewJobDialog }
 import ./job_row { JobRow }
 import ./layout { Shell }
 import ./not_started { NotStarted }
 import ./reading
+import ./station_editing { NewStationDialog, StationMenu }
 import ./wording { clock }
 
 view ListScreen() at "/list" in Shell {
@@ -16,13 +19,18 @@ view ListScreen() at "/list" in Shell {
 
 view ClosingList(board: Board) {
   live jobs = board.schedule.jobs
+  var is_adding = false
 
   <header>
     <hgroup>
       <h1>"Closing list"</h1>
       <p>"{@jobs.count(reading.is_done)} of {@jobs.size.with_noun("job", "jobs")} done"</p>
     </hgroup>
+    if board.viewer.is_manager {
+      <button on.click={@is_adding = true}><Icon name={icons.plus}/>"Add a station"</button>
+    }
   </header>
+  if @is_adding { <NewStationDialog on.close={@is_adding = false}/> }
   if board.schedule.stations.is_empty() {
     <p class="empty">"There are no stations yet. A manager adds each one, and then its jobs."</p>
   }
@@ -33,6 +41,8 @@ view ClosingList(board: Board) {
 
 view StationCard(station: ListedStation, board: Board) {
   live jobs = board.schedule.jobs.filter(job => job.details.station_id == station.id)
+  live is_manager = board.viewer.is_manager
+  var is_adding = false
 
   <section class="card station tone-{reading.hue(board.schedule, station.id)}">
     <header>
@@ -42,10 +52,31 @@ view StationCard(station: ListedStation, board: Board) {
       } else {
         <span class="badge warning">"In use until {clock(station.closes)}"</span>
       }
+      if @is_manager { <StationMenu station={station}/> }
     </header>
     if @jobs.is_empty() { <p class="muted">"Nothing to do here."</p> }
     <ul class="jobs">
-      for job in @jobs { <JobRow job={job} board={board}/> }
+      for job in @jobs {
+        <JobRow job={job} board={board}>
+          if @is_manager { <JobMenu job={job} schedule={board.schedule}/> }
+        </JobRow>
+      }
     </ul>
+    if @is_manager {
+      <button
+        class="ghost small add-job"
+        aria-label="Add a job to {station.details.name}"
+        on.click={@is_adding = true}
+      >
+        <Icon name={icons.plus}/>"Add a job"
+      </button>
+    }
+    if @is_adding {
+      <NewJobDialog
+        station_id={station.id}
+        stations={board.schedule.stations}
+        on.close={@is_adding = false}
+      />
+    }
   </section>
 }

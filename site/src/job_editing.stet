@@ -1,0 +1,114 @@
+// What a manager can do to a job.
+import calls
+import editing { Draft }
+import icons { Icon }
+import widgets/dialog { Dialog }
+import widgets/menus { Menu, MenuItem }
+import ../../src/jobs
+import ../../src/schedule { ListedJob, ListedStation, Schedule }
+import ../../src/state { JobDetails }
+import ../../src/work
+import ./layout { Field, FormButtons }
+import ./reading
+import ./wording
+
+pub view JobMenu(job: ListedJob, schedule: Schedule) {
+  live name = job.details.name
+  live reassigning = calls.deciding_on(job.holder?.id)
+  live removing = calls.deciding_on(job.details)
+  live others = schedule.crew.filter(
+    person => job.holder?.id != person.id and not reading.has_left(schedule, person)
+  )
+  var is_editing = false
+
+  <Menu class="ghost icon small" aria-label="Options for {@name}">
+    view label() { <Icon name={icons.ellipsis_vertical}/> }
+    if not reading.is_done(job) {
+      for person in @others {
+        <MenuItem on.click={await Server.work.assign(job.id, @reassigning.seen, person.id)}>
+          "Give to {person.name}"
+        </MenuItem>
+      }
+      if job.holder is not none {
+        <MenuItem on.click={await Server.work.assign(job.id, @reassigning.seen, none)}>
+          "Leave it to the plan"
+        </MenuItem>
+      }
+      if not @others.is_empty() or job.holder is not none { <hr/> }
+    }
+    <MenuItem on.click={@is_editing = true}>"Edit job"</MenuItem>
+    <MenuItem
+      on.click={
+        if await dialog.confirm("Remove “{@name}”?", accept: "Remove", is_destructive: true) {
+          await Server.jobs.remove(job.id, @removing.seen)
+        }
+      }
+    >
+      "Remove job"
+    </MenuItem>
+  </Menu>
+  if @is_editing {
+    <EditJobDialog job={job} stations={schedule.stations} on.close={@is_editing = false}/>
+  }
+}
+
+pub view NewJobDialog(station_id: Str, stations: [ListedStation], on.close) {
+  var draft = Draft<JobDetails>.blank().preset((edit job) => job.station_id.set(station_id))
+
+  <Dialog class="form-dialog" aria-label="Add a job" on.close={on.close()}>
+    <form
+      edits={edit @draft}
+      key={station_id}
+      on.submit={
+        _ = await Server.jobs.add(form)
+        on.close()
+      }
+    >
+      <h2>"Add a job"</h2>
+      <JobFields job={edit @draft} stations={stations}/>
+      <FormButtons submit="Add job" on.cancel={on.close()}/>
+    </form>
+  </Dialog>
+}
+
+view EditJobDialog(job: ListedJob, stations: [ListedStation], on.close) {
+  var draft = Draft.of(job.details)
+
+  <Dialog class="form-dialog" aria-label="Edit a job" on.close={on.close()}>
+    <form
+      edits={edit @draft}
+      key={job.id}
+      on.submit={
+        await Server.jobs.update(job.id, form)
+        on.close()
+      }
+    >
+      <h2>"Edit a job"</h2>
+      <JobFields job={edit @draft} stations={stations}/>
+      <FormButtons submit="Save" on.cancel={on.close()}/>
+    </form>
+  </Dialog>
+}
+
+view JobFields(edit job: Draft<JobDetails>, stations: [ListedStation]) {
+  <Field label="Job" value={edit @job.name} required autofocus/>
+  <Field label="Minutes" inputmode="numeric" value={edit @job.minutes} required/>
+  <label>
+    "Station"
+    <select value={edit @job.station_id}>
+      for station in stations {
+        <option value={station.id}>
+          "{station.details.name}, closing at {wording.clock(station.closes)}"
+        </option>
+      }
+    </select>
+  </label>
+  <div>
+    <label>
+      "Not before"
+      <input type="time" aria-label="Not before" value={edit @job.not_before}/>
+      <small>"Leave this blank if it can start as soon as its station closes."</small>
+    </label>
+  </div>
+  <label><input type="checkbox" checked={edit @job.is_one_off}/>"Tonight only"</label>
+}
