@@ -47,3 +47,4 @@ The brief leaves these open. This is what the app does until the owner says othe
 - Starting a job claims it, and a person has one started job at a time.
 - A claimed job counts as its claimer's work even when a manager ticks it off.
 - A new list is empty, a typical kitchen's, or a copy of an earlier night's. A copy leaves out the crew, claims, ticks, early closes and jobs marked "tonight only".
+- Someone "can go" if no job that fits now would stop fitting, while everyone else stays. The times that are tried are now and the end of each of their jobs.

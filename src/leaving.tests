@@ -1,0 +1,84 @@
+import ./closing { closing_at, job_at, outline }
+import ./kitchen_clock { at }
+
+fn verdicts(closing: Closing) -> List<Text> {
+  closing.shifts.keys().map(id => match verdict(closing, closing.plan(), id) {
+    :gone => "{id} has gone"
+    :free_now => "{id} now"
+    :free_at(time) => "{id} at {closing.clock.words(time.minute)}"
+    :needed => "{id} is needed"
+  })
+}
+
+test "either of two people can be spared, but not both" {
+  var closing = closing_at("21:00", [("ann", "22:00"), ("bo", "22:00")])
+  closing.jobs["wipe"] = job_at("counter", 30)
+  closing.jobs["sweep"] = job_at("counter", 20)
+  expect verdicts(closing) == ["ann now", "bo now"]
+  expect verdicts(without(closing, "ann", closing.now)) == ["ann has gone", "bo at 9:50 PM"]
+}
+
+test "someone can go once the others have time for the rest of their jobs" {
+  var closing = closing_at("21:00", [("ann", "22:00"), ("bo", "22:00")])
+  for id in ["a", "b", "c", "d"] { closing.jobs[id] = job_at("counter", 20) }
+  expect verdicts(closing) == ["ann at 9:20 PM", "bo at 9:20 PM"]
+}
+
+test "the only person who stays for the oven is needed, and a job that never fitted keeps nobody" {
+  var closing = closing_at("21:00", [("ann", "22:00"), ("bo", "23:50")])
+  closing.jobs["brush"] = job_at("oven", 20)
+  closing.jobs["descale"] = job_at("oven", 90, from: "23:40")
+  expect verdicts(closing) == ["ann now", "bo is needed"]
+}
+
+test "someone with no jobs can go, and someone whose job would push out another can't yet" {
+  var closing = closing_at("21:00", [("ann", "21:30"), ("bo", "21:40"), ("cy", "21:05")])
+  closing.jobs["claimed"] = job_at("counter", 20, holder: "ann")
+  closing.jobs["later"] = job_at("counter", 30, from: "21:10")
+  after = without(closing, "ann", closing.now)
+  expect outline(after) == ["claimed: bo 9:00 PM to 9:20 PM", "later: unplaced"]
+  expect verdicts(closing) == ["ann at 9:20 PM", "bo is needed", "cy now"]
+}
+
+test "someone who is sent home keeps only the claims that they have time for" {
+  var closing = closing_at("21:00", [("ann", "00:30"), ("bo", "00:30")])
+  closing.jobs["wipe"] = job_at("counter", 20, holder: "ann")
+  closing.jobs["brush"] = job_at("oven", 20, holder: "ann")
+  after = without(closing, "ann", closing.clock.minute(at("21:30")))
+  expect after.jobs.values().map(job => job.holder) == [some(Text("ann")), none]
+  expect moves(closing.plan(), after.plan()) == [Move { job_id: "brush", from: "ann", to: "bo" }]
+}
+
+type Name = ann | bo | cy
+type Offset = Int where 0 <= it <= 120
+type Length = Int where 1 <= it <= 40
+data DrawnJob { from: Offset, minutes: Length, holder: Name? }
+
+test "on any night, someone who can go takes no job with them" (
+  stays: [Offset; 3],
+  jobs: List<DrawnJob>,
+) {
+  var closing = closing_at("21:00", [])
+  for i, name in Name.all {
+    closing.shifts[name.name] = Shift { leaves: closing.clock.time(closing.now + stays[i]).clock }
+  }
+
+  for i, drawn in jobs {
+    var job = job_at("counter", drawn.minutes, holder: drawn.holder.map(name => Text(name.name)))
+    job.details.not_before = closing.clock.time(closing.now + drawn.from).clock
+    closing.jobs["{i}"] = job
+  }
+
+  minute = match verdict(closing, closing.plan(), "ann") {
+    :free_now => closing.now
+    :free_at(time) => time.minute
+    :gone | :needed => return
+  }
+
+  for placed in without(closing, "ann", minute).plan() {
+    match placed.slot {
+      some(slot) => expect slot.worker.id != "ann" or slot.end <= minute
+      none => expect closing.unplaced().has(placed.task.id) and placed.task.holder != "ann"
+    }
+  }
+}
