@@ -6,6 +6,7 @@ import server/backend { Now, Staff, Tx }
 import ./kitchen_clock { KitchenClock }
 import ./state { Job, JobDetails, Night, State, Station }
 import ./typical_list
+import ./typical_list { StationOutline }
 
 // What a new list begins with.
 pub type Source = blank | typical | night(Date)
@@ -21,44 +22,46 @@ export mutation start(manager: Staff, edit db: State, edit tx: Tx, source: Sourc
     fail calls.invalid("Tonight's list has already been started.")
   }
 
-  match source {
-    :blank => {}
-    :typical => add_typical(edit db, edit tx, date)
-    :night(earlier) => add_copy(edit db, edit tx, date, earlier)
+  stations: List<StationOutline> = match source {
+    :blank => []
+    :typical => typical_list.stations()
+    :night(earlier) => outline_of(db, earlier)
   }
 
+  add_stations(edit db, edit tx, date, stations)
   db.nights.put(date, Night { started_by: manager.id })
 }
 
-fn add_typical(edit db: State, edit tx: Tx, date: Date) {
-  for station in typical_list.stations() {
+fn outline_of(db: State, date: Date) -> List<StationOutline> {
+  if not db.nights.has(date) { fail calls.not_found("There's no list for that night.") }
+
+  usual_jobs =
+    db.jobs.all().under(date).map(row => row.value().details).filter(job => not job.is_one_off)
+  db.stations.all().under(date).map(row => StationOutline {
+    details: row.value().details,
+    jobs: usual_jobs.filter(job => job.station_id == row.key().1),
+  })
+}
+
+// Everything gets a new id, so that a tick from last night's screen can't land on tonight's list.
+fn add_stations(edit db: State, edit tx: Tx, date: Date, stations: [StationOutline]) {
+  for station in stations {
+    invariant other_nights_agree(db, old db, date)
+
     station_id = tx.new_id()
     db.stations.put((date, station_id), Station { details: station.details })
     for job in station.jobs {
-      details = JobDetails {
-        name: job.name,
-        station_id,
-        minutes: job.minutes,
-        not_before: job.not_before,
-      }
+      invariant other_nights_agree(db, old db, date)
 
-      db.jobs.put((date, tx.new_id()), Job { details })
+      db.jobs.put((date, tx.new_id()), Job { details: JobDetails { ..job, station_id } })
     }
   }
 }
 
-// The jobs get new ids, so that a tick from last night's screen can't land on tonight's list.
-fn add_copy(edit db: State, edit tx: Tx, date: Date, earlier: Date) {
-  if not db.nights.has(earlier) { fail calls.not_found("There's no list for that night.") }
-
-  for (key, station) in db.stations.all().under(earlier).to_list() {
-    db.stations.put((date, key.1), Station { details: station.details })
-  }
-
-  for job in db.jobs.all().under(earlier).values() {
-    if not job.details.is_one_off {
-      db.jobs.put((date, tx.new_id()), Job { details: job.details })
-    }
+spec fn other_nights_agree(a: State, b: State, date: Date) -> Bool {
+  every key: (Date, Text) {
+    key.0 == date
+      or (a.stations.row(key) == b.stations.row(key) and a.jobs.row(key) == b.jobs.row(key))
   }
 }
 

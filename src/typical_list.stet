@@ -1,12 +1,12 @@
 // A closing list for a new kitchen to begin from.
 import time { TimeOfDay }
 import ./planner { Minutes }
-import ./state { StationDetails, Title }
+import ./state { JobDetails, StationDetails, Title }
 
-pub data TypicalStation { details: StationDetails, jobs: List<TypicalJob> }
-pub data TypicalJob { name: Title, minutes: Minutes, not_before: TimeOfDay? = none }
+// A station and its jobs, which get their ids when they're added to a night.
+pub data StationOutline { details: StationDetails, jobs: List<JobDetails> }
 
-pub fn stations() -> List<TypicalStation> {
+pub fn stations() -> List<StationOutline> {
   [
     station("Dough table", at(20, 30), [
       job("Wrap and date the dough", 15),
@@ -34,12 +34,12 @@ pub fn stations() -> List<TypicalStation> {
   ]
 }
 
-fn station(name: Title, closes: TimeOfDay, take jobs: List<TypicalJob>) -> TypicalStation {
-  TypicalStation { details: StationDetails { name, closes }, jobs }
+fn station(name: Title, closes: TimeOfDay, take jobs: List<JobDetails>) -> StationOutline {
+  StationOutline { details: StationDetails { name, closes }, jobs }
 }
 
-fn job(name: Title, minutes: Minutes, not_before: TimeOfDay? = none) -> TypicalJob {
-  TypicalJob { name, minutes, not_before }
+fn job(name: Title, minutes: Minutes, not_before: TimeOfDay? = none) -> JobDetails {
+  JobDetails { name, station_id: "", minutes, not_before }
 }
 
 fn at(hour: time.Hour, minute: time.MinuteOrSecond) -> TimeOfDay {

@@ -45,7 +45,9 @@ view StartForm() {
       </select>
       <small>"You can change any station or job afterward."</small>
     </label>
-    if dates.is_empty() { <ZoneField initial={locale.zone_name() else "UTC"}/> }
+    if dates.is_empty() {
+      <ZoneField label="The kitchen's time zone" suggested={locale.zone_name() else "UTC"}/>
+    }
     <button class="primary">"Start tonight's list"</button>
   </form>
 }

@@ -1,10 +1,9 @@
 // Choosing the time zone that the kitchen's times are in.
 import text_search
 import widgets/combobox { Option }
-import widgets/toasts
 import ../../src/nights
 
-pub view ZoneField(initial: Str) {
+pub view ZoneField(label: Str, suggested: Text? = none) {
   var typed = ""
   live zones = Server.nights.zones()
   live options = @zones.map(
@@ -15,11 +14,11 @@ pub view ZoneField(initial: Str) {
 
   <div>
     <label>
-      "The kitchen's time zone"
+      {label}
       <combobox.SearchableSelect
         name="zone_name"
         options={@options}
-        initial={option(initial)}
+        initial={suggested.map(name => option(name))}
         on.search={@typed = value}
         required
       />
@@ -37,10 +36,11 @@ pub view ZoneForm() {
       class="card short-form"
       on.submit={
         await Server.nights.set_zone(form)
-        toasts.show("The time zone has been saved.", kind: :success)
+        form.reset()
       }
     >
-      <ZoneField initial={zone}/>
+      <p>"The kitchen's time zone is " <strong>{zone}</strong> "."</p>
+      <ZoneField label="Change it to"/>
       <button>"Save time zone"</button>
     </form>
   }
