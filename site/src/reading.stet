@@ -27,3 +27,11 @@ pub fn hue(schedule: Schedule, station_id: Str) -> Int {
   ids = schedule.stations.map(station => station.id).sorted()
   (ids.find_where(id => id == station_id) else 0) % 6 + 1
 }
+
+// Someone's unfinished jobs, in the order that they'll do them.
+pub fn turns_for(schedule: Schedule, person_id: Str) -> List<(ListedJob, Turn)> {
+  schedule.jobs
+    .filter_map(job => some((copy job, try turn_of(job))))
+    .filter(((_, turn)) => turn.person.id == person_id)
+    .sorted_by(((_, turn)) => turn.end.minute)
+}

@@ -1,16 +1,40 @@
 // The first screen, which says who can go home.
+import icons { Icon }
 import locale
-import ../../src/board
+import ../../src/board { Board }
+import ./crew_cards { CrewCards }
+import ./crew_forms { AddPersonDialog, JoinCrewForm }
 import ./layout { Shell }
 import ./not_started { NotStarted }
+import ./reading
+import ./wording { clock }
 
 view TonightScreen() at "/" in Shell {
   live tonight = await Server.board.tonight()
 
-  if @tonight is some(board) {
-    <h1>"Who can go home?"</h1>
-    <p>{locale.date(board.date, :full)}</p>
-  } else {
-    <NotStarted/>
-  }
+  if @tonight is some(board) { <Tonight board={board}/> } else { <NotStarted/> }
+}
+
+view Tonight(board: Board) {
+  live me = reading.member(board.schedule, board.viewer.id)
+  var is_adding = false
+
+  <header>
+    <hgroup>
+      <h1>"Who can go home?"</h1>
+      <p>"{locale.date(board.date, :full)} · {clock(board.schedule.now)}"</p>
+    </hgroup>
+    if board.viewer.is_manager {
+      <button on.click={@is_adding = true}><Icon name={icons.user_plus}/>"Add someone"</button>
+    }
+  </header>
+  if @is_adding { <AddPersonDialog on.close={@is_adding = false}/> }
+  if @me is none { <JoinCrewForm person_id={board.viewer.id}/> }
+  <section>
+    <hgroup>
+      <h2>"The crew"</h2>
+      <p>"Each answer is for that person leaving while everyone else stays."</p>
+    </hgroup>
+    <CrewCards board={board}/>
+  </section>
 }

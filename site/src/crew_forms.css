@@ -1,0 +1,2 @@
+.join { display: flex; flex-flow: row wrap; align-items: end; gap: 1rem }
+.join > hgroup { flex: 1 1 18rem; align-self: center }

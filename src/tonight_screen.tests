@@ -1,0 +1,57 @@
+// The first screen, through the page.
+import test_tabs { css }
+import server/scenarios { wait }
+import ./helpers { hire, open_kitchen, texts, wait_until }
+import ./main { play }
+
+with scenarios
+
+test "each card says when its person can go, and what they'll do until then" with test_tabs {
+  play(() => {
+    tab = open_kitchen().ann.client.open_tab("/")
+    expect texts(tab, ".person h3") == ["Ann (you)", "Bo"]
+    expect texts(tab, ".leaves") == ["Leaves at 10:30 PM", "Leaves at 11:00 PM"]
+    expect texts(tab, ".verdict") == ["Can go now", "Can go at 10:45 PM"]
+    expect texts(tab, ".turns li")
+      == ["9:00 PM Scrape dough table", "9:00 PM Wash mixer", "10:00 PM Brush oven", "10:25 PM Mop"]
+    expect not tab.is_visible("Change when Bo leaves") and not tab.is_visible("Add someone")
+  })
+}
+
+test "someone joins the crew, corrects their time, and then drops out" with test_tabs {
+  play(() => {
+    _ = open_kitchen()
+    tab = hire("Cy", :crew).client.open_tab("/")
+    tab.type("I leave at", "11:30")
+    tab.click("Count me in")
+    expect tab.is_visible("11:30 AM has already passed.")
+    tab.type("I leave at", "23:30")
+    tab.click("Count me in")
+    expect texts(tab, ".verdict") == ["Can go now", "Can go now", "Can go now"]
+
+    tab.click("Change when Cy leaves")
+    tab.type("Leaves at", "00:15")
+    tab.click("Save")
+    expect texts(tab, ".leaves")[2] == "Leaves at 12:15 AM"
+
+    tab.click("Change when Cy leaves")
+    tab.click("Not closing tonight after all")
+    expect tab.count(css(".person")) == 2 and tab.is_visible("Count me in")
+  })
+}
+
+test "a manager adds someone, and whoever has left goes to the end" with test_tabs {
+  play(() => {
+    k = open_kitchen()
+    wait_until("22:30")
+    tab = k.maria.client.open_tab("/")
+    tab.click("Add someone")
+    expect texts(tab, "option") == ["Choose someone", "Maria", "Owner"]
+    tab.type("Who", "Owner")
+    tab.type("Leaves at", "23:45")
+    tab.click("Add to crew")
+    expect texts(tab, ".person h3") == ["Bo", "Owner", "Ann"]
+    expect texts(tab, ".leaves")[2] == "Left at 10:30 PM"
+      and texts(tab, ".verdict")[2] == "Gone home"
+  })
+}
