@@ -29,7 +29,7 @@ test "only managers can tell what a member's email address is" with scenarios {
 
 const only_for_managers = """
   /_calls/people/* /_calls/stations/* /_calls/jobs/* /_calls/nights/*
-  /_calls/crew/not_on_crew /_calls/work/assign
+  /_calls/crew/not_on_crew /_calls/work/assign /_calls/send_home/*
   """
 
 // List what a lower role may use after `except`, so that a route that's added later is refused too.

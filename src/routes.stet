@@ -9,6 +9,7 @@ import ./jobs
 import ./nights
 import ./people
 import ./reset
+import ./send_home
 import ./stations
 import ./work
 import ./state { database }
@@ -29,6 +30,7 @@ pub fn add(edit router: backend.Router) {
   nights.add_routes(edit router)
   people.add_routes(edit router)
   reset.add_routes(edit router)
+  send_home.add_routes(edit router)
   stations.add_routes(edit router)
   work.add_routes(edit router)
   backend.add_sign_out(edit router, database)

@@ -1,0 +1,92 @@
+// Sending someone home early, after a preview of what that does to the plan.
+import calls { Seen }
+import time { Date, TimeOfDay }
+import server/backend { Now, Staff, User }
+import ./access
+import ./closing { Closing }
+import ./kitchen_clock { Minute, Time }
+import ./leaving
+import ./leaving { Move, Verdict }
+import ./schedule
+import ./schedule { Schedule }
+import ./state { State }
+
+// What the manager agrees to. It leaves out the plan's times, which move with every minute.
+pub data Outcome {
+  person_id: Text,
+  asked: TimeOfDay?,  // None is now.
+  was_leaving: Minute,
+  moves: List<Move>,
+  unplaced: List<Text>,
+}
+
+// `outcome` is none if the person leaves by that time anyway.
+pub data Preview {
+  leaves: Time,
+  verdict: Verdict,
+  outcome: Outcome?,
+  before: Schedule,
+  after: Schedule,
+}
+
+export query preview(
+  manager: Staff,
+  db: State,
+  now: Now,
+  person_id: Text,
+  at: TimeOfDay?,
+) -> Preview {
+  _ = access.shift(db, access.tonight(db, now), person_id)
+  (before, user) = (Closing.tonight(db, now), User.of_staff(manager))
+  trial = try_out(before, person_id, at)
+  Preview {
+    leaves: before.clock.time(minute_meant(before, at)),
+    verdict: leaving.verdict(before, before.plan(), person_id),
+    outcome: trial?.outcome,
+    before: schedule.of(before, db, user),
+    after: schedule.of(trial?.after else before, db, user),
+  }
+}
+
+export mutation confirm(_manager: Staff, edit db: State, now: Now, seen: Seen<Outcome>) {
+  (date, person_id) = (access.tonight(db, now), seen.value.person_id)
+  _ = access.shift(db, date, person_id)
+  trial = try_out(Closing.tonight(db, now), person_id, seen.value.asked)
+    else fail calls.invalid("They're already leaving by then.")
+
+  seen.check_unchanged(
+    trial.outcome,
+    message: "The plan has changed since that preview. Check it again first.",
+  )
+  save(edit db, date, trial.after)
+}
+
+data Trial { after: Closing, outcome: Outcome }
+
+// The preview and the confirmation both come from this, so that they can't disagree.
+fn try_out(before: Closing, person_id: Str, asked: TimeOfDay?) -> Trial? {
+  (minute, was_leaving) = (minute_meant(before, asked), try before.leaves(person_id))
+  if minute >= was_leaving { return none }
+
+  after = leaving.without(before, person_id, minute)
+  moves = leaving.moves(before.plan(), after.plan())
+  Trial {
+    outcome: Outcome { person_id, asked, was_leaving, moves, unplaced: after.unplaced() },
+    after,
+  }
+}
+
+// A time that passes while the manager is deciding becomes now.
+fn minute_meant(closing: Closing, asked: TimeOfDay?) -> Minute {
+  max(closing.now, closing.clock.minute(asked else return closing.now))
+}
+
+fn save(edit db: State, date: Date, after: Closing) {
+  for id, shift in after.shifts {
+    if db.shifts.get((date, id)) != shift { db.shifts.put((date, id), shift) }
+  }
+
+  for id, job in after.jobs {
+    if db.jobs.get((date, id)) != job { db.jobs.put((date, id), job) }
+  }
+}

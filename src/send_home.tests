@@ -1,0 +1,94 @@
+import tasks
+import server/scenarios
+import ./board { describe, plan_seen_by }
+import ./helpers { Kitchen, Person, move_leaving, open_kitchen, wait_until }
+import ./kitchen_clock { at }
+import ./main { play }
+import ./work
+
+with scenarios
+
+fn preview_of(k: Kitchen, person: Person, clock: Str? = none) -> Preview {
+  k.maria.client.send(Server.send_home.preview(person.id, clock.map(at)))
+}
+
+fn agreeing_to(shown: Preview) -> calls.ExportCall<()> {
+  Server.send_home.confirm(Seen.of(shown.outcome else panic("they leave by then")))
+}
+
+test "a preview saves nothing, and confirming it gives the plan that it showed" {
+  play(() => {
+    k = open_kitchen()
+    k.bo.client.send(Server.work.start(k.mixer))
+    k.bo.client.send(Server.work.claim_job(k.oven))
+    before = plan_seen_by(k.ann.client)
+    shown = preview_of(k, k.bo, "21:10")
+    expected: List<Text> = [
+      "Scrape dough table: Ann 21:00-21:20",
+      "Wash mixer: Ann 21:20-21:35",
+      "Brush oven: Ann 22:00-22:25",
+      "Mop: Someone would have to stay until 10:35 PM.",
+    ]
+    expect shown.after.jobs.map(describe) == expected and plan_seen_by(k.ann.client) == before
+
+    k.maria.client.send(agreeing_to(shown))
+    expect plan_seen_by(k.ann.client) == expected
+  })
+}
+
+test "crew can't preview or confirm, even for themselves" {
+  play(() => {
+    k = open_kitchen()
+    expect k.ann.client.send(Server.send_home.preview(k.ann.id, none)) fails e
+      and e.kind is :forbidden
+    expect k.ann.client.send(agreeing_to(preview_of(k, k.ann))) fails e and e.kind is :forbidden
+  })
+}
+
+test "a preview lasts while the minutes pass, but not once its outcome changes" {
+  play(() => {
+    k = open_kitchen()
+    shown = preview_of(k, k.ann)
+    wait_until("21:03")
+    if each(true, false) { return k.maria.client.send(agreeing_to(shown)) }
+
+    move_leaving(k.bo, k.bo, "23:00", "21:20")
+    expect k.maria.client.send(agreeing_to(shown)) fails e
+      and e.message == "The plan has changed since that preview. Check it again first."
+  })
+}
+
+test "two people who can each be spared aren't both sent home at once" {
+  play(() => {
+    k = open_kitchen()
+    move_leaving(k.ann, k.ann, "22:30", "23:00")
+    both = [agreeing_to(preview_of(k, k.ann)), agreeing_to(preview_of(k, k.bo))]
+    simulate(only: [], () => {
+      replies = tasks.map_index(2, i => k.maria.client.post_call(both[i]))
+      expect replies.count(reply => reply.status() == 200) == 1
+    })
+  })
+}
+
+test "sending someone home can't keep them later, or backdate their leaving" {
+  play(() => {
+    k = open_kitchen()
+    expect preview_of(k, k.ann, each("22:30", "01:00")).outcome is none
+    expect preview_of(k, k.ann, "20:00").leaves.clock == at("21:00")
+
+    shown = preview_of(k, k.ann, "22:00")
+    move_leaving(k.ann, k.ann, "22:30", "21:45")
+    expect k.maria.client.send(agreeing_to(shown)) fails e
+      and e.message == "They're already leaving by then."
+  })
+}
+
+test "a crash never saves the leaving time without freeing the claims" {
+  play(() => {
+    k = open_kitchen()
+    k.ann.client.send(Server.work.claim_job(k.dough))
+    confirmation = agreeing_to(preview_of(k, k.ann))
+    _ = simulate(() => k.maria.client.post_call(confirmation))
+    expect not plan_seen_by(k.bo.client).any(line => line.contains("Ann has it"))
+  })
+}
