@@ -46,22 +46,15 @@ fn outline_of(db: State, date: Date) -> List<StationOutline> {
 // Everything gets a new id, so that a tick from last night's screen can't land on tonight's list.
 fn add_stations(edit db: State, edit tx: Tx, date: Date, stations: [StationOutline]) {
   for station in stations {
-    invariant other_nights_agree(db, old db, date)
+    invariant db.differs_only_on(date, old db)
 
     station_id = tx.new_id()
     db.stations.put((date, station_id), Station { details: station.details })
     for job in station.jobs {
-      invariant other_nights_agree(db, old db, date)
+      invariant db.differs_only_on(date, old db)
 
       db.jobs.put((date, tx.new_id()), Job { details: JobDetails { ..job, station_id } })
     }
-  }
-}
-
-spec fn other_nights_agree(a: State, b: State, date: Date) -> Bool {
-  every key: (Date, Text) {
-    key.0 == date
-      or (a.stations.row(key) == b.stations.row(key) and a.jobs.row(key) == b.jobs.row(key))
   }
 }
 

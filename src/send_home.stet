@@ -83,10 +83,14 @@ fn minute_meant(closing: Closing, asked: TimeOfDay?) -> Minute {
 
 fn save(edit db: State, date: Date, after: Closing) {
   for id, shift in after.shifts {
+    invariant db.differs_only_on(date, old db)
+
     if db.shifts.get((date, id)) != shift { db.shifts.put((date, id), shift) }
   }
 
   for id, job in after.jobs {
+    invariant db.differs_only_on(date, old db)
+
     if db.jobs.get((date, id)) != job { db.jobs.put((date, id), job) }
   }
 }

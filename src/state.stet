@@ -88,6 +88,17 @@ pub fn State.clock(self, now: Moment) -> KitchenClock {
   KitchenClock.at(@zone, now) else panic("only a known zone is saved")
 }
 
+// A loop that writes one night's rows keeps this, which shows that it leaves the others alone.
+pub spec fn State.differs_only_on(self, date: Date, other: State) -> Bool {
+  every key: (Date, Text) {
+    if key.0 != date {
+      @stations.row(key) == other.stations.row(key)
+        and @jobs.row(key) == other.jobs.row(key)
+        and @shifts.row(key) == other.shifts.row(key)
+    }
+  }
+}
+
 pub const database = saved_state.Database<State>.new()
 
 // Users sign in with an email address that they've shown is theirs. Their session is in a cookie.
