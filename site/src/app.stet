@@ -8,6 +8,7 @@ import ./tonight_screen
 import ./list_screen
 import ./people_screen
 import ./reset_screens
+import ./send_home_screen
 import ./sign_in { SignInForm }
 
 // The page's settings, which an ordinary app leaves as they are.

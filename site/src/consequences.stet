@@ -1,0 +1,65 @@
+// The details of a preview: who would inherit which job, and what wouldn't fit.
+import avatar { Avatar }
+import ../../src/leaving { Move }
+import ../../src/schedule { ListedJob }
+import ../../src/send_home { Outcome, Preview }
+import ./reading
+import ./wording { clock }
+
+pub view Consequences(outcome: Outcome, preview: Preview) {
+  live handed_over = outcome.moves.filter(move => move.to is not none)
+  live inherited = @handed_over.filter(move => move.from == outcome.person_id)
+  live knock_on = @handed_over.filter(move => move.from != outcome.person_id)
+  live unplaced = preview.after.jobs.filter(job => job.status is :unplaced(_))
+
+  <div class="columns">
+    <section class="card inherited">
+      <h2>"Who inherits their jobs"</h2>
+      if @inherited.is_empty() { <p class="muted">"Nobody would take over a job of theirs."</p> }
+      <Moves moves={@inherited} preview={preview}/>
+      if not @knock_on.is_empty() {
+        <h3>"Other jobs that would move"</h3>
+        <Moves moves={@knock_on} preview={preview}/>
+      }
+    </section>
+    <section class="card lost">
+      <h2>"What wouldn't fit"</h2>
+      if @unplaced.is_empty() { <p class="muted">"Every job would still get done."</p> }
+      <ul class="list">
+        for job in @unplaced {
+          <UnplacedRow job={job} is_new={outcome.moves.any(move => move.job_id == job.id)}/>
+        }
+      </ul>
+    </section>
+  </div>
+}
+
+view Moves(moves: [Move], preview: Preview) {
+  <ul class="list">
+    for move in moves key move.job_id {
+      job = preview.after.jobs.first_where(it => it.id == move.job_id) else continue
+      turn = reading.turn_of(job) else continue
+      was = reading.member(preview.before, move.from else "")?.name else "unplaced"
+      <li>
+        <Avatar name={turn.person.name}/>
+        <div>
+          <strong>"{turn.person.name}: "</strong> {job.details.name} " "
+          <small>"{clock(turn.start)} to {clock(turn.end)} · was {was}"</small>
+        </div>
+      </li>
+    }
+  </ul>
+}
+
+view UnplacedRow(job: ListedJob, is_new: Bool) {
+  :unplaced(reason) = job.status else return
+  <li>
+    <div>{job.details.name} " " <small>{reason}</small></div>
+    " "
+    if is_new {
+      <span class="badge danger">"Would be lost"</span>
+    } else {
+      <span class="badge">"Already doesn't fit"</span>
+    }
+  </li>
+}

@@ -1,0 +1,68 @@
+// The preview that a manager sees before sending someone home.
+import calls
+import icons { Icon }
+import router
+import time { TimeOfDay }
+import widgets/toasts
+import ../../src/send_home { Outcome, Preview }
+import ./consequences { Consequences }
+import ./layout { Field, Shell }
+import ./reading
+import ./wording { clock }
+
+// With no `at`, the person would leave now.
+view SendHomeScreen(person_id: Text, edit at: TimeOfDay? = none) at "/send-home/{person_id}" in Shell {
+  live preview = await Server.send_home.preview(person_id, @at)
+
+  person = reading.member(@preview.before, person_id) else return
+  <title>"Send {person.name} home?"</title>
+  <header>
+    <hgroup>
+      <h1>"Send {person.name} home early?"</h1>
+      <p>"Due to leave at {clock(person.leaves)}. Nothing changes until you confirm."</p>
+    </hgroup>
+    <a class="button ghost" href="/"><Icon name={icons.arrow_left}/>"Back to tonight"</a>
+  </header>
+  <div class="card when">
+    <Field label="Leaving at" type="time" value={edit @at}/>
+    <button aria-pressed={@at is none} on.click={@at = none}>"Now"</button>
+    if @preview.verdict is :free_at(time) {
+      <button aria-pressed={@at == time.clock} on.click={@at = time.clock}>"{clock(time)}, when no job is lost"</button>
+    }
+  </div>
+  if @preview.outcome is some(outcome) {
+    <Decision key={"{outcome.asked?.ms_since_midnight() else -1}"} name={person.name} outcome={outcome} preview={@preview}/>
+  } else {
+    <p class="empty">"{person.name} will already have left by then."</p>
+  }
+}
+
+// Its caller keys this by the time that was asked about, so that picking another isn't taken for
+// someone else's change.
+view Decision(name: Str, outcome: Outcome, preview: Preview) {
+  live decision = calls.deciding_on(outcome)
+  live lost = outcome.moves.count(move => move.to is none)
+  live when: Text = if preview.leaves == preview.before.now { "now" } else { "at {clock(preview.leaves)}" }
+
+  <div class="card answer" class.costly={@lost > 0}>
+    <p role="status">
+      if @lost == 0 {
+        <Icon name={icons.circle_check}/> "No job is lost if {name} leaves {@when}."
+      } else {
+        <Icon name={icons.triangle_alert}/> "{@lost.with_noun("job", "jobs")} would no longer fit."
+      }
+    </p>
+    <button
+      class={if @lost == 0 { "primary" } else { "danger" }}
+      on.click={
+        notice: Text = "{name} can go home {@when}."
+        await Server.send_home.confirm(@decision.seen)
+        toasts.show(notice, kind: :success)
+        router.push("/")
+      }
+    >
+      "Send {name} home {@when}"
+    </button>
+  </div>
+  <Consequences outcome={outcome} preview={preview}/>
+}

@@ -1,0 +1,72 @@
+// Sending someone home, through the page.
+import test_tabs { css }
+import server/scenarios { wait }
+import ./helpers { move_leaving, open_kitchen, texts }
+import ./main { play }
+
+with scenarios
+
+test "a manager sees who inherits and what's lost, and picks a time that loses nothing"
+    with test_tabs {
+  play(() => {
+    k = open_kitchen()
+    (tab, bos) = (k.maria.client.open_tab("/"), k.bo.client.open_tab("/"))
+    tab.click("Preview sending Bo home")
+    expect texts(tab, ".answer p") == ["1 job would no longer fit."]
+    expect texts(tab, ".inherited li div") == [
+      "Ann: Wash mixer 9:20 PM to 9:35 PM · was Bo",
+      "Ann: Brush oven 10:00 PM to 10:25 PM · was Bo",
+    ]
+    expect texts(tab, ".lost li")
+      == ["Mop Someone would have to stay until 10:35 PM. Would be lost"]
+
+    tab.click(css("button", showing: "when no job is lost"))
+    expect texts(tab, ".answer p") == ["No job is lost if Bo leaves at 10:45 PM."]
+    expect tab.count(css(".inherited li, .lost li")) == 0
+
+    tab.click(css(".answer button"))
+    expect tab.address() == "/"
+    wait(2s)
+    expect texts(bos, ".leaves")[1] == "Going home early, at 10:45 PM"
+  })
+}
+
+test "the preview tells a job that would be lost from one that already doesn't fit" with test_tabs {
+  play(() => {
+    k = open_kitchen()
+    move_leaving(k.bo, k.bo, "23:00", "21:30")
+    tab = k.maria.client.open_tab("/send-home/{k.ann.id}")
+    tab.type("Leaving at", "21:30")
+    expect texts(tab, ".lost .badge") == ["Would be lost", "Already doesn't fit"]
+    expect texts(tab, ".answer p") == ["1 job would no longer fit."]
+
+    tab.type("Leaving at", "22:30")
+    expect tab.is_visible("Ann will already have left by then.")
+  })
+}
+
+test "if the preview changes under a manager's finger, they have to press again" with test_tabs {
+  play(() => {
+    k = open_kitchen()
+    tab = k.maria.client.open_tab("/send-home/{k.ann.id}")
+    expect texts(tab, ".answer p") == ["No job is lost if Ann leaves now."]
+    move_leaving(k.bo, k.bo, "23:00", "22:00")
+    wait(2s)
+    tab.click("Send Ann home now")
+    expect tab.has_text(css("body"), "has changed since")
+    expect texts(tab, ".answer p") == ["1 job would no longer fit."]
+
+    tab.click("Send Ann home now")
+    expect texts(tab, ".leaves") == ["Leaves at 10:00 PM", "Went home early, at 9:00 PM"]
+  })
+}
+
+test "crew have no link to the preview, and are told why if they go there" with test_tabs {
+  play(() => {
+    k = open_kitchen()
+    tab = k.ann.client.open_tab("/")
+    expect not tab.is_visible("Preview sending Ann home")
+    tab.visit("/send-home/{k.ann.id}")
+    expect texts(tab, "h1") == ["You don't have permission to do that."]
+  })
+}
