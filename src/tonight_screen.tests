@@ -1,7 +1,7 @@
 // The first screen, through the page.
 import test_tabs { css }
 import server/scenarios { wait }
-import ./helpers { hire, open_kitchen, texts, wait_until }
+import ./helpers { hire, move_leaving, open_kitchen, texts, wait_until }
 import ./main { play }
 
 with scenarios
@@ -53,5 +53,35 @@ test "a manager adds someone, and whoever has left goes to the end" with test_ta
     expect texts(tab, ".person h3") == ["Bo", "Owner", "Ann"]
     expect texts(tab, ".leaves")[2] == "Left at 10:30 PM"
       and texts(tab, ".verdict")[2] == "Gone home"
+  })
+}
+
+test "the totals and someone's own jobs follow their work" with test_tabs {
+  play(() => {
+    tab = open_kitchen().bo.client.open_tab("/")
+    expect texts(tab, ".totals dd") == ["0 of 4", "1 h 20 min", "10:45 PM"]
+    expect texts(tab, ".mine .job-name") == ["Wash mixer", "Brush oven", "Mop"]
+
+    tab.click("Start Wash mixer")
+    wait_until("21:11")
+    wait(30s)
+    expect texts(tab, ".totals dd") == ["0 of 4", "1 h 9 min", "10:45 PM"]
+    tab.click(css(".mine [aria-label='Wash mixer']"))
+    expect texts(tab, ".totals dd") == ["1 of 4", "1 h 5 min", "10:45 PM"]
+    expect not texts(tab, ".mine .job-name").has("Wash mixer")
+  })
+}
+
+test "everyone sees a job that doesn't fit, and the night isn't called all done" with test_tabs {
+  play(() => {
+    k = open_kitchen()
+    tab = k.ann.client.open_tab("/")
+    expect tab.count(css(".unplaced")) == 0 and tab.is_visible("All done by")
+
+    move_leaving(k.bo, k.bo, "23:00", "22:30")
+    wait(2s)
+    expect texts(tab, ".unplaced h2, .unplaced .job-name") == ["1 job doesn't fit", "Mop"]
+    expect texts(tab, ".totals dt")[2] == "What fits ends"
+      and texts(tab, ".totals dd")[2] == "10:25 PM"
   })
 }

@@ -15,7 +15,9 @@ pub view Consequences(outcome: Outcome, preview: Preview) {
   <div class="columns">
     <section class="card inherited">
       <h2>"Who inherits their jobs"</h2>
-      if @inherited.is_empty() { <p class="muted">"Nobody would take over a job of theirs."</p> }
+      if @inherited.is_empty() {
+        <p class="muted">"Nobody would take over a job of theirs."</p>
+      }
       <Moves moves={@inherited} preview={preview}/>
       if not @knock_on.is_empty() {
         <h3>"Other jobs that would move"</h3>
@@ -53,6 +55,7 @@ view Moves(moves: [Move], preview: Preview) {
 
 view UnplacedRow(job: ListedJob, is_new: Bool) {
   :unplaced(reason) = job.status else return
+
   <li>
     <div>{job.details.name} " " <small>{reason}</small></div>
     " "

@@ -60,7 +60,13 @@ view CrewCard(person: Member, verdict: Verdict, board: Board) {
       }
     </ol>
     if board.viewer.is_manager and verdict is not :gone {
-      <a class="button" href="/send-home/{person.id}" aria-label="Preview sending {person.name} home">"Send home early…"</a>
+      <a
+        class="button"
+        href="/send-home/{person.id}"
+        aria-label="Preview sending {person.name} home"
+      >
+        "Send home early…"
+      </a>
     }
     if @is_editing {
       <LeavingDialog person={person} on.close={@is_editing = false}/>

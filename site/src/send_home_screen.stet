@@ -11,10 +11,14 @@ import ./reading
 import ./wording { clock }
 
 // With no `at`, the person would leave now.
-view SendHomeScreen(person_id: Text, edit at: TimeOfDay? = none) at "/send-home/{person_id}" in Shell {
+view SendHomeScreen(
+  person_id: Text,
+  edit at: TimeOfDay? = none,
+) at "/send-home/{person_id}" in Shell {
   live preview = await Server.send_home.preview(person_id, @at)
 
   person = reading.member(@preview.before, person_id) else return
+
   <title>"Send {person.name} home?"</title>
   <header>
     <hgroup>
@@ -27,11 +31,18 @@ view SendHomeScreen(person_id: Text, edit at: TimeOfDay? = none) at "/send-home/
     <Field label="Leaving at" type="time" value={edit @at}/>
     <button aria-pressed={@at is none} on.click={@at = none}>"Now"</button>
     if @preview.verdict is :free_at(time) {
-      <button aria-pressed={@at == time.clock} on.click={@at = time.clock}>"{clock(time)}, when no job is lost"</button>
+      <button aria-pressed={@at == time.clock} on.click={@at = time.clock}>
+        "{clock(time)}, when no job is lost"
+      </button>
     }
   </div>
   if @preview.outcome is some(outcome) {
-    <Decision key={"{outcome.asked?.ms_since_midnight() else -1}"} name={person.name} outcome={outcome} preview={@preview}/>
+    <Decision
+      key={"{outcome.asked?.ms_since_midnight() else -1}"}
+      name={person.name}
+      outcome={outcome}
+      preview={@preview}
+    />
   } else {
     <p class="empty">"{person.name} will already have left by then."</p>
   }
@@ -42,7 +53,11 @@ view SendHomeScreen(person_id: Text, edit at: TimeOfDay? = none) at "/send-home/
 view Decision(name: Str, outcome: Outcome, preview: Preview) {
   live decision = calls.deciding_on(outcome)
   live lost = outcome.moves.count(move => move.to is none)
-  live when: Text = if preview.leaves == preview.before.now { "now" } else { "at {clock(preview.leaves)}" }
+  live when: Text = if preview.leaves == preview.before.now {
+    "now"
+  } else {
+    "at {clock(preview.leaves)}"
+  }
 
   <div class="card answer" class.costly={@lost > 0}>
     <p role="status">

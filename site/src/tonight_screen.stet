@@ -6,6 +6,7 @@ import ./crew_cards { CrewCards }
 import ./crew_forms { AddPersonDialog, JoinCrewForm }
 import ./layout { Shell }
 import ./not_started { NotStarted }
+import ./overview { MyJobs, Totals, Unplaced }
 import ./reading
 import ./wording { clock }
 
@@ -29,7 +30,19 @@ view Tonight(board: Board) {
     }
   </header>
   if @is_adding { <AddPersonDialog on.close={@is_adding = false}/> }
-  if @me is none { <JoinCrewForm person_id={board.viewer.id}/> }
+  if board.schedule.jobs.is_empty() {
+    <p class="empty">"There are no jobs on the " <a href="/list">"closing list"</a> " yet."</p>
+  } else {
+    <Totals schedule={board.schedule}/>
+  }
+  if @me is some(me) {
+    <MyJobs me={me} board={board}/>
+  } else {
+    <JoinCrewForm person_id={board.viewer.id}/>
+  }
+
+  // Until someone is on the crew nothing fits, and saying so of every job wouldn't help.
+  if not board.schedule.crew.is_empty() { <Unplaced board={board}/> }
   <section>
     <hgroup>
       <h2>"The crew"</h2>
