@@ -43,13 +43,16 @@ pub data Schedule {
   stations: List<ListedStation>,
   jobs: List<ListedJob>,
   crew: List<Member>,
+  axis: List<Time>,  // evenly spaced marks for a timeline, or none if nothing is planned
 }
 
 pub fn of(closing: Closing, db: State, user: User) -> Schedule {
+  plan = closing.plan()
   Schedule {
     now: closing.clock.time(closing.now),
     stations: listed_stations(closing),
-    jobs: listed_jobs(closing, db, user),
+    jobs: listed_jobs(closing, plan, db, user),
+    axis: axis(closing, plan),
     crew: closing.shifts.map((id, shift) => Member {
       id,
       name: account.name_of(db, id),
@@ -74,15 +77,14 @@ fn listed_stations(closing: Closing) -> List<ListedStation> {
   stations.sorted_by(station => station.closes.minute)
 }
 
-fn listed_jobs(closing: Closing, db: State, user: User) -> List<ListedJob> {
-  placements = closing.plan()
+fn listed_jobs(closing: Closing, plan: [Placement], db: State, user: User) -> List<ListedJob> {
   jobs = closing.jobs.map((id, job) => ListedJob {
     id,
     details: job.details,
     ready: closing.clock.time(closing.ready(job)),
     is_available: closing.ready(job) <= closing.now,
     holder: job.holder.map(holder => Person(db, holder)),
-    status: status_of(closing, db, job, placements.first_where(placed => placed.task.id == id)),
+    status: status_of(closing, db, job, plan.first_where(placed => placed.task.id == id)),
     may_tick: access.may_tick(user, job),
   })
 
@@ -126,4 +128,26 @@ fn why_unplaced(closing: Closing, db: State, task: Task) -> Text {
   } else {
     "Someone would have to stay until {closing.clock.words(soonest_end)}."
   }
+}
+
+// The axis runs from the first planned job to the last, in round steps.
+fn axis(closing: Closing, plan: [Placement]) -> List<Time> {
+  slots = plan.filter_map(placed => placed.slot)
+  first = slots.map(slot => slot.start).min() else return []
+  last = slots.map(slot => slot.end).max() else return []
+  step = axis_step(last - first)
+
+  var marks = List<Time>()
+  for count in first.floor_div(step)..=last.ceil_div(step) {
+    marks.push(closing.clock.time(count * step))
+  }
+
+  marks
+}
+
+table axis_step(span: Int) -> Int {
+  0..=90    => 15
+  91..=240  => 30
+  241..=480 => 60
+  else      => 180
 }

@@ -1,5 +1,5 @@
 // The first screen, through the page.
-import test_tabs { css }
+import test_tabs { BoundingBox, BrowserTab, css }
 import server/scenarios { wait }
 import ./helpers { hire, move_leaving, open_kitchen, texts, wait_until }
 import ./main { play }
@@ -84,4 +84,27 @@ test "everyone sees a job that doesn't fit, and the night isn't called all done"
     expect texts(tab, ".totals dt")[2] == "What fits ends"
       and texts(tab, ".totals dd")[2] == "10:25 PM"
   })
+}
+
+test "the timeline draws each job, station and leaving time where it belongs" with test_tabs {
+  play(() => {
+    k = open_kitchen()
+    tab = k.ann.client.open_tab("/")
+    expect texts(tab, ".mark") == ["9:00 PM", "9:30 PM", "10:00 PM", "10:30 PM", "11:00 PM"]
+    expect texts(tab, ".label") == ["Oven", "Ann", "Bo"]
+    expect minutes_drawn(tab, ".in-use") == [(0, 60)]
+    expect minutes_drawn(tab, ".bar") == [(0, 20), (0, 15), (60, 85), (85, 105)]
+    expect minutes_drawn(tab, ".away") == [(90, 120)]
+  })
+}
+
+// Where each match begins and ends, in minutes along a two-hour axis.
+fn minutes_drawn(tab: BrowserTab, selector: Str) -> List<(Int, Int)> {
+  axis = tab.bounding_box(css(".axis"))
+  tab.bounding_boxes(css(selector))
+    .map(box => (minute_at(box.x, axis), minute_at(box.x + box.width, axis)))
+}
+
+fn minute_at(x: F64, axis: BoundingBox) -> Int {
+  ((x - axis.x) * 120.0 / axis.width).round().to_int() else never
 }

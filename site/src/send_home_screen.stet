@@ -8,6 +8,7 @@ import ../../src/send_home { Outcome, Preview }
 import ./consequences { Consequences }
 import ./layout { Field, Shell }
 import ./reading
+import ./timeline { Timeline }
 import ./wording { clock }
 
 // With no `at`, the person would leave now.
@@ -80,4 +81,9 @@ view Decision(name: Str, outcome: Outcome, preview: Preview) {
     </button>
   </div>
   <Consequences outcome={outcome} preview={preview}/>
+  <Timeline
+    title="The plan afterward"
+    schedule={preview.after}
+    marked={outcome.moves.map(move => move.job_id)}
+  />
 }

@@ -8,6 +8,7 @@ import ./layout { Shell }
 import ./not_started { NotStarted }
 import ./overview { MyJobs, Totals, Unplaced }
 import ./reading
+import ./timeline { Timeline }
 import ./wording { clock }
 
 view TonightScreen() at "/" in Shell {
@@ -50,4 +51,5 @@ view Tonight(board: Board) {
     </hgroup>
     <CrewCards board={board}/>
   </section>
+  <Timeline title="The plan" schedule={board.schedule}/>
 }

@@ -1,0 +1,27 @@
+.scroller { padding: 1rem 2.25rem 1rem 0; overflow-x: auto }
+.timeline { --label-width: 7rem; position: relative; min-width: 58rem; padding-top: 1.75rem }
+
+.axis { position: absolute; inset: 0 0 0 var(--label-width); pointer-events: none }
+.mark { position: absolute; inset-block: 1.4rem 0; border-left: 1px solid var(--border) }
+.mark span { position: absolute; bottom: 100%; translate: -50%; color: var(--muted-foreground); font-size: .75rem; white-space: nowrap }
+.now { position: absolute; z-index: 1; inset-block: 1.4rem 0; border-left: 2px solid var(--tomato) }
+
+.lane { display: grid; grid-template-columns: var(--label-width) 1fr }
+.track { position: relative }
+
+/* The names stay in view while a phone scrolls sideways. */
+.label { position: sticky; z-index: 2; left: 0; align-content: center; padding-inline: 1rem .5rem; overflow: hidden; background: var(--card); text-overflow: ellipsis; white-space: nowrap }
+
+.station-lane { height: 1.375rem; color: var(--muted-foreground); font-size: .75rem }
+.in-use { position: absolute; inset-block: 0; padding-inline-end: .25rem; overflow: hidden; border-bottom: 2px solid var(--tone-ink); text-align: end; text-overflow: ellipsis; white-space: nowrap }
+.station-lane + .person-lane { margin-top: .75rem }
+
+.person-lane { height: 3.25rem }
+.person-lane .label { font-weight: 600 }
+.bar, .away { position: absolute; inset-block: .25rem; display: flex; align-items: center; overflow: hidden; font-size: .75rem; line-height: 1.15 }
+.bar { margin-inline-end: 2px; border-left: 3px solid var(--tone-ink); border-radius: 5px; background: var(--tone); color: var(--tone-ink); font-weight: 550 }
+.bar span { display: -webkit-box; padding-inline: .25rem; overflow: hidden; -webkit-box-orient: vertical; -webkit-line-clamp: 3; text-overflow: ellipsis }
+.bar.marked { outline: 2px solid var(--foreground); outline-offset: -1px }
+
+.away { right: 0; border-left: 2px solid var(--input); background: repeating-linear-gradient(135deg, var(--secondary) 0 5px, var(--card) 5px 10px); color: var(--muted-foreground) }
+.away span { padding-inline: .375rem }
