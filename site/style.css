@@ -12,7 +12,7 @@
 
 body { background: var(--flour) }
 .brand { font-family: var(--font-heading) }
-.brand svg { color: var(--tomato) }
+.brand svg { background: #c8401f; color: white }
 .account { text-decoration: none }
 
 .front-door { padding-top: 10vh }
@@ -43,3 +43,4 @@ fieldset[name=code] { display: contents }
 .tone-6 { --tone: var(--tint-6); --tone-ink: var(--ink-6) }
 
 dialog.form-dialog { width: 26rem }
+.consequences { --gap: 1rem; align-items: start; margin-top: 1rem }

@@ -13,7 +13,8 @@ test "the list shows each station, and who has each job" with test_tabs {
     tab = k.ann.client.open_tab("/list")
     expect texts(tab, ".station h2") == ["Dough table", "Oven"]
     expect texts(tab, ".station .badge") == ["Closed at 9:00 PM", "In use until 10:00 PM"]
-    expect texts(tab, ".job .length") == ["20 min", "15 min", "25 min", "20 min"]
+    expect texts(tab, ".job .length")
+      == ["20 min", "15 min", "25 min", "20 min, not before 10:15 PM"]
     expect tab.is_disabled("Brush oven")
 
     tab.click("Start Scrape dough table")

@@ -18,10 +18,10 @@ test "a manager sees who inherits and what's lost, and picks a time that loses n
       "Ann: Brush oven 10:00 PM to 10:25 PM · was Bo",
     ]
     expect texts(tab, ".lost li")
-      == ["Mop Someone would have to stay until 10:35 PM. Would be lost"]
+      == ["Mop Someone would have to stay until 10:35 PM. Stops fitting"]
 
-    tab.click(css("button", showing: "when no job is lost"))
-    expect texts(tab, ".answer p") == ["No job is lost if Bo leaves at 10:45 PM."]
+    tab.click(css("button", showing: "when they can be spared"))
+    expect texts(tab, ".answer p") == ["Bo can be spared at 10:45 PM."]
     expect tab.count(css(".inherited li, .lost li")) == 0
 
     tab.click(css(".answer button"))
@@ -37,11 +37,11 @@ test "the preview tells a job that would be lost from one that already doesn't f
     k = open_kitchen()
     move_leaving(k.bo, k.bo, "23:00", "21:30")
     tab = k.maria.client.open_tab("/send-home/{k.ann.id}")
-    tab.type("Leaving at", "21:30")
-    expect texts(tab, ".lost .badge") == ["Would be lost", "Already doesn't fit"]
+    tab.type("Or at", "21:30")
+    expect texts(tab, ".lost .badge") == ["Stops fitting", "Already doesn't fit"]
     expect texts(tab, ".answer p") == ["1 job would no longer fit."]
 
-    tab.type("Leaving at", "22:30")
+    tab.type("Or at", "22:30")
     expect tab.is_visible("Ann will already have left by then.")
   })
 }
@@ -50,7 +50,7 @@ test "if the preview changes under a manager's finger, they have to press again"
   play(() => {
     k = open_kitchen()
     tab = k.maria.client.open_tab("/send-home/{k.ann.id}")
-    expect texts(tab, ".answer p") == ["No job is lost if Ann leaves now."]
+    expect texts(tab, ".answer p") == ["Ann can be spared now."]
     move_leaving(k.bo, k.bo, "23:00", "22:00")
     wait(2s)
     tab.click("Send Ann home now")

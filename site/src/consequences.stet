@@ -12,7 +12,7 @@ pub view Consequences(outcome: Outcome, preview: Preview) {
   live knock_on = @handed_over.filter(move => move.from != outcome.person_id)
   live unplaced = preview.after.jobs.filter(job => job.status is :unplaced(_))
 
-  <div class="columns">
+  <div class="columns consequences">
     <section class="card inherited">
       <h2>"Who inherits their jobs"</h2>
       if @inherited.is_empty() {
@@ -60,7 +60,7 @@ view UnplacedRow(job: ListedJob, is_new: Bool) {
     <div>{job.details.name} " " <small>{reason}</small></div>
     " "
     if is_new {
-      <span class="badge danger">"Would be lost"</span>
+      <span class="badge danger">"Stops fitting"</span>
     } else {
       <span class="badge">"Already doesn't fit"</span>
     }

@@ -7,10 +7,10 @@
 .what { flex: 1; min-width: 0; overflow-wrap: anywhere }
 .what p { margin: 0 }
 .job-name { font-weight: 550 }
-.length { font-size: .85em; white-space: nowrap }
+.length { display: inline-block; font-size: .85em }
 .done .job-name { color: var(--muted-foreground); font-weight: 400; text-decoration: line-through }
 
 .job-status { display: block; color: var(--muted-foreground) }
 .job-status :global(svg) { display: inline; width: .9em; height: .9em; margin-inline-end: .25em; vertical-align: -.1em }
 
-.buttons { display: flex; flex: none; align-items: center; gap: .125rem }
+.buttons { display: flex; flex: none; align-items: center; gap: .25rem }

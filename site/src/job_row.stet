@@ -1,7 +1,9 @@
 // One job, with the box that ticks it off and the buttons that the viewer may use on it.
 import icons { Icon }
+import locale
 import ../../src/board { Board }
 import ../../src/schedule { ListedJob }
+import ../../src/state { JobDetails }
 import ../../src/work
 import ./reading
 import ./wording { clock }
@@ -23,7 +25,7 @@ pub view JobRow(job: ListedJob, board: Board, children: view()) {
       <p>
         <span class="job-name">{job.details.name}</span>
         " "
-        <span class="muted length">{wording.work(job.details.minutes)}</span>
+        <span class="muted length">{terms(job.details)}</span>
       </p>
       <JobStatus job={job} now={board.schedule.now.minute}/>
     </div>
@@ -32,6 +34,13 @@ pub view JobRow(job: ListedJob, board: Board, children: view()) {
       children()
     </div>
   </li>
+}
+
+fn terms(details: JobDetails) -> Text {
+  var text = wording.work(details.minutes)
+  if details.not_before is some(time) { text += ", not before {locale.time(time)}" }
+  if details.is_one_off { text += ", tonight only" }
+  text
 }
 
 view JobStatus(job: ListedJob, now: Int) {
@@ -62,7 +71,11 @@ view WorkButtons(job: ListedJob, board: Board) {
   live is_my_turn = job.status is :planned(turn) and turn.person.id == board.viewer.id
 
   if @is_my_turn and job.is_available {
-    <button class="small" aria-label="Start {@name}" on.click={await Server.work.start(job.id)}>
+    <button
+      class="small primary"
+      aria-label="Start {@name}"
+      on.click={await Server.work.start(job.id)}
+    >
       "Start"
     </button>
   }
@@ -75,11 +88,7 @@ view WorkButtons(job: ListedJob, board: Board) {
       "Give back"
     </button>
   } else if job.holder is none and @is_here {
-    <button
-      class="small ghost"
-      aria-label="Claim {@name}"
-      on.click={await Server.work.claim_job(job.id)}
-    >
+    <button class="small" aria-label="Claim {@name}" on.click={await Server.work.claim_job(job.id)}>
       "Claim"
     </button>
   }

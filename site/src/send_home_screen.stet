@@ -6,7 +6,7 @@ import time { TimeOfDay }
 import widgets/toasts
 import ../../src/send_home { Outcome, Preview }
 import ./consequences { Consequences }
-import ./layout { Field, Shell }
+import ./layout { Shell }
 import ./reading
 import ./timeline { Timeline }
 import ./wording { clock }
@@ -28,14 +28,14 @@ view SendHomeScreen(
     </hgroup>
     <a class="button ghost" href="/"><Icon name={icons.arrow_left}/>"Back to tonight"</a>
   </header>
-  <div class="card when">
-    <Field label="Leaving at" type="time" value={edit @at}/>
+  <div class="when">
     <button aria-pressed={@at is none} on.click={@at = none}>"Now"</button>
     if @preview.verdict is :free_at(time) {
       <button aria-pressed={@at == time.clock} on.click={@at = time.clock}>
-        "{clock(time)}, when no job is lost"
+        "{clock(time)}, when they can be spared"
       </button>
     }
+    <label>"Or at" <input type="time" value={edit @at}/></label>
   </div>
   if @preview.outcome is some(outcome) {
     <Decision
@@ -63,7 +63,7 @@ view Decision(name: Str, outcome: Outcome, preview: Preview) {
   <div class="card answer" class.costly={@lost > 0}>
     <p role="status">
       if @lost == 0 {
-        <Icon name={icons.circle_check}/> "No job is lost if {name} leaves {@when}."
+        <Icon name={icons.circle_check}/> "{name} can be spared {@when}."
       } else {
         <Icon name={icons.triangle_alert}/> "{@lost.with_noun("job", "jobs")} would no longer fit."
       }

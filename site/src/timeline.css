@@ -4,7 +4,7 @@
 .axis { position: absolute; inset: 0 0 0 var(--label-width); pointer-events: none }
 .mark { position: absolute; inset-block: 1.4rem 0; border-left: 1px solid var(--border) }
 .mark span { position: absolute; bottom: 100%; translate: -50%; color: var(--muted-foreground); font-size: .75rem; white-space: nowrap }
-.now { position: absolute; z-index: 1; inset-block: 1.4rem 0; border-left: 2px solid var(--tomato) }
+.now { position: absolute; inset-block: 1.4rem 0; border-left: 2px solid var(--tomato) }
 
 .lane { display: grid; grid-template-columns: var(--label-width) 1fr }
 .track { position: relative }
@@ -20,7 +20,7 @@
 .person-lane .label { font-weight: 600 }
 .bar, .away { position: absolute; inset-block: .25rem; display: flex; align-items: center; overflow: hidden; font-size: .75rem; line-height: 1.15 }
 .bar { margin-inline-end: 2px; border-left: 3px solid var(--tone-ink); border-radius: 5px; background: var(--tone); color: var(--tone-ink); font-weight: 550 }
-.bar span { display: -webkit-box; padding-inline: .25rem; overflow: hidden; -webkit-box-orient: vertical; -webkit-line-clamp: 3; text-overflow: ellipsis }
+.bar span { display: -webkit-box; padding-inline: .25rem; overflow: hidden; -webkit-box-orient: vertical; -webkit-line-clamp: 2; text-overflow: ellipsis }
 .bar.marked { outline: 2px solid var(--foreground); outline-offset: -1px }
 
 .away { right: 0; border-left: 2px solid var(--input); background: repeating-linear-gradient(135deg, var(--secondary) 0 5px, var(--card) 5px 10px); color: var(--muted-foreground) }

@@ -36,20 +36,20 @@ view Tonight(board: Board) {
   } else {
     <Totals schedule={board.schedule}/>
   }
-  if @me is some(me) {
-    <MyJobs me={me} board={board}/>
-  } else {
-    <JoinCrewForm person_id={board.viewer.id}/>
-  }
+  if @me is none { <JoinCrewForm person_id={board.viewer.id}/> }
+
+  // Crew come here for their next job, and a manager for who can go.
+  if @me is some(me) and not board.viewer.is_manager { <MyJobs me={me} board={board}/> }
 
   // Until someone is on the crew nothing fits, and saying so of every job wouldn't help.
   if not board.schedule.crew.is_empty() { <Unplaced board={board}/> }
   <section>
     <hgroup>
       <h2>"The crew"</h2>
-      <p>"Each answer is for that person leaving while everyone else stays."</p>
+      <p>"Each answer assumes that everyone else stays. A manager has the last word."</p>
     </hgroup>
     <CrewCards board={board}/>
   </section>
   <Timeline title="The plan" schedule={board.schedule}/>
+  if @me is some(me) and board.viewer.is_manager { <MyJobs me={me} board={board}/> }
 }
