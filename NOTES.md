@@ -49,3 +49,4 @@ The brief leaves these open. This is what the app does until the owner says othe
 - A new list is empty, a typical kitchen's, or a copy of an earlier night's. A copy leaves out the crew, claims, ticks, early closes and jobs marked "tonight only".
 - Someone "can go" if no job that fits now would stop fitting, while everyone else stays. The times that are tried are now and the end of each of their jobs.
 - Someone can be sent home now or at a later time. They keep the claims that still fit, and the rest go back to the plan. Those who inherit a job haven't claimed it, so it can move again.
+- Past nights lists the latest 366 nights. Older ones are kept, and open by their address.

@@ -43,4 +43,4 @@ fieldset[name=code] { display: contents }
 .tone-6 { --tone: var(--tint-6); --tone-ink: var(--ink-6) }
 
 dialog.form-dialog { width: 26rem }
-.consequences { --gap: 1rem; align-items: start; margin-top: 1rem }
+.panels { --gap: 1rem; align-items: start; margin-top: 1rem }

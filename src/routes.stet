@@ -5,6 +5,7 @@ import ./account
 import ./account_mail
 import ./board
 import ./crew
+import ./history
 import ./jobs
 import ./nights
 import ./people
@@ -26,6 +27,7 @@ pub fn add(edit router: backend.Router) {
   account.add_routes(edit router)
   board.add_routes(edit router)
   crew.add_routes(edit router)
+  history.add_routes(edit router)
   jobs.add_routes(edit router)
   nights.add_routes(edit router)
   people.add_routes(edit router)

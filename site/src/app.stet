@@ -5,6 +5,7 @@ import site
 import ./layout { FrontDoor }
 import ./account_screen
 import ./tonight_screen
+import ./history_screens
 import ./list_screen
 import ./people_screen
 import ./reset_screens

@@ -12,7 +12,7 @@ pub view Consequences(outcome: Outcome, preview: Preview) {
   live knock_on = @handed_over.filter(move => move.from != outcome.person_id)
   live unplaced = preview.after.jobs.filter(job => job.status is :unplaced(_))
 
-  <div class="columns consequences">
+  <div class="columns panels">
     <section class="card inherited">
       <h2>"Who inherits their jobs"</h2>
       if @inherited.is_empty() {

@@ -58,6 +58,9 @@ pub view Shell(children: view()) in Layout {
         <NavLink href="/list" is_current={@section == "list"}>
           <Icon name={icons.list_checks}/>"Closing list"
         </NavLink>
+        <NavLink href="/nights" is_current={@section == "nights"}>
+          <Icon name={icons.calendar_days}/>"Past nights"
+        </NavLink>
         if @is_manager {
           <NavLink href="/people" is_current={@section == "people"}>
             <Icon name={icons.users}/>"People"

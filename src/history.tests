@@ -1,0 +1,47 @@
+import test_tabs { css }
+import server/scenarios
+import ./helpers { open_kitchen, texts, wait_until }
+import ./main { play }
+import ./send_home
+import ./work
+
+with scenarios
+
+test "the next morning, everyone can see what was done and what was left" with test_tabs {
+  play(() => {
+    k = open_kitchen()
+    k.ann.client.send(Server.work.set_done(k.mixer, true))
+    k.bo.client.send(Server.work.claim_job(k.mop))
+    wait_until("22:05")
+    k.ann.client.send(Server.work.set_done(k.dough, true))
+    k.maria.client.send(Server.work.set_done(k.oven, true))
+    outcome = k.maria.client.send(Server.send_home.preview(k.ann.id, none)).outcome else never
+    k.maria.client.send(Server.send_home.confirm(calls.Seen.of(outcome)))
+    expect k.bo.client.send(Server.history.list()).is_empty()
+
+    wait_until("07:00")
+    tab = k.bo.client.open_tab("/nights")
+    expect texts(tab, "tbody td, tbody th") == ["Monday, March 1, 2027", "2", "1", "3", "1"]
+    tab.click("Monday, March 1, 2027")
+    expect tab.is_visible("3 of 4 jobs done") and tab.is_visible("List started by Maria")
+    expect texts(tab, ".past-jobs li") == [
+      "Mop Oven Claimed by Bo, not done",
+      "Wash mixer Dough table Ann · 9:00 PM",
+      "Scrape dough table Dough table Ann · 10:05 PM",
+      "Brush oven Oven Maria · 10:05 PM",
+    ]
+    expect texts(tab, ".past-crew li div")
+      == ["Ann Sent home at 10:05 PM · 2 jobs", "Bo Until 11:00 PM · 0 jobs"]
+  })
+}
+
+test "a night that isn't over, or never had a list, says so" with test_tabs {
+  play(() => {
+    tab = open_kitchen().ann.client.open_tab("/nights")
+    expect tab.has_text(css("main"), "A night appears here at 6:00 the next morning.")
+    tab.visit("/nights/2027-03-01")
+    expect tab.is_visible("That night isn't over yet.")
+    tab.visit("/nights/2020-01-01")
+    expect tab.is_visible("There's no list for that night.")
+  })
+}
