@@ -28,7 +28,6 @@ body { background: var(--flour) }
 .sign-in-again::backdrop { background: var(--background) }
 fieldset[name=code] { display: contents }
 
-.short-form { max-width: 28rem }
 .not-started { width: 100%; max-width: 30rem; margin: 6vh auto 0 }
 .not-started > svg { width: 2.5rem; height: 2.5rem; color: var(--tomato) }
 

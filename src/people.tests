@@ -32,9 +32,11 @@ test "an owner invites someone as a manager, demotes them, and disables them"
 
     ann = signed_in("ann")
     expect ann.send(Server.people.list()).size == 2
-    office.click("Make ann@example.com crew")
+    office.click("Options for ann@example.com")
+    office.click("Make crew")
     expect ann.send(Server.people.list()) fails e and e.kind is :forbidden
-    office.click("Disable ann@example.com")
+    office.click("Options for ann@example.com")
+    office.click("Disable account")
     expect ann.send(Server.people.list()) fails e and e.kind is :signed_out
   })
 }

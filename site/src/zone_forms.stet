@@ -33,7 +33,7 @@ pub view ZoneForm() {
 
   if @saved is some(zone) {
     <form
-      class="card short-form"
+      class="card"
       on.submit={
         await Server.nights.set_zone(form)
         form.reset()
