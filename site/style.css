@@ -6,11 +6,10 @@
 :root {
   --radius: 10px;
   --font-heading: "Iowan Old Style", "Palatino Linotype", Palatino, Georgia, serif;
+  --background: light-dark(#faf6ee, #151310);
   --tomato: light-dark(#c8401f, #ff8a68);
-  --flour: light-dark(#faf6ee, var(--background));
 }
 
-body { background: var(--flour) }
 .brand { font-family: var(--font-heading) }
 .brand svg { background: #c8401f; color: white }
 .account { text-decoration: none }
@@ -30,6 +29,10 @@ fieldset[name=code] { display: contents }
 
 .not-started { width: 100%; max-width: 30rem; margin: 6vh auto 0 }
 .not-started > svg { width: 2.5rem; height: 2.5rem; color: var(--tomato) }
+
+.panels .list > li { align-items: center; gap: .75rem }
+.error-page { margin: 12vh auto 0; padding-inline: 1rem; text-align: center }
+.error-page h1 { margin-bottom: 1rem }
 
 .jobs { margin: 0; padding: 0; list-style: none }
 

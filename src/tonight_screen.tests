@@ -81,7 +81,7 @@ test "everyone sees a job that doesn't fit, and the night isn't called all done"
     move_leaving(k.bo, k.bo, "23:00", "22:30")
     wait(2s)
     expect texts(tab, ".unplaced h2, .unplaced .job-name") == ["1 job doesn't fit", "Mop"]
-    expect texts(tab, ".totals dt")[2] == "What fits ends"
+    expect texts(tab, ".totals dt")[2] == "Last job ends"
       and texts(tab, ".totals dd")[2] == "10:25 PM"
   })
 }

@@ -2,7 +2,7 @@
 // import that file here.
 import calls { CallError }
 import site
-import ./layout { FrontDoor }
+import ./layout { FrontDoor, Layout }
 import ./account_screen
 import ./tonight_screen
 import ./history_screens
@@ -17,12 +17,14 @@ const config = site.Config {}
 
 // This takes a screen's place if there's no such address, or if a query that the screen awaits is
 // refused.
-view ErrorPage(error: CallError) at else in FrontDoor {
+view ErrorPage(error: CallError) at else in Layout {
   // If a session has just ended, the layout is already offering a sign-in.
   if error.kind is :signed_out and not Server.session_ended {
-    <SignInForm/>
+    <FrontDoor><SignInForm/></FrontDoor>
   } else {
-    <h1>{error.message}</h1>
-    <a href="/">"Back to tonight"</a>
+    <div class="error-page">
+      <h1>{error.message}</h1>
+      <a href="/">"Back to tonight"</a>
+    </div>
   }
 }

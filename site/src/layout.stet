@@ -20,8 +20,8 @@ pub view Layout(children: view()) {
   if Server.session_ended { <title>"Sign in again"</title> }
 }
 
-// Goes around the screens that a visitor can see.
-pub view FrontDoor(children: view()) in Layout {
+// Goes around what a visitor can see.
+pub view FrontDoor(children: view()) {
   <main class="flow narrow front-door">
     <hgroup>
       <Icon name={icons.pizza}/>
@@ -31,6 +31,8 @@ pub view FrontDoor(children: view()) in Layout {
     children()
   </main>
 }
+
+pub view VisitorLayout(children: view()) in Layout { <FrontDoor>children()</FrontDoor> }
 
 // Goes around the screens that need an account.
 pub view Shell(children: view()) in Layout {

@@ -20,7 +20,7 @@ pub view Totals(schedule: Schedule) {
     </div>
     <div>
       <dt>
-        if @is_incomplete { "What fits ends" } else { "All done by" }
+        if @is_incomplete { "Last job ends" } else { "All done by" }
       </dt>
       <dd>
         if @last_turn is some(turn) { {clock(turn.end)} } else { "–" }

@@ -1,9 +1,9 @@
 // A form that asks for a link by email, and the form that a reset link or an invitation opens.
 import router
 import ../../src/reset
-import ./layout { Field, FrontDoor }
+import ./layout { Field, VisitorLayout }
 
-view ForgotPassword() at "/forgot-password" in FrontDoor {
+view ForgotPassword() at "/forgot-password" in VisitorLayout {
   var is_sent = false
 
   <title>"Forgot your password?"</title>
@@ -28,7 +28,7 @@ view ForgotPassword() at "/forgot-password" in FrontDoor {
 }
 
 // The mailed link is /reset#CODE. Opening a second one in the same tab changes only the code.
-view ChoosePassword() at "/reset" in FrontDoor {
+view ChoosePassword() at "/reset" in VisitorLayout {
   var is_set = false
 
   <title>"Choose a password"</title>

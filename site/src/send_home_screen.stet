@@ -26,7 +26,7 @@ view SendHomeScreen(
       <h1>"Send {person.name} home early?"</h1>
       <p>"Due to leave at {clock(person.leaves)}. Nothing changes until you confirm."</p>
     </hgroup>
-    <a class="button ghost" href="/"><Icon name={icons.arrow_left}/>"Back to tonight"</a>
+    <a class="button ghost wide-only" href="/"><Icon name={icons.arrow_left}/>"Back to tonight"</a>
   </header>
   <div class="when">
     <button aria-pressed={@at is none} on.click={@at = none}>"Now"</button>

@@ -13,7 +13,7 @@
 .label { position: sticky; z-index: 2; left: 0; align-content: center; padding-inline: 1rem .5rem; overflow: hidden; background: var(--card); text-overflow: ellipsis; white-space: nowrap }
 
 .station-lane { height: 1.375rem; color: var(--muted-foreground); font-size: .75rem }
-.in-use { position: absolute; inset-block: 0; padding-inline-end: .25rem; overflow: hidden; border-bottom: 2px solid var(--tone-ink); text-align: end; text-overflow: ellipsis; white-space: nowrap }
+.in-use { position: absolute; inset-block: 2px; padding-inline: .375rem; overflow: hidden; border-radius: 0 4px 4px 0; background: var(--tone); color: var(--tone-ink); line-height: 1.125rem; text-overflow: ellipsis; white-space: nowrap }
 .station-lane + .person-lane { margin-top: .75rem }
 
 .person-lane { height: 3.25rem }
