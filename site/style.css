@@ -15,8 +15,8 @@
 .account { text-decoration: none }
 
 .front-door { padding-top: 10vh }
-.front-door > hgroup { text-align: center }
-.front-door > hgroup svg { width: 3.5rem; height: 3.5rem; margin-inline: auto; color: var(--tomato) }
+.front-door > hgroup { display: grid; justify-items: center; margin-bottom: 1.5rem; text-align: center }
+.front-door > hgroup svg { width: 3.5rem; height: 3.5rem; color: var(--tomato) }
 .front-door .name { font: 700 2rem var(--font-heading); color: var(--foreground) }
 
 .sign-in { width: 100%; max-width: 24rem; margin-inline: auto }

@@ -5,6 +5,7 @@
 .mark { position: absolute; inset-block: 1.4rem 0; border-left: 1px solid var(--border) }
 .mark span { position: absolute; bottom: 100%; translate: -50%; color: var(--muted-foreground); font-size: .75rem; white-space: nowrap }
 .now { position: absolute; inset-block: 1.4rem 0; border-left: 2px solid var(--tomato) }
+.now::before { content: ""; position: absolute; top: -.25rem; left: -5px; width: 8px; height: 8px; border-radius: 50%; background: var(--tomato) }
 
 .lane { display: grid; grid-template-columns: var(--label-width) 1fr }
 .track { position: relative }
