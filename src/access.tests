@@ -2,6 +2,7 @@ import server/access_test { Customer }
 import server/scenarios { anonymous }
 import server/two_worlds
 import ./account { joined, signed_in }
+import ./helpers { open_kitchen }
 import ./main { play }
 import ./people { invited }
 
@@ -17,12 +18,12 @@ test "each route is only for those who may use it" with scenarios {
 test "only managers can tell what a member's email address is" with scenarios {
   set_time_limit(5m)
   two_worlds.run(play, worlds => {
-    (admin, (bo, _)) = (signed_in("admin"), invited("bo"))
+    (admin, bo) = (signed_in("admin"), open_kitchen().bo.client)
     _ = worlds.secretly_either(
       owner: admin,
       outsiders: [bo, anonymous()],
-      () => admin.post_call(Server.people.invite("Ann", "ann@example.com", :crew)),
-      () => admin.post_call(Server.people.invite("Ann", "amy@example.com", :crew)),
+      () => admin.post_call(Server.people.invite("Cy", "cy@example.com", :crew)),
+      () => admin.post_call(Server.people.invite("Cy", "cyrus@example.com", :crew)),
     )
   })
 }
