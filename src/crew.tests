@@ -1,8 +1,10 @@
 import server/scenarios
+import ./board { plan_seen_by }
 import ./helpers { hire, move_leaving, open_kitchen }
 import ./kitchen_clock { at }
 import ./main { play }
 import ./people
+import ./work
 
 with scenarios
 
@@ -53,5 +55,21 @@ test "someone whose account is disabled comes off the crew, and can't be put bac
 
     manager.send(Server.people.set_disabled(k.ann.id, false))
     expect manager.send(Server.crew.not_on_crew()).map(it => it.name) == ["Ann", "Maria", "Owner"]
+  })
+}
+
+test "coming off the crew frees someone's unfinished jobs, and no others" {
+  play(() => {
+    k = open_kitchen()
+    for id in [copy k.dough, copy k.mixer] { k.ann.client.send(Server.work.claim_job(id)) }
+    k.ann.client.send(Server.work.set_done(k.mixer, true))
+    k.bo.client.send(Server.work.claim_job(k.mop))
+    k.ann.client.send(Server.crew.remove(k.ann.id, Seen.of(at("22:30"))))
+    expect plan_seen_by(k.bo.client) == [
+      "Scrape dough table: Bo 21:00-21:20",
+      "Wash mixer: done by Ann at 21:00",
+      "Brush oven: Bo 22:35-23:00",
+      "Mop: Bo 22:15-22:35",
+    ]
   })
 }

@@ -14,6 +14,7 @@ test "the small hours belong to the night before" {
   expect "{new_york("2027-03-02T05:59:00-05:00").date}" == "2027-03-01"
   expect "{new_york("2027-03-02T06:00:00-05:00").date}" == "2027-03-02"
   expect minutes_between(new_york("2027-03-01T20:00:00-05:00"), "23:00", "00:30") == 90
+  expect minutes_between(new_york("2027-03-01T20:00:00-05:00"), "06:00", "05:59") == 1439
 }
 
 test "a night on which the clocks go forward is an hour shorter" {

@@ -1,8 +1,10 @@
 // Sending someone home, through the page.
 import test_tabs { css }
 import server/scenarios { wait }
-import ./helpers { move_leaving, open_kitchen, texts }
+import ./helpers { hire, move_leaving, open_kitchen, texts }
+import ./kitchen_clock { at }
 import ./main { play }
+import ./crew
 
 with scenarios
 
@@ -69,5 +71,25 @@ test "crew have no link to the preview, and are told why if they go there" with 
     expect not tab.is_visible("Preview sending Ann home")
     tab.visit("/send-home/{k.ann.id}")
     expect texts(tab, "h1") == ["You don't have permission to do that."]
+  })
+}
+
+test "the preview shows the jobs that move to make room, and marks them on the new plan"
+    with test_tabs {
+  play(() => {
+    k = open_kitchen()
+    cy = hire("Cy", :crew)
+    cy.client.send(Server.crew.add(cy.id, at("23:30")))
+    tab = k.maria.client.open_tab("/send-home/{k.ann.id}")
+
+    // Before, Ann has the dough table, Bo the mixer and the mop, and Cy the oven.
+    expect texts(tab, ".inherited h3, .inherited li div") == [
+      "Bo: Scrape dough table 9:00 PM to 9:20 PM · was Ann",
+      "Other jobs that would move",
+      "Cy: Wash mixer 9:00 PM to 9:15 PM · was Bo",
+    ]
+    expect texts(tab, ".person-lane .label, .bar")
+      == ["Bo", "Scrape dough table", "Mop", "Cy", "Wash mixer", "Brush oven"]
+    expect texts(tab, ".bar.marked") == ["Scrape dough table", "Wash mixer"]
   })
 }

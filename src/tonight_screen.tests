@@ -108,3 +108,14 @@ fn minutes_drawn(tab: BrowserTab, selector: Str) -> List<(Int, Int)> {
 fn minute_at(x: F64, axis: BoundingBox) -> Int {
   ((x - axis.x) * 120.0 / axis.width).round().to_int() else never
 }
+
+test "someone's jobs are listed in the order that they'll do them" with test_tabs {
+  play(() => {
+    k = open_kitchen()
+    move_leaving(k.ann, k.ann, "22:30", "21:00")
+    tab = k.bo.client.open_tab("/")
+    tab.click("Claim Wash mixer")
+    expect texts(tab, ".mine .job-name")
+      == ["Wash mixer", "Scrape dough table", "Brush oven", "Mop"]
+  })
+}

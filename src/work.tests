@@ -80,6 +80,15 @@ test "nobody gets a job that they don't have time for, or that squeezes out one 
   })
 }
 
+test "a claim that has stopped fitting doesn't keep someone from another job" {
+  play(() => {
+    k = open_kitchen()
+    claims(k.ann, k.oven)
+    move_leaving(k.ann, k.ann, "22:30", "22:00")
+    claims(k.ann, k.dough)
+  })
+}
+
 test "a job can't be started or ticked off while its station is in use" {
   play(() => {
     k = open_kitchen()
