@@ -76,16 +76,23 @@ fn Closing.tasks(self) -> List<Task> {
   tasks
 }
 
+// Whether a task says just what its job and its station do.
 spec fn Closing.is_faithful(self, task: Task) -> Bool {
   @jobs.get(task.id) is some(job)
     and @stations.get(job.details.station_id) is some(station)
     and task.ready >= @clock.minute(station.closes())
     and (if job.details.not_before is some(held) { task.ready >= @clock.minute(held) })
     and (if job.progress is :waiting { task.minutes == job.details.minutes })
+    and (task.ready == @clock.minute(station.closes())
+      or (job.details.not_before is some(later) and task.ready == @clock.minute(later)))
     and task.holder == job.holder
 }
 
 fn Closing.workers(self) -> List<Worker> {
+  claim every id, _ in @shifts {
+    any worker in result { worker.id == id }
+  }
+
   claim every worker in result {
     @shifts.get(worker.id) is some(shift) and worker.leaves == @clock.minute(shift.leaves)
   }

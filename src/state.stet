@@ -23,7 +23,12 @@ pub data StationDetails { name: Title, closes: TimeOfDay }
 // An early close is kept apart from the usual time, so that the next night doesn't inherit it.
 pub data Station { details: StationDetails, closed_early: TimeOfDay? = none }
 
-pub fn Station.closes(self) -> TimeOfDay { @closed_early else @details.closes }
+pub fn Station.closes(self) -> TimeOfDay {
+  // The plan and its claims both call this, so only this claim would notice a mistake in it.
+  claim if @closed_early is some(early) { result == early } else { result == @details.closes }
+
+  @closed_early else @details.closes
+}
 
 // What a job is. `not_before` holds it back after its station has closed, as while an oven cools.
 pub data JobDetails {
