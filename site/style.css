@@ -14,7 +14,7 @@
 .brand svg { background: #c8401f; color: white }
 .account { text-decoration: none }
 
-.front-door { padding-top: 10vh }
+.front-door { max-width: 27rem; margin-inline: auto; padding: 10vh 1.5rem 2rem }
 .front-door > hgroup { display: grid; justify-items: center; margin-bottom: 1.5rem; text-align: center }
 .front-door > hgroup svg { width: 3.5rem; height: 3.5rem; color: var(--tomato) }
 .front-door .name { font: 700 2rem var(--font-heading); color: var(--foreground) }

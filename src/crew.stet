@@ -74,6 +74,7 @@ export mutation remove(
 pub fn take_off(edit db: State, date: Date, person_id: Str) {
   db.shifts.remove((date, person_id))
   for (_, id) in db.jobs.all().under(date).keys() {
+    // The only rows that change are this night's unfinished jobs of theirs.
     invariant every key: (Date, Text) {
       spec (was, job) = ((old db).jobs.row(key), db.jobs.row(key))
       job == was
