@@ -1,13 +1,7 @@
 # Notes
 
 ## Open questions
-The brief leaves these open. This is what the app does until the owner says otherwise.
-
-- **Who counts as "the manager"?** Anyone with the role of manager or owner, since shifts have different managers.
-- **Does a claim outrank the plan?** Yes. Claimed jobs are placed first, with whoever claimed them, and the remaining jobs fill the gaps. A claimed job that stops fitting is shown as unplaced, and stays claimed until its claimer or a manager lets it go.
-- **May a manager send someone home when a job then wouldn't fit?** Yes, after seeing which. The job stays on the list as unplaced.
-- **May staff move their own leaving time earlier?** Yes, since they enter it. Their claims stay theirs, and whatever no longer fits is shown to everyone.
-- **May a job be ticked off while its station is still in use?** No, since the station would get dirty again. A manager can close the station early.
+There are none.
 
 ## Rules that must always hold
 
@@ -16,6 +10,8 @@ The brief leaves these open. This is what the app does until the owner says othe
 - **Crew** see tonight's list, its plan and earlier nights. They enter their own leaving time, claim free jobs, and start, tick off or give back their own.
 - **Managers** also start the night's list, edit its stations and jobs, set anyone's leaving time, reassign any job, send people home, and invite crew.
 - **Owners** also give out roles.
+- "The manager" is anyone with the role of manager or owner, since shifts have different managers.
+- Staff may move their own leaving time earlier. Their claims stay theirs, and whatever no longer fits is shown to everyone.
 - Only managers and owners see email addresses.
 
 ### The plan
@@ -24,6 +20,7 @@ The brief leaves these open. This is what the app does until the owner says othe
 - Nobody is given two jobs at once.
 - Every unfinished job is either placed once or shown as unplaced. None disappears.
 - A claimed job is never planned for anyone else.
+- A claim outranks the plan. Claimed jobs are placed first, with whoever claimed them, and the remaining jobs fill the gaps. A claimed job that stops fitting is shown as unplaced, and stays claimed until its claimer or a manager lets it go.
 - The remaining jobs are placed in order of availability, each with whoever can finish it first.
 - A job is only unplaced if nobody who may do it has a long enough gap.
 
@@ -31,6 +28,8 @@ The brief leaves these open. This is what the app does until the owner says othe
 - Only a manager can reassign, or otherwise change, a job that someone else has claimed or ticked off.
 - Crew can't claim a job in someone else's name, or set someone else's leaving time.
 - Only a manager can change the stations, or what a job is.
+- A job can't be ticked off while its station is still in use, since the station would get dirty again. A manager can close the station early.
+- A manager may send someone home when a job then wouldn't fit, after seeing which. The job stays on the list as unplaced.
 - Sending someone home does what its preview showed. If the outcome has changed since, nothing is saved.
 - A night that's over never changes.
 
