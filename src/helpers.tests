@@ -61,11 +61,11 @@ pub fn wait_until(clock: Str) {
   wait(Duration.from_ms(ahead.floor_mod(24h.ms())))
 }
 
-fn add_station(manager: Person, name: Str, closes: Str) -> Text {
+pub fn add_station(manager: Person, name: Str, closes: Str) -> Text {
   manager.client.send(Server.stations.add(StationDetails { name, closes: at(closes) }))
 }
 
-fn add_job(
+pub fn add_job(
   manager: Person,
   name: Str,
   station_id: Str,

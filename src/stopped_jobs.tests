@@ -1,0 +1,219 @@
+// A started job stops when a manager's change means that it can't be worked on yet.
+import calls { Edit }
+import test_tabs { BrowserTab }
+import server/scenarios
+import ./board { plan_seen_by }
+import ./helpers { Person, add_job, add_station, hire, texts, wait_until }
+import ./kitchen_clock { at }
+import ./main { play }
+import ./schedule { Schedule }
+import ./state { JobDetails, StationDetails }
+import ./crew
+import ./jobs
+import ./nights
+import ./send_home
+import ./stations
+import ./work
+
+with scenarios
+
+// Maria is the manager. The other fields are the ids of two stations and two jobs.
+data SlowNight { maria: Person, bo: Person, dough: Text, oven: Text, scrape: Text, brush: Text }
+
+// It's 9:00 PM. Bo is the only crew, and leaves at 11:00. The jobs are:
+//
+//     Scrape  20 min  from 9:00, when the dough table closes
+//     Brush   25 min  from 10:00, when the oven closes
+//     Mop     20 min  from 10:15, though its station is the oven
+fn slow_night() -> SlowNight {
+  (maria, bo) = (hire("Maria", :manager), hire("Bo", :crew))
+  wait_until("21:00")
+  maria.client.send(Server.nights.start(:blank))
+  bo.client.send(Server.crew.add(bo.id, at("23:00")))
+  (dough, oven) = (add_station(maria, "Dough table", "21:00"), add_station(maria, "Oven", "22:00"))
+  (scrape, brush) = (add_job(maria, "Scrape", dough, 20), add_job(maria, "Brush", oven, 25))
+  _ = add_job(maria, "Mop", oven, 20, not_before: "22:15")
+  SlowNight { maria, bo, dough, oven, scrape, brush }
+}
+
+fn SlowNight.schedule(self) -> Schedule {
+  (@maria.client.send(Server.board.tonight()) else panic("there's no list")).schedule
+}
+
+fn SlowNight.plan(self) -> List<Text> { plan_seen_by(@bo.client) }
+fn SlowNight.start(self, id: Str) { @bo.client.send(Server.work.start(id)) }
+fn SlowNight.tick(self, id: Str) { @bo.client.send(Server.work.set_done(id, true)) }
+
+fn SlowNight.close_oven_early(self, is_closed: Bool) {
+  @maria.client.send(Server.stations.set_closed_early(@oven, is_closed))
+}
+
+fn SlowNight.set_closing(self, id: Str, closes: Str) {
+  saved = (@schedule().stations.first_where(station => station.id == id) else never).details
+  change = Edit.of(saved, StationDetails { ..saved, closes: at(closes) })
+  _ = @maria.client.send(Server.stations.update(id, change))
+}
+
+fn SlowNight.edit_job(self, id: Str, make_edit: fn(edit JobDetails)) {
+  saved = (@schedule().jobs.first_where(job => job.id == id) else never).details
+  var details = copy saved
+  make_edit(edit details)
+  _ = @maria.client.send(Server.jobs.update(id, Edit.of(saved, details)))
+}
+
+// Bo starts brushing when the oven closes early at 9:20, and it's back in use at 9:25.
+fn SlowNight.interrupt_brushing(self) {
+  wait_until("21:20")
+  @close_oven_early(true)
+  @start(@brush)
+  wait_until("21:25")
+  @close_oven_early(false)
+}
+
+fn SlowNight.bos_screen_at(self, clock: Str) -> BrowserTab {
+  wait_until(clock)
+  @bo.client.open_tab("/")
+}
+
+fn own_jobs(tab: BrowserTab) -> List<Text> { texts(tab, ".mine .job-status") }
+
+fn work_left_and_verdict(tab: BrowserTab) -> List<Text> {
+  [texts(tab, ".totals dd")[1], texts(tab, ".verdict")[0]]
+}
+
+test "a job at a reopened station needs all its minutes when that closes again" with test_tabs {
+  play(() => {
+    night = slow_night()
+    night.tick(night.scrape)
+    night.interrupt_brushing()
+    tab = night.bos_screen_at("22:00")
+    expect own_jobs(tab) == ["Claimed by Bo · 10:00 PM", "Planned for Bo · 10:25 PM"]
+    expect night.plan()[1..] == ["Brush: Bo 22:00-22:25", "Mop: Bo 22:25-22:45"]
+    expect tab.is_visible("Start Brush")
+    expect work_left_and_verdict(tab) == ["45 min", "Can go at 10:45 PM"]
+
+    too_soon = night.maria.client.send(Server.send_home.preview(night.bo.id, at("22:35")))
+    expect too_soon.outcome?.unplaced.size == 1
+  })
+}
+
+test "a stopped job counts from when it's started again" with test_tabs {
+  play(() => {
+    night = slow_night()
+    night.tick(night.scrape)
+    night.interrupt_brushing()
+    wait_until("22:05")
+    night.start(night.brush)
+    tab = night.bos_screen_at("22:15")
+    expect own_jobs(tab) == ["Bo is on it · until 10:30 PM", "Planned for Bo · 10:30 PM"]
+    expect night.plan()[1..] == ["Brush: Bo since 22:05", "Mop: Bo 22:30-22:50"]
+    expect work_left_and_verdict(tab) == ["35 min", "Can go at 10:50 PM"]
+  })
+}
+
+test "someone who starts another job in the meantime is only on that one" with test_tabs {
+  play(() => {
+    night = slow_night()
+    night.interrupt_brushing()
+    wait_until("21:55")
+    night.start(night.scrape)
+    tab = night.bos_screen_at("22:00")
+    expect night.plan()
+      == ["Scrape: Bo since 21:55", "Brush: Bo 22:15-22:40", "Mop: Bo 22:40-23:00"]
+    expect own_jobs(tab)[0] == "Bo is on it · until 10:15 PM"
+    expect work_left_and_verdict(tab) == ["1 h", "Needed to the end"]
+    expect night.start(night.brush) fails e
+      and e.message == "Finish or give back the job that you've started first."
+  })
+}
+
+test "a job stays stopped when its station is closed early again" with test_tabs {
+  play(() => {
+    night = slow_night()
+    night.tick(night.scrape)
+    night.interrupt_brushing()
+    wait_until("21:30")
+    night.close_oven_early(true)
+    expect night.plan()[1] == "Brush: Bo 21:30-21:55"
+    expect own_jobs(night.bo.client.open_tab("/"))[0] == "Claimed by Bo · 9:30 PM"
+  })
+}
+
+test "a later closing time stops a job, and so does a later time of its own" with test_tabs {
+  play(() => {
+    night = slow_night()
+    night.start(night.scrape)
+    wait_until("21:05")
+    if each(true, false) {
+      night.set_closing(night.dough, "21:30")
+    } else {
+      night.edit_job(night.scrape, job => { job.not_before = at("21:30") })
+    }
+
+    tab = night.bos_screen_at("21:30")
+    expect night.plan()[0] == "Scrape: Bo 21:30-21:50"
+    expect own_jobs(tab)[0] == "Claimed by Bo · 9:30 PM"
+    expect work_left_and_verdict(tab)[0] == "1 h 5 min"
+  })
+}
+
+test "a job stays stopped when the manager takes the change back" with test_tabs {
+  play(() => {
+    night = slow_night()
+    night.start(night.scrape)
+    wait_until("21:05")
+    night.set_closing(night.dough, "21:30")
+    wait_until("21:10")
+    night.set_closing(night.dough, "21:00")
+    expect night.plan()[0] == "Scrape: Bo 21:10-21:30"
+    expect own_jobs(night.bo.client.open_tab("/"))[0] == "Claimed by Bo · 9:10 PM"
+  })
+}
+
+test "moving a job to a station that's in use stops it" with test_tabs {
+  play(() => {
+    night = slow_night()
+    night.start(night.scrape)
+    wait_until("21:05")
+    night.edit_job(night.scrape, job => { job.station_id = night.oven })
+    tab = night.bos_screen_at("22:00")
+    expect night.plan() == [
+      "Scrape: Bo 22:00-22:20",
+      "Brush: Bo 22:20-22:45",
+      "Mop: Everyone who stays late enough is busy.",
+    ]
+    expect own_jobs(tab) == ["Claimed by Bo · 10:00 PM", "Planned for Bo · 10:20 PM"]
+  })
+}
+
+test "a change that leaves a job available doesn't interrupt it" with test_tabs {
+  play(() => {
+    night = slow_night()
+    wait_until("21:10")
+    night.start(night.scrape)
+    wait_until("21:15")
+    night.set_closing(night.dough, "21:15")
+    expect own_jobs(night.bo.client.open_tab("/"))[0] == "Bo is on it · until 9:30 PM"
+  })
+}
+
+test "a job that's ticked off stays so when its station is back in use" {
+  play(() => {
+    night = slow_night()
+    night.start(night.scrape)
+    night.tick(night.scrape)
+    night.set_closing(night.dough, "21:30")
+    expect night.plan()[0] == "Scrape: done by Bo at 21:00"
+  })
+}
+
+test "a time zone in which its station is still in use stops a job" {
+  play(() => {
+    night = slow_night()
+    night.start(night.scrape)
+    wait_until("21:05")
+    night.maria.client.send(Server.nights.set_zone("Atlantic/Cape_Verde"))  // It's 8:05 PM there.
+    wait_until("22:00")
+    expect night.plan()[0] == "Scrape: Bo 21:00-21:20"
+  })
+}
