@@ -108,8 +108,7 @@ fn Closing.workers(self) -> List<Worker> {
 // The earliest that a job can start.
 pub fn Closing.ready(self, job: Job) -> Minute {
   station = @stations.get(job.details.station_id) else panic("a job's station exists")
-  closes = @clock.minute(station.closes())
-  if job.details.not_before is some(held) { max(closes, @clock.minute(held)) } else { closes }
+  job.ready(station, @clock)
 }
 
 pub fn Closing.leaves(self, person_id: Str) -> Minute? {

@@ -3,7 +3,7 @@ import time { Date, TimeOfDay }
 import server/members
 import server/saved_state
 import server/store
-import ./kitchen_clock { KitchenClock }
+import ./kitchen_clock { KitchenClock, Minute, minute_of }
 import ./planner { Minutes }
 import ./roles { Role }
 
@@ -45,6 +45,17 @@ pub type Progress = waiting | started(at: Moment) | done(by: Text, at: Moment)
 pub data Job { details: JobDetails, holder: Text? = none, progress: Progress = :waiting }
 
 pub fn Job.is_done(self) -> Bool { @progress is :done(..) }
+
+// The id of whoever has started it, until it's ticked off or stops.
+pub fn Job.started_by(self) -> Text? {
+  if @progress is :started(_) { @holder } else { none }
+}
+
+// The earliest that it can start, given its station.
+pub fn Job.ready(self, station: Station, clock: KitchenClock) -> Minute {
+  closes = clock.minute(station.closes())
+  if @details.not_before is some(held) { max(closes, clock.minute(held)) } else { closes }
+}
 
 // The id of someone other than this person who has claimed the job or ticked it off.
 pub fn Job.other_owner(self, person_id: Str) -> Text? {
@@ -91,6 +102,15 @@ pub State is store.Tables
 // The clock of the night that's under way.
 pub fn State.clock(self, now: Moment) -> KitchenClock {
   KitchenClock.at(@zone, now) else panic("only a known zone is saved")
+}
+
+// Whether a job is saved as started, though it can't be worked on in the present minute.
+fn State.must_stop(self, date: Date, id: Str, now: Moment) -> Bool {
+  job = @jobs.get((date, id)) else return false
+  if job.progress is not :started(_) { return false }
+
+  station = @stations.get((date, job.details.station_id)) else return true
+  job.ready(station, @clock(now)) > minute_of(now)
 }
 
 // A loop that writes one night's rows keeps this, which shows that it leaves the others alone.
@@ -159,6 +179,32 @@ pub State is saved_state.Stored {
       and shifts.all_changes(before.shifts, (key, _, _) => key.0 == tonight)
     kept_history = tx.keeps_rule("only tonight's list can change", only_tonight)
     proved require kept_history
+
+    // This looks at all of tonight's jobs, since a change to a station or the zone edits none.
+    job_ids = jobs.all().under(tonight).keys().map(key => key.1)
+    only_available = job_ids.all(id => {
+      not after.must_stop(tonight, id, tx.now) or before.must_stop(tonight, id, tx.now)
+    })
+
+    kept_stops = tx.keeps_rule("a job that isn't available doesn't stay started", only_available)
+    proved require kept_stops
+
+    only_afresh = jobs.all_changes(before.jobs, (_, was, job) => {
+      some(:started(at)) = job?.progress else return true
+      at == tx.now or (was?.progress == job?.progress and was?.holder == job?.holder)
+    })
+
+    kept_starts = tx.keeps_rule("a job counts from when it was last started", only_afresh)
+    proved require kept_starts
+
+    only_one_each = jobs.all_changes(before.jobs, (key, was, job) => {
+      person_id = job?.started_by() else return true
+      was?.started_by() == person_id
+        or job_ids.all(id => id == key.1 or jobs.get((tonight, id))?.started_by() != person_id)
+    })
+
+    kept_hands = tx.keeps_rule("nobody has two started jobs", only_one_each)
+    proved require kept_hands
   }
 
   fn invariants(before: State, after: State, edit checks: saved_state.Checks) {

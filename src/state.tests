@@ -2,8 +2,7 @@
 // one were weakened.
 
 // Returns whether the rules let this person make the edit. Maria is the only manager.
-fn is_allowed(user_id: Str, make_edit: fn(edit State)) -> Bool {
-  before = sample()
+fn is_allowed(user_id: Str, before: State = sample(), make_edit: fn(edit State)) -> Bool {
   role = if user_id == "maria" { Role.manager } else { Role.crew }
   var after = copy before, tx = saved_state.fake_tx(user_id, evening, role.rank())
   make_edit(edit after)
@@ -80,4 +79,62 @@ test "a job always has a station" {
   lost = Job { details: JobDetails { ..scrape.details, station_id: "nowhere" } }
   expect not is_allowed("maria", db => db.jobs.put((tonight, "scrape"), lost))
   expect not is_allowed("maria", db => db.stations.remove((tonight, "oven")))
+}
+
+fn started(holder: Str, at: Moment = evening) -> Job {
+  Job { ..scrape, holder, progress: :started(at) }
+}
+
+// Ann began scraping when the oven closed, and it's now five minutes later.
+fn with_ann_scraping() -> State {
+  var db = sample()
+  db.stations.put((tonight, "oven"), closed_at(evening - 5m))
+  db.jobs.put((tonight, "scrape"), started("ann", at: evening - 5m))
+  db
+}
+
+fn closed_at(moment: Moment) -> Station {
+  Station { details: StationDetails { name: "Oven", closes: time.time_of_day(moment) } }
+}
+
+test "a job doesn't stay started once its earliest start is later than now" {
+  (before, closes) = (with_ann_scraping(), each(evening, evening + 1m))
+  is_available = closes == evening
+  expect is_allowed("maria", before: before, db => {
+    db.stations.put((tonight, "oven"), closed_at(closes))
+  }) == is_available
+
+  expect is_allowed("maria", before: before, db => {
+    _ = db.jobs.update((tonight, "scrape"), job => {
+      job.details.not_before = time.time_of_day(closes)
+    })
+  }) == is_available
+
+  expect not is_allowed("maria", before: before, db => { db.zone = "Atlantic/Azores" })
+}
+
+test "a start can't be backdated, or passed on to someone else" {
+  key = (tonight, Text("scrape"))
+  earlier = evening - 5m
+  expect is_allowed("ann", db => db.jobs.put(key, started("ann")))
+  expect not is_allowed("ann", db => db.jobs.put(key, started("ann", at: earlier)))
+  expect not is_allowed("maria", before: with_ann_scraping(), db => {
+    db.jobs.put(key, started("bo", at: earlier))
+  })
+}
+
+test "nobody has two started jobs in a night" {
+  var before = with_ann_scraping()
+  before.jobs.put((yesterday, "scrape"), started("bo", at: evening - 24h))
+  who = each("ann", "bo")
+  expect is_allowed("maria", before: before, db => db.jobs.put((tonight, "claimed"), started(who)))
+    == (who == "bo")
+}
+
+test "rows that were saved before the rules about started jobs don't block other changes" {
+  var before = with_ann_scraping()
+  before.jobs.put((tonight, "claimed"), started("ann"))
+  before.stations.put((tonight, "oven"), closed_at(evening + 1h))
+  expect is_allowed("bo", before: before, db => db.shifts.put((tonight, "bo"), shift))
+  expect is_allowed("ann", before: before, db => db.jobs.put((tonight, "claimed"), scrape))
 }

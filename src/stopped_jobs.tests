@@ -3,7 +3,7 @@ import calls { Edit }
 import test_tabs { BrowserTab }
 import server/scenarios
 import ./board { plan_seen_by }
-import ./helpers { Person, add_job, add_station, hire, texts, wait_until }
+import ./helpers { Person, add_job, add_station, hire, move_leaving, texts, wait_until }
 import ./kitchen_clock { at }
 import ./main { play }
 import ./schedule { Schedule }
@@ -215,5 +215,134 @@ test "a time zone in which its station is still in use stops a job" {
     night.maria.client.send(Server.nights.set_zone("Atlantic/Cape_Verde"))  // It's 8:05 PM there.
     wait_until("22:00")
     expect night.plan()[0] == "Scrape: Bo 21:00-21:20"
+  })
+}
+
+// ## Against a plain model
+// Its times are minutes after 9:00 PM. There are few of them, so that they often tie.
+
+type Which = Int where 0 <= it <= 1  // the dough table and Scrape, or the oven and Brush
+type Tens = Int where 0 <= it <= 3
+
+type Step =
+  | wait_ten_minutes
+  | start(job: Which)
+  | tick(job: Which)
+  | close_oven_early(Bool)
+  | set_closing(station: Which, Tens)
+  | set_not_before(job: Which, Tens)
+  | move_job(job: Which, station: Which)
+
+type Steps = List<Step> where it.size <= 12
+
+data ModelJob {
+  station: Which,
+  minutes: Int,
+  not_before: Int = 0,
+  is_claimed: Bool = false,
+  started: Int? = none,
+  is_done: Bool = false,
+}
+
+data Model {
+  now: Int = 0,
+  closes: List<Int> = [0, 60],
+  oven_closed_early: Int? = none,
+  jobs: List<ModelJob> = [
+    ModelJob { station: 0, minutes: 20 },
+    ModelJob { station: 1, minutes: 25 },
+  ],
+}
+
+fn Model.is_closed(self, station: Which) -> Bool {
+  (station == 1 and @oven_closed_early is not none) or @closes[station] <= @now
+}
+
+fn Model.is_available(self, job: Which) -> Bool {
+  @is_closed(@jobs[job].station) and @jobs[job].not_before <= @now
+}
+
+// Returns false if the step is refused.
+fn Model.take_step(edit self, step: Step) -> Bool {
+  match step {
+    :wait_ten_minutes => @now += 10
+    :start(job) => if @jobs[job].started is none {
+      is_busy = @jobs.any(other => other.started is not none)
+      if is_busy or @jobs[job].is_done or not @is_available(job) { return false }
+      @jobs[job].started = @now
+      @jobs[job].is_claimed = true
+    }
+    :tick(job) => if not @jobs[job].is_done {
+      if not @is_available(job) { return false }
+      @jobs[job].started = none
+      @jobs[job].is_done = true
+    }
+    :close_oven_early(true) => if not @is_closed(1) { @oven_closed_early = @now }
+    :close_oven_early(false) => @oven_closed_early = none
+    :set_closing(station, tens) => {
+      if station == 1 and @closes[1] != tens * 10 { @oven_closed_early = none }
+      @closes[station] = tens * 10
+    }
+    :set_not_before(job, tens) => @jobs[job].not_before = tens * 10
+    :move_job(job, station) => @jobs[job].station = station
+  }
+
+  for job in 0..2 {
+    if not @is_available(job) { @jobs[job].started = none }
+  }
+
+  true
+}
+
+fn SlowNight.take_step(self, step: Step) {
+  (job_ids, station_ids) = ([copy @scrape, copy @brush], [copy @dough, copy @oven])
+  match step {
+    :wait_ten_minutes => scenarios.wait(10m)
+    :start(job) => @start(job_ids[job])
+    :tick(job) => @tick(job_ids[job])
+    :close_oven_early(is_closed) => @close_oven_early(is_closed)
+    :set_closing(station, tens) => @set_closing(station_ids[station], "21:{tens}0")
+    :set_not_before(job, tens) =>
+      @edit_job(job_ids[job], it => { it.not_before = at("21:{tens}0") })
+    :move_job(job, station) =>
+      @edit_job(job_ids[job], it => { it.station_id = station_ids[station] })
+  }
+}
+
+fn SlowNight.expect_as_in(self, model: Model) {
+  shown = @schedule()
+  for i, id in [copy @scrape, copy @brush] {
+    (job, modeled) = (shown.jobs.first_where(it => it.id == id) else never, copy model.jobs[i])
+    expect job.holder?.id == if modeled.is_claimed { some(copy @bo.id) } else { none }
+    if modeled.is_done {
+      expect job.status is :done(..)
+    } else if modeled.started is some(started) {
+      expect job.status is :under_way(turn)
+        and turn.end.minute - shown.now.minute == max(1, started + modeled.minutes - model.now)
+    } else {
+      expect job.status is :planned(turn) and turn.end.minute - turn.start.minute == modeled.minutes
+    }
+  }
+}
+
+test "whatever a manager changes, a job is only shortened by unbroken work" (
+  first: Which,
+  steps: Steps,
+) {
+  set_time_limit(3m)
+  play(() => {
+    night = slow_night()
+    move_leaving(night.bo, night.bo, "23:00", "03:00")  // so that every job fits
+    var model = Model {}
+    opening: List<Step> = [:close_oven_early(true), :start(first)]
+    for step in opening + steps {
+      if model.take_step(step) {
+        night.take_step(step)
+      } else {
+        expect night.take_step(step) fails e and e.kind is :invalid
+      }
+
+      night.expect_as_in(model)
+    }
   })
 }
