@@ -18,6 +18,7 @@ There are none.
 - The plan never starts a job before its station closes, before the job's own earliest time, or in the past.
 - The plan never runs a job past the leaving time of the person who has it.
 - Nobody is given two jobs at once.
+- A started job that had to stop for its station or its earliest time needs all its minutes until it's started again.
 - Every unfinished job is either placed once or shown as unplaced. None disappears.
 - A claimed job is never planned for anyone else.
 - A claim outranks the plan. Claimed jobs are placed first, with whoever claimed them, and the remaining jobs fill the gaps. A claimed job that stops fitting is shown as unplaced, and stays claimed until its claimer or a manager lets it go.
@@ -28,6 +29,7 @@ There are none.
 - Only a manager can reassign, or otherwise change, a job that someone else has claimed or ticked off.
 - Crew can't claim a job in someone else's name, or set someone else's leaving time.
 - Only a manager can change the stations, or what a job is.
+- Nobody ever has two started jobs on a night's list.
 - A job can't be ticked off while its station is still in use, since the station would get dirty again. A manager can close the station early.
 - A manager may send someone home when a job then wouldn't fit, after seeing which. The job stays on the list as unplaced.
 - Sending someone home does what its preview showed. If the outcome has changed since, nothing is saved.
@@ -41,9 +43,11 @@ There are none.
 - A night has up to 100 jobs, of 1 to 240 minutes each. Its stations have different names, and one can't be removed while it has jobs.
 - A leaving time can't be one that has passed. Someone counts as being in the kitchen from when it's entered.
 - Taking someone off the crew, or disabling their account, frees their unfinished jobs.
-- A started job needs only the minutes that are left of it, or one more if it's running over. If its station reopens or it changes hands, it begins again.
+- A started job needs only the minutes that are left of it, or one more if it's running over. If it changes hands, it begins again.
+- A started job stops when a manager's change makes its earliest start later than the present minute: undoing an early close, a later closing time, a later "not before", a move to a station that's in use, or another time zone. It stays claimed by the same person, and stays stopped when the station closes again or the change is taken back.
+- A change that leaves a started job available now doesn't interrupt it, and a job that's ticked off stays ticked off.
 - Nobody can claim, start or be assigned a job unless they have time for it and for their other claims.
-- Starting a job claims it, and a person has one started job at a time.
+- Starting a job claims it.
 - A claimed job counts as its claimer's work even when a manager ticks it off.
 - A new list is empty, a typical kitchen's, or a copy of an earlier night's. A copy leaves out the crew, claims, ticks, early closes and jobs marked "tonight only".
 - Someone "can go" if no job that fits now would stop fitting, while everyone else stays. The times that are tried are now and the end of each of their jobs.

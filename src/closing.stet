@@ -115,8 +115,8 @@ pub fn Closing.leaves(self, person_id: Str) -> Minute? {
   @clock.minute((try @shifts.get(person_id)).leaves)
 }
 
-// A job that's running over is taken to need one more minute. One whose station has been reopened
-// has to begin again.
+// A job that's running over is taken to need one more minute. A started job that isn't available,
+// which only an earlier release could have saved, needs all its minutes.
 fn Closing.task(self, id: Str, job: Job) -> Task {
   var task = Task { id, ready: @ready(job), minutes: job.details.minutes, holder: job.holder }
   if job.progress is :started(at) and task.ready <= @now {

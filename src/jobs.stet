@@ -32,6 +32,7 @@ export mutation update(
   job.details = change.over(job.details)
   _ = access.station(db, date, job.details.station_id)
   db.jobs.put((date, id), job)
+  db.stop_unavailable_jobs(date, now)
   job.details
 }
 

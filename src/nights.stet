@@ -67,7 +67,8 @@ export query zones(_manager: Staff, _db: State) -> List<Text> { tzdata.names() }
 export mutation set_zone(_manager: Staff, edit db: State, now: Now, zone_name: Text) {
   clock = KitchenClock.at(zone_name, now)
     else fail calls.invalid("That isn't a time zone.", field: "zone_name")
-  if db.nights.size() > 0 and clock.date != db.clock(now).date {
+  date = db.clock(now).date
+  if db.nights.size() > 0 and clock.date != date {
     fail calls.invalid(
       "It's a different night there right now. Try again at another time of day.",
       field: "zone_name",
@@ -75,4 +76,5 @@ export mutation set_zone(_manager: Staff, edit db: State, now: Now, zone_name: T
   }
 
   db.zone = zone_name
+  db.stop_unavailable_jobs(date, now)
 }

@@ -113,6 +113,34 @@ fn State.must_stop(self, date: Date, id: Str, now: Moment) -> Bool {
   job.ready(station, @clock(now)) > minute_of(now)
 }
 
+// Call this after a change that could move a job's earliest start. That a job stopped has to be
+// saved, since nothing else would show it once the job is available again.
+pub fn State.stop_unavailable_jobs(edit self, date: Date, now: Moment) {
+  // Just those jobs stop, and they stay claimed.
+  claim every key: (Date, Text) {
+    spec (was, job) = ((old self).jobs.row(key), @jobs.row(key))
+    if key.0 == date and (old self).must_stop(date, key.1, now) {
+      was is some(started) and job == Job { ..started, progress: :waiting }
+    } else {
+      job == was
+    }
+  }
+
+  ids = @jobs.all().under(date).keys().map(key => key.1).filter(id => @must_stop(date, id, now))
+  for done, id in ids {
+    invariant every key: (Date, Text) {
+      spec (was, job) = ((old self).jobs.row(key), @jobs.row(key))
+      if key.0 == date and ids[..done].has(key.1) {
+        was is some(started) and job == Job { ..started, progress: :waiting }
+      } else {
+        job == was
+      }
+    }
+
+    _ = @jobs.update((date, id), job => { job.progress = :waiting })
+  }
+}
+
 // A loop that writes one night's rows keeps this, which shows that it leaves the others alone.
 pub spec fn State.differs_only_on(self, date: Date, other: State) -> Bool {
   every key: (Date, Text) {

@@ -29,6 +29,7 @@ export mutation update(
   check_name_is_free(db, date, id, details.name)
   closed_early = if details.closes == saved.details.closes { saved.closed_early } else { none }
   db.stations.put((date, id), Station { details, closed_early })
+  db.stop_unavailable_jobs(date, now)
   details
 }
 
@@ -46,6 +47,7 @@ export mutation set_closed_early(
   if is_closed and clock.minute(station.closes()) <= minute_of(now) { return }
   station.closed_early = if is_closed { clock.time(minute_of(now)).clock } else { none }
   db.stations.put((date, id), station)
+  db.stop_unavailable_jobs(date, now)
 }
 
 export mutation remove(

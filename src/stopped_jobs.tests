@@ -1,5 +1,6 @@
 // A started job stops when a manager's change means that it can't be worked on yet.
 import calls { Edit }
+import tasks
 import test_tabs { BrowserTab }
 import server/scenarios
 import ./board { plan_seen_by }
@@ -215,6 +216,27 @@ test "a time zone in which its station is still in use stops a job" {
     night.maria.client.send(Server.nights.set_zone("Atlantic/Cape_Verde"))  // It's 8:05 PM there.
     wait_until("22:00")
     expect night.plan()[0] == "Scrape: Bo 21:00-21:20"
+  })
+}
+
+test "a start that races with a reopening never leaves the job started" {
+  play(() => {
+    night = slow_night()
+    night.close_oven_early(true)
+    simulate(only: [], () => {
+      replies = tasks.map_index(2, i => {
+        if i == 0 {
+          return night.bo.client.post_call(Server.work.start(night.brush))
+        }
+
+        night.maria.client.post_call(Server.stations.set_closed_early(night.oven, false))
+      })
+
+      expect replies[0].status() is 200 | 400 and replies[1].status() == 200
+    })
+
+    night.close_oven_early(true)
+    expect not night.schedule().jobs.any(job => job.status is :under_way(_))
   })
 }
 

@@ -1,5 +1,6 @@
 // Claiming jobs, starting them and ticking them off.
 import calls { Seen }
+import time { Date }
 import server/backend { Now, Staff, User }
 import ./access
 import ./account
@@ -54,7 +55,7 @@ export mutation start(user: User, edit db: State, now: Now, id: Text) {
   if job.progress is :started(_) { return }
 
   check_available(db, now, job)
-  check_hands_are_free(db, now, user.id)
+  check_hands_are_free(db, date, user.id)
   job.holder = user.id
   job.progress = :started(now)
   check_fits(db, now, id, job, user.id)
@@ -84,11 +85,9 @@ fn check_available(db: State, now: Moment, job: Job) {
   }
 }
 
-fn check_hands_are_free(db: State, now: Moment, person_id: Str) {
-  for placed in Closing.tonight(db, now).plan() {
-    if placed.task.is_under_way and placed.task.holder == person_id {
-      fail calls.invalid("Finish or give back the job that you've started first.")
-    }
+fn check_hands_are_free(db: State, date: Date, person_id: Str) {
+  if db.jobs.all().under(date).values().any(job => job.started_by() == person_id) {
+    fail calls.invalid("Finish or give back the job that you've started first.")
   }
 }
 

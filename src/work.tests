@@ -112,6 +112,17 @@ test "someone works on one job at a time" {
   })
 }
 
+test "of two jobs that someone starts at once, exactly one starts" {
+  play(() => {
+    k = open_kitchen()
+    simulate(only: [], () => {
+      ids = [copy k.dough, copy k.mixer]
+      replies = tasks.map_index(2, i => k.ann.client.post_call(Server.work.start(ids[i])))
+      expect replies.map(reply => reply.status()).sorted() == [200, 400]
+    })
+  })
+}
+
 test "a tick is only undone by whoever did the job, or by a manager" {
   play(() => {
     k = open_kitchen()
