@@ -15,10 +15,26 @@ pub data Closing {
 }
 
 pub fn Closing.tonight(db: State, now: Moment) -> Closing {
+  claim every id, job in result.jobs { db.jobs.row((db.clock(now).date, id)) == job }
+  claim every id, station in result.stations {
+    db.stations.row((db.clock(now).date, id)) == station
+  }
+
   var closing = Closing { clock: db.clock(now), now: minute_of(now) }
   date = closing.clock.date
-  for row in db.stations.all().under(date) { closing.stations[row.key().1] = row.value() }
-  for row in db.jobs.all().under(date) { closing.jobs[row.key().1] = row.value() }
+  for row in db.stations.all().under(date) {
+    invariant every id, station in closing.stations { db.stations.row((date, id)) == station }
+
+    prove row.key().0 == date
+    closing.stations[row.key().1] = row.value()
+  }
+
+  for row in db.jobs.all().under(date) {
+    invariant every id, job in closing.jobs { db.jobs.row((date, id)) == job }
+
+    prove row.key().0 == date
+    closing.jobs[row.key().1] = row.value()
+  }
 
   shifts = db.shifts.all().under(date).to_list()
   for (key, shift) in shifts.sorted_by(((key, _)) => account.name_of(db, key.1)) {

@@ -46,12 +46,17 @@ fn outline_of(db: State, date: Date) -> List<StationOutline> {
 // Everything gets a new id, so that a tick from last night's screen can't land on tonight's list.
 fn add_stations(edit db: State, edit tx: Tx, date: Date, stations: [StationOutline]) {
   for station in stations {
-    invariant db.differs_only_on(date, old db)
+    invariant db.differs_only_on(date, old db) and db.starts_no_job_since(old db)
+
+    // No job that's already saved has its station replaced.
+    invariant every key: (Date, Text) {
+      (old db).stations.row(key) is none or db.stations.row(key) == (old db).stations.row(key)
+    }
 
     station_id = tx.new_id()
-    db.stations.put((date, station_id), Station { details: station.details })
+    db.stations.insert((date, station_id), Station { details: station.details })
     for job in station.jobs {
-      invariant db.differs_only_on(date, old db)
+      invariant db.differs_only_on(date, old db) and db.starts_no_job_since(old db)
 
       db.jobs.put((date, tx.new_id()), Job { details: JobDetails { ..job, station_id } })
     }

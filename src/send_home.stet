@@ -82,6 +82,10 @@ fn minute_meant(closing: Closing, asked: TimeOfDay?) -> Minute {
 }
 
 fn save(edit db: State, date: Date, after: Closing) {
+  proved require every id, job in after.jobs {
+    db.jobs.row((date, id)) == job or job.progress is :waiting
+  }
+
   for id, shift in after.shifts {
     invariant db.differs_only_on(date, old db)
 
@@ -89,7 +93,7 @@ fn save(edit db: State, date: Date, after: Closing) {
   }
 
   for id, job in after.jobs {
-    invariant db.differs_only_on(date, old db)
+    invariant db.differs_only_on(date, old db) and db.starts_no_job_since(old db)
 
     if db.jobs.get((date, id)) != job { db.jobs.put((date, id), job) }
   }

@@ -106,6 +106,13 @@ pub fn State.clock(self, now: Moment) -> KitchenClock {
 
 // Whether a job is saved as started, though it can't be worked on in the present minute.
 fn State.must_stop(self, date: Date, id: Str, now: Moment) -> Bool {
+  // The rules and the code both call this, so only this claim would notice if it missed a job.
+  claim if not result and @jobs.row((date, id)) is some(row) and row.progress is :started(_) {
+    @stations.row((date, row.details.station_id)) is some(place)
+      and @clock(now).minute(place.closes()) <= minute_of(now)
+      and (if row.details.not_before is some(held) { @clock(now).minute(held) <= minute_of(now) })
+  }
+
   job = @jobs.get((date, id)) else return false
   if job.progress is not :started(_) { return false }
 
@@ -149,6 +156,13 @@ pub spec fn State.differs_only_on(self, date: Date, other: State) -> Bool {
         and @jobs.row(key) == other.jobs.row(key)
         and @shifts.row(key) == other.shifts.row(key)
     }
+  }
+}
+
+// A loop that writes jobs keeps this, which shows that it starts none.
+pub spec fn State.starts_no_job_since(self, earlier: State) -> Bool {
+  every key: (Date, Text) {
+    @jobs.row(key) == earlier.jobs.row(key) or @jobs.row(key)?.progress is some(:waiting)
   }
 }
 

@@ -63,6 +63,8 @@ export mutation remove(
     fail calls.invalid("That station still has jobs. Move or remove them first.")
   }
 
+  // No started job is left without its station.
+  prove every key: (Date, Text) { key.0 != date or db.jobs.row(key)?.details.station_id != id }
   db.stations.remove((date, id))
 }
 

@@ -5,6 +5,7 @@ import server/backend { Now, Staff, User }
 import ./access
 import ./account
 import ./closing { Closing }
+import ./kitchen_clock { minute_of }
 import ./state { Job, State }
 
 export mutation claim_job(user: User, edit db: State, now: Now, id: Text) {
@@ -78,6 +79,11 @@ fn check_unfinished(job: Job) {
 }
 
 fn check_available(db: State, now: Moment, job: Job) {
+  claim if succeeds {
+    db.stations.row((db.clock(now).date, job.details.station_id)) is some(station)
+      and job.ready(station, db.clock(now)) <= minute_of(now)
+  }
+
   tonight = Closing.tonight(db, now)
   ready = tonight.ready(job)
   if ready > tonight.now {
@@ -86,6 +92,10 @@ fn check_available(db: State, now: Moment, job: Job) {
 }
 
 fn check_hands_are_free(db: State, date: Date, person_id: Str) {
+  claim if succeeds {
+    every id: Text { db.jobs.row((date, id))?.started_by() != person_id }
+  }
+
   if db.jobs.all().under(date).values().any(job => job.started_by() == person_id) {
     fail calls.invalid("Finish or give back the job that you've started first.")
   }
