@@ -13,6 +13,7 @@ Open http://127.0.0.1:8081, sign in as that owner, and start tonight's list. Inv
 Of every plan (src/closing.stet and src/planner.stet):
 - No job starts before its station closes or before its own earliest time, or runs past its person's leaving time.
 - Every unfinished job is in the plan, placed or unplaced, and a claimed job is never placed with anyone else.
+- A job that isn't started, such as one that had to stop, is only ever placed for all its minutes.
 - Of the jobs that the planner is given, none starts in the past, and nobody has two at once.
 - Claimed jobs are placed first, and the rest in order of availability. When a job's turn comes, nobody could finish it sooner, and it's only left unplaced if nobody who may do it has a gap. Some other order might still fit more jobs.
 
@@ -20,6 +21,11 @@ Of every change that the server saves (src/state.stet):
 - Only a manager can change a job that someone else has claimed or ticked off, or put one in someone else's name.
 - Only a manager can set someone else's leaving time, start a night, or change the time zone, the stations or what a job is.
 - Only tonight's rows change.
+- If it puts a started job's station back in use, or its earliest time later than the present minute, the job stops being started.
+- A job only becomes started as of that moment, so one that stopped never gets its old start back.
+- Nobody is given a second started job on tonight's list.
+
+Stopping those jobs keeps their claims, and changes no job that isn't started.
 
 Working out a preview also never drops a job, or changes another person's claims or leaving time (src/leaving.stet).
 
@@ -27,6 +33,7 @@ Working out a preview also never drops a job, or changes another person's claims
 - Reading tonight's rows into the planner, and turning its plan into what the screens show.
 - The kitchen's clock, on which the proofs rest: which night it is, times after midnight, and the nights that the clocks change.
 - How much is left of a started job, and how ties are broken.
+- That a change which leaves a started job available doesn't interrupt it. Drawn series of changes are compared with a plain model.
 - Who can go and when, and that sending someone home saves what its preview showed.
 - Every refusal, the history, who sees email addresses, and the whole page. The scenes include stale screens, races, lost replies and crashes.
 
