@@ -59,8 +59,35 @@ pub fn Closing.plan(self) -> List<Placement> {
     }
   }
 
+  // Each unfinished job is there just once, as it was entered, and nothing else is.
   claim every id, job in @jobs {
     job.is_done() or any placed in result { placed.task.id == id }
+  }
+
+  claim result.all_distinct(placed => placed.task.id)
+  claim every placed in result { @is_faithful(placed.task) }
+
+  // No job starts in the past, and each is given just the minutes that are left of it.
+  claim every placed in result {
+    if placed.slot is some(slot) {
+      slot.start >= @now and slot.end == slot.start + placed.task.minutes
+    }
+  }
+
+  claim planner.has_no_overlap(result)
+  claim planner.is_in_turn(result)
+
+  // When its turn came, nobody on the crew could have finished a job sooner, or an unplaced one at
+  // all.
+  claim every i in 0..result.size {
+    every id, shift in @shifts {
+      spec worker = Worker { id, leaves: @clock.minute(shift.leaves) }
+      every start: Int {
+        if planner.could_start(result[i].task, worker, start, result[..i], @now) {
+          result[i].slot is some(slot) and slot.start <= start
+        }
+      }
+    }
   }
 
   (tasks, workers) = (@tasks(), @workers())
@@ -80,6 +107,7 @@ pub fn Closing.unplaced(self) -> List<Text> {
 
 fn Closing.tasks(self) -> List<Task> {
   claim every task in result { @is_faithful(task) }
+  claim result.all_distinct(task => task.id)
   claim every id, job in @jobs {
     job.is_done() or any task in result { task.id == id }
   }
@@ -95,13 +123,24 @@ fn Closing.tasks(self) -> List<Task> {
 // Whether a task says just what its job and its station do.
 spec fn Closing.is_faithful(self, task: Task) -> Bool {
   @jobs.get(task.id) is some(job)
+    and job.progress is not :done(..)
     and @stations.get(job.details.station_id) is some(station)
     and task.ready >= @clock.minute(station.closes())
     and (if job.details.not_before is some(held) { task.ready >= @clock.minute(held) })
-    and (if job.progress is :waiting { task.minutes == job.details.minutes })
     and (task.ready == @clock.minute(station.closes())
       or (job.details.not_before is some(later) and task.ready == @clock.minute(later)))
     and task.holder == job.holder
+    and task.is_under_way == (job.progress is :started(_) and task.ready <= @now)
+    and task.minutes == @minutes_left(job, task.is_under_way)
+}
+
+// A job that's under way needs its minutes less those since it was started, and at least one more.
+spec fn Closing.minutes_left(self, job: Job, is_under_way: Bool) -> Int {
+  if is_under_way and job.progress is :started(at) and minute_of(at) <= @now {
+    max(1, job.details.minutes - (@now - minute_of(at)))
+  } else {
+    job.details.minutes
+  }
 }
 
 fn Closing.workers(self) -> List<Worker> {

@@ -73,6 +73,16 @@ test "a started job needs only what's left of it" {
   expect started_at_nine("21:40", "counter") == ["wipe: ann 9:40 PM to 9:41 PM"]
 }
 
+test "a started job doesn't grow if the server's clock is set back" {
+  var closing = closing_at("21:05", [("ann", "00:30")])
+  closing.jobs["wipe"] = Job {
+    ..job_at("counter", 20, holder: "ann"),
+    progress: :started(moment("21:10")),
+  }
+
+  expect outline(closing) == ["wipe: ann 9:05 PM to 9:25 PM"]
+}
+
 test "a started job begins again if its station is back in use" {
   expect started_at_nine("21:15", "oven") == ["wipe: ann 11:30 PM to 11:50 PM"]
 }

@@ -10,7 +10,12 @@ const first_hour = 6
 // Whole minutes since the start of 1970.
 pub type Minute = Int where -(1 << 40) <= it <= 1 << 40
 
-pub fn minute_of(at: Moment) -> Minute { at.seconds().floor_div(60) }
+pub fn minute_of(at: Moment) -> Minute {
+  // The code and its claims both call this, so only this claim would notice a mistake in it.
+  claim result * 60 <= at.seconds() < (result + 1) * 60
+
+  at.seconds().floor_div(60)
+}
 
 // A time to show: where it falls on a timeline, and what the wall clock says then.
 pub data Time { minute: Minute, clock: TimeOfDay }

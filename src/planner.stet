@@ -37,20 +37,8 @@ pub fn plan(tasks: [Task], workers: [Worker], now: Minute) -> List<Placement> {
     }
   }
 
-  // Nobody has two jobs at once.
-  claim every i in 0..result.size {
-    every j in 0..i {
-      if result[i].slot is some(a) and result[j].slot is some(b) and a.worker.id == b.worker.id {
-        a.end <= b.start or b.end <= a.start
-      }
-    }
-  }
-
-  // Claimed jobs are placed first, and the rest in order of availability.
-  claim every i in 1..result.size {
-    spec (earlier, later) = (result[i - 1].task, result[i].task)
-    if earlier.holder is none { later.holder is none and earlier.ready <= later.ready }
-  }
+  claim has_no_overlap(result)
+  claim is_in_turn(result)
 
   // When its turn came, nobody could have finished a job sooner, or an unplaced one at all.
   claim every i in 0..result.size {
@@ -130,7 +118,33 @@ fn workload(worker: Worker, placed: [Placement]) -> Int {
 
 // ## What the claims mean
 
-spec fn could_start(
+// Nobody has two jobs at once.
+pub spec fn has_no_overlap(placed: [Placement]) -> Bool {
+  every i in 0..placed.size {
+    every j in 0..i {
+      if placed[i].slot is some(a) and placed[j].slot is some(b) and a.worker.id == b.worker.id {
+        a.end <= b.start or b.end <= a.start
+      }
+    }
+  }
+}
+
+// Started jobs are placed first, then the other claimed ones, and then the rest in order of
+// availability. Of two of those that are available together, the longer goes first.
+pub spec fn is_in_turn(placed: [Placement]) -> Bool {
+  every i in 1..placed.size {
+    spec (earlier, later) = (placed[i - 1].task, placed[i].task)
+    if earlier.holder is none {
+      later.holder is none
+        and earlier.ready <= later.ready
+        and (if earlier.ready == later.ready { earlier.minutes >= later.minutes })
+    } else if later.holder is not none and later.is_under_way {
+      earlier.is_under_way
+    }
+  }
+}
+
+pub spec fn could_start(
   task: Task,
   worker: Worker,
   start: Int,
