@@ -1,5 +1,7 @@
 // A copy of one night's rows at one moment, which can be planned. Changing the copy saves nothing,
 // so it's also how the app asks "what if?".
+import time { Date }
+import server/store
 import ./account
 import ./kitchen_clock { KitchenClock, Minute, minute_of }
 import ./planner
@@ -15,33 +17,56 @@ pub data Closing {
 }
 
 pub fn Closing.tonight(db: State, now: Moment) -> Closing {
-  claim every id, job in result.jobs { db.jobs.row((db.clock(now).date, id)) == job }
-  claim every id, station in result.stations {
-    db.stations.row((db.clock(now).date, id)) == station
-  }
+  claim result.is_copy_of(db, now)
 
-  var closing = Closing { clock: db.clock(now), now: minute_of(now) }
-  date = closing.clock.date
-  for row in db.stations.all().under(date) {
-    invariant every id, station in closing.stations { db.stations.row((date, id)) == station }
+  clock = db.clock(now)
+  Closing {
+    clock,
+    now: minute_of(now),
+    stations: rows_on(db.stations, clock.date),
+    jobs: rows_on(db.jobs, clock.date),
+    shifts: by_name(rows_on(db.shifts, clock.date), db),
+  }
+}
+
+fn rows_on<V: Copy + Owned + Equal, By: store.Indexes<(Date, Text), V>>(
+  rows: store.Table<(Date, Text), V, store.InMemory, By>,
+  date: Date,
+) -> Map<Text, V> {
+  claim every id: Text { result.get(id) == rows.row((date, id)) }
+
+  var found = Map<Text, V>()
+  for row in rows.all().under(date) {
+    invariant every id, value in found { rows.row((date, id)) == value }
+    invariant every id: Text {
+      rows.row((date, id)) is none or found.has(id) or _rest.rows_left().get((date, id)) is not none
+    }
 
     prove row.key().0 == date
-    closing.stations[row.key().1] = row.value()
+    found[row.key().1] = row.value()
   }
 
-  for row in db.jobs.all().under(date) {
-    invariant every id, job in closing.jobs { db.jobs.row((date, id)) == job }
+  found
+}
 
-    prove row.key().0 == date
-    closing.jobs[row.key().1] = row.value()
+fn by_name(shifts: Map<Text, Shift>, db: State) -> Map<Text, Shift> {
+  claim every id: Text { result.get(id) == shifts.get(id) }
+
+  var sorted = Map<Text, Shift>()
+  for id in shifts.keys().sorted_by(id => account.name_of(db, id)) {
+    sorted[id] = shifts.get(id) else never
   }
 
-  shifts = db.shifts.all().under(date).to_list()
-  for (key, shift) in shifts.sorted_by(((key, _)) => account.name_of(db, key.1)) {
-    closing.shifts[key.1] = shift
-  }
+  sorted
+}
 
-  closing
+// Whether it has all of the rows of the night that's under way, and no others.
+pub spec fn Closing.is_copy_of(self, db: State, now: Moment) -> Bool {
+  identical(@clock, db.clock(now)) and @now == minute_of(now) and every id: Text {
+    @stations.get(id) == db.stations.row((@clock.date, id))
+      and @jobs.get(id) == db.jobs.row((@clock.date, id))
+      and @shifts.get(id) == db.shifts.row((@clock.date, id))
+  }
 }
 
 pub fn Closing.plan(self) -> List<Placement> {

@@ -86,3 +86,14 @@ test "a started job doesn't grow if the server's clock is set back" {
 test "a started job begins again if its station is back in use" {
   expect started_at_nine("21:15", "oven") == ["wipe: ann 11:30 PM to 11:50 PM"]
 }
+
+test "tonight's copy leaves out other nights, and has the crew in the order of their names" {
+  var db = State {}
+  for (day, id, name) in [(1, "1", "Cy"), (1, "2", "Ann"), (1, "3", "Bo"), (2, "4", "Al")] {
+    db.names.put(id, name)
+    db.shifts.put((time.Date { year: 2027, month: 3, day }, id), Shift { leaves: at("23:00") })
+  }
+
+  expect Closing.tonight(db, moment("21:00") + each(0h, 8h)).shifts.keys() == ["2", "3", "1"]
+  expect Closing.tonight(db, moment("21:00") + 9h).shifts.keys() == ["4"]
+}
