@@ -3,10 +3,11 @@ import time { Date }
 import server/backend { Now, User }
 import ./access
 import ./closing { Closing }
+import ./kitchen_clock { Minute, minute_of }
 import ./leaving
 import ./leaving { Verdict }
 import ./schedule
-import ./schedule { Schedule }
+import ./schedule { Schedule, Turn }
 import ./state { State }
 
 pub data Viewer { id: Text, is_manager: Bool }
@@ -16,6 +17,28 @@ pub data Board { date: Date, viewer: Viewer, schedule: Schedule, verdicts: Map<T
 
 // This is none until a manager has started tonight's list.
 export query tonight(user: User, db: State, now: Now) -> Board? {
+  spec date = db.clock(now).date
+  claim succeeds and (result is none) == (db.nights.row(date) is none)
+  claim if succeeds and result is some(board) { board.schedule.shows(Closing.tonight(db, now)) }
+
+  // The brief's rules, from the saved rows to what's sent. Every job is there, even if it's
+  // unplaced.
+  claim if succeeds and result is some(board) {
+    every id: Text {
+      db.jobs.row((date, id)) is none or any listed in board.schedule.jobs { listed.id == id }
+    }
+  }
+
+  claim if succeeds and result is some(board) {
+    every listed in board.schedule.jobs {
+      match listed.status {
+        :planned(turn) => is_allowed(db, now, listed.id, turn, turn.start.minute)
+        :under_way(turn) => is_allowed(db, now, listed.id, turn, minute_of(now))
+        :unplaced(_) | :done(..) => true
+      }
+    }
+  }
+
   closing = Closing.tonight(db, now)
   if not db.nights.has(closing.clock.date) { return none }
 
@@ -26,4 +49,17 @@ export query tonight(user: User, db: State, now: Now) -> Board? {
     schedule: schedule.of(closing, db, user),
     verdicts: Map.of(closing.shifts.keys(), id => (id, leaving.verdict(closing, plan, id))),
   }
+}
+
+// Whether the saved rows let the turn's person work on this job from `start` to the turn's end.
+spec fn is_allowed(db: State, now: Moment, job_id: Str, turn: Turn, start: Minute) -> Bool {
+  spec clock = db.clock(now)
+  db.jobs.row((clock.date, job_id)) is some(job)
+    and db.stations.row((clock.date, job.details.station_id)) is some(station)
+    and db.shifts.row((clock.date, turn.person.id)) is some(shift)
+    and start >= minute_of(now)
+    and start >= clock.minute(station.closes())
+    and (if job.details.not_before is some(held) { start >= clock.minute(held) })
+    and start < turn.end.minute <= clock.minute(shift.leaves)
+    and (job.holder is none or job.holder == turn.person.id)
 }

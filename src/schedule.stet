@@ -4,7 +4,7 @@ import ./access
 import ./account
 import ./closing { Closing }
 import ./crew { Person }
-import ./kitchen_clock { Time, minute_of }
+import ./kitchen_clock { KitchenClock, Minute, Time, minute_of }
 import ./planner { Placement, Slot, Task }
 import ./state { Job, JobDetails, State, StationDetails }
 
@@ -47,6 +47,8 @@ pub data Schedule {
 }
 
 pub fn of(closing: Closing, db: State, user: User) -> Schedule {
+  claim result.shows(closing)
+
   plan = closing.plan()
   Schedule {
     now: closing.clock.time(closing.now),
@@ -78,6 +80,12 @@ fn listed_stations(closing: Closing) -> List<ListedStation> {
 }
 
 fn listed_jobs(closing: Closing, plan: [Placement], db: State, user: User) -> List<ListedJob> {
+  claim every listed in result { listed.shows(closing, plan) }
+  claim result.all_distinct(listed => listed.id)
+  claim every id, _ in closing.jobs {
+    any listed in result { listed.id == id }
+  }
+
   jobs = closing.jobs.map((id, job) => ListedJob {
     id,
     details: job.details,
@@ -92,6 +100,12 @@ fn listed_jobs(closing: Closing, plan: [Placement], db: State, user: User) -> Li
 }
 
 fn status_of(closing: Closing, db: State, job: Job, placement: read Placement?) -> Status {
+  claim if job.progress is :done(by, _) {
+    result is :done(person, _) and person.id == by
+  } else {
+    placement is some(placed) and result.shows(job, placed, closing.clock)
+  }
+
   clock = closing.clock
   if job.progress is :done(by, at) {
     return :done(by: Person(db, by), at: clock.time(minute_of(at)))
@@ -150,4 +164,48 @@ table axis_step(span: Int) -> Int {
   91..=240  => 30
   241..=480 => 60
   else      => 180
+}
+
+// ## What the claims mean
+
+// Whether it lists each of the closing's jobs once, as the plan has it, and the whole crew.
+pub spec fn Schedule.shows(self, closing: Closing) -> Bool {
+  @now == closing.clock.time(closing.now)
+    and @jobs.all_distinct(listed => listed.id)
+    and (every id, _ in closing.jobs {
+      any listed in @jobs { listed.id == id }
+    })
+    and (every listed in @jobs { listed.shows(closing, closing.plan()) })
+    and (every id, shift in closing.shifts {
+      any member in @crew {
+        member.id == id and member.leaves == closing.clock.time(closing.clock.minute(shift.leaves))
+      }
+    })
+}
+
+spec fn ListedJob.shows(self, closing: Closing, plan: [Placement]) -> Bool {
+  closing.jobs.get(@id) is some(job)
+    and @details == job.details
+    and @holder?.id == job.holder
+    and if job.progress is :done(by, _) {
+      @status is :done(person, _) and person.id == by
+    } else {
+      any placed in plan {
+        placed.task.id == @id and @status.shows(job, placed, closing.clock)
+      }
+    }
+}
+
+// A job that's under way is shown from when it was started, and not from when its slot does.
+spec fn Status.shows(self, job: Job, placed: Placement, clock: KitchenClock) -> Bool {
+  slot = placed.slot else return self is :unplaced(_)
+  if placed.task.is_under_way and job.progress is :started(at) {
+    self is :under_way(turn) and turn.runs(slot.worker.id, minute_of(at), slot.end, clock)
+  } else {
+    self is :planned(turn) and turn.runs(slot.worker.id, slot.start, slot.end, clock)
+  }
+}
+
+spec fn Turn.runs(self, person_id: Str, start: Minute, end: Minute, clock: KitchenClock) -> Bool {
+  @person.id == person_id and @start == clock.time(start) and @end == clock.time(end)
 }
