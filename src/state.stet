@@ -53,6 +53,10 @@ pub fn Job.started_by(self) -> Text? {
 
 // The earliest that it can start, given its station.
 pub fn Job.ready(self, station: Station, clock: KitchenClock) -> Minute {
+  // The rules and the code both call this, so only this claim would notice a mistake in it.
+  claim result >= clock.minute(station.closes())
+  claim if @details.not_before is some(held) { result >= clock.minute(held) }
+
   closes = clock.minute(station.closes())
   if @details.not_before is some(held) { max(closes, clock.minute(held)) } else { closes }
 }
@@ -247,6 +251,19 @@ pub State is saved_state.Stored {
 
     kept_hands = tx.keeps_rule("nobody has two started jobs", only_one_each)
     proved require kept_hands
+
+    // A tick that's already there stays, even if its station is back in use.
+    only_when_closed = jobs.all_changes(before.jobs, (key, was, changed) => {
+      job = changed else return true
+      :done(_, at) = job.progress else return true
+      was?.progress == job.progress
+        or (at == tx.now
+          and stations.get((key.0, job.details.station_id)) is some(station)
+          and job.ready(station, after.clock(tx.now)) <= minute_of(tx.now))
+    })
+
+    kept_ticks = tx.keeps_rule("a job isn't ticked off before it's available", only_when_closed)
+    proved require kept_ticks
   }
 
   fn invariants(before: State, after: State, edit checks: saved_state.Checks) {

@@ -131,6 +131,40 @@ test "nobody has two started jobs in a night" {
     == (who == "bo")
 }
 
+fn ticked(by: Str, at: Moment = evening) -> Job { Job { ..scrape, progress: :done(by, at) } }
+
+test "not even a manager can tick a job off before it's available" {
+  (who, from) = (each("ann", "maria"), each(evening, evening + 1m))
+  key = (tonight, Text("scrape"))
+  var in_use = sample()
+  in_use.stations.put((tonight, "oven"), closed_at(from))
+  expect is_allowed(who, before: in_use, db => db.jobs.put(key, ticked(who))) == (from == evening)
+
+  var held_back = sample()
+  details = JobDetails { ..scrape.details, not_before: time.time_of_day(from) }
+  held_back.jobs.put(key, Job { details })
+  expect is_allowed(who, before: held_back, db => db.jobs.put(key, Job { ..ticked(who), details }))
+    == (from == evening)
+}
+
+test "a tick can't be backdated, or saved along with its station's reopening" {
+  key = (tonight, Text("scrape"))
+  expect not is_allowed("ann", db => db.jobs.put(key, ticked("ann", at: evening - 5m)))
+  expect not is_allowed("maria", db => {
+    db.jobs.put(key, ticked("maria"))
+    db.stations.put((tonight, "oven"), closed_at(evening + 1h))
+  })
+}
+
+test "a tick can stay, or be undone, while its station is back in use" {
+  var before = sample()
+  before.stations.put((tonight, "oven"), closed_at(evening + 1h))
+  expect is_allowed("ann", before: before, db => db.jobs.put((tonight, "done"), scrape))
+  expect is_allowed("maria", before: before, db => {
+    _ = db.jobs.update((tonight, "done"), job => { job.details.name = "Brush" })
+  })
+}
+
 test "rows that were saved before the rules about started jobs don't block other changes" {
   var before = with_ann_scraping()
   before.jobs.put((tonight, "claimed"), started("ann"))
