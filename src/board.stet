@@ -19,7 +19,13 @@ pub data Board { date: Date, viewer: Viewer, schedule: Schedule, verdicts: Map<T
 export query tonight(user: User, db: State, now: Now) -> Board? {
   spec date = db.clock(now).date
   claim succeeds and (result is none) == (db.nights.row(date) is none)
-  claim if succeeds and result is some(board) { board.schedule.shows(Closing.tonight(db, now)) }
+  claim if succeeds and result is some(board) {
+    spec rows = Closing.tonight(db, now)
+    board.schedule.shows(rows)
+      and every id, _ in rows.shifts {
+        board.verdicts.get(id) == leaving.verdict(rows, rows.plan(), id)
+      }
+  }
 
   // The brief's rules, from the saved rows to what's sent. Every job is there, even if it's
   // unplaced.

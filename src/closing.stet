@@ -127,7 +127,15 @@ pub fn Closing.plan(self) -> List<Placement> {
 
 // The ids of the jobs that don't fit.
 pub fn Closing.unplaced(self) -> List<Text> {
+  claim every id: Text {
+    result.has(id) == (@jobs.get(id) is some(job) and not job.is_done() and not @fits(id))
+  }
+
   @plan().filter(placed => placed.slot is none).map(placed => placed.task.id)
+}
+
+pub spec fn Closing.fits(self, job_id: Str) -> Bool {
+  any placed in @plan() { placed.task.id == job_id and placed.slot is not none }
 }
 
 fn Closing.tasks(self) -> List<Task> {

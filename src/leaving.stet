@@ -2,7 +2,7 @@
 import ./closing { Closing }
 import ./kitchen_clock { Minute, Time }
 import ./planner { Placement }
-import ./state { Shift }
+import ./state { Job, Shift }
 
 // Whether someone can leave without any job that fits now ceasing to fit. Each verdict assumes that
 // everyone else stays.
@@ -24,16 +24,69 @@ pub fn without(closing: Closing, person_id: Str, minute: Minute) -> Closing {
   claim every id, job in result.jobs { closing.jobs.get(id) == job or job.progress is :waiting }
   claim every id, shift in closing.shifts { id == person_id or result.shifts.get(id) == shift }
 
-  var after = copy closing
-  after.shifts[person_id] = Shift { leaves: closing.clock.time(minute).clock, was_sent_home: true }
-  for id in after.unplaced() {
+  // They leave then, and lose just the claims that don't fit once they do.
+  claim result.shifts.get(person_id)
+    == Shift { leaves: closing.clock.time(minute).clock, was_sent_home: true }
+  claim identical(result, Closing { ..cut_short(closing, person_id, minute), jobs: result.jobs })
+  claim every id: Text {
+    if closing.jobs.get(id) is some(job)
+        and job.holder == person_id
+        and not cut_short(closing, person_id, minute).fits(id)
+        and not job.is_done() {
+      result.jobs.get(id) == Job { details: job.details }
+    } else {
+      result.jobs.get(id) == closing.jobs.get(id)
+    }
+  }
+
+  var after = cut_short(closing, person_id, minute)
+  unplaced = after.unplaced()
+  for done, id in unplaced {
+    invariant every key: Text {
+      if closing.jobs.get(key) is some(job)
+          and job.holder == person_id
+          and unplaced[..done].has(key) {
+        after.jobs.get(key) == Job { details: job.details }
+      } else {
+        after.jobs.get(key) == closing.jobs.get(key)
+      }
+    }
+
     if edit after.jobs.get(id) is some(job) and job.holder == person_id { job.hand_to(none) }
   }
 
   after
 }
 
+fn cut_short(closing: Closing, person_id: Str, minute: Minute) -> Closing {
+  var after = copy closing
+  after.shifts[person_id] = Shift { leaves: closing.clock.time(minute).clock, was_sent_home: true }
+  after
+}
+
 pub fn moves(before: [Placement], after: [Placement]) -> List<Move> {
+  proved require before.all_distinct(placed => placed.task.id)
+
+  // It has every job that changes hands, and no others.
+  claim every was in before {
+    every placed in after {
+      spec (from, to) = (was.slot?.worker.id, placed.slot?.worker.id)
+      if was.task.id == placed.task.id and from != to {
+        result.has(Move { job_id: placed.task.id, from, to })
+      }
+    }
+  }
+
+  claim every move in result {
+    move.from != move.to
+      and (any was in before {
+        was.task.id == move.job_id and was.slot?.worker.id == move.from
+      })
+      and (any placed in after {
+        placed.task.id == move.job_id and placed.slot?.worker.id == move.to
+      })
+  }
+
   was_with = Map.of(before, placed => (placed.task.id, placed.slot?.worker.id))
   after
     .map(placed => Move {
@@ -46,12 +99,46 @@ pub fn moves(before: [Placement], after: [Placement]) -> List<Move> {
 
 // Tries leaving now, and then after each of the person's jobs in `plan`, which is the closing's.
 pub fn verdict(closing: Closing, plan: [Placement], person_id: Str) -> Verdict {
+  proved require identical(plan, closing.plan())
+
+  claim (result is :gone) == not (closing.leaves(person_id) is some(due) and due > closing.now)
+  claim result is :gone or (result is :free_now) == is_spare(closing, person_id, closing.now)
+
+  // A later time is the first end of one of their jobs at which they can be spared, and they're
+  // only needed if there's none.
+  claim if result is :free_at(time) {
+    time == closing.clock.time(time.minute)
+      and is_break(closing, person_id, time.minute)
+      and is_spare(closing, person_id, time.minute)
+  }
+
+  claim every minute: Minute {
+    if is_break(closing, person_id, minute) and is_spare(closing, person_id, minute) {
+      result is not :needed and (if result is :free_at(time) { time.minute <= minute })
+    }
+  }
+
   leaves = closing.leaves(person_id) else return :gone
   if leaves <= closing.now { return :gone }
   if can_spare(closing, plan, person_id, closing.now) { return :free_now }
 
   theirs = plan.filter_map(placed => placed.slot).filter(slot => slot.worker.id == person_id)
-  for end in theirs.map(slot => slot.end).sorted() {
+  ends = theirs.map(slot => slot.end).sorted()
+  prove every placed in plan {
+    if placed.slot is some(slot) and slot.worker.id == person_id { ends.has(slot.end) }
+  }
+
+  prove every end in ends {
+    any placed in plan {
+      placed.slot is some(slot) and slot.worker.id == person_id and slot.end == end
+    }
+  }
+
+  for done, end in ends {
+    invariant every tried in ends[..done] {
+      tried >= leaves or not is_spare(closing, person_id, tried)
+    }
+
     if end < leaves and can_spare(closing, plan, person_id, end) {
       return :free_at(closing.clock.time(end))
     }
@@ -61,5 +148,29 @@ pub fn verdict(closing: Closing, plan: [Placement], person_id: Str) -> Verdict {
 }
 
 fn can_spare(closing: Closing, plan: [Placement], person_id: Str, minute: Minute) -> Bool {
-  moves(plan, without(closing, person_id, minute).plan()).all(move => move.to is not none)
+  proved require identical(plan, closing.plan())
+  claim result == is_spare(closing, person_id, minute)
+
+  after = without(closing, person_id, minute).plan()
+  prove every was in plan {
+    any placed in after { placed.task.id == was.task.id }
+  }
+
+  moves(plan, after).all(move => move.to is not none)
+}
+
+// ## What the claims mean
+
+// Whether every job that fits now would still fit if this person left at that minute.
+spec fn is_spare(closing: Closing, person_id: Str, minute: Minute) -> Bool {
+  every placed in closing.plan() {
+    placed.slot is none or without(closing, person_id, minute).fits(placed.task.id)
+  }
+}
+
+// Whether one of this person's jobs ends at that minute, before they're due to leave.
+spec fn is_break(closing: Closing, person_id: Str, minute: Minute) -> Bool {
+  closing.leaves(person_id) is some(leaves) and minute < leaves and any placed in closing.plan() {
+    placed.slot is some(slot) and slot.worker.id == person_id and slot.end == minute
+  }
 }
