@@ -1,0 +1,234 @@
+// Compares drawn nights with a slow, plain model, which is written from NOTES.md and shares no code
+// with the app. Its times are minutes after 11:00 PM, so that a night runs past midnight.
+import random
+import time { Date, TimeOfDay }
+import ./closing { Closing }
+import ./kitchen_clock { minute_of }
+import ./leaving
+import ./state { Job, JobDetails, Night, Progress, Shift, State, Station, StationDetails }
+
+// ## What's drawn
+// Most times come in fives of minutes, so that they often tie.
+
+type Fives = Int where 0 <= it <= 10
+type Length = Int where 1 <= it <= 6
+type Ago = Int where 0 <= it <= 15
+type Stay = Int where 0 <= it <= 20
+
+// These are in the order of their names. Di is never on the crew.
+pub type Name = ann | bo | cy | di
+pub const crew: [Name] = [:ann, :bo, :cy]
+
+type Stage = free | claimed(Name) | started(by: Name, minutes_ago: Ago) | done(by: Name)
+data DrawnJob { is_at_oven: Bool, not_before: Fives?, length: Length, stage: Stage }
+type DrawnJobs = List<DrawnJob> where it.size <= 8
+
+// It's 11:20, and the counter closed at 11:00. Each of the crew leaves `stays` fives after 11:15.
+pub data DrawnNight { oven_closes: Fives, stays: [Stay; 3], jobs: DrawnJobs }
+
+const now = 20
+const date = Date { year: 2027, month: 3, day: 1 }
+
+pub fn moment_at(minute: Int) -> Moment { date.start_of_day() + 23h + 1m * minute }
+pub fn clock_at(minute: Int) -> TimeOfDay { time.time_of_day(moment_at(minute)) }
+
+fn DrawnNight.leaves(self, name: Name) -> Int { 15 + @stays[Int(name)] * 5 }
+
+// The rows that the server would have saved.
+pub fn DrawnNight.saved(self) -> State {
+  var db = State {}
+  db.nights.put(date, Night { started_by: "maria" })
+  for (name, closes) in [("counter", 0), ("oven", @oven_closes * 5)] {
+    details = StationDetails { name, closes: clock_at(closes) }
+    db.stations.put((date, name), Station { details })
+  }
+
+  for name in crew {
+    db.names.put(name.name, name.name)
+    db.shifts.put((date, name.name), Shift { leaves: clock_at(@leaves(name)) })
+  }
+
+  for i, job in @jobs { db.jobs.put((date, "{i}"), job.saved()) }
+  db
+}
+
+fn DrawnJob.saved(self) -> Job {
+  details = JobDetails {
+    name: "A job",
+    station_id: if @is_at_oven { "oven" } else { "counter" },
+    minutes: @length * 5,
+    not_before: @not_before.map(fives => clock_at(fives * 5)),
+  }
+
+  match @stage {
+    :free => Job { details }
+    :claimed(by) => Job { details, holder: by.name }
+    :started(by, ago) => Job { details, holder: by.name, progress: :started(moment_at(now - ago)) }
+    :done(by) => Job { details, progress: :done(by: by.name, at: moment_at(0)) }
+  }
+}
+
+// ## The model
+
+// An unfinished job. `worked` is none unless it's under way.
+data PlainJob { id: Int, ready: Int, minutes: Int, holder: Name? = none, worked: Int? = none }
+data PlainSlot { job: Int, person: Name, start: Int, end: Int }
+data PlainNight { leaves: List<Int>, jobs: List<PlainJob> }
+
+fn DrawnNight.plain(self) -> PlainNight {
+  var jobs = List<PlainJob>()
+  for id, drawn in @jobs {
+    closes = if drawn.is_at_oven { @oven_closes * 5 } else { 0 }
+    job = PlainJob {
+      id,
+      ready: max(closes, (drawn.not_before else 0) * 5),
+      minutes: drawn.length * 5,
+    }
+
+    match drawn.stage {
+      :free => jobs.push(job)
+      :started(by, ago) if job.ready <= now =>
+        jobs.push(PlainJob { ..job, holder: by, worked: ago })
+      :claimed(by) | :started(by, _) => jobs.push(PlainJob { ..job, holder: by })
+      :done(_) => {}
+    }
+  }
+
+  PlainNight { leaves: crew.map(name => @leaves(name)), jobs }
+}
+
+fn PlainJob.left(self) -> Int { max(1, @minutes - (@worked else 0)) }
+
+// Has a slot for each job that fits.
+fn PlainNight.plan(self) -> List<PlainSlot> {
+  var slots = List<PlainSlot>()
+  in_turn = @jobs.sorted_by(job => (job.holder is none, job.worked is none, job.ready, -job.left()))
+  for job in in_turn {
+    if @first_slot(job, slots) is some(slot) { slots.push(slot) }
+  }
+
+  slots
+}
+
+// Tries each minute in turn, with everyone.
+fn PlainNight.first_slot(self, job: PlainJob, taken: [PlainSlot]) -> PlainSlot? {
+  for start in max(now, job.ready)..120 {
+    end = start + job.left()
+    able = crew.filter(person => {
+      (job.holder is none or job.holder == person)
+        and end <= @leaves[Int(person)]
+        and not taken.any(it => it.person == person and max(start, it.start) < min(end, it.end))
+    })
+
+    if able.min_by(person => work_of(person, taken)) is some(person) {
+      return PlainSlot { job: job.id, person, start, end }
+    }
+  }
+
+  none
+}
+
+fn work_of(person: Name, slots: [PlainSlot]) -> Int {
+  slots.filter(slot => slot.person == person).sum(slot => slot.end - slot.start)
+}
+
+fn PlainNight.fits(self, job: Int) -> Bool { @plan().any(slot => slot.job == job) }
+
+fn PlainNight.sent_home(self, person: Name, at: Int) -> PlainNight {
+  var shortened = copy self
+  shortened.leaves[Int(person)] = at
+  jobs = @jobs.map(job => {
+    is_lost = job.holder == person and not shortened.fits(job.id)
+    if is_lost { PlainJob { ..job, holder: none, worked: none } } else { job }
+  })
+
+  PlainNight { ..shortened, jobs }
+}
+
+fn PlainNight.verdict(self, person: Name) -> Text {
+  (plan, leaves) = (@plan(), @leaves[Int(person)])
+  if leaves <= now { return "gone" }
+
+  for minute in now..leaves {
+    is_tried = minute == now or plan.any(slot => slot.person == person and slot.end == minute)
+    if is_tried and plan.all(slot => @sent_home(person, minute).fits(slot.job)) {
+      return if minute == now { "now" } else { "at {clock_at(minute)}" }
+    }
+  }
+
+  "needed"
+}
+
+// ## The comparisons
+
+fn DrawnNight.closing(self) -> Closing { Closing.tonight(@saved(), moment_at(now)) }
+
+fn slots_of(closing: Closing) -> List<PlainSlot> {
+  eleven = minute_of(moment_at(0))
+  closing.plan().filter_map(placed => placed.slot.map(slot => PlainSlot {
+    job: placed.task.id.to_int() else never,
+    person: Name.from_name(slot.worker.id) else never,
+    start: slot.start - eleven,
+    end: slot.end - eleven,
+  }))
+}
+
+fn verdict_of(closing: Closing, person: Name) -> Text {
+  match leaving.verdict(closing, closing.plan(), person.name) {
+    :gone => "gone"
+    :free_now => "now"
+    :free_at(time) => "at {time.clock}"
+    :needed => "needed"
+  }
+}
+
+// Compares the plan, each person's verdict, and the plan once each has been sent home at `minute`.
+fn DrawnNight.expect_as_modeled(self, minute: Int) {
+  (closing, model) = (@closing(), @plain())
+  expect slots_of(closing) == model.plan()
+  for person in crew {
+    expect verdict_of(closing, person) == model.verdict(person)
+
+    after = leaving.without(closing, person.name, minute_of(moment_at(minute)))
+    expect slots_of(after) == model.sent_home(person, minute).plan()
+  }
+}
+
+test "on any night, the plan and who can go are as in the model" (night: DrawnNight, stays: Stay) {
+  night.expect_as_modeled(now + stays * 5)
+}
+
+// Drawn nights lean toward few jobs and short stays, and so seldom have a hard question in them.
+pub fn crowded_night(edit rng: random.Rng) -> DrawnNight {
+  var jobs = List<DrawnJob>()
+  for _ in 0..4 + rng.below(5) {
+    by = Name.all[rng.below(4)]
+    jobs.push(DrawnJob {
+      is_at_oven: rng.below(3) == 0,
+      not_before: if rng.below(3) == 0 { rng.below(11) } else { none },
+      length: 1 + rng.below(6),
+      stage: match rng.below(8) {
+        0 => :done(by)
+        1 => :started(by, minutes_ago: rng.below(16))
+        2 | 3 => :claimed(by)
+        else => :free
+      },
+    })
+  }
+
+  stays: [Stay; 3] = [rng.below(21), rng.below(21), rng.below(21)]
+  DrawnNight { oven_closes: rng.below(11), stays, jobs }
+}
+
+test "crowded nights are as in the model, and each kind of answer comes up often" {
+  var rng = random.new(1), answers = List<Text>()
+  for _ in 0..500 {
+    night = crowded_night(edit rng)
+    night.expect_as_modeled(now + rng.below(40))
+    answers.append(crew.map(person => night.plain().verdict(person)))
+  }
+
+  for kind in ["gone", "now", "at ", "needed"] {
+    expect answers.count(answer => answer.starts_with(kind)) >= 50
+  }
+}
