@@ -21,10 +21,9 @@ export query tonight(user: User, db: State, now: Now) -> Board? {
   claim succeeds and (result is none) == (db.nights.row(date) is none)
   claim if succeeds and result is some(board) {
     spec rows = Closing.tonight(db, now)
-    board.schedule.shows(rows)
-      and every id, _ in rows.shifts {
-        board.verdicts.get(id) == leaving.verdict(rows, rows.plan(), id)
-      }
+    board.schedule.shows(rows) and every id, _ in rows.shifts {
+      board.verdicts.get(id) == leaving.verdict(rows, rows.plan(), id)
+    }
   }
 
   // The brief's rules, from the saved rows to what's sent. Every job is there, even if it's

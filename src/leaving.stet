@@ -22,12 +22,17 @@ pub fn without(closing: Closing, person_id: Str, minute: Minute) -> Closing {
   }
 
   claim every id, job in result.jobs { closing.jobs.get(id) == job or job.progress is :waiting }
-  claim every id, shift in closing.shifts { id == person_id or result.shifts.get(id) == shift }
+  claim every id: Text {
+    id == person_id or result.shifts.get(id) == closing.shifts.get(id)
+  }
+
+  claim every id: Text { result.jobs.has(id) == closing.jobs.has(id) }
+  claim identical(result, Closing { ..closing, jobs: result.jobs, shifts: result.shifts })
+  claim result.shifts.has(person_id)
 
   // They leave then, and lose just the claims that don't fit once they do.
   claim result.shifts.get(person_id)
     == Shift { leaves: closing.clock.time(minute).clock, was_sent_home: true }
-  claim identical(result, Closing { ..cut_short(closing, person_id, minute), jobs: result.jobs })
   claim every id: Text {
     if closing.jobs.get(id) is some(job)
         and job.holder == person_id

@@ -26,7 +26,7 @@ type DrawnJobs = List<DrawnJob> where it.size <= 8
 // It's 11:20, and the counter closed at 11:00. Each of the crew leaves `stays` fives after 11:15.
 pub data DrawnNight { oven_closes: Fives, stays: [Stay; 3], jobs: DrawnJobs }
 
-const now = 20
+pub const now = 20
 const date = Date { year: 2027, month: 3, day: 1 }
 
 pub fn moment_at(minute: Int) -> Moment { date.start_of_day() + 23h + 1m * minute }

@@ -170,6 +170,8 @@ table axis_step(span: Int) -> Int {
 
 // Whether it lists each of the closing's jobs once, as the plan has it, and the whole crew.
 pub spec fn Schedule.shows(self, closing: Closing) -> Bool {
+  opaque
+
   @now == closing.clock.time(closing.now)
     and @jobs.all_distinct(listed => listed.id)
     and (every id, _ in closing.jobs {

@@ -36,6 +36,16 @@ export query preview(
   person_id: Text,
   at: TimeOfDay?,
 ) -> Preview {
+  // It shows tonight's rows, and the ones that confirming its outcome would save.
+  claim if succeeds {
+    spec (rows, viewer) = (Closing.tonight(db, now), User.of_staff(manager))
+    spec tried = try_out(rows, person_id, at)
+    result.outcome == tried?.outcome
+      and result.verdict == leaving.verdict(rows, rows.plan(), person_id)
+      and result.before == schedule.of(rows, db, viewer)
+      and result.after == schedule.of(tried?.after else rows, db, viewer)
+  }
+
   _ = access.shift(db, access.tonight(db, now), person_id)
   (before, user) = (Closing.tonight(db, now), User.of_staff(manager))
   trial = try_out(before, person_id, at)
@@ -49,6 +59,13 @@ export query preview(
 }
 
 export mutation confirm(_manager: Staff, edit db: State, now: Now, seen: Seen<Outcome>) {
+  // It's accepted just if a preview would still give that outcome, and saves that preview's rows.
+  claim if Closing.tonight(old db, now) returns rows
+      and try_out(rows, seen.value.person_id, seen.value.asked) returns trial {
+    succeeds == ((old db).nights.row(rows.clock.date) is not none and trial?.outcome == seen.value)
+      and (if succeeds and trial is some(tried) { tried.after.is_copy_of(db, now) })
+  }
+
   (date, person_id) = (access.tonight(db, now), seen.value.person_id)
   _ = access.shift(db, date, person_id)
   trial = try_out(Closing.tonight(db, now), person_id, seen.value.asked)
@@ -65,6 +82,25 @@ data Trial { after: Closing, outcome: Outcome }
 
 // The preview and the confirmation both come from this, so that they can't disagree.
 fn try_out(before: Closing, person_id: Str, asked: TimeOfDay?) -> Trial? {
+  spec leaving_at =
+    max(before.now, if asked is some(clock) { before.clock.minute(clock) } else { before.now })
+  claim (result is none) == not (before.leaves(person_id) is some(due) and leaving_at < due)
+  claim if result is some(Trial { after, .. }) {
+    identical(after, Closing { ..before, jobs: after.jobs, shifts: after.shifts })
+      and every id: Text {
+        after.jobs.has(id) == before.jobs.has(id) and after.shifts.has(id) == before.shifts.has(id)
+      }
+  }
+
+  claim if result is some(Trial { after, outcome }) {
+    identical(after, leaving.without(before, person_id, leaving_at))
+      and outcome.person_id == person_id
+      and outcome.asked == asked
+      and outcome.was_leaving == before.leaves(person_id)
+      and outcome.moves == leaving.moves(before.plan(), after.plan())
+      and outcome.unplaced == after.unplaced()
+  }
+
   (minute, was_leaving) = (minute_meant(before, asked), try before.leaves(person_id))
   if minute >= was_leaving { return none }
 
@@ -84,6 +120,15 @@ fn minute_meant(closing: Closing, asked: TimeOfDay?) -> Minute {
 fn save(edit db: State, date: Date, after: Closing) {
   proved require every id, job in after.jobs {
     db.jobs.row((date, id)) == job or job.progress is :waiting
+  }
+
+  claim db.zone == (old db).zone and identical(db.stations, (old db).stations)
+  claim every id: Text {
+    db.shifts.row((date, id)) == (after.shifts.get(id) else (old db).shifts.row((date, id)))
+  }
+
+  claim every id: Text {
+    db.jobs.row((date, id)) == (after.jobs.get(id) else (old db).jobs.row((date, id)))
   }
 
   for id, shift in after.shifts {

@@ -1,9 +1,14 @@
+import random
 import tasks
+import server/backend { fake_user }
 import server/scenarios
+import ./board
 import ./board { describe, plan_seen_by }
 import ./helpers { Kitchen, Person, move_leaving, open_kitchen, wait_until }
 import ./kitchen_clock { at }
 import ./main { play }
+import ./plain_night
+import ./plain_night { clock_at, crowded_night, moment_at }
 import ./work
 
 with scenarios
@@ -91,4 +96,23 @@ test "a crash never saves the leaving time without freeing the claims" {
     _ = simulate(() => k.maria.client.post_call(confirmation))
     expect not plan_seen_by(k.bo.client).any(line => line.contains("Ann has it"))
   })
+}
+
+// The claims say that the same rows are saved. Ties are broken by the rows' order, which they leave
+// out.
+test "on crowded nights, the board afterward is just the one that was previewed" {
+  (viewer, now) = (fake_user("ann"), moment_at(plain_night.now))
+  var rng = random.new(2), with_moves = 0
+  for _ in 0..300 {
+    var db = crowded_night(edit rng).saved()
+    before = Closing.tonight(db, now)
+    asked = if rng.below(3) == 0 { none } else { some(clock_at(rng.below(60))) }
+    trial = try_out(before, plain_night.crew[rng.below(3)].name, asked) else continue
+    previewed = schedule.of(trial.after, db, viewer)
+    save(edit db, before.clock.date, trial.after)
+    expect board.tonight(viewer, db, now)?.schedule == previewed
+    if not trial.outcome.moves.is_empty() { with_moves += 1 }
+  }
+
+  expect with_moves >= 100
 }
