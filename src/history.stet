@@ -41,9 +41,9 @@ export query list(_user: User, db: State, now: Now) -> List<NightSummary> {
 
 export query night(_user: User, db: State, now: Now, date: Date) -> PastNight {
   saved = db.nights.get(date) else fail calls.not_found("There's no list for that night.")
-  clock = db.clock(now)
-  if date >= clock.date { fail calls.not_found("That night isn't over yet.") }
+  if date >= db.clock(now).date { fail calls.not_found("That night isn't over yet.") }
 
+  clock = KitchenClock.at(db.zone_on(date), now) else panic("only a known zone is saved")
   jobs = db.jobs.all().under(date).to_list().sorted_by(((_, job)) => ticked_at(job))
   crew = db.shifts.all().under(date).map(row => PastShift {
     id: row.key().1,

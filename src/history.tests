@@ -1,7 +1,9 @@
 import test_tabs { css }
 import server/scenarios
-import ./helpers { open_kitchen, texts, wait_until }
+import ./helpers { Kitchen, add_job, add_station, open_kitchen, texts, wait_until }
+import ./kitchen_clock { at }
 import ./main { play }
+import ./nights
 import ./send_home
 import ./work
 
@@ -43,5 +45,32 @@ test "a night that isn't over, or never had a list, says so" with test_tabs {
     expect tab.is_visible("That night isn't over yet.")
     tab.visit("/nights/2020-01-01")
     expect tab.is_visible("There's no list for that night.")
+  })
+}
+
+fn ticks_on(k: Kitchen, day: Int) -> List<TimeOfDay> {
+  past = k.bo.client.send(Server.history.night(Date { year: 2027, month: 3, day }))
+  past.jobs.filter_map(job => job.tick?.at)
+}
+
+test "a night that's over keeps its times, whatever the time zone becomes" {
+  play(() => {
+    k = open_kitchen()
+    maria = copy k.maria.client
+    maria.send(Server.work.set_done(k.dough, true))
+
+    // The next night ends up on Rome's time, where it's an hour later.
+    wait_until("12:00")
+    maria.send(Server.nights.set_zone("Europe/Athens"))
+    expect ticks_on(k, 1) == [at("21:00")]
+    maria.send(Server.nights.start(:blank))
+    sweep = add_job(k.maria, "Sweep", add_station(k.maria, "Floor", "09:00"), 5)
+    maria.send(Server.work.set_done(sweep, true))
+    maria.send(Server.nights.set_zone("Europe/Rome"))
+
+    wait_until("11:00")
+    expect ticks_on(k, 2) == [at("13:00")]
+    maria.send(Server.nights.set_zone("Europe/Helsinki"))
+    expect ticks_on(k, 1) == [at("21:00")] and ticks_on(k, 2) == [at("13:00")]
   })
 }

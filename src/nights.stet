@@ -80,6 +80,7 @@ export mutation set_zone(_manager: Staff, edit db: State, now: Now, zone_name: T
     )
   }
 
+  if db.nights.size() > 0 and not db.former_zones.has(date) { db.former_zones.put(date, db.zone) }
   db.zone = zone_name
   db.stop_unavailable_jobs(date, now)
 }

@@ -95,6 +95,9 @@ pub type State {
   pub names: store.Table<Text, UserName> = store.Table(),  // by account id
   pub nights: store.Table<Date, Night> = store.Table(),
 
+  // The time zone that the kitchen had until each night on which that was changed.
+  pub former_zones: store.Table<Date, Text> = store.Table(),
+
   // Each night has its own rows, under its date and an id.
   pub stations: store.Table<(Date, Text), Station> = store.Table(),
   pub jobs: store.Table<(Date, Text), Job, store.InMemory, JobIndexes> = store.Table(),
@@ -106,6 +109,11 @@ pub State is store.Tables
 // The clock of the night that's under way.
 pub fn State.clock(self, now: Moment) -> KitchenClock {
   KitchenClock.at(@zone, now) else panic("only a known zone is saved")
+}
+
+// The time zone that the kitchen had when this night ended.
+pub fn State.zone_on(self, date: Date) -> Text {
+  @former_zones.all().after(date).limit(1).values().first() else @zone
 }
 
 // Whether a job is saved as started, though it can't be worked on in the present minute.
@@ -188,13 +196,14 @@ pub State is saved_state.Stored {
 
   // This runs after every change. If a rule is broken, nothing is saved.
   fn rules(before: State, after: State, edit tx: saved_state.Tx) {
-    State { zone, names, nights, stations, jobs, shifts } = after
+    State { zone, names, nights, former_zones, stations, jobs, shifts } = after
     is_manager = tx.role >= Role.manager.rank()
 
     only_own_name = names.all_changes(before.names, (member_id, _, _) => member_id == tx.user_id)
     tx.guard_rule("only a manager can set someone else's name", is_manager or only_own_name)
 
     same_setup = zone == before.zone
+      and former_zones.all_changes(before.former_zones, (_, _, _) => false)
       and nights.all_changes(before.nights, (_, _, _) => false)
       and stations.all_changes(before.stations, (_, _, _) => false)
       and jobs.all_changes(before.jobs, (_, was, job) => was?.details == job?.details)
@@ -225,6 +234,16 @@ pub State is saved_state.Stored {
       and shifts.all_changes(before.shifts, (key, _, _) => key.0 == tonight)
     kept_history = tx.keeps_rule("only tonight's list can change", only_tonight)
     proved require kept_history
+
+    // Another time zone could otherwise reopen a night, end this one, or move an earlier one's times.
+    same_nights = former_zones.all_changes(before.former_zones, (date, was, former) => {
+      date == tonight and was is none and former == before.zone
+    })
+      and (zone == before.zone
+        or nights.size() == 0
+        or (after.clock(tx.now).date == tonight and former_zones.has(tonight)))
+    kept_nights = tx.keeps_rule("a new time zone leaves earlier nights as they were", same_nights)
+    proved require kept_nights
 
     // This looks at all of tonight's jobs, since a change to a station or the zone edits none.
     job_ids = jobs.all().under(tonight).keys().map(key => key.1)

@@ -75,6 +75,23 @@ test "only tonight's list can change" {
   expect not is_allowed("maria", db => db.jobs.remove((yesterday, "scrape")))
 }
 
+test "a new time zone can't change which night it is, or what an earlier one's times were" {
+  var before = sample()
+  before.nights.put(yesterday, Night { started_by: "maria" })
+  zone = each("Europe/Rome", "Pacific/Auckland")  // It's already the next morning in Auckland.
+  (date, former) = (each(tonight, yesterday), each("UTC", "Europe/Rome"))
+  expect not is_allowed("maria", before: before, db => { db.zone = zone })
+  expect is_allowed("maria", before: before, db => {
+    db.zone = zone
+    db.former_zones.put(date, former)
+  }) == (zone == "Europe/Rome" and date == tonight and former == "UTC")
+
+  expect not is_allowed("ann", before: before, db => db.former_zones.put(tonight, "UTC"))
+  before.former_zones.put(date, "Asia/Tokyo")
+  expect not is_allowed("maria", before: before, db => db.former_zones.put(date, "UTC"))
+  expect not is_allowed("maria", before: before, db => db.former_zones.remove(date))
+}
+
 test "a job always has a station" {
   lost = Job { details: JobDetails { ..scrape.details, station_id: "nowhere" } }
   expect not is_allowed("maria", db => db.jobs.put((tonight, "scrape"), lost))
