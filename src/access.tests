@@ -1,10 +1,15 @@
+import calls { Edit, Seen }
 import server/access_test { Customer }
 import server/scenarios { anonymous }
 import server/two_worlds
 import ./account { joined, signed_in }
-import ./helpers { open_kitchen }
+import ./helpers { add_job, add_station, open_kitchen, wait_until }
+import ./kitchen_clock { at }
 import ./main { play }
 import ./people { invited }
+import ./crew
+import ./nights
+import ./work
 
 // The whole kitchen shares one list, so this checks each export against the roles, and against
 // people who have signed out or left. It finds the exports by itself.
@@ -18,13 +23,30 @@ test "each route is only for those who may use it" with scenarios {
 test "only managers can tell what a member's email address is" with scenarios {
   set_time_limit(5m)
   two_worlds.run(play, worlds => {
-    (admin, bo) = (signed_in("admin"), open_kitchen().bo.client)
+    (admin, k) = (signed_in("admin"), open_kitchen())
     _ = worlds.secretly_either(
       owner: admin,
-      outsiders: [bo, anonymous()],
+      outsiders: [copy k.bo.client, anonymous()],
       () => admin.post_call(Server.people.invite("Cy", "cy@example.com", :crew)),
       () => admin.post_call(Server.people.invite("Cy", "cyrus@example.com", :crew)),
     )
+
+    // Cy works on a night that's over, and has claimed a job on the next.
+    everyone = admin.send(Server.people.list())
+    cy = everyone.first_where(person => person.email.starts_with("cy"))?.id else never
+    admin.send(Server.crew.add(cy, at("23:00")))
+    for id in [copy k.dough, copy k.mop] { admin.send(Server.work.assign(id, Seen.of(none), cy)) }
+    admin.send(Server.work.set_done(k.dough, true))
+    wait_until("20:00")
+    admin.send(Server.nights.start(:blank))
+    admin.send(Server.crew.add(cy, at("23:00")))
+    sweep = add_job(k.maria, "Sweep", add_station(k.maria, "Floor", "21:00"), 5)
+    admin.send(Server.work.assign(sweep, Seen.of(none), cy))
+
+    // The test can't make up a rename by itself.
+    for outsider in [copy k.bo.client, anonymous()] {
+      _ = outsider.post_call(Server.account.rename(Edit.of("Bo", "cy@example.com")))
+    }
   })
 }
 
