@@ -37,3 +37,37 @@ test "a time is shown as it was entered" {
 }
 
 expect KitchenClock.at("Nowhere/Land", Moment.epoch()) is none
+
+// The proofs take the clock's word for what a time means, so this walks through each night of 2027
+// on which any zone's clocks change, in steps that land on every change.
+test "in every zone, times stay in order and none comes late, on the nights that the clocks change" {
+  var nights = 0
+  for name in tzdata.names() {
+    kitchen_zone = tzdata.load(name) else never
+    var from = Date { year: 2027, month: 1, day: 1 }.start_of_day()
+    while kitchen_zone.next_change(from) is some(change) and time.date(change).year == 2027 {
+      expect_a_sound_night(name, change)
+      nights += 1
+      from = change
+    }
+  }
+
+  expect nights > 300
+}
+
+fn expect_a_sound_night(zone_name: Str, during: Moment) {
+  clock = KitchenClock.at(zone_name, during) else never
+  entered = List.filled_by(96, i => time.time_of_day(Moment.epoch() + 6h + 15m * i))
+  minutes = entered.map(it => clock.minute(it))
+  expect minutes == minutes.sorted()
+
+  // A minute that's saved as the wall clock shows it is read back as itself, unless it's the second
+  // time that the clock has shown that.
+  var shown = List<TimeOfDay>()
+  for minute in minutes[0]..=minutes[95] by 15 {
+    wall = clock.time(minute).clock
+    expect if shown.has(wall) { clock.minute(wall) < minute } else { clock.minute(wall) == minute }
+    expect KitchenClock.at(zone_name, Moment.from_seconds(minute * 60))?.date == clock.date
+    shown.push(wall)
+  }
+}
