@@ -86,3 +86,14 @@ test "closing a station early brings its jobs forward, until it's reopened" {
     expect plan_seen_by(manager).has("Brush oven: Bo 22:00-22:25")
   })
 }
+
+test "a job becomes available in the minute that its station closes" {
+  play(() => {
+    k = open_kitchen()
+    for (clock, available) in [("21:59", 2), ("22:00", 3), ("22:14", 3), ("22:15", 4)] {
+      wait_until(clock)
+      jobs = (k.ann.client.send(Server.board.tonight()) else never).schedule.jobs
+      expect jobs.count(job => job.is_available) == available
+    }
+  })
+}

@@ -1,9 +1,11 @@
 import server/scenarios
+import ./board
 import ./board { plan_seen_by }
 import ./helpers { hire, move_leaving, open_kitchen }
 import ./kitchen_clock { at }
 import ./main { play }
 import ./people
+import ./send_home
 import ./work
 
 with scenarios
@@ -30,6 +32,8 @@ test "a screen that's behind can't undo a newer leaving time" {
     expect move_leaving(k.ann, k.ann, "22:30", "23:00") fails e and e.code == "changed_elsewhere"
     expect k.ann.client.send(Server.crew.add(k.ann.id, at("23:00"))) fails e
       and e.message == "Ann is already on tonight's crew."
+    expect k.ann.client.send(Server.crew.remove(k.ann.id, Seen.of(at("22:30")))) fails e
+      and e.code == "changed_elsewhere"
   })
 }
 
@@ -71,5 +75,30 @@ test "coming off the crew frees someone's unfinished jobs, and no others" {
       "Brush oven: Bo 22:35-23:00",
       "Mop: Bo 22:15-22:35",
     ]
+  })
+}
+
+test "saving someone's leaving time unchanged doesn't forget that they were sent home" {
+  play(() => {
+    k = open_kitchen()
+    manager = k.maria.client
+    outcome = manager.send(Server.send_home.preview(k.ann.id, at("21:30"))).outcome else never
+    manager.send(Server.send_home.confirm(Seen.of(outcome)))
+    move_leaving(k.ann, k.ann, "21:30", "21:30")
+    expect (manager.send(Server.board.tonight()) else never).schedule.crew[0].was_sent_home
+  })
+}
+
+test "the plan stops counting on someone whose invitation is withdrawn" {
+  play(() => {
+    k = open_kitchen()
+    manager = k.maria.client
+    before = plan_seen_by(manager)
+    manager.send(Server.people.invite("Cy", "cy@example.com", :crew))
+    cy = manager.send(Server.crew.not_on_crew()).first_where(it => it.name == "Cy")?.id else never
+    manager.send(Server.crew.add(cy, at("23:00")))
+    manager.send(Server.work.assign(k.mop, Seen.of(none), cy))
+    manager.send(Server.people.withdraw(cy))
+    expect plan_seen_by(manager) == before
   })
 }

@@ -1,10 +1,12 @@
 import test_tabs { css }
+import server/backend { fake_user }
 import server/scenarios
 import ./helpers { Kitchen, add_job, add_station, open_kitchen, texts, wait_until }
 import ./kitchen_clock { at }
 import ./main { play }
 import ./nights
 import ./send_home
+import ./state { Night }
 import ./work
 
 with scenarios
@@ -73,4 +75,15 @@ test "a night that's over keeps its times, whatever the time zone becomes" {
     maria.send(Server.nights.set_zone("Europe/Helsinki"))
     expect ticks_on(k, 1) == [at("21:00")] and ticks_on(k, 2) == [at("13:00")]
   })
+}
+
+test "the latest 366 nights are listed, and an older one still opens" {
+  (user, first) = (fake_user("ann"), Date { year: 2026, month: 1, day: 1 })
+  dates = List.filled_by(368, days => first.plus_days(days) else never)
+  var db = State {}
+  for date in dates { db.nights.put(date, Night { started_by: "maria" }) }
+
+  now = dates[367].at(at("21:00"))
+  expect list(user, db, now).map(summary => summary.date) == dates[1..367].reversed()
+  expect night(user, db, now, first) succeeds
 }

@@ -28,6 +28,31 @@ test "a station needs a list, and a name of its own" {
   })
 }
 
+test "a station can't be renamed as another, or removed from a screen that's behind" {
+  play(() => {
+    (manager, _) = with_an_oven()
+    sink = StationDetails { ..oven(), name: "Sink" }
+    id = manager.send(Server.stations.add(sink))
+    expect manager.send(Server.stations.update(id, Edit.of(sink, oven()))) fails e
+      and e.message == "There's already a station with that name."
+
+    later = StationDetails { ..sink, closes: at("23:00") }
+    _ = manager.send(Server.stations.update(id, Edit.of(sink, later)))
+    expect manager.send(Server.stations.remove(id, Seen.of(sink))) fails e
+      and e.code == "changed_elsewhere"
+  })
+}
+
+test "a job can't be moved to a station that isn't there" {
+  play(() => {
+    (manager, scrape) = with_an_oven()
+    id = manager.send(Server.jobs.add(scrape))
+    moved = JobDetails { ..scrape, station_id: "nowhere" }
+    expect manager.send(Server.jobs.update(id, Edit.of(scrape, moved))) fails e
+      and e.message == "That station isn't on tonight's list."
+  })
+}
+
 test "a station is only removed once it has no jobs, and then can't be given one" {
   play(() => {
     (manager, scrape) = with_an_oven()

@@ -235,7 +235,8 @@ pub State is saved_state.Stored {
     kept_history = tx.keeps_rule("only tonight's list can change", only_tonight)
     proved require kept_history
 
-    // Another time zone could otherwise reopen a night, end this one, or move an earlier one's times.
+    // Another time zone could otherwise reopen a night, end this one, or move an earlier one's
+    // times.
     same_nights = former_zones.all_changes(before.former_zones, (date, was, former) => {
       date == tonight and was is none and former == before.zone
     })

@@ -3,6 +3,7 @@ import test_tabs { BoundingBox, BrowserTab, css }
 import server/scenarios { wait }
 import ./helpers { hire, move_leaving, open_kitchen, texts, wait_until }
 import ./main { play }
+import ./work
 
 with scenarios
 
@@ -69,6 +70,18 @@ test "the totals and someone's own jobs follow their work" with test_tabs {
     tab.click(css(".mine [aria-label='Wash mixer']"))
     expect texts(tab, ".totals dd") == ["1 of 4", "1 h 5 min", "10:45 PM"]
     expect not texts(tab, ".mine .job-name").has("Wash mixer")
+  })
+}
+
+test "a claimed job that stops fitting is shown to everyone" with test_tabs {
+  play(() => {
+    k = open_kitchen()
+    k.ann.client.send(Server.work.claim_job(k.oven))
+    move_leaving(k.ann, k.ann, "22:30", "22:00")
+    for client in [copy k.ann.client, copy k.bo.client, copy k.maria.client] {
+      expect texts(client.open_tab("/"), ".unplaced .job-name, .unplaced .job-status")
+        == ["Brush oven", "Doesn't fit. Ann has it, but leaves at 10:00 PM."]
+    }
   })
 }
 

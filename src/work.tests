@@ -1,5 +1,6 @@
 import tasks
 import server/scenarios { kill }
+import ./board { plan_seen_by }
 import ./helpers { Person, move_leaving, open_kitchen, wait_until }
 import ./main { play }
 
@@ -77,6 +78,47 @@ test "nobody gets a job that they don't have time for, or that squeezes out one 
     move_leaving(k.ann, k.ann, "22:30", "22:40")
     claims(k.ann, k.mop)
     expect claims(k.ann, k.oven) fails e and e.message.contains("before leaving at 10:40 PM")
+  })
+}
+
+test "nobody starts a job that they can't finish, or that squeezes out one of theirs" {
+  play(() => {
+    k = open_kitchen()
+    wait_until("21:50")
+    claims(k.ann, k.oven)
+    expect starts(k.ann, k.dough) fails e and e.message.starts_with("Ann doesn't have time")
+    starts(k.ann, k.mixer)  // It ends at 10:05, which just leaves time for the oven.
+
+    wait_until("22:41")
+    expect starts(k.bo, k.dough) fails e and e.message.starts_with("Bo doesn't have time")
+    expect starts(k.maria, k.dough) fails e and e.message == "Enter a leaving time for Maria first."
+  })
+}
+
+test "asking for what's already so doesn't restart a job, or move its tick" {
+  play(() => {
+    k = open_kitchen()
+    starts(k.ann, k.dough)
+    ticks(k.bo, k.mixer)
+    wait_until("21:10")
+    claims(k.ann, k.dough)
+    assigns(k.maria, k.dough, k.ann.id, k.ann.id)
+    ticks(k.ann, k.dough, is_done: false)
+    ticks(k.maria, k.mixer)
+    expect plan_seen_by(k.ann.client)[..2]
+      == ["Scrape dough table: Ann since 21:00", "Wash mixer: done by Bo at 21:00"]
+  })
+}
+
+test "a screen that's behind can't undo a tick by giving the job back, or to someone else" {
+  play(() => {
+    k = open_kitchen()
+    claims(k.ann, k.dough)
+    ticks(k.ann, k.dough)
+    is_done = "That job has already been done."
+    expect k.ann.client.send(Server.work.give_back(k.dough)) fails e and e.message == is_done
+    expect assigns(k.maria, k.dough, k.ann.id, k.bo.id) fails e and e.message == is_done
+    expect starts(k.ann, k.dough) fails e and e.message == is_done
   })
 }
 
