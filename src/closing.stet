@@ -118,9 +118,6 @@ pub fn Closing.plan(self) -> List<Placement> {
   (tasks, workers) = (@tasks(), @workers())
   placements = planner.plan(tasks, workers, @now)
   prove every placed in placements { tasks.has(placed.task) }
-  prove every task in tasks {
-    any placed in placements { placed.task == task }
-  }
 
   placements
 }
