@@ -197,6 +197,13 @@ pub fn Closing.ready(self, job: Job) -> Minute {
 }
 
 pub fn Closing.leaves(self, person_id: Str) -> Minute? {
+  // The verdict and its claims both call this, so only this claim would notice a mistake in it.
+  claim if @shifts.get(person_id) is some(shift) {
+    result == @clock.minute(shift.leaves)
+  } else {
+    result is none
+  }
+
   @clock.minute((try @shifts.get(person_id)).leaves)
 }
 

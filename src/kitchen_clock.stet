@@ -42,6 +42,8 @@ pub fn KitchenClock.minute(self, clock: TimeOfDay) -> Minute {
 }
 
 pub fn KitchenClock.time(self, minute: Minute) -> Time {
+  claim result.minute == minute
+
   Time { minute, clock: @zone.to_local(Moment.from_seconds(minute * 60)).time }
 }
 

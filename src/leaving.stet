@@ -28,9 +28,9 @@ pub fn without(closing: Closing, person_id: Str, minute: Minute) -> Closing {
 
   claim every id: Text { result.jobs.has(id) == closing.jobs.has(id) }
   claim identical(result, Closing { ..closing, jobs: result.jobs, shifts: result.shifts })
-  claim result.shifts.has(person_id)
 
   // They leave then, and lose just the claims that don't fit once they do.
+  claim result.shifts.has(person_id)
   claim result.shifts.get(person_id)
     == Shift { leaves: closing.clock.time(minute).clock, was_sent_home: true }
   claim every id: Text {

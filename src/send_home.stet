@@ -85,6 +85,8 @@ fn try_out(before: Closing, person_id: Str, asked: TimeOfDay?) -> Trial? {
   spec leaving_at =
     max(before.now, if asked is some(clock) { before.clock.minute(clock) } else { before.now })
   claim (result is none) == not (before.leaves(person_id) is some(due) and leaving_at < due)
+
+  // It has the same rows as before, so saving them leaves none behind.
   claim if result is some(Trial { after, .. }) {
     identical(after, Closing { ..before, jobs: after.jobs, shifts: after.shifts })
       and every id: Text {

@@ -44,7 +44,12 @@ pub type Progress = waiting | started(at: Moment) | done(by: Text, at: Moment)
 // `holder` is the id of whoever has claimed it.
 pub data Job { details: JobDetails, holder: Text? = none, progress: Progress = :waiting }
 
-pub fn Job.is_done(self) -> Bool { @progress is :done(..) }
+pub fn Job.is_done(self) -> Bool {
+  // The plan and its claims both call this, so only this claim would notice a mistake in it.
+  claim result == (@progress is not :waiting and @progress is not :started(_))
+
+  @progress is :done(..)
+}
 
 // The id of whoever has started it, until it's ticked off or stops.
 pub fn Job.started_by(self) -> Text? {
