@@ -1,11 +1,12 @@
+import time
 import ./closing { closing_at, job_at, outline }
-import ./kitchen_clock { at }
+import ./kitchen_clock { KitchenClock, at, minute_of }
 
 fn verdicts(closing: Closing) -> List<Text> {
   closing.shifts.keys().map(id => match verdict(closing, closing.plan(), id) {
     :gone => "{id} has gone"
     :free_now => "{id} now"
-    :free_at(time) => "{id} at {closing.clock.words(time.minute)}"
+    :free_at(when) => "{id} at {closing.clock.words(when.minute)}"
     :needed => "{id} is needed"
   })
 }
@@ -49,6 +50,19 @@ test "someone who is sent home keeps only the claims that they have time for" {
   expect moves(closing.plan(), after.plan()) == [Move { job_id: "brush", from: "ann", to: "bo" }]
 }
 
+// Sending Ann home at 1:15 would mean the first 1:15, which is an hour before the job ends.
+test "nobody is told to go at a time that the clock shows twice, unless the first will do" {
+  now = time.parse("2027-11-07T00:45:00-04:00") else never
+  clock = KitchenClock.at("America/New_York", now) else never
+  var closing = Closing { ..closing_at("21:00", [("ann", "03:00")]), clock, now: minute_of(now) }
+  for (minutes, answer) in [
+    (30, "ann at 1:15 AM"), (90, "ann is needed"), (150, "ann at 2:15 AM"),
+  ] {
+    closing.jobs["brush"] = job_at("oven", minutes)
+    expect verdicts(closing) == [answer]
+  }
+}
+
 type Name = ann | bo | cy
 type Offset = Int where 0 <= it <= 120
 type Length = Int where 1 <= it <= 40
@@ -71,7 +85,7 @@ test "on any night, someone who can go takes no job with them" (
 
   minute = match verdict(closing, closing.plan(), "ann") {
     :free_now => closing.now
-    :free_at(time) => time.minute
+    :free_at(when) => when.minute
     :gone | :needed => return
   }
 
