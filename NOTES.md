@@ -37,8 +37,9 @@ There are none.
 
 ## Other rules
 - A night runs from 6:00 AM to 6:00 AM in the kitchen's time zone, so 12:30 AM comes after 11:00 PM.
-- The time zone can't be changed at a moment when that would change which night it is.
-- When the clocks change, a time that comes twice means the first, and one that's skipped means the jump.
+- Once any list has been started, the time zone can't be changed at a moment when that would change which night it is.
+- A past night shows its ticks in the time zone that the kitchen had when that night ended.
+- When the clocks change, a time that comes twice means the first, and one that's skipped means the jump. So someone whose last job ends at the second 1:15 AM is shown as needed, since sending them home at 1:15 would be an hour too soon.
 - Of two jobs that are available together, the longer is placed first. Of two people who would finish a job together, the one with less work gets it.
 - A night has up to 100 jobs, of 1 to 240 minutes each. Its stations have different names, and one can't be removed while it has jobs.
 - A leaving time can't be one that has passed. Someone counts as being in the kitchen from when it's entered.
@@ -48,6 +49,7 @@ There are none.
 - A change that leaves a started job available now doesn't interrupt it, and a job that's ticked off stays ticked off.
 - Nobody can claim, start or be assigned a job unless they have time for it and for their other claims.
 - Starting a job claims it.
+- A job can't be started or ticked off before its own earliest time either.
 - A claimed job counts as its claimer's work even when a manager ticks it off.
 - A new list is empty, a typical kitchen's, or a copy of an earlier night's. A copy leaves out the crew, claims, ticks, early closes and jobs marked "tonight only".
 - Someone "can go" if no job that fits now would stop fitting, while everyone else stays. The times that are tried are now and the end of each of their jobs.

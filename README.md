@@ -10,34 +10,51 @@ Open http://127.0.0.1:8081, sign in as that owner, and start tonight's list. Inv
     stet test --thorough --scripts
 
 ## What's proved
-Of every plan (src/closing.stet and src/planner.stet):
-- No job starts before its station closes or before its own earliest time, or runs past its person's leaving time.
-- Every unfinished job is in the plan, placed or unplaced, and a claimed job is never placed with anyone else.
-- A job that isn't started, such as one that had to stop, is only ever placed for all its minutes.
-- Of the jobs that the planner is given, none starts in the past, and nobody has two at once.
-- Claimed jobs are placed first, and the rest in order of availability. When a job's turn comes, nobody could finish it sooner, and it's only left unplaced if nobody who may do it has a gap. Some other order might still fit more jobs.
+Of the board that the server sends, from the saved rows on (src/board.stet, src/schedule.stet, src/closing.stet and src/planner.stet):
+- Every one of tonight's jobs is listed once, as done, placed or unplaced, just as the plan has it. The plan is made from all of tonight's stations, jobs and leaving times, and no others.
+- No job is planned before its station closes, before its own earliest time or in the past, or runs past its person's leaving time.
+- A claimed job is never placed with anyone else, and the plan gives nobody two jobs at once.
+- A job that's under way is given its minutes less those since it was started, and at least one. Any other job, such as one that had to stop, is given all its minutes.
+- Jobs that are under way are placed first, then other claimed jobs, and then the rest in order of availability, with the longer first in a tie.
+- When a job's turn comes, nobody could finish it sooner, and it's only left unplaced if nobody who may do it has a gap. Some other order might still fit more jobs.
+
+Of who can go home (src/leaving.stet):
+- Someone who is still there can go now exactly when every job that fits would still fit without them.
+- Otherwise they can go at the first end of one of their jobs at which that's so. They're only needed to the end if there's none before they leave. No other times are tried.
+
+Of sending someone home (src/send_home.stet):
+- A preview's plan keeps all the rules above. It lists every job that would change hands or wouldn't fit, and no others.
+- The person loses just the claims that wouldn't fit. No job is dropped, and nobody else's claims or leaving time change.
+- A manager's confirmation is accepted exactly when a new preview would give the same outcome: the person's leaving time so far, who would inherit what, and what wouldn't fit. It then saves just that new preview's leaving times and jobs. The jobs' planned times aren't part of the outcome, since they move with every minute.
 
 Of every change that the server saves (src/state.stet):
 - Only a manager can change a job that someone else has claimed or ticked off, or put one in someone else's name.
 - Only a manager can set someone else's leaving time, start a night, or change the time zone, the stations or what a job is.
-- Only tonight's rows change.
+- Only tonight's rows change. Once there's a list, a new time zone leaves it the same night, and the zone that earlier nights ended in is kept.
+- A job is only ticked off once its station has closed and its own earliest time has come, and only as of that moment.
 - If it puts a started job's station back in use, or its earliest time later than the present minute, the job stops being started.
 - A job only becomes started as of that moment, so one that stopped never gets its old start back.
 - Nobody is given a second started job on tonight's list.
 
 Stopping those jobs keeps their claims, and changes no job that isn't started.
 
-Working out a preview also never drops a job, or changes another person's claims or leaving time (src/leaving.stet).
+### Where the proofs stop
+- They take the kitchen's clock at its word: which night it is, and which minute a time on the wall means.
+- They end at what the server sends, and of that they leave out people's names, the list of stations, the timeline's marks, which boxes can be ticked, the time that a preview says it's for, and the reason that's given for an unplaced job.
+- They're about calls that return, and assume that Stet's store works as it says.
+- The rules about changes don't cover rows that an earlier release saved.
 
 ## What's only tested
-- Reading tonight's rows into the planner, and turning its plan into what the screens show.
-- The kitchen's clock, on which the proofs rest: which night it is, times after midnight, and the nights that the clocks change.
-- How much is left of a started job, and how ties are broken.
+- The kitchen's clock, including every night of 2027 on which any zone's clocks change.
+- The other ties, such as which of two people gets a job, and the order among claimed jobs. Drawn and crowded nights are compared with a plain model (src/plain_night.tests), which also checks who can go.
+- That the rows saved by sending someone home are read back in the same order, so that ties fall as they did in the preview.
 - That a change which leaves a started job available doesn't interrupt it. Drawn series of changes are compared with a plain model.
-- Who can go and when, and that sending someone home saves what its preview showed.
-- Every refusal, the history, who sees email addresses, and the whole page. The scenes include stale screens, races, lost replies and crashes.
+- That nobody can claim, start or be assigned a job that they have no time for.
+- That other valid requests are accepted, every other refusal, the history, and the whole page, including that it draws every unplaced job. The scenes include stale screens, races, lost replies and crashes.
+- That only managers can learn an email address. One scene is played with two addresses, and what crew and visitors are sent has to be the same.
 
-That a job's station exists, and that only a manager sets someone else's name, are checked on every change.
+## What's checked as it runs
+That a job's station exists, that a station with jobs isn't removed, and that only a manager sets someone else's name, are checked on every change.
 
 No table is private, since everyone in the kitchen may see all of them. Email addresses are kept with the accounts. Any owner can demote or disable another.
 
