@@ -74,6 +74,21 @@ test "a job that doesn't fit stays on the list, with the reason" {
   })
 }
 
+test "someone who is on a job that they can't finish isn't counted on for another" {
+  play(() => {
+    k = open_kitchen()
+    k.ann.client.send(Server.work.start(k.dough))
+    move_leaving(k.ann, k.ann, "22:30", "21:16")
+    move_leaving(k.bo, k.bo, "23:00", "21:15")
+    expect plan_seen_by(k.bo.client)[..2]
+      == ["Scrape dough table: Ann has it, but leaves at 9:16 PM.", "Wash mixer: Bo 21:00-21:15"]
+    expect k.bo.client.send(Server.board.tonight())?.verdicts.get(k.bo.id) is some(:needed)
+
+    k.ann.client.send(Server.work.give_back(k.dough))
+    expect plan_seen_by(k.bo.client)[1] == "Wash mixer: Ann 21:00-21:15"
+  })
+}
+
 test "closing a station early brings its jobs forward, until it's reopened" {
   play(() => {
     k = open_kitchen()
