@@ -100,6 +100,7 @@ pub fn Closing.plan(self) -> List<Placement> {
   }
 
   claim planner.has_no_overlap(result)
+  claim planner.waits_for_started_jobs(result, @now)
   claim planner.is_in_turn(result)
 
   // When its turn came, nobody on the crew could have finished a job sooner, or an unplaced one at

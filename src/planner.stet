@@ -38,6 +38,7 @@ pub fn plan(tasks: [Task], workers: [Worker], now: Minute) -> List<Placement> {
   }
 
   claim has_no_overlap(result)
+  claim waits_for_started_jobs(result, now)
   claim is_in_turn(result)
 
   // When its turn came, nobody could have finished a job sooner, or an unplaced one at all.
@@ -124,6 +125,20 @@ pub spec fn has_no_overlap(placed: [Placement]) -> Bool {
     every j in 0..i {
       if placed[i].slot is some(a) and placed[j].slot is some(b) and a.worker.id == b.worker.id {
         a.end <= b.start or b.end <= a.start
+      }
+    }
+  }
+}
+
+// Nobody is counted on while they're still on a job that they've started, even if that has no slot.
+pub spec fn waits_for_started_jobs(placed: [Placement], now: Minute) -> Bool {
+  every started in placed {
+    every next in placed {
+      if started.task.is_under_way
+          and not next.task.is_under_way
+          and next.slot is some(slot)
+          and started.task.holder == slot.worker.id {
+        slot.start >= now + started.task.minutes
       }
     }
   }
