@@ -17,7 +17,7 @@ There are none.
 ### The plan
 - The plan never starts a job before its station closes, before the job's own earliest time, or in the past.
 - The plan never runs a job past the leaving time of the person who has it.
-- Nobody is given two jobs at once.
+- Nobody is given two jobs at once. That includes a started job that no longer fits: until it's ticked off, given back or reassigned, nothing else is planned for its person.
 - A started job that had to stop for its station or its earliest time needs all its minutes until it's started again.
 - Every unfinished job is either placed once or shown as unplaced. None disappears.
 - A claimed job is never planned for anyone else.

@@ -13,7 +13,7 @@ Open http://127.0.0.1:8081, sign in as that owner, and start tonight's list. Inv
 Of the board that the server sends, from the saved rows on (src/board.stet, src/schedule.stet, src/closing.stet and src/planner.stet):
 - Every one of tonight's jobs is listed once, as done, placed or unplaced, just as the plan has it. The plan is made from all of tonight's stations, jobs and leaving times, and no others.
 - No job is planned before its station closes, before its own earliest time or in the past, or runs past its person's leaving time.
-- A claimed job is never placed with anyone else, and the plan gives nobody two jobs at once.
+- A claimed job is never placed with anyone else, and the plan gives nobody two jobs at once. It doesn't count on someone while they're on a started job, even one that doesn't fit.
 - A job that's under way is given its minutes less those since it was started, and at least one. Any other job, such as one that had to stop, is given all its minutes.
 - Jobs that are under way are placed first, then other claimed jobs, and then the rest in order of availability, with the longer first in a tie.
 - When a job's turn comes, nobody could finish it sooner, and it's only left unplaced if nobody who may do it has a gap. Some other order might still fit more jobs.
@@ -24,7 +24,7 @@ Of who can go home (src/leaving.stet):
 
 Of sending someone home (src/send_home.stet):
 - A preview's plan keeps all the rules above. It lists every job that would change hands or wouldn't fit, and no others.
-- The person loses just the claims that wouldn't fit. No job is dropped, and nobody else's claims or leaving time change.
+- The person loses just a started job that they couldn't finish, and the claims that still wouldn't fit without it. No job is dropped, and nobody else's claims or leaving time change.
 - A manager's confirmation is accepted exactly when a new preview would give the same outcome: the person's leaving time so far, who would inherit what, and what wouldn't fit. It then saves just that new preview's leaving times and jobs. The jobs' planned times aren't part of the outcome, since they move with every minute.
 
 Of every change that the server saves (src/state.stet):

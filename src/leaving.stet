@@ -29,27 +29,51 @@ pub fn without(closing: Closing, person_id: Str, minute: Minute) -> Closing {
   claim every id: Text { result.jobs.has(id) == closing.jobs.has(id) }
   claim identical(result, Closing { ..closing, jobs: result.jobs, shifts: result.shifts })
 
-  // They leave then, and lose just the claims that don't fit once they do.
+  // They leave then, and lose just a started job that they couldn't finish, and the claims that
+  // don't fit once they've put that down.
   claim result.shifts.has(person_id)
   claim result.shifts.get(person_id)
     == Shift { leaves: closing.clock.time(minute).clock, was_sent_home: true }
   claim every id: Text {
+    spec short = cut_short(closing, person_id, minute)
     if closing.jobs.get(id) is some(job)
         and job.holder == person_id
-        and not cut_short(closing, person_id, minute).fits(id)
-        and not job.is_done() {
+        and not job.is_done()
+        and ((job.progress is :started(_) and not short.fits(id))
+          or not free_unplaced(short, person_id, :started).fits(id)) {
       result.jobs.get(id) == Job { details: job.details }
     } else {
       result.jobs.get(id) == closing.jobs.get(id)
     }
   }
 
-  var after = cut_short(closing, person_id, minute)
-  unplaced = after.unplaced()
+  // The started job goes first, since nothing else of theirs fits while they're on it.
+  hands_free = free_unplaced(cut_short(closing, person_id, minute), person_id, :started)
+  free_unplaced(hands_free, person_id, :all)
+}
+
+type Claims = started | all
+
+// Gives back those of this person's claims that don't fit.
+fn free_unplaced(closing: Closing, person_id: Str, which: Claims) -> Closing {
+  claim identical(result, Closing { ..closing, jobs: result.jobs })
+  claim every id: Text {
+    if closing.jobs.get(id) is some(job)
+        and is_among(job, person_id, which)
+        and not job.is_done()
+        and not closing.fits(id) {
+      result.jobs.get(id) == Job { details: job.details }
+    } else {
+      result.jobs.get(id) == closing.jobs.get(id)
+    }
+  }
+
+  var after = copy closing
+  unplaced = closing.unplaced()
   for done, id in unplaced {
     invariant every key: Text {
       if closing.jobs.get(key) is some(job)
-          and job.holder == person_id
+          and is_among(job, person_id, which)
           and unplaced[..done].has(key) {
         after.jobs.get(key) == Job { details: job.details }
       } else {
@@ -57,10 +81,16 @@ pub fn without(closing: Closing, person_id: Str, minute: Minute) -> Closing {
       }
     }
 
-    if edit after.jobs.get(id) is some(job) and job.holder == person_id { job.hand_to(none) }
+    if edit after.jobs.get(id) is some(job) and is_among(job, person_id, which) {
+      job.hand_to(none)
+    }
   }
 
   after
+}
+
+fn is_among(job: Job, person_id: Str, which: Claims) -> Bool {
+  job.holder == person_id and (which is :all or job.progress is :started(_))
 }
 
 fn cut_short(closing: Closing, person_id: Str, minute: Minute) -> Closing {

@@ -50,6 +50,19 @@ test "someone who is sent home keeps only the claims that they have time for" {
   expect moves(closing.plan(), after.plan()) == [Move { job_id: "brush", from: "ann", to: "bo" }]
 }
 
+test "someone who is sent home puts down a job that they can't finish, and keeps a shorter claim" {
+  var closing = closing_at("21:00", [("ann", "00:30"), ("bo", "00:30")])
+  closing.jobs["scrub"] = Job {
+    ..job_at("counter", 40, holder: "ann"),
+    progress: :started(Moment.from_seconds(closing.now * 60)),
+  }
+
+  closing.jobs["wipe"] = job_at("counter", 20, holder: "ann")
+  after = without(closing, "ann", closing.clock.minute(at("21:30")))
+  expect after.jobs.values().map(job => job.holder) == [none, some(Text("ann"))]
+  expect outline(after) == ["wipe: ann 9:00 PM to 9:20 PM", "scrub: bo 9:00 PM to 9:40 PM"]
+}
+
 // Sending Ann home at 1:15 would mean the first 1:15, which is an hour before the job ends.
 test "nobody is told to go at a time that the clock shows twice, unless the first will do" {
   now = time.parse("2027-11-07T00:45:00-04:00") else never

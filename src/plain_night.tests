@@ -99,25 +99,35 @@ fn DrawnNight.plain(self) -> PlainNight {
 
 fn PlainJob.left(self) -> Int { max(1, @minutes - (@worked else 0)) }
 
-// Has a slot for each job that fits.
+// Has a slot for each job that fits. A started job that doesn't still takes up its person's time.
 fn PlainNight.plan(self) -> List<PlainSlot> {
-  var slots = List<PlainSlot>()
+  var slots = List<PlainSlot>(), stuck = List<PlainSlot>()
   in_turn = @jobs.sorted_by(job => (job.holder is none, job.worked is none, job.ready, -job.left()))
   for job in in_turn {
-    if @first_slot(job, slots) is some(slot) { slots.push(slot) }
+    if @first_slot(job, slots, stuck) is some(slot) {
+      slots.push(slot)
+    } else if job.worked is not none and job.holder is some(person) {
+      stuck.push(PlainSlot { job: job.id, person, start: now, end: now + job.left() })
+    }
   }
 
   slots
 }
 
 // Tries each minute in turn, with everyone.
-fn PlainNight.first_slot(self, job: PlainJob, taken: [PlainSlot]) -> PlainSlot? {
+fn PlainNight.first_slot(
+  self,
+  job: PlainJob,
+  taken: [PlainSlot],
+  stuck: [PlainSlot],
+) -> PlainSlot? {
+  busy = taken + stuck
   for start in max(now, job.ready)..120 {
     end = start + job.left()
     able = crew.filter(person => {
       (job.holder is none or job.holder == person)
         and end <= @leaves[Int(person)]
-        and not taken.any(it => it.person == person and max(start, it.start) < min(end, it.end))
+        and not busy.any(it => it.person == person and max(start, it.start) < min(end, it.end))
     })
 
     if able.min_by(person => work_of(person, taken)) is some(person) {
@@ -137,12 +147,18 @@ fn PlainNight.fits(self, job: Int) -> Bool { @plan().any(slot => slot.job == job
 fn PlainNight.sent_home(self, person: Name, at: Int) -> PlainNight {
   var shortened = copy self
   shortened.leaves[Int(person)] = at
+  shortened
+    .without_lost(job => job.holder == person and job.worked is not none)
+    .without_lost(job => job.holder == person)
+}
+
+fn PlainNight.without_lost(self, is_theirs: fn(PlainJob) -> Bool) -> PlainNight {
   jobs = @jobs.map(job => {
-    is_lost = job.holder == person and not shortened.fits(job.id)
+    is_lost = is_theirs(job) and not @fits(job.id)
     if is_lost { PlainJob { ..job, holder: none, worked: none } } else { job }
   })
 
-  PlainNight { ..shortened, jobs }
+  PlainNight { ..self, jobs }
 }
 
 fn PlainNight.verdict(self, person: Name) -> Text {

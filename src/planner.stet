@@ -95,12 +95,18 @@ fn first_gap(task: Task, worker: Worker, placed: [Placement], now: Minute) -> Mi
 
   if task.holder is some(holder) and holder != worker.id { return none }
 
-  var start = max(task.ready, now)
+  var start = max(task.ready, hands_free_at(worker, placed, now))
   while start + task.minutes <= worker.leaves {
     start = busy_until(worker, start, start + task.minutes, placed) else return start
   }
 
   none
+}
+
+// A started job keeps its person busy even if it has no slot, because they leave before it ends.
+fn hands_free_at(worker: Worker, placed: [Placement], now: Minute) -> Minute {
+  started = placed.filter(other => other.task.is_under_way and other.task.holder == worker.id)
+  now + (started.map(other => other.task.minutes).max() else 0)
 }
 
 // The end of one of the worker's slots that overlaps this stretch, or none if they're free for it.
@@ -169,6 +175,11 @@ pub spec fn could_start(
   (task.holder is none or task.holder == worker.id)
     and start >= max(task.ready, now)
     and start + task.minutes <= worker.leaves
+    and (every other in placed {
+      if other.task.is_under_way and other.task.holder == worker.id {
+        start >= now + other.task.minutes
+      }
+    })
     and every other in placed {
       if other.slot is some(slot) and slot.worker.id == worker.id {
         slot.end <= start or start + task.minutes <= slot.start
