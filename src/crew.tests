@@ -78,6 +78,23 @@ test "coming off the crew frees someone's unfinished jobs, and no others" {
   })
 }
 
+test "undoing the tick of someone who has come off the crew leaves the job to the plan" {
+  play(() => {
+    k = open_kitchen()
+    k.ann.client.send(Server.work.start(k.dough))
+    k.ann.client.send(Server.work.set_done(k.dough, true))
+    k.maria.client.send(
+      each(
+        Server.people.set_disabled(k.ann.id, true),
+        Server.crew.remove(k.ann.id, Seen.of(at("22:30"))),
+      )
+    )
+
+    k.maria.client.send(Server.work.set_done(k.dough, false))
+    expect plan_seen_by(k.bo.client)[0] == "Scrape dough table: Bo 21:00-21:20"
+  })
+}
+
 test "saving someone's leaving time unchanged doesn't forget that they were sent home" {
   play(() => {
     k = open_kitchen()
