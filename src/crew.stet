@@ -73,21 +73,21 @@ export mutation remove(
 // Takes someone off the crew, and frees their unfinished jobs.
 pub fn take_off(edit db: State, date: Date, person_id: Str) {
   db.shifts.remove((date, person_id))
-  for (_, id) in db.jobs.all().under(date).keys() {
-    // The only rows that change are this night's unfinished jobs of theirs.
+  ids = db.jobs.all().under(date).keys().map(key => key.1).filter(id => {
+    db.jobs.get((date, id)) is some(job) and job.holder == person_id and not job.is_done()
+  })
+
+  for done, id in ids {
     invariant every key: (Date, Text) {
       spec (was, job) = ((old db).jobs.row(key), db.jobs.row(key))
-      job == was
-        or (key.0 == date
-          and was?.holder == person_id
-          and was is some(held)
-          and not held.is_done()
-          and job == Job { details: held.details })
+      if key.0 == date and ids[..done].has(key.1) {
+        was is some(held) and job == Job { details: held.details }
+      } else {
+        job == was
+      }
     }
 
-    _ = db.jobs.update((date, id), job => {
-      if job.holder == person_id and not job.is_done() { job.hand_to(none) }
-    })
+    _ = db.jobs.update((date, id), job => { job.hand_to(none) })
   }
 }
 

@@ -21,7 +21,7 @@ pub fn without(closing: Closing, person_id: Str, minute: Minute) -> Closing {
       and (job.holder == person_id or kept == job)
   }
 
-  claim every id, job in result.jobs { closing.jobs.get(id) == job or job.progress is :waiting }
+  claim every id, job in result.jobs { closing.jobs.get(id) == job or job.is_free() }
   claim every id: Text {
     id == person_id or result.shifts.get(id) == closing.shifts.get(id)
   }

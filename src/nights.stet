@@ -46,7 +46,7 @@ fn outline_of(db: State, date: Date) -> List<StationOutline> {
 // Everything gets a new id, so that a tick from last night's screen can't land on tonight's list.
 fn add_stations(edit db: State, edit tx: Tx, date: Date, stations: [StationOutline]) {
   for station in stations {
-    invariant db.differs_only_on(date, old db) and db.starts_no_job_since(old db)
+    invariant db.differs_only_on(date, old db) and db.writes_only_free_jobs_since(old db)
 
     // No job that's already saved has its station replaced.
     invariant every key: (Date, Text) {
@@ -56,7 +56,7 @@ fn add_stations(edit db: State, edit tx: Tx, date: Date, stations: [StationOutli
     station_id = tx.new_id()
     db.stations.insert((date, station_id), Station { details: station.details })
     for job in station.jobs {
-      invariant db.differs_only_on(date, old db) and db.starts_no_job_since(old db)
+      invariant db.differs_only_on(date, old db) and db.writes_only_free_jobs_since(old db)
 
       db.jobs.put((date, tx.new_id()), Job { details: JobDetails { ..job, station_id } })
     }

@@ -120,9 +120,7 @@ fn minute_meant(closing: Closing, asked: TimeOfDay?) -> Minute {
 }
 
 fn save(edit db: State, date: Date, after: Closing) {
-  proved require every id, job in after.jobs {
-    db.jobs.row((date, id)) == job or job.progress is :waiting
-  }
+  proved require every id, job in after.jobs { db.jobs.row((date, id)) == job or job.is_free() }
 
   claim db.zone == (old db).zone and identical(db.stations, (old db).stations)
   claim every id: Text {
@@ -140,7 +138,7 @@ fn save(edit db: State, date: Date, after: Closing) {
   }
 
   for id, job in after.jobs {
-    invariant db.differs_only_on(date, old db) and db.starts_no_job_since(old db)
+    invariant db.differs_only_on(date, old db) and db.writes_only_free_jobs_since(old db)
 
     if db.jobs.get((date, id)) != job { db.jobs.put((date, id), job) }
   }

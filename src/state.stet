@@ -165,6 +165,12 @@ pub fn State.stop_unavailable_jobs(edit self, date: Date, now: Moment) {
   }
 }
 
+// Whether a job is unfinished, and claimed by someone who isn't on that night's crew.
+fn State.is_stranded(self, date: Date, id: Str) -> Bool {
+  job = @jobs.get((date, id)) else return false
+  not job.is_done() and job.holder is some(person_id) and not @shifts.has((date, person_id))
+}
+
 // A loop that writes one night's rows keeps this, which shows that it leaves the others alone.
 pub spec fn State.differs_only_on(self, date: Date, other: State) -> Bool {
   every key: (Date, Text) {
@@ -176,12 +182,14 @@ pub spec fn State.differs_only_on(self, date: Date, other: State) -> Bool {
   }
 }
 
-// A loop that writes jobs keeps this, which shows that it starts none.
-pub spec fn State.starts_no_job_since(self, earlier: State) -> Bool {
+// A loop that writes jobs keeps this, which shows that it starts none, and gives none to anyone.
+pub spec fn State.writes_only_free_jobs_since(self, earlier: State) -> Bool {
   every key: (Date, Text) {
-    @jobs.row(key) == earlier.jobs.row(key) or @jobs.row(key)?.progress is some(:waiting)
+    @jobs.row(key) == earlier.jobs.row(key) or (@jobs.row(key) is some(job) and job.is_free())
   }
 }
+
+pub spec fn Job.is_free(self) -> Bool { @holder is none and @progress is :waiting }
 
 pub const database = saved_state.Database<State>.new()
 
@@ -259,6 +267,11 @@ pub State is saved_state.Stored {
 
     kept_stops = tx.keeps_rule("a job that isn't available doesn't stay started", only_available)
     proved require kept_stops
+
+    only_crew =
+      job_ids.all(id => not after.is_stranded(tonight, id) or before.is_stranded(tonight, id))
+    kept_holders = tx.keeps_rule("only someone on the crew has an unfinished job", only_crew)
+    proved require kept_holders
 
     only_afresh = jobs.all_changes(before.jobs, (_, was, job) => {
       some(:started(at)) = job?.progress else return true

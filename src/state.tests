@@ -17,13 +17,17 @@ const evening = tonight.start_of_day() + 21h
 const oven = Station { details: StationDetails { name: "Oven", closes: time.time_of_day(evening) } }
 const scrape = Job { details: JobDetails { name: "Scrape", station_id: "oven", minutes: 20 } }
 
-// Last night and tonight each have an oven to scrape. Ann has also claimed one job and done
-// another.
+// Last night and tonight each have an oven to scrape. Everyone is on tonight's crew, and Ann has
+// also claimed one job and done another.
 fn sample() -> State {
   var db = State {}
   for date in [yesterday, tonight] {
     db.stations.put((date, "oven"), oven)
     db.jobs.put((date, "scrape"), scrape)
+  }
+
+  for id in ["ann", "bo", "maria"] {
+    db.shifts.put((tonight, id), Shift { leaves: time.time_of_day(evening + 2h) })
   }
 
   db.jobs.put((tonight, "claimed"), Job { ..scrape, holder: "ann" })
@@ -66,6 +70,20 @@ const shift = Shift { leaves: time.time_of_day(evening) }
 test "only a manager can set someone else's leaving time" {
   expect is_allowed(each("ann", "maria"), db => db.shifts.put((tonight, "ann"), shift))
   expect not is_allowed("bo", db => db.shifts.put((tonight, "ann"), shift))
+}
+
+test "an unfinished job isn't given to, or left with, someone who isn't on the crew" {
+  key = (tonight, Text("scrape"))
+  expect not is_allowed("maria", db => db.jobs.put(key, Job { ..scrape, holder: "cy" }))
+  expect not is_allowed("maria", db => db.shifts.remove((tonight, "ann")))
+
+  var before = sample()
+  before.jobs.put(key, Job { ..ticked("bo"), holder: "bo" })
+  expect is_allowed("maria", before: before, db => db.shifts.remove((tonight, "bo")))
+
+  // One that an earlier release saved doesn't block other changes.
+  before.shifts.remove((tonight, "ann"))
+  expect is_allowed("bo", before: before, db => db.shifts.put((tonight, "bo"), shift))
 }
 
 test "only tonight's list can change" {
