@@ -30,6 +30,7 @@ There are none.
 - Crew can't claim a job in someone else's name, or set someone else's leaving time.
 - Only a manager can change the stations, or what a job is.
 - Nobody ever has two started jobs on a night's list.
+- An unfinished job is only ever claimed by someone on the crew.
 - A job can't be ticked off while its station is still in use, since the station would get dirty again. A manager can close the station early.
 - A manager may send someone home when a job then wouldn't fit, after seeing which. The job stays on the list as unplaced.
 - Sending someone home does what its preview showed. If the outcome has changed since, nothing is saved.
@@ -44,6 +45,7 @@ There are none.
 - A night has up to 100 jobs, of 1 to 240 minutes each. Its stations have different names, and one can't be removed while it has jobs.
 - A leaving time can't be one that has passed. Someone counts as being in the kitchen from when it's entered.
 - Taking someone off the crew, or disabling their account, frees their unfinished jobs.
+- Undoing a tick gives the job back to its claimer, with all its minutes, or to the plan if they've come off the crew.
 - A started job needs only the minutes that are left of it, or one more if it's running over. If it changes hands, it begins again.
 - A started job stops when a manager's change makes its earliest start later than the present minute: undoing an early close, a later closing time, a later "not before", a move to a station that's in use, or another time zone. It stays claimed by the same person, and stays stopped when the station closes again or the change is taken back.
 - A change that leaves a started job available now doesn't interrupt it, and a job that's ticked off stays ticked off.

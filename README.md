@@ -35,6 +35,7 @@ Of every change that the server saves (src/state.stet):
 - If it puts a started job's station back in use, or its earliest time later than the present minute, the job stops being started.
 - A job only becomes started as of that moment, so one that stopped never gets its old start back.
 - Nobody is given a second started job on tonight's list.
+- No unfinished job is given to, or left with, someone who isn't on the crew.
 
 Stopping those jobs keeps their claims, and changes no job that isn't started.
 

@@ -128,6 +128,7 @@ fn status_of(closing: Closing, db: State, job: Job, placement: read Placement?) 
 
 fn why_unplaced(closing: Closing, db: State, task: Task) -> Text {
   if task.holder is some(holder) {
+    // Only an earlier release could have left a job with someone who's off the crew.
     leaves = closing.leaves(holder)
       else return "{account.name_of(db, holder)} has it, but isn't on the crew."
     verb = if leaves <= closing.now { "left" } else { "leaves" }

@@ -63,14 +63,21 @@ export mutation start(user: User, edit db: State, now: Now, id: Text) {
   db.jobs.put((date, id), job)
 }
 
-// A claimed job counts as its holder's work, even if a manager ticks it off for them.
+// A claimed job counts as its holder's work, even if a manager ticks it off for them. Undoing the
+// tick gives it back to them, unless they've come off the crew since.
 export mutation set_done(user: User, edit db: State, now: Now, id: Text, is_done: Bool) {
   date = access.tonight(db, now)
   var job = access.job_to_tick(db, user, date, id)
   if job.is_done() == is_done { return }
 
-  if is_done { check_available(db, now, job) }
-  job.progress = if is_done { :done(by: job.holder else user.id, at: now) } else { :waiting }
+  if is_done {
+    check_available(db, now, job)
+    job.progress = :done(by: job.holder else user.id, at: now)
+  } else {
+    is_on_crew = job.holder is some(holder) and db.shifts.has((date, holder))
+    job.hand_to(if is_on_crew { copy job.holder } else { none })
+  }
+
   db.jobs.put((date, id), job)
 }
 

@@ -177,6 +177,16 @@ test "a tick is only undone by whoever did the job, or by a manager" {
   })
 }
 
+test "a claimed job is still its claimer's when its tick is undone" {
+  play(() => {
+    k = open_kitchen()
+    starts(k.ann, k.dough)
+    ticks(k.ann, k.dough)
+    ticks(k.maria, k.dough, is_done: false)
+    expect claims(k.bo, k.dough) fails e and e.message == anns
+  })
+}
+
 test "last night's jobs can't be touched" {
   play(() => {
     k = open_kitchen()
