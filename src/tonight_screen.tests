@@ -1,8 +1,11 @@
 // The first screen, through the page.
+import calls { Seen }
 import test_tabs { BoundingBox, BrowserTab, css }
 import server/scenarios { wait }
 import ./helpers { hire, move_leaving, open_kitchen, texts, wait_until }
+import ./kitchen_clock { at }
 import ./main { play }
+import ./crew
 import ./work
 
 with scenarios
@@ -96,6 +99,19 @@ test "everyone sees a job that doesn't fit, and the night isn't called all done"
     expect texts(tab, ".unplaced h2, .unplaced .job-name") == ["1 job doesn't fit", "Mop"]
     expect texts(tab, ".totals dt")[2] == "Last job ends"
       and texts(tab, ".totals dd")[2] == "10:25 PM"
+  })
+}
+
+test "the jobs that don't fit are still shown once the last person drops out" with test_tabs {
+  play(() => {
+    k = open_kitchen()
+    k.bo.client.send(Server.crew.remove(k.bo.id, Seen.of(at("23:00"))))
+    tab = k.maria.client.open_tab("/")
+    expect texts(tab, ".unplaced h2") == ["1 job doesn't fit"]
+
+    k.ann.client.send(Server.crew.remove(k.ann.id, Seen.of(at("22:30"))))
+    wait(2s)
+    expect texts(tab, ".unplaced h2") == ["4 jobs don't fit"]
   })
 }
 
