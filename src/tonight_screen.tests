@@ -2,9 +2,10 @@
 import calls { Seen }
 import test_tabs { BoundingBox, BrowserTab, css }
 import server/scenarios { wait }
-import ./helpers { hire, move_leaving, open_kitchen, texts, wait_until }
+import ./helpers { Person, hire, move_leaving, open_kitchen, texts, wait_until }
 import ./kitchen_clock { at }
 import ./main { play }
+import ./board
 import ./crew
 import ./work
 
@@ -112,6 +113,35 @@ test "the jobs that don't fit are still shown once the last person drops out" wi
     k.ann.client.send(Server.crew.remove(k.ann.id, Seen.of(at("22:30"))))
     wait(2s)
     expect texts(tab, ".unplaced h2") == ["4 jobs don't fit"]
+  })
+}
+
+type Presence = stays | leaving_soon | has_left | off_the_crew
+
+fn arrange(person: Person, leaves: Str, presence: Presence) {
+  match presence {
+    :stays => {}
+    :leaving_soon => move_leaving(person, person, leaves, "21:16")
+    :has_left => move_leaving(person, person, leaves, "21:00")
+    :off_the_crew => person.client.send(Server.crew.remove(person.id, Seen.of(at(leaves))))
+  }
+}
+
+test "whoever is there, and whoever looks, both screens show just the jobs that don't fit"
+    with test_tabs {
+  set_time_limit(2m)
+  play(() => {
+    k = open_kitchen()
+    k.ann.client.send(Server.work.start(k.dough))
+    arrange(k.ann, "22:30", each(Presence.all))
+    arrange(k.bo, "23:00", each(Presence.all))
+    for client in [copy k.ann.client, copy k.maria.client] {
+      jobs = (client.send(Server.board.tonight()) else never).schedule.jobs
+      unplaced = jobs.filter(job => job.status is :unplaced(_)).map(job => Text(job.details.name))
+      for address in ["/", "/list"] {
+        expect texts(client.open_tab(address), ".job:has(.danger) .job-name") == unplaced
+      }
+    }
   })
 }
 
