@@ -40,9 +40,7 @@ view Tonight(board: Board) {
 
   // Crew come here for their next job, and a manager for who can go.
   if @me is some(me) and not board.viewer.is_manager { <MyJobs me={me} board={board}/> }
-
-  // Until someone is on the crew nothing fits, and saying so of every job wouldn't help.
-  if not board.schedule.crew.is_empty() { <Unplaced board={board}/> }
+  <Unplaced board={board}/>
   <section>
     <hgroup>
       <h2>"The crew"</h2>
