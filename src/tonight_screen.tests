@@ -7,6 +7,7 @@ import ./kitchen_clock { at }
 import ./main { play }
 import ./board
 import ./crew
+import ./nights
 import ./work
 
 with scenarios
@@ -42,6 +43,30 @@ test "someone joins the crew, corrects their time, and then drops out" with test
     tab.click("Change when Cy leaves")
     tab.click("Not closing tonight after all")
     expect tab.count(css(".person")) == 2 and tab.is_visible("Count me in")
+  })
+}
+
+// It's 6:00 AM in New York, on the Saturday when the clocks will jump from 2:00 to 3:00.
+fn kitchen_before_the_jump() -> (Person, Person) {
+  wait(12 * 24h + 2h)
+  (maria, ann) = (hire("Maria", :manager), hire("Ann", :crew))
+  maria.client.send(Server.nights.set_zone("America/New_York"))
+  maria.client.send(Server.nights.start(:blank))
+  (maria, ann)
+}
+
+test "a leaving time that the clocks skip can still be changed" with test_tabs {
+  play(() => {
+    (_, ann) = kitchen_before_the_jump()
+    tab = ann.client.open_tab("/")
+    tab.type("I leave at", "02:30")
+    tab.click("Count me in")
+    expect texts(tab, ".leaves") == ["Leaves at 3:00 AM"]
+
+    tab.click("Change when Ann leaves")
+    tab.type("Leaves at", "23:00")
+    tab.click("Save")
+    expect texts(tab, ".leaves") == ["Leaves at 11:00 PM"]
   })
 }
 
