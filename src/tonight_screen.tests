@@ -1,8 +1,11 @@
 // The first screen, through the page.
 import calls { Seen }
 import test_tabs { BoundingBox, BrowserTab, css }
+import time { TimeOfDay }
 import server/scenarios { wait }
-import ./helpers { Person, hire, move_leaving, open_kitchen, texts, wait_until }
+import ./helpers {
+  Person, add_job, add_station, hire, move_leaving, open_kitchen, texts, wait_until,
+}
 import ./kitchen_clock { at }
 import ./main { play }
 import ./board
@@ -67,6 +70,41 @@ test "a leaving time that the clocks skip can still be changed" with test_tabs {
     tab.type("Leaves at", "23:00")
     tab.click("Save")
     expect texts(tab, ".leaves") == ["Leaves at 11:00 PM"]
+  })
+}
+
+test "whatever time was saved, a manager can change it or remove its row" (drawn: TimeOfDay)
+    with test_tabs {
+  set_time_limit(3m)
+  play(() => {
+    (maria, ann) = kitchen_before_the_jump()
+    saved = "{each(drawn, at("02:30"))}"
+    ann.client.send(Server.crew.add(ann.id, at(saved)))
+    _ = add_job(maria, "Brush", add_station(maria, "Oven", saved), 20, not_before: saved)
+    tab = maria.client.open_tab("/")
+    tab.click("Change when Ann leaves")
+    if each(true, false) {
+      tab.click("Not closing tonight after all")
+      expect tab.count(css(".person")) == 0
+      return
+    }
+
+    tab.type("Leaves at", "23:00")
+    tab.click("Save")
+    tab.visit("/list")
+    for (row, item, field, clock) in [
+      ("Oven", "Edit station", "Closes at", "22:00"),
+      ("Brush", "Edit job", "Not before", "22:40"),
+    ] {
+      tab.click("Options for {row}")
+      tab.click(item)
+      tab.type(field, clock)
+      tab.click("Save")
+    }
+
+    shown = (ann.client.send(Server.board.tonight()) else never).schedule
+    expect [shown.stations[0].closes.clock, shown.jobs[0].ready.clock, shown.crew[0].leaves.clock]
+      == ["22:00", "22:40", "23:00"].map(at)
   })
 }
 
