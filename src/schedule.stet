@@ -1,4 +1,5 @@
 // A night's plan as the screens show it, with names and clock times in place of ids and minutes.
+import time { TimeOfDay }
 import server/backend { User }
 import ./access
 import ./account
@@ -27,7 +28,15 @@ pub data ListedJob {
   may_tick: Bool,
 }
 
-pub data Member { key id: Text, name: Text, leaves: Time, was_sent_home: Bool }
+// A form has to begin from `entered`, which is what's saved. `leaves` is the minute that it means,
+// which reads differently if the clocks skip that time.
+pub data Member {
+  key id: Text,
+  name: Text,
+  entered: TimeOfDay,
+  leaves: Time,
+  was_sent_home: Bool,
+}
 
 pub data ListedStation {
   key id: Text,
@@ -58,6 +67,7 @@ pub fn of(closing: Closing, db: State, user: User) -> Schedule {
     crew: closing.shifts.map((id, shift) => Member {
       id,
       name: account.name_of(db, id),
+      entered: shift.leaves,
       leaves: closing.clock.time(closing.clock.minute(shift.leaves)),
       was_sent_home: shift.was_sent_home,
     }),

@@ -1,7 +1,6 @@
 // The first screen, through the page.
 import calls { Seen }
 import test_tabs { BoundingBox, BrowserTab, css }
-import time { TimeOfDay }
 import server/scenarios { wait }
 import ./helpers {
   Person, add_job, add_station, hire, move_leaving, open_kitchen, texts, wait_until,
@@ -73,12 +72,12 @@ test "a leaving time that the clocks skip can still be changed" with test_tabs {
   })
 }
 
-test "whatever time was saved, a manager can change it or remove its row" (drawn: TimeOfDay)
-    with test_tabs {
+test "whatever time was saved, a manager can change it or remove its row" with test_tabs {
   set_time_limit(3m)
   play(() => {
     (maria, ann) = kitchen_before_the_jump()
-    saved = "{each(drawn, at("02:30"))}"
+    half_hours = List.filled_by(24, hour => Text("{hour.zero_pad(2)}:30"))
+    saved = each(half_hours + ["06:00", "05:59", "22:30:15", "22:30:15.250"])
     ann.client.send(Server.crew.add(ann.id, at(saved)))
     _ = add_job(maria, "Brush", add_station(maria, "Oven", saved), 20, not_before: saved)
     tab = maria.client.open_tab("/")

@@ -44,8 +44,8 @@ pub view AddPersonDialog(on.close) {
 }
 
 pub view LeavingDialog(person: Member, on.close) {
-  var draft = Draft.of(person.leaves.clock)
-  live decision = calls.deciding_on(person.leaves.clock)
+  var draft = Draft.of(person.entered)
+  live decision = calls.deciding_on(person.entered)
 
   <Dialog class="form-dialog" aria-label="Leaving time" on.close={on.close()}>
     <form
