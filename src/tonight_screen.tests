@@ -178,6 +178,23 @@ test "the jobs that don't fit are still shown once the last person drops out" wi
   })
 }
 
+test "a manager can finish editing a job that begins to fit in the meantime" with test_tabs {
+  play(() => {
+    k = open_kitchen()
+    move_leaving(k.bo, k.bo, "23:00", "22:30")
+    tab = k.maria.client.open_tab("/")
+    tab.click("Options for Mop")
+    tab.click("Edit job")
+    tab.type("Job", "Mop the front")
+    move_leaving(k.bo, k.bo, "22:30", "23:00")
+    wait(2s)
+    expect tab.count(css(".unplaced")) == 0
+
+    tab.click("Save")
+    expect texts(tab, ".turns li").has("10:25 PM Mop the front")
+  })
+}
+
 type Presence = stays | leaving_soon | has_left | off_the_crew
 
 fn arrange(person: Person, leaves: Str, presence: Presence) {
