@@ -1,0 +1,67 @@
+// What happens to a form that's open while other people, and the clock, change the night.
+import calls { Edit }
+import test_tabs
+import server/scenarios { wait }
+import ./helpers { Kitchen, move_leaving, open_kitchen, wait_until }
+import ./main { play }
+import ./state { JobDetails }
+import ./board
+import ./jobs
+import ./stations
+import ./work
+
+with scenarios
+
+// A form: the screen that it's on, what's clicked to open it, a field, and what's typed there.
+data OpenForm { address: Text, clicks: List<Text>, field: Text, typed: Text }
+
+fn form(address: Str, clicks: [Str], field: Str, typed: Str) -> OpenForm {
+  OpenForm { address, clicks: clicks.map(click => Text(click)), field, typed }
+}
+
+// Each of these moves rows about, on one screen or both.
+type Upheaval = mop_fits | mop_is_ticked | mop_changes_station | oven_closes | ann_leaves
+
+fn bring_about(k: Kitchen, upheaval: Upheaval) {
+  manager = k.maria.client
+  shown = (manager.send(Server.board.tonight()) else never).schedule
+  match upheaval {
+    :mop_fits => move_leaving(k.bo, k.bo, "22:30", "23:00")
+    :mop_is_ticked => {
+      wait_until("22:15")
+      k.bo.client.send(Server.work.set_done(k.mop, true))
+    }
+    :mop_changes_station => {
+      mop = shown.jobs[3].details
+      moved = JobDetails { ..mop, station_id: shown.stations[0].id }
+      _ = manager.send(Server.jobs.update(k.mop, Edit.of(mop, moved)))
+    }
+    :oven_closes => manager.send(Server.stations.set_closed_early(shown.stations[1].id, true))
+    :ann_leaves => wait_until("22:30")
+  }
+}
+
+test "every form keeps what's typed in it while the night changes behind it" with test_tabs {
+  set_time_limit(3m)
+  play(() => {
+    k = open_kitchen()
+    move_leaving(k.bo, k.bo, "23:00", "22:30")
+    open = each(
+      form("/", ["Options for Mop", "Edit job"], "Job", "Sweep"),
+      form("/", ["Change when Ann leaves"], "Leaves at", "23:45"),
+      form("/", ["Add someone"], "Leaves at", "23:45"),
+      form("/", [], "I leave at", "23:45"),
+      form("/list", ["Options for Mop", "Edit job"], "Job", "Sweep"),
+      form("/list", ["Add a job to Oven"], "Job", "Sweep"),
+      form("/list", ["Options for Oven", "Edit station"], "Station", "Grill"),
+      form("/list", ["Add a station"], "Station", "Grill"),
+    )
+
+    tab = k.maria.client.open_tab(open.address)
+    for target in open.clicks { tab.click(target) }
+    tab.type(open.field, open.typed)
+    bring_about(k, each(Upheaval.all))
+    wait(30s)
+    expect tab.value(open.field) == open.typed
+  })
+}
