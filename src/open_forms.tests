@@ -19,18 +19,21 @@ fn form(address: Str, clicks: [Str], field: Str, typed: Str) -> OpenForm {
   OpenForm { address, clicks: clicks.map(click => Text(click)), field, typed }
 }
 
-// Each of these moves rows about, on one screen or both.
-type Upheaval = mop_fits | mop_is_ticked | mop_changes_station | oven_closes | ann_leaves
+// Each of these moves rows about, on one screen or both, just after the form is opened.
+table Upheaval        | opened_at: Str {
+  mop_fits            | "21:01"
+  mop_changes_station | "21:01"
+  oven_closes         | "21:01"
+  mop_is_ticked       | "22:15"
+  ann_leaves          | "22:29"
+}
 
 fn bring_about(k: Kitchen, upheaval: Upheaval) {
   manager = k.maria.client
   shown = (manager.send(Server.board.tonight()) else never).schedule
   match upheaval {
     :mop_fits => move_leaving(k.bo, k.bo, "22:30", "23:00")
-    :mop_is_ticked => {
-      wait_until("22:15")
-      k.bo.client.send(Server.work.set_done(k.mop, true))
-    }
+    :mop_is_ticked => k.bo.client.send(Server.work.set_done(k.mop, true))
     :mop_changes_station => {
       mop = shown.jobs[3].details
       moved = JobDetails { ..mop, station_id: shown.stations[0].id }
@@ -42,7 +45,7 @@ fn bring_about(k: Kitchen, upheaval: Upheaval) {
 }
 
 test "every form keeps what's typed in it while the night changes behind it" with test_tabs {
-  set_time_limit(3m)
+  set_time_limit(2m)
   play(() => {
     k = open_kitchen()
     move_leaving(k.bo, k.bo, "23:00", "22:30")
@@ -57,10 +60,12 @@ test "every form keeps what's typed in it while the night changes behind it" wit
       form("/list", ["Add a station"], "Station", "Grill"),
     )
 
+    upheaval = each(Upheaval.all)
+    wait_until(upheaval.opened_at)
     tab = k.maria.client.open_tab(open.address)
     for target in open.clicks { tab.click(target) }
     tab.type(open.field, open.typed)
-    bring_about(k, each(Upheaval.all))
+    bring_about(k, upheaval)
     wait(30s)
     expect tab.value(open.field) == open.typed
   })

@@ -30,13 +30,7 @@ pub data ListedJob {
 
 // A form has to begin from `entered`, which is what's saved. `leaves` is the minute that it means,
 // which reads differently if the clocks skip that time.
-pub data Member {
-  key id: Text,
-  name: Text,
-  entered: TimeOfDay,
-  leaves: Time,
-  was_sent_home: Bool,
-}
+pub data Member { key id: Text, name: Text, entered: TimeOfDay, leaves: Time, was_sent_home: Bool }
 
 pub data ListedStation {
   key id: Text,

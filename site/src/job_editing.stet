@@ -12,14 +12,13 @@ import ./layout { Field, FormButtons }
 import ./reading
 import ./wording
 
-pub view JobMenu(job: ListedJob, schedule: Schedule) {
+pub view JobMenu(job: ListedJob, schedule: Schedule, on.edit_job) {
   live name = job.details.name
   live reassigning = calls.deciding_on(job.holder?.id)
   live removing = calls.deciding_on(job.details)
   live others = schedule.crew.filter(
     person => job.holder?.id != person.id and not reading.has_left(schedule, person)
   )
-  var is_editing = false
 
   <Menu class="ghost icon small" aria-label="Options for {@name}">
     view label() { <Icon name={icons.ellipsis_vertical}/> }
@@ -36,7 +35,7 @@ pub view JobMenu(job: ListedJob, schedule: Schedule) {
       }
       if not @others.is_empty() or job.holder is not none { <hr/> }
     }
-    <MenuItem on.click={@is_editing = true}>"Edit job"</MenuItem>
+    <MenuItem on.click={on.edit_job()}>"Edit job"</MenuItem>
     <MenuItem
       on.click={
         if await dialog.confirm("Remove “{@name}”?", accept: "Remove", is_destructive: true) {
@@ -47,8 +46,13 @@ pub view JobMenu(job: ListedJob, schedule: Schedule) {
       "Remove job"
     </MenuItem>
   </Menu>
-  if @is_editing {
-    <EditJobDialog job={job} stations={schedule.stations} on.close={@is_editing = false}/>
+}
+
+// The form for the job with this id, if there is one. A screen draws this outside its rows, since a
+// job's row can go at any moment, as when the job begins to fit.
+pub view JobEditor(edit id: Text?, schedule: Schedule) {
+  if schedule.jobs.first_where(job => @id == job.id) is some(job) {
+    <EditJobDialog job={job} stations={schedule.stations} on.close={@id = none}/>
   }
 }
 

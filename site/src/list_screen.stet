@@ -2,7 +2,7 @@
 import icons { Icon }
 import ../../src/board { Board }
 import ../../src/schedule { ListedStation }
-import ./job_editing { JobMenu, NewJobDialog }
+import ./job_editing { JobEditor, JobMenu, NewJobDialog }
 import ./job_row { JobRow }
 import ./layout { Shell }
 import ./not_started { NotStarted }
@@ -20,6 +20,7 @@ view ListScreen() at "/list" in Shell {
 view ClosingList(board: Board) {
   live jobs = board.schedule.jobs
   var is_adding = false
+  var edited_job: Text? = none
 
   <header>
     <hgroup>
@@ -35,11 +36,14 @@ view ClosingList(board: Board) {
     <p class="empty">"There are no stations yet. A manager adds each one, and then its jobs."</p>
   }
   <div class="stations">
-    for station in board.schedule.stations { <StationCard station={station} board={board}/> }
+    for station in board.schedule.stations {
+      <StationCard station={station} board={board} on.edit_job={@edited_job = value}/>
+    }
   </div>
+  <JobEditor id={edit @edited_job} schedule={board.schedule}/>
 }
 
-view StationCard(station: ListedStation, board: Board) {
+view StationCard(station: ListedStation, board: Board, on.edit_job: Text) {
   live jobs = board.schedule.jobs.filter(job => job.details.station_id == station.id)
   live is_manager = board.viewer.is_manager
   var is_adding = false
@@ -58,7 +62,9 @@ view StationCard(station: ListedStation, board: Board) {
     <ul class="jobs">
       for job in @jobs {
         <JobRow job={job} board={board}>
-          if @is_manager { <JobMenu job={job} schedule={board.schedule}/> }
+          if @is_manager {
+            <JobMenu job={job} schedule={board.schedule} on.edit_job={on.edit_job(job.id)}/>
+          }
         </JobRow>
       }
     </ul>

@@ -37,7 +37,7 @@ fn minutes_left(job: ListedJob, schedule: Schedule) -> Int {
   }
 }
 
-pub view Unplaced(board: Board) {
+pub view Unplaced(board: Board, on.edit_job: Text) {
   live jobs = board.schedule.jobs.filter(job => job.status is :unplaced(_))
 
   if @jobs.is_empty() { return }
@@ -48,7 +48,9 @@ pub view Unplaced(board: Board) {
     <ul class="jobs">
       for job in @jobs {
         <JobRow job={job} board={board}>
-          if board.viewer.is_manager { <JobMenu job={job} schedule={board.schedule}/> }
+          if board.viewer.is_manager {
+            <JobMenu job={job} schedule={board.schedule} on.edit_job={on.edit_job(job.id)}/>
+          }
         </JobRow>
       }
     </ul>

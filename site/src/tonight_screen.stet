@@ -4,6 +4,7 @@ import locale
 import ../../src/board { Board }
 import ./crew_cards { CrewCards }
 import ./crew_forms { AddPersonDialog, JoinCrewForm }
+import ./job_editing { JobEditor }
 import ./layout { Shell }
 import ./not_started { NotStarted }
 import ./overview { MyJobs, Totals, Unplaced }
@@ -20,6 +21,7 @@ view TonightScreen() at "/" in Shell {
 view Tonight(board: Board) {
   live me = reading.member(board.schedule, board.viewer.id)
   var is_adding = false
+  var edited_job: Text? = none
 
   <header>
     <hgroup>
@@ -40,7 +42,8 @@ view Tonight(board: Board) {
 
   // Crew come here for their next job, and a manager for who can go.
   if @me is some(me) and not board.viewer.is_manager { <MyJobs me={me} board={board}/> }
-  <Unplaced board={board}/>
+  <Unplaced board={board} on.edit_job={@edited_job = value}/>
+  <JobEditor id={edit @edited_job} schedule={board.schedule}/>
   <section>
     <hgroup>
       <h2>"The crew"</h2>
