@@ -1,8 +1,8 @@
-import test_tabs
+import test_tabs { BrowserTab }
 import server/scenarios { TestClient, wait }
 import ./account { joined, signed_in }
 import ./board { Board, plan_seen_by }
-import ./helpers { open_kitchen, wait_until }
+import ./helpers { hire, open_kitchen, wait_until }
 import ./kitchen_clock { at }
 import ./main { play }
 import ./jobs
@@ -34,6 +34,28 @@ test "a manager starts one list a night, and crew can't" with test_tabs {
     for open in [tab, anns_tab] { open.close() }
     wait(20h)
     expect ann.send(Server.board.tonight()) is none
+  })
+}
+
+// Fills in the first night's form, without sending it.
+fn about_to_start(manager: TestClient, zone_name: Str) -> BrowserTab {
+  tab = manager.open_tab("/")
+  tab.type("The kitchen's time zone", zone_name)
+  tab.press("tab")
+  tab
+}
+
+test "a manager who is too late to start the first list doesn't change its time zone"
+    with test_tabs {
+  play(() => {
+    (owner, maria) = (signed_in("admin"), hire("Maria", :manager).client)
+    late = about_to_start(owner, "Europe/Rome")
+    late.set_network(:late_request(5s))
+    late.click("Start tonight's list")
+    about_to_start(maria, "Europe/London").click("Start tonight's list")
+    wait(30s)
+    expect late.is_visible("Tonight's list has already been started.")
+    expect maria.send(Server.nights.zone()) == "Europe/London"
   })
 }
 
