@@ -59,6 +59,22 @@ test "a manager who is too late to start the first list doesn't change its time 
   })
 }
 
+test "however two first starts cross, one is refused, and the zone is the other's" with test_tabs {
+  play(() => {
+    managers = [signed_in("admin"), hire("Maria", :manager).client]
+    zones: [Str] = ["Europe/Rome", each("Europe/London", "America/Chicago")]  // It's 3 AM there.
+    tabs = List.filled_by(2, i => about_to_start(managers[i], zones[i]))
+    for tab in tabs { tab.set_network(:late_request(each(2s, 3s, 7s))) }
+    for tab in tabs { tab.click("Start tonight's list") }
+    wait(30s)
+
+    refused = tabs.map(tab => tab.is_visible("Tonight's list has already been started."))
+    expect refused[0] != refused[1]
+    expect managers[0].send(Server.nights.zone()) == zones[if refused[0] { 1 } else { 0 }]
+    expect tonight(managers[0]).schedule.jobs.size == 13
+  })
+}
+
 test "a copy has the night's stations and usual jobs, but not what happened on it" with test_tabs {
   play(() => {
     k = open_kitchen()
