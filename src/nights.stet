@@ -16,7 +16,17 @@ export query recent(_manager: Staff, db: State) -> List<Date> {
   db.nights.all().reversed().limit(7).keys()
 }
 
-export mutation start(manager: Staff, edit db: State, edit tx: Tx, source: Source) {
+// `zone_name` only counts on the kitchen's first night. It's set here, and not by a call of its
+// own, so that a start which is refused changes nothing.
+export mutation start(
+  manager: Staff,
+  edit db: State,
+  edit tx: Tx,
+  source: Source,
+  zone_name: Text? = none,
+) {
+  if zone_name is some(name) and db.nights.size() == 0 { change_zone(edit db, tx.now, name) }
+
   date = db.clock(tx.now).date
   if db.nights.has(date) {
     fail calls.invalid("Tonight's list has already been started.")
@@ -67,9 +77,13 @@ export query zone(_manager: Staff, db: State) -> Text { db.zone }
 
 export query zones(_manager: Staff, _db: State) -> List<Text> { tzdata.names() }
 
+export mutation set_zone(_manager: Staff, edit db: State, now: Now, zone_name: Text) {
+  change_zone(edit db, now, zone_name)
+}
+
 // A zone in which it's another night is refused, since that would end tonight's list or reopen one
 // that's over.
-export mutation set_zone(_manager: Staff, edit db: State, now: Now, zone_name: Text) {
+fn change_zone(edit db: State, now: Moment, zone_name: Str) {
   clock = KitchenClock.at(zone_name, now)
     else fail calls.invalid("That isn't a time zone.", field: "zone_name")
   date = db.clock(now).date
@@ -82,5 +96,5 @@ export mutation set_zone(_manager: Staff, edit db: State, now: Now, zone_name: T
 
   if db.nights.size() > 0 and not db.former_zones.has(date) { db.former_zones.put(date, db.zone) }
   db.zone = zone_name
-  db.stop_unavailable_jobs(date, now)
+  db.stop_unavailable_jobs(clock.date, now)
 }

@@ -240,7 +240,7 @@ pub State is saved_state.Stored {
     )
     proved require kept_shifts
 
-    tonight = before.clock(tx.now).date
+    tonight = after.clock(tx.now).date
     only_tonight = nights.all_changes(before.nights, (date, _, _) => date == tonight)
       and stations.all_changes(before.stations, (key, _, _) => key.0 == tonight)
       and jobs.all_changes(before.jobs, (key, _, _) => key.0 == tonight)
@@ -254,8 +254,8 @@ pub State is saved_state.Stored {
       date == tonight and was is none and former == before.zone
     })
       and (zone == before.zone
-        or nights.size() == 0
-        or (after.clock(tx.now).date == tonight and former_zones.has(tonight)))
+        or before.nights.size() == 0
+        or (before.clock(tx.now).date == tonight and former_zones.has(tonight)))
     kept_nights = tx.keeps_rule("a new time zone leaves earlier nights as they were", same_nights)
     proved require kept_nights
 

@@ -27,8 +27,7 @@ view StartForm() {
   action start(source: Text, zone_name: Text?) {
     skip if running
 
-    if zone_name is some(name) { await Server.nights.set_zone(name) }
-    await Server.nights.start(source_named(source))
+    await Server.nights.start(source_named(source), zone_name: zone_name)
   }
 
   dates = @recent else return
