@@ -23,7 +23,7 @@ Of who can go home (src/leaving.stet):
 - Otherwise they can go at the first end of one of their jobs at which that's so. They're only needed to the end if there's none before they leave. No other times are tried.
 
 Of sending someone home (src/send_home.stet):
-- A preview's plan keeps all the rules above. It lists every job that would change hands or wouldn't fit, and no others.
+- A preview's plan keeps all the rules above. It lists every job that would change hands or wouldn't fit, and no others, and the time that it says it's for is the one that would be saved.
 - The person loses just a started job that they couldn't finish, and the claims that still wouldn't fit without it. No job is dropped, and nobody else's claims or leaving time change.
 - A manager's confirmation is accepted exactly when a new preview would give the same outcome: the person's leaving time so far, who would inherit what, and what wouldn't fit. It then saves just that new preview's leaving times and jobs. The jobs' planned times aren't part of the outcome, since they move with every minute.
 
@@ -37,11 +37,11 @@ Of every change that the server saves (src/state.stet):
 - Nobody is given a second started job on tonight's list.
 - No unfinished job is given to, or left with, someone who isn't on the crew.
 
-Stopping those jobs keeps their claims, and changes no job that isn't started.
+Stopping those jobs keeps their claims, and changes no other job.
 
 ### Where the proofs stop
 - They take the kitchen's clock at its word: which night it is, and which minute a time on the wall means.
-- They end at what the server sends, and of that they leave out people's names, the list of stations, the timeline's marks, which boxes can be ticked, the time that a preview says it's for, and the reason that's given for an unplaced job.
+- They end at what the server sends, and of that they leave out people's names, the list of stations, the timeline's marks, which boxes can be ticked, the times shown for a tick and for a job's earliest start, who is marked as sent home, the time that the leaving form begins from, and the reason that's given for an unplaced job.
 - They're about calls that return, and assume that Stet's store works as it says.
 - The rules about changes don't cover rows that an earlier release saved.
 

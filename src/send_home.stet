@@ -46,6 +46,11 @@ export query preview(
       and result.after == schedule.of(tried?.after else rows, db, viewer)
   }
 
+  // The time that it says it's for is the one that confirming would save.
+  claim if succeeds and try_out(Closing.tonight(db, now), person_id, at) is some(tried) {
+    tried.after.shifts.get(person_id)?.leaves == result.leaves.clock
+  }
+
   _ = access.shift(db, access.tonight(db, now), person_id)
   (before, user) = (Closing.tonight(db, now), User.of_staff(manager))
   trial = try_out(before, person_id, at)

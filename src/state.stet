@@ -53,6 +53,9 @@ pub fn Job.is_done(self) -> Bool {
 
 // The id of whoever has started it, until it's ticked off or stops.
 pub fn Job.started_by(self) -> Text? {
+  // The rules and the code both call this, so only this claim would notice a mistake in it.
+  claim if @progress is :waiting or @is_done() { result is none } else { result == @holder }
+
   if @progress is :started(_) { @holder } else { none }
 }
 
@@ -123,12 +126,15 @@ pub fn State.zone_on(self, date: Date) -> Text {
 
 // Whether a job is saved as started, though it can't be worked on in the present minute.
 fn State.must_stop(self, date: Date, id: Str, now: Moment) -> Bool {
-  // The rules and the code both call this, so only this claim would notice if it missed a job.
-  claim if not result and @jobs.row((date, id)) is some(row) and row.progress is :started(_) {
-    @stations.row((date, row.details.station_id)) is some(place)
-      and @clock(now).minute(place.closes()) <= minute_of(now)
-      and (if row.details.not_before is some(held) { @clock(now).minute(held) <= minute_of(now) })
-  }
+  // The rules and the code both call this, so only this claim would notice a mistake in it.
+  claim result
+    == (@jobs.row((date, id)) is some(row)
+      and row.progress is :started(_)
+      and not (@stations.row((date, row.details.station_id)) is some(place)
+        and @clock(now).minute(place.closes()) <= minute_of(now)
+        and (if row.details.not_before is some(held) {
+          @clock(now).minute(held) <= minute_of(now)
+        })))
 
   job = @jobs.get((date, id)) else return false
   if job.progress is not :started(_) { return false }
