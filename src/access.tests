@@ -50,6 +50,11 @@ test "only managers can tell what a member's email address is" with scenarios {
   })
 }
 
+const only_for_members = """
+  /_calls/* except /_calls/account/sign_in /_calls/account/join /_calls/reset/* /_calls/session
+  /_calls/sign_out /_calls/live
+  """
+
 const only_for_managers = """
   /_calls/people/* /_calls/stations/* /_calls/jobs/* /_calls/nights/*
   /_calls/crew/not_on_crew /_calls/work/assign /_calls/send_home/*
@@ -68,11 +73,17 @@ fn set_up_users(name: Str) -> Customer {
   expect signed_out.post("/_calls/sign_out", "").status() == 204
   ((manager, _), (leaver, leaver_id)) =
     (invited("manager-{name}", :manager), invited("left-{name}", :manager))
+  admin.send(Server.people.set_disabled(leaver_id, true))
   Customer {
     people: [user],
     staff: [copy admin, copy manager],  // They may see every user's data.
     staff_only: [only_for_managers],
-    refused: [(signed_out, "/_calls/account/my_name"), (manager, only_for_owners)],
-    leavers: [(leaver, admin.new_call(Server.people.set_disabled(leaver_id, true)))],
+
+    // The test's `leavers` may go on using what's shared, which here is everything.
+    refused: [
+      (signed_out, only_for_members),
+      (leaver, only_for_members),
+      (manager, only_for_owners),
+    ],
   }
 }
