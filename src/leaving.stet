@@ -39,8 +39,8 @@ pub fn without(closing: Closing, person_id: Str, minute: Minute) -> Closing {
     if closing.jobs.get(id) is some(job)
         and job.holder == person_id
         and not job.is_done()
-        and ((job.progress is :started(_) and not short.fits(id))
-          or not free_unplaced(short, person_id, :started).fits(id)) {
+        and ((job.progress is :started(_) and short.ready(job) <= short.now and not short.fits(id))
+          or not free_unplaced(short, person_id, :under_way).fits(id)) {
       result.jobs.get(id) == Job { details: job.details }
     } else {
       result.jobs.get(id) == closing.jobs.get(id)
@@ -48,18 +48,23 @@ pub fn without(closing: Closing, person_id: Str, minute: Minute) -> Closing {
   }
 
   // The started job goes first, since nothing else of theirs fits while they're on it.
-  hands_free = free_unplaced(cut_short(closing, person_id, minute), person_id, :started)
+  hands_free = free_unplaced(cut_short(closing, person_id, minute), person_id, :under_way)
   free_unplaced(hands_free, person_id, :all)
 }
 
-type Claims = started | all
+type Claims = under_way | all
+
+fn Claims.includes(self, job: Job, person_id: Str, closing: Closing) -> Bool {
+  job.holder == person_id
+    and (self is :all or (job.progress is :started(_) and closing.ready(job) <= closing.now))
+}
 
 // Gives back those of this person's claims that don't fit.
 fn free_unplaced(closing: Closing, person_id: Str, which: Claims) -> Closing {
   claim identical(result, Closing { ..closing, jobs: result.jobs })
   claim every id: Text {
     if closing.jobs.get(id) is some(job)
-        and is_among(job, person_id, which)
+        and which.includes(job, person_id, closing)
         and not job.is_done()
         and not closing.fits(id) {
       result.jobs.get(id) == Job { details: job.details }
@@ -68,12 +73,15 @@ fn free_unplaced(closing: Closing, person_id: Str, which: Claims) -> Closing {
     }
   }
 
+  // This is asked many times for each board, so it only plans if there's something to give back.
   var after = copy closing
+  if not closing.jobs.any((_, job) => which.includes(job, person_id, closing)) { return after }
+
   unplaced = closing.unplaced()
   for done, id in unplaced {
     invariant every key: Text {
       if closing.jobs.get(key) is some(job)
-          and is_among(job, person_id, which)
+          and which.includes(job, person_id, closing)
           and unplaced[..done].has(key) {
         after.jobs.get(key) == Job { details: job.details }
       } else {
@@ -81,16 +89,12 @@ fn free_unplaced(closing: Closing, person_id: Str, which: Claims) -> Closing {
       }
     }
 
-    if edit after.jobs.get(id) is some(job) and is_among(job, person_id, which) {
+    if edit after.jobs.get(id) is some(job) and which.includes(job, person_id, closing) {
       job.hand_to(none)
     }
   }
 
   after
-}
-
-fn is_among(job: Job, person_id: Str, which: Claims) -> Bool {
-  job.holder == person_id and (which is :all or job.progress is :started(_))
 }
 
 fn cut_short(closing: Closing, person_id: Str, minute: Minute) -> Closing {

@@ -1,6 +1,7 @@
 import time
 import ./closing { closing_at, job_at, outline }
 import ./kitchen_clock { KitchenClock, at, minute_of }
+import ./state { Progress }
 
 fn verdicts(closing: Closing) -> List<Text> {
   closing.shifts.keys().map(id => match verdict(closing, closing.plan(), id) {
@@ -61,6 +62,16 @@ test "someone who is sent home puts down a job that they can't finish, and keeps
   after = without(closing, "ann", closing.clock.minute(at("21:30")))
   expect after.jobs.values().map(job => job.holder) == [none, some(Text("ann"))]
   expect outline(after) == ["wipe: ann 9:00 PM to 9:20 PM", "scrub: bo 9:00 PM to 9:40 PM"]
+}
+
+// Only an earlier release could have saved a start for a job that isn't available.
+test "a job that's saved as started, but isn't under way, is kept like any other claim" {
+  var closing = closing_at("21:00", [("ann", "00:30"), ("bo", "00:30")])
+  progress = Progress.started(Moment.from_seconds(closing.now * 60))
+  closing.jobs["scrub"] = Job { ..job_at("counter", 40, holder: "ann"), progress }
+  closing.jobs["wipe"] = Job { ..job_at("counter", 20, from: "21:05", holder: "ann"), progress }
+  after = without(closing, "ann", closing.clock.minute(at("21:30")))
+  expect after.jobs.values().map(job => job.holder) == [none, some(Text("ann"))]
 }
 
 // Sending Ann home at 1:15 would mean the first 1:15, which is an hour before the job ends.
