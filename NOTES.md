@@ -1,7 +1,17 @@
 # Notes
 
 ## Open questions
-There are none.
+The brief doesn't settle these. Each says what the app does until the owner decides.
+
+1. **Should a job that's stuck with someone who has left keep the others there?** It doesn't. If Ann leaves with the oven still claimed, Bo's card says "Can go now", even when he's the last one there and has time to do it. The oven is shown as not fitting, but nobody does it unless a manager frees it first. The answer could count such jobs as if they were free.
+2. **Is someone needed who has nothing planned?** They can be shown so. If Ann holds a claim that doesn't fit, sending her home frees it, and it may push out another job. Her card then says "Needed to the end", though keeping her gets nothing done. The same change as in 1 would mend that.
+3. **Should "can go at" be the very first minute?** It's only now, or the end of one of their jobs. In 1,000 crowded test nights, about one in seven of those who couldn't go at once could have gone sooner than their card said, with the jobs shared out differently. Trying every minute would find that, more slowly.
+4. **May someone who was sent home undo that?** They can, by entering another leaving time or dropping out, and the record that they were sent home goes too. Yet the page says that a manager has the last word. That could be kept to managers.
+5. **Should a started job begin again if its person leaves and comes back?** It doesn't. If Ann starts a job at 9:00, leaves at 9:02, and at 9:40 enters a later time, it's "running over" with one minute left. The app can't tell that from her having stayed on. It could stop the job, and then someone who did stay on would be given all its minutes again.
+6. **Should a past night keep the names that people had then?** It shows their present ones, though a night that's over isn't meant to change. Anyone can rename themselves, even to someone else's name, so Bo can make last night say "Claimed by Ann, not done". Each night could keep its names, or only managers could rename people.
+7. **Should disabling an account erase that night's shift?** It does, even if they've already worked it and left. Their ticks stay, but the past night leaves them out of its crew. A shift that has ended could be kept.
+8. **Does the kitchen work between 1 and 2 AM on the night that the clocks go back?** A time that comes twice means the first. So at the second 1:10, a leaving time of 1:45 is refused as past, a station that closes at 1:30 counts as closed, and someone whose last job ends at 1:15 is shown as needed. The forms could ask which is meant.
+9. **Should correcting the time zone bring back someone who has gone?** It can. Every time stays as the wall clock showed it, including a "now" at which someone was sent home or a station was closed. In a zone that's further west, that's still to come. Those could be kept as moments.
 
 ## Rules that must always hold
 
@@ -39,8 +49,9 @@ There are none.
 ## Other rules
 - A night runs from 6:00 AM to 6:00 AM in the kitchen's time zone, so 12:30 AM comes after 11:00 PM.
 - Once any list has been started, the time zone can't be changed at a moment when that would change which night it is.
+- The first list's form also sets the time zone, but only if it does start the list.
 - A past night shows its ticks in the time zone that the kitchen had when that night ended.
-- When the clocks change, a time that comes twice means the first, and one that's skipped means the jump. So someone whose last job ends at the second 1:15 AM is shown as needed, since sending them home at 1:15 would be an hour too soon.
+- When the clocks change, a time that comes twice means the first, and one that's skipped means the jump.
 - Of two jobs that are available together, the longer is placed first. Of two people who would finish a job together, the one with less work gets it.
 - A night has up to 100 jobs, of 1 to 240 minutes each. Its stations have different names, and one can't be removed while it has jobs.
 - A leaving time can't be one that has passed. Someone counts as being in the kitchen from when it's entered.
@@ -49,11 +60,13 @@ There are none.
 - A started job needs only the minutes that are left of it, or one more if it's running over. If it changes hands, it begins again.
 - A started job stops when a manager's change makes its earliest start later than the present minute: undoing an early close, a later closing time, a later "not before", a move to a station that's in use, or another time zone. It stays claimed by the same person, and stays stopped when the station closes again or the change is taken back.
 - A change that leaves a started job available now doesn't interrupt it, and a job that's ticked off stays ticked off.
-- Nobody can claim, start or be assigned a job unless they have time for it and for their other claims.
+- Nobody can claim, start or be assigned a job unless they have time for it, and for those of their other claims that fit now.
 - Starting a job claims it.
 - A job can't be started or ticked off before its own earliest time either.
-- A claimed job counts as its claimer's work even when a manager ticks it off.
+- A claimed job counts as its claimer's work even when a manager ticks it off. Anyone who is signed in can tick off a free job, whether or not they're on the crew.
+- A manager can remove a job that's claimed or ticked off, and the past night then has no record of it.
+- Giving a station another closing time takes back its early close.
 - A new list is empty, a typical kitchen's, or a copy of an earlier night's. A copy leaves out the crew, claims, ticks, early closes and jobs marked "tonight only".
 - Someone "can go" if no job that fits now would stop fitting, while everyone else stays. The times that are tried are now and the end of each of their jobs.
-- Someone can be sent home now or at a later time. They keep the claims that still fit, and the rest go back to the plan. Those who inherit a job haven't claimed it, so it can move again.
+- Someone can be sent home now or at a later time. They put down a started job that they couldn't finish, keep the claims that then fit, and the rest go back to the plan. Those who inherit a job haven't claimed it, so it can move again.
 - Past nights lists the latest 366 nights. Older ones are kept, and open by their address.

@@ -1,6 +1,6 @@
 # Who Can Go Home
 
-A pizza kitchen's closing list that shows who can leave early. A manager enters the stations, when each closes, and its jobs. The crew say when they leave, claim jobs and tick them off, and the app places the rest with whoever can finish them first. Before sending someone home, the manager sees who would inherit their jobs and what wouldn't fit. NOTES.md has the rules.
+A pizza kitchen's closing list that shows who can leave early. A manager enters the stations, when each closes, and its jobs. The crew say when they leave, claim jobs and tick them off, and the app places the rest with whoever can finish them first. Before sending someone home, the manager sees who would inherit their jobs and what wouldn't fit. NOTES.md has the rules, and the questions that are open.
 
     ADMIN_EMAIL=you@example.com ADMIN_PASSWORD=a-long-password stet run --watch
 
@@ -21,6 +21,7 @@ Of the board that the server sends, from the saved rows on (src/board.stet, src/
 Of who can go home (src/leaving.stet):
 - Someone who is still there can go now exactly when every job that fits would still fit without them.
 - Otherwise they can go at the first end of one of their jobs at which that's so. They're only needed to the end if there's none before they leave. No other times are tried.
+- So "can go" says nothing of a job that already doesn't fit, even one that they could do if its claim were freed.
 
 Of sending someone home (src/send_home.stet):
 - A preview's plan keeps all the rules above. It lists every job that would change hands or wouldn't fit, and no others, and the time that it says it's for is the one that would be saved.
@@ -51,7 +52,8 @@ Stopping those jobs keeps their claims, and changes no other job.
 - That the rows saved by sending someone home are read back in the same order, so that ties fall as they did in the preview.
 - That a change which leaves a started job available doesn't interrupt it. Drawn series of changes are compared with a plain model.
 - That nobody can claim, start or be assigned a job that they have no time for.
-- That other valid requests are accepted, every other refusal, the history, and the whole page, including that it draws every unplaced job. The scenes include stale screens, races, lost replies and crashes.
+- That other valid requests are accepted, every other refusal, the history, and the whole page, including that it draws every unplaced job. The scenes include stale screens, forms that stay open while the night changes, races, lost replies and crashes.
+- That someone who has signed out or been disabled is refused by every route that needs an account.
 - That only managers can learn an email address. One scene is played with two addresses, and what crew and visitors are sent has to be the same.
 
 ## What's checked as it runs
