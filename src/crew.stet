@@ -72,10 +72,20 @@ export mutation remove(
 
 // Takes someone off the crew, and frees their unfinished jobs.
 pub fn take_off(edit db: State, date: Date, person_id: Str) {
+  claim every id: Text {
+    not db.is_stranded(date, id) or (old db).is_stranded(date, id)
+  }
+
   db.shifts.remove((date, person_id))
   ids = db.jobs.all().under(date).keys().map(key => key.1).filter(id => {
     db.jobs.get((date, id)) is some(job) and job.holder == person_id and not job.is_done()
   })
+
+  prove every id: Text {
+    if db.jobs.row((date, id)) is some(job) and job.holder == person_id and not job.is_done() {
+      ids.has(id)
+    }
+  }
 
   for done, id in ids {
     invariant every key: (Date, Text) {

@@ -172,7 +172,7 @@ pub fn State.stop_unavailable_jobs(edit self, date: Date, now: Moment) {
 }
 
 // Whether a job is unfinished, and claimed by someone who isn't on that night's crew.
-fn State.is_stranded(self, date: Date, id: Str) -> Bool {
+pub fn State.is_stranded(self, date: Date, id: Str) -> Bool {
   job = @jobs.get((date, id)) else return false
   not job.is_done() and job.holder is some(person_id) and not @shifts.has((date, person_id))
 }
