@@ -11,6 +11,7 @@ import ./people { invited }
 import ./state { JobDetails, StationDetails }
 import ./stations
 import ./roles
+import ./work
 
 pub data Person { client: TestClient, id: Text }
 
@@ -48,6 +49,14 @@ pub fn open_kitchen() -> Kitchen {
     ann,
     bo,
   }
+}
+
+// The same kitchen, with only the oven's two jobs left to do. Ann has claimed the brushing.
+pub fn kitchen_with_oven_claimed() -> Kitchen {
+  k = open_kitchen()
+  for id in [copy k.dough, copy k.mixer] { k.maria.client.send(Server.work.set_done(id, true)) }
+  k.ann.client.send(Server.work.claim_job(k.oven))
+  k
 }
 
 pub fn hire(name: Str, role: roles.Role) -> Person {
