@@ -161,13 +161,23 @@ fn PlainNight.without_lost(self, is_theirs: fn(PlainJob) -> Bool) -> PlainNight 
   PlainNight { ..self, jobs }
 }
 
+fn PlainNight.freed(self) -> PlainNight { @without_lost(job => job.holder is not none) }
+
+// The jobs that fit, and wouldn't if this person were sent home.
+fn PlainNight.lost(self, person: Name, at: Int) -> List<Int> {
+  kept = @sent_home(person, at).plan().map(slot => slot.job)
+  @plan().map(slot => slot.job).filter(job => not kept.has(job)).sorted()
+}
+
 fn PlainNight.verdict(self, person: Name) -> Text {
-  (plan, leaves) = (@plan(), @leaves[Int(person)])
+  leaves = @leaves[Int(person)]
   if leaves <= now { return "gone" }
 
+  nights = [copy self, @freed()]
+  slots = nights.flat_map(night => night.plan())
   for minute in now..leaves {
-    is_tried = minute == now or plan.any(slot => slot.person == person and slot.end == minute)
-    if is_tried and plan.all(slot => @sent_home(person, minute).fits(slot.job)) {
+    is_tried = minute == now or slots.any(slot => slot.person == person and slot.end == minute)
+    if is_tried and nights.all(night => night.lost(person, minute).is_empty()) {
       return if minute == now { "now" } else { "at {clock_at(minute)}" }
     }
   }
