@@ -3,8 +3,6 @@
 ## Open questions
 The brief doesn't settle these. Each says what the app does until the owner decides.
 
-1. **Should a job that's stuck with someone who has left keep the others there?** It doesn't. If Ann leaves with the oven still claimed, Bo's card says "Can go now", even when he's the last one there and has time to do it. The oven is shown as not fitting, but nobody does it unless a manager frees it first. The answer could count such jobs as if they were free.
-2. **Is someone needed who has nothing planned?** They can be shown so. If Ann holds a claim that doesn't fit, sending her home frees it, and it may push out another job. Her card then says "Needed to the end", though keeping her gets nothing done. The same change as in 1 would mend that.
 3. **Should "can go at" be the very first minute?** It's only now, or the end of one of their jobs. In 1,000 crowded test nights, about one in seven of those who couldn't go at once could have gone sooner than their card said, with the jobs shared out differently. Trying every minute would find that, more slowly.
 4. **May someone who was sent home undo that?** They can, by entering another leaving time or dropping out, and the record that they were sent home goes too. Yet the page says that a manager has the last word. That could be kept to managers.
 5. **Should a started job begin again if its person leaves and comes back?** It doesn't. If Ann starts a job at 9:00, leaves at 9:02, and at 9:40 enters a later time, it's "running over" with one minute left. The app can't tell that from her having stayed on. It could stop the job, and then someone who did stay on would be given all its minutes again.
@@ -34,6 +32,7 @@ The brief doesn't settle these. Each says what the app does until the owner deci
 - A claim outranks the plan. Claimed jobs are placed first, with whoever claimed them, and the remaining jobs fill the gaps. A claimed job that stops fitting is shown as unplaced, and stays claimed until its claimer or a manager lets it go.
 - The remaining jobs are placed in order of availability, each with whoever can finish it first.
 - A job is only unplaced if nobody who may do it has a long enough gap.
+- Nobody is told that they can go if that would lose a job that fits now, or one that would fit once the stuck claims were freed. A claim is stuck when its job is unfinished and doesn't fit.
 
 ### The list
 - Only a manager can reassign, or otherwise change, a job that someone else has claimed or ticked off.
@@ -67,6 +66,8 @@ The brief doesn't settle these. Each says what the app does until the owner deci
 - A manager can remove a job that's claimed or ticked off, and the past night then has no record of it.
 - Giving a station another closing time takes back its early close.
 - A new list is empty, a typical kitchen's, or a copy of an earlier night's. A copy leaves out the crew, claims, ticks, early closes and jobs marked "tonight only".
-- Someone "can go" if no job that fits now would stop fitting, while everyone else stays. The times that are tried are now and the end of each of their jobs.
+- Someone "can go" if no job that fits would stop fitting, while everyone else stays. That's tested twice: on the night as it is, and as it would be with every stuck claim freed at once. The times that are tried are now and the end of each of their jobs in either plan.
+- While any claim is stuck, a line above the cards says so. The claim isn't freed, and the plan that's shown doesn't change.
+- Someone with nothing planned can be "needed to the end", if sending them home would free a stuck claim that pushes out another job. Their card agrees with the preview, and the line about stuck claims points to the cause.
 - Someone can be sent home now or at a later time. They put down a started job that they couldn't finish, keep the claims that then fit, and the rest go back to the plan. Those who inherit a job haven't claimed it, so it can move again.
 - Past nights lists the latest 366 nights. Older ones are kept, and open by their address.

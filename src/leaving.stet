@@ -4,8 +4,8 @@ import ./kitchen_clock { Minute, Time }
 import ./planner { Placement }
 import ./state { Job, Shift }
 
-// Whether someone can leave without any job that fits now ceasing to fit. Each verdict assumes that
-// everyone else stays.
+// Whether someone can leave without losing a job that fits now, or one that would fit once the
+// stuck claims were freed. Each verdict assumes that everyone else stays.
 pub type Verdict = gone | free_now | free_at(Time) | needed
 
 // A job that would change hands. None stands for being unplaced.
@@ -40,7 +40,7 @@ pub fn without(closing: Closing, person_id: Str, minute: Minute) -> Closing {
         and job.holder == person_id
         and not job.is_done()
         and ((job.progress is :started(_) and short.ready(job) <= short.now and not short.fits(id))
-          or not free_unplaced(short, person_id, :under_way).fits(id)) {
+          or not free_unplaced(short, :under_way(person_id)).fits(id)) {
       result.jobs.get(id) == Job { details: job.details }
     } else {
       result.jobs.get(id) == closing.jobs.get(id)
@@ -48,23 +48,45 @@ pub fn without(closing: Closing, person_id: Str, minute: Minute) -> Closing {
   }
 
   // The started job goes first, since nothing else of theirs fits while they're on it.
-  hands_free = free_unplaced(cut_short(closing, person_id, minute), person_id, :under_way)
-  free_unplaced(hands_free, person_id, :all)
+  hands_free = free_unplaced(cut_short(closing, person_id, minute), :under_way(person_id))
+  free_unplaced(hands_free, :held_by(person_id))
 }
 
-type Claims = under_way | all
-
-fn Claims.includes(self, job: Job, person_id: Str, closing: Closing) -> Bool {
-  job.holder == person_id
-    and (self is :all or (job.progress is :started(_) and closing.ready(job) <= closing.now))
-}
-
-// Gives back those of this person's claims that don't fit.
-fn free_unplaced(closing: Closing, person_id: Str, which: Claims) -> Closing {
+// The night as it would be if a manager freed every stuck claim at once. A claim is stuck when its
+// job is unfinished and doesn't fit.
+fn unstuck(closing: Closing) -> Closing {
+  // The verdict and its claims both call this, so only these claims would notice a mistake in it.
   claim identical(result, Closing { ..closing, jobs: result.jobs })
   claim every id: Text {
     if closing.jobs.get(id) is some(job)
-        and which.includes(job, person_id, closing)
+        and job.holder is not none
+        and not job.is_done()
+        and not closing.fits(id) {
+      result.jobs.get(id) == Job { details: job.details }
+    } else {
+      result.jobs.get(id) == closing.jobs.get(id)
+    }
+  }
+
+  free_unplaced(closing, :anyones)
+}
+
+type Claims = under_way(person_id: Text) | held_by(person_id: Text) | anyones
+
+fn Claims.includes(self, job: Job, closing: Closing) -> Bool {
+  match self {
+    :under_way(person_id) => job.started_by() == person_id and closing.ready(job) <= closing.now
+    :held_by(person_id) => job.holder == person_id
+    :anyones => job.holder is not none
+  }
+}
+
+// Gives back those of these claims that don't fit.
+fn free_unplaced(closing: Closing, which: Claims) -> Closing {
+  claim identical(result, Closing { ..closing, jobs: result.jobs })
+  claim every id: Text {
+    if closing.jobs.get(id) is some(job)
+        and which.includes(job, closing)
         and not job.is_done()
         and not closing.fits(id) {
       result.jobs.get(id) == Job { details: job.details }
@@ -75,13 +97,13 @@ fn free_unplaced(closing: Closing, person_id: Str, which: Claims) -> Closing {
 
   // This is asked many times for each board, so it only plans if there's something to give back.
   var after = copy closing
-  if not closing.jobs.any((_, job) => which.includes(job, person_id, closing)) { return after }
+  if not closing.jobs.any((_, job) => which.includes(job, closing)) { return after }
 
   unplaced = closing.unplaced()
   for done, id in unplaced {
     invariant every key: Text {
       if closing.jobs.get(key) is some(job)
-          and which.includes(job, person_id, closing)
+          and which.includes(job, closing)
           and unplaced[..done].has(key) {
         after.jobs.get(key) == Job { details: job.details }
       } else {
@@ -89,9 +111,7 @@ fn free_unplaced(closing: Closing, person_id: Str, which: Claims) -> Closing {
       }
     }
 
-    if edit after.jobs.get(id) is some(job) and which.includes(job, person_id, closing) {
-      job.hand_to(none)
-    }
+    if edit after.jobs.get(id) is some(job) and which.includes(job, closing) { job.hand_to(none) }
   }
 
   after
@@ -136,54 +156,74 @@ pub fn moves(before: [Placement], after: [Placement]) -> List<Move> {
     .filter(move => move.from != move.to)
 }
 
-// Tries leaving now, and then after each of the person's jobs in `plan`, which is the closing's.
+// Tries leaving now, and then after each of the person's jobs, both in `plan`, which is the
+// closing's, and in the plan that there would be with the stuck claims freed.
 pub fn verdict(closing: Closing, plan: [Placement], person_id: Str) -> Verdict {
   proved require identical(plan, closing.plan())
 
   claim (result is :gone) == not (closing.leaves(person_id) is some(due) and due > closing.now)
-  claim result is :gone or (result is :free_now) == is_spare(closing, person_id, closing.now)
+  claim result is :gone or (result is :free_now) == can_go(closing, person_id, closing.now)
 
-  // A later time is the first end of one of their jobs at which they can be spared, and they're
-  // only needed if there's none.
+  // A later time is the first end of one of their jobs at which they can go, and they're only
+  // needed if there's none.
   claim if result is :free_at(time) {
     time == closing.clock.time(time.minute)
       and is_break(closing, person_id, time.minute)
-      and is_spare(closing, person_id, time.minute)
+      and can_go(closing, person_id, time.minute)
   }
 
   claim every minute: Minute {
-    if is_break(closing, person_id, minute) and is_spare(closing, person_id, minute) {
+    if is_break(closing, person_id, minute) and can_go(closing, person_id, minute) {
       result is not :needed and (if result is :free_at(time) { time.minute <= minute })
     }
   }
 
   leaves = closing.leaves(person_id) else return :gone
   if leaves <= closing.now { return :gone }
-  if can_spare(closing, plan, person_id, closing.now) { return :free_now }
 
-  theirs = plan.filter_map(placed => placed.slot).filter(slot => slot.worker.id == person_id)
-  ends = theirs.map(slot => slot.end).sorted()
-  prove every placed in plan {
-    if placed.slot is some(slot) and slot.worker.id == person_id { ends.has(slot.end) }
+  freed = unstuck(closing)
+  freed_plan = freed.plan()
+  if can_spare(closing, plan, person_id, closing.now)
+      and can_spare(freed, freed_plan, person_id, closing.now) {
+    return :free_now
   }
 
-  prove every end in ends {
-    any placed in plan {
-      placed.slot is some(slot) and slot.worker.id == person_id and slot.end == end
-    }
-  }
-
+  ends = job_ends(plan, freed_plan, person_id)
   for done, end in ends {
     invariant every tried in ends[..done] {
-      tried >= leaves or not is_spare(closing, person_id, tried)
+      tried >= leaves or not can_go(closing, person_id, tried)
     }
 
-    if end < leaves and can_spare(closing, plan, person_id, end) {
+    if end < leaves
+        and can_spare(closing, plan, person_id, end)
+        and can_spare(freed, freed_plan, person_id, end) {
       return :free_at(closing.clock.time(end))
     }
   }
 
   :needed
+}
+
+// The minutes at which one of this person's jobs ends in either plan, in order and once each.
+fn job_ends(plan: [Placement], other: [Placement], person_id: Str) -> List<Minute> {
+  claim every minute: Minute {
+    result.has(minute)
+      == (ends_a_job(plan, person_id, minute) or ends_a_job(other, person_id, minute))
+  }
+
+  claim every i in 0..result.size {
+    every j in 0..i { result[j] <= result[i] }
+  }
+
+  (ends, others) = (ends_in(plan, person_id), ends_in(other, person_id))
+  (ends + others.filter(end => not ends.has(end))).sorted()
+}
+
+fn ends_in(plan: [Placement], person_id: Str) -> List<Minute> {
+  claim every minute: Minute { result.has(minute) == ends_a_job(plan, person_id, minute) }
+
+  theirs = plan.filter_map(placed => placed.slot).filter(slot => slot.worker.id == person_id)
+  theirs.map(slot => slot.end)
 }
 
 fn can_spare(closing: Closing, plan: [Placement], person_id: Str, minute: Minute) -> Bool {
@@ -200,6 +240,10 @@ fn can_spare(closing: Closing, plan: [Placement], person_id: Str, minute: Minute
 
 // ## What the claims mean
 
+spec fn can_go(closing: Closing, person_id: Str, minute: Minute) -> Bool {
+  is_spare(closing, person_id, minute) and is_spare(unstuck(closing), person_id, minute)
+}
+
 // Whether every job that fits now would still fit if this person left at that minute.
 spec fn is_spare(closing: Closing, person_id: Str, minute: Minute) -> Bool {
   every placed in closing.plan() {
@@ -207,9 +251,17 @@ spec fn is_spare(closing: Closing, person_id: Str, minute: Minute) -> Bool {
   }
 }
 
-// Whether one of this person's jobs ends at that minute, before they're due to leave.
+// Whether one of this person's jobs ends at that minute in either plan, before they're due to
+// leave.
 spec fn is_break(closing: Closing, person_id: Str, minute: Minute) -> Bool {
-  closing.leaves(person_id) is some(leaves) and minute < leaves and any placed in closing.plan() {
+  closing.leaves(person_id) is some(leaves)
+    and minute < leaves
+    and (ends_a_job(closing.plan(), person_id, minute)
+      or ends_a_job(unstuck(closing).plan(), person_id, minute))
+}
+
+spec fn ends_a_job(plan: [Placement], person_id: Str, minute: Minute) -> Bool {
+  any placed in plan {
     placed.slot is some(slot) and slot.worker.id == person_id and slot.end == minute
   }
 }

@@ -1,11 +1,15 @@
 // Who can go while a claimed job doesn't fit. In these scenes Ann never starts on the oven.
 import test_tabs
-import server/scenarios
-import ./helpers { Kitchen, kitchen_with_oven_claimed, texts, wait_until }
+import server/scenarios { wait }
+import ./board { plan_seen_by }
+import ./helpers { Kitchen, kitchen_with_oven_claimed, move_leaving, texts, wait_until }
 import ./main { play }
 import ./work
 
 with scenarios
+
+const stuck_line =
+  "A claim is stuck: its job doesn't fit. These answers allow for a manager freeing it."
 
 // It's 10:30, the mopping is done, and Ann has just left.
 fn kitchen_that_ann_has_left() -> Kitchen {
@@ -18,9 +22,71 @@ fn kitchen_that_ann_has_left() -> Kitchen {
 
 test "the last cook stays for a job that's stuck with someone who has left" with test_tabs {
   play(() => {
-    tab = kitchen_that_ann_has_left().maria.client.open_tab("/")
+    k = kitchen_that_ann_has_left()
+    tab = k.maria.client.open_tab("/")
     expect texts(tab, ".unplaced .job-name, .unplaced .job-status")
       == ["Brush oven", "Doesn't fit. Ann has it, but left at 10:30 PM."]
     expect texts(tab, ".verdict") == ["Can go at 10:55 PM", "Gone home"]
+    expect texts(tab, ".stuck") == [stuck_line]
+
+    tab.click("Options for Brush oven")
+    tab.click("Leave it to the plan")
+    expect plan_seen_by(k.bo.client).has("Brush oven: Bo 22:30-22:55")
+    expect texts(tab, ".stuck, .verdict") == ["Can go at 10:55 PM", "Gone home"]
+  })
+}
+
+test "a stuck claim only keeps someone for as long as they could finish its job" with test_tabs {
+  play(() => {
+    k = kitchen_that_ann_has_left()
+    for (clock, answer) in [("22:35", "Needed to the end"), ("22:36", "Can go now")] {
+      wait_until(clock)
+      expect texts(k.bo.client.open_tab("/"), ".stuck, .verdict")
+        == [stuck_line, answer, "Gone home"]
+    }
+  })
+}
+
+test "someone whose claim is stuck can go, and whoever would get the job stays" with test_tabs {
+  play(() => {
+    k = kitchen_with_oven_claimed()
+    wait_until("22:10")
+    expect plan_seen_by(k.bo.client)[2..]
+      == ["Brush oven: Ann has it, but leaves at 10:30 PM.", "Mop: Bo 22:15-22:35"]
+    expect texts(k.ann.client.open_tab("/"), ".verdict") == ["Can go now", "Can go at 10:55 PM"]
+  })
+}
+
+test "someone is needed while freeing their stuck claim would push out another job" with test_tabs {
+  play(() => {
+    k = kitchen_with_oven_claimed()
+    move_leaving(k.bo, k.bo, "23:00", "22:45")
+    wait_until("22:10")
+    tab = k.maria.client.open_tab("/")
+    expect texts(tab, ".stuck, .verdict") == [stuck_line, "Needed to the end", "Can go at 10:35 PM"]
+    expect texts(k.maria.client.open_tab("/send-home/{k.ann.id}"), ".answer p")
+      == ["1 job would no longer fit."]
+
+    tab.click("Options for Brush oven")
+    tab.click("Leave it to the plan")
+    expect texts(tab, ".stuck, .verdict") == ["Can go now", "Can go at 10:35 PM"]
+  })
+}
+
+test "the line counts the stuck claims, and not a free job that doesn't fit" with test_tabs {
+  play(() => {
+    k = kitchen_with_oven_claimed()
+    move_leaving(k.bo, k.bo, "23:00", "22:30")
+    tab = k.bo.client.open_tab("/")
+    expect texts(tab, ".stuck, .unplaced .job-name") == ["Mop"]
+
+    move_leaving(k.bo, k.bo, "22:30", "23:00")
+    k.bo.client.send(Server.work.claim_job(k.mop))
+    move_leaving(k.bo, k.bo, "23:00", "22:00")
+    move_leaving(k.ann, k.ann, "22:30", "22:00")
+    wait(2s)
+    expect texts(tab, ".stuck") == [
+      "2 claims are stuck: their jobs don't fit. These answers allow for a manager freeing them.",
+    ]
   })
 }

@@ -10,7 +10,17 @@ import ./wording { clock }
 
 pub view CrewCards(board: Board) {
   live crew = board.schedule.crew.sorted_by(person => reading.has_left(board.schedule, person))
+  live stuck = board.schedule.jobs.count(job => job.holder is not none and job.status is :unplaced(_))
 
+  if @stuck > 0 {
+    <p class="alert warning stuck" role="status">
+      if @stuck == 1 {
+        "A claim is stuck: its job doesn't fit. These answers allow for a manager freeing it."
+      } else {
+        "{@stuck} claims are stuck: their jobs don't fit. These answers allow for a manager freeing them."
+      }
+    </p>
+  }
   if @crew.is_empty() {
     <p class="empty">"Nobody has entered a leaving time yet."</p>
   }
