@@ -67,6 +67,7 @@ The brief doesn't settle these. Each says what the app does until the owner deci
 - Giving a station another closing time takes back its early close.
 - A new list is empty, a typical kitchen's, or a copy of an earlier night's. A copy leaves out the crew, claims, ticks, early closes and jobs marked "tonight only".
 - Someone "can go" if no job that fits would stop fitting, while everyone else stays. That's tested twice: on the night as it is, and as it would be with every stuck claim freed at once. The times that are tried are now and the end of each of their jobs in either plan.
+- A preview names each job that fails either test, and then doesn't say that the person can be spared. Those jobs are part of the outcome that's confirmed.
 - While any claim is stuck, a line above the cards says so. The claim isn't freed, and the plan that's shown doesn't change.
 - Someone with nothing planned can be "needed to the end", if sending them home would free a stuck claim that pushes out another job. Their card agrees with the preview, and the line about stuck claims points to the cause.
 - Someone can be sent home now or at a later time. They put down a started job that they couldn't finish, keep the claims that then fit, and the rest go back to the plan. Those who inherit a job haven't claimed it, so it can move again.

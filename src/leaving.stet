@@ -238,6 +238,19 @@ fn can_spare(closing: Closing, plan: [Placement], person_id: Str, minute: Minute
   moves(plan, after).all(move => move.to is not none)
 }
 
+// The ids of the jobs that would fit once the stuck claims were freed, but not if this person then
+// left at that minute.
+pub fn lost_if_freed(closing: Closing, person_id: Str, minute: Minute) -> List<Text> {
+  claim every id: Text {
+    result.has(id)
+      == (unstuck(closing).fits(id) and not without(unstuck(closing), person_id, minute).fits(id))
+  }
+
+  freed = unstuck(closing)
+  already_unplaced = freed.unplaced()
+  without(freed, person_id, minute).unplaced().filter(id => not already_unplaced.has(id))
+}
+
 // ## What the claims mean
 
 spec fn can_go(closing: Closing, person_id: Str, minute: Minute) -> Bool {

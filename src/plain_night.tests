@@ -208,15 +208,18 @@ fn verdict_of(closing: Closing, person: Name) -> Text {
   }
 }
 
-// Compares the plan, each person's verdict, and the plan once each has been sent home at `minute`.
+// Compares the plan, each person's verdict, and what sending each home at `minute` would do.
 fn DrawnNight.expect_as_modeled(self, minute: Int) {
   (closing, model) = (@closing(), @plain())
   expect slots_of(closing) == model.plan()
   for person in crew {
     expect verdict_of(closing, person) == model.verdict(person)
 
-    after = leaving.without(closing, person.name, minute_of(moment_at(minute)))
+    leaves = minute_of(moment_at(minute))
+    after = leaving.without(closing, person.name, leaves)
     expect slots_of(after) == model.sent_home(person, minute).plan()
+    expect leaving.lost_if_freed(closing, person.name, leaves).sorted()
+      == model.freed().lost(person, minute).map(job => Text("{job}"))
   }
 }
 

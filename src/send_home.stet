@@ -18,6 +18,7 @@ pub data Outcome {
   was_leaving: Minute,
   moves: List<Move>,
   unplaced: List<Text>,
+  lost_if_freed: List<Text>,  // what their leaving would lose if the stuck claims were freed first
 }
 
 // `outcome` is none if the person leaves by that time anyway.
@@ -106,6 +107,7 @@ fn try_out(before: Closing, person_id: Str, asked: TimeOfDay?) -> Trial? {
       and outcome.was_leaving == before.leaves(person_id)
       and outcome.moves == leaving.moves(before.plan(), after.plan())
       and outcome.unplaced == after.unplaced()
+      and outcome.lost_if_freed == leaving.lost_if_freed(before, person_id, leaving_at)
   }
 
   (minute, was_leaving) = (minute_meant(before, asked), try before.leaves(person_id))
@@ -113,8 +115,16 @@ fn try_out(before: Closing, person_id: Str, asked: TimeOfDay?) -> Trial? {
 
   after = leaving.without(before, person_id, minute)
   moves = leaving.moves(before.plan(), after.plan())
+  lost_if_freed = leaving.lost_if_freed(before, person_id, minute)
   Trial {
-    outcome: Outcome { person_id, asked, was_leaving, moves, unplaced: after.unplaced() },
+    outcome: Outcome {
+      person_id,
+      asked,
+      was_leaving,
+      moves,
+      unplaced: after.unplaced(),
+      lost_if_freed,
+    },
     after,
   }
 }

@@ -13,11 +13,11 @@ import ./work
 
 with scenarios
 
-fn preview_of(k: Kitchen, person: Person, clock: Str? = none) -> Preview {
+pub fn preview_of(k: Kitchen, person: Person, clock: Str? = none) -> Preview {
   k.maria.client.send(Server.send_home.preview(person.id, clock.map(at)))
 }
 
-fn agreeing_to(shown: Preview) -> calls.ExportCall<()> {
+pub fn agreeing_to(shown: Preview) -> calls.ExportCall<()> {
   Server.send_home.confirm(Seen.of(shown.outcome else panic("they leave by then")))
 }
 

@@ -3,7 +3,10 @@ import test_tabs
 import server/scenarios { wait }
 import ./board { plan_seen_by }
 import ./helpers { Kitchen, kitchen_with_oven_claimed, move_leaving, texts, wait_until }
+import ./crew
+import ./kitchen_clock { at }
 import ./main { play }
+import ./send_home { agreeing_to, preview_of }
 import ./work
 
 with scenarios
@@ -88,5 +91,59 @@ test "the line counts the stuck claims, and not a free job that doesn't fit" wit
     expect texts(tab, ".stuck") == [
       "2 claims are stuck: their jobs don't fit. These answers allow for a manager freeing them.",
     ]
+  })
+}
+
+test "a preview names the job that a stuck claim would lose, and the manager may still confirm"
+    with test_tabs {
+  play(() => {
+    k = kitchen_that_ann_has_left()
+    tab = k.maria.client.open_tab("/send-home/{k.bo.id}")
+    warning: List<Text> = [
+      "1 job would need Bo once the stuck claims were freed.",
+      "Brush oven It would fit, but not if they go this early.",
+    ]
+    expect texts(tab, ".answer p, .if-freed li") == warning
+    tab.type("Or at", "22:54")
+    expect texts(tab, ".answer p, .if-freed li") == warning
+    tab.type("Or at", "22:55")
+    expect texts(tab, ".answer p, .if-freed li") == ["Bo can be spared at 10:55 PM."]
+
+    tab.click("Now")
+    tab.click("Send Bo home now")
+    expect texts(tab, ".verdict") == ["Gone home", "Gone home"]
+    expect plan_seen_by(k.bo.client).has("Brush oven: Ann has it, but left at 10:30 PM.")
+  })
+}
+
+test "a preview names a job that fits now, and that a freed claim would push out" with test_tabs {
+  play(() => {
+    k = kitchen_with_oven_claimed()
+    wait_until("22:10")
+    tab = k.maria.client.open_tab("/send-home/{k.bo.id}")
+    tab.type("Or at", "22:35")
+    expect texts(tab, ".answer p, .if-freed li") == [
+      "1 job would need Bo once the stuck claims were freed.",
+      "Mop It would fit, but not if they go this early.",
+    ]
+
+    tab.click("Now")
+    expect texts(tab, ".answer p, .lost li") == [
+      "1 job would no longer fit.",
+      "Brush oven Ann has it, but leaves at 10:30 PM. Already doesn't fit",
+      "Mop Someone would have to stay until 10:35 PM. Stops fitting",
+      "Brush oven It would fit, but not if they go this early.",
+    ]
+  })
+}
+
+test "a preview can't be confirmed once a stuck claim has come to need its person" {
+  play(() => {
+    k = kitchen_that_ann_has_left()
+    k.maria.client.send(Server.crew.add(k.maria.id, at("23:00")))
+    shown = preview_of(k, k.bo)
+    move_leaving(k.maria, k.maria, "23:00", "22:40")
+    expect k.maria.client.send(agreeing_to(shown)) fails e
+      and e.message == "The plan has changed since that preview. Check it again first."
   })
 }

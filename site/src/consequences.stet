@@ -12,6 +12,12 @@ pub view Consequences(outcome: Outcome, preview: Preview) {
   live knock_on = @handed_over.filter(move => move.from != outcome.person_id)
   live unplaced = preview.after.jobs.filter(job => job.status is :unplaced(_))
 
+  // This leaves out the jobs that are shown as ceasing to fit anyway.
+  live lost_if_freed = preview.after.jobs.filter(job => {
+    outcome.lost_if_freed.has(job.id)
+      and not outcome.moves.any(move => move.job_id == job.id and move.to is none)
+  })
+
   <div class="columns panels">
     <section class="card inherited">
       <h2>"Who inherits their jobs"</h2>
@@ -26,12 +32,24 @@ pub view Consequences(outcome: Outcome, preview: Preview) {
     </section>
     <section class="card lost">
       <h2>"What wouldn't fit"</h2>
-      if @unplaced.is_empty() { <p class="muted">"Every job would still get done."</p> }
+      if @unplaced.is_empty() and @lost_if_freed.is_empty() {
+        <p class="muted">"Every job would still get done."</p>
+      }
       <ul class="list">
         for job in @unplaced {
           <UnplacedRow job={job} is_new={outcome.moves.any(move => move.job_id == job.id)}/>
         }
       </ul>
+      if not @lost_if_freed.is_empty() {
+        <h3>"If the stuck claims were freed"</h3>
+        <ul class="list if-freed">
+          for job in @lost_if_freed {
+            <li>
+              <div>{job.details.name} " " <small>"It would fit, but not if they go this early."</small></div>
+            </li>
+          }
+        </ul>
+      }
     </section>
   </div>
 }

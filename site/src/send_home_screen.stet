@@ -54,22 +54,26 @@ view SendHomeScreen(
 view Decision(name: Str, outcome: Outcome, preview: Preview) {
   live decision = calls.deciding_on(outcome)
   live lost = outcome.moves.count(move => move.to is none)
+  live is_spare = @lost == 0 and outcome.lost_if_freed.is_empty()
   live when: Text = if preview.leaves == preview.before.now {
     "now"
   } else {
     "at {clock(preview.leaves)}"
   }
 
-  <div class="card answer" class.costly={@lost > 0}>
+  <div class="card answer" class.costly={not @is_spare}>
     <p role="status">
-      if @lost == 0 {
+      if @is_spare {
         <Icon name={icons.circle_check}/> "{name} can be spared {@when}."
-      } else {
+      } else if @lost > 0 {
         <Icon name={icons.triangle_alert}/> "{@lost.with_noun("job", "jobs")} would no longer fit."
+      } else {
+        jobs = outcome.lost_if_freed.size.with_noun("job", "jobs")
+        <Icon name={icons.triangle_alert}/> "{jobs} would need {name} once the stuck claims were freed."
       }
     </p>
     <button
-      class={if @lost == 0 { "primary" } else { "danger" }}
+      class={if @is_spare { "primary" } else { "danger" }}
       on.click={
         notice: Text = "{name} can go home {@when}."
         await Server.send_home.confirm(@decision.seen)
