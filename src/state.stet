@@ -246,6 +246,19 @@ pub State is saved_state.Stored {
     )
     proved require kept_shifts
 
+    still_sent_home = shifts.all_changes(before.shifts, (_, was, changed) => {
+      sent = was else return true
+      clock = after.clock(tx.now)
+      not sent.was_sent_home
+        or (changed is some(shift)
+          and shift.was_sent_home
+          and clock.minute(shift.leaves) <= clock.minute(sent.leaves))
+    })
+
+    kept_sent_home =
+      tx.keeps_rule("only a manager can undo sending someone home", is_manager or still_sent_home)
+    proved require kept_sent_home
+
     tonight = after.clock(tx.now).date
     only_tonight = nights.all_changes(before.nights, (date, _, _) => date == tonight)
       and stations.all_changes(before.stations, (key, _, _) => key.0 == tonight)

@@ -72,6 +72,22 @@ test "only a manager can set someone else's leaving time" {
   expect not is_allowed("bo", db => db.shifts.put((tonight, "ann"), shift))
 }
 
+fn sent_home_for(moment: Moment) -> Shift {
+  Shift { leaves: time.time_of_day(moment), was_sent_home: true }
+}
+
+test "only a manager can undo sending someone home, on either side of midnight" {
+  key = (tonight, Text("bo"))
+  (who, leaves) = (each("bo", "maria"), evening + each(179m, 180m))
+  var before = sample()
+  before.shifts.put(key, sent_home_for(leaves))
+  expect is_allowed(who, before: before, db => db.shifts.put(key, sent_home_for(leaves - 1m)))
+
+  undone = each(sent_home_for(leaves + 1m), Shift { leaves: time.time_of_day(leaves - 1m) })
+  expect is_allowed(who, before: before, db => db.shifts.put(key, undone)) == (who == "maria")
+  expect is_allowed(who, before: before, db => db.shifts.remove(key)) == (who == "maria")
+}
+
 test "an unfinished job isn't given to, or left with, someone who isn't on the crew" {
   key = (tonight, Text("scrape"))
   expect not is_allowed("maria", db => db.jobs.put(key, Job { ..scrape, holder: "cy" }))
