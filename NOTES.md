@@ -4,7 +4,6 @@
 The brief doesn't settle these. Each says what the app does until the owner decides.
 
 3. **Should "can go at" be the very first minute?** It's only now, or the end of one of their jobs. In 1,000 crowded test nights, about one in seven of those who couldn't go at once could have gone sooner than their card said, with the jobs shared out differently. Trying every minute would find that, more slowly.
-4. **May someone who was sent home undo that?** They can, by entering another leaving time or dropping out, and the record that they were sent home goes too. Yet the page says that a manager has the last word. That could be kept to managers.
 5. **Should a started job begin again if its person leaves and comes back?** It doesn't. If Ann starts a job at 9:00, leaves at 9:02, and at 9:40 enters a later time, it's "running over" with one minute left. The app can't tell that from her having stayed on. It could stop the job, and then someone who did stay on would be given all its minutes again.
 6. **Should a past night keep the names that people had then?** It shows their present ones, though a night that's over isn't meant to change. Anyone can rename themselves, even to someone else's name, so Bo can make last night say "Claimed by Ann, not done". Each night could keep its names, or only managers could rename people.
 7. **Should disabling an account erase that night's shift?** It does, even if they've already worked it and left. Their ticks stay, but the past night leaves them out of its crew. A shift that has ended could be kept.
@@ -20,6 +19,7 @@ The brief doesn't settle these. Each says what the app does until the owner deci
 - **Owners** also give out roles.
 - "The manager" is anyone with the role of manager or owner, since shifts have different managers.
 - Staff may move their own leaving time earlier. Their claims stay theirs, and whatever no longer fits is shown to everyone.
+- Only a manager can undo sending someone home, whether that was for now or for later. Crew who've been sent home can't enter a later time or drop out.
 - Only managers and owners see email addresses.
 
 ### The plan
@@ -71,4 +71,5 @@ The brief doesn't settle these. Each says what the app does until the owner deci
 - While any claim is stuck, a line above the cards says so. The claim isn't freed, and the plan that's shown doesn't change.
 - Someone with nothing planned can be "needed to the end", if sending them home would free a stuck claim that pushes out another job. Their card agrees with the preview, and the line about stuck claims points to the cause.
 - Someone can be sent home now or at a later time. They put down a started job that they couldn't finish, keep the claims that then fit, and the rest go back to the plan. Those who inherit a job haven't claimed it, so it can move again.
+- Crew who've been sent home may move their time earlier, but not back again, and stay marked as sent home. A manager's change or removal of anyone's time, including their own, ends the mark.
 - Past nights lists the latest 366 nights. Older ones are kept, and open by their address.

@@ -49,6 +49,17 @@ pub fn check_may_schedule(user: User, person_id: Str) {
   }
 }
 
+// Whether a shift keeps its mark when this user changes it. Only a manager's change ends that.
+pub fn stays_sent_home(user: User, saved: Shift) -> Bool {
+  saved.was_sent_home and not is_manager(user)
+}
+
+pub fn check_may_extend_or_remove(user: User, saved: Shift) {
+  if stays_sent_home(user, saved) {
+    fail calls.forbidden("You've been sent home. Ask a manager if you need to stay later or come off the crew.")
+  }
+}
+
 pub fn shift(db: State, date: Date, person_id: Str) -> Shift {
   db.shifts.get((date, person_id)) else fail calls.not_found("That person isn't on tonight's crew.")
 }

@@ -49,8 +49,14 @@ export mutation set_leaving(
   saved = access.shift(db, date, person_id)
   leaves = change.over(saved.leaves)
   if leaves != saved.leaves {
+    clock = db.clock(now)
+    if clock.minute(leaves) > clock.minute(saved.leaves) {
+      access.check_may_extend_or_remove(user, saved)
+    }
+
     check_not_past(db, now, leaves)
-    db.shifts.put((date, person_id), Shift { leaves })
+    was_sent_home = access.stays_sent_home(user, saved)
+    db.shifts.put((date, person_id), Shift { leaves, was_sent_home })
   }
 
   leaves
@@ -66,7 +72,9 @@ export mutation remove(
 ) {
   date = access.tonight(db, now)
   access.check_may_schedule(user, person_id)
-  seen.check_unchanged(access.shift(db, date, person_id).leaves)
+  saved = access.shift(db, date, person_id)
+  access.check_may_extend_or_remove(user, saved)
+  seen.check_unchanged(saved.leaves)
   take_off(edit db, date, person_id)
 }
 

@@ -1,7 +1,9 @@
 // What can be changed about someone's leaving time once they've been sent home.
-import calls { Seen }
+import calls { Edit, Seen }
+import tasks
 import test_tabs
-import server/scenarios
+import server/scenarios { wait }
+import ./board
 import ./crew
 import ./helpers { Kitchen, kitchen_with_oven_claimed, move_leaving, texts, wait_until }
 import ./kitchen_clock { at }
@@ -38,5 +40,66 @@ test "crew who've been sent home can't stay later or drop out" with test_tabs {
     wait_until("07:00")
     expect texts(k.bo.client.open_tab("/nights/2027-03-01"), ".past-crew li div")[0]
       == "Ann Sent home at 9:45 PM · 0 jobs"
+  })
+}
+
+test "the form tells them to ask a manager" with test_tabs {
+  play(() => {
+    tab = kitchen_with_ann_sent_home().ann.client.open_tab("/")
+    tab.click("Change when Ann leaves")
+    tab.type("Leaves at", "00:30")
+    tab.click(each("Save", "Not closing tonight after all"))
+    expect tab.is_visible(refusal)
+  })
+}
+
+test "they may go earlier and stay marked, until a manager changes their time" with test_tabs {
+  play(() => {
+    k = kitchen_with_ann_sent_home()
+    tab = k.bo.client.open_tab("/")
+    for (by, from, to, card) in [
+      (copy k.ann, "21:45", "21:30", "Going home early, at 9:30 PM"),
+      (copy k.maria, "21:30", "22:30", "Leaves at 10:30 PM"),
+      (copy k.ann, "22:30", "22:45", "Leaves at 10:45 PM"),
+    ] {
+      move_leaving(by, k.ann, from, to)
+      wait(2s)
+      expect texts(tab, ".leaves")[0] == card
+    }
+  })
+}
+
+test "once they've moved their time earlier, they can't move it back" {
+  play(() => {
+    k = kitchen_with_ann_sent_home()
+    move_leaving(k.ann, k.ann, "21:45", "21:30")
+    expect move_leaving(k.ann, k.ann, "21:30", "21:45") fails e and e.message == refusal
+  })
+}
+
+test "a manager can take them off the crew, and they can then join it again" {
+  play(() => {
+    k = kitchen_with_ann_sent_home()
+    k.maria.client.send(Server.crew.remove(k.ann.id, Seen.of(at("21:45"))))
+    k.ann.client.send(Server.crew.add(k.ann.id, at("22:30")))
+    move_leaving(k.ann, k.ann, "22:30", "22:45")
+  })
+}
+
+test "if someone stays later just as they're sent home, only one of the two is saved" {
+  play(() => {
+    k = kitchen_with_oven_claimed()
+    sending = agreeing_to(preview_of(k, k.ann, "21:45"))
+    staying = Server.crew.set_leaving(k.ann.id, Edit.of(at("22:30"), at("23:00")))
+    simulate(only: [], () => {
+      replies = tasks.map_index(2, i => {
+        if i == 0 { k.maria.client.post_call(sending) } else { k.ann.client.post_call(staying) }
+      })
+
+      ann = (k.bo.client.send(Server.board.tonight()) else never).schedule.crew[0]
+      expect replies.map(reply => reply.status() == 200)
+        == [ann.was_sent_home, not ann.was_sent_home]
+      expect ann.entered == at(if ann.was_sent_home { "21:45" } else { "23:00" })
+    })
   })
 }
