@@ -34,7 +34,10 @@ test "crew who've been sent home can't stay later or drop out" with test_tabs {
       expect move_leaving(k.ann, k.ann, "21:45", "22:30") fails e and e.message == refusal
       expect k.ann.client.send(Server.crew.remove(k.ann.id, Seen.of(at("21:45")))) fails e
         and e.message == refusal
-      expect texts(k.bo.client.open_tab("/"), ".leaves").has(card)
+
+      tab = k.bo.client.open_tab("/")
+      expect texts(tab, ".leaves").has(card)
+      tab.close()
     }
 
     wait_until("07:00")
