@@ -5,7 +5,6 @@ The brief doesn't settle these. Each says what the app does until the owner deci
 
 3. **Should "can go at" be the very first minute?** It's only now, or the end of one of their jobs. In 1,000 crowded test nights, about one in seven of those who couldn't go at once could have gone sooner than their card said, with the jobs shared out differently. Trying every minute would find that, more slowly.
 5. **Should a started job begin again if its person leaves and comes back?** It doesn't. If Ann starts a job at 9:00, leaves at 9:02, and at 9:40 enters a later time, it's "running over" with one minute left. The app can't tell that from her having stayed on. It could stop the job, and then someone who did stay on would be given all its minutes again.
-6. **Should a past night keep the names that people had then?** It shows their present ones, though a night that's over isn't meant to change. Anyone can rename themselves, even to someone else's name, so Bo can make last night say "Claimed by Ann, not done". Each night could keep its names, or only managers could rename people.
 7. **Should disabling an account erase that night's shift?** It does, even if they've already worked it and left. Their ticks stay, but the past night leaves them out of its crew. A shift that has ended could be kept.
 8. **Does the kitchen work between 1 and 2 AM on the night that the clocks go back?** A time that comes twice means the first. So at the second 1:10, a leaving time of 1:45 is refused as past, a station that closes at 1:30 counts as closed, and someone whose last job ends at 1:15 is shown as needed. The forms could ask which is meant.
 9. **Should correcting the time zone bring back someone who has gone?** It can. Every time stays as the wall clock showed it, including a "now" at which someone was sent home or a station was closed. In a zone that's further west, that's still to come. Those could be kept as moments.
@@ -43,13 +42,14 @@ The brief doesn't settle these. Each says what the app does until the owner deci
 - A job can't be ticked off while its station is still in use, since the station would get dirty again. A manager can close the station early.
 - A manager may send someone home when a job then wouldn't fit, after seeing which. The job stays on the list as unplaced.
 - Sending someone home does what its preview showed. If the outcome has changed since, nothing is saved.
-- A night that's over never changes.
+- A night that's over never changes, and that includes its names.
 
 ## Other rules
 - A night runs from 6:00 AM to 6:00 AM in the kitchen's time zone, so 12:30 AM comes after 11:00 PM.
 - Once any list has been started, the time zone can't be changed at a moment when that would change which night it is.
 - The first list's form also sets the time zone, but only if it does start the list.
 - A past night shows its ticks in the time zone that the kitchen had when that night ended.
+- A past night shows the names that people had when it ended, and tonight's list shows a new name at once. A night that ended before former names were saved has the names that it showed at that upgrade.
 - When the clocks change, a time that comes twice means the first, and one that's skipped means the jump.
 - Of two jobs that are available together, the longer is placed first. Of two people who would finish a job together, the one with less work gets it.
 - A night has up to 100 jobs, of 1 to 240 minutes each. Its stations have different names, and one can't be removed while it has jobs.

@@ -3,7 +3,6 @@ import calls
 import fields
 import time { Date, TimeOfDay }
 import server/backend { Now, User }
-import ./account
 import ./kitchen_clock { KitchenClock, minute_of }
 import ./state { Job, State }
 
@@ -47,14 +46,14 @@ export query night(_user: User, db: State, now: Now, date: Date) -> PastNight {
   jobs = db.jobs.all().under(date).to_list().sorted_by(((_, job)) => ticked_at(job))
   crew = db.shifts.all().under(date).map(row => PastShift {
     id: row.key().1,
-    name: account.name_of(db, row.key().1),
+    name: db.name_on(date, row.key().1),
     left: row.value().leaves,
     was_sent_home: row.value().was_sent_home,
     jobs_done: jobs.count(((_, job)) => job.progress is :done(by, _) and by == row.key().1),
   })
 
   PastNight {
-    started_by: account.name_of(db, saved.started_by),
+    started_by: db.name_on(date, saved.started_by),
     jobs: jobs.map(((key, job)) => past_job(db, clock, key, job)),
     crew: crew.sorted_by(shift => shift.name),
   }
@@ -70,9 +69,9 @@ fn past_job(db: State, clock: KitchenClock, key: (Date, Text), job: Job) -> Past
     id: key.1,
     name: job.details.name,
     station: station.details.name,
-    holder: job.holder.map(id => account.name_of(db, id)),
+    holder: job.holder.map(id => db.name_on(key.0, id)),
     tick: if job.progress is :done(by, at) {
-      Tick { by: account.name_of(db, by), at: clock.time(minute_of(at)).clock }
+      Tick { by: db.name_on(key.0, by), at: clock.time(minute_of(at)).clock }
     } else {
       none
     },

@@ -11,6 +11,7 @@ import ./nights
 import ./send_home
 import ./state { Night }
 import ./work
+import ./account
 
 with scenarios
 

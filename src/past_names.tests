@@ -53,6 +53,17 @@ test "however people are renamed, each past night has the names that it ended wi
   })
 }
 
+test "a name that's chosen before the first list is on it, even if its zone is a night behind" {
+  play(() => {
+    maria = hire("Maria", :manager)
+    rename(maria, "Maria", "Mia")
+    maria.client.send(Server.nights.start(:blank, "America/Los_Angeles"))
+    wait_until("15:00")
+    first = Date { year: 2027, month: 2, day: 28 }
+    expect maria.client.send(Server.history.night(first)).started_by == "Mia"
+  })
+}
+
 fn tonight() -> Date { time.date(Clock.now() - 6h) }
 
 fn rename(person: Person, from: Text, to: Text) {

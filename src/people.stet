@@ -65,7 +65,7 @@ Invitation is backend.Change {
     if @role is not :crew { roles.check_at_least(staff.role, :owner) }
     member = password_reset.invite(edit tx, @email, members.as_staff(staff), database)
     members.set_role(edit tx, member.id, @role.rank(), members.as_staff(staff), database)
-    db.names.put(member.id, @name)
+    db.set_name(member.id, @name, tx.now)
   }
 }
 

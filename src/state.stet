@@ -106,6 +106,9 @@ pub type State {
   // The time zone that the kitchen had until each night on which that was changed.
   pub former_zones: store.Table<Date, Text> = store.Table(),
 
+  // The name that each person had until each night on which that was changed.
+  pub former_names: store.Table<(Text, Date), UserName> = store.Table(),
+
   // Each night has its own rows, under its date and an id.
   pub stations: store.Table<(Date, Text), Station> = store.Table(),
   pub jobs: store.Table<(Date, Text), Job, store.InMemory, JobIndexes> = store.Table(),
@@ -122,6 +125,23 @@ pub fn State.clock(self, now: Moment) -> KitchenClock {
 // The time zone that the kitchen had when this night ended.
 pub fn State.zone_on(self, date: Date) -> Text {
   @former_zones.all().after(date).limit(1).values().first() else @zone
+}
+
+// The name that someone had when this night ended.
+pub fn State.name_on(self, date: Date, person_id: Str) -> Text {
+  later = @former_names.all().under(person_id).after((person_id, date)).limit(1).values()
+  later.first() else @names.get(person_id) else ""
+}
+
+// Keeps their former name for the nights that are over. Before the first list there are none, and
+// its time zone may yet change which night it is.
+pub fn State.set_name(edit self, person_id: Str, name: UserName, now: Moment) {
+  key = (Text(person_id), @clock(now).date)
+  if @nights.size() > 0 and not @former_names.has(key) and @names.get(person_id) is some(former) {
+    @former_names.put(key, former)
+  }
+
+  @names.put(person_id, name)
 }
 
 // Whether a job is saved as started, though it can't be worked on in the present minute.
@@ -215,7 +235,7 @@ pub State is saved_state.Stored {
 
   // This runs after every change. If a rule is broken, nothing is saved.
   fn rules(before: State, after: State, edit tx: saved_state.Tx) {
-    State { zone, names, nights, former_zones, stations, jobs, shifts } = after
+    State { zone, names, nights, former_zones, former_names, stations, jobs, shifts } = after
     is_manager = tx.role >= Role.manager.rank()
 
     only_own_name = names.all_changes(before.names, (member_id, _, _) => member_id == tx.user_id)
@@ -277,6 +297,20 @@ pub State is saved_state.Stored {
         or (before.clock(tx.now).date == tonight and former_zones.has(tonight)))
     kept_nights = tx.keeps_rule("a new time zone leaves earlier nights as they were", same_nights)
     proved require kept_nights
+
+    only_true_names = former_names.all_changes(before.former_names, (key, was, former) => {
+      key.1 == tonight and was is none and former == before.names.get(key.0)
+    })
+
+    no_name_lost = names.all_changes(before.names, (id, was, _) => {
+      was is none or before.nights.size() == 0 or former_names.has((id, tonight))
+    })
+
+    kept_names = tx.keeps_rule(
+      "a new name leaves earlier nights as they were",
+      only_true_names and no_name_lost,
+    )
+    proved require kept_names
 
     // This looks at all of tonight's jobs, since a change to a station or the zone edits none.
     job_ids = jobs.all().under(tonight).keys().map(key => key.1)

@@ -126,6 +126,24 @@ test "a new time zone can't change which night it is, or what an earlier one's t
   expect not is_allowed("maria", before: before, db => db.former_zones.remove(date))
 }
 
+test "a new name can't change what an earlier night's was" {
+  var before = sample()
+  before.nights.put(yesterday, Night { started_by: "maria" })
+  before.names.put("ann", "Ann")
+  date = each(tonight, yesterday)
+  former: UserName = each("Ann", "Nan")
+  expect not is_allowed("maria", before: before, db => db.names.put("ann", "Bo"))
+  expect not is_allowed("maria", before: before, db => db.names.remove("ann"))
+  expect is_allowed("ann", before: before, db => {
+    db.names.put("ann", "Bo")
+    db.former_names.put(("ann", date), former)
+  }) == (date == tonight and former == "Ann")
+
+  before.former_names.put(("ann", date), "Annie")
+  expect not is_allowed("maria", before: before, db => db.former_names.put(("ann", date), "Ann"))
+  expect not is_allowed("maria", before: before, db => db.former_names.remove(("ann", date)))
+}
+
 test "a job always has a station" {
   lost = Job { details: JobDetails { ..scrape.details, station_id: "nowhere" } }
   expect not is_allowed("maria", db => db.jobs.put((tonight, "scrape"), lost))
