@@ -1,13 +1,7 @@
 # Notes
 
 ## Open questions
-The brief doesn't settle these. Each says what the app does until the owner decides.
-
-3. **Should "can go at" be the very first minute?** It's only now, or the end of one of their jobs. In 1,000 crowded test nights, about one in seven of those who couldn't go at once could have gone sooner than their card said, with the jobs shared out differently. Trying every minute would find that, more slowly.
-5. **Should a started job begin again if its person leaves and comes back?** It doesn't. If Ann starts a job at 9:00, leaves at 9:02, and at 9:40 enters a later time, it's "running over" with one minute left. The app can't tell that from her having stayed on. It could stop the job, and then someone who did stay on would be given all its minutes again.
-7. **Should disabling an account erase that night's shift?** It does, even if they've already worked it and left. Their ticks stay, but the past night leaves them out of its crew. A shift that has ended could be kept.
-8. **Does the kitchen work between 1 and 2 AM on the night that the clocks go back?** A time that comes twice means the first. So at the second 1:10, a leaving time of 1:45 is refused as past, a station that closes at 1:30 counts as closed, and someone whose last job ends at 1:15 is shown as needed. The forms could ask which is meant.
-9. **Should correcting the time zone bring back someone who has gone?** It can. Every time stays as the wall clock showed it, including a "now" at which someone was sent home or a station was closed. In a zone that's further west, that's still to come. Those could be kept as moments.
+**Should someone who was sent home still be told "You can go home early" at an earlier time of their own choosing?** They are, since that banner follows the mark, which they keep. If Ann is sent home for 9:45 and moves that to 9:30, it says 9:30, though no manager previewed that time and a job may stop fitting. The job is shown as not fitting. The banner could just state the time.
 
 ## Rules that must always hold
 
@@ -47,16 +41,17 @@ The brief doesn't settle these. Each says what the app does until the owner deci
 ## Other rules
 - A night runs from 6:00 AM to 6:00 AM in the kitchen's time zone, so 12:30 AM comes after 11:00 PM.
 - Once any list has been started, the time zone can't be changed at a moment when that would change which night it is.
+- A new time zone leaves every entered time as the wall clock showed it, including a "now" at which someone was sent home or a station was closed. So it can bring back someone who has gone.
 - The first list's form also sets the time zone, but only if it does start the list.
 - A past night shows its ticks in the time zone that the kitchen had when that night ended.
 - A past night shows the names that people had when it ended, and tonight's list shows a new name at once. A night that ended before former names were saved has the names that it showed at that upgrade.
-- When the clocks change, a time that comes twice means the first, and one that's skipped means the jump.
+- When the clocks change, a time that comes twice means the first, and one that's skipped means the jump. So during the repeated hour, a leaving time in it is refused as past, a station that closes in it counts as closed, and someone whose last job ends in it is shown as needed.
 - Of two jobs that are available together, the longer is placed first. Of two people who would finish a job together, the one with less work gets it.
 - A night has up to 100 jobs, of 1 to 240 minutes each. Its stations have different names, and one can't be removed while it has jobs.
 - A leaving time can't be one that has passed. Someone counts as being in the kitchen from when it's entered.
-- Taking someone off the crew, or disabling their account, frees their unfinished jobs.
+- Taking someone off the crew, or disabling their account, frees their unfinished jobs and erases tonight's shift, even one that they've worked. Their ticks stay.
 - Undoing a tick gives the job back to its claimer, with all its minutes, or to the plan if they've come off the crew.
-- A started job needs only the minutes that are left of it, or one more if it's running over. If it changes hands, it begins again.
+- A started job needs only the minutes that are left of it, or one more if it's running over. If it changes hands, it begins again, but not if its person leaves and then enters a later time.
 - A started job stops when a manager's change makes its earliest start later than the present minute: undoing an early close, a later closing time, a later "not before", a move to a station that's in use, or another time zone. It stays claimed by the same person, and stays stopped when the station closes again or the change is taken back.
 - A change that leaves a started job available now doesn't interrupt it, and a job that's ticked off stays ticked off.
 - Nobody can claim, start or be assigned a job unless they have time for it, and for those of their other claims that fit now.
@@ -66,7 +61,7 @@ The brief doesn't settle these. Each says what the app does until the owner deci
 - A manager can remove a job that's claimed or ticked off, and the past night then has no record of it.
 - Giving a station another closing time takes back its early close.
 - A new list is empty, a typical kitchen's, or a copy of an earlier night's. A copy leaves out the crew, claims, ticks, early closes and jobs marked "tonight only".
-- Someone "can go" if no job that fits would stop fitting, while everyone else stays. That's tested twice: on the night as it is, and as it would be with every stuck claim freed at once. The times that are tried are now and the end of each of their jobs in either plan.
+- Someone "can go" if no job that fits would stop fitting, while everyone else stays. That's tested twice: on the night as it is, and as it would be with every stuck claim freed at once. The times that are tried are now and the end of each of their jobs in either plan, so some earlier minute might do too.
 - A preview names each job that fails either test, and then doesn't say that the person can be spared. Those jobs are part of the outcome that's confirmed.
 - While any claim is stuck, a line above the cards says so. The claim isn't freed, and the plan that's shown doesn't change.
 - Someone with nothing planned can be "needed to the end", if sending them home would free a stuck claim that pushes out another job. Their card agrees with the preview, and the line about stuck claims points to the cause.

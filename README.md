@@ -1,6 +1,6 @@
 # Who Can Go Home
 
-A pizza kitchen's closing list that shows who can leave early. A manager enters the stations, when each closes, and its jobs. The crew say when they leave, claim jobs and tick them off, and the app places the rest with whoever can finish them first. Before sending someone home, the manager sees who would inherit their jobs and what wouldn't fit. NOTES.md has the rules, and the questions that are open.
+A pizza kitchen's closing list that shows who can leave early. A manager enters the stations, when each closes, and its jobs. The crew say when they leave, claim jobs and tick them off, and the app places the rest with whoever can finish them first. Before sending someone home, the manager sees who would inherit their jobs and what wouldn't fit. NOTES.md has the rules, and any question that's open.
 
     ADMIN_EMAIL=you@example.com ADMIN_PASSWORD=a-long-password stet run --watch
 
@@ -19,19 +19,21 @@ Of the board that the server sends, from the saved rows on (src/board.stet, src/
 - When a job's turn comes, nobody could finish it sooner, and it's only left unplaced if nobody who may do it has a gap. Some other order might still fit more jobs.
 
 Of who can go home (src/leaving.stet):
-- Someone who is still there can go now exactly when every job that fits would still fit without them.
-- Otherwise they can go at the first end of one of their jobs at which that's so. They're only needed to the end if there's none before they leave. No other times are tried.
-- So "can go" says nothing of a job that already doesn't fit, even one that they could do if its claim were freed.
+- Someone who is still there can go now exactly when every job that fits would still fit without them, both on the night as it is and with every stuck claim freed. That frees just the claims whose jobs are unfinished and don't fit.
+- Otherwise they can go at the first end of one of their jobs, in either of those plans, at which that's so. They're only needed to the end if there's none before they leave. No other times are tried.
 
 Of sending someone home (src/send_home.stet):
 - A preview's plan keeps all the rules above. It lists every job that would change hands or wouldn't fit, and no others, and the time that it says it's for is the one that would be saved.
+- Its outcome also has just the jobs that would fit with the stuck claims freed, but not if the person then left at that time.
 - The person loses just a started job that they couldn't finish, and the claims that still wouldn't fit without it. No job is dropped, and nobody else's claims or leaving time change.
-- A manager's confirmation is accepted exactly when a new preview would give the same outcome: the person's leaving time so far, who would inherit what, and what wouldn't fit. It then saves just that new preview's leaving times and jobs. The jobs' planned times aren't part of the outcome, since they move with every minute.
+- A manager's confirmation is accepted exactly when a new preview would give the same outcome: the person's leaving time so far, who would inherit what, what wouldn't fit, and what would be lost with the stuck claims freed. It then saves just that new preview's leaving times and jobs. The jobs' planned times aren't part of the outcome, since they move with every minute.
 
 Of every change that the server saves (src/state.stet):
 - Only a manager can change a job that someone else has claimed or ticked off, or put one in someone else's name.
 - Only a manager can set someone else's leaving time, start a night, or change the time zone, the stations or what a job is.
+- Once someone has been sent home, only a manager can remove that mark, give them a later minute to leave, or take them off the crew.
 - Only tonight's rows change. Once there's a list, a new time zone leaves it the same night, and the zone that earlier nights ended in is kept.
+- Once there's a list, the name that someone had before their first rename of a night is saved, and is never changed or removed.
 - A job is only ticked off once its station has closed and its own earliest time has come, and only as of that moment.
 - If it puts a started job's station back in use, or its earliest time later than the present minute, the job stops being started.
 - A job only becomes started as of that moment, so one that stopped never gets its old start back.
@@ -48,11 +50,12 @@ Stopping those jobs keeps their claims, and changes no other job.
 
 ## What's only tested
 - The kitchen's clock, including every night of 2027 on which any zone's clocks change.
-- The other ties, such as which of two people gets a job, and the order among claimed jobs. Drawn and crowded nights are compared with a plain model (src/plain_night.tests), which also checks who can go.
+- The other ties, such as which of two people gets a job, and the order among claimed jobs. Drawn and crowded nights are compared with a plain model (src/plain_night.tests), which also checks who can go, and what would be lost with the stuck claims freed.
 - That the rows saved by sending someone home are read back in the same order, so that ties fall as they did in the preview.
 - That a change which leaves a started job available doesn't interrupt it. Drawn series of changes are compared with a plain model.
+- That a past night picks the right one of the saved names, everywhere that it shows one. Drawn series of renames and nights are compared with a plain record (src/past_names.tests).
 - That nobody can claim, start or be assigned a job that they have no time for.
-- That other valid requests are accepted, every other refusal, the history, and the whole page, including that it draws every unplaced job. The scenes include stale screens, forms that stay open while the night changes, races, lost replies and crashes.
+- That other valid requests are accepted, every other refusal, the history, and the whole page, including that it draws every unplaced job, the line about stuck claims, and when a preview says that someone can be spared. The scenes include stale screens, forms that stay open while the night changes, races, lost replies and crashes.
 - That someone who has signed out or been disabled is refused by every route that needs an account.
 - That only managers can learn an email address. One scene is played with two addresses, and what crew and visitors are sent has to be the same.
 
