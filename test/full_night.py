@@ -1,7 +1,8 @@
 #!/usr/bin/env python3
 """Plans the largest list, with more work than a crew of 20 can fit, on the built server.
 
-It checks the plan that the server sends against the rows that were entered.
+It checks the plan that the server sends against the rows that were entered, and then asks again
+with stuck claims, which need a second plan.
 """
 import http.cookiejar
 import json
@@ -71,6 +72,30 @@ def check(schedule):
         taken |= minutes
 
 
+def timed(export, **arguments):
+    began = time.monotonic()
+    reply = call(export, **arguments)
+    seconds = time.monotonic() - began
+    print(f"{export} took {seconds:.2f} s.")
+    assert seconds < 5
+    return reply
+
+
+def check_stuck_claims(schedule):
+    first, last = schedule["crew"][0], schedule["crew"][-1]
+    stuck = {job["id"] for job in schedule["jobs"][:2]}
+    for job_id in sorted(stuck):
+        call("work/assign", id=job_id, seen_holder=None, holder=first["id"])
+    call("crew/set_leaving", person_id=first["id"], change={"was": first["entered"], "now": clock(0)})
+
+    board = timed("board/tonight")
+    preview = timed("send_home/preview", person_id=last["id"])
+    assert len(board["verdicts"]) == 20 and preview["outcome"]["lost_if_freed"]
+    for shown in board["schedule"], preview["after"]:
+        check(shown)
+        assert stuck == {job["id"] for job in shown["jobs"] if "holder" in job and "unplaced" in job["status"]}
+
+
 with tempfile.TemporaryDirectory() as folder:
     settings = {
         "DATA": f"{folder}/data",
@@ -83,12 +108,10 @@ with tempfile.TemporaryDirectory() as folder:
         wait_for_server()
         call("account/sign_in", **OWNER)
         fill_the_night()
-        began = time.monotonic()
-        board = call("board/tonight")
-        seconds = time.monotonic() - began
-        print(f"The board took {seconds:.2f} s.")
+        board = timed("board/tonight")
         check(board["schedule"])
-        assert len(board["verdicts"]) == 20 and seconds < 5
+        assert len(board["verdicts"]) == 20
+        check_stuck_claims(board["schedule"])
     finally:
         server.terminate()
         server.wait()
