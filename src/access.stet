@@ -56,7 +56,9 @@ pub fn stays_sent_home(user: User, saved: Shift) -> Bool {
 
 pub fn check_may_extend_or_remove(user: User, saved: Shift) {
   if stays_sent_home(user, saved) {
-    fail calls.forbidden("You've been sent home. Ask a manager if you need to stay later or come off the crew.")
+    fail calls.forbidden(
+      "You've been sent home. Ask a manager if you need to stay later or come off the crew."
+    )
   }
 }
 

@@ -45,7 +45,9 @@ pub view Consequences(outcome: Outcome, preview: Preview) {
         <ul class="list if-freed">
           for job in @lost_if_freed {
             <li>
-              <div>{job.details.name} " " <small>"It would fit, but not if they go this early."</small></div>
+              <div>
+                {job.details.name} " " <small>"It would fit, but not if they go this early."</small>
+              </div>
             </li>
           }
         </ul>

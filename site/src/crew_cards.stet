@@ -10,7 +10,8 @@ import ./wording { clock }
 
 pub view CrewCards(board: Board) {
   live crew = board.schedule.crew.sorted_by(person => reading.has_left(board.schedule, person))
-  live stuck = board.schedule.jobs.count(job => job.holder is not none and job.status is :unplaced(_))
+  live stuck =
+    board.schedule.jobs.count(job => job.holder is not none and job.status is :unplaced(_))
 
   if @stuck > 0 {
     <p class="alert warning stuck" role="status">

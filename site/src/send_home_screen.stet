@@ -69,7 +69,8 @@ view Decision(name: Str, outcome: Outcome, preview: Preview) {
         <Icon name={icons.triangle_alert}/> "{@lost.with_noun("job", "jobs")} would no longer fit."
       } else {
         jobs = outcome.lost_if_freed.size.with_noun("job", "jobs")
-        <Icon name={icons.triangle_alert}/> "{jobs} would need {name} once the stuck claims were freed."
+        <Icon name={icons.triangle_alert}/>
+        "{jobs} would need {name} once the stuck claims were freed."
       }
     </p>
     <button
