@@ -1,7 +1,7 @@
 # Notes
 
 ## Open questions
-**Should someone who was sent home still be told "You can go home early" at an earlier time of their own choosing?** They are, since that banner follows the mark, which they keep. If Ann is sent home for 9:45 and moves that to 9:30, it says 9:30, though no manager previewed that time and a job may stop fitting. The job is shown as not fitting. The banner could just state the time.
+**Should a preview outlast a minute in which a job that's running over keeps the kitchen short?** It doesn't. Such a job is always taken to need one more minute, so the stretch that it causes ends a minute later each time, and the manager has to press again. Accepting it would confirm a short minute that the preview never showed.
 
 ## Rules that must always hold
 
@@ -24,17 +24,24 @@
 - A claimed job is never planned for anyone else.
 - A claim outranks the plan. Claimed jobs are placed first, with whoever claimed them, and the remaining jobs fill the gaps. A claimed job that stops fitting is shown as unplaced, and stays claimed until its claimer or a manager lets it go.
 - The remaining jobs are placed in order of availability, each with whoever can finish it first.
-- A job is only unplaced if nobody who may do it has a long enough gap.
+- A job is only unplaced if nobody who may do it has a long enough gap that keeps enough cover.
 - Nobody is told that they can go if that would lose a job that fits now, or one that would fit once the stuck claims were freed. A claim is stuck when its job is unfinished and doesn't fit.
+
+### Cover
+In each minute from now, the kitchen needs the sum of the numbers of the stations still in use. Cover is whoever on the crew hasn't left and isn't on a job. A minute is short if there's too little cover even with nobody cleaning but those whose jobs are under way, whether or not those fit.
+- The plan never takes someone away from the stations: in every minute in which it has a job that isn't under way, enough people are left to run them.
+- Nobody is told that they can go at a time if any minute from then until they're due to leave would be short without them.
+- Every short minute is shown, to everyone.
+- Cover never refuses a tick, a leaving time, dropping out or a change to a station, and never stops a job that's under way.
 
 ### The list
 - Only a manager can reassign, or otherwise change, a job that someone else has claimed or ticked off.
 - Crew can't claim a job in someone else's name, or set someone else's leaving time.
-- Only a manager can change the stations, or what a job is.
+- Only a manager can change the stations, including how many people each takes, or what a job is.
 - Nobody ever has two started jobs on a night's list.
 - An unfinished job is only ever claimed by someone on the crew.
 - A job can't be ticked off while its station is still in use, since the station would get dirty again. A manager can close the station early.
-- A manager may send someone home when a job then wouldn't fit, after seeing which. The job stays on the list as unplaced.
+- A manager may send someone home when a job then wouldn't fit or the kitchen would be short, after seeing which and when. The job stays on the list as unplaced.
 - Sending someone home does what its preview showed. If the outcome has changed since, nothing is saved.
 - A night that's over never changes, and that includes its names.
 
@@ -46,6 +53,10 @@
 - A past night shows its ticks in the time zone that the kitchen had when that night ended.
 - A past night shows the names that people had when it ended, and tonight's list shows a new name at once. A night that ended before former names were saved has the names that it showed at that upgrade.
 - When the clocks change, a time that comes twice means the first, and one that's skipped means the jump. So during the repeated hour, a leaving time in it is refused as past, a station that closes in it counts as closed, and someone whose last job ends in it is shown as needed.
+- A station takes from 0 to 9 people to run, and nobody is named for one. A new station's form begins at 1, and one that was saved before there were numbers has 0. The typical list has 1 for Make line, Counter and Oven, and otherwise 0.
+- Each short stretch is shown above the cards and on the timeline, with its start, its end and how many are missing. A new one begins wherever that number changes, and one that has begun runs from "now". The timeline reaches every stretch, and every station in use that needs people, even if no job is planned.
+- Of the claimed jobs that aren't under way, those of whoever leaves first are placed first.
+- An unplaced job's reason names cover if, when its turn came, there was a gap for it but for cover.
 - Of two jobs that are available together, the longer is placed first. Of two people who would finish a job together, the one with less work gets it.
 - A night has up to 100 jobs, of 1 to 240 minutes each. Its stations have different names, and one can't be removed while it has jobs.
 - A leaving time can't be one that has passed. Someone counts as being in the kitchen from when it's entered.
@@ -55,16 +66,18 @@
 - A started job stops when a manager's change makes its earliest start later than the present minute: undoing an early close, a later closing time, a later "not before", a move to a station that's in use, or another time zone. It stays claimed by the same person, and stays stopped when the station closes again or the change is taken back.
 - A change that leaves a started job available now doesn't interrupt it, and a job that's ticked off stays ticked off.
 - Nobody can claim, start or be assigned a job unless they have time for it, and for those of their other claims that fit now.
-- Starting a job claims it.
+- Claiming, starting or assigning a job is also refused if someone else's claim would stop fitting, leaving aside whoever the job is taken from. Giving a job back, or leaving it to the plan, never is.
+- Starting a job claims it. It's refused if any of its minutes would be short, and the refusal says so.
 - A job can't be started or ticked off before its own earliest time either.
 - A claimed job counts as its claimer's work even when a manager ticks it off. Anyone who is signed in can tick off a free job, whether or not they're on the crew.
 - A manager can remove a job that's claimed or ticked off, and the past night then has no record of it.
-- Giving a station another closing time takes back its early close.
-- A new list is empty, a typical kitchen's, or a copy of an earlier night's. A copy leaves out the crew, claims, ticks, early closes and jobs marked "tonight only".
-- Someone "can go" if no job that fits would stop fitting, while everyone else stays. That's tested twice: on the night as it is, and as it would be with every stuck claim freed at once. The times that are tried are now and the end of each of their jobs in either plan, so some earlier minute might do too.
-- A preview names each job that fails either test, and then doesn't say that the person can be spared. Those jobs are part of the outcome that's confirmed.
+- Giving a station another closing time takes back its early close, and changing its number doesn't.
+- A new list is empty, a typical kitchen's, or a copy of an earlier night's. A copy keeps the stations' numbers, and leaves out the crew, claims, ticks, early closes and jobs marked "tonight only".
+- Someone "can go" if no job that fits would stop fitting, while everyone else stays. That's tested twice: on the night as it is, and as it would be with every stuck claim freed at once. The third test is for cover, on the night as it is, and a card says that its person is needed for cover if going now would fail it.
+- The times that are tried are now, the end of each of their jobs in either plan, each closing of a station that needs people, and each quarter hour on the clock until the last of those. So some earlier minute might do too.
+- A preview names each job that fails either of the first two tests, and lists every short stretch that there would be. If any test fails, it doesn't say that the person can be spared. Those jobs and stretches are part of the outcome that's confirmed, though a stretch may begin or end while the manager decides.
 - While any claim is stuck, a line above the cards says so. The claim isn't freed, and the plan that's shown doesn't change.
 - Someone with nothing planned can be "needed to the end", if sending them home would free a stuck claim that pushes out another job. Their card agrees with the preview, and the line about stuck claims points to the cause.
 - Someone can be sent home now or at a later time. They put down a started job that they couldn't finish, keep the claims that then fit, and the rest go back to the plan. Those who inherit a job haven't claimed it, so it can move again.
-- Crew who've been sent home may move their time earlier, but not back again, and stay marked as sent home. A manager's change or removal of anyone's time, including their own, ends the mark.
+- Crew who've been sent home may move their time earlier, but not back again, and stay marked as sent home. Their banner just states the time. A manager's change or removal of anyone's time, including their own, ends the mark.
 - Past nights lists the latest 366 nights. Older ones are kept, and open by their address.
