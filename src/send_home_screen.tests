@@ -30,7 +30,7 @@ test "a manager sees who inherits and what's lost, and picks a time that loses n
     expect tab.address() == "/"
     wait(2s)
     expect texts(bos, ".leaves")[1] == "Going home early, at 10:45 PM"
-    expect texts(bos, ".released") == ["You can go home early, at 10:45 PM."]
+    expect texts(bos, ".released") == ["You're going home early, at 10:45 PM."]
   })
 }
 

@@ -72,6 +72,15 @@ test "they may go earlier and stay marked, until a manager changes their time" w
   })
 }
 
+test "their banner just states the time, which may be one that they chose" with test_tabs {
+  play(() => {
+    k = kitchen_with_ann_sent_home()
+    move_leaving(k.ann, k.ann, "21:45", "21:30")
+    expect texts(k.ann.client.open_tab("/"), ".released")
+      == ["You're going home early, at 9:30 PM."]
+  })
+}
+
 test "once they've moved their time earlier, they can't move it back" {
   play(() => {
     k = kitchen_with_ann_sent_home()

@@ -66,7 +66,7 @@ pub view MyJobs(me: Member, board: Board) {
       if @has_left {
         "You're free to go. Good night!"
       } else {
-        "You can go home early, at {clock(me.leaves)}."
+        "You're going home early, at {clock(me.leaves)}."
       }
     </p>
   }
