@@ -3,12 +3,14 @@ import calls { Edit }
 import test_tabs { BrowserTab, css }
 import time
 import server/scenarios { TestClient, wait }
+import ./board
 import ./crew
 import ./jobs
 import ./kitchen_clock { at }
 import ./nights
 import ./people { invited }
-import ./state { JobDetails, StationDetails }
+import ./schedule { ListedStation }
+import ./state { Headcount, JobDetails, StationDetails }
 import ./stations
 import ./roles
 import ./work
@@ -72,6 +74,17 @@ pub fn wait_until(clock: Str) {
 
 pub fn add_station(manager: Person, name: Str, closes: Str) -> Text {
   manager.client.send(Server.stations.add(StationDetails { name, closes: at(closes) }))
+}
+
+pub fn station_named(viewer: Person, name: Str) -> ListedStation {
+  shown = viewer.client.send(Server.board.tonight()) else panic("there's no list")
+  shown.schedule.stations.first_where(it => it.details.name == name) else panic("it isn't there")
+}
+
+pub fn set_people(by: Person, name: Str, people: Headcount) {
+  saved = station_named(by, name)
+  change = Edit.of(saved.details, StationDetails { ..saved.details, people })
+  _ = by.client.send(Server.stations.update(saved.id, change))
 }
 
 pub fn add_job(

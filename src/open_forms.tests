@@ -57,6 +57,7 @@ test "every form keeps what's typed in it while the night changes behind it" wit
       form("/list", ["Options for Mop", "Edit job"], "Job", "Sweep"),
       form("/list", ["Add a job to Oven"], "Job", "Sweep"),
       form("/list", ["Options for Oven", "Edit station"], "Station", "Grill"),
+      form("/list", ["Options for Oven", "Edit station"], "People to run it", "4"),
       form("/list", ["Add a station"], "Station", "Grill"),
     )
 

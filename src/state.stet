@@ -17,8 +17,10 @@ pub type Title = Text
 // A night's list exists once a manager has started it.
 pub data Night { started_by: Text }
 
-// A part of the kitchen, which can't be cleaned until it closes.
-pub data StationDetails { name: Title, closes: TimeOfDay }
+pub type Headcount = Int where 0 <= it <= 9, "Enter from 0 to 9 people."
+
+// A part of the kitchen, which takes `people` to run, and can't be cleaned until it closes.
+pub data StationDetails { name: Title, closes: TimeOfDay, people: Headcount = 0 }
 
 // An early close is kept apart from the usual time, so that the next night doesn't inherit it.
 pub data Station { details: StationDetails, closed_early: TimeOfDay? = none }

@@ -42,7 +42,7 @@ pub view StationMenu(station: ListedStation) {
 }
 
 pub view NewStationDialog(on.close) {
-  var draft = Draft<StationDetails>.blank()
+  var draft = Draft<StationDetails>.blank().preset((edit station) => station.people.set(1))
 
   <Dialog class="form-dialog" aria-label="Add a station" on.close={on.close()}>
     <form
@@ -82,4 +82,5 @@ view EditStationDialog(station: ListedStation, on.close) {
 view StationFields(edit station: Draft<StationDetails>) {
   <Field label="Station" value={edit @station.name} placeholder="Dough table" required autofocus/>
   <Field label="Closes at" type="time" value={edit @station.closes} required/>
+  <Field label="People to run it" inputmode="numeric" value={edit @station.people} required/>
 }
