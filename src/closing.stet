@@ -208,6 +208,31 @@ pub fn Closing.leaves(self, person_id: Str) -> Minute? {
   @clock.minute((try @shifts.get(person_id)).leaves)
 }
 
+// When someone will have finished the job that they have under way, whether or not it fits.
+pub fn Closing.hands_free_at(self, person_id: Str) -> Int {
+  claim result >= @now
+  claim every minute: Int {
+    minute < @now or (minute < result) == @is_still_on_a_job(person_id, minute)
+  }
+
+  var minutes = 0
+  for id, job in @jobs {
+    if job.started_by() == person_id and @ready(job) <= @now {
+      minutes = max(minutes, @task(id, job).minutes)
+    }
+  }
+
+  @now + minutes
+}
+
+pub spec fn Closing.is_still_on_a_job(self, person_id: Str, minute: Int) -> Bool {
+  any _, job in @jobs {
+    job.started_by() == person_id
+      and @ready(job) <= @now
+      and minute < @now + @minutes_left(job, true)
+  }
+}
+
 // A job that's running over is taken to need one more minute. A started job that isn't available,
 // which only an earlier release could have saved, needs all its minutes.
 fn Closing.task(self, id: Str, job: Job) -> Task {

@@ -53,6 +53,13 @@ pub fn open_kitchen() -> Kitchen {
   }
 }
 
+// The same kitchen, where the oven takes this many people to run.
+pub fn kitchen_with_oven_taking(people: Headcount) -> Kitchen {
+  k = open_kitchen()
+  set_people(k.maria, "Oven", people)
+  k
+}
+
 // The same kitchen, with only the oven's two jobs left to do. Ann has claimed the brushing.
 pub fn kitchen_with_oven_claimed() -> Kitchen {
   k = open_kitchen()

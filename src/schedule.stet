@@ -4,6 +4,8 @@ import server/backend { User }
 import ./access
 import ./account
 import ./closing { Closing }
+import ./cover
+import ./cover { Shortage }
 import ./crew { Person }
 import ./kitchen_clock { KitchenClock, Minute, Time, minute_of }
 import ./planner { Placement, Slot, Task }
@@ -46,18 +48,20 @@ pub data Schedule {
   stations: List<ListedStation>,
   jobs: List<ListedJob>,
   crew: List<Member>,
-  axis: List<Time>,  // evenly spaced marks for a timeline, or none if nothing is planned
+  shortages: List<Shortage>,
+  axis: List<Time>,  // evenly spaced marks for a timeline, or none if there's nothing to draw
 }
 
 pub fn of(closing: Closing, db: State, user: User) -> Schedule {
   claim result.shows(closing)
 
-  plan = closing.plan()
+  (plan, shortages) = (closing.plan(), cover.shortages(closing))
   Schedule {
     now: closing.clock.time(closing.now),
     stations: listed_stations(closing),
     jobs: listed_jobs(closing, plan, db, user),
-    axis: axis(closing, plan),
+    axis: axis(closing, plan, shortages),
+    shortages,
     crew: closing.shifts.map((id, shift) => Member {
       id,
       name: account.name_of(db, id),
@@ -149,11 +153,14 @@ fn why_unplaced(closing: Closing, db: State, task: Task) -> Text {
   }
 }
 
-// The axis runs from the first planned job to the last, in round steps.
-fn axis(closing: Closing, plan: [Placement]) -> List<Time> {
-  slots = plan.filter_map(placed => placed.slot)
-  first = slots.map(slot => slot.start).min() else return []
-  last = slots.map(slot => slot.end).max() else return []
+// The axis runs in round steps over the planned jobs, the short stretches, and at least the last
+// minute of each station that needs people.
+fn axis(closing: Closing, plan: [Placement], shortages: [Shortage]) -> List<Time> {
+  spans = plan.filter_map(placed => placed.slot).map(slot => (slot.start, slot.end))
+    + shortages.map(stretch => (stretch.start?.minute else closing.now, stretch.end.minute))
+    + cover.closings(closing).map(closes => (Minute(closes - 1), closes))
+  first = spans.map(((start, _)) => start).min() else return []
+  last = spans.map(((_, end)) => end).max() else return []
   step = axis_step(last - first)
 
   var marks = List<Time>()
@@ -173,11 +180,13 @@ table axis_step(span: Int) -> Int {
 
 // ## What the claims mean
 
-// Whether it lists each of the closing's jobs once, as the plan has it, and the whole crew.
+// Whether it lists each of the closing's jobs once, as the plan has it, the whole crew, and every
+// short stretch.
 pub spec fn Schedule.shows(self, closing: Closing) -> Bool {
   opaque
 
   @now == closing.clock.time(closing.now)
+    and cover.lists_shortages(@shortages, closing)
     and @jobs.all_distinct(listed => listed.id)
     and (every id, _ in closing.jobs {
       any listed in @jobs { listed.id == id }

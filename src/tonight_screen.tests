@@ -3,7 +3,8 @@ import calls { Seen }
 import test_tabs { BoundingBox, BrowserTab, css }
 import server/scenarios { wait }
 import ./helpers {
-  Person, add_job, add_station, hire, move_leaving, open_kitchen, texts, wait_until,
+  Person, add_job, add_station, hire, kitchen_with_oven_taking, move_leaving, open_kitchen, texts,
+  wait_until,
 }
 import ./kitchen_clock { at }
 import ./main { play }
@@ -233,6 +234,17 @@ test "the timeline draws each job, station and leaving time where it belongs" wi
     expect minutes_drawn(tab, ".in-use") == [(0, 60)]
     expect minutes_drawn(tab, ".bar") == [(0, 20), (0, 15), (60, 85), (85, 105)]
     expect minutes_drawn(tab, ".away") == [(90, 120)]
+  })
+}
+
+test "the timeline marks the short stretches, and gives each station's number" with test_tabs {
+  play(() => {
+    k = kitchen_with_oven_taking(3)
+    move_leaving(k.ann, k.ann, "22:30", "21:30")
+    tab = k.ann.client.open_tab("/")
+    expect texts(tab, ".station-lane .label, .takes") == ["Oven", "3"]
+    expect texts(tab, ".shortage") == ["Short by 1", "Short by 2"]
+    expect minutes_drawn(tab, ".shortage") == [(0, 30), (30, 60)]
   })
 }
 

@@ -6,6 +6,7 @@ import ../../src/leaving { Verdict }
 import ../../src/schedule { Member }
 import ./crew_forms { LeavingDialog }
 import ./reading
+import ./shortages { Shortages }
 import ./wording { clock }
 
 pub view CrewCards(board: Board) {
@@ -13,6 +14,7 @@ pub view CrewCards(board: Board) {
   live stuck =
     board.schedule.jobs.count(job => job.holder is not none and job.status is :unplaced(_))
 
+  <Shortages opening="The kitchen is" stretches={board.schedule.shortages}/>
   if @stuck > 0 {
     <p class="alert warning stuck" role="status">
       if @stuck == 1 {

@@ -1,5 +1,5 @@
 .scroller { padding: 1rem 2.25rem 1rem 0; overflow-x: auto }
-.timeline { --label-width: 7rem; position: relative; min-width: 58rem; padding-top: 1.75rem }
+.timeline { --label-width: 8rem; position: relative; min-width: 58rem; padding-top: 1.75rem }
 
 .axis { position: absolute; inset: 0 0 0 var(--label-width); pointer-events: none }
 .mark { position: absolute; inset-block: 1.4rem 0; border-left: 1px solid var(--border) }
@@ -15,7 +15,14 @@
 
 .station-lane { height: 1.375rem; color: var(--muted-foreground); font-size: .75rem }
 .in-use { position: absolute; inset-block: 2px; padding-inline: .375rem; overflow: hidden; border-radius: 0 4px 4px 0; background: var(--tone); color: var(--tone-ink); line-height: 1.125rem; text-overflow: ellipsis; white-space: nowrap }
-.station-lane + .person-lane { margin-top: .75rem }
+.station-lane .label { grid-area: 1 / 1; padding-inline-end: 2.25rem }
+.takes { position: sticky; z-index: 2; left: calc(var(--label-width) - 2.25rem); display: flex; grid-area: 1 / 1; align-items: center; justify-self: end; gap: .125rem; width: 2.25rem; font-weight: 600 }
+.takes :global(svg) { width: .75rem; height: .75rem }
+:is(.station-lane, .shortage-lane) + .person-lane { margin-top: .75rem }
+
+.shortage-lane { height: 1.625rem; color: var(--destructive); font-size: .75rem; font-weight: 600 }
+.shortage { position: absolute; inset-block: 2px; overflow: hidden; border-left: 3px solid var(--destructive); background: var(--destructive-soft); line-height: 1.375rem; text-overflow: ellipsis; white-space: nowrap }
+.shortage span { padding-inline: .25rem }
 
 .person-lane { height: 3.25rem }
 .person-lane .label { font-weight: 600 }

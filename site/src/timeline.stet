@@ -1,6 +1,9 @@
-// The plan as a drawing: a lane for each station that's still in use, and one for each person.
+// The plan as a drawing: a lane for each station that's still in use, one for the short stretches,
+// and one for each person.
+import icons { Icon }
 import ../../src/schedule { ListedStation, Member, Schedule }
 import ./reading
+import ./wording
 import ./wording { clock }
 
 // The minutes at the drawing's two edges.
@@ -34,6 +37,7 @@ pub view Timeline(title: Str, schedule: Schedule, marked: [Text] = []) {
             if not station.is_closed and station.closes.minute > span.from {
           <StationLane station={station} hue={reading.hue(schedule, station.id)} span={span}/>
         }
+        if not schedule.shortages.is_empty() { <ShortageLane schedule={schedule} span={span}/> }
         for person in schedule.crew if not reading.has_left(schedule, person) {
           <PersonLane person={person} schedule={schedule} span={span} marked={marked}/>
         }
@@ -43,12 +47,36 @@ pub view Timeline(title: Str, schedule: Schedule, marked: [Text] = []) {
 }
 
 view StationLane(station: ListedStation, hue: Int, span: Span) {
+  live takes: Text = "Takes {station.details.people.with_noun("person", "people")} to run"
+
   <div class="lane station-lane tone-{hue}">
     <span class="label">{station.details.name}</span>
+    <span class="takes" role="img" aria-label={@takes} data-tip={@takes}>
+      <Icon name={icons.user}/>"{station.details.people}"
+    </span>
     <div class="track">
       <div class="in-use" style.width="{span.place(station.closes.minute)}%">
         <span>"In use until {clock(station.closes)}"</span>
       </div>
+    </div>
+  </div>
+}
+
+view ShortageLane(schedule: Schedule, span: Span) {
+  <div class="lane shortage-lane">
+    <span class="label">"Cover"</span>
+    <div class="track">
+      for stretch in schedule.shortages key stretch.end.minute {
+        <div
+          class="shortage"
+          style.left="{span.place(stretch.start?.minute else schedule.now.minute)}%"
+          style.right="{100.0 - span.place(stretch.end.minute)}%"
+          data-tip="Short by {stretch.missing} {wording.during(stretch)}"
+          tabindex="0"
+        >
+          <span>"Short by {stretch.missing}"</span>
+        </div>
+      }
     </div>
   </div>
 }

@@ -1,8 +1,13 @@
 // How times and amounts of work are written.
 import locale
+import ../../src/cover { Shortage }
 import ../../src/kitchen_clock { Time }
 
 pub fn clock(time: Time) -> Text { locale.time(time.clock) }
+
+pub fn during(stretch: Shortage) -> Text {
+  "from {stretch.start.map(clock) else "now"} to {clock(stretch.end)}"
+}
 
 pub fn work(minutes: Int) -> Text {
   if minutes < 60 { return "{minutes} min" }
