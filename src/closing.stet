@@ -3,6 +3,7 @@
 import time { Date }
 import server/store
 import ./account
+import ./cover
 import ./kitchen_clock { KitchenClock, Minute, minute_of }
 import ./planner
 import ./planner { Minutes, Placement, Task, Worker }
@@ -103,13 +104,26 @@ pub fn Closing.plan(self) -> List<Placement> {
   claim planner.waits_for_started_jobs(result, @now)
   claim planner.is_in_turn(result)
 
+  // Of the claimed jobs that aren't under way, those of whoever leaves first are placed first.
+  claim every i in 0..result.size {
+    every j in 0..i {
+      if @claimer_leaves(result[j].task) is some(first)
+          and @claimer_leaves(result[i].task) is some(next) {
+        first <= next
+      }
+    }
+  }
+
+  claim cover.is_kept(self, result)
+
   // When its turn came, nobody on the crew could have finished a job sooner, or an unplaced one at
-  // all.
+  // all, and kept enough cover.
   claim every i in 0..result.size {
     every id, shift in @shifts {
       spec worker = Worker { id, leaves: @clock.minute(shift.leaves) }
       every start: Int {
-        if planner.could_start(result[i].task, worker, start, result[..i], @now) {
+        if planner.could_start(result[i].task, worker, start, result[..i], @now)
+            and cover.allows(self, result[i].task, start, result[..i]) {
           result[i].slot is some(slot) and slot.start <= start
         }
       }
@@ -117,10 +131,16 @@ pub fn Closing.plan(self) -> List<Placement> {
   }
 
   (tasks, workers) = (@tasks(), @workers())
-  placements = planner.plan(tasks, workers, @now)
+  placements = planner.plan(tasks, workers, cover.spare(self, @shifts.keys()), @now)
   prove every placed in placements { tasks.has(placed.task) }
 
   placements
+}
+
+// Whether this unplaced task would have had a gap when its turn came, but for cover.
+pub fn Closing.lacks_only_cover(self, plan: [Placement], task: Task) -> Bool {
+  turn = plan.find_where(placed => placed.task.id == task.id) else panic("it's in the plan")
+  planner.has_gap(task, @workers(), plan[..turn], @now)
 }
 
 // The ids of the jobs that don't fit.
@@ -134,6 +154,10 @@ pub fn Closing.unplaced(self) -> List<Text> {
 
 pub spec fn Closing.fits(self, job_id: Str) -> Bool {
   any placed in @plan() { placed.task.id == job_id and placed.slot is not none }
+}
+
+spec fn Closing.claimer_leaves(self, task: Task) -> Minute? {
+  if task.is_under_way { none } else { @leaves(try task.holder) }
 }
 
 fn Closing.tasks(self) -> List<Task> {

@@ -1,6 +1,8 @@
 // Whether enough people are left to run the stations that are still in use.
 import ./closing { Closing }
 import ./kitchen_clock { Minute, Time }
+import ./planner
+import ./planner { Placement, Task }
 import ./state { Headcount }
 
 // A stretch in which the kitchen is `missing` people short. Once it has begun, `start` is none.
@@ -94,6 +96,33 @@ pub spec fn is_free(closing: Closing, person_id: Str, minute: Int) -> Bool {
 // By how many these people fall short of running the stations. It's only short if that's over 0.
 pub spec fn missing(closing: Closing, people: [Text], minute: Int) -> Int {
   needed(closing, minute) - people.count(id => is_free(closing, id, minute))
+}
+
+// Whether enough people are left on the stations in every minute in which the plan has a job that
+// isn't under way.
+pub spec fn is_kept(closing: Closing, plan: [Placement]) -> Bool {
+  every minute: Int {
+    if any placed in plan { placed.is_planned_for(minute) } {
+      needed(closing, minute) <= closing.shifts.keys().count(id => {
+        is_free(closing, id, minute) and not is_cleaning(plan, id, minute)
+      })
+    }
+  }
+}
+
+spec fn is_cleaning(plan: [Placement], person_id: Str, minute: Int) -> Bool {
+  any placed in plan {
+    placed.is_planned_for(minute) and placed.slot?.worker.id == person_id
+  }
+}
+
+// Whether each of the task's minutes would keep enough cover, given the jobs placed so far.
+pub spec fn allows(closing: Closing, task: Task, start: Int, placed: [Placement]) -> Bool {
+  task.is_under_way or every minute: Int {
+    if start <= minute < start + task.minutes and needed(closing, minute) > 0 {
+      missing(closing, closing.shifts.keys(), minute) + planner.cleaning(placed, minute) < 0
+    }
+  }
 }
 
 // Whether a station that needs people closes at that minute, which is still to come.

@@ -93,7 +93,7 @@ test "a manager adds a station and a job, edits the job, and removes both" with 
     expect tab.is_visible("Enter from 1 to 240 minutes.")
     tab.type("Minutes", "10")
     tab.click("Add job")
-    expect texts(tab, ".job-status")[2] == "Planned for Bo · 9:30 PM"
+    expect texts(tab, ".job-status")[2] == "Planned for Ann · 9:30 PM"
 
     choose(tab, "Count the till", "Edit job")
     tab.type("Not before", "21:45")

@@ -3,6 +3,7 @@
 import random
 import time { Date, TimeOfDay }
 import ./closing { Closing }
+import ./cover
 import ./kitchen_clock { minute_of }
 import ./leaving
 import ./state { Job, JobDetails, Night, Progress, Shift, State, Station, StationDetails }
@@ -13,6 +14,8 @@ import ./state { Job, JobDetails, Night, Progress, Shift, State, Station, Statio
 type Fives = Int where 0 <= it <= 10
 type Length = Int where 1 <= it <= 6
 type Ago = Int where 0 <= it <= 15
+type BarCloses = Int where 0 <= it <= 100
+type People = Int where 0 <= it <= 2
 type Stay = Int where 0 <= it <= 20
 
 // These are in the order of their names. Di is never on the crew.
@@ -23,8 +26,15 @@ type Stage = free | claimed(Name) | started(by: Name, minutes_ago: Ago) | done(b
 data DrawnJob { is_at_oven: Bool, not_before: Fives?, length: Length, stage: Stage }
 type DrawnJobs = List<DrawnJob> where it.size <= 8
 
-// It's 11:20, and the counter closed at 11:00. Each of the crew leaves `stays` fives after 11:15.
-pub data DrawnNight { oven_closes: Fives, stays: [Stay; 3], jobs: DrawnJobs }
+// It's 11:20, and the counter closed at 11:00. The bar has no jobs, and may close at any minute.
+// Each of the crew leaves `stays` fives after 11:15. `people` is for the counter, oven and bar.
+pub data DrawnNight {
+  oven_closes: Fives,
+  bar_closes: BarCloses,
+  people: [People; 3],
+  stays: [Stay; 3],
+  jobs: DrawnJobs,
+}
 
 pub const now = 20
 const date = Date { year: 2027, month: 3, day: 1 }
@@ -34,12 +44,22 @@ pub fn clock_at(minute: Int) -> TimeOfDay { time.time_of_day(moment_at(minute)) 
 
 fn DrawnNight.leaves(self, name: Name) -> Int { 15 + @stays[Int(name)] * 5 }
 
+data PlainStation { name: Text, closes: Int, people: People }
+
+fn DrawnNight.stations(self) -> List<PlainStation> {
+  [
+    PlainStation { name: "counter", closes: 0, people: @people[0] },
+    PlainStation { name: "oven", closes: @oven_closes * 5, people: @people[1] },
+    PlainStation { name: "bar", closes: @bar_closes, people: @people[2] },
+  ]
+}
+
 // The rows that the server would have saved.
 pub fn DrawnNight.saved(self) -> State {
   var db = State {}
   db.nights.put(date, Night { started_by: "maria" })
-  for (name, closes) in [("counter", 0), ("oven", @oven_closes * 5)] {
-    details = StationDetails { name, closes: clock_at(closes) }
+  for PlainStation { name, closes, people } in @stations() {
+    details = StationDetails { name, closes: clock_at(closes), people }
     db.stations.put((date, name), Station { details })
   }
 
@@ -73,7 +93,7 @@ fn DrawnJob.saved(self) -> Job {
 // An unfinished job. `worked` is none unless it's under way.
 data PlainJob { id: Int, ready: Int, minutes: Int, holder: Name? = none, worked: Int? = none }
 data PlainSlot { job: Int, person: Name, start: Int, end: Int }
-data PlainNight { leaves: List<Int>, jobs: List<PlainJob> }
+data PlainNight { stations: List<PlainStation>, leaves: List<Int>, jobs: List<PlainJob> }
 
 fn DrawnNight.plain(self) -> PlainNight {
   var jobs = List<PlainJob>()
@@ -94,24 +114,70 @@ fn DrawnNight.plain(self) -> PlainNight {
     }
   }
 
-  PlainNight { leaves: crew.map(name => @leaves(name)), jobs }
+  PlainNight { stations: @stations(), leaves: crew.map(name => @leaves(name)), jobs }
 }
 
 fn PlainJob.left(self) -> Int { max(1, @minutes - (@worked else 0)) }
 
-// Has a slot for each job that fits. A started job that doesn't still takes up its person's time.
-fn PlainNight.plan(self) -> List<PlainSlot> {
-  var slots = List<PlainSlot>(), stuck = List<PlainSlot>()
-  in_turn = @jobs.sorted_by(job => (job.holder is none, job.worked is none, job.ready, -job.left()))
+// How many people the stations lack in this minute, while these jobs are done too.
+fn PlainNight.lacking(self, minute: Int, planned: [PlainSlot] = []) -> Int {
+  covering = crew.count(person => {
+    minute < @leaves[Int(person)]
+      and not @jobs.any(job => {
+        job.worked is not none and job.holder == person and minute < now + job.left()
+      })
+      and not planned.any(slot => slot.person == person and slot.start <= minute < slot.end)
+  })
+
+  max(0, @stations.filter(it => minute < it.closes).sum(it => it.people) - covering)
+}
+
+// `but_for_cover` has the jobs that had a gap, and are unplaced all the same.
+data PlainPlan { slots: List<PlainSlot> = [], but_for_cover: List<Int> = [] }
+
+// A started job that doesn't fit still takes up its person's time.
+fn PlainNight.planned(self) -> PlainPlan {
+  var plan = PlainPlan {}, stuck = List<PlainSlot>()
+  in_turn = @jobs.sorted_by(job => {
+    leaves = if job.worked is none and job.holder is some(by) and by != :di {
+      @leaves[Int(by)]
+    } else {
+      0
+    }
+
+    (job.holder is none, job.worked is none, leaves, job.ready, -job.left())
+  })
+
   for job in in_turn {
-    if @first_slot(job, slots, stuck) is some(slot) {
-      slots.push(slot)
+    if @first_slot(job, plan.slots, stuck) is some(slot) {
+      plan.slots.push(slot)
     } else if job.worked is not none and job.holder is some(person) {
       stuck.push(PlainSlot { job: job.id, person, start: now, end: now + job.left() })
+    } else if PlainNight { ..self, stations: [] }.first_slot(job, plan.slots, stuck) is not none {
+      plan.but_for_cover.push(job.id)
     }
   }
 
-  slots
+  plan
+}
+
+// Has a slot for each job that fits.
+fn PlainNight.plan(self) -> List<PlainSlot> { @planned().slots }
+
+// Whether a slot would leave enough cover in each of its minutes. One that's under way carries on.
+fn PlainNight.keeps_cover(self, slot: PlainSlot, taken: [PlainSlot]) -> Bool {
+  if @is_under_way(slot.job) { return true }
+
+  planned = taken.filter(other => not @is_under_way(other.job)) + [slot]
+  for minute in slot.start..slot.end {
+    if @lacking(minute, planned) > 0 { return false }
+  }
+
+  true
+}
+
+fn PlainNight.is_under_way(self, id: Int) -> Bool {
+  @jobs.any(job => job.id == id and job.worked is not none)
 }
 
 // Tries each minute in turn, with everyone.
@@ -128,6 +194,7 @@ fn PlainNight.first_slot(
       (job.holder is none or job.holder == person)
         and end <= @leaves[Int(person)]
         and not busy.any(it => it.person == person and max(start, it.start) < min(end, it.end))
+        and @keeps_cover(PlainSlot { job: job.id, person, start, end }, taken)
     })
 
     if able.min_by(person => work_of(person, taken)) is some(person) {
@@ -199,6 +266,22 @@ fn slots_of(closing: Closing) -> List<PlainSlot> {
   }))
 }
 
+// How many are shown as missing in each minute from now.
+fn missing_of(closing: Closing) -> List<Int> {
+  stretches = cover.shortages(closing)
+  List.filled_by(100, ahead => stretches.sum(it => {
+    is_in = (it.start?.minute else closing.now) <= closing.now + ahead < it.end.minute
+    if is_in { it.missing } else { 0 }
+  }))
+}
+
+fn blamed_on_cover(closing: Closing) -> List<Int> {
+  plan = closing.plan()
+  plan
+    .filter(placed => placed.slot is none and closing.lacks_only_cover(plan, placed.task))
+    .map(placed => placed.task.id.to_int() else never)
+}
+
 fn verdict_of(closing: Closing, person: Name) -> Text {
   match leaving.verdict(closing, closing.plan(), person.name) {
     :gone => "gone"
@@ -208,10 +291,13 @@ fn verdict_of(closing: Closing, person: Name) -> Text {
   }
 }
 
-// Compares the plan, each person's verdict, and what sending each home at `minute` would do.
+// Compares the plan, the short minutes, each person's verdict, and what sending each home at
+// `minute` would do.
 fn DrawnNight.expect_as_modeled(self, minute: Int) {
   (closing, model) = (@closing(), @plain())
   expect slots_of(closing) == model.plan()
+  expect blamed_on_cover(closing) == model.planned().but_for_cover
+  expect missing_of(closing) == List.filled_by(100, ahead => model.lacking(now + ahead))
   for person in crew {
     expect verdict_of(closing, person) == model.verdict(person)
 
@@ -246,7 +332,13 @@ pub fn crowded_night(edit rng: random.Rng) -> DrawnNight {
   }
 
   stays: [Stay; 3] = [rng.below(21), rng.below(21), rng.below(21)]
-  DrawnNight { oven_closes: rng.below(11), stays, jobs }
+  DrawnNight { oven_closes: rng.below(11), bar_closes: 0, people: [0, 0, 0], stays, jobs }
+}
+
+// The same, with stations that need people.
+pub fn busy_night(edit rng: random.Rng) -> DrawnNight {
+  people: [People; 3] = [rng.below(3), rng.below(3), 1 + rng.below(4) / 3]
+  DrawnNight { ..crowded_night(edit rng), bar_closes: rng.below(101), people }
 }
 
 test "crowded nights are as in the model, and each kind of answer comes up often" {
@@ -260,4 +352,16 @@ test "crowded nights are as in the model, and each kind of answer comes up often
   for kind in ["gone", "now", "at ", "needed"] {
     expect answers.count(answer => answer.starts_with(kind)) >= 50
   }
+}
+
+test "busy nights are as in the model, and cover often decides" {
+  var rng = random.new(3), short = 0, unplaced = 0
+  for _ in 0..500 {
+    night = busy_night(edit rng)
+    night.expect_as_modeled(now + rng.below(40))
+    if missing_of(night.closing()).sum() > 0 { short += 1 }
+    if not night.plain().planned().but_for_cover.is_empty() { unplaced += 1 }
+  }
+
+  expect 100 <= short <= 400 and unplaced >= 100
 }

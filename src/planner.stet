@@ -20,8 +20,10 @@ pub data Slot { worker: Worker, start: Minute, end: Minute }
 // A task with no slot is unplaced.
 pub data Placement { task: Task, slot: Slot? }
 
-// Returns the tasks in the order that they were placed.
-pub fn plan(tasks: [Task], workers: [Worker], now: Minute) -> List<Placement> {
+// Returns the tasks in the order that they were placed. `spare` says how many people the stations
+// can do without in each minute from now, besides those whose jobs are under way. After its last
+// minute they need nobody.
+pub fn plan(tasks: [Task], workers: [Worker], spare: [Int], now: Minute) -> List<Placement> {
   // No job is lost or repeated.
   claim is_permutation(result.map(placed => placed.task), tasks)
 
@@ -40,41 +42,72 @@ pub fn plan(tasks: [Task], workers: [Worker], now: Minute) -> List<Placement> {
   claim has_no_overlap(result)
   claim waits_for_started_jobs(result, now)
   claim is_in_turn(result)
+  claim has_early_leavers_first(result, workers)
+
+  // It never takes more people from the stations than they can spare.
+  claim every ahead, extra in spare { cleaning(result, now + ahead) <= max(0, extra) }
 
   // When its turn came, nobody could have finished a job sooner, or an unplaced one at all.
   claim every i in 0..result.size {
-    is_soonest(result[i].slot, result[i].task, workers, result[..i], now)
+    is_soonest(result[i].slot, result[i].task, workers, result[..i], spare, now)
   }
 
-  var placements = List<Placement>()
-  queue = tasks.sorted_by(turn)
+  var placements = List<Placement>(), room: List<Int> = spare
+  queue = tasks.sorted_by(task => turn(task, workers))
   for done, task in queue {
     invariant placements.map(placed => placed.task) == queue[..done]
 
-    placements.push(Placement { task, slot: soonest_slot(task, workers, placements, now) })
+    slot = soonest_slot(task, workers, placements, room, now)
+    if slot is some(taken) and not task.is_under_way {
+      for ahead in taken.start - now..min(taken.end - now, room.size) { room[ahead] -= 1 }
+    }
+
+    placements.push(Placement { task, slot })
   }
 
   placements
 }
 
-// Of two jobs that are available together, the longer goes first, since it's harder to fit.
-fn turn(task: Task) -> (Int, Int, Int) {
-  rank = if task.holder is none { 2 } else if task.is_under_way { 0 } else { 1 }
-  (rank, task.ready, -task.minutes)
+// Whether someone who may do this task has a gap for it among those placed, leaving cover aside.
+pub fn has_gap(task: Task, workers: [Worker], placed: [Placement], now: Minute) -> Bool {
+  soonest_slot(task, workers, placed, [], now) is not none
 }
 
-// Of two people who would finish together, the one with less to do gets the job.
-fn soonest_slot(task: Task, workers: [Worker], placed: [Placement], now: Minute) -> Slot? {
-  claim is_soonest(result, task, workers, placed, now)
+// Claims compete for cover, so those of whoever leaves first go first. Of two jobs that are
+// available together, the longer goes first, since it's harder to fit.
+fn turn(task: Task, workers: [Worker]) -> (Int, Int, Int, Int) {
+  rank = if task.holder is none { 2 } else if task.is_under_way { 0 } else { 1 }
+  holder = if rank == 1 { workers.first_where(worker => task.holder == worker.id) } else { none }
+  (rank, holder?.leaves else 0, task.ready, -task.minutes)
+}
+
+// `room` is who can still be spared. Of two people who would finish together, the one with less to
+// do gets the job.
+fn soonest_slot(
+  task: Task,
+  workers: [Worker],
+  placed: [Placement],
+  room: [Int],
+  now: Minute,
+) -> Slot? {
+  claim every worker in workers {
+    every start: Int {
+      if could_start(task, worker, start, placed, now) and has_room(task, start, room, now) {
+        result is some(slot) and slot.start <= start
+      }
+    }
+  }
+
   claim if result is some(slot) {
     workers.has(slot.worker)
       and could_start(task, slot.worker, slot.start, placed, now)
+      and has_room(task, slot.start, room, now)
       and slot.end == slot.start + task.minutes
   }
 
   var best: Slot? = none
   for worker in workers {
-    start = first_gap(task, worker, placed, now) else continue
+    start = first_gap(task, worker, placed, room, now) else continue
     if best is some(rival)
         and (rival.start, workload(rival.worker, placed)) <= (start, workload(worker, placed)) {
       continue
@@ -87,20 +120,45 @@ fn soonest_slot(task: Task, workers: [Worker], placed: [Placement], now: Minute)
 }
 
 // The first minute at which this worker could start the task, if there is one.
-fn first_gap(task: Task, worker: Worker, placed: [Placement], now: Minute) -> Minute? {
-  claim if result is some(start) { could_start(task, worker, start, placed, now) }
+fn first_gap(task: Task, worker: Worker, placed: [Placement], room: [Int], now: Minute) -> Minute? {
+  claim if result is some(start) {
+    could_start(task, worker, start, placed, now) and has_room(task, start, room, now)
+  }
+
   claim every minute: Int {
-    if could_start(task, worker, minute, placed, now) { result is some(start) and start <= minute }
+    if could_start(task, worker, minute, placed, now) and has_room(task, minute, room, now) {
+      result is some(start) and start <= minute
+    }
   }
 
   if task.holder is some(holder) and holder != worker.id { return none }
 
-  var start = max(task.ready, hands_free_at(worker, placed, now))
+  var start = first_room(task, max(task.ready, hands_free_at(worker, placed, now)), room, now)
   while start + task.minutes <= worker.leaves {
-    start = busy_until(worker, start, start + task.minutes, placed) else return start
+    free_at = busy_until(worker, start, start + task.minutes, placed) else return start
+    start = first_room(task, free_at, room, now)
   }
 
   none
+}
+
+// The first minute from `from` on at which someone can be spared for the whole task.
+fn first_room(task: Task, from: Minute, room: [Int], now: Minute) -> Minute {
+  require from >= now
+  claim result >= from and has_room(task, result, room, now)
+  claim every minute: Int {
+    not (from <= minute < result and has_room(task, minute, room, now))
+  }
+
+  if task.is_under_way { return from }
+
+  var start = from
+  for minute in from..now + room.size {
+    if minute >= start + task.minutes { break }
+    if room[minute - now] <= 0 { start = minute + 1 }
+  }
+
+  start
 }
 
 // A started job keeps its person busy even if it has no slot, because they leave before it ends.
@@ -165,6 +223,42 @@ pub spec fn is_in_turn(placed: [Placement]) -> Bool {
   }
 }
 
+// Of the claimed jobs that aren't under way, those of whoever leaves first are placed first.
+spec fn has_early_leavers_first(placed: [Placement], workers: [Worker]) -> Bool {
+  not workers.all_distinct(worker => worker.id) or every i in 0..placed.size {
+    every j in 0..i {
+      every a in workers {
+        every b in workers {
+          if is_waiting_for(placed[j].task, a.id) and is_waiting_for(placed[i].task, b.id) {
+            a.leaves <= b.leaves
+          }
+        }
+      }
+    }
+  }
+}
+
+pub spec fn is_waiting_for(task: Task, person_id: Str) -> Bool {
+  task.holder == person_id and not task.is_under_way
+}
+
+// How many jobs that aren't under way are planned for that minute.
+pub spec fn cleaning(placed: [Placement], minute: Int) -> Int {
+  placed.count(other => other.is_planned_for(minute))
+}
+
+pub spec fn Placement.is_planned_for(self, minute: Int) -> Bool {
+  not @task.is_under_way and @slot is some(slot) and slot.start <= minute < slot.end
+}
+
+// Whether someone can be spared in each of the task's minutes. A job that's under way carries on.
+spec fn has_room(task: Task, start: Int, room: [Int], now: Minute) -> Bool {
+  task.is_under_way or every ahead, extra in room {
+    if start <= now + ahead < start + task.minutes { extra > 0 }
+  }
+}
+
+// Whether the worker has a gap for the task there, leaving cover aside.
 pub spec fn could_start(
   task: Task,
   worker: Worker,
@@ -192,11 +286,15 @@ spec fn is_soonest(
   task: Task,
   workers: [Worker],
   placed: [Placement],
+  spare: [Int],
   now: Minute,
 ) -> Bool {
   every worker in workers {
     every start: Int {
-      if could_start(task, worker, start, placed, now) {
+      if could_start(task, worker, start, placed, now)
+          and (task.is_under_way or every ahead, extra in spare {
+            if start <= now + ahead < start + task.minutes { cleaning(placed, now + ahead) < extra }
+          }) {
         chosen is some(slot) and slot.start <= start
       }
     }

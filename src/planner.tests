@@ -4,8 +4,8 @@ fn task(id: Str, ready: Minute, minutes: Minutes, holder: Text? = none) -> Task 
   Task { id, ready, minutes, holder }
 }
 
-fn outline(tasks: [Task], workers: [Worker], now: Minute = 0) -> List<Text> {
-  plan(tasks, workers, now).map(placed => match placed.slot {
+fn outline(tasks: [Task], workers: [Worker], now: Minute = 0, spare: [Int] = []) -> List<Text> {
+  plan(tasks, workers, spare, now).map(placed => match placed.slot {
     some(slot) => "{placed.task.id}: {slot.worker.id} {slot.start}-{slot.end}"
     none => "{placed.task.id}: unplaced"
   })
@@ -49,4 +49,20 @@ test "in a tie the longer job goes first, and to the person with less to do" {
 test "with nobody there, every job is unplaced" {
   expect outline([task("mop", 0, 5)], []) == ["mop: unplaced"]
   expect outline([], [worker("ann", 60)]).is_empty()
+}
+
+test "a job waits until someone can be spared for all of its minutes" {
+  crew = [worker("ann", 60), worker("bo", 60)]
+  expect outline([task("mop", 0, 3), task("bins", 0, 2)], crew, spare: [1, 1, 0, 1, 1, 1, -1])
+    == ["mop: ann 3-6", "bins: bo 0-2"]
+  expect outline([task("mop", 0, 3), task("bins", 0, 3)], crew, spare: [1, 1, 2, 1, 0])
+    == ["mop: ann 0-3", "bins: bo 5-8"]
+}
+
+test "the claims of whoever leaves first are placed first" {
+  tasks = [task("long", 0, 4, holder: "ann"), task("short", 1, 2, holder: "bo")]
+  expect outline(tasks, [worker("ann", 60), worker("bo", 59)], spare: [1; 10])
+    == ["short: bo 1-3", "long: ann 3-7"]
+  expect outline(tasks, [worker("ann", 60), worker("bo", 60)], spare: [1; 10])
+    == ["long: ann 0-4", "short: bo 4-6"]
 }

@@ -100,14 +100,20 @@ fn listed_jobs(closing: Closing, plan: [Placement], db: State, user: User) -> Li
     ready: closing.clock.time(closing.ready(job)),
     is_available: closing.ready(job) <= closing.now,
     holder: job.holder.map(holder => Person(db, holder)),
-    status: status_of(closing, db, job, plan.first_where(placed => placed.task.id == id)),
+    status: status_of(closing, db, plan, job, plan.first_where(placed => placed.task.id == id)),
     may_tick: access.may_tick(user, job),
   })
 
   jobs.sorted_by(job => job.ready.minute)
 }
 
-fn status_of(closing: Closing, db: State, job: Job, placement: read Placement?) -> Status {
+fn status_of(
+  closing: Closing,
+  db: State,
+  plan: [Placement],
+  job: Job,
+  placement: read Placement?,
+) -> Status {
   claim if job.progress is :done(by, _) {
     result is :done(person, _) and person.id == by
   } else {
@@ -120,7 +126,7 @@ fn status_of(closing: Closing, db: State, job: Job, placement: read Placement?) 
   }
 
   Placement { task, slot: found } = placement else panic("every unfinished job is in the plan")
-  slot = found else return :unplaced(why_unplaced(closing, db, task))
+  slot = found else return :unplaced(why_unplaced(closing, db, plan, task))
   turn = Turn {
     person: Person(db, slot.worker.id),
     start: clock.time(slot.start),
@@ -134,7 +140,12 @@ fn status_of(closing: Closing, db: State, job: Job, placement: read Placement?) 
   :planned(turn)
 }
 
-fn why_unplaced(closing: Closing, db: State, task: Task) -> Text {
+fn why_unplaced(closing: Closing, db: State, plan: [Placement], task: Task) -> Text {
+  if closing.lacks_only_cover(plan, task) {
+    claimer = task.holder else return "Whoever has time for it is needed for cover."
+    return "{account.name_of(db, claimer)} has it, but is needed for cover."
+  }
+
   if task.holder is some(holder) {
     // Only an earlier release could have left a job with someone who's off the crew.
     leaves = closing.leaves(holder)

@@ -17,7 +17,7 @@ pub data Outcome {
   asked: TimeOfDay?,  // None is now.
   was_leaving: Minute,
   moves: List<Move>,
-  unplaced: List<Text>,
+  unplaced: List<Text>,       // sorted, since the plan's order follows the claimers' leaving times
   lost_if_freed: List<Text>,  // what their leaving would lose if the stuck claims were freed first
 }
 
@@ -106,7 +106,7 @@ fn try_out(before: Closing, person_id: Str, asked: TimeOfDay?) -> Trial? {
       and outcome.asked == asked
       and outcome.was_leaving == before.leaves(person_id)
       and outcome.moves == leaving.moves(before.plan(), after.plan())
-      and outcome.unplaced == after.unplaced()
+      and outcome.unplaced == after.unplaced().sorted()
       and outcome.lost_if_freed == leaving.lost_if_freed(before, person_id, leaving_at)
   }
 
@@ -122,7 +122,7 @@ fn try_out(before: Closing, person_id: Str, asked: TimeOfDay?) -> Trial? {
       asked,
       was_leaving,
       moves,
-      unplaced: after.unplaced(),
+      unplaced: after.unplaced().sorted(),
       lost_if_freed,
     },
     after,

@@ -10,6 +10,7 @@ import ./main { play }
 import ./plain_night
 import ./plain_night { clock_at, crowded_night, moment_at }
 import ./work
+import ./crew
 
 with scenarios
 
@@ -60,6 +61,20 @@ test "a preview lasts while the minutes pass, but not once its outcome changes" 
     move_leaving(k.bo, k.bo, "23:00", "21:20")
     expect k.maria.client.send(agreeing_to(shown)) fails e
       and e.message == "The plan has changed since that preview. Check it again first."
+  })
+}
+
+test "a preview outlasts a leaving time that only changes whose stuck claim is tried first" {
+  play(() => {
+    k = open_kitchen()
+    k.maria.client.send(Server.crew.add(k.maria.id, at("23:00")))
+    k.ann.client.send(Server.work.claim_job(k.oven))
+    k.bo.client.send(Server.work.claim_job(k.mop))
+    move_leaving(k.ann, k.ann, "22:30", "22:00")
+    move_leaving(k.bo, k.bo, "23:00", "22:05")
+    shown = preview_of(k, k.maria, "22:50")
+    move_leaving(k.ann, k.ann, "22:00", "22:10")
+    k.maria.client.send(agreeing_to(shown))
   })
 }
 

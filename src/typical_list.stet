@@ -34,7 +34,12 @@ pub fn stations() -> List<StationOutline> {
   ]
 }
 
-fn station(name: Title, closes: TimeOfDay, people: Headcount, take jobs: List<JobDetails>) -> StationOutline {
+fn station(
+  name: Title,
+  closes: TimeOfDay,
+  people: Headcount,
+  take jobs: List<JobDetails>,
+) -> StationOutline {
   StationOutline { details: StationDetails { name, closes, people }, jobs }
 }
 
