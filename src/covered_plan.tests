@@ -1,5 +1,6 @@
-// How the plan keeps people on the stations.
+// How the plan, and what may be claimed or started, keep people on the stations.
 import calls { Seen }
+import tasks
 import server/scenarios
 import ./board { plan_seen_by }
 import ./helpers { kitchen_with_oven_taking, move_leaving, set_people, station_named, wait_until }
@@ -8,6 +9,8 @@ import ./stations
 import ./work
 
 with scenarios
+
+const mixer_is_short = "“Wash mixer” can't start now, since the kitchen would be short of cover."
 
 test "one person cleans while the other runs the oven, unless it takes nobody" {
   play(() => {
@@ -45,6 +48,7 @@ test "a job that's under way carries on when the kitchen becomes short, and a cl
   play(() => {
     k = kitchen_with_oven_taking(1)
     k.ann.client.send(Server.work.start(k.dough))
+    expect k.bo.client.send(Server.work.start(k.mixer)) fails e and e.message == mixer_is_short
     k.bo.client.send(Server.work.claim_job(k.mixer))
     expect plan_seen_by(k.bo.client)[1] == "Wash mixer: Bo 21:20-21:35"
 
@@ -73,5 +77,79 @@ test "an unplaced job's reason names cover only if there'd otherwise be a gap fo
       "Brush oven: Someone would have to stay until 10:25 PM.",
       "Mop: Someone would have to stay until 10:35 PM.",
     ]
+  })
+}
+
+test "a job can't be started while everyone is needed, but can be ticked off" {
+  play(() => {
+    k = kitchen_with_oven_taking(each(2, 3))
+    expect k.ann.client.send(Server.work.start(k.dough)) fails e
+      and e.message
+        == "“Scrape dough table” can't start now, since the kitchen would be short of cover."
+    k.ann.client.send(Server.work.set_done(k.dough, true))
+  })
+}
+
+test "a job can't be started if even its last minute would be short" {
+  play(() => {
+    k = kitchen_with_oven_taking(1)
+    move_leaving(k.ann, k.ann, "22:30", "21:14")
+    expect k.bo.client.send(Server.work.start(k.mixer)) fails e and e.message == mixer_is_short
+    move_leaving(k.ann, k.ann, "21:14", "21:15")
+    k.bo.client.send(Server.work.start(k.mixer))
+  })
+}
+
+test "the claim of whoever leaves first goes first, and a start can't push it out" {
+  play(() => {
+    k = kitchen_with_oven_taking(1)
+    move_leaving(k.ann, k.ann, "22:30", "21:20")
+    k.bo.client.send(Server.work.claim_job(k.dough))
+    k.ann.client.send(Server.work.claim_job(k.mixer))
+    expect plan_seen_by(k.bo.client)[..2]
+      == ["Scrape dough table: Bo 22:00-22:20", "Wash mixer: Ann 21:00-21:15"]
+    expect k.bo.client.send(Server.work.start(k.dough)) fails e
+      and e.message == "Ann has claimed “Wash mixer”, which would stop fitting."
+  })
+}
+
+test "a job can't be claimed or assigned over someone else's claim, unless it's taken from them" {
+  play(() => {
+    k = kitchen_with_oven_taking(1)
+    k.bo.client.send(Server.work.claim_job(k.dough))
+    move_leaving(k.ann, k.ann, "22:30", "21:30")
+    move_leaving(k.bo, k.bo, "23:00", "21:45")
+    bos = "Bo has claimed “Scrape dough table”, which would stop fitting."
+    expect k.ann.client.send(Server.work.claim_job(k.mixer)) fails e and e.message == bos
+    expect k.maria.client.send(Server.work.assign(k.mixer, Seen.of(none), k.ann.id)) fails e
+      and e.message == bos
+
+    move_leaving(k.ann, k.ann, "21:30", "22:30")
+    k.bo.client.send(Server.work.claim_job(k.mixer))
+    move_leaving(k.ann, k.ann, "22:30", "21:30")
+    k.maria.client.send(Server.work.assign(k.mixer, Seen.of(some(copy k.bo.id)), k.ann.id))
+    expect plan_seen_by(k.bo.client)[..2]
+      == ["Scrape dough table: Bo has it, but is needed for cover.", "Wash mixer: Ann 21:00-21:15"]
+  })
+}
+
+test "someone who only lacks time for a claim because of cover is told so" {
+  play(() => {
+    k = kitchen_with_oven_taking(2)
+    move_leaving(k.ann, k.ann, "22:30", "22:10")
+    expect k.ann.client.send(Server.work.claim_job(k.mixer)) fails e
+      and e.message
+        == "Ann doesn't have time for that before leaving at 10:10 PM, and is needed for cover."
+  })
+}
+
+test "of two people who start at once while one has to cover, exactly one does" {
+  play(() => {
+    k = kitchen_with_oven_taking(1)
+    simulate(only: [], () => {
+      starts = [(copy k.ann.client, copy k.dough), (copy k.bo.client, copy k.mixer)]
+      replies = tasks.map_index(2, i => starts[i].0.post_call(Server.work.start(starts[i].1)))
+      expect replies.map(reply => reply.status()).sorted() == [200, 400]
+    })
   })
 }

@@ -1,12 +1,15 @@
 // Compares drawn nights with a slow, plain model, which is written from NOTES.md and shares no code
 // with the app. Its times are minutes after 11:00 PM, so that a night runs past midnight.
+import calls { CallError }
 import random
 import time { Date, TimeOfDay }
+import server/backend { fake_user }
 import ./closing { Closing }
 import ./cover
 import ./kitchen_clock { minute_of }
 import ./leaving
 import ./state { Job, JobDetails, Night, Progress, Shift, State, Station, StationDetails }
+import ./work
 
 // ## What's drawn
 // Most times come in fives of minutes, so that they often tie.
@@ -252,6 +255,19 @@ fn PlainNight.verdict(self, person: Name) -> Text {
   "needed"
 }
 
+type Taking = accepted | short | no_time | anothers_claim
+
+// What happens if a job is given to this person, who may start it too.
+fn PlainNight.taking(self, job: PlainJob, person: Name, starts: Bool) -> Taking {
+  taken = PlainJob { ..job, holder: person, worked: if starts { 0 } else { none } }
+  after = PlainNight { ..self, jobs: @jobs.map(it => if it.id == job.id { taken } else { it }) }
+  if starts and List.filled_by(job.minutes, i => after.lacking(now + i)).sum() > 0 { return :short }
+
+  lost = after.jobs.filter(it => @fits(it.id) and not after.fits(it.id)).filter_map(it => it.holder)
+  if not after.fits(job.id) or lost.has(person) { return :no_time }
+  if lost.any(claimer => claimer != job.holder) { :anothers_claim } else { :accepted }
+}
+
 // ## The comparisons
 
 fn DrawnNight.closing(self) -> Closing { Closing.tonight(@saved(), moment_at(now)) }
@@ -364,4 +380,46 @@ test "busy nights are as in the model, and cover often decides" {
   }
 
   expect 100 <= short <= 400 and unplaced >= 100
+}
+
+fn taking_of(night: DrawnNight, job: PlainJob, person: Name, starts: Bool) -> Taking {
+  var db = night.saved()
+  (id, user, moment) = (Text("{job.id}"), fake_user(person.name), moment_at(now))
+  {
+    if starts {
+      work.start(user, edit db, moment, id)
+    } else if job.holder is not none {
+      work.check_assigning(db, moment, id, person.name)
+    } else {
+      work.claim_job(user, edit db, moment, id)
+    }
+  } catch CallError(e) {
+    if e.message.contains("would be short") { return :short }
+    if e.message.contains("doesn't have time") { return :no_time }
+    if e.message.contains("would stop fitting") { return :anothers_claim }
+    panic("it was refused for another reason")
+  }
+
+  :accepted
+}
+
+test "on busy nights, claims, starts and assignments are refused just as in the model" {
+  var rng = random.new(4), answers = List<Taking>()
+  for _ in 0..500 {
+    night = busy_night(edit rng)
+    (model, person) = (night.plain(), crew[rng.below(3)])
+    has_started = night.jobs.any(job => job.stage is :started(by, _) and by == person)
+    for job in model.jobs {
+      may_start = not has_started and job.ready <= now and (job.holder else person) == person
+      for starts in [false, true] {
+        if not (if starts { may_start } else { job.holder != person }) { continue }
+
+        answer = model.taking(job, person, starts)
+        expect taking_of(night, job, person, starts) == answer
+        answers.push(answer)
+      }
+    }
+  }
+
+  for kind in Taking.all { expect answers.count(answer => answer == kind) >= 20 }
 }

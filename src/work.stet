@@ -5,6 +5,7 @@ import server/backend { Now, Staff, User }
 import ./access
 import ./account
 import ./closing { Closing }
+import ./cover
 import ./kitchen_clock { minute_of }
 import ./state { Job, State }
 
@@ -109,23 +110,50 @@ fn check_hands_are_free(db: State, date: Date, person_id: Str) {
 }
 
 // A claim keeps a job from everyone else, so it's refused unless its holder has time for it, as
-// well as for the jobs that they'd already claimed.
+// well as for the jobs that they'd already claimed. Nor may it use up the cover that another
+// person's claim needs, unless the job is being taken from that person.
 fn check_fits(db: State, now: Moment, id: Str, job: Job, person_id: Str) {
   name = account.name_of(db, person_id)
   var tonight = Closing.tonight(db, now)
   leaves =
     tonight.leaves(person_id) else fail calls.invalid("Enter a leaving time for {name} first.")
 
-  already_unplaced = tonight.unplaced()
+  (already_unplaced, taken_from) = (tonight.unplaced(), copy tonight.jobs.get(id)?.holder)
   tonight.jobs[id] = job
-  is_squeezed = tonight.unplaced().any(other => {
-    other == id
-      or (tonight.jobs.get(other)?.holder == person_id and not already_unplaced.has(other))
-  })
+  if job.progress is :started(_) { check_is_covered(tonight, job) }
 
-  if is_squeezed {
+  plan = tonight.plan()
+  squeezed = plan
+    .filter(placed => placed.slot is none)
+    .map(placed => placed.task)
+    .filter(task => task.id == id or not already_unplaced.has(task.id))
+  if squeezed.first_where(task => task.holder == person_id) is some(task) {
+    cause = if tonight.lacks_only_cover(plan, task) { ", and is needed for cover" } else { "" }
     fail calls.invalid(
-      "{name} doesn't have time for that before leaving at {tonight.clock.words(leaves)}."
+      "{name} doesn't have time for that before leaving at {tonight.clock.words(leaves)}{cause}."
+    )
+  }
+
+  for task in squeezed {
+    if task.holder is some(claimer) and task.holder != taken_from {
+      lost = access.job(db, tonight.clock.date, task.id).details.name
+      fail calls.invalid(
+        "{account.name_of(db, claimer)} has claimed “{lost}”, which would stop fitting."
+      )
+    }
+  }
+}
+
+// `tonight` has this job as just started.
+fn check_is_covered(tonight: Closing, job: Job) {
+  claim succeeds == every minute in tonight.now..tonight.now + job.details.minutes {
+    cover.missing(tonight, tonight.shifts.keys(), minute) <= 0
+  }
+
+  first_short = cover.spare(tonight, tonight.shifts.keys()).find_where(extra => extra < 0)
+  if first_short is some(ahead) and ahead < job.details.minutes {
+    fail calls.invalid(
+      "“{job.details.name}” can't start now, since the kitchen would be short of cover."
     )
   }
 }
