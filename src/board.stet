@@ -3,6 +3,7 @@ import time { Date }
 import server/backend { Now, User }
 import ./access
 import ./closing { Closing }
+import ./cover
 import ./kitchen_clock { Minute, minute_of }
 import ./leaving
 import ./leaving { Verdict }
@@ -12,8 +13,15 @@ import ./state { State }
 
 pub data Viewer { id: Text, is_manager: Bool }
 
-// `verdicts` has one for each of the crew, by their id.
-pub data Board { date: Date, viewer: Viewer, schedule: Schedule, verdicts: Map<Text, Verdict> }
+// `verdicts` has one for each of the crew, by their id. `needed_for_cover` has the ids of those
+// whose going now would leave the kitchen short.
+pub data Board {
+  date: Date,
+  viewer: Viewer,
+  schedule: Schedule,
+  verdicts: Map<Text, Verdict>,
+  needed_for_cover: List<Text>,
+}
 
 // This is none until a manager has started tonight's list.
 export query tonight(user: User, db: State, now: Now) -> Board? {
@@ -23,6 +31,7 @@ export query tonight(user: User, db: State, now: Now) -> Board? {
     spec rows = Closing.tonight(db, now)
     board.schedule.shows(rows) and every id, _ in rows.shifts {
       board.verdicts.get(id) == leaving.verdict(rows, rows.plan(), id)
+        and board.needed_for_cover.has(id) == cover.is_short_without(rows, id, rows.now)
     }
   }
 
@@ -53,6 +62,8 @@ export query tonight(user: User, db: State, now: Now) -> Board? {
     viewer: Viewer { id: user.id, is_manager: access.is_manager(user) },
     schedule: schedule.of(closing, db, user),
     verdicts: Map.of(closing.shifts.keys(), id => (id, leaving.verdict(closing, plan, id))),
+    needed_for_cover: closing.shifts.keys()
+      .filter(id => cover.depends_on(closing, id, closing.now)),
   }
 }
 

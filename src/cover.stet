@@ -29,6 +29,18 @@ pub fn shortages(closing: Closing) -> List<Shortage> {
   found
 }
 
+// Whether any minute from `from` until this person is due to leave would be short without them.
+pub fn depends_on(closing: Closing, person_id: Str, from: Minute) -> Bool {
+  claim result == is_short_without(closing, person_id, from)
+
+  due = closing.leaves(person_id) else return false
+  for ahead, extra in spare(closing, closing.shifts.keys().filter(id => id != person_id)) {
+    if extra < 0 and from <= closing.now + ahead < due { return true }
+  }
+
+  false
+}
+
 // How many more of these people are free than the stations need, for each minute from now until the
 // last one that needs anyone closes. It allows for the jobs that are under way, and no others.
 pub fn spare(closing: Closing, people: [Text]) -> List<Int> {
@@ -96,6 +108,12 @@ pub spec fn is_free(closing: Closing, person_id: Str, minute: Int) -> Bool {
 // By how many these people fall short of running the stations. It's only short if that's over 0.
 pub spec fn missing(closing: Closing, people: [Text], minute: Int) -> Int {
   needed(closing, minute) - people.count(id => is_free(closing, id, minute))
+}
+
+pub spec fn is_short_without(closing: Closing, person_id: Str, from: Int) -> Bool {
+  closing.leaves(person_id) is some(due) and any minute in max(from, closing.now)..due {
+    missing(closing, closing.shifts.keys().filter(id => id != person_id), minute) > 0
+  }
 }
 
 // Whether enough people are left on the stations in every minute in which the plan has a job that

@@ -17,6 +17,9 @@ pub fn minute_of(at: Moment) -> Minute {
   at.seconds().floor_div(60)
 }
 
+// This holds on any kitchen's clock, since every zone is a whole number of quarter hours from UTC.
+pub fn is_quarter_hour(minute: Minute) -> Bool { minute.floor_mod(15) == 0 }
+
 // A time to show: where it falls on a timeline, and what the wall clock says then.
 pub data Time { minute: Minute, clock: TimeOfDay }
 

@@ -71,3 +71,15 @@ fn expect_a_sound_night(zone_name: Str, during: Moment) {
     shown.push(wall)
   }
 }
+
+test "a quarter hour is one on the clock, in every zone" {
+  for zone_name in tzdata.names() {
+    for month in [1, 7] {
+      now = Date { year: 2027, month, day: 1 }.start_of_day()
+      clock = KitchenClock.at(zone_name, now) else never
+      for minute in minute_of(now)..minute_of(now) + 30 {
+        expect is_quarter_hour(minute) == (clock.time(minute).clock.minute is 0 | 15 | 30 | 45)
+      }
+    }
+  }
+}

@@ -1,11 +1,13 @@
 // What would happen if someone left early, and so who can go home.
 import ./closing { Closing }
-import ./kitchen_clock { Minute, Time }
+import ./cover
+import ./kitchen_clock { Minute, Time, is_quarter_hour }
 import ./planner { Placement }
 import ./state { Job, Shift }
 
-// Whether someone can leave without losing a job that fits now, or one that would fit once the
-// stuck claims were freed. Each verdict assumes that everyone else stays.
+// Whether someone can leave without the kitchen being short, and without losing a job that fits
+// now, or one that would fit once the stuck claims were freed. Each verdict assumes that everyone
+// else stays.
 pub type Verdict = gone | free_now | free_at(Time) | needed
 
 // A job that would change hands. None stands for being unplaced.
@@ -157,15 +159,16 @@ pub fn moves(before: [Placement], after: [Placement]) -> List<Move> {
 }
 
 // Tries leaving now, and then after each of the person's jobs, both in `plan`, which is the
-// closing's, and in the plan that there would be with the stuck claims freed.
+// closing's, and in the plan that there would be with the stuck claims freed. It also tries each
+// closing of a station that needs people, and each quarter hour until the last of those.
 pub fn verdict(closing: Closing, plan: [Placement], person_id: Str) -> Verdict {
   proved require identical(plan, closing.plan())
 
   claim (result is :gone) == not (closing.leaves(person_id) is some(due) and due > closing.now)
   claim result is :gone or (result is :free_now) == can_go(closing, person_id, closing.now)
 
-  // A later time is the first end of one of their jobs at which they can go, and they're only
-  // needed if there's none.
+  // A later time is the first of those tried at which they can go, and they're only needed if
+  // there's none.
   claim if result is :free_at(time) {
     time == closing.clock.time(time.minute)
       and is_break(closing, person_id, time.minute)
@@ -178,45 +181,46 @@ pub fn verdict(closing: Closing, plan: [Placement], person_id: Str) -> Verdict {
     }
   }
 
+  // Nobody is told that they can go if the kitchen would then be short before they're due to leave.
+  claim if result is :free_now { not cover.is_short_without(closing, person_id, closing.now) }
+  claim if result is :free_at(time) { not cover.is_short_without(closing, person_id, time.minute) }
+
   leaves = closing.leaves(person_id) else return :gone
   if leaves <= closing.now { return :gone }
 
   freed = unstuck(closing)
   freed_plan = freed.plan()
-  if can_spare(closing, plan, person_id, closing.now)
-      and can_spare(freed, freed_plan, person_id, closing.now) {
-    return :free_now
-  }
-
-  ends = job_ends(plan, freed_plan, person_id)
-  for done, end in ends {
-    invariant every tried in ends[..done] {
-      tried >= leaves or not can_go(closing, person_id, tried)
+  closings = cover.closings(closing)
+  times = ends_in(plan, person_id) + ends_in(freed_plan, person_id) + closings
+  last_closing = closings.max() else closing.now
+  for minute in closing.now..leaves {
+    invariant every tried in closing.now..minute {
+      not ((tried == closing.now or is_break(closing, person_id, tried))
+        and can_go(closing, person_id, tried))
     }
 
-    if end < leaves
-        and can_spare(closing, plan, person_id, end)
-        and can_spare(freed, freed_plan, person_id, end) {
-      return :free_at(closing.clock.time(end))
+    is_tried = minute == closing.now
+      or times.has(minute)
+      or (is_quarter_hour(minute) and minute <= last_closing)
+    if is_tried
+        and not is_needed_for_cover(closing, person_id, minute)
+        and can_spare(closing, plan, person_id, minute)
+        and can_spare(freed, freed_plan, person_id, minute) {
+      return if minute == closing.now { :free_now } else { :free_at(closing.clock.time(minute)) }
     }
   }
 
   :needed
 }
 
-// The minutes at which one of this person's jobs ends in either plan, in order and once each.
-fn job_ends(plan: [Placement], other: [Placement], person_id: Str) -> List<Minute> {
-  claim every minute: Minute {
-    result.has(minute)
-      == (ends_a_job(plan, person_id, minute) or ends_a_job(other, person_id, minute))
-  }
+// Whether the kitchen would be short before they're due to leave, if they were sent home at that
+// minute. A time that the clocks show twice would be saved as the first, so it's tested from then.
+pub fn is_needed_for_cover(closing: Closing, person_id: Str, minute: Minute) -> Bool {
+  spec saved = closing.clock.minute(closing.clock.time(minute).clock)
+  claim result == cover.is_short_without(closing, person_id, min(minute, saved))
 
-  claim every i in 0..result.size {
-    every j in 0..i { result[j] <= result[i] }
-  }
-
-  (ends, others) = (ends_in(plan, person_id), ends_in(other, person_id))
-  (ends + others.filter(end => not ends.has(end))).sorted()
+  meant = closing.clock.minute(closing.clock.time(minute).clock)
+  cover.depends_on(closing, person_id, min(minute, meant))
 }
 
 fn ends_in(plan: [Placement], person_id: Str) -> List<Minute> {
@@ -254,7 +258,9 @@ pub fn lost_if_freed(closing: Closing, person_id: Str, minute: Minute) -> List<T
 // ## What the claims mean
 
 spec fn can_go(closing: Closing, person_id: Str, minute: Minute) -> Bool {
-  is_spare(closing, person_id, minute) and is_spare(unstuck(closing), person_id, minute)
+  is_spare(closing, person_id, minute)
+    and is_spare(unstuck(closing), person_id, minute)
+    and not is_needed_for_cover(closing, person_id, minute)
 }
 
 // Whether every job that fits now would still fit if this person left at that minute.
@@ -264,13 +270,15 @@ spec fn is_spare(closing: Closing, person_id: Str, minute: Minute) -> Bool {
   }
 }
 
-// Whether one of this person's jobs ends at that minute in either plan, before they're due to
-// leave.
+// Whether that minute is one of the later times that are tried, before they're due to leave.
 spec fn is_break(closing: Closing, person_id: Str, minute: Minute) -> Bool {
   closing.leaves(person_id) is some(leaves)
-    and minute < leaves
+    and closing.now < minute < leaves
     and (ends_a_job(closing.plan(), person_id, minute)
-      or ends_a_job(unstuck(closing).plan(), person_id, minute))
+      or ends_a_job(unstuck(closing).plan(), person_id, minute)
+      or cover.is_closing(closing, minute)
+      or (minute.floor_mod(15) == 0
+        and any later: Int { later >= minute and cover.is_closing(closing, later) }))
 }
 
 spec fn ends_a_job(plan: [Placement], person_id: Str, minute: Minute) -> Bool {

@@ -1,7 +1,7 @@
 import time
 import ./closing { closing_at, job_at, outline }
 import ./kitchen_clock { KitchenClock, at, minute_of }
-import ./state { Progress }
+import ./state { Progress, Station, StationDetails }
 
 fn verdicts(closing: Closing) -> List<Text> {
   closing.shifts.keys().map(id => match verdict(closing, closing.plan(), id) {
@@ -85,6 +85,24 @@ test "nobody is told to go at a time that the clock shows twice, unless the firs
     closing.jobs["brush"] = job_at("oven", minutes)
     expect verdicts(closing) == [answer]
   }
+}
+
+// Bo is on a job until the second 1:10, and sending Ann home at 1:15 would mean the first.
+test "a time that the clock shows twice has to keep cover from the first" {
+  now = time.parse("2027-11-07T00:45:00-04:00") else never
+  clock = KitchenClock.at("America/New_York", now) else never
+  var closing = Closing {
+    ..closing_at("21:00", [("ann", "03:00"), ("bo", "03:00")]),
+    clock,
+    now: minute_of(now),
+  }
+
+  closing.stations["oven"] = Station {
+    details: StationDetails { name: "Oven", closes: at("02:30"), people: 1 },
+  }
+
+  closing.jobs["scrub"] = Job { ..job_at("counter", 85, holder: "bo"), progress: :started(now) }
+  expect verdicts(closing)[0] == "ann at 2:00 AM"
 }
 
 type Name = ann | bo | cy

@@ -239,6 +239,15 @@ fn PlainNight.lost(self, person: Name, at: Int) -> List<Int> {
   @plan().map(slot => slot.job).filter(job => not kept.has(job)).sorted()
 }
 
+fn PlainNight.is_needed_for_cover(self, person: Name, at: Int) -> Bool {
+  after = @sent_home(person, at)
+  for minute in at..@leaves[Int(person)] {
+    if after.lacking(minute) > 0 { return true }
+  }
+
+  false
+}
+
 fn PlainNight.verdict(self, person: Name) -> Text {
   leaves = @leaves[Int(person)]
   if leaves <= now { return "gone" }
@@ -246,8 +255,13 @@ fn PlainNight.verdict(self, person: Name) -> Text {
   nights = [copy self, @freed()]
   slots = nights.flat_map(night => night.plan())
   for minute in now..leaves {
-    is_tried = minute == now or slots.any(slot => slot.person == person and slot.end == minute)
-    if is_tried and nights.all(night => night.lost(person, minute).is_empty()) {
+    is_tried = minute == now
+      or slots.any(slot => slot.person == person and slot.end == minute)
+      or @stations.any(it => it.people > 0 and it.closes == minute)
+      or (minute % 15 == 0 and @stations.any(it => it.people > 0 and it.closes >= minute))
+    if is_tried
+        and not @is_needed_for_cover(person, minute)
+        and nights.all(night => night.lost(person, minute).is_empty()) {
       return if minute == now { "now" } else { "at {clock_at(minute)}" }
     }
   }
@@ -318,6 +332,9 @@ fn DrawnNight.expect_as_modeled(self, minute: Int) {
     expect verdict_of(closing, person) == model.verdict(person)
 
     leaves = minute_of(moment_at(minute))
+    expect leaving.is_needed_for_cover(closing, person.name, leaves)
+      == model.is_needed_for_cover(person, minute)
+
     after = leaving.without(closing, person.name, leaves)
     expect slots_of(after) == model.sent_home(person, minute).plan()
     expect leaving.lost_if_freed(closing, person.name, leaves).sorted()

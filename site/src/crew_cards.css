@@ -12,6 +12,7 @@
 .verdict { display: flex; align-items: center; gap: .5rem; margin: 0; font: 700 1.1875rem/1.2 var(--font-heading) }
 .verdict :global(svg) { flex: none; width: 1.375rem; height: 1.375rem }
 .free .verdict { color: var(--success) }
+.covering { align-self: start }
 
 .turns { display: grid; flex: 1; align-content: start; gap: .25rem; margin: 0; padding: 0; font-size: .875rem; list-style: none }
 .turns li { display: flex; align-items: baseline; gap: .5rem; margin: 0; padding-inline-start: .5rem; border-inline-start: 3px solid var(--tone-ink) }

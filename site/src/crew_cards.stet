@@ -60,6 +60,9 @@ view CrewCard(person: Member, verdict: Verdict, board: Board) {
       }
     </header>
     <VerdictLine verdict={verdict}/>
+    if board.needed_for_cover.has(person.id) {
+      <span class="badge warning covering">"Needed for cover"</span>
+    }
     <ol class="turns">
       for (job, turn) in @turns key job.id {
         <li class="tone-{reading.hue(board.schedule, job.details.station_id)}">
