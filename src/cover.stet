@@ -1,12 +1,10 @@
 // Whether enough people are left to run the stations that are still in use.
+import ../share/shortage { Shortage }
 import ./closing { Closing }
-import ./kitchen_clock { Minute, Time }
+import ./kitchen_clock { Minute }
 import ./planner
 import ./planner { Placement, Task }
 import ./state { Headcount }
-
-// A stretch in which the kitchen is `missing` people short. Once it has begun, `start` is none.
-pub data Shortage { start: Time?, end: Time, missing: Int }
 
 // The short stretches from now on, in order.
 pub fn shortages(closing: Closing) -> List<Shortage> {
@@ -155,7 +153,7 @@ pub spec fn lists_shortages(stretches: [Shortage], closing: Closing) -> Bool {
   spec crew = closing.shifts.keys()
   (every minute: Int {
     if minute >= closing.now and missing(closing, crew, minute) > 0 {
-      any stretch in stretches { stretch.has(minute, closing.now) }
+      any stretch in stretches { includes(stretch, minute, closing.now) }
     }
   })
     and every stretch in stretches {
@@ -166,11 +164,13 @@ pub spec fn lists_shortages(stretches: [Shortage], closing: Closing) -> Bool {
           start == closing.clock.time(start.minute) and start.minute > closing.now
         })
         and every minute: Int {
-          if stretch.has(minute, closing.now) { stretch.missing == missing(closing, crew, minute) }
+          if includes(stretch, minute, closing.now) {
+            stretch.missing == missing(closing, crew, minute)
+          }
         }
     }
 }
 
-spec fn Shortage.has(self, minute: Int, now: Minute) -> Bool {
-  (@start?.minute else now) <= minute < @end.minute
+spec fn includes(stretch: Shortage, minute: Int, now: Minute) -> Bool {
+  (stretch.start?.minute else now) <= minute < stretch.end.minute
 }

@@ -1,16 +1,17 @@
 // Who can go home while stations still need people.
-import test_tabs
-import server/scenarios
+import test_tabs { css }
+import server/scenarios { wait }
 import ./board
 import ./cover { shortages_seen_by }
 import ./crew
 import ./helpers {
-  Person, hire, kitchen_with_oven_taking, move_leaving, set_people, station_named, texts,
+  Kitchen, Person, hire, kitchen_with_oven_taking, move_leaving, set_people, station_named, texts,
   wait_until,
 }
 import ./kitchen_clock { at }
 import ./main { play }
 import ./nights
+import ./send_home { agreeing_to, preview_of }
 import ./stations
 import ./work
 
@@ -68,11 +69,17 @@ test "a station's closing is tried, and a shortage before it keeps nobody later"
   })
 }
 
+// Ann runs the oven until Bo finishes, at 9:20.
+fn kitchen_with_bo_scraping() -> Kitchen {
+  k = kitchen_with_oven_taking(1)
+  k.bo.client.send(Server.work.set_done(k.mixer, true))
+  k.bo.client.send(Server.work.start(k.dough))
+  k
+}
+
 test "someone who covers for a started job can go at the next quarter hour" with test_tabs {
   play(() => {
-    k = kitchen_with_oven_taking(1)
-    k.bo.client.send(Server.work.set_done(k.mixer, true))
-    k.bo.client.send(Server.work.start(k.dough))
+    k = kitchen_with_bo_scraping()
     expect cards_seen_by(k.ann) == ["Can go at 9:30 PM", covering, "Can go at 10:35 PM"]
   })
 }
@@ -100,5 +107,106 @@ test "on the typical list, one of four cleans at a time, and nobody can go yet" 
     for minute in shown.now.minute..shown.now.minute + 50 {
       expect turns.count(turn => turn.start.minute <= minute < turn.end.minute) <= 1
     }
+  })
+}
+
+// ## Previews
+
+const has_changed = "The plan has changed since that preview. Check it again first."
+
+fn kitchen_with_only_the_oven_left() -> Kitchen {
+  k = kitchen_with_oven_taking(2)
+  for id in [copy k.dough, copy k.mixer] { k.maria.client.send(Server.work.set_done(id, true)) }
+  k
+}
+
+test "a preview that loses no job shows the shortage, and may still be confirmed" with test_tabs {
+  play(() => {
+    k = kitchen_with_only_the_oven_left()
+    expect cards_seen_by(k.ann)[0] == "Can go at 10:00 PM"
+    tab = k.maria.client.open_tab("/send-home/{k.ann.id}")
+    expect texts(tab, ".answer p, .shortages p, .inherited li div, .lost p, .shortage") == [
+      "Ann is needed for cover.",
+      "The kitchen would be short by 1 from now to 10:00 PM.",
+      "Bo: Brush oven 10:00 PM to 10:25 PM · was Ann",
+      "Every job would still get done.",
+      "Short by 1",
+    ]
+
+    wait_until("21:01")
+    tab.click("Send Ann home now")
+    expect texts(tab, ".shortages p") == ["The kitchen is short by 1 from now to 10:00 PM."]
+  })
+}
+
+test "a preview outlasts a passing minute, but not a change to its stretches" {
+  play(() => {
+    k = kitchen_with_only_the_oven_left()
+    shown = preview_of(k, k.ann)
+    wait_until("21:01")
+    if each(true, false) { return k.maria.client.send(agreeing_to(shown)) }
+
+    set_people(k.maria, "Oven", each(1, 3))
+    expect k.maria.client.send(agreeing_to(shown)) fails e and e.message == has_changed
+  })
+}
+
+test "a preview tests cover from the very minute that it's for" with test_tabs {
+  play(() => {
+    k = kitchen_with_bo_scraping()
+    tab = k.maria.client.open_tab("/send-home/{k.ann.id}")
+    tab.type("Or at", "21:20")
+    expect texts(tab, ".answer p, .shortages p") == ["Ann can be spared at 9:20 PM."]
+    tab.type("Or at", "21:19")
+    expect texts(tab, ".answer p, .shortages p")
+      == ["Ann is needed for cover.", "The kitchen would be short by 1 from 9:19 PM to 9:20 PM."]
+  })
+}
+
+test "a preview outlasts a stretch that begins or ends while it's open" with test_tabs {
+  play(() => {
+    k = kitchen_with_only_the_oven_left()
+    wait_until("21:57")
+    tab = k.maria.client.open_tab("/send-home/{k.ann.id}?at=21:58")
+    expect texts(tab, ".shortages p")
+      == ["The kitchen would be short by 1 from 9:58 PM to 10:00 PM."]
+    wait_until(each("21:58", "21:59", "22:00"))
+    wait(45s)
+    tab.click("Send Ann home now")
+    expect texts(tab, ".leaves")[1].starts_with("Went home early")
+  })
+}
+
+test "if a stretch changes under a manager's finger, they have to press again" with test_tabs {
+  play(() => {
+    k = kitchen_with_only_the_oven_left()
+    tab = k.maria.client.open_tab("/send-home/{k.ann.id}")
+    set_people(k.maria, "Oven", 3)
+    wait(2s)
+    tab.click("Send Ann home now")
+    expect tab.has_text(css("body"), "has changed since")
+    tab.click("Send Ann home now")
+    expect texts(tab, ".shortages p") == ["The kitchen is short by 2 from now to 10:00 PM."]
+  })
+}
+
+test "a preview doesn't outlast a stretch that grows as a job runs over" {
+  play(() => {
+    k = kitchen_with_bo_scraping()
+    wait_until("21:25")
+    shown = preview_of(k, k.ann)
+    wait_until("21:26")
+    expect k.maria.client.send(agreeing_to(shown)) fails e and e.message == has_changed
+  })
+}
+
+test "a preview lists a stretch that isn't its person's doing, and still spares them"
+    with test_tabs {
+  play(() => {
+    k = kitchen_with_only_the_oven_left()
+    set_people(k.maria, "Oven", 3)
+    tab = k.maria.client.open_tab("/send-home/{k.ann.id}?at=22:00")
+    expect texts(tab, ".answer p, .shortages p")
+      == ["Ann can be spared at 10:00 PM.", "The kitchen would be short by 1 from now to 10:00 PM."]
   })
 }

@@ -1,11 +1,11 @@
 // A night's plan as the screens show it, with names and clock times in place of ids and minutes.
 import time { TimeOfDay }
 import server/backend { User }
+import ../share/shortage { Shortage }
 import ./access
 import ./account
 import ./closing { Closing }
 import ./cover
-import ./cover { Shortage }
 import ./crew { Person }
 import ./kitchen_clock { KitchenClock, Minute, Time, minute_of }
 import ./planner { Placement, Slot, Task }

@@ -2,8 +2,11 @@
 import calls { Seen }
 import time { Date, TimeOfDay }
 import server/backend { Now, Staff, User }
+import ../share/shortage
+import ../share/shortage { Shortage }
 import ./access
 import ./closing { Closing }
+import ./cover
 import ./kitchen_clock { Minute, Time }
 import ./leaving
 import ./leaving { Move, Verdict }
@@ -19,6 +22,12 @@ pub data Outcome {
   moves: List<Move>,
   unplaced: List<Text>,       // sorted, since the plan's order follows the claimers' leaving times
   lost_if_freed: List<Text>,  // what their leaving would lose if the stuck claims were freed first
+  shortages: List<Shortage>,
+}
+
+// A stretch may begin or end while the manager decides, and that isn't a change to the outcome.
+fn Outcome.as_of(self, now: Minute) -> Outcome {
+  Outcome { ..self, shortages: shortage.as_of(@shortages, now) }
 }
 
 // `outcome` is none if the person leaves by that time anyway.
@@ -26,6 +35,7 @@ pub data Preview {
   leaves: Time,
   verdict: Verdict,
   outcome: Outcome?,
+  is_needed_for_cover: Bool,  // whether the kitchen would be short before they're due to leave
   before: Schedule,
   after: Schedule,
 }
@@ -43,6 +53,8 @@ export query preview(
     spec tried = try_out(rows, person_id, at)
     result.outcome == tried?.outcome
       and result.verdict == leaving.verdict(rows, rows.plan(), person_id)
+      and result.is_needed_for_cover
+        == leaving.is_needed_for_cover(rows, person_id, result.leaves.minute)
       and result.before == schedule.of(rows, db, viewer)
       and result.after == schedule.of(tried?.after else rows, db, viewer)
   }
@@ -54,11 +66,12 @@ export query preview(
 
   _ = access.shift(db, access.tonight(db, now), person_id)
   (before, user) = (Closing.tonight(db, now), User.of_staff(manager))
-  trial = try_out(before, person_id, at)
+  (trial, minute) = (try_out(before, person_id, at), minute_meant(before, at))
   Preview {
-    leaves: before.clock.time(minute_meant(before, at)),
+    leaves: before.clock.time(minute),
     verdict: leaving.verdict(before, before.plan(), person_id),
     outcome: trial?.outcome,
+    is_needed_for_cover: leaving.is_needed_for_cover(before, person_id, minute),
     before: schedule.of(before, db, user),
     after: schedule.of(trial?.after else before, db, user),
   }
@@ -68,7 +81,9 @@ export mutation confirm(_manager: Staff, edit db: State, now: Now, seen: Seen<Ou
   // It's accepted just if a preview would still give that outcome, and saves that preview's rows.
   claim if Closing.tonight(old db, now) returns rows
       and try_out(rows, seen.value.person_id, seen.value.asked) returns trial {
-    succeeds == ((old db).nights.row(rows.clock.date) is not none and trial?.outcome == seen.value)
+    succeeds
+        == ((old db).nights.row(rows.clock.date) is not none
+          and trial?.outcome == seen.value.as_of(rows.now))
       and (if succeeds and trial is some(tried) { tried.after.is_copy_of(db, now) })
   }
 
@@ -77,7 +92,7 @@ export mutation confirm(_manager: Staff, edit db: State, now: Now, seen: Seen<Ou
   trial = try_out(Closing.tonight(db, now), person_id, seen.value.asked)
     else fail calls.invalid("They're already leaving by then.")
 
-  seen.check_unchanged(
+  Seen.of(seen.value.as_of(trial.after.now)).check_unchanged(
     trial.outcome,
     message: "The plan has changed since that preview. Check it again first.",
   )
@@ -108,6 +123,7 @@ fn try_out(before: Closing, person_id: Str, asked: TimeOfDay?) -> Trial? {
       and outcome.moves == leaving.moves(before.plan(), after.plan())
       and outcome.unplaced == after.unplaced().sorted()
       and outcome.lost_if_freed == leaving.lost_if_freed(before, person_id, leaving_at)
+      and cover.lists_shortages(outcome.shortages, after)
   }
 
   (minute, was_leaving) = (minute_meant(before, asked), try before.leaves(person_id))
@@ -124,6 +140,7 @@ fn try_out(before: Closing, person_id: Str, asked: TimeOfDay?) -> Trial? {
       moves,
       unplaced: after.unplaced().sorted(),
       lost_if_freed,
+      shortages: cover.shortages(after),
     },
     after,
   }

@@ -8,7 +8,7 @@ import ./helpers { Kitchen, Person, move_leaving, open_kitchen, wait_until }
 import ./kitchen_clock { at }
 import ./main { play }
 import ./plain_night
-import ./plain_night { clock_at, crowded_night, moment_at }
+import ./plain_night { busy_night, clock_at, crowded_night, moment_at }
 import ./work
 import ./crew
 
@@ -118,14 +118,17 @@ test "a crash never saves the leaving time without freeing the claims" {
 test "on crowded nights, the board afterward is just the one that was previewed" {
   (viewer, now) = (fake_user("ann"), moment_at(plain_night.now))
   var rng = random.new(2), with_moves = 0
+  is_busy = each(false, true)
   for _ in 0..300 {
-    var db = crowded_night(edit rng).saved()
+    night = if is_busy { busy_night(edit rng) } else { crowded_night(edit rng) }
+    var db = night.saved()
     before = Closing.tonight(db, now)
     asked = if rng.below(3) == 0 { none } else { some(clock_at(rng.below(60))) }
     trial = try_out(before, plain_night.crew[rng.below(3)].name, asked) else continue
     previewed = schedule.of(trial.after, db, viewer)
     save(edit db, before.clock.date, trial.after)
     expect board.tonight(viewer, db, now)?.schedule == previewed
+    expect trial.outcome.shortages == previewed.shortages
     if not trial.outcome.moves.is_empty() { with_moves += 1 }
   }
 

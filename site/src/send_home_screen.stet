@@ -4,10 +4,12 @@ import icons { Icon }
 import router
 import time { TimeOfDay }
 import widgets/toasts
+import ../../share/shortage
 import ../../src/send_home { Outcome, Preview }
 import ./consequences { Consequences }
 import ./layout { Shell }
 import ./reading
+import ./shortages { Shortages }
 import ./timeline { Timeline }
 import ./wording { clock }
 
@@ -52,9 +54,18 @@ view SendHomeScreen(
 // Its caller keys this by the time that was asked about, so that picking another isn't taken for
 // someone else's change.
 view Decision(name: Str, outcome: Outcome, preview: Preview) {
-  live decision = calls.deciding_on(outcome)
+  // A stretch that only begins or ends isn't a change, so it doesn't stop the next press.
+  var earlier = outcome
+  live aged = Outcome {
+    ..@earlier,
+    shortages: shortage.as_of(@earlier.shortages, preview.before.now.minute),
+  }
+
+  live decided = if @aged == outcome { @earlier } else { outcome }
+  live decision = calls.deciding_on(@decided)
   live lost = outcome.moves.count(move => move.to is none)
-  live is_spare = @lost == 0 and outcome.lost_if_freed.is_empty()
+  live is_spare =
+    @lost == 0 and outcome.lost_if_freed.is_empty() and not preview.is_needed_for_cover
   live when: Text = if preview.leaves == preview.before.now {
     "now"
   } else {
@@ -67,6 +78,8 @@ view Decision(name: Str, outcome: Outcome, preview: Preview) {
         <Icon name={icons.circle_check}/> "{name} can be spared {@when}."
       } else if @lost > 0 {
         <Icon name={icons.triangle_alert}/> "{@lost.with_noun("job", "jobs")} would no longer fit."
+      } else if outcome.lost_if_freed.is_empty() {
+        <Icon name={icons.triangle_alert}/> "{name} is needed for cover."
       } else {
         jobs = outcome.lost_if_freed.size.with_noun("job", "jobs")
         <Icon name={icons.triangle_alert}/>
@@ -76,6 +89,7 @@ view Decision(name: Str, outcome: Outcome, preview: Preview) {
     <button
       class={if @is_spare { "primary" } else { "danger" }}
       on.click={
+        @earlier = @decided
         notice: Text = "{name} can go home {@when}."
         await Server.send_home.confirm(@decision.seen)
         toasts.show(notice, kind: :success)
@@ -85,6 +99,7 @@ view Decision(name: Str, outcome: Outcome, preview: Preview) {
       "Send {name} home {@when}"
     </button>
   </div>
+  <Shortages opening="The kitchen would be" stretches={outcome.shortages}/>
   <Consequences outcome={outcome} preview={preview}/>
   <Timeline
     title="The plan afterward"

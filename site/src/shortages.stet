@@ -1,5 +1,5 @@
 // The stretches in which too few people are left to run the stations.
-import ../../src/cover { Shortage }
+import ../../share/shortage { Shortage }
 import ./wording
 
 // `opening` begins each line, as in "The kitchen is".

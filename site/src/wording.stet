@@ -1,6 +1,6 @@
 // How times and amounts of work are written.
 import locale
-import ../../src/cover { Shortage }
+import ../../share/shortage { Shortage }
 import ../../src/kitchen_clock { Time }
 
 pub fn clock(time: Time) -> Text { locale.time(time.clock) }
