@@ -2,7 +2,8 @@
 """Plans the largest list, with more work than a crew of 20 can fit, on the built server.
 
 It checks the plan that the server sends against the rows that were entered, and then asks again
-with stuck claims, which need a second plan.
+with stuck claims, which need a second plan. Last, the stations need people, and one stays in use
+all night, so that every quarter hour has to be tried.
 """
 import http.cookiejar
 import json
@@ -96,6 +97,29 @@ def check_stuck_claims(schedule):
         assert stuck == {job["id"] for job in shown["jobs"] if "holder" in job and "unplaced" in job["status"]}
 
 
+def check_cover(schedule):
+    for station in schedule["stations"]:
+        details = station["details"]
+        call("stations/update", id=station["id"], change={"was": details, "now": details | {"people": 1}})
+    call("stations/add", details={"name": "Hatch", "closes": "05:45", "people": 1})
+
+    board = timed("board/tonight")
+    timed("send_home/preview", person_id=schedule["crew"][-1]["id"])
+    shown = board["schedule"]
+    check(shown)
+    turns = [job["status"]["planned"] for job in shown["jobs"] if "planned" in job["status"]]
+    now = shown["now"]["minute"]
+    assert shown["shortages"] and len(board["verdicts"]) == 20
+    for minute in range(now, now + 24 * 60):
+        needed = sum(it["details"]["people"] for it in shown["stations"] if minute < it["closes"]["minute"])
+        there = sum(minute < person["leaves"]["minute"] for person in shown["crew"])
+        cleaning = sum(turn["start"]["minute"] <= minute < turn["end"]["minute"] for turn in turns)
+        assert cleaning == 0 or there - cleaning >= needed
+        assert max(0, needed - there) == sum(
+            it["missing"] for it in shown["shortages"] if it.get("start", shown["now"])["minute"] <= minute < it["end"]["minute"]
+        )
+
+
 with tempfile.TemporaryDirectory() as folder:
     settings = {
         "DATA": f"{folder}/data",
@@ -112,6 +136,7 @@ with tempfile.TemporaryDirectory() as folder:
         check(board["schedule"])
         assert len(board["verdicts"]) == 20
         check_stuck_claims(board["schedule"])
+        check_cover(board["schedule"])
     finally:
         server.terminate()
         server.wait()
