@@ -105,11 +105,15 @@ fn soonest_slot(
       and slot.end == slot.start + task.minutes
   }
 
+  // A board makes very many plans, so this waits for cover once, and only weighs work in a tie.
+  earliest = first_room(task, max(task.ready, now), room, now)
   var best: Slot? = none
   for worker in workers {
-    start = first_gap(task, worker, placed, room, now) else continue
+    start = first_gap(task, worker, earliest, placed, room, now) else continue
     if best is some(rival)
-        and (rival.start, workload(rival.worker, placed)) <= (start, workload(worker, placed)) {
+        and (rival.start < start
+          or (rival.start == start
+            and workload(rival.worker, placed) <= workload(worker, placed))) {
       continue
     }
 
@@ -119,24 +123,37 @@ fn soonest_slot(
   best
 }
 
-// The first minute at which this worker could start the task, if there is one.
-fn first_gap(task: Task, worker: Worker, placed: [Placement], room: [Int], now: Minute) -> Minute? {
+// The first minute from `from` on at which this worker could start the task, if there is one.
+fn first_gap(
+  task: Task,
+  worker: Worker,
+  from: Minute,
+  placed: [Placement],
+  room: [Int],
+  now: Minute,
+) -> Minute? {
+  proved require from >= task.ready
+
   claim if result is some(start) {
     could_start(task, worker, start, placed, now) and has_room(task, start, room, now)
   }
 
   claim every minute: Int {
-    if could_start(task, worker, minute, placed, now) and has_room(task, minute, room, now) {
+    if minute >= from
+        and could_start(task, worker, minute, placed, now)
+        and has_room(task, minute, room, now) {
       result is some(start) and start <= minute
     }
   }
 
   if task.holder is some(holder) and holder != worker.id { return none }
 
-  var start = first_room(task, max(task.ready, hands_free_at(worker, placed, now)), room, now)
+  var start = max(from, hands_free_at(worker, placed, now))
   while start + task.minutes <= worker.leaves {
-    free_at = busy_until(worker, start, start + task.minutes, placed) else return start
-    start = first_room(task, free_at, room, now)
+    next = busy_until(worker, start, start + task.minutes, placed)
+      else first_room(task, start, room, now)
+    if next == start { return start }
+    start = next
   }
 
   none
