@@ -114,6 +114,7 @@ pub fn Closing.plan(self) -> List<Placement> {
     }
   }
 
+  // It never takes someone away from the stations.
   claim cover.is_kept(self, result)
 
   // When its turn came, nobody on the crew could have finished a job sooner, or an unplaced one at
@@ -130,9 +131,17 @@ pub fn Closing.plan(self) -> List<Placement> {
     }
   }
 
-  (tasks, workers) = (@tasks(), @workers())
-  placements = planner.plan(tasks, workers, cover.spare(self, @shifts.keys()), @now)
+  (tasks, workers, spare) = (@tasks(), @workers(), cover.spare(self, @shifts.keys()))
+  placements = planner.plan(tasks, workers, spare, @now)
+  proof cover.spare_keeps_cover(self, placements, spare)
   prove every placed in placements { tasks.has(placed.task) }
+  prove every placed in placements {
+    if @claimer_leaves(placed.task) is some(leaves) {
+      any worker in workers {
+        planner.is_waiting_for(placed.task, worker.id) and worker.leaves == leaves
+      }
+    }
+  }
 
   placements
 }
@@ -156,6 +165,7 @@ pub spec fn Closing.fits(self, job_id: Str) -> Bool {
   any placed in @plan() { placed.task.id == job_id and placed.slot is not none }
 }
 
+// When the claimer of a job that isn't under way leaves.
 spec fn Closing.claimer_leaves(self, task: Task) -> Minute? {
   if task.is_under_way { none } else { @leaves(try task.holder) }
 }
@@ -207,6 +217,8 @@ fn Closing.workers(self) -> List<Worker> {
     @shifts.get(worker.id) is some(shift) and worker.leaves == @clock.minute(shift.leaves)
   }
 
+  claim result.all_distinct(worker => worker.id)
+
   var workers = List<Worker>()
   for id, shift in @shifts {
     workers.push(Worker { id, leaves: @clock.minute(shift.leaves) })
@@ -249,9 +261,11 @@ pub fn Closing.hands_free_at(self, person_id: Str) -> Int {
   @now + minutes
 }
 
+// This is counted by cover.is_free, so it says that `ready` returns.
 pub spec fn Closing.is_still_on_a_job(self, person_id: Str, minute: Int) -> Bool {
   any _, job in @jobs {
     job.started_by() == person_id
+      and @ready(job) returns _
       and @ready(job) <= @now
       and minute < @now + @minutes_left(job, true)
   }

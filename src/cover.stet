@@ -11,7 +11,16 @@ pub fn shortages(closing: Closing) -> List<Shortage> {
   claim lists_shortages(result, closing)
 
   var found = List<Shortage>()
-  for ahead, extra in spare(closing, closing.shifts.keys()) {
+  extras = spare(closing, closing.shifts.keys())
+  for ahead, extra in extras {
+    invariant every stretch in found {
+      is_accurate(stretch, closing) and stretch.end.minute <= closing.now + ahead
+    }
+
+    invariant every i in 0..ahead {
+      extras[i] >= 0 or any stretch in found { stretch.includes(closing.now + i, closing.now) }
+    }
+
     if extra >= 0 { continue }
 
     minute = closing.now + ahead
@@ -47,14 +56,73 @@ pub fn spare(closing: Closing, people: [Text]) -> List<Int> {
     minute < closing.now + result.size or needed(closing, minute) == 0
   }
 
+  claim every minute in closing.now..closing.now + result.size { needed(closing, minute) > 0 }
+
+  wanted = demand(closing)
+  var extras = wanted.map(count => -count)
+  prove every minute in closing.now..closing.now + wanted.size {
+    wanted[minute - closing.now] == needed(closing, minute)
+  }
+
+  for done, id in people {
+    invariant extras.size == wanted.size
+    invariant every ahead, extra in extras {
+      extra == -missing(closing, people[..done], closing.now + ahead)
+    }
+
+    count_in(edit extras, closing, id)
+    prove every minute in closing.now..closing.now + wanted.size {
+      missing(closing, people[..done + 1], minute)
+        == missing(closing, people[..done], minute) - Int(is_free(closing, id, minute))
+    } by {
+      one_more(closing, people, done, minute)
+    }
+  }
+
+  extras
+}
+
+// How many people the stations need in each minute from now, until they need nobody.
+fn demand(closing: Closing) -> List<Int> {
+  claim every ahead, count in result { count == needed(closing, closing.now + ahead) and count > 0 }
+  claim every minute: Int {
+    minute < closing.now + result.size or needed(closing, minute) == 0
+  }
+
   posts = posts_of(closing)
-  last = closings(closing).max() else return []
-  spells = people.map(id => free_spell(closing, id))
-  List.filled_by(last - closing.now, ahead => {
-    minute = closing.now + ahead
-    spells.count(spell => spell.from <= minute < spell.until)
-      - posts.sum(post => if minute < post.closes { post.people } else { 0 })
-  })
+  last = closings(closing).max() else closing.now
+  prove every post in posts { post.people == 0 or post.closes <= last }
+  prove every minute: Int { minute < last or needed(closing, minute) == 0 } by {
+    prove needed(closing, minute)
+      == posts.sum(post => if minute < post.closes { post.people } else { 0 })
+  }
+
+  var counts = List<Int>()
+  for minute in closing.now..last {
+    invariant counts.size == minute - closing.now
+    invariant every ahead, count in counts {
+      count == needed(closing, closing.now + ahead) and count > 0
+    }
+
+    wanted = posts.sum(post => if minute < post.closes { post.people } else { 0 })
+    prove wanted == needed(closing, minute)
+    prove wanted > 0
+    counts.push(wanted)
+  }
+
+  counts
+}
+
+// Adds one for each minute in which this person could run a station.
+fn count_in(edit extras: List<Int>, closing: Closing, person_id: Str) {
+  claim extras.size == (old extras).size
+  claim every ahead, extra in old extras {
+    extras[ahead] == extra + Int(is_free(closing, person_id, closing.now + ahead))
+  }
+
+  leaves = closing.leaves(person_id) else panic("they're on the crew")
+  first = closing.hands_free_at(person_id) - closing.now
+  for ahead in first..min(leaves - closing.now, extras.size) { extras[ahead] += 1 }
 }
 
 // When each station that's still in use, and needs people, closes.
@@ -74,19 +142,6 @@ fn posts_of(closing: Closing) -> List<Post> {
   })
 }
 
-// From when someone could run a station until they leave.
-data Spell { from: Int, until: Int }
-
-fn free_spell(closing: Closing, person_id: Str) -> Spell {
-  claim every minute: Int {
-    minute < closing.now
-      or (result.from <= minute < result.until) == is_free(closing, person_id, minute)
-  }
-
-  until = closing.leaves(person_id) else panic("they're on the crew")
-  Spell { from: closing.hands_free_at(person_id), until }
-}
-
 // ## What the claims mean
 
 // The sum of the numbers of the stations that are in use in that minute.
@@ -96,10 +151,12 @@ pub spec fn needed(closing: Closing, minute: Int) -> Int {
   })
 }
 
-// Whether someone hasn't left by that minute, and isn't still on a job that's under way.
+// Whether someone hasn't left by that minute, and isn't still on a job that's under way. A count
+// needs a test that can't panic, which is why this says that the clock returns.
 pub spec fn is_free(closing: Closing, person_id: Str, minute: Int) -> Bool {
-  closing.leaves(person_id) is some(leaves)
-    and minute < leaves
+  closing.shifts.get(person_id) is some(shift)
+    and closing.clock.minute(shift.leaves) returns _
+    and minute < closing.clock.minute(shift.leaves)
     and not closing.is_still_on_a_job(person_id, minute)
 }
 
@@ -108,6 +165,7 @@ pub spec fn missing(closing: Closing, people: [Text], minute: Int) -> Int {
   needed(closing, minute) - people.count(id => is_free(closing, id, minute))
 }
 
+// Whether the rest of the crew fall short in any minute from `from` until this person's time.
 pub spec fn is_short_without(closing: Closing, person_id: Str, from: Int) -> Bool {
   closing.leaves(person_id) is some(due) and any minute in max(from, closing.now)..due {
     missing(closing, closing.shifts.keys().filter(id => id != person_id), minute) > 0
@@ -150,27 +208,93 @@ pub spec fn is_closing(closing: Closing, minute: Int) -> Bool {
 
 // Whether every short minute is in a stretch, and each minute of a stretch is as short as it says.
 pub spec fn lists_shortages(stretches: [Shortage], closing: Closing) -> Bool {
-  spec crew = closing.shifts.keys()
   (every minute: Int {
-    if minute >= closing.now and missing(closing, crew, minute) > 0 {
-      any stretch in stretches { includes(stretch, minute, closing.now) }
+    if minute >= closing.now and missing(closing, closing.shifts.keys(), minute) > 0 {
+      any stretch in stretches { stretch.includes(minute, closing.now) }
     }
-  })
-    and every stretch in stretches {
-      stretch.missing > 0
-        and stretch.end == closing.clock.time(stretch.end.minute)
-        and (stretch.start?.minute else closing.now) < stretch.end.minute
-        and (if stretch.start is some(start) {
-          start == closing.clock.time(start.minute) and start.minute > closing.now
-        })
-        and every minute: Int {
-          if includes(stretch, minute, closing.now) {
-            stretch.missing == missing(closing, crew, minute)
-          }
-        }
+  }) and every stretch in stretches { is_accurate(stretch, closing) }
+}
+
+spec fn is_accurate(stretch: Shortage, closing: Closing) -> Bool {
+  stretch.missing > 0
+    and stretch.end == closing.clock.time(stretch.end.minute)
+    and (stretch.start?.minute else closing.now) < stretch.end.minute
+    and (if stretch.start is some(start) {
+      start == closing.clock.time(start.minute) and start.minute > closing.now
+    })
+    and every minute: Int {
+      if stretch.includes(minute, closing.now) {
+        stretch.missing == missing(closing, closing.shifts.keys(), minute)
+      }
     }
 }
 
-spec fn includes(stretch: Shortage, minute: Int, now: Minute) -> Bool {
-  (stretch.start?.minute else now) <= minute < stretch.end.minute
+// ## Lemmas
+
+proof fn one_more(closing: Closing, people: [Text], done: Int, minute: Int) {
+  require 0 <= done < people.size
+  claim people[..done + 1].count(id => is_free(closing, id, minute))
+    == people[..done].count(id => is_free(closing, id, minute))
+      + Int(is_free(closing, people[done], minute))
+}
+
+// Each job takes one person at most from the stations.
+proof fn jobs_take_one_each(closing: Closing, crew: [Text], plan: [Placement], minute: Int) {
+  require crew.all_distinct(id => id)
+  claim crew.count(id => is_free(closing, id, minute) and not is_cleaning(plan, id, minute))
+    >= crew.count(id => is_free(closing, id, minute)) - planner.cleaning(plan, minute)
+
+  if plan.size > 0 {
+    spec (rest, placed) = (plan[..plan.size - 1], plan[plan.size - 1])
+    jobs_take_one_each(closing, crew, rest, minute)
+    prove every id: Text {
+      is_cleaning(plan, id, minute)
+        == (is_cleaning(rest, id, minute)
+          or (placed.is_planned_for(minute) and placed.slot?.worker.id == id))
+    }
+
+    if placed.is_planned_for(minute)
+        and any at in 0..crew.size { placed.slot?.worker.id == crew[at] } {
+      spec at = crew.find_where(id => placed.slot?.worker.id == id) else never
+      count_differs_at(
+        crew,
+        at,
+        id => is_free(closing, id, minute) and not is_cleaning(plan, id, minute),
+        id => is_free(closing, id, minute) and not is_cleaning(rest, id, minute),
+      )
+    } else {
+      count_same(
+        crew,
+        id => is_free(closing, id, minute) and not is_cleaning(plan, id, minute),
+        id => is_free(closing, id, minute) and not is_cleaning(rest, id, minute),
+      )
+    }
+  }
+}
+
+pub proof fn spare_keeps_cover(closing: Closing, plan: [Placement], extras: [Int]) {
+  require every ahead, extra in extras {
+    extra == -missing(closing, closing.shifts.keys(), closing.now + ahead)
+      and planner.cleaning(plan, closing.now + ahead) <= max(0, extra)
+  }
+
+  require every minute: Int {
+    minute < closing.now + extras.size or needed(closing, minute) == 0
+  }
+
+  require every placed in plan {
+    if placed.slot is some(slot) { slot.start >= closing.now }
+  }
+
+  claim is_kept(closing, plan)
+
+  prove every minute: Int {
+    if any placed in plan { placed.is_planned_for(minute) } {
+      needed(closing, minute) <= closing.shifts.keys().count(id => {
+        is_free(closing, id, minute) and not is_cleaning(plan, id, minute)
+      })
+    }
+  } by {
+    jobs_take_one_each(closing, closing.shifts.keys(), plan, minute)
+  }
 }

@@ -171,12 +171,12 @@ pub fn verdict(closing: Closing, plan: [Placement], person_id: Str) -> Verdict {
   // there's none.
   claim if result is :free_at(time) {
     time == closing.clock.time(time.minute)
-      and is_break(closing, person_id, time.minute)
+      and is_later_try(closing, person_id, time.minute)
       and can_go(closing, person_id, time.minute)
   }
 
   claim every minute: Minute {
-    if is_break(closing, person_id, minute) and can_go(closing, person_id, minute) {
+    if is_later_try(closing, person_id, minute) and can_go(closing, person_id, minute) {
       result is not :needed and (if result is :free_at(time) { time.minute <= minute })
     }
   }
@@ -195,7 +195,7 @@ pub fn verdict(closing: Closing, plan: [Placement], person_id: Str) -> Verdict {
   last_closing = closings.max() else closing.now
   for minute in closing.now..leaves {
     invariant every tried in closing.now..minute {
-      not ((tried == closing.now or is_break(closing, person_id, tried))
+      not ((tried == closing.now or is_later_try(closing, person_id, tried))
         and can_go(closing, person_id, tried))
     }
 
@@ -271,7 +271,7 @@ spec fn is_spare(closing: Closing, person_id: Str, minute: Minute) -> Bool {
 }
 
 // Whether that minute is one of the later times that are tried, before they're due to leave.
-spec fn is_break(closing: Closing, person_id: Str, minute: Minute) -> Bool {
+spec fn is_later_try(closing: Closing, person_id: Str, minute: Minute) -> Bool {
   closing.leaves(person_id) is some(leaves)
     and closing.now < minute < leaves
     and (ends_a_job(closing.plan(), person_id, minute)

@@ -56,16 +56,27 @@ pub fn plan(tasks: [Task], workers: [Worker], spare: [Int], now: Minute) -> List
   queue = tasks.sorted_by(task => turn(task, workers))
   for done, task in queue {
     invariant placements.map(placed => placed.task) == queue[..done]
+    invariant every ahead, extra in spare {
+      room[ahead] == extra - cleaning(placements, now + ahead) and room[ahead] >= min(0, extra)
+    }
 
     slot = soonest_slot(task, workers, placements, room, now)
-    if slot is some(taken) and not task.is_under_way {
-      for ahead in taken.start - now..min(taken.end - now, room.size) { room[ahead] -= 1 }
-    }
+    if slot is some(taken) and not task.is_under_way { take_room(edit room, taken, now) }
 
     placements.push(Placement { task, slot })
   }
 
   placements
+}
+
+fn take_room(edit room: List<Int>, slot: Slot, now: Minute) {
+  proved require slot.start >= now
+  claim room.size == (old room).size
+  claim every ahead, extra in old room {
+    room[ahead] == if slot.start <= now + ahead < slot.end { extra - 1 } else { extra }
+  }
+
+  for ahead in slot.start - now..min(slot.end - now, room.size) { room[ahead] -= 1 }
 }
 
 // Whether someone who may do this task has a gap for it among those placed, leaving cover aside.
