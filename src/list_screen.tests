@@ -1,7 +1,7 @@
 // The closing list, through the page.
 import test_tabs { BrowserTab, css }
 import server/scenarios { becomes_true, wait }
-import ./helpers { open_kitchen, texts, wait_until }
+import ./helpers { kitchen_with_oven_taking, open_kitchen, texts, wait_until }
 import ./main { play }
 import ./work
 
@@ -32,6 +32,17 @@ test "the list shows each station, and who has each job" with test_tabs {
     tab.click("Give back Brush oven")
     tab.click("Scrape dough table")
     expect tab.is_visible("2 of 4 jobs done") and tab.is_visible("Claim Brush oven")
+  })
+}
+
+test "someone who is needed for cover is told why they can't start" with test_tabs {
+  play(() => {
+    tab = kitchen_with_oven_taking(2).ann.client.open_tab("/list")
+    tab.click("Start Scrape dough table")
+    expect tab.is_visible(
+      "“Scrape dough table” can't start now, since the kitchen would be short of cover."
+    )
+    expect texts(tab, ".job-status")[0] == "Planned for Ann · 10:00 PM"
   })
 }
 
