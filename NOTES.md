@@ -52,7 +52,7 @@ In each minute from now, the kitchen needs the sum of the numbers of the station
 - The first list's form also sets the time zone, but only if it does start the list.
 - A past night shows its ticks in the time zone that the kitchen had when that night ended.
 - A past night shows the names that people had when it ended, and tonight's list shows a new name at once. A night that ended before former names were saved has the names that it showed at that upgrade.
-- When the clocks change, a time that comes twice means the first, and one that's skipped means the jump. So during the repeated hour, a leaving time in it is refused as past, a station that closes in it counts as closed, and someone whose last job ends in it is shown as needed.
+- When the clocks change, a time that comes twice means the first, and one that's skipped means the jump. So during the repeated hour, a leaving time in it is refused as past, a station that closes in it counts as closed, someone whose last job ends in it is shown as needed, and cover is tested from the first of the two times.
 - A station takes from 0 to 9 people to run, and nobody is named for one. A new station's form begins at 1, and one that was saved before there were numbers has 0. The typical list has 1 for Make line, Counter and Oven, and otherwise 0.
 - Each short stretch is shown above the cards and on the timeline, with its start, its end and how many are missing. A new one begins wherever that number changes, and one that has begun runs from "now". The timeline reaches every stretch, and every station in use that needs people, even if no job is planned.
 - Of the claimed jobs that aren't under way, those of whoever leaves first are placed first.
@@ -73,7 +73,7 @@ In each minute from now, the kitchen needs the sum of the numbers of the station
 - A manager can remove a job that's claimed or ticked off, and the past night then has no record of it.
 - Giving a station another closing time takes back its early close, and changing its number doesn't.
 - A new list is empty, a typical kitchen's, or a copy of an earlier night's. A copy keeps the stations' numbers, and leaves out the crew, claims, ticks, early closes and jobs marked "tonight only".
-- Someone "can go" if no job that fits would stop fitting, while everyone else stays. That's tested twice: on the night as it is, and as it would be with every stuck claim freed at once. The third test is for cover, on the night as it is, and a card says that its person is needed for cover if going now would fail it.
+- Someone "can go" if no job that fits would stop fitting, while everyone else stays. That's tested twice: on the night as it is, and as it would be with every stuck claim freed at once. They also have to pass the test for cover, on the night as it is, and a card says that its person is needed for cover if going now would fail that. A stretch that's over by then doesn't keep them.
 - The times that are tried are now, the end of each of their jobs in either plan, each closing of a station that needs people, and each quarter hour on the clock until the last of those. So some earlier minute might do too.
 - A preview names each job that fails either of the first two tests, and lists every short stretch that there would be. If any test fails, it doesn't say that the person can be spared. Those jobs and stretches are part of the outcome that's confirmed, though a stretch may begin or end while the manager decides.
 - While any claim is stuck, a line above the cards says so. The claim isn't freed, and the plan that's shown doesn't change.

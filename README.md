@@ -1,6 +1,6 @@
 # Who Can Go Home
 
-A pizza kitchen's closing list that shows who can leave early. A manager enters the stations, when each closes, and its jobs. The crew say when they leave, claim jobs and tick them off, and the app places the rest with whoever can finish them first. Before sending someone home, the manager sees who would inherit their jobs and what wouldn't fit. NOTES.md has the rules, and any question that's open.
+A pizza kitchen's closing list that shows who can leave early. A manager enters the stations, when each closes, how many people it takes to run, and its jobs. The crew say when they leave, claim jobs and tick them off, and the app places the rest with whoever can finish them first, while keeping enough people on the stations that are still in use. Before sending someone home, the manager sees who would inherit their jobs, what wouldn't fit, and when the kitchen would be short. NOTES.md has the rules, and any question that's open.
 
     ADMIN_EMAIL=you@example.com ADMIN_PASSWORD=a-long-password stet run --watch
 
@@ -10,23 +10,28 @@ Open http://127.0.0.1:8081, sign in as that owner, and start tonight's list. Inv
     stet test --thorough --scripts
 
 ## What's proved
-Of the board that the server sends, from the saved rows on (src/board.stet, src/schedule.stet, src/closing.stet and src/planner.stet):
+Of the board that the server sends, from the saved rows on (src/board.stet, src/schedule.stet, src/closing.stet, src/cover.stet and src/planner.stet):
 - Every one of tonight's jobs is listed once, as done, placed or unplaced, just as the plan has it. The plan is made from all of tonight's stations, jobs and leaving times, and no others.
 - No job is planned before its station closes, before its own earliest time or in the past, or runs past its person's leaving time.
 - A claimed job is never placed with anyone else, and the plan gives nobody two jobs at once. It doesn't count on someone while they're on a started job, even one that doesn't fit.
 - A job that's under way is given its minutes less those since it was started, and at least one. Any other job, such as one that had to stop, is given all its minutes.
-- Jobs that are under way are placed first, then other claimed jobs, and then the rest in order of availability, with the longer first in a tie.
-- When a job's turn comes, nobody could finish it sooner, and it's only left unplaced if nobody who may do it has a gap. Some other order might still fit more jobs.
+- Jobs that are under way are placed first, then other claimed jobs, with those of whoever leaves first ahead, and then the rest in order of availability, with the longer first in a tie.
+- In every minute in which the plan has a job that isn't under way, enough people are left to run the stations that are in use. Nobody is counted who has left, is on a planned job, or is on one that's under way, whether or not that fits.
+- When a job's turn comes, nobody could finish it sooner and keep enough cover, and it's only left unplaced if nobody who may do it has a gap that does. Some other order might still fit more jobs.
+- Every short minute from now on is in a listed stretch, whoever asks, and each minute of a stretch is short by just the number that it gives.
+- Someone is marked as needed for cover exactly when a minute between now and their leaving time would be short without them.
 
 Of who can go home (src/leaving.stet):
-- Someone who is still there can go now exactly when every job that fits would still fit without them, both on the night as it is and with every stuck claim freed. That frees just the claims whose jobs are unfinished and don't fit.
-- Otherwise they can go at the first end of one of their jobs, in either of those plans, at which that's so. They're only needed to the end if there's none before they leave. No other times are tried.
+- Nobody is told that they can go at a time if any minute from then until they're due to leave would be short without them.
+- Someone who is still there can go now exactly when no such minute would be short, and every job that fits would still fit without them, both on the night as it is and with every stuck claim freed. That frees just the claims whose jobs are unfinished and don't fit.
+- Otherwise they can go at the first of these times at which that's so: the ends of their jobs in either of those plans, each closing of a station that needs people, and each quarter hour until the last of those closings. They're only needed to the end if there's none before they leave. No other times are tried.
 
 Of sending someone home (src/send_home.stet):
 - A preview's plan keeps all the rules above. It lists every job that would change hands or wouldn't fit, and no others, and the time that it says it's for is the one that would be saved.
 - Its outcome also has just the jobs that would fit with the stuck claims freed, but not if the person then left at that time.
+- Its outcome lists every short minute that there would be, and no others. The preview says whether any from that time until the person was due to leave would be short without them.
 - The person loses just a started job that they couldn't finish, and the claims that still wouldn't fit without it. No job is dropped, and nobody else's claims or leaving time change.
-- A manager's confirmation is accepted exactly when a new preview would give the same outcome: the person's leaving time so far, who would inherit what, what wouldn't fit, and what would be lost with the stuck claims freed. It then saves just that new preview's leaving times and jobs. The jobs' planned times aren't part of the outcome, since they move with every minute.
+- A manager's confirmation is accepted exactly when a new preview would give the same outcome: the person's leaving time so far, who would inherit what, what wouldn't fit, what would be lost with the stuck claims freed, and the short stretches, leaving out their minutes that have passed. It then saves just that new preview's leaving times and jobs. The jobs' planned times aren't part of the outcome, since they move with every minute.
 
 Of every change that the server saves (src/state.stet):
 - Only a manager can change a job that someone else has claimed or ticked off, or put one in someone else's name.
@@ -43,19 +48,20 @@ Of every change that the server saves (src/state.stet):
 Stopping those jobs keeps their claims, and changes no other job.
 
 ### Where the proofs stop
-- They take the kitchen's clock at its word: which night it is, and which minute a time on the wall means.
+- They take the kitchen's clock at its word: which night it is, which minute a time on the wall means, and that its quarter hours are UTC's.
 - They end at what the server sends, and of that they leave out people's names, the list of stations, the timeline's marks, which boxes can be ticked, the times shown for a tick and for a job's earliest start, who is marked as sent home, the time that the leaving form begins from, and the reason that's given for an unplaced job.
 - They're about calls that return, and assume that Stet's store works as it says.
 - The rules about changes don't cover rows that an earlier release saved.
 
 ## What's only tested
 - The kitchen's clock, including every night of 2027 on which any zone's clocks change.
-- The other ties, such as which of two people gets a job, and the order among claimed jobs. Drawn and crowded nights are compared with a plain model (src/plain_night.tests), which also checks who can go, and what would be lost with the stuck claims freed.
+- The other ties, such as which of two people gets a job, and the rest of the order among claimed jobs. Drawn, crowded and busy nights are compared with a plain model (src/plain_night.tests), which also checks the short minutes, which unplaced jobs are put down to cover, who can go, and what would be lost with the stuck claims freed.
+- That neighboring minutes which are equally short make one stretch.
 - That the rows saved by sending someone home are read back in the same order, so that ties fall as they did in the preview.
 - That a change which leaves a started job available doesn't interrupt it. Drawn series of changes are compared with a plain model.
 - That a past night picks the right one of the saved names, everywhere that it shows one. Drawn series of renames and nights are compared with a plain record (src/past_names.tests).
-- That nobody can claim, start or be assigned a job that they have no time for.
-- That other valid requests are accepted, every other refusal, the history, and the whole page, including that it draws every unplaced job, the line about stuck claims, and when a preview says that someone can be spared. The scenes include stale screens, forms that stay open while the night changes, races, lost replies and crashes.
+- That nobody can claim, start or be assigned a job that they have no time for, or that would push out someone else's claim, and that no job starts if one of its minutes would be short. These refusals are compared with the plain model too.
+- That other valid requests are accepted, every other refusal, the history, and the whole page, including that it draws every unplaced job, every short stretch, each station's number, the line about stuck claims, and when a preview says that someone can be spared. The scenes include stale screens, forms that stay open while the night changes, races, lost replies and crashes.
 - That someone who has signed out or been disabled is refused by every route that needs an account.
 - That only managers can learn an email address. One scene is played with two addresses, and what crew and visitors are sent has to be the same.
 
@@ -65,7 +71,7 @@ That a job's station exists, that a station with jobs isn't removed, and that on
 No table is private, since everyone in the kitchen may see all of them. Email addresses are kept with the accounts. Any owner can demote or disable another.
 
 ## Finding your way
-Start at src/state.stet for the data and its rules, and src/planner.stet for the plan. src/access.stet says who may do what, and the files that src/routes.stet lists are what the page calls. The page starts in site/src/app.stet.
+Start at src/state.stet for the data and its rules, src/planner.stet for the plan, and src/cover.stet for who is left on the stations. src/access.stet says who may do what, and the files that src/routes.stet lists are what the page calls. The page starts in site/src/app.stet.
 
 The page uses Stet's look, icons, avatars, dialogs, menus, toasts, tooltips, combobox and data table. It leaves out extra/sortable, because the planner decides the order of the jobs, and a menu is easier than a drag with wet hands. It leaves out tabs too, since each screen has an address. The timeline is drawn by hand, as there's no part for charts.
 
