@@ -1,7 +1,7 @@
 # Notes
 
 ## Open questions
-**Should a preview outlast a minute in which a job that's running over keeps the kitchen short?** It doesn't. Such a job is always taken to need one more minute, so the stretch that it causes ends a minute later each time, and the manager has to press again. Accepting it would confirm a short minute that the preview never showed.
+There are none.
 
 ## Rules that must always hold
 
@@ -37,13 +37,18 @@ In each minute from now, the kitchen needs the sum of the numbers of the station
 ### The list
 - Only a manager can reassign, or otherwise change, a job that someone else has claimed or ticked off.
 - Crew can't claim a job in someone else's name, or set someone else's leaving time.
-- Only a manager can change the stations, including how many people each takes, or what a job is.
+- Only a manager can change the stations, including how many people each takes, or what a job is, including its usual person.
 - Nobody ever has two started jobs on a night's list.
 - An unfinished job is only ever claimed by someone on the crew.
 - A job can't be ticked off while its station is still in use, since the station would get dirty again. A manager can close the station early.
 - A manager may send someone home when a job then wouldn't fit or the kitchen would be short, after seeing which and when. The job stays on the list as unplaced.
 - Sending someone home does what its preview showed. If the outcome has changed since, nothing is saved.
 - A night that's over never changes, and that includes its names.
+
+### Usual people
+- Nobody is ever kept from joining the crew because of a usual job.
+- Someone who joins gets each of their usual jobs that they can have when its turn comes, and no other job.
+- With no usual people, every answer is as it would be without this feature.
 
 ## Other rules
 - A night runs from 6:00 AM to 6:00 AM in the kitchen's time zone, so 12:30 AM comes after 11:00 PM.
@@ -53,7 +58,7 @@ In each minute from now, the kitchen needs the sum of the numbers of the station
 - A past night shows its ticks in the time zone that the kitchen had when that night ended.
 - A past night shows the names that people had when it ended, and tonight's list shows a new name at once. A night that ended before former names were saved has the names that it showed at that upgrade.
 - When the clocks change, a time that comes twice means the first, and one that's skipped means the jump. So during the repeated hour, a leaving time in it is refused as past, a station that closes in it counts as closed, someone whose last job ends in it is shown as needed, and cover is tested from the first of the two times.
-- A station takes from 0 to 9 people to run, and nobody is named for one. A new station's form begins at 1, and one that was saved before there were numbers has 0. The typical list has 1 for Make line, Counter and Oven, and otherwise 0.
+- A station takes from 0 to 9 people to run, and nobody is named for one. A new station's form begins at 1, and one that was saved before there were numbers has 0. The typical list has 1 for Make line, Counter and Oven, and otherwise 0. Everyone sees each station's number on the Closing list.
 - Each short stretch is shown above the cards and on the timeline, with its start, its end and how many are missing. A new one begins wherever that number changes, and one that has begun runs from "now". The timeline reaches every stretch, and every station in use that needs people, even if no job is planned.
 - Of the claimed jobs that aren't under way, those of whoever leaves first are placed first.
 - An unplaced job's reason names cover if, when its turn came, there was a gap for it but for cover.
@@ -72,10 +77,16 @@ In each minute from now, the kitchen needs the sum of the numbers of the station
 - A claimed job counts as its claimer's work even when a manager ticks it off. Anyone who is signed in can tick off a free job, whether or not they're on the crew.
 - A manager can remove a job that's claimed or ticked off, and the past night then has no record of it.
 - Giving a station another closing time takes back its early close, and changing its number doesn't.
-- A new list is empty, a typical kitchen's, or a copy of an earlier night's. A copy keeps the stations' numbers, and leaves out the crew, claims, ticks, early closes and jobs marked "tonight only".
+- A job may have a usual person, who can be anyone whose account isn't disabled, on the crew or not, even if they're only invited. Everyone sees it with the job tonight, as "Usually Cy", and a past night doesn't show it. The typical list has nobody, and nor has a job that was saved before there were usual people.
+- Disabling an account, or withdrawing an invitation, leaves that person's name on tonight's jobs, and those jobs can still be edited.
+- When someone joins the crew, by entering their leaving time or by a manager adding them, their unfinished usual jobs become ordinary claims of theirs. That happens again if they drop out and come back.
+- Those jobs are tried one at a time, in the order in which the plan places free jobs. Each is left as it is if they couldn't then claim it by hand: someone else has claimed it, they've no time for it, they're needed for cover, or it would push out another claim. That's so even if a manager adds them.
+- Only joining claims a usual job. Changing a leaving time or a job's usual person claims nothing and frees nothing, and the plan treats a free job like any other.
+- A new list is empty, a typical kitchen's, or a copy of an earlier night's. A copy keeps the stations' numbers, and each job's usual person unless their account is disabled or withdrawn by then. It leaves out the crew, claims, ticks, early closes and jobs marked "tonight only".
 - Someone "can go" if no job that fits would stop fitting, while everyone else stays. That's tested twice: on the night as it is, and as it would be with every stuck claim freed at once. They also have to pass the test for cover, on the night as it is, and a card says that its person is needed for cover if going now would fail that. A stretch that's over by then doesn't keep them.
 - The times that are tried are now, the end of each of their jobs in either plan, each closing of a station that needs people, and each quarter hour on the clock until the last of those. So some earlier minute might do too.
 - A preview names each job that fails either of the first two tests, and lists every short stretch that there would be. If any test fails, it doesn't say that the person can be spared. Those jobs and stretches are part of the outcome that's confirmed, though a stretch may begin or end while the manager decides.
+- A preview doesn't outlast a minute in which a job that's running over keeps the kitchen short. The stretch then ends a minute later, so the manager has to press again.
 - While any claim is stuck, a line above the cards says so. The claim isn't freed, and the plan that's shown doesn't change.
 - Someone with nothing planned can be "needed to the end", if sending them home would free a stuck claim that pushes out another job. Their card agrees with the preview, and the line about stuck claims points to the cause.
 - Someone can be sent home now or at a later time. They put down a started job that they couldn't finish, keep the claims that then fit, and the rest go back to the plan. Those who inherit a job haven't claimed it, so it can move again.
