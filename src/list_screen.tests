@@ -1,7 +1,7 @@
 // The closing list, through the page.
 import test_tabs { BrowserTab, css }
 import server/scenarios { becomes_true, wait }
-import ./helpers { kitchen_with_oven_taking, open_kitchen, texts, wait_until }
+import ./helpers { kitchen_with_oven_taking, open_kitchen, set_people, texts, wait_until }
 import ./main { play }
 import ./work
 
@@ -32,6 +32,17 @@ test "the list shows each station, and who has each job" with test_tabs {
     tab.click("Give back Brush oven")
     tab.click("Scrape dough table")
     expect tab.is_visible("2 of 4 jobs done") and tab.is_visible("Claim Brush oven")
+  })
+}
+
+test "the list shows how many people each station takes, even once it has closed" with test_tabs {
+  play(() => {
+    k = kitchen_with_oven_taking(1)
+    tab = k.ann.client.open_tab("/list")
+    expect texts(tab, ".headcount") == ["Takes 0 people to run", "Takes 1 person to run"]
+    set_people(k.maria, "Dough table", 2)
+    wait(2s)
+    expect texts(tab, ".headcount") == ["Takes 2 people to run", "Takes 1 person to run"]
   })
 }
 

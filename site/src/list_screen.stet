@@ -58,6 +58,7 @@ view StationCard(station: ListedStation, board: Board, on.edit_job: Text) {
       }
       if @is_manager { <StationMenu station={station}/> }
     </header>
+    <small class="muted headcount">{wording.takes(station.details.people)}</small>
     if @jobs.is_empty() { <p class="muted">"Nothing to do here."</p> }
     <ul class="jobs">
       for job in @jobs {

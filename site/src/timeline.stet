@@ -47,7 +47,7 @@ pub view Timeline(title: Str, schedule: Schedule, marked: [Text] = []) {
 }
 
 view StationLane(station: ListedStation, hue: Int, span: Span) {
-  live takes: Text = "Takes {station.details.people.with_noun("person", "people")} to run"
+  live takes = wording.takes(station.details.people)
 
   <div class="lane station-lane tone-{hue}">
     <span class="label">{station.details.name}</span>

@@ -9,6 +9,8 @@ pub fn during(stretch: Shortage) -> Text {
   "from {stretch.start.map(clock) else "now"} to {clock(stretch.end)}"
 }
 
+pub fn takes(people: Int) -> Text { "Takes {people.with_noun("person", "people")} to run" }
+
 pub fn work(minutes: Int) -> Text {
   if minutes < 60 { return "{minutes} min" }
   if minutes % 60 == 0 { "{minutes / 60} h" } else { "{minutes / 60} h {minutes % 60} min" }
