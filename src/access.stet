@@ -1,12 +1,15 @@
 // Who may do what. An export that takes `Staff` is only for managers, and the rest ask here.
 import calls
 import time { Date }
-import server/backend { User }
+import server/backend { Tx, User }
 import ./account
 import ./roles { Role }
 import ./state { Job, Shift, State, Station }
 
 pub fn is_manager(user: User) -> Bool { user.role >= Role.manager.rank() }
+
+// This is false once their account is disabled, or their invitation is withdrawn.
+pub fn works_here(tx: Tx, person_id: Str) -> Bool { tx.members.get(person_id)?.disabled == false }
 
 // The date of the only list that can be changed.
 pub fn tonight(db: State, now: Moment) -> Date {

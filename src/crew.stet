@@ -25,7 +25,7 @@ export query not_on_crew(_manager: Staff, now: Now) -> List<Person> {
 export mutation add(user: User, edit db: State, edit tx: Tx, person_id: Text, leaves: TimeOfDay) {
   date = access.tonight(db, tx.now)
   access.check_may_schedule(user, person_id)
-  if tx.members.get(person_id)?.disabled != false {
+  if not access.works_here(tx, person_id) {
     fail calls.not_found("That person doesn't work here any more.")
   }
 

@@ -9,7 +9,7 @@ import ./jobs
 import ./kitchen_clock { at }
 import ./nights
 import ./people { invited }
-import ./schedule { ListedStation }
+import ./schedule { ListedJob, ListedStation }
 import ./state { Headcount, JobDetails, StationDetails }
 import ./stations
 import ./roles
@@ -103,6 +103,17 @@ pub fn add_job(
 ) -> Text {
   details = JobDetails { name, station_id, minutes, not_before: not_before.map(at) }
   manager.client.send(Server.jobs.add(details))
+}
+
+pub fn job_with_id(viewer: Person, id: Str) -> ListedJob {
+  shown = viewer.client.send(Server.board.tonight()) else panic("there's no list")
+  shown.schedule.jobs.first_where(it => it.id == id) else panic("it isn't there")
+}
+
+pub fn set_usual(by: Person, job_id: Str, usual_person_id: Text?) {
+  saved = job_with_id(by, job_id).details
+  change = Edit.of(saved, JobDetails { ..saved, usual_person_id })
+  _ = by.client.send(Server.jobs.update(job_id, change))
 }
 
 pub fn move_leaving(by: Person, person: Person, from: Str, to: Str) {

@@ -55,6 +55,7 @@ test "every form keeps what's typed in it while the night changes behind it" wit
       form("/", ["Add someone"], "Leaves at", "23:45"),
       form("/", [], "I leave at", "23:45"),
       form("/list", ["Options for Mop", "Edit job"], "Job", "Sweep"),
+      form("/list", ["Options for Mop", "Edit job"], "Usually done by", k.ann.id),
       form("/list", ["Add a job to Oven"], "Job", "Sweep"),
       form("/list", ["Options for Oven", "Edit station"], "Station", "Grill"),
       form("/list", ["Options for Oven", "Edit station"], "People to run it", "4"),

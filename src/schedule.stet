@@ -26,6 +26,7 @@ pub data ListedJob {
   ready: Time,
   is_available: Bool,
   holder: Person?,
+  usual_person: Person?,
   status: Status,
   may_tick: Bool,
 }
@@ -100,6 +101,7 @@ fn listed_jobs(closing: Closing, plan: [Placement], db: State, user: User) -> Li
     ready: closing.clock.time(closing.ready(job)),
     is_available: closing.ready(job) <= closing.now,
     holder: job.holder.map(holder => Person(db, holder)),
+    usual_person: job.details.usual_person_id.map(usual => Person(db, usual)),
     status: status_of(closing, db, plan, job, plan.first_where(placed => placed.task.id == id)),
     may_tick: access.may_tick(user, job),
   })

@@ -39,6 +39,7 @@ pub data JobDetails {
   minutes: Minutes,
   not_before: TimeOfDay? = none,
   is_one_off: Bool = false,
+  usual_person_id: Text? = none,  // who claims it by joining the crew
 }
 
 pub type Progress = waiting | started(at: Moment) | done(by: Text, at: Moment)

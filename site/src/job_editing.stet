@@ -4,7 +4,9 @@ import editing { Draft }
 import icons { Icon }
 import widgets/dialog { Dialog }
 import widgets/menus { Menu, MenuItem }
+import ../../src/crew { Person }
 import ../../src/jobs
+import ../../src/people
 import ../../src/schedule { ListedJob, ListedStation, Schedule }
 import ../../src/state { JobDetails }
 import ../../src/work
@@ -88,13 +90,17 @@ view EditJobDialog(job: ListedJob, stations: [ListedStation], on.close) {
       }
     >
       <h2>"Edit a job"</h2>
-      <JobFields job={edit @draft} stations={stations}/>
+      <JobFields job={edit @draft} stations={stations} saved_usual={job.usual_person}/>
       <FormButtons submit="Save" on.cancel={on.close()}/>
     </form>
   </Dialog>
 }
 
-view JobFields(edit job: Draft<JobDetails>, stations: [ListedStation]) {
+view JobFields(
+  edit job: Draft<JobDetails>,
+  stations: [ListedStation],
+  saved_usual: Person? = none,
+) {
   <Field label="Job" value={edit @job.name} required autofocus/>
   <Field label="Minutes" inputmode="numeric" value={edit @job.minutes} required/>
   <label>
@@ -114,5 +120,29 @@ view JobFields(edit job: Draft<JobDetails>, stations: [ListedStation]) {
       <small>"Leave this blank if it can start as soon as its station closes."</small>
     </label>
   </div>
+  <UsualPersonField id={edit @job.usual_person_id} saved={saved_usual}/>
   <label><input type="checkbox" checked={edit @job.is_one_off}/>"Tonight only"</label>
+}
+
+// Whoever is saved is offered even if they've since been disabled, so that the form can be sent.
+view UsualPersonField(edit id: Draft<Text?>, saved: Person?) {
+  live everyone = Server.people.list()
+  live offered = {
+    var choices = (@everyone else [])
+      .filter(person => not person.is_disabled and saved?.id != person.id)
+      .map(person => Person { id: person.id, name: person.name })
+    if saved is some(person) { choices.push(person) }
+    choices.sorted_by(person => person.name)
+  }
+
+  <div>
+    <label>
+      "Usually done by"
+      <select aria-label="Usually done by" value={edit @id}>
+        <option value="">"Nobody in particular"</option>
+        for person in @offered { <option value={person.id}>{person.name}</option> }
+      </select>
+      <small>"It becomes their claim when they join the crew, if it's free and fits."</small>
+    </label>
+  </div>
 }

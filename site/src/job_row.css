@@ -7,7 +7,7 @@
 .what { flex: 1; min-width: 0; overflow-wrap: anywhere }
 .what p { margin: 0 }
 .job-name { font-weight: 550 }
-.length { display: inline-block; font-size: .85em }
+.length, .usual { display: inline-block; font-size: .85em }
 .done .job-name { color: var(--muted-foreground); font-weight: 400; text-decoration: line-through }
 
 .job-status { display: block; color: var(--muted-foreground) }

@@ -26,6 +26,10 @@ pub view JobRow(job: ListedJob, board: Board, children: view()) {
         <span class="job-name">{job.details.name}</span>
         " "
         <span class="muted length">{terms(job.details)}</span>
+        if job.usual_person is some(person) {
+          " "
+          <span class="usual">"Usually {person.name}"</span>
+        }
       </p>
       <JobStatus job={job} now={board.schedule.now.minute}/>
     </div>
