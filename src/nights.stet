@@ -3,6 +3,7 @@ import calls
 import time { Date }
 import tzdata
 import server/backend { Now, Staff, Tx }
+import ./access
 import ./kitchen_clock { KitchenClock }
 import ./state { Job, JobDetails, Night, State, Station }
 import ./typical_list
@@ -35,21 +36,27 @@ export mutation start(
   stations: List<StationOutline> = match source {
     :blank => []
     :typical => typical_list.stations()
-    :night(earlier) => outline_of(db, earlier)
+    :night(earlier) => outline_of(db, tx, earlier)
   }
 
   add_stations(edit db, edit tx, date, stations)
   db.nights.put(date, Night { started_by: manager.id })
 }
 
-fn outline_of(db: State, date: Date) -> List<StationOutline> {
+fn outline_of(db: State, tx: Tx, date: Date) -> List<StationOutline> {
   if not db.nights.has(date) { fail calls.not_found("There's no list for that night.") }
 
-  usual_jobs =
+  var kept_jobs =
     db.jobs.all().under(date).map(row => row.value().details).filter(job => not job.is_one_off)
+  for edit job in kept_jobs {
+    if job.usual_person_id is some(id) and not access.works_here(tx, id) {
+      job.usual_person_id = none
+    }
+  }
+
   db.stations.all().under(date).map(row => StationOutline {
     details: row.value().details,
-    jobs: usual_jobs.filter(job => job.station_id == row.key().1),
+    jobs: kept_jobs.filter(job => job.station_id == row.key().1),
   })
 }
 

@@ -1,12 +1,13 @@
-// Setting a job's usual person, and who sees it.
+// Setting a job's usual person, who sees it, and what a copied list keeps.
 import calls { Edit }
 import test_tabs { BrowserTab }
-import server/scenarios { wait }
+import server/scenarios { kill, wait }
 import ./account
 import ./board { plan_seen_by }
-import ./helpers { Person, hire, job_with_id, open_kitchen, set_usual, texts, wait_until }
+import ./helpers { Kitchen, Person, hire, job_with_id, open_kitchen, set_usual, texts, wait_until }
 import ./jobs
 import ./main { play }
+import ./nights
 import ./people
 import ./state { JobDetails }
 
@@ -116,5 +117,61 @@ test "a past night doesn't show usual people" with test_tabs {
     wait_until("20:00")
     shown = k.ann.client.open_tab("/nights/2027-03-01").screen()
     expect shown.contains("Mop") and not shown.contains("Cy") and not shown.contains("Usually")
+  })
+}
+
+// Restarts the server, and returns the Closing list that Maria copies the next evening.
+pub fn copied_next_evening(k: Kitchen) -> BrowserTab {
+  kill()
+  scenarios.start([])
+  wait_until("20:00")
+  tab = k.maria.client.open_tab("/list")
+  tab.click("Start tonight's list")
+  tab
+}
+
+test "a copy keeps each usual person, unless their account is disabled by then" with test_tabs {
+  play(() => {
+    (cy, k) = (hire("Cy", :crew), open_kitchen())
+    set_usual(k.maria, k.dough, k.ann.id)
+    set_usual(k.maria, k.mop, cy.id)
+    changes: List<Bool> = each([], [true], [true, false])
+    for is_disabled in changes {
+      k.maria.client.send(Server.people.set_disabled(cy.id, is_disabled))
+    }
+
+    kept: List<Text> = if changes == [true] {
+      ["Usually Ann"]
+    } else {
+      ["Usually Ann", "Usually Cy"]
+    }
+
+    expect texts(copied_next_evening(k), ".usual") == kept
+    shown = (k.bo.client.send(Server.board.tonight()) else never).schedule
+    expect shown.crew.is_empty() and shown.jobs.size == 4
+    expect shown.jobs.all(job => job.holder is none)
+  })
+}
+
+test "a copy leaves out someone whose invitation was withdrawn" with test_tabs {
+  play(() => {
+    k = open_kitchen()
+    k.maria.client.send(Server.people.invite("Di", "di@example.com", :crew))
+    di = k.maria.client.send(Server.people.list()).first_where(it => it.name == "Di")?.id else never
+    set_usual(k.maria, k.mop, di)
+    k.maria.client.send(Server.people.withdraw(di))
+    expect job_with_id(k.ann, k.mop).usual_person?.name == "Di"
+
+    tab = copied_next_evening(k)
+    expect tab.is_visible("Mop") and texts(tab, ".usual").is_empty()
+  })
+}
+
+test "the typical list has no usual people" with test_tabs {
+  play(() => {
+    manager = hire("Maria", :manager).client
+    manager.send(Server.nights.start(:typical))
+    tab = manager.open_tab("/list")
+    expect texts(tab, ".job").size == 13 and texts(tab, ".usual").is_empty()
   })
 }
