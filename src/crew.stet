@@ -6,6 +6,7 @@ import ./access
 import ./account
 import ./kitchen_clock { minute_of }
 import ./state { database, Job, Shift, State }
+import ./usual_jobs
 
 pub data Person { key id: Text, name: Text }
 
@@ -35,6 +36,7 @@ export mutation add(user: User, edit db: State, edit tx: Tx, person_id: Text, le
 
   check_not_past(db, tx.now, leaves)
   db.shifts.put((date, person_id), Shift { leaves })
+  usual_jobs.claim_for(edit db, tx.now, person_id)
 }
 
 export mutation set_leaving(

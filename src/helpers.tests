@@ -116,6 +116,10 @@ pub fn set_usual(by: Person, job_id: Str, usual_person_id: Text?) {
   _ = by.client.send(Server.jobs.update(job_id, change))
 }
 
+pub fn add_to_crew(by: Person, person: Person, leaves: Str) {
+  by.client.send(Server.crew.add(person.id, at(leaves)))
+}
+
 pub fn move_leaving(by: Person, person: Person, from: Str, to: Str) {
   _ = by.client.send(Server.crew.set_leaving(person.id, Edit.of(at(from), at(to))))
 }

@@ -16,7 +16,7 @@ export mutation claim_job(user: User, edit db: State, now: Now, id: Text) {
   if job.holder == user.id { return }
 
   job.hand_to(user.id)
-  check_fits(db, now, id, job, user.id)
+  check_fits(db, Closing.tonight(db, now), id, job, user.id)
   db.jobs.put((date, id), job)
 }
 
@@ -45,7 +45,7 @@ export mutation assign(
   if job.holder == holder { return }
 
   job.hand_to(holder)
-  if holder is some(person_id) { check_fits(db, now, id, job, person_id) }
+  if holder is some(person_id) { check_fits(db, Closing.tonight(db, now), id, job, person_id) }
   db.jobs.put((date, id), job)
 }
 
@@ -60,7 +60,7 @@ export mutation start(user: User, edit db: State, now: Now, id: Text) {
   check_hands_are_free(db, date, user.id)
   job.holder = user.id
   job.progress = :started(now)
-  check_fits(db, now, id, job, user.id)
+  check_fits(db, Closing.tonight(db, now), id, job, user.id)
   db.jobs.put((date, id), job)
 }
 
@@ -112,9 +112,8 @@ fn check_hands_are_free(db: State, date: Date, person_id: Str) {
 // A claim keeps a job from everyone else, so it's refused unless its holder has time for it, as
 // well as for the jobs that they'd already claimed. Nor may it use up the cover that another
 // person's claim needs, unless the job is being taken from that person.
-fn check_fits(db: State, now: Moment, id: Str, job: Job, person_id: Str) {
+pub fn check_fits(db: State, take tonight: Closing, id: Str, job: Job, person_id: Str) {
   name = account.name_of(db, person_id)
-  var tonight = Closing.tonight(db, now)
   leaves =
     tonight.leaves(person_id) else fail calls.invalid("Enter a leaving time for {name} first.")
 

@@ -21,7 +21,7 @@ fn assigns(person: Person, id: Str, from: Text?, to: Text?) {
 pub fn check_assigning(db: State, now: Moment, id: Str, person_id: Str) {
   var job = access.job(db, db.clock(now).date, id)
   job.hand_to(person_id)
-  check_fits(db, now, id, job, person_id)
+  check_fits(db, Closing.tonight(db, now), id, job, person_id)
 }
 
 const anns = "Ann has claimed that job. Only a manager can reassign it."

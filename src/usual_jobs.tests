@@ -1,0 +1,189 @@
+import calls { Seen }
+import tasks
+import test_tabs
+import server/scenarios { kill, wait }
+import ./board { plan_seen_by }
+import ./crew
+import ./helpers {
+  Kitchen, Person, add_job, add_to_crew, hire, job_with_id, move_leaving, open_kitchen, set_people,
+  set_usual, station_named, texts, wait_until,
+}
+import ./kitchen_clock { at }
+import ./main { play }
+import ./usual_person { copied_next_evening }
+
+with scenarios
+
+// The usual kitchen, and Cy, who hasn't entered a leaving time.
+fn kitchen_with_cy() -> (Kitchen, Person) {
+  cy = hire("Cy", :crew)
+  (open_kitchen(), cy)
+}
+
+// The plan's lines for the jobs that someone has claimed.
+fn claimed(k: Kitchen) -> List<Text> {
+  shown = k.ann.client.send(Server.board.tonight()) else panic("there's no list")
+  shown.schedule.jobs.filter(job => job.holder is not none).map(board.describe)
+}
+
+fn crew_names(k: Kitchen) -> List<Text> {
+  (k.ann.client.send(Server.board.tonight()) else never).schedule.crew.map(it => it.name)
+}
+
+test "someone's usual job becomes their claim when they join, or are added" with test_tabs {
+  play(() => {
+    (k, cy) = kitchen_with_cy()
+    set_usual(k.maria, k.mop, cy.id)
+    if each(true, false) {
+      tab = cy.client.open_tab("/")
+      tab.type("I leave at", "23:30")
+      tab.click("Count me in")
+      expect texts(tab, ".mine .job-status") == ["Claimed by Cy · 10:15 PM"]
+    } else {
+      add_to_crew(k.maria, cy, "23:30")
+    }
+
+    expect claimed(k) == ["Mop: Cy 22:15-22:35"]
+    expect (k.bo.client.send(Server.board.tonight()) else never).verdicts.get(k.bo.id) == :free_now
+
+    set_usual(k.maria, k.mop, if each(true, false) { none } else { some(k.bo.id) })
+    expect claimed(k) == ["Mop: Cy 22:15-22:35"]
+  })
+}
+
+test "usual jobs are tried in order of availability, and only on joining" {
+  play(() => {
+    (k, cy) = kitchen_with_cy()
+    for id in [copy k.mop, copy k.oven] { set_usual(k.maria, id, cy.id) }
+    leaves = each("22:45", "22:40", "21:30")
+    add_to_crew(cy, cy, leaves)
+    expect crew_names(k) == ["Ann", "Bo", "Cy"]
+    match leaves {
+      "22:45" => expect claimed(k) == ["Brush oven: Cy 22:00-22:25", "Mop: Cy 22:25-22:45"]
+      "22:40" => {
+        expect claimed(k) == ["Brush oven: Cy 22:00-22:25"]
+        expect plan_seen_by(cy.client)[3] == "Mop: Bo 22:15-22:35"
+        move_leaving(cy, cy, "22:40", "23:30")
+        expect claimed(k) == ["Brush oven: Cy 22:00-22:25"]
+      }
+      else => expect claimed(k).is_empty()
+    }
+  })
+}
+
+test "of two usual jobs that are available together, the longer is tried first" {
+  play(() => {
+    (k, cy) = kitchen_with_cy()
+    for id in [copy k.mixer, copy k.dough] { set_usual(k.maria, id, cy.id) }
+    add_to_crew(cy, cy, "21:30")
+    expect claimed(k) == ["Scrape dough table: Cy 21:00-21:20"]
+    expect plan_seen_by(cy.client)[1] == "Wash mixer: Ann 21:00-21:15"
+  })
+}
+
+test "a job that doesn't fit is passed over, and the older of two equal ones is tried first" {
+  play(() => {
+    (k, cy) = kitchen_with_cy()
+    sweep = add_job(k.maria, "Sweep", station_named(cy, "Dough table").id, 15)
+    for id in [sweep, copy k.mixer, copy k.dough] { set_usual(k.maria, id, cy.id) }
+    add_to_crew(cy, cy, "21:15")
+    expect claimed(k) == ["Wash mixer: Cy 21:00-21:15"]
+  })
+}
+
+test "a usual claim is given back or reassigned like any other, and joining again renews it" {
+  play(() => {
+    (k, cy) = kitchen_with_cy()
+    set_usual(k.maria, k.mop, cy.id)
+    add_to_crew(cy, cy, "23:30")
+    cy.client.send(Server.work.give_back(k.mop))
+    expect claimed(k).is_empty() and plan_seen_by(cy.client)[3] == "Mop: Bo 22:15-22:35"
+
+    cy.client.send(Server.crew.remove(cy.id, Seen.of(at("23:30"))))
+    add_to_crew(cy, cy, "23:30")
+    set_usual(k.maria, k.mixer, k.ann.id)
+    expect claimed(k) == ["Mop: Cy 22:15-22:35"]
+
+    k.maria.client.send(Server.work.assign(k.mop, Seen.of(some(cy.id)), k.bo.id))
+    expect claimed(k) == ["Mop: Bo 22:15-22:35"]
+  })
+}
+
+test "someone who is needed for cover joins without their usual job" with test_tabs {
+  play(() => {
+    (k, cy) = kitchen_with_cy()
+    people = each(2, 3)
+    set_people(k.maria, "Oven", people)
+    set_usual(k.maria, k.dough, cy.id)
+    add_to_crew(cy, cy, "21:45")
+    expect crew_names(k) == ["Ann", "Bo", "Cy"]
+    expect texts(cy.client.open_tab("/list"), ".headcount")[1] == "Takes {people} people to run"
+    if people == 2 {
+      expect claimed(k) == ["Scrape dough table: Cy 21:00-21:20"]
+    } else {
+      expect claimed(k).is_empty()
+      expect plan_seen_by(cy.client)[0] == "Scrape dough table: Ann 22:00-22:20"
+    }
+  })
+}
+
+test "a usual job isn't claimed if that would push out someone else's claim" {
+  play(() => {
+    (k, cy) = kitchen_with_cy()
+    set_people(k.maria, "Oven", 1)
+    move_leaving(k.ann, k.ann, "22:30", "21:20")
+    k.ann.client.send(Server.work.claim_job(k.mixer))
+    set_people(k.maria, "Oven", 2)
+    set_usual(k.maria, k.dough, cy.id)
+
+    // Only one of the three can be spared. Cy's would go first, since it's the longer.
+    add_to_crew(cy, cy, "21:20")
+    expect claimed(k) == ["Wash mixer: Ann 21:00-21:15"]
+  })
+}
+
+test "a usual job that's claimed, started or done is left as it is, even by a manager" {
+  play(() => {
+    (k, cy) = kitchen_with_cy()
+    for id in [copy k.dough, copy k.mixer, copy k.oven] { set_usual(k.maria, id, cy.id) }
+    set_usual(k.maria, k.mop, k.maria.id)
+    k.ann.client.send(Server.work.start(k.dough))
+    k.bo.client.send(Server.work.set_done(k.mixer, true))
+    k.bo.client.send(Server.work.claim_job(k.oven))
+    add_to_crew(if each(true, false) { cy } else { k.maria }, cy, "23:30")
+    expect claimed(k) == ["Scrape dough table: Ann since 21:00", "Brush oven: Bo 22:00-22:25"]
+    expect plan_seen_by(cy.client)[1] == "Wash mixer: done by Bo at 21:00"
+  })
+}
+
+test "a copied usual job is free until its person joins" with test_tabs {
+  play(() => {
+    (k, cy) = kitchen_with_cy()
+    set_usual(k.maria, k.mop, cy.id)
+    if each(true, false) { add_to_crew(cy, cy, "23:30") }
+    expect texts(copied_next_evening(k), ".usual") == ["Usually Cy"]
+    expect claimed(k).is_empty()
+    add_to_crew(cy, cy, "23:30")
+    expect claimed(k) == ["Mop: Cy 22:15-22:35"]
+  })
+}
+
+test "if someone claims a job as its usual person joins, one has it, and the joining succeeds" {
+  play(() => {
+    (k, cy) = kitchen_with_cy()
+    set_usual(k.maria, k.mop, cy.id)
+    simulate(only: [], () => {
+      statuses = tasks.map_index(2, i => {
+        if i == 0 {
+          cy.client.post_call(Server.crew.add(cy.id, at("23:30"))).status()
+        } else {
+          k.bo.client.post_call(Server.work.claim_job(k.mop)).status()
+        }
+      })
+
+      holder = job_with_id(k.ann, k.mop).holder?.name
+      expect (statuses == [200, 200] and holder == "Bo")
+        or (statuses == [200, 403] and holder == "Cy")
+    })
+  })
+}
