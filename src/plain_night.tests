@@ -9,6 +9,7 @@ import ./cover
 import ./kitchen_clock { minute_of }
 import ./leaving
 import ./state { Job, JobDetails, Night, Progress, Shift, State, Station, StationDetails }
+import ./usual_jobs
 import ./work
 
 // ## What's drawn
@@ -26,7 +27,15 @@ pub type Name = ann | bo | cy | di
 pub const crew: [Name] = [:ann, :bo, :cy]
 
 type Stage = free | claimed(Name) | started(by: Name, minutes_ago: Ago) | done(by: Name)
-data DrawnJob { is_at_oven: Bool, not_before: Fives?, length: Length, stage: Stage }
+
+data DrawnJob {
+  is_at_oven: Bool,
+  not_before: Fives?,
+  length: Length,
+  stage: Stage,
+  usual: Name? = none,
+}
+
 type DrawnJobs = List<DrawnJob> where it.size <= 8
 
 // It's 11:20, and the counter closed at 11:00. The bar has no jobs, and may close at any minute.
@@ -81,6 +90,7 @@ fn DrawnJob.saved(self) -> Job {
     station_id: if @is_at_oven { "oven" } else { "counter" },
     minutes: @length * 5,
     not_before: @not_before.map(fives => clock_at(fives * 5)),
+    usual_person_id: @usual.map(name => Text(name.name)),
   }
 
   match @stage {
@@ -282,6 +292,21 @@ fn PlainNight.taking(self, job: PlainJob, person: Name, starts: Bool) -> Taking 
   if lost.any(claimer => claimer != job.holder) { :anothers_claim } else { :accepted }
 }
 
+// What happens to each of this person's free usual jobs, in turn, when they've just joined.
+fn DrawnNight.joining(self, person: Name) -> List<(Int, Taking)> {
+  var night = @plain(), answers = List<(Int, Taking)>()
+  theirs = night.jobs.filter(job => @jobs[job.id].usual == person and job.holder is none)
+  for job in theirs.sorted_by(job => (job.ready, -job.minutes, job.id)) {
+    answer = night.taking(job, person, false)
+    answers.push((job.id, answer))
+    for edit it in night.jobs {
+      if it.id == job.id and answer is :accepted { it.holder = person }
+    }
+  }
+
+  answers
+}
+
 // ## The comparisons
 
 fn DrawnNight.closing(self) -> Closing { Closing.tonight(@saved(), moment_at(now)) }
@@ -439,4 +464,38 @@ test "on busy nights, claims, starts and assignments are refused just as in the 
   }
 
   for kind in Taking.all { expect answers.count(answer => answer == kind) >= 20 }
+}
+
+// Compares all of the jobs' rows once this person, who has just joined, has had their turns.
+fn DrawnNight.expect_joining_as_modeled(self, person: Name) {
+  var expected = copy self, db = @saved()
+  for (id, answer) in @joining(person) {
+    if answer is :accepted { expected.jobs[id].stage = :claimed(person) }
+  }
+
+  usual_jobs.claim_for(edit db, moment_at(now), person.name)
+  expect db.jobs.all().values() == expected.jobs.map(job => job.saved())
+}
+
+test "on any night, someone who joins gets the jobs that they do in the model" (night: DrawnNight) {
+  for person in crew { night.expect_joining_as_modeled(person) }
+}
+
+test "on busy nights, joining is as in the model, and each kind of answer comes up often" {
+  var rng = random.new(5), answers = List<Taking>()
+  for _ in 0..1000 {
+    var night = busy_night(edit rng)
+    person = crew[rng.below(3)]
+    for edit job in night.jobs {
+      job.usual = if rng.below(4) > 0 { person } else { Name.all[rng.below(4)] }
+      if job.stage is :claimed(by) | :started(by, _) and by == person { job.stage = :free }
+    }
+
+    night.expect_joining_as_modeled(person)
+    answers.append(night.joining(person).map(((_, answer)) => answer))
+  }
+
+  for kind in [Taking.accepted, Taking.no_time, Taking.anothers_claim] {
+    expect answers.count(answer => answer == kind) >= 20
+  }
 }
