@@ -2,8 +2,9 @@
 """Plans the largest list, with more work than a crew of 20 can fit, on the built server.
 
 It checks the plan that the server sends against the rows that were entered, and then asks again
-with stuck claims, which need a second plan. Last, the stations need people, and one stays in use
-all night, so that every quarter hour has to be tried.
+with stuck claims, which need a second plan. Then the stations need people, and one stays in use
+all night, so that every quarter hour has to be tried. Last, someone joins whose usual jobs are the
+whole list.
 """
 import http.cookiejar
 import json
@@ -120,6 +121,21 @@ def check_cover(schedule):
         )
 
 
+def check_usual_jobs(schedule):
+    person = schedule["crew"][-1]
+    call("crew/remove", person_id=person["id"], seen=person["entered"])
+    for job in schedule["jobs"]:
+        usual = job["details"] | {"usual_person_id": person["id"]}
+        call("jobs/update", id=job["id"], change={"was": job["details"], "now": usual})
+    timed("crew/add", person_id=person["id"], leaves="05:45")
+
+    shown = timed("board/tonight")["schedule"]
+    check(shown)
+    theirs = [job for job in shown["jobs"] if job.get("holder", {}).get("id") == person["id"]]
+    assert len(theirs) > 3 and all("planned" in job["status"] for job in theirs)
+    assert sum("holder" in job for job in shown["jobs"]) == len(theirs) + 2  # The stuck claims stay.
+
+
 with tempfile.TemporaryDirectory() as folder:
     settings = {
         "DATA": f"{folder}/data",
@@ -137,6 +153,7 @@ with tempfile.TemporaryDirectory() as folder:
         assert len(board["verdicts"]) == 20
         check_stuck_claims(board["schedule"])
         check_cover(board["schedule"])
+        check_usual_jobs(board["schedule"])
     finally:
         server.terminate()
         server.wait()
