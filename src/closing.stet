@@ -165,6 +165,17 @@ pub spec fn Closing.fits(self, job_id: Str) -> Bool {
   any placed in @plan() { placed.task.id == job_id and placed.slot is not none }
 }
 
+pub fn Closing.with_job(self, id: Str, job: Job) -> Closing {
+  // The code and its claims both call this, so only these claims would notice a mistake in it.
+  claim identical(result, Closing { ..self, jobs: result.jobs })
+  claim result.jobs.get(id) == job
+  claim every other: Text { other == id or result.jobs.get(other) == @jobs.get(other) }
+
+  var after = copy self
+  after.jobs[id] = job
+  after
+}
+
 // When the claimer of a job that isn't under way leaves.
 spec fn Closing.claimer_leaves(self, task: Task) -> Minute? {
   if task.is_under_way { none } else { @leaves(try task.holder) }

@@ -4,6 +4,7 @@ import time { Date, TimeOfDay }
 import server/backend { Now, Staff, Tx, User }
 import ./access
 import ./account
+import ./closing { Closing }
 import ./kitchen_clock { minute_of }
 import ./state { database, Job, Shift, State }
 import ./usual_jobs
@@ -24,6 +25,21 @@ export query not_on_crew(_manager: Staff, now: Now) -> List<Person> {
 }
 
 export mutation add(user: User, edit db: State, edit tx: Tx, person_id: Text, leaves: TimeOfDay) {
+  // No job has any bearing on whether someone can join.
+  spec clock = (old db).clock((old tx).now)
+  claim succeeds
+    == ((old db).nights.row(clock.date) is not none
+      and (person_id == user.id or access.is_manager(user))
+      and access.works_here(old tx, person_id)
+      and (old db).shifts.row((clock.date, person_id)) is none
+      and clock.minute(leaves) >= minute_of((old tx).now))
+
+  claim if succeeds {
+    spec joined = with_shift(old db, clock.date, person_id, leaves)
+    db.shifts.row((clock.date, person_id)) == Shift { leaves }
+      and usual_jobs.were_claimed(db, Closing.tonight(joined, (old tx).now), person_id)
+  }
+
   date = access.tonight(db, tx.now)
   access.check_may_schedule(user, person_id)
   if not access.works_here(tx, person_id) {
@@ -37,6 +53,12 @@ export mutation add(user: User, edit db: State, edit tx: Tx, person_id: Text, le
   check_not_past(db, tx.now, leaves)
   db.shifts.put((date, person_id), Shift { leaves })
   usual_jobs.claim_for(edit db, tx.now, person_id)
+}
+
+spec fn with_shift(db: State, date: Date, person_id: Text, leaves: TimeOfDay) -> State {
+  var joined = copy db
+  joined.shifts.put((date, person_id), Shift { leaves })
+  joined
 }
 
 export mutation set_leaving(

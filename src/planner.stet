@@ -239,14 +239,16 @@ pub spec fn waits_for_started_jobs(placed: [Placement], now: Minute) -> Bool {
 // Started jobs are placed first, then the other claimed ones, and then the rest in order of
 // availability. Of two of those that are available together, the longer goes first.
 pub spec fn is_in_turn(placed: [Placement]) -> Bool {
-  every i in 1..placed.size {
-    spec (earlier, later) = (placed[i - 1].task, placed[i].task)
-    if earlier.holder is none {
-      later.holder is none
-        and earlier.ready <= later.ready
-        and (if earlier.ready == later.ready { earlier.minutes >= later.minutes })
-    } else if later.holder is not none and later.is_under_way {
-      earlier.is_under_way
+  every i in 0..placed.size {
+    every j in 0..i {
+      spec (earlier, later) = (placed[j].task, placed[i].task)
+      if earlier.holder is none {
+        later.holder is none
+          and earlier.ready <= later.ready
+          and (if earlier.ready == later.ready { earlier.minutes >= later.minutes })
+      } else if later.holder is not none and later.is_under_way {
+        earlier.is_under_way
+      }
     }
   }
 }

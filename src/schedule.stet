@@ -216,6 +216,7 @@ spec fn ListedJob.shows(self, closing: Closing, plan: [Placement]) -> Bool {
   closing.jobs.get(@id) is some(job)
     and @details == job.details
     and @holder?.id == job.holder
+    and @usual_person?.id == job.details.usual_person_id
     and if job.progress is :done(by, _) {
       @status is :done(person, _) and person.id == by
     } else {

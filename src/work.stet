@@ -7,6 +7,7 @@ import ./account
 import ./closing { Closing }
 import ./cover
 import ./kitchen_clock { minute_of }
+import ./planner { Placement }
 import ./state { Job, State }
 
 export mutation claim_job(user: User, edit db: State, now: Now, id: Text) {
@@ -112,28 +113,53 @@ fn check_hands_are_free(db: State, date: Date, person_id: Str) {
 // A claim keeps a job from everyone else, so it's refused unless its holder has time for it, as
 // well as for the jobs that they'd already claimed. Nor may it use up the cover that another
 // person's claim needs, unless the job is being taken from that person.
-pub fn check_fits(db: State, take tonight: Closing, id: Str, job: Job, person_id: Str) {
+pub fn check_fits(db: State, before: Closing, id: Str, job: Job, person_id: Str) {
+  claim if before.jobs.get(id) is some(free)
+      and free.holder is none
+      and not free.is_done()
+      and job == Job { details: free.details, holder: person_id } {
+    succeeds == can_claim(before, id, person_id)
+  }
+
   name = account.name_of(db, person_id)
   leaves =
-    tonight.leaves(person_id) else fail calls.invalid("Enter a leaving time for {name} first.")
+    before.leaves(person_id) else fail calls.invalid("Enter a leaving time for {name} first.")
 
-  (already_unplaced, taken_from) = (tonight.unplaced(), copy tonight.jobs.get(id)?.holder)
-  tonight.jobs[id] = job
+  (already_unplaced, taken_from) = (before.unplaced(), before.jobs.get(id)?.holder)
+  tonight = before.with_job(id, job)
   if job.progress is :started(_) { check_is_covered(tonight, job) }
 
   plan = tonight.plan()
-  squeezed = plan
-    .filter(placed => placed.slot is none)
-    .map(placed => placed.task)
-    .filter(task => task.id == id or not already_unplaced.has(task.id))
-  if squeezed.first_where(task => task.holder == person_id) is some(task) {
+  prove every placed in plan { tonight.fits(placed.task.id) == (placed.slot is not none) }
+  squeezed = plan.filter(placed => {
+    placed.slot is none and (placed.task.id == id or not already_unplaced.has(placed.task.id))
+  })
+
+  prove every placed in squeezed {
+    tonight.jobs.get(placed.task.id) is some(lost)
+      and lost.holder == placed.task.holder
+      and not lost.is_done()
+      and not tonight.fits(placed.task.id)
+      and (placed.task.id == id or before.fits(placed.task.id))
+  }
+
+  prove every other, kept in tonight.jobs {
+    if not kept.is_done() and (other == id or before.fits(other)) and not tonight.fits(other) {
+      any placed in squeezed {
+        placed.task.id == other and placed.task.holder == kept.holder
+      }
+    }
+  }
+
+  if squeezed.first_where(placed => placed.task.holder == person_id)
+      is some(Placement { task, .. }) {
     cause = if tonight.lacks_only_cover(plan, task) { ", and is needed for cover" } else { "" }
     fail calls.invalid(
       "{name} doesn't have time for that before leaving at {tonight.clock.words(leaves)}{cause}."
     )
   }
 
-  for task in squeezed {
+  for Placement { task, .. } in squeezed {
     if task.holder is some(claimer) and task.holder != taken_from {
       lost = access.job(db, tonight.clock.date, task.id).details.name
       fail calls.invalid(
@@ -155,4 +181,19 @@ fn check_is_covered(tonight: Closing, job: Job) {
       "“{job.details.name}” can't start now, since the kitchen would be short of cover."
     )
   }
+}
+
+// ## What the claims mean
+
+// Whether a free job would fit as this person's claim, and so would every claim that fits now.
+pub spec fn can_claim(tonight: Closing, id: Str, person_id: Str) -> Bool {
+  spec after = with_claim(tonight, id, person_id)
+  tonight.shifts.has(person_id) and after.fits(id) and every other, job in tonight.jobs {
+    if job.holder is not none and tonight.fits(other) { after.fits(other) }
+  }
+}
+
+pub spec fn with_claim(tonight: Closing, id: Str, person_id: Str) -> Closing {
+  free = tonight.jobs.get(id) else return tonight
+  tonight.with_job(id, Job { details: free.details, holder: person_id })
 }
