@@ -1,6 +1,6 @@
 # Who Can Go Home
 
-A pizza kitchen's closing list that shows who can leave early. A manager enters the stations, when each closes, how many people it takes to run, and its jobs. The crew say when they leave, claim jobs and tick them off, and the app places the rest with whoever can finish them first, while keeping enough people on the stations that are still in use. Before sending someone home, the manager sees who would inherit their jobs, what wouldn't fit, and when the kitchen would be short. NOTES.md has the rules, and any question that's open.
+A pizza kitchen's closing list that shows who can leave early. A manager enters the stations, when each closes, how many people it takes to run, and its jobs. The crew say when they leave, claim jobs and tick them off, and the app places the rest with whoever can finish them first, while keeping enough people on the stations that are still in use. A job can have a usual person, who claims it by joining the crew. Before sending someone home, the manager sees who would inherit their jobs, what wouldn't fit, and when the kitchen would be short. NOTES.md has the rules, and any question that's open.
 
     ADMIN_EMAIL=you@example.com ADMIN_PASSWORD=a-long-password stet run --watch
 
@@ -11,7 +11,7 @@ Open http://127.0.0.1:8081, sign in as that owner, and start tonight's list. Inv
 
 ## What's proved
 Of the board that the server sends, from the saved rows on (src/board.stet, src/schedule.stet, src/closing.stet, src/cover.stet and src/planner.stet):
-- Every one of tonight's jobs is listed once, as done, placed or unplaced, just as the plan has it. The plan is made from all of tonight's stations, jobs and leaving times, and no others.
+- Every one of tonight's jobs is listed once, as done, placed or unplaced, just as the plan has it, and with its usual person. The plan is made from all of tonight's stations, jobs and leaving times, and no others.
 - No job is planned before its station closes, before its own earliest time or in the past, or runs past its person's leaving time.
 - A claimed job is never placed with anyone else, and the plan gives nobody two jobs at once. It doesn't count on someone while they're on a started job, even one that doesn't fit.
 - A job that's under way is given its minutes less those since it was started, and at least one. Any other job, such as one that had to stop, is given all its minutes.
@@ -33,9 +33,14 @@ Of sending someone home (src/send_home.stet):
 - The person loses just a started job that they couldn't finish, and the claims that still wouldn't fit without it. No job is dropped, and nobody else's claims or leaving time change.
 - A manager's confirmation is accepted exactly when a new preview would give the same outcome: the person's leaving time so far, who would inherit what, what wouldn't fit, what would be lost with the stuck claims freed, and the short stretches, leaving out their minutes that have passed. It then saves just that new preview's leaving times and jobs. The jobs' planned times aren't part of the outcome, since they move with every minute.
 
+Of joining the crew (src/crew.stet and src/usual_jobs.stet):
+- Whether someone can join doesn't depend on any job. They can exactly when there's a list, they or a manager asked, their account isn't disabled, they aren't on the crew yet, and their time hasn't passed.
+- Each of their usual jobs that's unfinished and free gets one turn, in order of availability, with the longer first in a tie. It becomes their claim exactly when it would then fit, and so would every claim that fits at that point.
+- None of tonight's other jobs changes, so with no usual people, none does. Every job that they get still fits after the last turn, and so does every claim that fit before the first.
+
 Of every change that the server saves (src/state.stet):
 - Only a manager can change a job that someone else has claimed or ticked off, or put one in someone else's name.
-- Only a manager can set someone else's leaving time, start a night, or change the time zone, the stations or what a job is.
+- Only a manager can set someone else's leaving time, start a night, or change the time zone, the stations or what a job is, including its usual person.
 - Once someone has been sent home, only a manager can remove that mark, give them a later minute to leave, or take them off the crew.
 - Only tonight's rows change. Once there's a list, a new time zone leaves it the same night, and the zone that earlier nights ended in is kept.
 - Once there's a list, the name that someone had before their first rename of a night is saved, and is never changed or removed.
@@ -55,13 +60,14 @@ Stopping those jobs keeps their claims, and changes no other job.
 
 ## What's only tested
 - The kitchen's clock, including every night of 2027 on which any zone's clocks change.
-- The other ties, such as which of two people gets a job, and the rest of the order among claimed jobs. Drawn, crowded and busy nights are compared with a plain model (src/plain_night.tests), which also checks the short minutes, which unplaced jobs are put down to cover, who can go, and what would be lost with the stuck claims freed.
+- The other ties, such as which of two people gets a job, and the rest of the order among claimed jobs or among someone's usual ones. Drawn, crowded and busy nights are compared with a plain model (src/plain_night.tests), which also checks the short minutes, which unplaced jobs are put down to cover, who can go, what would be lost with the stuck claims freed, and which jobs someone gets by joining.
+- That a disabled account can't be made a job's usual person, what a copied list keeps, that nothing but joining claims a usual job, and that the plan takes no notice of usual people.
 - That neighboring minutes which are equally short make one stretch.
 - That the rows saved by sending someone home are read back in the same order, so that ties fall as they did in the preview.
 - That a change which leaves a started job available doesn't interrupt it. Drawn series of changes are compared with a plain model.
 - That a past night picks the right one of the saved names, everywhere that it shows one. Drawn series of renames and nights are compared with a plain record (src/past_names.tests).
 - That nobody can claim, start or be assigned a job that they have no time for, or that would push out someone else's claim, and that no job starts if one of its minutes would be short. These refusals are compared with the plain model too.
-- That other valid requests are accepted, every other refusal, the history, and the whole page, including that it draws every unplaced job, every short stretch, each station's number, the line about stuck claims, and when a preview says that someone can be spared. The scenes include stale screens, forms that stay open while the night changes, races, lost replies and crashes.
+- That other valid requests are accepted, every other refusal, the history, and the whole page, including that it draws every unplaced job, every short stretch, each station's number, each job's usual person, the line about stuck claims, and when a preview says that someone can be spared. The scenes include stale screens, forms that stay open while the night changes, races, lost replies and crashes.
 - That someone who has signed out or been disabled is refused by every route that needs an account.
 - That only managers can learn an email address. One scene is played with two addresses, and what crew and visitors are sent has to be the same.
 
@@ -73,7 +79,7 @@ No table is private, since everyone in the kitchen may see all of them. Email ad
 ## Finding your way
 Start at src/state.stet for the data and its rules, src/planner.stet for the plan, and src/cover.stet for who is left on the stations. src/access.stet says who may do what, and the files that src/routes.stet lists are what the page calls. The page starts in site/src/app.stet.
 
-The page uses Stet's look, icons, avatars, dialogs, menus, toasts, tooltips, combobox and data table. It leaves out extra/sortable, because the planner decides the order of the jobs, and a menu is easier than a drag with wet hands. It leaves out tabs too, since each screen has an address. The timeline is drawn by hand, as there's no part for charts.
+The page uses Stet's look, icons, avatars, dialogs, menus, toasts, tooltips, combobox and data table. It leaves out extra/sortable, because the planner decides the order of the jobs, and a menu is easier than a drag with wet hands. It leaves out tabs too, since each screen has an address. A person is picked from a plain select, and not a combobox, since a kitchen has few enough to scroll through. The timeline is drawn by hand, as there's no part for charts.
 
 ## Putting it online
 Stet's pages are experimental.
