@@ -10,60 +10,63 @@ Open http://127.0.0.1:8081, sign in as that owner, and start tonight's list. Inv
     stet test --thorough --scripts
 
 ## What's proved
-Of the board that the server sends, from the saved rows on (src/board.stet, src/schedule.stet, src/closing.stet, src/cover.stet and src/planner.stet):
-- Every one of tonight's jobs is listed once, as done, placed or unplaced, just as the plan has it, and with its usual person. The plan is made from all of tonight's stations, jobs and leaving times, and no others.
+Of tonight's plan, as the server sends it (src/board.stet, src/schedule.stet, src/closing.stet, src/cover.stet and src/planner.stet):
+- Each of tonight's jobs is listed once, with its usual person, as done, placed or unplaced, just as the plan has it. The plan is made from all of tonight's stations, jobs and leaving times, and no others.
 - No job is planned before its station closes, before its own earliest time or in the past, or runs past its person's leaving time.
 - A claimed job is never placed with anyone else, and the plan gives nobody two jobs at once. It doesn't count on someone while they're on a started job, even one that doesn't fit.
-- A job that's under way is given its minutes less those since it was started, and at least one. Any other job, such as one that had to stop, is given all its minutes.
-- Jobs that are under way are placed first, then other claimed jobs, with those of whoever leaves first ahead, and then the rest in order of availability, with the longer first in a tie.
+- A job that's under way is given the minutes that are left of it, and at least one. Any other job, such as one that had to stop, is given all its minutes.
+- Jobs that are under way are placed first. Other claimed jobs come next, beginning with those of whoever leaves first. The rest follow in order of availability, with the longer first in a tie.
 - In every minute in which the plan has a job that isn't under way, enough people are left to run the stations that are in use. Nobody is counted who has left, is on a planned job, or is on one that's under way, whether or not that fits.
-- When a job's turn comes, nobody could finish it sooner and keep enough cover, and it's only left unplaced if nobody who may do it has a gap that does. Some other order might still fit more jobs.
-- Every short minute from now on is in a listed stretch, whoever asks, and each minute of a stretch is short by just the number that it gives.
+- When a job's turn comes, it gets the earliest gap that keeps enough cover, among the people who may do it. It's only unplaced if there's none. Sharing the jobs out differently might still fit more of them.
+- Everyone is sent every minute from now on in which the kitchen is short of people, with the right number missing.
 - Someone is marked as needed for cover exactly when a minute between now and their leaving time would be short without them.
 
 Of who can go home (src/leaving.stet):
 - Nobody is told that they can go at a time if any minute from then until they're due to leave would be short without them.
-- Someone who is still there can go now exactly when no such minute would be short, and every job that fits would still fit without them, both on the night as it is and with every stuck claim freed. That frees just the claims whose jobs are unfinished and don't fit.
-- Otherwise they can go at the first of these times at which that's so: the ends of their jobs in either of those plans, each closing of a station that needs people, and each quarter hour until the last of those closings. They're only needed to the end if there's none before they leave. No other times are tried.
+- Someone who is still there can go now exactly when no such minute would be short, and every job that fits would still fit without them. The jobs are tested twice: as they are, and with every stuck claim freed. A claim is stuck when its job is unfinished and doesn't fit.
+- Otherwise they're given the first of these times that passes the same tests: the ends of their jobs in either of those two plans, each closing of a station that needs people, and each quarter hour until the last of those closings. If none before their leaving time passes, they're needed to the end.
+
+So "can go" doesn't mean that every job will be done, since one that fits in neither plan keeps nobody. And no other times are tried, so someone might be spared sooner than their card says.
 
 Of sending someone home (src/send_home.stet):
-- A preview's plan keeps all the rules above. It lists every job that would change hands or wouldn't fit, and no others, and the time that it says it's for is the one that would be saved.
-- Its outcome also has just the jobs that would fit with the stuck claims freed, but not if the person then left at that time.
-- Its outcome lists every short minute that there would be, and no others. The preview says whether any from that time until the person was due to leave would be short without them.
-- The person loses just a started job that they couldn't finish, and the claims that still wouldn't fit without it. No job is dropped, and nobody else's claims or leaving time change.
-- A manager's confirmation is accepted exactly when a new preview would give the same outcome: the person's leaving time so far, who would inherit what, what wouldn't fit, what would be lost with the stuck claims freed, and the short stretches, leaving out their minutes that have passed. It then saves just that new preview's leaving times and jobs. The jobs' planned times aren't part of the outcome, since they move with every minute.
+- A preview's plan keeps the same rules as tonight's, and the leaving time that it shows is the one that confirming would save at that moment.
+- It lists exactly the jobs that the plan would give to someone new, and those that wouldn't fit.
+- It lists exactly the jobs that their leaving would lose if the stuck claims were freed first.
+- It lists exactly the minutes that would be short, and says whether the person is needed for cover between that time and when they were due to leave.
+- The person loses only a started job that they couldn't finish, and any claim that doesn't fit once they've put that down. No job is dropped, and nobody else's claims or leaving time change.
+- A confirmation is accepted exactly when a new preview would list the same jobs, people and short minutes, and the person's leaving time hasn't changed. It then saves just what that new preview shows. Short minutes that have passed don't count as a change, and nor do the jobs' planned times, which move with every minute.
 
 Of joining the crew (src/crew.stet and src/usual_jobs.stet):
-- Whether someone can join doesn't depend on any job. They can exactly when there's a list, they or a manager asked, their account isn't disabled, they aren't on the crew yet, and their time hasn't passed.
-- Each of their usual jobs that's unfinished and free gets one turn, in order of availability, with the longer first in a tie. It becomes their claim exactly when it would then fit, and so would every claim that fits at that point.
-- None of tonight's other jobs changes, so with no usual people, none does. Every job that they get still fits after the last turn, and so does every claim that fit before the first.
+- No job can keep someone from joining. They can join exactly when there's a list, they or a manager asked, they still work here, they aren't on the crew yet, and their time hasn't passed. Telling who still works here is only tested.
+- Their usual jobs that are unfinished and free are tried one at a time, in order of availability, with the longer first in a tie. Each becomes their claim exactly when it would fit without pushing out another claim.
+- They get no other job, and all those that they get fit together.
+
+Joining can still make a job stop fitting. A usual job can push out a job that nobody has claimed. And one more person changes the cover, which moves the plan and can make someone else's claim stop fitting. REVIEWS.md has examples.
 
 Of every change that the server saves (src/state.stet):
 - Only a manager can change a job that someone else has claimed or ticked off, or put one in someone else's name.
 - Only a manager can set someone else's leaving time, start a night, or change the time zone, the stations or what a job is, including its usual person.
 - Once someone has been sent home, only a manager can remove that mark, give them a later minute to leave, or take them off the crew.
-- Only tonight's rows change. Once there's a list, a new time zone leaves it the same night, and the zone that earlier nights ended in is kept.
-- Once there's a list, the name that someone had before their first rename of a night is saved, and is never changed or removed.
-- A job is only ticked off once its station has closed and its own earliest time has come, and only as of that moment.
-- If it puts a started job's station back in use, or its earliest time later than the present minute, the job stops being started.
-- A job only becomes started as of that moment, so one that stopped never gets its old start back.
+- Only tonight's stations, jobs and leaving times can change.
+- Once any list has been started, a new time zone can't change which night it is. The time zone and the names that earlier nights ended with are kept for good.
+- A job is only ticked off once its station has closed and its own earliest time has come.
+- A started job stops if its station is put back in use, or its earliest time is moved past the present minute. Stopping it keeps its claim, and changes no other job.
+- A tick or a start can't be backdated, so a job that stopped never gets its old start back.
 - Nobody is given a second started job on tonight's list.
 - No unfinished job is given to, or left with, someone who isn't on the crew.
 
-Stopping those jobs keeps their claims, and changes no other job.
-
 ### Where the proofs stop
 - They take the kitchen's clock at its word: which night it is, which minute a time on the wall means, and that its quarter hours are UTC's.
-- They end at what the server sends, and of that they leave out people's names, the list of stations, the timeline's marks, which boxes can be ticked, the times shown for a tick and for a job's earliest start, who is marked as sent home, the time that the leaving form begins from, and the reason that's given for an unplaced job.
-- They're about calls that return, and assume that Stet's store works as it says.
-- The rules about changes don't cover rows that an earlier release saved.
+- They end at what the server sends, so they don't cover how the page words or groups it, such as which jobs a preview calls the person's own. Of what's sent, they leave out people's names, the list of stations, the timeline's marks, which boxes can be ticked, the times shown for a tick and for a job's earliest start, who is marked as sent home, the time that the leaving form begins from, and the reason that's given for an unplaced job.
+- They're about requests that get an answer, so they don't rule out a crash or a timeout. They assume that Stet's store works as it says.
+- The rules about changes don't cover data that an earlier release saved.
 
 ## What's only tested
 - The kitchen's clock, including every night of 2027 on which any zone's clocks change.
 - The other ties, such as which of two people gets a job, and the rest of the order among claimed jobs or among someone's usual ones. Drawn, crowded and busy nights are compared with a plain model (src/plain_night.tests), which also checks the short minutes, which unplaced jobs are put down to cover, who can go, what would be lost with the stuck claims freed, and which jobs someone gets by joining.
-- That a disabled account can't be made a job's usual person, what a copied list keeps, that nothing but joining claims a usual job, and that the plan takes no notice of usual people.
+- That a disabled account can't join the crew or be made a job's usual person, what a copied list keeps, that nothing but joining claims a usual job, and that the plan takes no notice of usual people.
 - That neighboring minutes which are equally short make one stretch.
-- That the rows saved by sending someone home are read back in the same order, so that ties fall as they did in the preview.
+- That what's saved by sending someone home, or by joining, is read back in the same order, so that ties fall as they did when it was worked out.
 - That a change which leaves a started job available doesn't interrupt it. Drawn series of changes are compared with a plain model.
 - That a past night picks the right one of the saved names, everywhere that it shows one. Drawn series of renames and nights are compared with a plain record (src/past_names.tests).
 - That nobody can claim, start or be assigned a job that they have no time for, or that would push out someone else's claim, and that no job starts if one of its minutes would be short. These refusals are compared with the plain model too.
