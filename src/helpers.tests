@@ -1,5 +1,5 @@
 // The kitchen that most scenes play in.
-import calls { Edit }
+import calls { Edit, Seen }
 import test_tabs { BrowserTab, css }
 import time
 import server/scenarios { TestClient, wait }
@@ -108,6 +108,15 @@ pub fn add_job(
 pub fn job_with_id(viewer: Person, id: Str) -> ListedJob {
   shown = viewer.client.send(Server.board.tonight()) else panic("there's no list")
   shown.schedule.jobs.first_where(it => it.id == id) else panic("it isn't there")
+}
+
+pub fn remove_jobs(by: Person, ids: [Text]) {
+  for id in ids { by.client.send(Server.jobs.remove(id, Seen.of(job_with_id(by, id).details))) }
+}
+
+pub fn set_minutes(by: Person, job_id: Str, minutes: Int) {
+  saved = job_with_id(by, job_id).details
+  _ = by.client.send(Server.jobs.update(job_id, Edit.of(saved, JobDetails { ..saved, minutes })))
 }
 
 pub fn set_usual(by: Person, job_id: Str, usual_person_id: Text?) {
