@@ -106,10 +106,17 @@ fn DrawnJob.saved(self) -> Job {
 // An unfinished job. `worked` is none unless it's under way.
 data PlainJob { id: Int, ready: Int, minutes: Int, holder: Name? = none, worked: Int? = none }
 data PlainSlot { job: Int, person: Name, start: Int, end: Int }
-data PlainNight { stations: List<PlainStation>, leaves: List<Int>, jobs: List<PlainJob> }
+
+// `leaves` and `done`, which is the minutes of the jobs that they've done, are by person.
+data PlainNight {
+  stations: List<PlainStation>,
+  leaves: List<Int>,
+  done: List<Int>,
+  jobs: List<PlainJob>,
+}
 
 fn DrawnNight.plain(self) -> PlainNight {
-  var jobs = List<PlainJob>()
+  var jobs = List<PlainJob>(), done = List.filled(Name.all.size, 0)
   for id, drawn in @jobs {
     closes = if drawn.is_at_oven { @oven_closes * 5 } else { 0 }
     job = PlainJob {
@@ -123,11 +130,11 @@ fn DrawnNight.plain(self) -> PlainNight {
       :started(by, ago) if job.ready <= now =>
         jobs.push(PlainJob { ..job, holder: by, worked: ago })
       :claimed(by) | :started(by, _) => jobs.push(PlainJob { ..job, holder: by })
-      :done(_) => {}
+      :done(by) => done[Int(by)] += job.minutes
     }
   }
 
-  PlainNight { stations: @stations(), leaves: crew.map(name => @leaves(name)), jobs }
+  PlainNight { stations: @stations(), leaves: crew.map(name => @leaves(name)), done, jobs }
 }
 
 fn PlainJob.left(self) -> Int { max(1, @minutes - (@worked else 0)) }
@@ -210,7 +217,7 @@ fn PlainNight.first_slot(
         and @keeps_cover(PlainSlot { job: job.id, person, start, end }, taken)
     })
 
-    if able.min_by(person => work_of(person, taken)) is some(person) {
+    if able.min_by(person => @work_of(person, taken)) is some(person) {
       return PlainSlot { job: job.id, person, start, end }
     }
   }
@@ -218,8 +225,14 @@ fn PlainNight.first_slot(
   none
 }
 
-fn work_of(person: Name, slots: [PlainSlot]) -> Int {
-  slots.filter(slot => slot.person == person).sum(slot => slot.end - slot.start)
+// Their work for the whole night: what's done, under way or placed so far, at its full minutes.
+fn PlainNight.work_of(self, person: Name, slots: [PlainSlot]) -> Int {
+  theirs = @jobs.filter(job => {
+    (job.worked is not none and job.holder == person)
+      or slots.any(slot => slot.job == job.id and slot.person == person)
+  })
+
+  @done[Int(person)] + theirs.sum(job => job.minutes)
 }
 
 fn PlainNight.fits(self, job: Int) -> Bool { @plan().any(slot => slot.job == job) }

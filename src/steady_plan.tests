@@ -1,13 +1,20 @@
 // Work that's done on time leaves the rest of the plan alone, since a tie goes by the whole night's
 // work.
+import random
 import test_tabs
+import server/backend { fake_user }
 import server/scenarios { wait }
 import ./board { plan_seen_by }
+import ./closing { Closing }
 import ./helpers { Kitchen, Person, add_to_crew, hire, move_leaving, open_kitchen, remove_jobs }
 import ./helpers { set_minutes, texts, wait_until }
+import ./kitchen_clock { Minute, minute_of }
 import ./main { play }
 import ./nights
+import ./plain_night
+import ./plain_night { DrawnNight, busy_night, crowded_night, moment_at }
 import ./schedule { Schedule }
+import ./state { State }
 import ./work
 
 with scenarios
@@ -117,4 +124,99 @@ test "a crew who keep to the typical list's plan each do the jobs that it first 
         and job.status == :done(by: turn.person, at: turn.end)
     }
   })
+}
+
+// ## Drawn nights, played a minute at a time
+
+// An unfinished job's place in the plan. The start is left out, since a started job's slot begins
+// from now.
+data Place { job_id: Text, person_id: Text?, end: Minute? }
+
+fn places(tonight: Closing) -> List<Place> {
+  tonight.plan().sorted_by(placed => placed.task.id[..]).map(placed => Place {
+    job_id: placed.task.id,
+    person_id: placed.slot?.worker.id,
+    end: placed.slot?.end,
+  })
+}
+
+// A drawn night may give someone two started jobs, or one that isn't available. The rules let no
+// change save either, so here those are only claimed.
+fn saved_by_the_rules(night: DrawnNight) -> State {
+  var db = night.saved(), busy = Set<Text>()
+  now = moment_at(plain_night.now)
+  db.stop_unavailable_jobs(db.clock(now).date, now)
+  for key in db.jobs.all().keys() {
+    person_id = db.jobs.get(key)?.started_by() else continue
+    if busy.has(person_id) {
+      _ = db.jobs.update(key, job => { job.progress = :waiting })
+    }
+
+    busy.add(person_id)
+  }
+
+  db
+}
+
+// Returns how many there were.
+fn tick_off_due_jobs(edit db: State, now: Moment) -> Int {
+  var ticks = 0
+  for id, job in Closing.tonight(db, now).jobs {
+    if job.progress is :started(at) and minute_of(at) + job.details.minutes <= minute_of(now) {
+      work.set_done(fake_user(job.holder else never), edit db, now, id, true)
+      ticks += 1
+    }
+  }
+
+  ticks
+}
+
+// Returns false if one of them was refused, which makes its person late.
+fn start_due_jobs(edit db: State, now: Moment) -> Bool {
+  loop {
+    next = Closing.tonight(db, now).plan().first_where(placed => {
+      not placed.task.is_under_way and placed.slot?.start == minute_of(now)
+    }) else return true
+
+    work.start(fake_user(next.slot?.worker.id else never), edit db, now, next.task.id) catch _ {
+      return false
+    }
+  }
+}
+
+// Returns how many ticks left some of the plan to compare.
+fn expect_steady(night: DrawnNight) -> Int {
+  var db = saved_by_the_rules(night), compared = 0
+  _ = tick_off_due_jobs(edit db, moment_at(plain_night.now))
+  for minute in plain_night.now..120 {
+    (earlier, now) = (moment_at(minute), moment_at(minute + 1))
+    is_on_time = start_due_jobs(edit db, earlier)
+    before = places(Closing.tonight(db, earlier))
+    ticks = tick_off_due_jobs(edit db, now)
+    if not is_on_time { continue }
+
+    tonight = Closing.tonight(db, now)
+    rest = before.filter(place => tonight.jobs.get(place.job_id)?.is_done() == false)
+    expect places(tonight) == rest
+    if rest.all(place => place.end is none) { break }
+    compared += ticks
+  }
+
+  compared
+}
+
+test "on any night, if nobody is late, the rest of the plan is as it was a minute before" (
+  night: DrawnNight,
+) {
+  _ = expect_steady(night)
+}
+
+test "on crowded and busy nights, many ticks leave the rest of the plan as it was" {
+  var rng = random.new(6), compared = 0
+  is_busy = each(false, true)
+  for _ in 0..200 {
+    compared += expect_steady(if is_busy { busy_night(edit rng) } else { crowded_night(edit rng) })
+  }
+
+  expect compared >= 200
 }
