@@ -24,6 +24,7 @@ There are none.
 - A claimed job is never planned for anyone else.
 - A claim outranks the plan. Claimed jobs are placed first, with whoever claimed them, and the remaining jobs fill the gaps. A claimed job that stops fitting is shown as unplaced, and stays claimed until its claimer or a manager lets it go.
 - The remaining jobs are placed in order of availability, each with whoever can finish it first.
+- If nobody is late, then once the jobs that are due have been ticked off, the rest of the plan is as it was a minute before.
 - A job is only unplaced if nobody who may do it has a long enough gap that keeps enough cover.
 - Nobody is told that they can go if that would lose a job that fits now, or one that would fit once the stuck claims were freed. A claim is stuck when its job is unfinished and doesn't fit.
 
@@ -62,7 +63,8 @@ In each minute from now, the kitchen needs the sum of the numbers of the station
 - Each short stretch is shown above the cards and on the timeline, with its start, its end and how many are missing. A new one begins wherever that number changes, and one that has begun runs from "now". The timeline reaches every stretch, and every station in use that needs people, even if no job is planned.
 - Of the claimed jobs that aren't under way, those of whoever leaves first are placed first.
 - An unplaced job's reason names cover if, when its turn came, there was a gap for it but for cover.
-- Of two jobs that are available together, the longer is placed first. Of two people who would finish a job together, the one with less work gets it.
+- Of two jobs that are available together, the longer is placed first.
+- Of two people who would finish a job together, the one with less work for the whole night gets it, and then the first by name. Their work is each job that shows as done by them, the one that they have under way, and those placed with them so far, all at their full minutes. Undoing a tick takes that work away.
 - A night has up to 100 jobs, of 1 to 240 minutes each. Its stations have different names, and one can't be removed while it has jobs.
 - A leaving time can't be one that has passed. Someone counts as being in the kitchen from when it's entered.
 - Taking someone off the crew, or disabling their account, frees their unfinished jobs and erases tonight's shift, even one that they've worked. Their ticks stay.

@@ -9,6 +9,9 @@ Open http://127.0.0.1:8081, sign in as that owner, and start tonight's list. Inv
     stet prove --thorough
     stet test --thorough --scripts
 
+## Limits of the plan
+- Finishing a job on time moves no other, but starting one can, even at the minute that the plan says. A job that's under way is placed first, so a tie can then fall the other way, and another job can stop fitting.
+
 ## What's proved
 Of tonight's plan, as the server sends it (src/board.stet, src/schedule.stet, src/closing.stet, src/cover.stet and src/planner.stet):
 - Each of tonight's jobs is listed once, with its usual person, as done, placed or unplaced, just as the plan has it. The plan is made from all of tonight's stations, jobs and leaving times, and no others.
@@ -64,6 +67,7 @@ Of every change that the server saves (src/state.stet):
 ## What's only tested
 - The kitchen's clock, including every night of 2027 on which any zone's clocks change.
 - The other ties, such as which of two people gets a job, and the rest of the order among claimed jobs or among someone's usual ones. Drawn, crowded and busy nights are compared with a plain model (src/plain_night.tests), which also checks the short minutes, which unplaced jobs are put down to cover, who can go, what would be lost with the stuck claims freed, and which jobs someone gets by joining.
+- That if nobody is late, then once the jobs that are due have been ticked off, the rest of the plan is as it was a minute before. Drawn nights are played a minute at a time (src/steady_plan.tests).
 - That a disabled account can't join the crew or be made a job's usual person, what a copied list keeps, that nothing but joining claims a usual job, and that the plan takes no notice of usual people.
 - That neighboring minutes which are equally short make one stretch.
 - That what's saved by sending someone home, or by joining, is read back in the same order, so that ties fall as they did when it was worked out.

@@ -232,10 +232,27 @@ fn Closing.workers(self) -> List<Worker> {
 
   var workers = List<Worker>()
   for id, shift in @shifts {
-    workers.push(Worker { id, leaves: @clock.minute(shift.leaves) })
+    workers.push(Worker { id, leaves: @clock.minute(shift.leaves), work_begun: @work_begun(id) })
   }
 
   workers
+}
+
+// The full minutes of the jobs that show as done by this person, and of the one that they have
+// under way, whether or not it fits.
+fn Closing.work_begun(self, person_id: Str) -> Int {
+  var minutes = 0
+  for _, job in @jobs {
+    is_theirs = match job.progress {
+      :waiting => false
+      :started(_) => job.holder == person_id and @ready(job) <= @now
+      :done(by, _) => by == person_id
+    }
+
+    if is_theirs { minutes += job.details.minutes }
+  }
+
+  minutes
 }
 
 // The earliest that a job can start.

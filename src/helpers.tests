@@ -111,7 +111,9 @@ pub fn job_with_id(viewer: Person, id: Str) -> ListedJob {
 }
 
 pub fn remove_jobs(by: Person, ids: [Text]) {
-  for id in ids { by.client.send(Server.jobs.remove(id, Seen.of(job_with_id(by, id).details))) }
+  for id in ids {
+    by.client.send(Server.jobs.remove(id, Seen.of(job_with_id(by, id).details)))
+  }
 }
 
 pub fn set_minutes(by: Person, job_id: Str, minutes: Int) {

@@ -4,7 +4,8 @@ import ./kitchen_clock { Minute }
 
 pub type Minutes = Int where 1 <= it <= 240, "Enter from 1 to 240 minutes."
 
-pub data Worker { id: Text, leaves: Minute }
+// `work_begun` is the full minutes of the jobs that they've done tonight, or have under way.
+pub data Worker { id: Text, leaves: Minute, work_begun: Int = 0 }
 
 // An unfinished job. `holder` has claimed it, and `minutes` is how much of it is left.
 pub data Task {
@@ -92,8 +93,8 @@ fn turn(task: Task, workers: [Worker]) -> (Int, Int, Int, Int) {
   (rank, holder?.leaves else 0, task.ready, -task.minutes)
 }
 
-// `room` is who can still be spared. Of two people who would finish together, the one with less to
-// do gets the job.
+// `room` is who can still be spared. Of two people who would finish together, the one with less
+// work gets the job.
 fn soonest_slot(
   task: Task,
   workers: [Worker],
@@ -205,8 +206,13 @@ fn busy_until(worker: Worker, start: Minute, end: Minute, placed: [Placement]) -
   none
 }
 
+// Their work for the whole night. It doesn't shrink as they do it, so a tie keeps falling the same
+// way.
 fn workload(worker: Worker, placed: [Placement]) -> Int {
-  placed.sum(other => if other.slot?.worker.id == worker.id { other.task.minutes } else { 0 })
+  worker.work_begun + placed.sum(other => {
+    is_to_come = other.slot?.worker.id == worker.id and not other.task.is_under_way
+    if is_to_come { other.task.minutes } else { 0 }
+  })
 }
 
 // ## What the claims mean

@@ -84,18 +84,24 @@ fn schedule_seen_by(person: Person) -> Schedule {
   (person.client.send(Server.board.tonight()) else panic("there's no list")).schedule
 }
 
-// Ticks off this person's job if it's due, or starts the one that the plan gives them for now.
-fn keep_to_the_plan(person: Person, may_start: Bool) {
-  shown = schedule_seen_by(person)
-  for job in shown.jobs {
-    match job.status {
-      :under_way(turn)
-        if turn.person.id == person.id
-          and turn.start.minute + job.details.minutes == shown.now.minute =>
-            person.client.send(Server.work.set_done(job.id, true))
-      :planned(turn) if may_start and turn.person.id == person.id and turn.start == shown.now =>
+// Everyone starts any job that the plan gives them for now. Five minutes later, they tick off those
+// that it said would end then.
+fn keep_to_the_plan(people: [Person]) {
+  for person in people {
+    shown = schedule_seen_by(person)
+    for job in shown.jobs {
+      if job.status is :planned(turn) and turn.person.id == person.id and turn.start == shown.now {
         person.client.send(Server.work.start(job.id))
-      else => {}
+      }
+    }
+  }
+
+  earlier = schedule_seen_by(people[0])
+  wait(5m)
+  for job in earlier.jobs {
+    if job.status is :under_way(turn) and turn.end.minute == earlier.now.minute + 5 {
+      person = people.first_where(it => it.id == turn.person.id) else never
+      person.client.send(Server.work.set_done(job.id, true))
     }
   }
 }
@@ -111,14 +117,7 @@ test "a crew who keep to the typical list's plan each do the jobs that it first 
     first = schedule_seen_by(maria)
 
     // Every job's times come in fives of minutes, and the last ends 165 minutes from now.
-    for _ in 0..=165 by 5 {
-      for may_start in [false, true] {
-        for person in people { keep_to_the_plan(person, may_start) }
-      }
-
-      wait(5m)
-    }
-
+    for _ in 0..165 by 5 { keep_to_the_plan(people) }
     for i, job in schedule_seen_by(maria).jobs {
       expect first.jobs[i].status is :planned(turn)
         and job.status == :done(by: turn.person, at: turn.end)
