@@ -1,10 +1,12 @@
 // Sending someone home, through the page.
 import test_tabs { css }
 import server/scenarios { wait }
-import ./helpers { hire, move_leaving, open_kitchen, texts }
+import ./helpers { add_job, hire, move_leaving, open_kitchen, remove_jobs, station_named }
+import ./helpers { texts, wait_until }
 import ./kitchen_clock { at }
 import ./main { play }
 import ./crew
+import ./work
 
 with scenarios
 
@@ -91,5 +93,39 @@ test "the preview shows the jobs that move to make room, and marks them on the n
     expect texts(tab, ".person-lane .label, .bar")
       == ["Bo", "Scrape dough table", "Mop", "Cy", "Wash mixer", "Brush oven"]
     expect texts(tab, ".bar.marked") == ["Scrape dough table", "Wash mixer"]
+  })
+}
+
+const handovers = ".inherited h3, .inherited p, .inherited li div"
+
+test "the preview shows who inherits a claim that had stopped fitting" with test_tabs {
+  play(() => {
+    k = open_kitchen()
+    remove_jobs(k.maria, [copy k.dough, copy k.mixer])
+    k.ann.client.send(Server.work.claim_job(k.oven))
+    wait_until("22:10")
+    tab = k.maria.client.open_tab("/send-home/{k.ann.id}")
+    expect texts(tab, handovers) == ["Bo: Brush oven 10:10 PM to 10:35 PM · was Ann"]
+  })
+}
+
+test "a started job that doesn't fit is inherited, but not a claim that its person keeps"
+    with test_tabs {
+  play(() => {
+    k = open_kitchen()
+    remove_jobs(k.maria, [copy k.dough, copy k.mixer])
+    peels = add_job(k.maria, "Peels", station_named(k.maria, "Oven").id, 5)
+    k.ann.client.send(Server.work.claim_job(peels))
+    wait_until("22:00")
+    k.ann.client.send(Server.work.start(k.oven))
+    wait_until("22:05")
+    move_leaving(k.ann, k.ann, "22:30", "22:20")
+    tab = k.maria.client.open_tab("/send-home/{k.ann.id}")
+    tab.type("Or at", "22:15")
+    expect texts(tab, handovers) == [
+      "Bo: Brush oven 10:05 PM to 10:30 PM · was Ann",
+      "Other jobs that would move",
+      "Ann: Peels 10:05 PM to 10:10 PM · was unplaced",
+    ]
   })
 }
