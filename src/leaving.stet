@@ -158,6 +158,27 @@ pub fn moves(before: [Placement], after: [Placement]) -> List<Move> {
     .filter(move => move.from != move.to)
 }
 
+// The ids of this person's jobs that someone else has in `after`.
+pub fn inherited(before: Closing, after: Closing, person_id: Str) -> List<Text> {
+  proved require every id, job in after.jobs {
+    job.is_done() or before.jobs.get(id)?.is_done() == false
+  }
+
+  // It has every job of theirs that someone else would take over, and no other.
+  claim every id: Text {
+    result.has(id) == (is_theirs(before, id, person_id) and is_someone_elses(after, id, person_id))
+  }
+
+  (was, plan) = (before.plan(), after.plan())
+  prove every placed in plan {
+    any earlier in was { earlier.task.id == placed.task.id }
+  }
+
+  moves(was, plan)
+    .filter(move => move.from == person_id and move.to is not none)
+    .map(move => move.job_id)
+}
+
 // Tries leaving now, and then after each of the person's jobs, both in `plan`, which is the
 // closing's, and in the plan that there would be with the stuck claims freed. It also tries each
 // closing of a station that needs people, and each quarter hour until the last of those.
@@ -267,6 +288,20 @@ spec fn can_go(closing: Closing, person_id: Str, minute: Minute) -> Bool {
 spec fn is_spare(closing: Closing, person_id: Str, minute: Minute) -> Bool {
   every placed in closing.plan() {
     placed.slot is none or without(closing, person_id, minute).fits(placed.task.id)
+  }
+}
+
+// Whether they've claimed the job, or the plan has them doing it.
+spec fn is_theirs(closing: Closing, job_id: Str, person_id: Str) -> Bool {
+  closing.jobs.get(job_id)?.holder == person_id or any placed in closing.plan() {
+    placed.task.id == job_id and placed.slot?.worker.id == person_id
+  }
+}
+
+// Whether the plan has anyone but this person doing the job.
+spec fn is_someone_elses(closing: Closing, job_id: Str, person_id: Str) -> Bool {
+  any placed in closing.plan() {
+    placed.task.id == job_id and placed.slot is some(slot) and slot.worker.id != person_id
   }
 }
 

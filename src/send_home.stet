@@ -20,6 +20,7 @@ pub data Outcome {
   asked: TimeOfDay?,  // None is now.
   was_leaving: Minute,
   moves: List<Move>,
+  inherited: List<Text>,      // the person's own jobs that someone else would take over
   unplaced: List<Text>,       // sorted, since the plan's order follows the claimers' leaving times
   lost_if_freed: List<Text>,  // what their leaving would lose if the stuck claims were freed first
   shortages: List<Shortage>,
@@ -121,6 +122,7 @@ fn try_out(before: Closing, person_id: Str, asked: TimeOfDay?) -> Trial? {
       and outcome.asked == asked
       and outcome.was_leaving == before.leaves(person_id)
       and outcome.moves == leaving.moves(before.plan(), after.plan())
+      and outcome.inherited == leaving.inherited(before, after, person_id)
       and outcome.unplaced == after.unplaced().sorted()
       and outcome.lost_if_freed == leaving.lost_if_freed(before, person_id, leaving_at)
       and cover.lists_shortages(outcome.shortages, after)
@@ -138,6 +140,7 @@ fn try_out(before: Closing, person_id: Str, asked: TimeOfDay?) -> Trial? {
       asked,
       was_leaving,
       moves,
+      inherited: leaving.inherited(before, after, person_id),
       unplaced: after.unplaced().sorted(),
       lost_if_freed,
       shortages: cover.shortages(after),

@@ -8,8 +8,8 @@ import ./wording { clock }
 
 pub view Consequences(outcome: Outcome, preview: Preview) {
   live handed_over = outcome.moves.filter(move => move.to is not none)
-  live inherited = @handed_over.filter(move => move.from == outcome.person_id)
-  live knock_on = @handed_over.filter(move => move.from != outcome.person_id)
+  live inherited = @handed_over.filter(move => outcome.inherited.has(move.job_id))
+  live knock_on = @handed_over.filter(move => not outcome.inherited.has(move.job_id))
   live unplaced = preview.after.jobs.filter(job => job.status is :unplaced(_))
 
   // This leaves out the jobs that are shown as ceasing to fit anyway.
