@@ -43,6 +43,7 @@ In each minute from now, the kitchen needs the sum of the numbers of the station
 - An unfinished job is only ever claimed by someone on the crew.
 - A job can't be ticked off while its station is still in use, since the station would get dirty again. A manager can close the station early.
 - A manager may send someone home when a job then wouldn't fit or the kitchen would be short, after seeing which and when. The job stays on the list as unplaced.
+- A preview shows, as inherited, every job of the person's that someone else would take over, and no other. A job is theirs if they've claimed it or the plan has them doing it.
 - Sending someone home does what its preview showed. If the outcome has changed since, nothing is saved.
 - A night that's over never changes, and that includes its names.
 
@@ -88,6 +89,7 @@ In each minute from now, the kitchen needs the sum of the numbers of the station
 - Someone "can go" if no job that fits would stop fitting, while everyone else stays. That's tested twice: on the night as it is, and as it would be with every stuck claim freed at once. They also have to pass the test for cover, on the night as it is, and a card says that its person is needed for cover if going now would fail that. A stretch that's over by then doesn't keep them.
 - The times that are tried are now, the end of each of their jobs in either plan, each closing of a station that needs people, and each quarter hour on the clock until the last of those. So some earlier minute might do too.
 - A preview names each job that fails either of the first two tests, and lists every short stretch that there would be. If any test fails, it doesn't say that the person can be spared. Those jobs and stretches are part of the outcome that's confirmed, though a stretch may begin or end while the manager decides.
+- An inherited job is listed as "was Ann", even if her claim was stuck. Every other job that would go to someone new is listed apart, with who the plan had on it, or as "was unplaced". That includes a stuck claim that would come to fit with its own claimer.
 - A preview doesn't outlast a minute in which a job that's running over keeps the kitchen short. The stretch then ends a minute later, so the manager has to press again.
 - While any claim is stuck, a line above the cards says so. The claim isn't freed, and the plan that's shown doesn't change.
 - Someone with nothing planned can be "needed to the end", if sending them home would free a stuck claim that pushes out another job. Their card agrees with the preview, and the line about stuck claims points to the cause.

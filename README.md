@@ -34,6 +34,7 @@ So "can go" doesn't mean that every job will be done, since one that fits in nei
 Of sending someone home (src/send_home.stet):
 - A preview's plan keeps the same rules as tonight's, and the leaving time that it shows is the one that confirming would save at that moment.
 - It lists exactly the jobs that the plan would give to someone new, and those that wouldn't fit.
+- It marks as inherited exactly those of the person's jobs that someone else would take over. A job is theirs if they've claimed it, even if that claim is stuck, or if the plan has them doing it.
 - It lists exactly the jobs that their leaving would lose if the stuck claims were freed first.
 - It lists exactly the minutes that would be short, and says whether the person is needed for cover between that time and when they were due to leave.
 - The person loses only a started job that they couldn't finish, and any claim that doesn't fit once they've put that down. No job is dropped, and nobody else's claims or leaving time change.
@@ -60,7 +61,7 @@ Of every change that the server saves (src/state.stet):
 
 ### Where the proofs stop
 - They take the kitchen's clock at its word: which night it is, which minute a time on the wall means, and that its quarter hours are UTC's.
-- They end at what the server sends, so they don't cover how the page words or groups it, such as which jobs a preview calls the person's own. Of what's sent, they leave out people's names, the list of stations, the timeline's marks, which boxes can be ticked, the times shown for a tick and for a job's earliest start, who is marked as sent home, the time that the leaving form begins from, and the reason that's given for an unplaced job.
+- They end at what the server sends, so they don't cover how the page words or groups it, such as the heading that a preview puts each job under. Of what's sent, they leave out people's names, the list of stations, the timeline's marks, which boxes can be ticked, the times shown for a tick and for a job's earliest start, who is marked as sent home, the time that the leaving form begins from, and the reason that's given for an unplaced job.
 - They're about requests that get an answer, so they don't rule out a crash or a timeout. They assume that Stet's store works as it says.
 - The rules about changes don't cover data that an earlier release saved.
 

@@ -8,7 +8,9 @@ import ./wording { clock }
 
 pub view Consequences(outcome: Outcome, preview: Preview) {
   live handed_over = outcome.moves.filter(move => move.to is not none)
-  live inherited = @handed_over.filter(move => outcome.inherited.has(move.job_id))
+  live inherited = @handed_over
+    .filter(move => outcome.inherited.has(move.job_id))
+    .map(move => Move { ..move, from: outcome.person_id })  // even a claim that was unplaced
   live knock_on = @handed_over.filter(move => not outcome.inherited.has(move.job_id))
   live unplaced = preview.after.jobs.filter(job => job.status is :unplaced(_))
 
