@@ -1,7 +1,9 @@
+import calls { Seen }
 import server/scenarios { TestClient }
-import ./helpers { move_leaving, open_kitchen, wait_until }
+import ./helpers { move_leaving, open_kitchen, remove_jobs, wait_until }
 import ./main { play }
 import ./schedule { ListedJob }
+import ./crew
 import ./work
 import ./kitchen_clock
 import ./stations
@@ -110,5 +112,22 @@ test "a job becomes available in the minute that its station closes" {
       jobs = (k.ann.client.send(Server.board.tonight()) else never).schedule.jobs
       expect jobs.count(job => job.is_available) == available
     }
+  })
+}
+
+test "the time that someone would have to stay until is only the least that could do" {
+  play(() => {
+    k = open_kitchen()
+    remove_jobs(k.maria, [copy k.dough, copy k.mixer])
+    k.bo.client.send(Server.crew.remove(k.bo.id, Seen.of(kitchen_clock.at("23:00"))))
+    expect plan_seen_by(k.ann.client)[1]
+      == "Mop: Someone would have to stay until at least 10:35 PM."
+    expect k.ann.client.send(Server.work.claim_job(k.mop)) fails e
+      and e.message == "Ann doesn't have time for that before leaving at 10:30 PM."
+
+    move_leaving(k.ann, k.ann, "22:30", "22:35")
+    expect plan_seen_by(k.ann.client)[1] == "Mop: Everyone who stays late enough is busy."
+    move_leaving(k.ann, k.ann, "22:35", "22:45")
+    expect plan_seen_by(k.ann.client)[1] == "Mop: Ann 22:25-22:45"
   })
 }
