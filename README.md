@@ -11,6 +11,7 @@ Open http://127.0.0.1:8081, sign in as that owner, and start tonight's list. Inv
 
 ## Limits of the plan
 - Finishing a job on time moves no other, but starting one can, even at the minute that the plan says. A job that's under way is placed first, so a tie can then fall the other way, and another job can stop fitting.
+- In "Someone would have to stay until at least 10:35 PM", the time is the soonest that the job could end. It doesn't allow for other jobs or for cover, so staying until then may not be enough.
 
 ## What's proved
 Of tonight's plan, as the server sends it (src/board.stet, src/schedule.stet, src/closing.stet, src/cover.stet and src/planner.stet):
@@ -70,6 +71,7 @@ Of every change that the server saves (src/state.stet):
 - The other ties, such as which of two people gets a job, and the rest of the order among claimed jobs or among someone's usual ones. Drawn, crowded and busy nights are compared with a plain model (src/plain_night.tests), which also checks the short minutes, which unplaced jobs are put down to cover, who can go, what would be lost with the stuck claims freed, and which jobs someone gets by joining.
 - That if nobody is late, then once the jobs that are due have been ticked off, the rest of the plan is as it was a minute before. Drawn nights are played a minute at a time (src/steady_plan.tests).
 - That a disabled account can't join the crew or be made a job's usual person, what a copied list keeps, that nothing but joining claims a usual job, and that the plan takes no notice of usual people.
+- That a job which says that someone would have to stay until at least some time wouldn't fit with a shorter stay (src/schedule.tests).
 - That neighboring minutes which are equally short make one stretch.
 - That what's saved by sending someone home, or by joining, is read back in the same order, so that ties fall as they did when it was worked out.
 - That a change which leaves a started job available doesn't interrupt it. Drawn series of changes are compared with a plain model.

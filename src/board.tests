@@ -70,8 +70,8 @@ test "a job that doesn't fit stays on the list, with the reason" {
     expect plan_seen_by(k.bo.client) == [
       "Scrape dough table: Ann has it, but left at 9:10 PM.",
       "Wash mixer: Bo 22:25-22:40",
-      "Brush oven: Someone would have to stay until 10:50 PM.",
-      "Mop: Someone would have to stay until 10:45 PM.",
+      "Brush oven: Someone would have to stay until at least 10:50 PM.",
+      "Mop: Someone would have to stay until at least 10:45 PM.",
     ]
   })
 }

@@ -74,8 +74,8 @@ test "an unplaced job's reason names cover only if there'd otherwise be a gap fo
     expect plan_seen_by(k.bo.client) == [
       "Scrape dough table: Bo 22:00-22:20",
       "Wash mixer: Whoever has time for it is needed for cover.",
-      "Brush oven: Someone would have to stay until 10:25 PM.",
-      "Mop: Someone would have to stay until 10:35 PM.",
+      "Brush oven: Someone would have to stay until at least 10:25 PM.",
+      "Mop: Someone would have to stay until at least 10:35 PM.",
     ]
   })
 }

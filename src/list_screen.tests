@@ -155,7 +155,8 @@ test "a manager closes a station early, and then gives it a new time" with test_
     tab.type("Closes at", "22:50")
     tab.click("Save")
     expect texts(tab, ".station .badge")[1] == "In use until 10:50 PM"
-    expect texts(tab, ".job-status")[2] == "Doesn't fit. Someone would have to stay until 11:15 PM."
+    expect texts(tab, ".job-status")[2]
+      == "Doesn't fit. Someone would have to stay until at least 11:15 PM."
   })
 }
 

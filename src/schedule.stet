@@ -162,7 +162,7 @@ fn why_unplaced(closing: Closing, db: State, plan: [Placement], task: Task) -> T
   if closing.shifts.any((_, shift) => closing.clock.minute(shift.leaves) >= soonest_end) {
     "Everyone who stays late enough is busy."
   } else {
-    "Someone would have to stay until {closing.clock.words(soonest_end)}."
+    "Someone would have to stay until at least {closing.clock.words(soonest_end)}."
   }
 }
 

@@ -39,7 +39,7 @@ test "on any night, no shorter stay would do, and one that is too short says “
 
 test "on crowded and busy nights, the stay that's named is often enough, and often not" {
   var rng = random.new(7), answers = List<Bool>()
-  for _ in 0..500 {
+  for _ in 0..1000 {
     answers.append(expect_true_stays(crowded_night(edit rng)))
     answers.append(expect_true_stays(busy_night(edit rng)))
   }

@@ -33,7 +33,7 @@ test "a preview saves nothing, and confirming it gives the plan that it showed" 
       "Scrape dough table: Ann 21:00-21:20",
       "Wash mixer: Ann 21:20-21:35",
       "Brush oven: Ann 22:00-22:25",
-      "Mop: Someone would have to stay until 10:35 PM.",
+      "Mop: Someone would have to stay until at least 10:35 PM.",
     ]
     expect shown.after.jobs.map(describe) == expected and plan_seen_by(k.ann.client) == before
 

@@ -22,7 +22,7 @@ test "a manager sees who inherits and what's lost, and picks a time that loses n
       "Ann: Brush oven 10:00 PM to 10:25 PM · was Bo",
     ]
     expect texts(tab, ".lost li")
-      == ["Mop Someone would have to stay until 10:35 PM. Stops fitting"]
+      == ["Mop Someone would have to stay until at least 10:35 PM. Stops fitting"]
 
     tab.click(css("button", showing: "when they can be spared"))
     expect texts(tab, ".answer p") == ["Bo can be spared at 10:45 PM."]

@@ -131,7 +131,7 @@ test "a preview names a job that fits now, and that a freed claim would push out
     expect texts(tab, ".answer p, .lost li") == [
       "1 job would no longer fit.",
       "Brush oven Ann has it, but leaves at 10:30 PM. Already doesn't fit",
-      "Mop Someone would have to stay until 10:35 PM. Stops fitting",
+      "Mop Someone would have to stay until at least 10:35 PM. Stops fitting",
       "Brush oven It would fit, but not if they go this early.",
     ]
   })
