@@ -1,6 +1,6 @@
 // The kitchen that most scenes play in.
 import calls { Edit, Seen }
-import test_tabs { BrowserTab, css }
+import test_tabs { BrowserTab, css, open_blank_tab }
 import time
 import server/scenarios { TestClient, wait }
 import ./board
@@ -133,6 +133,15 @@ pub fn add_to_crew(by: Person, person: Person, leaves: Str) {
 
 pub fn move_leaving(by: Person, person: Person, from: Str, to: Str) {
   _ = by.client.send(Server.crew.set_leaving(person.id, Edit.of(at(from), at(to))))
+}
+
+// Opens a screen in a browser that's on this zone's time.
+pub fn open_tab_in(zone_name: Str, person: Person, address: Str) -> BrowserTab {
+  person.client.open_tab("/healthz", browser: "laptop").close()  // This leaves their cookie there.
+  tab = open_blank_tab(browser: "laptop")
+  tab.set_time_zone(zone_name)
+  tab.visit(address)
+  tab
 }
 
 // What each element that matches says, with a plain space before AM or PM.

@@ -2,7 +2,7 @@ import test_tabs { BrowserTab }
 import server/scenarios { TestClient, wait }
 import ./account { joined, signed_in }
 import ./board { Board, plan_seen_by }
-import ./helpers { hire, open_kitchen, wait_until }
+import ./helpers { hire, open_kitchen, open_tab_in, wait_until }
 import ./kitchen_clock { at }
 import ./main { play }
 import ./jobs
@@ -43,6 +43,36 @@ fn about_to_start(manager: TestClient, zone_name: Str) -> BrowserTab {
   tab.type("The kitchen's time zone", zone_name)
   tab.press("tab")
   tab
+}
+
+test "the first list's form begins from the saved time zone, and another can be picked"
+    with test_tabs {
+  play(() => {
+    (owner, maria) = (signed_in("admin"), hire("Maria", :manager))
+    owner.send(Server.nights.set_zone("America/Chicago"))
+    tab = open_tab_in("America/New_York", maria, "/")
+    expect tab.value("The kitchen's time zone") == "America/Chicago"
+
+    picked: Str? = each(none, some("America/Denver"))
+    if picked is some(zone_name) {
+      tab.type("The kitchen's time zone", zone_name)
+      tab.press("tab")
+    }
+
+    tab.click("Start tonight's list")
+    expect tonight(owner).schedule.jobs.size == 13
+    expect owner.send(Server.nights.zone()) == (picked else "America/Chicago")
+  })
+}
+
+test "in a new kitchen, the first list's form begins from the browser's time zone" with test_tabs {
+  play(() => {
+    maria = hire("Maria", :manager)
+    tab = open_tab_in("America/New_York", maria, "/")
+    expect tab.value("The kitchen's time zone") == "America/New_York"
+    tab.click("Start tonight's list")
+    expect maria.client.send(Server.nights.zone()) == "America/New_York"
+  })
 }
 
 test "a manager who is too late to start the first list doesn't change its time zone"
