@@ -1,12 +1,16 @@
-// What happens to a form that's open while other people, and the clock, change the night.
+// What happens to a form that's open while other people, and the clock, change the night, and to
+// one that's sent just as it began.
 import calls { Edit }
 import test_tabs
 import server/scenarios { wait }
-import ./helpers { Kitchen, move_leaving, open_kitchen, wait_until }
+import ./account { signed_in }
+import ./helpers { Kitchen, add_to_crew, hire, move_leaving, open_kitchen, open_tab_in }
+import ./helpers { set_people, set_usual, wait_until }
 import ./main { play }
 import ./state { JobDetails }
 import ./board
 import ./jobs
+import ./nights
 import ./stations
 import ./work
 
@@ -70,5 +74,55 @@ test "every form keeps what's typed in it while the night changes behind it" wit
     bring_about(k, upheaval)
     wait(30s)
     expect tab.value(open.field) == open.typed
+  })
+}
+
+test "no form that's sent untouched changes a saved value, wherever the browser is" with test_tabs {
+  play(() => {
+    k = open_kitchen()
+    set_people(k.maria, "Oven", 2)
+    set_usual(k.maria, k.mop, k.bo.id)
+    add_to_crew(k.maria, k.maria, "23:15")
+    (address, clicks): (Str, List<Text>) = each(
+      ("/", ["Change when Ann leaves", "Save"]),
+      ("/list", ["Options for Mop", "Edit job", "Save"]),
+      ("/list", ["Options for Oven", "Edit station", "Save"]),
+      ("/account", ["Save name"]),
+      ("/account", ["Save time zone"]),
+    )
+
+    before = k.ann.client.send(Server.board.tonight())
+    tab = open_tab_in(each("America/New_York", "Asia/Kolkata"), k.maria, address)
+    for target in clicks { tab.click(target) }
+    expect k.ann.client.send(Server.board.tonight()) == before
+  })
+}
+
+test "nor does the first list's form, even if the time zone is saved while it's open"
+    with test_tabs {
+  play(() => {
+    (owner, maria) = (signed_in("admin"), hire("Maria", :manager))
+    (saved, is_open_first) = (each("America/Chicago", "Asia/Tokyo"), each(false, true))
+    if not is_open_first { owner.send(Server.nights.set_zone(saved)) }
+    tab = open_tab_in(each("UTC", "America/New_York", "Asia/Kolkata"), maria, "/")
+    if is_open_first { owner.send(Server.nights.set_zone(saved)) }
+
+    wait(2s)
+    expect tab.value("The kitchen's time zone") == saved
+    tab.click("Start tonight's list")
+    expect owner.send(Server.board.tonight()) is not none
+    expect owner.send(Server.nights.zone()) == saved
+  })
+}
+
+test "a time zone that's picked for the first list stays when another is saved" with test_tabs {
+  play(() => {
+    (owner, maria) = (signed_in("admin"), hire("Maria", :manager))
+    tab = open_tab_in("America/New_York", maria, "/")
+    tab.type("The kitchen's time zone", "America/Denver")
+    tab.press("tab")
+    owner.send(Server.nights.set_zone("America/Chicago"))
+    wait(30s)
+    expect tab.value("The kitchen's time zone") == "America/Denver"
   })
 }
