@@ -56,7 +56,7 @@ In each minute from now, the kitchen needs the sum of the numbers of the station
 - A night runs from 6:00 AM to 6:00 AM in the kitchen's time zone, so 12:30 AM comes after 11:00 PM.
 - Once any list has been started, the time zone can't be changed at a moment when that would change which night it is.
 - A new time zone leaves every entered time as the wall clock showed it, including a "now" at which someone was sent home or a station was closed. So it can bring back someone who has gone.
-- The first list's form also sets the time zone, but only if it does start the list.
+- The first list's form also sets the time zone, but only if it does start the list. It begins from the saved zone, or from the browser's while the saved one is UTC, and follows the saved one until the manager picks another.
 - A past night shows its ticks in the time zone that the kitchen had when that night ended.
 - A past night shows the names that people had when it ended, and tonight's list shows a new name at once. A night that ended before former names were saved has the names that it showed at that upgrade.
 - When the clocks change, a time that comes twice means the first, and one that's skipped means the jump. So during the repeated hour, a leaving time in it is refused as past, a station that closes in it counts as closed, someone whose last job ends in it is shown as needed, and cover is tested from the first of the two times.

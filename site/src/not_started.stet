@@ -22,6 +22,7 @@ pub view NotStarted() {
 
 view StartForm() {
   live recent = Server.nights.recent()
+  live zone = Server.nights.zone()
 
   // The form only has a time zone on the kitchen's first night.
   action start(source: Text, zone_name: Text?) {
@@ -31,6 +32,7 @@ view StartForm() {
   }
 
   dates = @recent else return
+  saved_zone = @zone else return
 
   <form on.submit={start(form)}>
     <label>
@@ -45,10 +47,15 @@ view StartForm() {
       <small>"You can change any station or job afterward."</small>
     </label>
     if dates.is_empty() {
-      <ZoneField label="The kitchen's time zone" suggested={locale.zone_name() else "UTC"}/>
+      <ZoneField label="The kitchen's time zone" suggested={first_zone(saved_zone)}/>
     }
     <button class="primary">"Start tonight's list"</button>
   </form>
+}
+
+// A new kitchen is on UTC, so then the browser's zone is the better guess.
+fn first_zone(saved: Str) -> Text {
+  if saved == "UTC" { locale.zone_name() else "UTC" } else { saved }
 }
 
 fn source_named(choice: Str) -> Source {
