@@ -1,0 +1,53 @@
+// The reason that's given when a job can't be claimed, started or assigned.
+import calls { Seen }
+import server/scenarios
+import ./board { plan_seen_by }
+import ./helpers { add_job, add_station, add_to_crew, hire, kitchen_with_oven_taking, move_leaving }
+import ./helpers { remove_jobs, set_minutes, station_named }
+import ./main { play }
+import ./work
+
+with scenarios
+
+test "someone who can't claim a job that's planned for them is told which claim is in the way" {
+  play(() => {
+    k = kitchen_with_oven_taking(2)
+    remove_jobs(k.maria, [copy k.dough, copy k.oven, copy k.mop])
+    set_minutes(k.maria, k.mixer, 30)
+    tables = add_job(k.maria, "Tables", add_station(k.maria, "Dining room", "20:30"), 15)
+    move_leaving(k.ann, k.ann, "22:30", "22:20")
+    move_leaving(k.bo, k.bo, "23:00", "22:00")
+    add_to_crew(k.maria, hire("Di", :crew), "21:35")
+    k.ann.client.send(Server.work.claim_job(k.mixer))
+    expect plan_seen_by(k.ann.client) == ["Tables: Ann 22:00-22:15", "Wash mixer: Ann 21:00-21:30"]
+
+    anns = "Ann has claimed “Wash mixer”, which would stop fitting."
+    expect k.ann.client.send(Server.work.claim_job(tables)) fails e and e.message == anns
+    expect k.maria.client.send(Server.work.assign(tables, Seen.of(none), k.ann.id)) fails e
+      and e.message == anns
+
+    k.ann.client.send(Server.work.start(k.mixer))
+    k.ann.client.send(Server.work.claim_job(tables))
+    expect plan_seen_by(k.ann.client) == ["Tables: Ann 22:00-22:15", "Wash mixer: Ann since 21:00"]
+  })
+}
+
+test "a start names the first of its person's claims that it would push out, before anyone else's" {
+  play(() => {
+    k = kitchen_with_oven_taking(1)
+    table_id = station_named(k.maria, "Dough table").id
+    bins = add_job(k.maria, "Bins", table_id, 5)
+    sink = add_job(k.maria, "Sink", table_id, 10)
+    set_minutes(k.maria, k.dough, 30)
+    k.bo.client.send(Server.work.claim_job(k.mixer))
+    for id in [bins, sink] { k.ann.client.send(Server.work.claim_job(id)) }
+    move_leaving(k.bo, k.bo, "23:00", "21:30")
+    move_leaving(k.ann, k.ann, "22:30", "21:31")
+    expect plan_seen_by(k.ann.client)[1..4]
+      == ["Wash mixer: Bo 21:00-21:15", "Bins: Ann 21:25-21:30", "Sink: Ann 21:15-21:25"]
+
+    // All three would stop fitting.
+    expect k.ann.client.send(Server.work.start(k.dough)) fails e
+      and e.message == "Ann has claimed “Sink”, which would stop fitting."
+  })
+}
