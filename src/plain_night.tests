@@ -80,13 +80,13 @@ pub fn DrawnNight.saved(self) -> State {
     db.shifts.put((date, name.name), Shift { leaves: clock_at(@leaves(name)) })
   }
 
-  for i, job in @jobs { db.jobs.put((date, "{i}"), job.saved()) }
+  for i, job in @jobs { db.jobs.put((date, "{i}"), job.saved(i)) }
   db
 }
 
-fn DrawnJob.saved(self) -> Job {
+fn DrawnJob.saved(self, id: Int) -> Job {
   details = JobDetails {
-    name: "A job",
+    name: "Job {id}",
     station_id: if @is_at_oven { "oven" } else { "counter" },
     minutes: @length * 5,
     not_before: @not_before.map(fives => clock_at(fives * 5)),
@@ -155,10 +155,8 @@ fn PlainNight.lacking(self, minute: Int, planned: [PlainSlot] = []) -> Int {
 // `but_for_cover` has the jobs that had a gap, and are unplaced all the same.
 data PlainPlan { slots: List<PlainSlot> = [], but_for_cover: List<Int> = [] }
 
-// A started job that doesn't fit still takes up its person's time.
-fn PlainNight.planned(self) -> PlainPlan {
-  var plan = PlainPlan {}, stuck = List<PlainSlot>()
-  in_turn = @jobs.sorted_by(job => {
+fn PlainNight.in_turn(self) -> List<PlainJob> {
+  @jobs.sorted_by(job => {
     leaves = if job.worked is none and job.holder is some(by) and by != :di {
       @leaves[Int(by)]
     } else {
@@ -167,8 +165,12 @@ fn PlainNight.planned(self) -> PlainPlan {
 
     (job.holder is none, job.worked is none, leaves, job.ready, -job.left())
   })
+}
 
-  for job in in_turn {
+// A started job that doesn't fit still takes up its person's time.
+fn PlainNight.planned(self) -> PlainPlan {
+  var plan = PlainPlan {}, stuck = List<PlainSlot>()
+  for job in @in_turn() {
     if @first_slot(job, plan.slots, stuck) is some(slot) {
       plan.slots.push(slot)
     } else if job.worked is not none and job.holder is some(person) {
@@ -292,7 +294,13 @@ fn PlainNight.verdict(self, person: Name) -> Text {
   "needed"
 }
 
-type Taking = accepted | short | no_time | anothers_claim
+// The last two have the job that the refusal names.
+type Taking =
+  | accepted
+  | short
+  | no_time(but_for_cover: Bool)
+  | own_claim(job: Int)
+  | anothers_claim(by: Name, job: Int)
 
 // What happens if a job is given to this person, who may start it too.
 fn PlainNight.taking(self, job: PlainJob, person: Name, starts: Bool) -> Taking {
@@ -300,9 +308,15 @@ fn PlainNight.taking(self, job: PlainJob, person: Name, starts: Bool) -> Taking 
   after = PlainNight { ..self, jobs: @jobs.map(it => if it.id == job.id { taken } else { it }) }
   if starts and List.filled_by(job.minutes, i => after.lacking(now + i)).sum() > 0 { return :short }
 
-  lost = after.jobs.filter(it => @fits(it.id) and not after.fits(it.id)).filter_map(it => it.holder)
-  if not after.fits(job.id) or lost.has(person) { return :no_time }
-  if lost.any(claimer => claimer != job.holder) { :anothers_claim } else { :accepted }
+  if not after.fits(job.id) { return :no_time(after.planned().but_for_cover.has(job.id)) }
+
+  lost = after.in_turn().filter(it => @fits(it.id) and not after.fits(it.id))
+  if lost.first_where(it => it.holder == person) is some(own) { return :own_claim(own.id) }
+  for it in lost {
+    if it.holder is some(by) and it.holder != job.holder { return :anothers_claim(by, it.id) }
+  }
+
+  :accepted
 }
 
 // What happens to each of this person's free usual jobs, in turn, when they've just joined.
@@ -450,12 +464,27 @@ fn taking_of(night: DrawnNight, job: PlainJob, person: Name, starts: Bool) -> Ta
     }
   } catch CallError(e) {
     if e.message.contains("would be short") { return :short }
-    if e.message.contains("doesn't have time") { return :no_time }
-    if e.message.contains("would stop fitting") { return :anothers_claim }
+    if e.message.contains("doesn't have time") { return :no_time(e.message.contains("cover")) }
+    for by in crew {
+      for lost in 0..night.jobs.size {
+        if e.message == "{by.name} has claimed “Job {lost}”, which would stop fitting." {
+          return if by == person { :own_claim(lost) } else { :anothers_claim(by, lost) }
+        }
+      }
+    }
+
     panic("it was refused for another reason")
   }
 
   :accepted
+}
+
+// Whether the request gets as far as asking if the job fits.
+fn DrawnNight.may_try(self, job: PlainJob, person: Name, starts: Bool) -> Bool {
+  if not starts { return job.holder != person }
+
+  has_started = @jobs.any(other => other.stage is :started(by, _) and by == person)
+  not has_started and job.ready <= now and (job.holder else person) == person
 }
 
 test "on busy nights, claims, starts and assignments are refused just as in the model" {
@@ -463,11 +492,9 @@ test "on busy nights, claims, starts and assignments are refused just as in the 
   for _ in 0..500 {
     night = busy_night(edit rng)
     (model, person) = (night.plain(), crew[rng.below(3)])
-    has_started = night.jobs.any(job => job.stage is :started(by, _) and by == person)
     for job in model.jobs {
-      may_start = not has_started and job.ready <= now and (job.holder else person) == person
       for starts in [false, true] {
-        if not (if starts { may_start } else { job.holder != person }) { continue }
+        if not night.may_try(job, person, starts) { continue }
 
         answer = model.taking(job, person, starts)
         expect taking_of(night, job, person, starts) == answer
@@ -476,7 +503,45 @@ test "on busy nights, claims, starts and assignments are refused just as in the 
     }
   }
 
-  for kind in Taking.all { expect answers.count(answer => answer == kind) >= 20 }
+  for kind in [Taking.accepted, :short, :no_time(false), :no_time(true)] {
+    expect answers.count(answer => answer == kind) >= 20
+  }
+
+  expect answers.count(answer => answer is :own_claim(_)) >= 20
+  expect answers.count(answer => answer is :anothers_claim(..)) >= 20
+}
+
+// Has each person claim and start the jobs that the app's own plan gives them, and returns the
+// answers. It doesn't ask the model what they should be.
+fn DrawnNight.expect_time_for_planned_jobs(self) -> List<Taking> {
+  var answers = List<Taking>()
+  for slot in slots_of(@closing()) {
+    job = @plain().jobs.first_where(it => it.id == slot.job) else never
+    for starts in [false, true] {
+      if not @may_try(job, slot.person, starts) { continue }
+
+      answer = taking_of(self, job, slot.person, starts)
+      expect answer is not :no_time(_)
+      answers.push(answer)
+    }
+  }
+
+  answers
+}
+
+test "on any night, nobody is told that they've no time for a job that's planned for them" (
+  night: DrawnNight,
+) {
+  _ = night.expect_time_for_planned_jobs()
+}
+
+test "nor on busy nights, where one of their own claims is often in the way" {
+  var rng = random.new(8), answers = List<Taking>()
+  for _ in 0..3000 {
+    answers.append(busy_night(edit rng).expect_time_for_planned_jobs())
+  }
+
+  expect answers.count(answer => answer is :own_claim(_)) >= 20
 }
 
 // Compares all of the jobs' rows once this person, who has just joined, has had their turns.
@@ -487,7 +552,7 @@ fn DrawnNight.expect_joining_as_modeled(self, person: Name) {
   }
 
   usual_jobs.claim_for(edit db, moment_at(now), person.name)
-  expect db.jobs.all().values() == expected.jobs.map(job => job.saved())
+  expect db.jobs.all().values() == expected.saved().jobs.all().values()
 }
 
 test "on any night, someone who joins gets the jobs that they do in the model" (night: DrawnNight) {
@@ -508,7 +573,7 @@ test "on busy nights, joining is as in the model, and each kind of answer comes 
     answers.append(night.joining(person).map(((_, answer)) => answer))
   }
 
-  for kind in [Taking.accepted, Taking.no_time, Taking.anothers_claim] {
-    expect answers.count(answer => answer == kind) >= 20
-  }
+  expect answers.count(answer => answer is :accepted) >= 20
+  expect answers.count(answer => answer is :no_time(_)) >= 20
+  expect answers.count(answer => answer is :anothers_claim(..)) >= 20
 }
