@@ -26,6 +26,7 @@ There are none.
 - The remaining jobs are placed in order of availability, each with whoever can finish it first.
 - If nobody is late, then once the jobs that are due have been ticked off, the rest of the plan is as it was a minute before.
 - A job is only unplaced if nobody who may do it has a long enough gap that keeps enough cover.
+- Nobody is told that they've no time for a job that the plan has them doing.
 - Nobody is told that they can go if that would lose a job that fits now, or one that would fit once the stuck claims were freed. A claim is stuck when its job is unfinished and doesn't fit.
 
 ### Cover
@@ -75,6 +76,7 @@ In each minute from now, the kitchen needs the sum of the numbers of the station
 - A change that leaves a started job available now doesn't interrupt it, and a job that's ticked off stays ticked off.
 - Nobody can claim, start or be assigned a job unless they have time for it, and for those of their other claims that fit now.
 - Claiming, starting or assigning a job is also refused if someone else's claim would stop fitting, leaving aside whoever the job is taken from. Giving a job back, or leaving it to the plan, never is.
+- Those refusals only say that someone has no time if the job itself wouldn't fit. Otherwise they name a claim that would stop fitting: the person's own before anyone else's, and then the first in the plan's order.
 - Starting a job claims it. It's refused if any of its minutes would be short, and the refusal says so.
 - A job can't be started or ticked off before its own earliest time either.
 - A claimed job counts as its claimer's work even when a manager ticks it off. Anyone who is signed in can tick off a free job, whether or not they're on the crew.

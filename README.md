@@ -12,6 +12,7 @@ Open http://127.0.0.1:8081, sign in as that owner, and start tonight's list. Inv
 ## Limits of the plan
 - Finishing a job on time moves no other, but starting one can, even at the minute that the plan says. A job that's under way is placed first, so a tie can then fall the other way, and another job can stop fitting.
 - In "Someone would have to stay until at least 10:35 PM", the time is the soonest that the job could end. It doesn't allow for other jobs or for cover, so staying until then may not be enough.
+- Claims are placed in a fixed order, so a claim can be refused although another order would fit them all. That can happen even to a job that the plan has the person doing. The refusal names the claim that would stop fitting.
 
 ## What's proved
 Of tonight's plan, as the server sends it (src/board.stet, src/schedule.stet, src/closing.stet, src/cover.stet and src/planner.stet):
@@ -76,7 +77,8 @@ Of every change that the server saves (src/state.stet):
 - That what's saved by sending someone home, or by joining, is read back in the same order, so that ties fall as they did when it was worked out.
 - That a change which leaves a started job available doesn't interrupt it. Drawn series of changes are compared with a plain model.
 - That a past night picks the right one of the saved names, everywhere that it shows one. Drawn series of renames and nights are compared with a plain record (src/past_names.tests).
-- That nobody can claim, start or be assigned a job that they have no time for, or that would push out someone else's claim, and that no job starts if one of its minutes would be short. These refusals are compared with the plain model too.
+- That nobody can claim, start or be assigned a job that they have no time for, or that would push out someone else's claim, and that no job starts if one of its minutes would be short. These refusals, and the claim that each names, are compared with the plain model too.
+- That nobody is told that they've no time for a job that the plan has them doing. On drawn nights, everyone claims and starts each job that's planned for them.
 - That other valid requests are accepted, every other refusal, the history, and the whole page, including that it draws every unplaced job, every short stretch, each station's number, each job's usual person, the line about stuck claims, and when a preview says that someone can be spared. The scenes include stale screens, forms that stay open while the night changes, races, lost replies and crashes.
 - That someone who has signed out or been disabled is refused by every route that needs an account.
 - That only managers can learn an email address. One scene is played with two addresses, and what crew and visitors are sent has to be the same.

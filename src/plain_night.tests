@@ -535,10 +535,28 @@ test "on any night, nobody is told that they've no time for a job that's planned
   _ = night.expect_time_for_planned_jobs()
 }
 
-test "nor on busy nights, where one of their own claims is often in the way" {
+// The bar takes two, so Ann can only clean before Cy leaves or after it closes. That makes the
+// order of her jobs matter, which it seldom does on a busy night.
+fn tight_night(edit rng: random.Rng) -> DrawnNight {
+  var jobs = List<DrawnJob>()
+  for _ in 0..2 + rng.below(3) {
+    jobs.push(DrawnJob {
+      is_at_oven: false,
+      not_before: rng.below(5),
+      length: 1 + rng.below(6),
+      stage: if rng.below(2) == 0 { :claimed(:ann) } else { :free },
+    })
+  }
+
+  stays: [Stay; 3] = [10 + rng.below(5), 9, 3 + rng.below(6)]
+  DrawnNight { oven_closes: 0, bar_closes: 60, people: [0, 0, 2], stays, jobs }
+}
+
+test "nor on busy or tight nights, where one of their own claims is often in the way" {
   var rng = random.new(8), answers = List<Taking>()
   for _ in 0..3000 {
     answers.append(busy_night(edit rng).expect_time_for_planned_jobs())
+    answers.append(tight_night(edit rng).expect_time_for_planned_jobs())
   }
 
   expect answers.count(answer => answer is :own_claim(_)) >= 20

@@ -151,21 +151,23 @@ pub fn check_fits(db: State, before: Closing, id: Str, job: Job, person_id: Str)
     }
   }
 
-  if squeezed.first_where(placed => placed.task.holder == person_id)
-      is some(Placement { task, .. }) {
+  if squeezed.first_where(placed => placed.task.id == id) is some(Placement { task, .. }) {
     cause = if tonight.lacks_only_cover(plan, task) { ", and is needed for cover" } else { "" }
     fail calls.invalid(
       "{name} doesn't have time for that before leaving at {tonight.clock.words(leaves)}{cause}."
     )
   }
 
-  for Placement { task, .. } in squeezed {
-    if task.holder is some(claimer) and task.holder != taken_from {
-      lost = access.job(db, tonight.clock.date, task.id).details.name
-      fail calls.invalid(
-        "{account.name_of(db, claimer)} has claimed “{lost}”, which would stop fitting."
-      )
-    }
+  // Their own claims are named before anyone else's. `squeezed` is in the plan's order.
+  own = squeezed.first_where(placed => placed.task.holder == person_id)
+  anothers = squeezed.first_where(placed => {
+    placed.task.holder is not none and placed.task.holder != taken_from
+  })
+
+  if (own else anothers) is some(Placement { task, .. }) {
+    claimer = account.name_of(db, task.holder else never)
+    lost = access.job(db, tonight.clock.date, task.id).details.name
+    fail calls.invalid("{claimer} has claimed “{lost}”, which would stop fitting.")
   }
 }
 

@@ -84,7 +84,8 @@ test "nobody gets a job that they don't have time for, or that squeezes out one 
     // The oven fits by itself, from 10:00 to 10:25, but would push the mop to 10:45.
     move_leaving(k.ann, k.ann, "22:30", "22:40")
     claims(k.ann, k.mop)
-    expect claims(k.ann, k.oven) fails e and e.message.contains("before leaving at 10:40 PM")
+    expect claims(k.ann, k.oven) fails e
+      and e.message == "Ann has claimed “Mop”, which would stop fitting."
   })
 }
 
@@ -93,7 +94,8 @@ test "nobody starts a job that they can't finish, or that squeezes out one of th
     k = open_kitchen()
     wait_until("21:50")
     claims(k.ann, k.oven)
-    expect starts(k.ann, k.dough) fails e and e.message.starts_with("Ann doesn't have time")
+    expect starts(k.ann, k.dough) fails e
+      and e.message == "Ann has claimed “Brush oven”, which would stop fitting."
     starts(k.ann, k.mixer)  // It ends at 10:05, which just leaves time for the oven.
 
     wait_until("22:41")
