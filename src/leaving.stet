@@ -176,9 +176,12 @@ pub fn inherited(before: Closing, after: Closing, person_id: Str) -> List<Text> 
 
   changes = moves(was, plan)
   prove every placed in plan {
-    if is_theirs(before, placed.task.id, person_id) and placed.slot is some(slot) and slot.worker.id != person_id {
+    if is_theirs(before, placed.task.id, person_id)
+        and placed.slot is some(slot)
+        and slot.worker.id != person_id {
       any move in changes {
-        move.job_id == placed.task.id and move.to == slot.worker.id
+        move.job_id == placed.task.id
+          and move.to == slot.worker.id
           and (move.from == person_id or before.jobs.get(move.job_id)?.holder == person_id)
       }
     }
@@ -188,7 +191,8 @@ pub fn inherited(before: Closing, after: Closing, person_id: Str) -> List<Text> 
   changes
     .filter(move => {
       (move.from == person_id or before.jobs.get(move.job_id)?.holder == person_id)
-        and move.to is not none and move.to != person_id
+        and move.to is not none
+        and move.to != person_id
     })
     .map(move => move.job_id)
 }
