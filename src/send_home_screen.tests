@@ -129,3 +129,13 @@ test "a started job that doesn't fit is inherited, but not a claim that its pers
     ]
   })
 }
+
+test "on a phone, a reason wraps so that its time can be read" with test_tabs {
+  play(() => {
+    k = open_kitchen()
+    tab = k.maria.client.open_tab("/send-home/{k.bo.id}")
+    one_line = tab.bounding_box(css(".lost small")).height
+    tab.resize(390, 800)
+    expect tab.bounding_box(css(".lost small")).height > 1.5 * one_line
+  })
+}
