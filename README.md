@@ -79,7 +79,7 @@ Of every change that the server saves (src/state.stet):
 - That a past night picks the right one of the saved names, everywhere that it shows one. Drawn series of renames and nights are compared with a plain record (src/past_names.tests).
 - That nobody can claim, start or be assigned a job that they have no time for, or that would push out someone else's claim, and that no job starts if one of its minutes would be short. These refusals, and the claim that each names, are compared with the plain model too.
 - That nobody is told that they've no time for a job that the plan has them doing. On drawn nights, everyone claims and starts each job that's planned for them.
-- That other valid requests are accepted, every other refusal, the history, and the whole page, including that it draws every unplaced job, every short stretch, each station's number, each job's usual person, the line about stuck claims, and when a preview says that someone can be spared. The scenes include stale screens, forms that stay open while the night changes, races, lost replies and crashes.
+- That other valid requests are accepted, every other refusal, the history, and the whole page, including that it draws every unplaced job, every short stretch, each station's number, each job's usual person, the line about stuck claims, and when a preview says that someone can be spared. The scenes include stale screens, forms that stay open while the night changes, forms that are sent untouched from another time zone, races, lost replies and crashes.
 - That someone who has signed out or been disabled is refused by every route that needs an account.
 - That only managers can learn an email address. One scene is played with two addresses, and what crew and visitors are sent has to be the same.
 

@@ -98,7 +98,7 @@ test "no form that's sent untouched changes a saved value, wherever the browser 
   })
 }
 
-test "nor does the first list's form, even if the time zone is saved while it's open"
+test "the first list's untouched form keeps a time zone, even one that's saved while it's open"
     with test_tabs {
   play(() => {
     (owner, maria) = (signed_in("admin"), hire("Maria", :manager))

@@ -552,7 +552,7 @@ fn tight_night(edit rng: random.Rng) -> DrawnNight {
   DrawnNight { oven_closes: 0, bar_closes: 60, people: [0, 0, 2], stays, jobs }
 }
 
-test "nor on busy or tight nights, where one of their own claims is often in the way" {
+test "on busy and tight nights, a planned job is often refused, but never for lack of time" {
   var rng = random.new(8), answers = List<Taking>()
   for _ in 0..3000 {
     answers.append(busy_night(edit rng).expect_time_for_planned_jobs())
