@@ -1,5 +1,5 @@
 // Scenes get their users from `joined`, `signed_in` and `join_by_form`, and from people.tests.
-import test_tabs { BrowserTab, open_tab }
+import test_tabs { BrowserTab, css, open_tab }
 import server/scenarios {
   Checkpoint, Reply, TestClient, anonymous, as_user, becomes_true, checkpoint, last_as_reply,
 }
@@ -78,6 +78,19 @@ test "nobody joins without the code that was mailed to their address" with scena
     refusal = if anyone_may_join { "That code is wrong" } else { "You need an invitation" }
     expect post_join("bo", code).contains(refusal)
     expect anonymous().send(Server.account.sign_in("bo@example.com", "a-password")) fails _
+  })
+}
+
+test "a visitor can only sign in, and a request for an account is refused"
+    with scenarios, test_tabs {
+  play(() => {
+    tab = open_tab("/")
+    expect tab.texts(css("button, a")) == ["Sign in", "Forgot your password?"]
+    expect tab.is_visible("New here? Ask your manager to invite you.")
+
+    request = `{"name":"Bo","email":"bo@example.com","password":"a-password"}`
+    reply = anonymous().post("/_calls/account/join", request)
+    expect reply.status() == 403 and reply.contains("You need an invitation to join.")
   })
 }
 

@@ -1,7 +1,8 @@
-import server/scenarios
+import test_tabs
+import server/scenarios { wait }
 import ./board
 import ./board { plan_seen_by }
-import ./helpers { hire, move_leaving, open_kitchen }
+import ./helpers { hire, move_leaving, open_kitchen, remove_jobs, texts, wait_until }
 import ./kitchen_clock { at }
 import ./main { play }
 import ./people
@@ -45,6 +46,22 @@ test "a leaving time can't be one that has passed" {
     expect k.maria.client.send(Server.crew.add(k.maria.id, at("20:59"))) fails e
       and e.message == "8:59 PM has already passed."
     move_leaving(k.ann, k.ann, "22:30", "21:00")
+  })
+}
+
+test "a started job carries on if its person leaves, and then enters a later time" with test_tabs {
+  play(() => {
+    k = open_kitchen()
+    remove_jobs(k.maria, [copy k.mixer, copy k.oven, copy k.mop])
+    k.ann.client.send(Server.work.start(k.dough))
+    move_leaving(k.ann, k.ann, "22:30", "21:05")
+    wait_until("21:10")
+    tab = k.ann.client.open_tab("/list")
+    expect texts(tab, ".job-status") == ["Doesn't fit. Ann has it, but left at 9:05 PM."]
+
+    move_leaving(k.ann, k.ann, "21:05", "22:30")
+    wait(2s)
+    expect texts(tab, ".job-status") == ["Ann is on it · until 9:20 PM"]
   })
 }
 

@@ -28,20 +28,18 @@ pub data Kitchen {
   mop: Text,
 }
 
-// It's just after 9:00 PM. Ann leaves at 10:30 and Bo at 11:00, and the jobs are:
+// It's just after 9:00 PM. Nobody has entered a leaving time, and the jobs are:
 //
 //     Scrape dough table  20 min  from 9:00, when the dough table closes
 //     Wash mixer          15 min  from 9:00
 //     Brush oven          25 min  from 10:00, when the oven closes
 //     Mop                 20 min  from 10:15, though its station is the oven
-pub fn open_kitchen() -> Kitchen {
+pub fn kitchen_with_no_crew() -> Kitchen {
   (maria, ann, bo) = (hire("Maria", :manager), hire("Ann", :crew), hire("Bo", :crew))
   wait_until("21:00")
   maria.client.send(Server.nights.start(:blank))
   table_id = add_station(maria, "Dough table", "21:00")
   oven_id = add_station(maria, "Oven", "22:00")
-  ann.client.send(Server.crew.add(ann.id, at("22:30")))
-  bo.client.send(Server.crew.add(bo.id, at("23:00")))
   Kitchen {
     dough: add_job(maria, "Scrape dough table", table_id, 20),
     mixer: add_job(maria, "Wash mixer", table_id, 15),
@@ -51,6 +49,14 @@ pub fn open_kitchen() -> Kitchen {
     ann,
     bo,
   }
+}
+
+// The same kitchen, where Ann leaves at 10:30 and Bo at 11:00.
+pub fn open_kitchen() -> Kitchen {
+  k = kitchen_with_no_crew()
+  add_to_crew(k.ann, k.ann, "22:30")
+  add_to_crew(k.bo, k.bo, "23:00")
+  k
 }
 
 // The same kitchen, where the oven takes this many people to run.

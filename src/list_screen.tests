@@ -1,7 +1,8 @@
 // The closing list, through the page.
 import test_tabs { BrowserTab, css }
 import server/scenarios { becomes_true, wait }
-import ./helpers { kitchen_with_oven_taking, open_kitchen, set_people, texts, wait_until }
+import ./helpers { add_to_crew, kitchen_with_no_crew, kitchen_with_oven_taking, open_kitchen }
+import ./helpers { remove_jobs, set_people, texts, wait_until }
 import ./main { play }
 import ./work
 
@@ -157,6 +158,23 @@ test "a manager closes a station early, and then gives it a new time" with test_
     expect texts(tab, ".station .badge")[1] == "In use until 10:50 PM"
     expect texts(tab, ".job-status")[2]
       == "Doesn't fit. Someone would have to stay until at least 11:15 PM."
+  })
+}
+
+test "a manager undoes an early close, and the job that was started there stops" with test_tabs {
+  play(() => {
+    k = kitchen_with_no_crew()
+    remove_jobs(k.maria, [copy k.dough, copy k.mixer, copy k.mop])
+    add_to_crew(k.ann, k.ann, "23:00")
+    tab = k.maria.client.open_tab("/list")
+    choose(tab, "Oven", "Close it now")
+    k.ann.client.send(Server.work.start(k.oven))
+    wait(2s)
+    expect texts(tab, ".job-status") == ["Ann is on it · until 9:25 PM"]
+
+    choose(tab, "Oven", "Undo the early close")
+    expect texts(tab, ".station .badge, .job-status")[1..]
+      == ["In use until 10:00 PM", "Claimed by Ann · 10:00 PM"]
   })
 }
 

@@ -1,9 +1,10 @@
 // The reason that's given when a job can't be claimed, started or assigned.
 import calls { Seen }
-import server/scenarios
+import test_tabs { css }
+import server/scenarios { wait }
 import ./board { plan_seen_by }
 import ./helpers { add_job, add_station, add_to_crew, hire, kitchen_with_oven_taking, move_leaving }
-import ./helpers { remove_jobs, set_minutes, station_named }
+import ./helpers { kitchen_with_no_crew, remove_jobs, set_minutes, station_named, texts }
 import ./main { play }
 import ./work
 
@@ -49,5 +50,27 @@ test "a start names the first of its person's claims that it would push out, bef
     // All three would stop fitting.
     expect k.ann.client.send(Server.work.start(k.dough)) fails e
       and e.message == "Ann has claimed “Sink”, which would stop fitting."
+  })
+}
+
+test "a job can't be given to someone who has no leaving time, or who has left" with test_tabs {
+  play(() => {
+    k = kitchen_with_no_crew()
+    remove_jobs(k.maria, [copy k.dough, copy k.mixer, copy k.mop])
+    tab = k.maria.client.open_tab("/")
+    expect texts(tab, ".job-status") == ["Doesn't fit. Nobody has entered a leaving time."]
+    expect tab.count(css(".timeline")) == 0
+    expect k.maria.client.send(Server.work.assign(k.oven, Seen.of(none), k.ann.id)) fails e
+      and e.message == "Enter a leaving time for Ann first."
+
+    add_to_crew(k.ann, k.ann, "22:30")
+    add_to_crew(k.bo, k.bo, "21:00")
+    wait(2s)
+    expect tab.count(css(".timeline")) == 1
+    tab.visit("/list")
+    tab.click("Options for Brush oven")
+    expect tab.is_visible("Give to Ann") and not tab.is_visible("Give to Bo")
+    expect k.maria.client.send(Server.work.assign(k.oven, Seen.of(none), k.bo.id)) fails e
+      and e.message == "Bo doesn't have time for that before leaving at 9:00 PM."
   })
 }

@@ -4,7 +4,7 @@ import server/backend { fake_user }
 import server/scenarios
 import ./board
 import ./board { describe, plan_seen_by }
-import ./helpers { Kitchen, Person, move_leaving, open_kitchen, wait_until }
+import ./helpers { Kitchen, Person, move_leaving, open_kitchen, remove_jobs, wait_until }
 import ./kitchen_clock { at }
 import ./main { play }
 import ./plain_night
@@ -75,6 +75,19 @@ test "a preview outlasts a leaving time that only changes whose stuck claim is t
     shown = preview_of(k, k.maria, "22:50")
     move_leaving(k.ann, k.ann, "22:00", "22:10")
     k.maria.client.send(agreeing_to(shown))
+  })
+}
+
+test "a preview doesn't outlast its person's claim becoming stuck, though the same person inherits" {
+  play(() => {
+    k = open_kitchen()
+    remove_jobs(k.maria, [copy k.dough, copy k.mixer, copy k.mop])
+    k.ann.client.send(Server.work.claim_job(k.oven))
+    wait_until("22:05")
+    shown = preview_of(k, k.ann)
+    wait_until("22:06")
+    expect k.maria.client.send(agreeing_to(shown)) fails e
+      and e.message == "The plan has changed since that preview. Check it again first."
   })
 }
 

@@ -1,6 +1,7 @@
 // Sending someone home, through the page.
 import test_tabs { css }
 import server/scenarios { wait }
+import ./board { plan_seen_by }
 import ./helpers { add_job, hire, move_leaving, open_kitchen, remove_jobs, station_named }
 import ./helpers { texts, wait_until }
 import ./kitchen_clock { at }
@@ -33,6 +34,27 @@ test "a manager sees who inherits and what's lost, and picks a time that loses n
     wait(2s)
     expect texts(bos, ".leaves")[1] == "Going home early, at 10:45 PM"
     expect texts(bos, ".released") == ["You're going home early, at 10:45 PM."]
+  })
+}
+
+test "someone with no job is spared now, and their own screen says goodnight" with test_tabs {
+  play(() => {
+    k = open_kitchen()
+    remove_jobs(k.maria, [copy k.dough, copy k.mixer, copy k.mop])
+    expect plan_seen_by(k.bo.client) == ["Brush oven: Ann 22:00-22:25"]
+    (tab, bos) = (k.maria.client.open_tab("/send-home/{k.bo.id}"), k.bo.client.open_tab("/"))
+    expect texts(tab, ".answer p, .inherited p, .lost p") == [
+      "Bo can be spared now.",
+      "Nobody would take over a job of theirs.",
+      "Every job would still get done.",
+    ]
+    expect bos.is_visible("Your jobs")
+
+    tab.click("Send Bo home now")
+    expect tab.is_visible("Bo can go home now.")
+    wait(2s)
+    expect texts(bos, ".released") == ["You're free to go. Good night!"]
+    expect not bos.is_visible("Your jobs")
   })
 }
 

@@ -5,7 +5,8 @@ import test_tabs
 import server/scenarios { wait }
 import ./board
 import ./crew
-import ./helpers { Kitchen, kitchen_with_oven_claimed, move_leaving, texts, wait_until }
+import ./helpers { Kitchen, add_to_crew, kitchen_with_no_crew, kitchen_with_oven_claimed }
+import ./helpers { move_leaving, remove_jobs, texts, wait_until }
 import ./kitchen_clock { at }
 import ./main { play }
 import ./send_home { agreeing_to, preview_of }
@@ -78,6 +79,23 @@ test "their banner just states the time, which may be one that they chose" with 
     move_leaving(k.ann, k.ann, "21:45", "21:30")
     expect texts(k.ann.client.open_tab("/"), ".released")
       == ["You're going home early, at 9:30 PM."]
+  })
+}
+
+test "a manager who has sent themselves home may stay later, which ends the mark" with test_tabs {
+  play(() => {
+    k = kitchen_with_no_crew()
+    remove_jobs(k.maria, [copy k.dough, copy k.mixer, copy k.oven, copy k.mop])
+    add_to_crew(k.maria, k.maria, "23:00")
+    k.maria.client.send(agreeing_to(preview_of(k, k.maria, "21:45")))
+    tab = k.maria.client.open_tab("/")
+    expect texts(tab, ".leaves, .released")
+      == ["Going home early, at 9:45 PM", "You're going home early, at 9:45 PM."]
+
+    tab.click("Change when Maria leaves")
+    tab.type("Leaves at", "22:15")
+    tab.click("Save")
+    expect texts(tab, ".leaves, .released") == ["Leaves at 10:15 PM"]
   })
 }
 

@@ -80,6 +80,24 @@ test "undoing a tick takes that work away" {
   })
 }
 
+test "removing a ticked job takes that work away, tonight and from the past night" with test_tabs {
+  play(() => {
+    k = kitchen_with_a_tie()
+    k.ann.client.send(Server.work.set_done(k.dough, true))
+    k.bo.client.send(Server.work.set_done(k.mixer, true))
+    expect plan_seen_by(k.bo.client).last() == "Brush oven: Bo 22:00-22:25"
+    remove_jobs(k.maria, [copy k.dough])
+    expect plan_seen_by(k.bo.client).last() == "Brush oven: Ann 22:00-22:25"
+
+    wait_until("07:00")
+    tab = k.bo.client.open_tab("/nights/2027-03-01")
+    expect texts(tab, ".past-jobs h2, .past-jobs li")
+      == ["1 of 2 jobs done", "Brush oven Oven Not done", "Wash mixer Dough table Bo · 9:00 PM"]
+    expect texts(tab, ".past-crew li div")
+      == ["Ann Until 11:00 PM · 0 jobs", "Bo Until 11:00 PM · 1 job"]
+  })
+}
+
 fn schedule_seen_by(person: Person) -> Schedule {
   (person.client.send(Server.board.tonight()) else panic("there's no list")).schedule
 }

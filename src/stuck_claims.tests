@@ -2,7 +2,8 @@
 import test_tabs
 import server/scenarios { wait }
 import ./board { plan_seen_by }
-import ./helpers { Kitchen, kitchen_with_oven_claimed, move_leaving, texts, wait_until }
+import ./helpers { Kitchen, kitchen_with_oven_claimed, move_leaving, open_kitchen, remove_jobs }
+import ./helpers { texts, wait_until }
 import ./crew
 import ./kitchen_clock { at }
 import ./main { play }
@@ -73,6 +74,32 @@ test "someone is needed while freeing their stuck claim would push out another j
     tab.click("Options for Brush oven")
     tab.click("Leave it to the plan")
     expect texts(tab, ".stuck, .verdict") == ["Can go now", "Can go at 10:35 PM"]
+  })
+}
+
+test "a started job is stuck from the minute that its person leaves, until they tick it off"
+    with test_tabs {
+  play(() => {
+    k = open_kitchen()
+    remove_jobs(k.maria, [copy k.mixer, copy k.oven, copy k.mop])
+    move_leaving(k.ann, k.ann, "22:30", "21:20")
+    k.ann.client.send(Server.work.start(k.dough))
+    wait_until("21:19")
+    expect texts(k.ann.client.open_tab("/list"), ".job-status") == ["Ann is on it · until 9:20 PM"]
+    expect texts(k.bo.client.open_tab("/"), ".stuck, .verdict") == ["Can go now", "Can go now"]
+
+    wait_until("21:20")
+    tab = k.ann.client.open_tab("/")
+    expect texts(tab, ".job-status, .stuck, .verdict") == [
+      "Doesn't fit. Ann has it, but left at 9:20 PM.",
+      stuck_line,
+      "Can go at 9:40 PM",
+      "Gone home",
+    ]
+
+    tab.click("Scrape dough table")
+    expect texts(tab, ".stuck, .verdict") == ["Can go now", "Gone home"]
+    expect texts(k.ann.client.open_tab("/list"), ".job-status") == ["Done by Ann · 9:20 PM"]
   })
 }
 
