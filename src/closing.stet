@@ -206,6 +206,7 @@ spec fn Closing.is_faithful(self, task: Task) -> Bool {
     and (task.ready == @clock.minute(station.closes())
       or (job.details.not_before is some(later) and task.ready == @clock.minute(later)))
     and task.holder == job.holder
+    and task.full_minutes == job.details.minutes
     and task.is_under_way == (job.progress is :started(_) and task.ready <= @now)
     and task.minutes == @minutes_left(job, task.is_under_way)
 }
@@ -232,24 +233,17 @@ fn Closing.workers(self) -> List<Worker> {
 
   var workers = List<Worker>()
   for id, shift in @shifts {
-    workers.push(Worker { id, leaves: @clock.minute(shift.leaves), work_begun: @work_begun(id) })
+    workers.push(Worker { id, leaves: @clock.minute(shift.leaves), work_done: @work_done(id) })
   }
 
   workers
 }
 
-// The full minutes of the jobs that show as done by this person, and of the one that they have
-// under way, whether or not it fits.
-fn Closing.work_begun(self, person_id: Str) -> Int {
+// The minutes of the jobs that show as done by this person.
+fn Closing.work_done(self, person_id: Str) -> Int {
   var minutes = 0
   for _, job in @jobs {
-    is_theirs = match job.progress {
-      :waiting => false
-      :started(_) => job.holder == person_id and @ready(job) <= @now
-      :done(by, _) => by == person_id
-    }
-
-    if is_theirs { minutes += job.details.minutes }
+    if job.progress is :done(by, _) and by == person_id { minutes += job.details.minutes }
   }
 
   minutes
@@ -272,6 +266,16 @@ pub fn Closing.leaves(self, person_id: Str) -> Minute? {
   @clock.minute((try @shifts.get(person_id)).leaves)
 }
 
+// The minute in which a job was started, if it's under way: it's started and available, whether or
+// not it fits. Only an earlier release could have saved a start for a job that isn't available.
+fn Closing.under_way_since(self, job: Job) -> Minute? {
+  if job.progress is :started(at) and @ready(job) <= @now { minute_of(at) } else { none }
+}
+
+pub fn Closing.is_working_on(self, person_id: Str, job: Job) -> Bool {
+  job.holder == person_id and @under_way_since(job) is not none
+}
+
 // When someone will have finished the job that they have under way, whether or not it fits.
 pub fn Closing.hands_free_at(self, person_id: Str) -> Int {
   claim result >= @now
@@ -281,9 +285,7 @@ pub fn Closing.hands_free_at(self, person_id: Str) -> Int {
 
   var minutes = 0
   for id, job in @jobs {
-    if job.started_by() == person_id and @ready(job) <= @now {
-      minutes = max(minutes, @task(id, job).minutes)
-    }
+    if @is_working_on(person_id, job) { minutes = max(minutes, @task(id, job).minutes) }
   }
 
   @now + minutes
@@ -299,12 +301,12 @@ pub spec fn Closing.is_still_on_a_job(self, person_id: Str, minute: Int) -> Bool
   }
 }
 
-// A job that's running over is taken to need one more minute. A started job that isn't available,
-// which only an earlier release could have saved, needs all its minutes.
+// A job that's running over is taken to need one more minute.
 fn Closing.task(self, id: Str, job: Job) -> Task {
-  var task = Task { id, ready: @ready(job), minutes: job.details.minutes, holder: job.holder }
-  if job.progress is :started(at) and task.ready <= @now {
-    task.minutes = (minute_of(at) + task.minutes - @now).clamp(1, task.minutes)
+  (full_minutes, holder) = (job.details.minutes, job.holder)
+  var task = Task { id, ready: @ready(job), minutes: full_minutes, full_minutes, holder }
+  if @under_way_since(job) is some(start) {
+    task.minutes = (start + full_minutes - @now).clamp(1, full_minutes)
     task.is_under_way = true
   }
 

@@ -77,7 +77,7 @@ type Claims = under_way(person_id: Text) | held_by(person_id: Text) | anyones
 
 fn Claims.includes(self, job: Job, closing: Closing) -> Bool {
   match self {
-    :under_way(person_id) => job.started_by() == person_id and closing.ready(job) <= closing.now
+    :under_way(person_id) => closing.is_working_on(person_id, job)
     :held_by(person_id) => job.holder == person_id
     :anyones => job.holder is not none
   }

@@ -4,14 +4,15 @@ import ./kitchen_clock { Minute }
 
 pub type Minutes = Int where 1 <= it <= 240, "Enter from 1 to 240 minutes."
 
-// `work_begun` is the full minutes of the jobs that they've done tonight, or have under way.
-pub data Worker { id: Text, leaves: Minute, work_begun: Int = 0 }
+// `work_done` is the minutes of the jobs that they've done tonight.
+pub data Worker { id: Text, leaves: Minute, work_done: Int = 0 }
 
-// An unfinished job. `holder` has claimed it, and `minutes` is how much of it is left.
+// An unfinished job. `holder` has claimed it, and `minutes` of its `full_minutes` are left.
 pub data Task {
   id: Text,
   ready: Minute,
   minutes: Minutes,
+  full_minutes: Minutes,
   holder: Text? = none,
   is_under_way: Bool = false,
 }
@@ -160,7 +161,7 @@ fn first_gap(
 
   if task.holder is some(holder) and holder != worker.id { return none }
 
-  var start = max(from, hands_free_at(worker, placed, now))
+  var start = max(from, after_started_jobs(worker, placed, now))
   while start + task.minutes <= worker.leaves {
     next = busy_until(worker, start, start + task.minutes, placed)
       else first_room(task, start, room, now)
@@ -191,7 +192,9 @@ fn first_room(task: Task, from: Minute, room: [Int], now: Minute) -> Minute {
 }
 
 // A started job keeps its person busy even if it has no slot, because they leave before it ends.
-fn hands_free_at(worker: Worker, placed: [Placement], now: Minute) -> Minute {
+// Cover asks `Closing.hands_free_at`, which counts all of someone's started jobs. This only counts
+// those that have had their turn, since the one that's being placed mustn't wait for itself.
+fn after_started_jobs(worker: Worker, placed: [Placement], now: Minute) -> Minute {
   started = placed.filter(other => other.task.is_under_way and other.task.holder == worker.id)
   now + (started.map(other => other.task.minutes).max() else 0)
 }
@@ -206,12 +209,18 @@ fn busy_until(worker: Worker, start: Minute, end: Minute, placed: [Placement]) -
   none
 }
 
-// Their work for the whole night. It doesn't shrink as they do it, so a tie keeps falling the same
-// way.
+// Their work for the whole night: what they've done, what they have under way, whether or not it
+// fits, and what's placed with them so far. Each job counts for its full minutes, so this doesn't
+// shrink as they work, and a tie keeps falling the same way.
 fn workload(worker: Worker, placed: [Placement]) -> Int {
-  worker.work_begun + placed.sum(other => {
-    is_to_come = other.slot?.worker.id == worker.id and not other.task.is_under_way
-    if is_to_come { other.task.minutes } else { 0 }
+  worker.work_done + placed.sum(other => {
+    is_theirs = if other.task.is_under_way {
+      other.task.holder == worker.id
+    } else {
+      other.slot?.worker.id == worker.id
+    }
+
+    if is_theirs { other.task.full_minutes } else { 0 }
   })
 }
 

@@ -1,7 +1,7 @@
 fn worker(id: Str, leaves: Minute) -> Worker { Worker { id, leaves } }
 
 fn task(id: Str, ready: Minute, minutes: Minutes, holder: Text? = none) -> Task {
-  Task { id, ready, minutes, holder }
+  Task { id, ready, minutes, full_minutes: minutes, holder }
 }
 
 fn outline(tasks: [Task], workers: [Worker], now: Minute = 0, spare: [Int] = []) -> List<Text> {
@@ -44,6 +44,16 @@ test "in a tie the longer job goes first, and to the person with less to do" {
   tasks = [task("dough", 0, 10), task("bins", 30, 5), task("oven", 30, 20)]
   expect outline(tasks, [worker("ann", 100), worker("bo", 100)])
     == ["dough: ann 0-10", "oven: bo 30-50", "bins: ann 30-35"]
+}
+
+test "in a tie, a job that's under way counts for its full minutes, as one that's done does" {
+  started = Task { ..task("sink", 0, 5, holder: "ann"), full_minutes: 30, is_under_way: true }
+  ann = worker("ann", 100)
+  for (work_done, winner) in [(29, "bo"), (30, "ann")] {
+    bo = Worker { ..worker("bo", 100), work_done }
+    expect outline([copy started, task("oven", 30, 20)], [copy ann, bo])[1]
+      == "oven: {winner} 30-50"
+  }
 }
 
 test "with nobody there, every job is unplaced" {
