@@ -1,4 +1,5 @@
 // What would happen if someone left early, and so who can go home.
+import ../share/outcome { Move, MoveKind }
 import ./closing { Closing }
 import ./cover
 import ./kitchen_clock { Minute, Time, is_quarter_hour }
@@ -9,9 +10,6 @@ import ./state { Job, Shift }
 // now, or one that would fit once the stuck claims were freed. Each verdict assumes that everyone
 // else stays.
 pub type Verdict = gone | free_now | free_at(Time) | needed
-
-// A job that would change hands. None stands for being unplaced.
-pub data Move { job_id: Text, from: Text?, to: Text? }
 
 // The night as it would be if this person were sent home at `minute`. They keep the claims that
 // they'd still have time for.
@@ -125,7 +123,8 @@ fn cut_short(closing: Closing, person_id: Str, minute: Minute) -> Closing {
   after
 }
 
-pub fn moves(before: [Placement], after: [Placement]) -> List<Move> {
+// How the plan changes when this person is sent home.
+pub fn moves(before: [Placement], after: [Placement], person_id: Str) -> List<Move> {
   proved require before.all_distinct(placed => placed.task.id)
 
   // It has every job that changes hands, and no others.
@@ -133,68 +132,37 @@ pub fn moves(before: [Placement], after: [Placement]) -> List<Move> {
     every placed in after {
       spec (from, to) = (was.slot?.worker.id, placed.slot?.worker.id)
       if was.task.id == placed.task.id and from != to {
-        result.has(Move { job_id: placed.task.id, from, to })
+        result.has(Move { job_id: placed.task.id, kind: kind_of(was, placed, person_id), from, to })
       }
     }
   }
 
   claim every move in result {
-    move.from != move.to
-      and (any was in before {
-        was.task.id == move.job_id and was.slot?.worker.id == move.from
-      })
-      and (any placed in after {
-        placed.task.id == move.job_id and placed.slot?.worker.id == move.to
-      })
-  }
-
-  was_with = Map.of(before, placed => (placed.task.id, placed.slot?.worker.id))
-  after
-    .map(placed => Move {
-      job_id: placed.task.id,
-      from: was_with.get(placed.task.id) else panic("both plans have the same jobs"),
-      to: placed.slot?.worker.id,
-    })
-    .filter(move => move.from != move.to)
-}
-
-// The ids of this person's jobs that someone else has in `after`.
-pub fn inherited(before: Closing, after: Closing, person_id: Str) -> List<Text> {
-  proved require every id, job in after.jobs {
-    job.is_done() or before.jobs.get(id)?.is_done() == false
-  }
-
-  // It has every job of theirs that someone else would take over, and no other.
-  claim every id: Text {
-    result.has(id) == (is_theirs(before, id, person_id) and is_someone_elses(after, id, person_id))
-  }
-
-  (was, plan) = (before.plan(), after.plan())
-  prove every placed in plan {
-    any earlier in was { earlier.task.id == placed.task.id }
-  }
-
-  changes = moves(was, plan)
-  prove every placed in plan {
-    if is_theirs(before, placed.task.id, person_id)
-        and placed.slot is some(slot)
-        and slot.worker.id != person_id {
-      any move in changes {
-        move.job_id == placed.task.id
-          and move.to == slot.worker.id
-          and (move.from == person_id or before.jobs.get(move.job_id)?.holder == person_id)
+    move.from != move.to and any was in before {
+      any placed in after {
+        was.task.id == move.job_id
+          and was.slot?.worker.id == move.from
+          and placed.task.id == move.job_id
+          and placed.slot?.worker.id == move.to
+          and move.kind == kind_of(was, placed, person_id)
       }
     }
   }
 
-  // A stuck claim is theirs too, though it moves from being unplaced.
-  changes
-    .filter(move => {
-      (move.from == person_id or before.jobs.get(move.job_id)?.holder == person_id)
-        and move.to is not none
-        and move.to != person_id
-    })
-    .map(move => move.job_id)
+  after.filter_map(placed => {
+    was = before.first_where(it => it.task.id == placed.task.id)
+      else panic("both plans have the same jobs")
+    (from, to) = (was.slot?.worker.id, placed.slot?.worker.id)
+    if from == to { return none }
+    Move { job_id: placed.task.id, kind: kind_of(was, placed, person_id), from, to }
+  })
+}
+
+// A stuck claim is theirs too, though it moves from being unplaced.
+fn kind_of(was: Placement, placed: Placement, person_id: Str) -> MoveKind {
+  slot = placed.slot else return :lost
+  was_theirs = was.task.holder == person_id or was.slot?.worker.id == person_id
+  if was_theirs and slot.worker.id != person_id { :inherited } else { :knock_on }
 }
 
 // Tries leaving now, and then after each of the person's jobs, both in `plan`, which is the
@@ -278,7 +246,7 @@ fn can_spare(closing: Closing, plan: [Placement], person_id: Str, minute: Minute
     any placed in after { placed.task.id == was.task.id }
   }
 
-  moves(plan, after).all(move => move.to is not none)
+  moves(plan, after, person_id).all(move => move.kind is not :lost)
 }
 
 // The ids of the jobs that would fit once the stuck claims were freed, but not if this person then
@@ -309,6 +277,15 @@ spec fn is_spare(closing: Closing, person_id: Str, minute: Minute) -> Bool {
   }
 }
 
+// Whether the moves mark as inherited every job of theirs that someone else would take over, and no
+// other, and mark as lost just those that would be left with nobody.
+pub spec fn marks_truly(changes: [Move], before: Closing, after: Closing, person_id: Str) -> Bool {
+  (every id: Text {
+    (any move in changes { move.job_id == id and move.kind is :inherited })
+      == (is_theirs(before, id, person_id) and is_someone_elses(after, id, person_id))
+  }) and every move in changes { (move.kind is :lost) == (move.to is none) }
+}
+
 // Whether they've claimed the job, or the plan has them doing it.
 spec fn is_theirs(closing: Closing, job_id: Str, person_id: Str) -> Bool {
   closing.jobs.get(job_id)?.holder == person_id or any placed in closing.plan() {
@@ -337,5 +314,38 @@ spec fn is_later_try(closing: Closing, person_id: Str, minute: Minute) -> Bool {
 spec fn ends_a_job(plan: [Placement], person_id: Str, minute: Minute) -> Bool {
   any placed in plan {
     placed.slot is some(slot) and slot.worker.id == person_id and slot.end == minute
+  }
+}
+
+// ## Lemmas
+
+pub proof fn moves_mark_truly(before: Closing, after: Closing, person_id: Str, changes: [Move]) {
+  require every id, job in after.jobs { job.is_done() or before.jobs.get(id)?.is_done() == false }
+
+  require changes == moves(before.plan(), after.plan(), person_id)
+  claim marks_truly(changes, before, after, person_id)
+
+  spec (was, plan) = (before.plan(), after.plan())
+  prove every placed in plan {
+    any earlier in was { earlier.task.id == placed.task.id }
+  }
+
+  prove every earlier in was {
+    is_theirs(before, earlier.task.id, person_id)
+      == (earlier.task.holder == person_id or earlier.slot?.worker.id == person_id)
+  }
+
+  prove every move in changes {
+    if move.kind is :inherited {
+      is_theirs(before, move.job_id, person_id) and is_someone_elses(after, move.job_id, person_id)
+    }
+  }
+
+  prove every placed in plan {
+    if is_theirs(before, placed.task.id, person_id)
+        and placed.slot is some(slot)
+        and slot.worker.id != person_id {
+      any move in changes { move.job_id == placed.task.id and move.kind is :inherited }
+    }
   }
 }

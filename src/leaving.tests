@@ -48,7 +48,8 @@ test "someone who is sent home keeps only the claims that they have time for" {
   closing.jobs["brush"] = job_at("oven", 20, holder: "ann")
   after = without(closing, "ann", closing.clock.minute(at("21:30")))
   expect after.jobs.values().map(job => job.holder) == [some(Text("ann")), none]
-  expect moves(closing.plan(), after.plan()) == [Move { job_id: "brush", from: "ann", to: "bo" }]
+  expect moves(closing.plan(), after.plan(), "ann")
+    == [Move { job_id: "brush", kind: :inherited, from: "ann", to: "bo" }]
 }
 
 test "someone who is sent home puts down a job that they can't finish, and keeps a shorter claim" {

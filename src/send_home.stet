@@ -2,34 +2,16 @@
 import calls { Seen }
 import time { Date, TimeOfDay }
 import server/backend { Now, Staff, User }
-import ../share/shortage
-import ../share/shortage { Shortage }
+import ../share/outcome { Outcome }
 import ./access
 import ./closing { Closing }
 import ./cover
 import ./kitchen_clock { Minute, Time }
 import ./leaving
-import ./leaving { Move, Verdict }
+import ./leaving { Verdict }
 import ./schedule
 import ./schedule { Schedule }
 import ./state { State }
-
-// What the manager agrees to. It leaves out the plan's times, which move with every minute.
-pub data Outcome {
-  person_id: Text,
-  asked: TimeOfDay?,  // None is now.
-  was_leaving: Minute,
-  moves: List<Move>,
-  inherited: List<Text>,      // the person's own jobs that someone else would take over
-  unplaced: List<Text>,       // sorted, since the plan's order follows the claimers' leaving times
-  lost_if_freed: List<Text>,  // what their leaving would lose if the stuck claims were freed first
-  shortages: List<Shortage>,
-}
-
-// A stretch may begin or end while the manager decides, and that isn't a change to the outcome.
-fn Outcome.as_of(self, now: Minute) -> Outcome {
-  Outcome { ..self, shortages: shortage.as_of(@shortages, now) }
-}
 
 // `outcome` is none if the person leaves by that time anyway.
 pub data Preview {
@@ -121,8 +103,8 @@ fn try_out(before: Closing, person_id: Str, asked: TimeOfDay?) -> Trial? {
       and outcome.person_id == person_id
       and outcome.asked == asked
       and outcome.was_leaving == before.leaves(person_id)
-      and outcome.moves == leaving.moves(before.plan(), after.plan())
-      and outcome.inherited == leaving.inherited(before, after, person_id)
+      and outcome.moves == leaving.moves(before.plan(), after.plan(), person_id)
+      and leaving.marks_truly(outcome.moves, before, after, person_id)
       and outcome.unplaced == after.unplaced().sorted()
       and outcome.lost_if_freed == leaving.lost_if_freed(before, person_id, leaving_at)
       and cover.lists_shortages(outcome.shortages, after)
@@ -132,7 +114,8 @@ fn try_out(before: Closing, person_id: Str, asked: TimeOfDay?) -> Trial? {
   if minute >= was_leaving { return none }
 
   after = leaving.without(before, person_id, minute)
-  moves = leaving.moves(before.plan(), after.plan())
+  moves = leaving.moves(before.plan(), after.plan(), person_id)
+  proof leaving.moves_mark_truly(before, after, person_id, moves)
   lost_if_freed = leaving.lost_if_freed(before, person_id, minute)
   Trial {
     outcome: Outcome {
@@ -140,7 +123,6 @@ fn try_out(before: Closing, person_id: Str, asked: TimeOfDay?) -> Trial? {
       asked,
       was_leaving,
       moves,
-      inherited: leaving.inherited(before, after, person_id),
       unplaced: after.unplaced().sorted(),
       lost_if_freed,
       shortages: cover.shortages(after),

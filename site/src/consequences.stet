@@ -1,24 +1,21 @@
 // The details of a preview: who would inherit which job, and what wouldn't fit.
 import avatar { Avatar }
-import ../../src/leaving { Move }
-import ../../src/schedule { ListedJob }
-import ../../src/send_home { Outcome, Preview }
+import ../../share/outcome { Outcome }
+import ../../src/schedule { ListedJob, Schedule }
+import ../../src/send_home { Preview }
 import ./reading
 import ./wording { clock }
 
-pub view Consequences(outcome: Outcome, preview: Preview) {
-  live handed_over = outcome.moves.filter(move => move.to is not none)
-  live inherited = @handed_over
-    .filter(move => outcome.inherited.has(move.job_id))
-    .map(move => Move { ..move, from: outcome.person_id })  // even a claim that was unplaced
-  live knock_on = @handed_over.filter(move => not outcome.inherited.has(move.job_id))
+// `name` is that of the person who would go home.
+pub view Consequences(name: Str, outcome: Outcome, preview: Preview) {
+  live inherited = outcome.moves_that_are(:inherited)
+  live knock_on = outcome.moves_that_are(:knock_on)
+  live lost = outcome.moves_that_are(:lost).map(move => move.job_id)
   live unplaced = preview.after.jobs.filter(job => job.status is :unplaced(_))
 
   // This leaves out the jobs that are shown as ceasing to fit anyway.
-  live lost_if_freed = preview.after.jobs.filter(job => {
-    outcome.lost_if_freed.has(job.id)
-      and not outcome.moves.any(move => move.job_id == job.id and move.to is none)
-  })
+  live lost_if_freed =
+    preview.after.jobs.filter(job => outcome.lost_if_freed.has(job.id) and not @lost.has(job.id))
 
   <div class="columns panels">
     <section class="card inherited">
@@ -26,10 +23,19 @@ pub view Consequences(outcome: Outcome, preview: Preview) {
       if @inherited.is_empty() {
         <p class="muted">"Nobody would take over a job of theirs."</p>
       }
-      <Moves moves={@inherited} preview={preview}/>
+      <ul class="list">
+        for move in @inherited key move.job_id {
+          <HandoverRow job_id={move.job_id} was={name} after={preview.after}/>
+        }
+      </ul>
       if not @knock_on.is_empty() {
         <h3>"Other jobs that would move"</h3>
-        <Moves moves={@knock_on} preview={preview}/>
+        <ul class="list">
+          for move in @knock_on key move.job_id {
+            was = reading.member(preview.before, move.from else "")?.name else "unplaced"
+            <HandoverRow job_id={move.job_id} was={was} after={preview.after}/>
+          }
+        </ul>
       }
     </section>
     <section class="card lost">
@@ -39,7 +45,7 @@ pub view Consequences(outcome: Outcome, preview: Preview) {
       }
       <ul class="list">
         for job in @unplaced {
-          <UnplacedRow job={job} is_new={outcome.moves.any(move => move.job_id == job.id)}/>
+          <UnplacedRow job={job} is_new={@lost.has(job.id)}/>
         }
       </ul>
       if not @lost_if_freed.is_empty() {
@@ -58,21 +64,17 @@ pub view Consequences(outcome: Outcome, preview: Preview) {
   </div>
 }
 
-view Moves(moves: [Move], preview: Preview) {
-  <ul class="list">
-    for move in moves key move.job_id {
-      job = preview.after.jobs.first_where(it => it.id == move.job_id) else continue
-      turn = reading.turn_of(job) else continue
-      was = reading.member(preview.before, move.from else "")?.name else "unplaced"
-      <li>
-        <Avatar name={turn.person.name}/>
-        <div>
-          <strong>"{turn.person.name}: "</strong> {job.details.name} " "
-          <small>"{clock(turn.start)} to {clock(turn.end)} · was {was}"</small>
-        </div>
-      </li>
-    }
-  </ul>
+view HandoverRow(job_id: Str, was: Str, after: Schedule) {
+  job = after.jobs.first_where(it => it.id == job_id) else return
+  turn = reading.turn_of(job) else return
+
+  <li>
+    <Avatar name={turn.person.name}/>
+    <div>
+      <strong>"{turn.person.name}: "</strong> {job.details.name} " "
+      <small>"{clock(turn.start)} to {clock(turn.end)} · was {was}"</small>
+    </div>
+  </li>
 }
 
 view UnplacedRow(job: ListedJob, is_new: Bool) {

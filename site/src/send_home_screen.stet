@@ -1,11 +1,13 @@
 // The preview that a manager sees before sending someone home.
 import calls
+import calls { Seen }
 import icons { Icon }
 import router
 import time { TimeOfDay }
 import widgets/toasts
-import ../../share/shortage
-import ../../src/send_home { Outcome, Preview }
+import ../../share/outcome { Outcome }
+import ../../src/kitchen_clock { Minute }
+import ../../src/send_home { Preview }
 import ./consequences { Consequences }
 import ./layout { Shell }
 import ./reading
@@ -54,44 +56,31 @@ view SendHomeScreen(
 // Its caller keys this by the time that was asked about, so that picking another isn't taken for
 // someone else's change.
 view Decision(name: Str, outcome: Outcome, preview: Preview) {
-  // A stretch that only begins or ends isn't a change, so it doesn't stop the next press.
-  var earlier = outcome
-  live aged = Outcome {
-    ..@earlier,
-    shortages: shortage.as_of(@earlier.shortages, preview.before.now.minute),
-  }
-
-  live decided = if @aged == outcome { @earlier } else { outcome }
-  live decision = calls.deciding_on(@decided)
-  live lost = outcome.moves.count(move => move.to is none)
-  live is_spare =
-    @lost == 0 and outcome.lost_if_freed.is_empty() and not preview.is_needed_for_cover
+  live decision = deciding_on_outcome(outcome, preview.before.now.minute)
+  live answer = answer_to(outcome, preview.is_needed_for_cover)
   live when: Text = if preview.leaves == preview.before.now {
     "now"
   } else {
     "at {clock(preview.leaves)}"
   }
 
-  <div class="card answer" class.costly={not @is_spare}>
+  <div class="card answer" class.costly={@answer is not :spared}>
     <p role="status">
-      if @is_spare {
-        <Icon name={icons.circle_check}/> "{name} can be spared {@when}."
-      } else if @lost > 0 {
-        <Icon name={icons.triangle_alert}/> "{@lost.with_noun("job", "jobs")} would no longer fit."
-      } else if outcome.lost_if_freed.is_empty() {
-        <Icon name={icons.triangle_alert}/> "{name} is needed for cover."
-      } else {
-        jobs = outcome.lost_if_freed.size.with_noun("job", "jobs")
-        <Icon name={icons.triangle_alert}/>
-        "{jobs} would need {name} once the stuck claims were freed."
+      <Icon name={if @answer is :spared { icons.circle_check } else { icons.triangle_alert }}/>
+      match @answer {
+        :loses(count) => "{count.with_noun("job", "jobs")} would no longer fit."
+        :loses_if_freed(
+          count
+        ) => "{count.with_noun("job", "jobs")} would need {name} once the stuck claims were freed."
+        :needed_for_cover => "{name} is needed for cover."
+        :spared => "{name} can be spared {@when}."
       }
     </p>
     <button
-      class={if @is_spare { "primary" } else { "danger" }}
+      class={if @answer is :spared { "primary" } else { "danger" }}
       on.click={
-        @earlier = @decided
         notice: Text = "{name} can go home {@when}."
-        await Server.send_home.confirm(@decision.seen)
+        await Server.send_home.confirm(@decision.decide())
         toasts.show(notice, kind: :success)
         router.push("/")
       }
@@ -100,10 +89,34 @@ view Decision(name: Str, outcome: Outcome, preview: Preview) {
     </button>
   </div>
   <Shortages opening="The kitchen would be" stretches={outcome.shortages}/>
-  <Consequences outcome={outcome} preview={preview}/>
+  <Consequences name={name} outcome={outcome} preview={preview}/>
   <Timeline
     title="The plan afterward"
     schedule={preview.after}
     marked={outcome.moves.map(move => move.job_id)}
   />
+}
+
+// The first of the three tests for going home that fails, with how many jobs fail it.
+type Answer = loses(count: Int) | loses_if_freed(count: Int) | needed_for_cover | spared
+
+fn answer_to(outcome: Outcome, is_needed_for_cover: Bool) -> Answer {
+  lost = outcome.moves_that_are(:lost)
+  if not lost.is_empty() { return :loses(lost.size) }
+  if not outcome.lost_if_freed.is_empty() { return :loses_if_freed(outcome.lost_if_freed.size) }
+  if is_needed_for_cover { :needed_for_cover } else { :spared }
+}
+
+// `calls.deciding_on` stops the next press after any change to what it's given. So this goes on
+// giving it the outcome that the manager has seen, for as long as only time has passed.
+helper deciding_on_outcome(outcome: Outcome, now: Minute) {
+  var seen = outcome
+  live current = if @seen.as_of(now) == outcome { @seen } else { outcome }
+  live decision = calls.deciding_on(@current)
+
+  // Call this at each press.
+  pub fn decide() -> Seen<Outcome> {
+    @seen = @current
+    @decision.seen
+  }
 }
