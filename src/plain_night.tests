@@ -458,7 +458,7 @@ fn taking_of(night: DrawnNight, job: PlainJob, person: Name, starts: Bool) -> Ta
     if starts {
       work.start(user, edit db, moment, id)
     } else if job.holder is not none {
-      work.check_assigning(db, moment, id, person.name)
+      work.hand_over(edit db, moment, date, id, db.jobs.get((date, id)) else never, person.name)
     } else {
       work.claim_job(user, edit db, moment, id)
     }

@@ -1,14 +1,14 @@
 // The claims that someone gets by joining the crew.
 import ./closing { Closing }
+import ./fitting
 import ./planner { Placement }
 import ./state { Job, State }
-import ./work
 
 // Call this once they're on the crew.
 pub fn claim_for(edit db: State, now: Moment, person_id: Str) {
   claim succeeds and were_claimed(db, Closing.tonight(old db, now), person_id)
 
-  after = with_claims(db, Closing.tonight(db, now), person_id)
+  after = with_claims(Closing.tonight(db, now), person_id)
   for id, job in after.jobs {
     invariant db.differs_only_on(after.clock.date, old db)
     invariant every key: Text {
@@ -24,8 +24,8 @@ pub fn claim_for(edit db: State, now: Moment, person_id: Str) {
   }
 }
 
-// Tries each job as if they were claiming it by hand. A refusal only leaves that job as it is.
-fn with_claims(db: State, joined: Closing, person_id: Str) -> Closing {
+// Tries each job as if they were claiming it by hand, and passes over those that they couldn't.
+fn with_claims(joined: Closing, person_id: Str) -> Closing {
   claim identical(result, after_turns(joined, person_id, in_turn(joined, person_id)))
   claim is_harmless(result, joined, person_id)
 
@@ -41,8 +41,7 @@ fn with_claims(db: State, joined: Closing, person_id: Str) -> Closing {
     prove not ids[..done].has(id) and is_free_usual_job(tonight, id, person_id)
     free = tonight.jobs.get(id) else panic("the plan has only tonight's jobs")
     job = Job { details: free.details, holder: person_id }
-    work.check_fits(db, tonight, id, job, person_id) catch _ { continue }
-    tonight = tonight.with_job(id, job)
+    if fitting.obstacle(tonight, id, job, person_id) is none { tonight = tonight.with_job(id, job) }
   }
 
   tonight
@@ -103,8 +102,8 @@ pub spec fn were_claimed(db: State, joined: Closing, person_id: Str) -> Bool {
 spec fn after_turns(joined: Closing, person_id: Str, ids: [Text]) -> Closing {
   id = ids.last() else return joined
   spec before = after_turns(joined, person_id, ids[..ids.size - 1])
-  if work.can_claim(before, id, person_id) {
-    work.with_claim(before, id, person_id)
+  if fitting.can_claim(before, id, person_id) {
+    fitting.with_claim(before, id, person_id)
   } else {
     before
   }

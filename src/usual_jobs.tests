@@ -11,6 +11,7 @@ import ./helpers {
 import ./kitchen_clock { at }
 import ./main { play }
 import ./usual_person { copied_next_evening }
+import ./work
 
 with scenarios
 

@@ -5,20 +5,15 @@ import server/backend { Now, Staff, User }
 import ./access
 import ./account
 import ./closing { Closing }
-import ./cover
+import ./fitting
 import ./kitchen_clock { minute_of }
-import ./planner { Placement }
 import ./state { Job, State }
 
 export mutation claim_job(user: User, edit db: State, now: Now, id: Text) {
   date = access.tonight(db, now)
-  var job = access.own_job(db, user, date, id)
+  job = access.own_job(db, user, date, id)
   check_unfinished(job)
-  if job.holder == user.id { return }
-
-  job.hand_to(user.id)
-  check_fits(db, Closing.tonight(db, now), id, job, user.id)
-  db.jobs.put((date, id), job)
+  hand_over(edit db, now, date, id, job, user.id)
 }
 
 export mutation give_back(user: User, edit db: State, now: Now, id: Text) {
@@ -40,9 +35,15 @@ export mutation assign(
   holder: Text?,
 ) {
   date = access.tonight(db, now)
-  var job = access.job(db, date, id)
+  job = access.job(db, date, id)
   check_unfinished(job)
   seen_holder.check_unchanged(job.holder)
+  hand_over(edit db, now, date, id, job, holder)
+}
+
+// Saves the job as someone's claim if it fits, or with none leaves it to the plan. The caller has
+// checked that the user may do that.
+pub fn hand_over(edit db: State, now: Moment, date: Date, id: Str, take job: Job, holder: Text?) {
   if job.holder == holder { return }
 
   job.hand_to(holder)
@@ -110,92 +111,25 @@ fn check_hands_are_free(db: State, date: Date, person_id: Str) {
   }
 }
 
-// A claim keeps a job from everyone else, so it's refused unless its holder has time for it, as
-// well as for the jobs that they'd already claimed. Nor may it use up the cover that another
-// person's claim needs, unless the job is being taken from that person.
-pub fn check_fits(db: State, before: Closing, id: Str, job: Job, person_id: Str) {
-  claim if before.jobs.get(id) is some(free)
-      and free.holder is none
-      and not free.is_done()
-      and job == Job { details: free.details, holder: person_id } {
-    succeeds == can_claim(before, id, person_id)
+// Refuses the job's new row if anything keeps this person from having it, and says what.
+fn check_fits(db: State, before: Closing, id: Str, job: Job, person_id: Str) {
+  claim if fitting.is_plain_claim(before, id, job, person_id) {
+    succeeds == fitting.can_claim(before, id, person_id)
   }
 
+  obstacle = fitting.obstacle(before, id, job, person_id) else return
   name = account.name_of(db, person_id)
-  leaves =
-    before.leaves(person_id) else fail calls.invalid("Enter a leaving time for {name} first.")
-
-  (already_unplaced, taken_from) = (before.unplaced(), before.jobs.get(id)?.holder)
-  tonight = before.with_job(id, job)
-  if job.progress is :started(_) { check_is_covered(tonight, job) }
-
-  plan = tonight.plan()
-  prove every placed in plan { tonight.fits(placed.task.id) == (placed.slot is not none) }
-  squeezed = plan.filter(placed => {
-    placed.slot is none and (placed.task.id == id or not already_unplaced.has(placed.task.id))
-  })
-
-  prove every placed in squeezed {
-    tonight.jobs.get(placed.task.id) is some(lost)
-      and lost.holder == placed.task.holder
-      and not lost.is_done()
-      and not tonight.fits(placed.task.id)
-      and (placed.task.id == id or before.fits(placed.task.id))
-  }
-
-  prove every other, kept in tonight.jobs {
-    if not kept.is_done() and (other == id or before.fits(other)) and not tonight.fits(other) {
-      any placed in squeezed {
-        placed.task.id == other and placed.task.holder == kept.holder
-      }
-    }
-  }
-
-  if squeezed.first_where(placed => placed.task.id == id) is some(Placement { task, .. }) {
-    cause = if tonight.lacks_only_cover(plan, task) { ", and is needed for cover" } else { "" }
-    fail calls.invalid(
-      "{name} doesn't have time for that before leaving at {tonight.clock.words(leaves)}{cause}."
-    )
-  }
-
-  // Their own claims are named before anyone else's. `squeezed` is in the plan's order.
-  own = squeezed.first_where(placed => placed.task.holder == person_id)
-  anothers = squeezed.first_where(placed => {
-    placed.task.holder is not none and placed.task.holder != taken_from
-  })
-
-  if (own else anothers) is some(Placement { task, .. }) {
-    claimer = account.name_of(db, task.holder else never)
-    lost = access.job(db, tonight.clock.date, task.id).details.name
-    fail calls.invalid("{claimer} has claimed “{lost}”, which would stop fitting.")
-  }
-}
-
-// `tonight` has this job as just started.
-fn check_is_covered(tonight: Closing, job: Job) {
-  claim succeeds == every minute in tonight.now..tonight.now + job.details.minutes {
-    cover.missing(tonight, tonight.shifts.keys(), minute) <= 0
-  }
-
-  first_short = cover.spare(tonight, tonight.shifts.keys()).find_where(extra => extra < 0)
-  if first_short is some(ahead) and ahead < job.details.minutes {
-    fail calls.invalid(
+  fail calls.invalid(match obstacle {
+    :not_on_crew => "Enter a leaving time for {name} first."
+    :short_of_cover =>
       "“{job.details.name}” can't start now, since the kitchen would be short of cover."
-    )
-  }
-}
-
-// ## What the claims mean
-
-// Whether a free job would fit as this person's claim, and so would every claim that fits now.
-pub spec fn can_claim(tonight: Closing, id: Str, person_id: Str) -> Bool {
-  spec after = with_claim(tonight, id, person_id)
-  tonight.shifts.has(person_id) and after.fits(id) and every other, job in tonight.jobs {
-    if job.holder is not none and tonight.fits(other) { after.fits(other) }
-  }
-}
-
-pub spec fn with_claim(tonight: Closing, id: Str, person_id: Str) -> Closing {
-  free = tonight.jobs.get(id) else return tonight
-  tonight.with_job(id, Job { details: free.details, holder: person_id })
+    :no_time(leaves, but_for_cover) => {
+      cause = if but_for_cover { ", and is needed for cover" } else { "" }
+      "{name} doesn't have time for that before leaving at {before.clock.words(leaves)}{cause}."
+    }
+    :pushes_out(job_id, claimer_id) => {
+      lost = access.job(db, before.clock.date, job_id).details.name
+      "{account.name_of(db, claimer_id)} has claimed “{lost}”, which would stop fitting."
+    }
+  })
 }

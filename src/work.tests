@@ -17,13 +17,6 @@ fn assigns(person: Person, id: Str, from: Text?, to: Text?) {
   person.client.send(Server.work.assign(id, Seen.of(from), to))
 }
 
-// What `assign` checks, for a test that has no server to give it a manager.
-pub fn check_assigning(db: State, now: Moment, id: Str, person_id: Str) {
-  var job = access.job(db, db.clock(now).date, id)
-  job.hand_to(person_id)
-  check_fits(db, Closing.tonight(db, now), id, job, person_id)
-}
-
 const anns = "Ann has claimed that job. Only a manager can reassign it."
 
 test "only a manager can reassign a job that someone else has claimed" {
