@@ -3,12 +3,12 @@ import server/access_test { Customer }
 import server/scenarios { anonymous }
 import server/two_worlds
 import ./account { joined, signed_in }
+import ./crew
 import ./helpers { add_job, add_station, open_kitchen, wait_until }
 import ./kitchen_clock { at }
 import ./main { play }
-import ./people { invited }
-import ./crew
 import ./nights
+import ./people { invited }
 import ./work
 
 // The whole kitchen shares one list, so this checks each export against the roles, and against

@@ -1,38 +1,21 @@
 import calls { Seen }
-import server/scenarios { TestClient }
-import ./helpers { move_leaving, open_kitchen, remove_jobs, wait_until }
-import ./main { play }
-import ./schedule { ListedJob }
+import server/scenarios
 import ./crew
-import ./work
+import ./helpers {
+  board_seen_by, move_leaving, open_kitchen, plan_seen_by, remove_jobs, schedule_seen_by,
+  wait_until,
+}
 import ./kitchen_clock
+import ./main { play }
 import ./stations
+import ./work
 
 with scenarios
-
-// Tonight's plan in words, with a line for each job.
-pub fn plan_seen_by(client: TestClient) -> List<Text> {
-  board = client.send(Server.board.tonight()) else panic("there's no list")
-  board.schedule.jobs.map(describe)
-}
-
-pub fn describe(job: ListedJob) -> Text {
-  status = match job.status {
-    :planned(turn) => "{turn.person.name} {hhmm(turn.start)}-{hhmm(turn.end)}"
-    :under_way(turn) => "{turn.person.name} since {hhmm(turn.start)}"
-    :unplaced(reason) => Text(reason)
-    :done(by, at) => "done by {by.name} at {hhmm(at)}"
-  }
-
-  "{job.details.name}: {status}"
-}
-
-fn hhmm(shown: kitchen_clock.Time) -> Text { "{shown.clock.hour}:{shown.clock.minute.zero_pad(2)}" }
 
 test "the plan follows what people do" {
   play(() => {
     k = open_kitchen()
-    expect plan_seen_by(k.ann.client) == [
+    expect plan_seen_by(k.ann) == [
       "Scrape dough table: Ann 21:00-21:20",
       "Wash mixer: Bo 21:00-21:15",
       "Brush oven: Bo 22:00-22:25",
@@ -44,7 +27,7 @@ test "the plan follows what people do" {
     k.ann.client.send(Server.work.claim_job(k.oven))
     wait_until("21:10")
     k.maria.client.send(Server.work.set_done(k.mixer, true))
-    expect plan_seen_by(k.ann.client) == [
+    expect plan_seen_by(k.ann) == [
       "Scrape dough table: Bo since 21:00",
       "Wash mixer: done by Ann at 21:10",
       "Brush oven: Ann 22:00-22:25",
@@ -59,7 +42,7 @@ test "a job that doesn't fit stays on the list, with the reason" {
     k.ann.client.send(Server.work.claim_job(k.dough))
     move_leaving(k.ann, k.ann, "22:30", "21:10")
     move_leaving(k.bo, k.bo, "23:00", "22:40")
-    expect plan_seen_by(k.bo.client) == [
+    expect plan_seen_by(k.bo) == [
       "Scrape dough table: Ann has it, but leaves at 9:10 PM.",
       "Wash mixer: Bo 21:00-21:15",
       "Brush oven: Bo 22:00-22:25",
@@ -67,7 +50,7 @@ test "a job that doesn't fit stays on the list, with the reason" {
     ]
 
     wait_until("22:25")
-    expect plan_seen_by(k.bo.client) == [
+    expect plan_seen_by(k.bo) == [
       "Scrape dough table: Ann has it, but left at 9:10 PM.",
       "Wash mixer: Bo 22:25-22:40",
       "Brush oven: Someone would have to stay until at least 10:50 PM.",
@@ -82,12 +65,12 @@ test "someone who is on a job that they can't finish isn't counted on for anothe
     k.ann.client.send(Server.work.start(k.dough))
     move_leaving(k.ann, k.ann, "22:30", "21:16")
     move_leaving(k.bo, k.bo, "23:00", "21:15")
-    expect plan_seen_by(k.bo.client)[..2]
+    expect plan_seen_by(k.bo)[..2]
       == ["Scrape dough table: Ann has it, but leaves at 9:16 PM.", "Wash mixer: Bo 21:00-21:15"]
-    expect k.bo.client.send(Server.board.tonight())?.verdicts.get(k.bo.id) is some(:needed)
+    expect board_seen_by(k.bo).verdicts.get(k.bo.id) is some(:needed)
 
     k.ann.client.send(Server.work.give_back(k.dough))
-    expect plan_seen_by(k.bo.client)[1] == "Wash mixer: Ann 21:00-21:15"
+    expect plan_seen_by(k.bo)[1] == "Wash mixer: Ann 21:00-21:15"
   })
 }
 
@@ -95,12 +78,12 @@ test "closing a station early brings its jobs forward, until it's reopened" {
   play(() => {
     k = open_kitchen()
     manager = k.maria.client
-    oven = (manager.send(Server.board.tonight()) else never).schedule.stations[1].id
+    oven = schedule_seen_by(k.maria).stations[1].id
     wait_until("21:30")
     manager.send(Server.stations.set_closed_early(oven, true))
-    expect plan_seen_by(manager).has("Brush oven: Bo 21:45-22:10")
+    expect plan_seen_by(k.maria).has("Brush oven: Bo 21:45-22:10")
     manager.send(Server.stations.set_closed_early(oven, false))
-    expect plan_seen_by(manager).has("Brush oven: Bo 22:00-22:25")
+    expect plan_seen_by(k.maria).has("Brush oven: Bo 22:00-22:25")
   })
 }
 
@@ -109,7 +92,7 @@ test "a job becomes available in the minute that its station closes" {
     k = open_kitchen()
     for (clock, available) in [("21:59", 2), ("22:00", 3), ("22:14", 3), ("22:15", 4)] {
       wait_until(clock)
-      jobs = (k.ann.client.send(Server.board.tonight()) else never).schedule.jobs
+      jobs = schedule_seen_by(k.ann).jobs
       expect jobs.count(job => job.is_available) == available
     }
   })
@@ -120,14 +103,13 @@ test "the time that someone would have to stay until is only the least that coul
     k = open_kitchen()
     remove_jobs(k.maria, [copy k.dough, copy k.mixer])
     k.bo.client.send(Server.crew.remove(k.bo.id, Seen.of(kitchen_clock.at("23:00"))))
-    expect plan_seen_by(k.ann.client)[1]
-      == "Mop: Someone would have to stay until at least 10:35 PM."
+    expect plan_seen_by(k.ann)[1] == "Mop: Someone would have to stay until at least 10:35 PM."
     expect k.ann.client.send(Server.work.claim_job(k.mop)) fails e
       and e.message == "Ann doesn't have time for that before leaving at 10:30 PM."
 
     move_leaving(k.ann, k.ann, "22:30", "22:35")
-    expect plan_seen_by(k.ann.client)[1] == "Mop: Everyone who stays late enough is busy."
+    expect plan_seen_by(k.ann)[1] == "Mop: Everyone who stays late enough is busy."
     move_leaving(k.ann, k.ann, "22:35", "22:45")
-    expect plan_seen_by(k.ann.client)[1] == "Mop: Ann 22:25-22:45"
+    expect plan_seen_by(k.ann)[1] == "Mop: Ann 22:25-22:45"
   })
 }

@@ -1,12 +1,11 @@
 // Who can go home while stations still need people.
 import test_tabs { css }
 import server/scenarios { wait }
-import ./board
 import ./cover { shortages_seen_by }
 import ./crew
 import ./helpers {
-  Kitchen, Person, hire, kitchen_with_oven_taking, move_leaving, set_people, station_named, texts,
-  wait_until,
+  Kitchen, Person, hire, kitchen_with_oven_taking, move_leaving, schedule_seen_by, set_people,
+  station_named, texts, wait_until,
 }
 import ./kitchen_clock { at }
 import ./main { play }
@@ -96,7 +95,7 @@ test "on the typical list, one of four cleans at a time, and nobody can go yet" 
 
     expect cards_seen_by(maria)
       == ["Can go at 9:35 PM", "Can go at 10:15 PM", "Can go at 10:15 PM", "Can go at 10:30 PM"]
-    shown = (maria.client.send(Server.board.tonight()) else never).schedule
+    shown = schedule_seen_by(maria)
     turns = shown.jobs.filter_map(job => if job.status is :planned(turn) {
       some(copy turn)
     } else {

@@ -2,8 +2,9 @@
 import calls { Seen }
 import tasks
 import server/scenarios
-import ./board { plan_seen_by }
-import ./helpers { kitchen_with_oven_taking, move_leaving, set_people, station_named, wait_until }
+import ./helpers {
+  kitchen_with_oven_taking, move_leaving, plan_seen_by, set_people, station_named, wait_until,
+}
 import ./main { play }
 import ./stations
 import ./work
@@ -15,7 +16,7 @@ const mixer_is_short = "“Wash mixer” can't start now, since the kitchen woul
 test "one person cleans while the other runs the oven, unless it takes nobody" {
   play(() => {
     k = kitchen_with_oven_taking(1)
-    expect plan_seen_by(k.ann.client) == [
+    expect plan_seen_by(k.ann) == [
       "Scrape dough table: Ann 21:00-21:20",
       "Wash mixer: Bo 21:20-21:35",
       "Brush oven: Bo 22:00-22:25",
@@ -23,14 +24,14 @@ test "one person cleans while the other runs the oven, unless it takes nobody" {
     ]
 
     set_people(k.maria, "Oven", 0)
-    expect plan_seen_by(k.ann.client)[1] == "Wash mixer: Bo 21:00-21:15"
+    expect plan_seen_by(k.ann)[1] == "Wash mixer: Bo 21:00-21:15"
   })
 }
 
 test "nobody cleans until an oven that takes everyone closes" {
   play(() => {
     k = kitchen_with_oven_taking(each(2, 3))
-    expect plan_seen_by(k.ann.client) == [
+    expect plan_seen_by(k.ann) == [
       "Scrape dough table: Ann 22:00-22:20",
       "Wash mixer: Bo 22:00-22:15",
       "Brush oven: Bo 22:15-22:40",
@@ -38,7 +39,7 @@ test "nobody cleans until an oven that takes everyone closes" {
     ]
 
     k.maria.client.send(Server.stations.set_closed_early(station_named(k.maria, "Oven").id, true))
-    plan = plan_seen_by(k.ann.client)
+    plan = plan_seen_by(k.ann)
     expect plan.has("Brush oven: Ann 21:00-21:25")
       and plan.has("Scrape dough table: Bo 21:00-21:20")
   })
@@ -50,11 +51,11 @@ test "a job that's under way carries on when the kitchen becomes short, and a cl
     k.ann.client.send(Server.work.start(k.dough))
     expect k.bo.client.send(Server.work.start(k.mixer)) fails e and e.message == mixer_is_short
     k.bo.client.send(Server.work.claim_job(k.mixer))
-    expect plan_seen_by(k.bo.client)[1] == "Wash mixer: Bo 21:20-21:35"
+    expect plan_seen_by(k.bo)[1] == "Wash mixer: Bo 21:20-21:35"
 
     wait_until("21:05")
     set_people(k.maria, "Oven", 2)
-    expect plan_seen_by(k.bo.client)[..2]
+    expect plan_seen_by(k.bo)[..2]
       == ["Scrape dough table: Ann since 21:00", "Wash mixer: Bo 22:00-22:15"]
   })
 }
@@ -65,13 +66,12 @@ test "an unplaced job's reason names cover only if there'd otherwise be a gap fo
     k.ann.client.send(Server.work.claim_job(k.dough))
     set_people(k.maria, "Oven", 3)
     move_leaving(k.ann, k.ann, "22:30", "21:30")
-    expect plan_seen_by(k.bo.client)[0]
-      == "Scrape dough table: Ann has it, but is needed for cover."
+    expect plan_seen_by(k.bo)[0] == "Scrape dough table: Ann has it, but is needed for cover."
 
     k.ann.client.send(Server.work.give_back(k.dough))
-    expect plan_seen_by(k.bo.client)[3] == "Mop: Everyone who stays late enough is busy."
+    expect plan_seen_by(k.bo)[3] == "Mop: Everyone who stays late enough is busy."
     move_leaving(k.bo, k.bo, "23:00", "22:20")
-    expect plan_seen_by(k.bo.client) == [
+    expect plan_seen_by(k.bo) == [
       "Scrape dough table: Bo 22:00-22:20",
       "Wash mixer: Whoever has time for it is needed for cover.",
       "Brush oven: Someone would have to stay until at least 10:25 PM.",
@@ -106,7 +106,7 @@ test "the claim of whoever leaves first goes first, and a start can't push it ou
     move_leaving(k.ann, k.ann, "22:30", "21:20")
     k.bo.client.send(Server.work.claim_job(k.dough))
     k.ann.client.send(Server.work.claim_job(k.mixer))
-    expect plan_seen_by(k.bo.client)[..2]
+    expect plan_seen_by(k.bo)[..2]
       == ["Scrape dough table: Bo 22:00-22:20", "Wash mixer: Ann 21:00-21:15"]
     expect k.bo.client.send(Server.work.start(k.dough)) fails e
       and e.message == "Ann has claimed “Wash mixer”, which would stop fitting."
@@ -128,7 +128,7 @@ test "a job can't be claimed or assigned over someone else's claim, unless it's 
     k.bo.client.send(Server.work.claim_job(k.mixer))
     move_leaving(k.ann, k.ann, "22:30", "21:30")
     k.maria.client.send(Server.work.assign(k.mixer, Seen.of(some(copy k.bo.id)), k.ann.id))
-    expect plan_seen_by(k.bo.client)[..2]
+    expect plan_seen_by(k.bo)[..2]
       == ["Scrape dough table: Bo has it, but is needed for cover.", "Wash mixer: Ann 21:00-21:15"]
   })
 }

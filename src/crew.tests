@@ -1,8 +1,8 @@
 import test_tabs
 import server/scenarios { wait }
-import ./board
-import ./board { plan_seen_by }
-import ./helpers { hire, move_leaving, open_kitchen, remove_jobs, texts, wait_until }
+import ./helpers {
+  move_leaving, open_kitchen, plan_seen_by, remove_jobs, schedule_seen_by, texts, wait_until,
+}
 import ./kitchen_clock { at }
 import ./main { play }
 import ./people
@@ -86,7 +86,7 @@ test "coming off the crew frees someone's unfinished jobs, and no others" {
     k.ann.client.send(Server.work.set_done(k.mixer, true))
     k.bo.client.send(Server.work.claim_job(k.mop))
     k.ann.client.send(Server.crew.remove(k.ann.id, Seen.of(at("22:30"))))
-    expect plan_seen_by(k.bo.client) == [
+    expect plan_seen_by(k.bo) == [
       "Scrape dough table: Bo 21:00-21:20",
       "Wash mixer: done by Ann at 21:00",
       "Brush oven: Bo 22:35-23:00",
@@ -108,7 +108,7 @@ test "undoing the tick of someone who has come off the crew leaves the job to th
     )
 
     k.maria.client.send(Server.work.set_done(k.dough, false))
-    expect plan_seen_by(k.bo.client)[0] == "Scrape dough table: Bo 21:00-21:20"
+    expect plan_seen_by(k.bo)[0] == "Scrape dough table: Bo 21:00-21:20"
   })
 }
 
@@ -119,7 +119,7 @@ test "saving someone's leaving time unchanged doesn't forget that they were sent
     outcome = manager.send(Server.send_home.preview(k.ann.id, at("21:30"))).outcome else never
     manager.send(Server.send_home.confirm(Seen.of(outcome)))
     move_leaving(k.ann, k.ann, "21:30", "21:30")
-    expect (manager.send(Server.board.tonight()) else never).schedule.crew[0].was_sent_home
+    expect schedule_seen_by(k.maria).crew[0].was_sent_home
   })
 }
 
@@ -127,12 +127,12 @@ test "the plan stops counting on someone whose invitation is withdrawn" {
   play(() => {
     k = open_kitchen()
     manager = k.maria.client
-    before = plan_seen_by(manager)
+    before = plan_seen_by(k.maria)
     manager.send(Server.people.invite("Cy", "cy@example.com", :crew))
     cy = manager.send(Server.crew.not_on_crew()).first_where(it => it.name == "Cy")?.id else never
     manager.send(Server.crew.add(cy, at("23:00")))
     manager.send(Server.work.assign(k.mop, Seen.of(none), cy))
     manager.send(Server.people.withdraw(cy))
-    expect plan_seen_by(manager) == before
+    expect plan_seen_by(k.maria) == before
   })
 }

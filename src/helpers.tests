@@ -3,16 +3,17 @@ import calls { Edit, Seen }
 import test_tabs { BrowserTab, css, open_blank_tab }
 import time
 import server/scenarios { TestClient, wait }
-import ./board
+import ./account { signed_in }
+import ./board { Board }
 import ./crew
 import ./jobs
-import ./kitchen_clock { at }
+import ./kitchen_clock { Time, at }
 import ./nights
-import ./people { invited }
-import ./schedule { ListedJob, ListedStation }
+import ./people { id_of, invited }
+import ./roles
+import ./schedule { ListedJob, ListedStation, Schedule }
 import ./state { Headcount, JobDetails, StationDetails }
 import ./stations
-import ./roles
 import ./work
 
 pub data Person { client: TestClient, id: Text }
@@ -74,9 +75,17 @@ pub fn kitchen_with_oven_claimed() -> Kitchen {
   k
 }
 
+// ## Doing things
+
 pub fn hire(name: Str, role: roles.Role) -> Person {
   (client, id) = invited(name, role)
   Person { client, id }
+}
+
+// The account that the server starts with.
+pub fn first_owner() -> Person {
+  client = signed_in("admin")
+  Person { id: id_of(client, "admin"), client }
 }
 
 // Waits until the kitchen's clock, which is on UTC, next shows this time.
@@ -87,11 +96,6 @@ pub fn wait_until(clock: Str) {
 
 pub fn add_station(manager: Person, name: Str, closes: Str) -> Text {
   manager.client.send(Server.stations.add(StationDetails { name, closes: at(closes) }))
-}
-
-pub fn station_named(viewer: Person, name: Str) -> ListedStation {
-  shown = viewer.client.send(Server.board.tonight()) else panic("there's no list")
-  shown.schedule.stations.first_where(it => it.details.name == name) else panic("it isn't there")
 }
 
 pub fn set_people(by: Person, name: Str, people: Headcount) {
@@ -109,11 +113,6 @@ pub fn add_job(
 ) -> Text {
   details = JobDetails { name, station_id, minutes, not_before: not_before.map(at) }
   manager.client.send(Server.jobs.add(details))
-}
-
-pub fn job_with_id(viewer: Person, id: Str) -> ListedJob {
-  shown = viewer.client.send(Server.board.tonight()) else panic("there's no list")
-  shown.schedule.jobs.first_where(it => it.id == id) else panic("it isn't there")
 }
 
 pub fn remove_jobs(by: Person, ids: [Text]) {
@@ -140,6 +139,42 @@ pub fn add_to_crew(by: Person, person: Person, leaves: Str) {
 pub fn move_leaving(by: Person, person: Person, from: Str, to: Str) {
   _ = by.client.send(Server.crew.set_leaving(person.id, Edit.of(at(from), at(to))))
 }
+
+// ## Reading tonight's board
+
+pub fn board_seen_by(viewer: Person) -> Board {
+  viewer.client.send(Server.board.tonight()) else panic("there's no list")
+}
+
+pub fn schedule_seen_by(viewer: Person) -> Schedule { board_seen_by(viewer).schedule }
+
+pub fn station_named(viewer: Person, name: Str) -> ListedStation {
+  shown = schedule_seen_by(viewer)
+  shown.stations.first_where(it => it.details.name == name) else panic("it isn't there")
+}
+
+pub fn job_with_id(viewer: Person, id: Str) -> ListedJob {
+  shown = schedule_seen_by(viewer)
+  shown.jobs.first_where(it => it.id == id) else panic("it isn't there")
+}
+
+// The plan in words, with a line for each job.
+pub fn plan_seen_by(viewer: Person) -> List<Text> { schedule_seen_by(viewer).jobs.map(describe) }
+
+pub fn describe(job: ListedJob) -> Text {
+  status = match job.status {
+    :planned(turn) => "{turn.person.name} {hhmm(turn.start)}-{hhmm(turn.end)}"
+    :under_way(turn) => "{turn.person.name} since {hhmm(turn.start)}"
+    :unplaced(reason) => Text(reason)
+    :done(by, at) => "done by {by.name} at {hhmm(at)}"
+  }
+
+  "{job.details.name}: {status}"
+}
+
+fn hhmm(shown: Time) -> Text { "{shown.clock.hour}:{shown.clock.minute.zero_pad(2)}" }
+
+// ## Screens
 
 // Opens a screen in a browser that's on this zone's time.
 pub fn open_tab_in(zone_name: Str, person: Person, address: Str) -> BrowserTab {

@@ -1,9 +1,10 @@
 import test_tabs { css }
 import server/backend { fake_user }
 import server/scenarios { kill, start }
-import ./board { plan_seen_by }
+import ./account
 import ./helpers {
-  Kitchen, add_job, add_station, kitchen_with_oven_claimed, open_kitchen, texts, wait_until,
+  Kitchen, add_job, add_station, kitchen_with_oven_claimed, open_kitchen, plan_seen_by, texts,
+  wait_until,
 }
 import ./kitchen_clock { at }
 import ./main { play }
@@ -11,7 +12,6 @@ import ./nights
 import ./send_home
 import ./state { Night }
 import ./work
-import ./account
 
 with scenarios
 
@@ -88,7 +88,7 @@ test "a night that's over keeps the names that people had when it ended" with te
     k.ann.client.send(Server.work.set_done(k.mop, true))
     wait_until("22:20")
     _ = k.ann.client.send(Server.account.rename(calls.Edit.of("Ann", "Annie")))
-    expect plan_seen_by(k.bo.client).has("Mop: done by Annie at 22:15")
+    expect plan_seen_by(k.bo).has("Mop: done by Annie at 22:15")
 
     for (clock, from, to) in [("15:00", "Annie", "Bo"), ("14:59", "Bo", "Nan")] {
       wait_until(clock)

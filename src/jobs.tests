@@ -2,8 +2,8 @@ import server/scenarios { TestClient }
 import ./account { signed_in }
 import ./kitchen_clock { at }
 import ./main { play }
-import ./state { StationDetails }
 import ./nights
+import ./state { StationDetails }
 import ./stations
 
 with scenarios

@@ -1,8 +1,10 @@
 // The closing list, through the page.
 import test_tabs { BrowserTab, css }
 import server/scenarios { becomes_true, wait }
-import ./helpers { add_to_crew, kitchen_with_no_crew, kitchen_with_oven_taking, open_kitchen }
-import ./helpers { remove_jobs, set_people, texts, wait_until }
+import ./helpers {
+  add_to_crew, kitchen_with_no_crew, kitchen_with_oven_taking, open_kitchen, remove_jobs,
+  set_people, texts, wait_until,
+}
 import ./main { play }
 import ./work
 

@@ -4,13 +4,15 @@ import calls { Edit }
 import test_tabs
 import server/scenarios { wait }
 import ./account { signed_in }
-import ./helpers { Kitchen, add_to_crew, hire, move_leaving, open_kitchen, open_tab_in }
-import ./helpers { set_people, set_usual, wait_until }
-import ./main { play }
-import ./state { JobDetails }
 import ./board
+import ./helpers {
+  Kitchen, add_to_crew, board_seen_by, hire, move_leaving, open_kitchen, open_tab_in,
+  schedule_seen_by, set_people, set_usual, wait_until,
+}
 import ./jobs
+import ./main { play }
 import ./nights
+import ./state { JobDetails }
 import ./stations
 import ./work
 
@@ -34,7 +36,7 @@ table Upheaval        | opened_at: Str {
 
 fn bring_about(k: Kitchen, upheaval: Upheaval) {
   manager = k.maria.client
-  shown = (manager.send(Server.board.tonight()) else never).schedule
+  shown = schedule_seen_by(k.maria)
   match upheaval {
     :mop_fits => move_leaving(k.bo, k.bo, "22:30", "23:00")
     :mop_is_ticked => k.bo.client.send(Server.work.set_done(k.mop, true))
@@ -91,10 +93,10 @@ test "no form that's sent untouched changes a saved value, wherever the browser 
       ("/account", ["Save time zone"]),
     )
 
-    before = k.ann.client.send(Server.board.tonight())
+    before = board_seen_by(k.ann)
     tab = open_tab_in(each("America/New_York", "Asia/Kolkata"), k.maria, address)
     for target in clicks { tab.click(target) }
-    expect k.ann.client.send(Server.board.tonight()) == before
+    expect board_seen_by(k.ann) == before
   })
 }
 

@@ -8,7 +8,7 @@ import ./closing { Closing }
 import ./cover
 import ./kitchen_clock { minute_of }
 import ./leaving
-import ./state { Job, JobDetails, Night, Progress, Shift, State, Station, StationDetails }
+import ./state { Job, JobDetails, Night, Shift, State, Station, StationDetails }
 import ./usual_jobs
 import ./work
 

@@ -2,9 +2,10 @@
 import calls { Seen }
 import test_tabs { css }
 import server/scenarios { wait }
-import ./board { plan_seen_by }
-import ./helpers { add_job, add_station, add_to_crew, hire, kitchen_with_oven_taking, move_leaving }
-import ./helpers { kitchen_with_no_crew, remove_jobs, set_minutes, station_named, texts }
+import ./helpers {
+  add_job, add_station, add_to_crew, hire, kitchen_with_no_crew, kitchen_with_oven_taking,
+  move_leaving, plan_seen_by, remove_jobs, set_minutes, station_named, texts,
+}
 import ./main { play }
 import ./work
 
@@ -20,7 +21,7 @@ test "someone who can't claim a job that's planned for them is told which claim 
     move_leaving(k.bo, k.bo, "23:00", "22:00")
     add_to_crew(k.maria, hire("Di", :crew), "21:35")
     k.ann.client.send(Server.work.claim_job(k.mixer))
-    expect plan_seen_by(k.ann.client) == ["Tables: Ann 22:00-22:15", "Wash mixer: Ann 21:00-21:30"]
+    expect plan_seen_by(k.ann) == ["Tables: Ann 22:00-22:15", "Wash mixer: Ann 21:00-21:30"]
 
     anns = "Ann has claimed “Wash mixer”, which would stop fitting."
     expect k.ann.client.send(Server.work.claim_job(tables)) fails e and e.message == anns
@@ -29,7 +30,7 @@ test "someone who can't claim a job that's planned for them is told which claim 
 
     k.ann.client.send(Server.work.start(k.mixer))
     k.ann.client.send(Server.work.claim_job(tables))
-    expect plan_seen_by(k.ann.client) == ["Tables: Ann 22:00-22:15", "Wash mixer: Ann since 21:00"]
+    expect plan_seen_by(k.ann) == ["Tables: Ann 22:00-22:15", "Wash mixer: Ann since 21:00"]
   })
 }
 
@@ -44,7 +45,7 @@ test "a start names the first of its person's claims that it would push out, bef
     for id in [bins, sink] { k.ann.client.send(Server.work.claim_job(id)) }
     move_leaving(k.bo, k.bo, "23:00", "21:30")
     move_leaving(k.ann, k.ann, "22:30", "21:31")
-    expect plan_seen_by(k.ann.client)[1..4]
+    expect plan_seen_by(k.ann)[1..4]
       == ["Wash mixer: Bo 21:00-21:15", "Bins: Ann 21:25-21:30", "Sink: Ann 21:15-21:25"]
 
     // All three would stop fitting.

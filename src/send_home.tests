@@ -3,14 +3,15 @@ import tasks
 import server/backend { fake_user }
 import server/scenarios
 import ./board
-import ./board { describe, plan_seen_by }
-import ./helpers { Kitchen, Person, move_leaving, open_kitchen, remove_jobs, wait_until }
+import ./crew
+import ./helpers {
+  Kitchen, Person, describe, move_leaving, open_kitchen, plan_seen_by, remove_jobs, wait_until,
+}
 import ./kitchen_clock { at }
 import ./main { play }
 import ./plain_night
 import ./plain_night { busy_night, clock_at, crowded_night, moment_at }
 import ./work
-import ./crew
 
 with scenarios
 
@@ -27,7 +28,7 @@ test "a preview saves nothing, and confirming it gives the plan that it showed" 
     k = open_kitchen()
     k.bo.client.send(Server.work.start(k.mixer))
     k.bo.client.send(Server.work.claim_job(k.oven))
-    before = plan_seen_by(k.ann.client)
+    before = plan_seen_by(k.ann)
     shown = preview_of(k, k.bo, "21:10")
     expected: List<Text> = [
       "Scrape dough table: Ann 21:00-21:20",
@@ -35,10 +36,10 @@ test "a preview saves nothing, and confirming it gives the plan that it showed" 
       "Brush oven: Ann 22:00-22:25",
       "Mop: Someone would have to stay until at least 10:35 PM.",
     ]
-    expect shown.after.jobs.map(describe) == expected and plan_seen_by(k.ann.client) == before
+    expect shown.after.jobs.map(describe) == expected and plan_seen_by(k.ann) == before
 
     k.maria.client.send(agreeing_to(shown))
-    expect plan_seen_by(k.ann.client) == expected
+    expect plan_seen_by(k.ann) == expected
   })
 }
 
@@ -122,7 +123,7 @@ test "a crash never saves the leaving time without freeing the claims" {
     k.ann.client.send(Server.work.claim_job(k.dough))
     confirmation = agreeing_to(preview_of(k, k.ann))
     _ = simulate(() => k.maria.client.post_call(confirmation))
-    expect not plan_seen_by(k.bo.client).any(line => line.contains("Ann has it"))
+    expect not plan_seen_by(k.bo).any(line => line.contains("Ann has it"))
   })
 }
 

@@ -1,12 +1,13 @@
 // Sending someone home, through the page.
 import test_tabs { css }
 import server/scenarios { wait }
-import ./board { plan_seen_by }
-import ./helpers { add_job, hire, move_leaving, open_kitchen, remove_jobs, station_named }
-import ./helpers { texts, wait_until }
+import ./crew
+import ./helpers {
+  add_job, hire, move_leaving, open_kitchen, plan_seen_by, remove_jobs, station_named, texts,
+  wait_until,
+}
 import ./kitchen_clock { at }
 import ./main { play }
-import ./crew
 import ./work
 
 with scenarios
@@ -41,7 +42,7 @@ test "someone with no job is spared now, and their own screen says goodnight" wi
   play(() => {
     k = open_kitchen()
     remove_jobs(k.maria, [copy k.dough, copy k.mixer, copy k.mop])
-    expect plan_seen_by(k.bo.client) == ["Brush oven: Ann 22:00-22:25"]
+    expect plan_seen_by(k.bo) == ["Brush oven: Ann 22:00-22:25"]
     (tab, bos) = (k.maria.client.open_tab("/send-home/{k.bo.id}"), k.bo.client.open_tab("/"))
     expect texts(tab, ".answer p, .inherited p, .lost p") == [
       "Bo can be spared now.",

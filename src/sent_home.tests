@@ -3,10 +3,11 @@ import calls { Edit, Seen }
 import tasks
 import test_tabs
 import server/scenarios { wait }
-import ./board
 import ./crew
-import ./helpers { Kitchen, add_to_crew, kitchen_with_no_crew, kitchen_with_oven_claimed }
-import ./helpers { move_leaving, remove_jobs, texts, wait_until }
+import ./helpers {
+  Kitchen, add_to_crew, kitchen_with_no_crew, kitchen_with_oven_claimed, move_leaving, remove_jobs,
+  schedule_seen_by, texts, wait_until,
+}
 import ./kitchen_clock { at }
 import ./main { play }
 import ./send_home { agreeing_to, preview_of }
@@ -126,7 +127,7 @@ test "if someone stays later just as they're sent home, only one of the two is s
         if i == 0 { k.maria.client.post_call(sending) } else { k.ann.client.post_call(staying) }
       })
 
-      ann = (k.bo.client.send(Server.board.tonight()) else never).schedule.crew[0]
+      ann = schedule_seen_by(k.bo).crew[0]
       expect replies.map(reply => reply.status() == 200)
         == [ann.was_sent_home, not ann.was_sent_home]
       expect ann.entered == at(if ann.was_sent_home { "21:45" } else { "23:00" })

@@ -1,16 +1,16 @@
 // How many people each station takes to run.
 import test_tabs
 import server/scenarios { kill }
-import ./board
-import ./helpers { Person, hire, open_kitchen, set_people, station_named, wait_until }
+import ./helpers {
+  Person, hire, open_kitchen, schedule_seen_by, set_people, station_named, wait_until,
+}
 import ./main { play }
 import ./nights
 
 with scenarios
 
 fn numbers(viewer: Person) -> List<Text> {
-  shown = viewer.client.send(Server.board.tonight()) else panic("there's no list")
-  shown.schedule.stations.map(it => "{it.details.name} {it.details.people}")
+  schedule_seen_by(viewer).stations.map(it => "{it.details.name} {it.details.people}")
 }
 
 test "only a manager sets a station's number, and only to a whole one from 0 to 9" {

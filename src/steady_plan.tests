@@ -4,16 +4,16 @@ import random
 import test_tabs
 import server/backend { fake_user }
 import server/scenarios { wait }
-import ./board { plan_seen_by }
 import ./closing { Closing }
-import ./helpers { Kitchen, Person, add_to_crew, hire, move_leaving, open_kitchen, remove_jobs }
-import ./helpers { set_minutes, texts, wait_until }
+import ./helpers {
+  Kitchen, Person, add_to_crew, hire, move_leaving, open_kitchen, plan_seen_by, remove_jobs,
+  schedule_seen_by, set_minutes, texts, wait_until,
+}
 import ./kitchen_clock { Minute, minute_of }
 import ./main { play }
 import ./nights
 import ./plain_night
 import ./plain_night { DrawnNight, busy_night, crowded_night, moment_at }
-import ./schedule { Schedule }
 import ./state { State }
 import ./work
 
@@ -30,11 +30,11 @@ test "ticking a job off on time moves no other job, and keeps everyone who is ne
     k.ann.client.send(Server.work.start(k.dough))
     rest: List<Text> = ["Brush oven: Bo 22:00-22:25", "Mop: Ann 22:15-22:55"]
     wait_until("21:19")
-    expect plan_seen_by(k.ann.client)[1..] == rest
+    expect plan_seen_by(k.ann)[1..] == rest
 
     wait_until("21:20")
     k.ann.client.send(Server.work.set_done(k.dough, true))
-    expect plan_seen_by(k.ann.client)[1..] == rest
+    expect plan_seen_by(k.ann)[1..] == rest
     expect texts(k.maria.client.open_tab("/"), ".verdict")
       == ["Can go at 10:55 PM", "Can go at 10:25 PM"]
   })
@@ -54,7 +54,7 @@ test "a job that's under way counts for all its minutes in a tie" {
     k.ann.client.send(Server.work.start(k.dough))
     wait_until("21:10")
     k.bo.client.send(Server.work.start(k.mixer))
-    expect plan_seen_by(k.bo.client)[2] == "Brush oven: Bo 22:00-22:25"
+    expect plan_seen_by(k.bo)[2] == "Brush oven: Bo 22:00-22:25"
   })
 }
 
@@ -65,7 +65,7 @@ test "a ticked job counts in a tie for whoever it shows as done by" {
     is_claimed = each(true, false)
     if is_claimed { k.ann.client.send(Server.work.claim_job(k.dough)) }
     k.maria.client.send(Server.work.set_done(k.dough, true))
-    expect plan_seen_by(k.bo.client)[2]
+    expect plan_seen_by(k.bo)[2]
       == "Brush oven: {if is_claimed { "Bo" } else { "Ann" }} 22:00-22:25"
   })
 }
@@ -74,9 +74,9 @@ test "undoing a tick takes that work away" {
   play(() => {
     k = kitchen_with_a_tie()
     k.ann.client.send(Server.work.set_done(k.mixer, true))
-    expect plan_seen_by(k.bo.client)[0] == "Scrape dough table: Bo 21:00-21:20"
+    expect plan_seen_by(k.bo)[0] == "Scrape dough table: Bo 21:00-21:20"
     k.ann.client.send(Server.work.set_done(k.mixer, false))
-    expect plan_seen_by(k.bo.client)[0] == "Scrape dough table: Ann 21:00-21:20"
+    expect plan_seen_by(k.bo)[0] == "Scrape dough table: Ann 21:00-21:20"
   })
 }
 
@@ -85,9 +85,9 @@ test "removing a ticked job takes that work away, tonight and from the past nigh
     k = kitchen_with_a_tie()
     k.ann.client.send(Server.work.set_done(k.dough, true))
     k.bo.client.send(Server.work.set_done(k.mixer, true))
-    expect plan_seen_by(k.bo.client).last() == "Brush oven: Bo 22:00-22:25"
+    expect plan_seen_by(k.bo).last() == "Brush oven: Bo 22:00-22:25"
     remove_jobs(k.maria, [copy k.dough])
-    expect plan_seen_by(k.bo.client).last() == "Brush oven: Ann 22:00-22:25"
+    expect plan_seen_by(k.bo).last() == "Brush oven: Ann 22:00-22:25"
 
     wait_until("07:00")
     tab = k.bo.client.open_tab("/nights/2027-03-01")
@@ -96,10 +96,6 @@ test "removing a ticked job takes that work away, tonight and from the past nigh
     expect texts(tab, ".past-crew li div")
       == ["Ann Until 11:00 PM · 0 jobs", "Bo Until 11:00 PM · 1 job"]
   })
-}
-
-fn schedule_seen_by(person: Person) -> Schedule {
-  (person.client.send(Server.board.tonight()) else panic("there's no list")).schedule
 }
 
 // Everyone starts any job that the plan gives them for now. Five minutes later, they tick off those
@@ -131,7 +127,7 @@ test "a crew who keep to the typical list's plan each do the jobs that it first 
     wait_until("20:30")
     maria.client.send(Server.nights.start(:typical))
     for i, leaves in ["22:00", "22:30", "23:00", "23:15"] { add_to_crew(maria, people[i], leaves) }
-    expect plan_seen_by(maria.client).last() == "Mop the kitchen: Di 22:55-23:15"
+    expect plan_seen_by(maria).last() == "Mop the kitchen: Di 22:55-23:15"
     first = schedule_seen_by(maria)
 
     // Every job's times come in fives of minutes, and the last ends 165 minutes from now.

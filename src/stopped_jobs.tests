@@ -3,16 +3,17 @@ import calls { Edit }
 import tasks
 import test_tabs { BrowserTab }
 import server/scenarios
-import ./board { plan_seen_by }
-import ./helpers { Person, add_job, add_station, hire, move_leaving, texts, wait_until }
+import ./crew
+import ./helpers {
+  Person, add_job, add_station, hire, move_leaving, plan_seen_by, schedule_seen_by, texts,
+  wait_until,
+}
+import ./jobs
 import ./kitchen_clock { at }
 import ./main { play }
-import ./schedule { Schedule }
-import ./state { JobDetails, StationDetails }
-import ./crew
-import ./jobs
 import ./nights
 import ./send_home
+import ./state { JobDetails, StationDetails }
 import ./stations
 import ./work
 
@@ -37,11 +38,7 @@ fn slow_night() -> SlowNight {
   SlowNight { maria, bo, dough, oven, scrape, brush }
 }
 
-fn SlowNight.schedule(self) -> Schedule {
-  (@maria.client.send(Server.board.tonight()) else panic("there's no list")).schedule
-}
-
-fn SlowNight.plan(self) -> List<Text> { plan_seen_by(@bo.client) }
+fn SlowNight.plan(self) -> List<Text> { plan_seen_by(@bo) }
 fn SlowNight.start(self, id: Str) { @bo.client.send(Server.work.start(id)) }
 fn SlowNight.tick(self, id: Str) { @bo.client.send(Server.work.set_done(id, true)) }
 
@@ -50,13 +47,14 @@ fn SlowNight.close_oven_early(self, is_closed: Bool) {
 }
 
 fn SlowNight.set_closing(self, id: Str, closes: Str) {
-  saved = (@schedule().stations.first_where(station => station.id == id) else never).details
+  saved =
+    (schedule_seen_by(@maria).stations.first_where(station => station.id == id) else never).details
   change = Edit.of(saved, StationDetails { ..saved, closes: at(closes) })
   _ = @maria.client.send(Server.stations.update(id, change))
 }
 
 fn SlowNight.edit_job(self, id: Str, make_edit: fn(edit JobDetails)) {
-  saved = (@schedule().jobs.first_where(job => job.id == id) else never).details
+  saved = (schedule_seen_by(@maria).jobs.first_where(job => job.id == id) else never).details
   var details = copy saved
   make_edit(edit details)
   _ = @maria.client.send(Server.jobs.update(id, Edit.of(saved, details)))
@@ -236,7 +234,7 @@ test "a start that races with a reopening never leaves the job started" {
     })
 
     night.close_oven_early(true)
-    expect not night.schedule().jobs.any(job => job.status is :under_way(_))
+    expect not schedule_seen_by(night.maria).jobs.any(job => job.status is :under_way(_))
   })
 }
 
@@ -332,7 +330,7 @@ fn SlowNight.take_step(self, step: Step) {
 }
 
 fn SlowNight.expect_as_in(self, model: Model) {
-  shown = @schedule()
+  shown = schedule_seen_by(@maria)
   for i, id in [copy @scrape, copy @brush] {
     (job, modeled) = (shown.jobs.first_where(it => it.id == id) else never, copy model.jobs[i])
     expect job.holder?.id == if modeled.is_claimed { some(copy @bo.id) } else { none }

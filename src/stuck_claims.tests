@@ -1,10 +1,11 @@
 // Who can go while a claimed job doesn't fit. In these scenes Ann never starts on the oven.
 import test_tabs
 import server/scenarios { wait }
-import ./board { plan_seen_by }
-import ./helpers { Kitchen, kitchen_with_oven_claimed, move_leaving, open_kitchen, remove_jobs }
-import ./helpers { texts, wait_until }
 import ./crew
+import ./helpers {
+  Kitchen, kitchen_with_oven_claimed, move_leaving, open_kitchen, plan_seen_by, remove_jobs, texts,
+  wait_until,
+}
 import ./kitchen_clock { at }
 import ./main { play }
 import ./send_home { agreeing_to, preview_of }
@@ -35,7 +36,7 @@ test "the last cook stays for a job that's stuck with someone who has left" with
 
     tab.click("Options for Brush oven")
     tab.click("Leave it to the plan")
-    expect plan_seen_by(k.bo.client).has("Brush oven: Bo 22:30-22:55")
+    expect plan_seen_by(k.bo).has("Brush oven: Bo 22:30-22:55")
     expect texts(tab, ".stuck, .verdict") == ["Can go at 10:55 PM", "Gone home"]
   })
 }
@@ -55,7 +56,7 @@ test "someone whose claim is stuck can go, and whoever would get the job stays" 
   play(() => {
     k = kitchen_with_oven_claimed()
     wait_until("22:10")
-    expect plan_seen_by(k.bo.client)[2..]
+    expect plan_seen_by(k.bo)[2..]
       == ["Brush oven: Ann has it, but leaves at 10:30 PM.", "Mop: Bo 22:15-22:35"]
     expect texts(k.ann.client.open_tab("/"), ".verdict") == ["Can go now", "Can go at 10:55 PM"]
   })
@@ -139,7 +140,7 @@ test "a preview names the job that a stuck claim would lose, and the manager may
     tab.click("Now")
     tab.click("Send Bo home now")
     expect texts(tab, ".verdict") == ["Gone home", "Gone home"]
-    expect plan_seen_by(k.bo.client).has("Brush oven: Ann has it, but left at 10:30 PM.")
+    expect plan_seen_by(k.bo).has("Brush oven: Ann has it, but left at 10:30 PM.")
   })
 }
 

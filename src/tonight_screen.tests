@@ -2,14 +2,13 @@
 import calls { Seen }
 import test_tabs { BoundingBox, BrowserTab, css }
 import server/scenarios { wait }
+import ./crew
 import ./helpers {
-  Person, add_job, add_station, hire, kitchen_with_oven_taking, move_leaving, open_kitchen, texts,
-  wait_until,
+  Person, add_job, add_station, hire, kitchen_with_oven_taking, move_leaving, open_kitchen,
+  schedule_seen_by, texts, wait_until,
 }
 import ./kitchen_clock { at }
 import ./main { play }
-import ./board
-import ./crew
 import ./nights
 import ./work
 
@@ -102,7 +101,7 @@ test "whatever time was saved, a manager can change it or remove its row" with t
       tab.click("Save")
     }
 
-    shown = (ann.client.send(Server.board.tonight()) else never).schedule
+    shown = schedule_seen_by(ann)
     expect [shown.stations[0].closes.clock, shown.jobs[0].ready.clock, shown.crew[0].leaves.clock]
       == ["22:00", "22:40", "23:00"].map(at)
   })
@@ -215,11 +214,11 @@ test "whoever is there, and whoever looks, both screens show just the jobs that 
     k.ann.client.send(Server.work.start(k.dough))
     arrange(k.ann, "22:30", each(Presence.all))
     arrange(k.bo, "23:00", each(Presence.all))
-    for client in [copy k.ann.client, copy k.maria.client] {
-      jobs = (client.send(Server.board.tonight()) else never).schedule.jobs
+    for viewer in [copy k.ann, copy k.maria] {
+      jobs = schedule_seen_by(viewer).jobs
       unplaced = jobs.filter(job => job.status is :unplaced(_)).map(job => Text(job.details.name))
       for address in ["/", "/list"] {
-        expect texts(client.open_tab(address), ".job:has(.danger) .job-name") == unplaced
+        expect texts(viewer.client.open_tab(address), ".job:has(.danger) .job-name") == unplaced
       }
     }
   })

@@ -1,12 +1,11 @@
 import calls { Seen }
 import tasks
 import test_tabs
-import server/scenarios { kill, wait }
-import ./board { plan_seen_by }
+import server/scenarios
 import ./crew
 import ./helpers {
-  Kitchen, Person, add_job, add_to_crew, hire, job_with_id, move_leaving, open_kitchen, set_people,
-  set_usual, station_named, texts, wait_until,
+  Kitchen, Person, add_job, add_to_crew, board_seen_by, describe, hire, job_with_id, move_leaving,
+  open_kitchen, plan_seen_by, schedule_seen_by, set_people, set_usual, station_named, texts,
 }
 import ./kitchen_clock { at }
 import ./main { play }
@@ -23,13 +22,10 @@ fn kitchen_with_cy() -> (Kitchen, Person) {
 
 // The plan's lines for the jobs that someone has claimed.
 fn claimed(k: Kitchen) -> List<Text> {
-  shown = k.ann.client.send(Server.board.tonight()) else panic("there's no list")
-  shown.schedule.jobs.filter(job => job.holder is not none).map(board.describe)
+  schedule_seen_by(k.ann).jobs.filter(job => job.holder is not none).map(describe)
 }
 
-fn crew_names(k: Kitchen) -> List<Text> {
-  (k.ann.client.send(Server.board.tonight()) else never).schedule.crew.map(it => it.name)
-}
+fn crew_names(k: Kitchen) -> List<Text> { schedule_seen_by(k.ann).crew.map(it => it.name) }
 
 test "someone's usual job becomes their claim when they join, or are added" with test_tabs {
   play(() => {
@@ -45,7 +41,7 @@ test "someone's usual job becomes their claim when they join, or are added" with
     }
 
     expect claimed(k) == ["Mop: Cy 22:15-22:35"]
-    expect (k.bo.client.send(Server.board.tonight()) else never).verdicts.get(k.bo.id) == :free_now
+    expect board_seen_by(k.bo).verdicts.get(k.bo.id) == :free_now
 
     set_usual(k.maria, k.mop, if each(true, false) { none } else { some(k.bo.id) })
     expect claimed(k) == ["Mop: Cy 22:15-22:35"]
@@ -63,7 +59,7 @@ test "usual jobs are tried in order of availability, and only on joining" {
       "22:45" => expect claimed(k) == ["Brush oven: Cy 22:00-22:25", "Mop: Cy 22:25-22:45"]
       "22:40" => {
         expect claimed(k) == ["Brush oven: Cy 22:00-22:25"]
-        expect plan_seen_by(cy.client)[3] == "Mop: Bo 22:15-22:35"
+        expect plan_seen_by(cy)[3] == "Mop: Bo 22:15-22:35"
         move_leaving(cy, cy, "22:40", "23:30")
         expect claimed(k) == ["Brush oven: Cy 22:00-22:25"]
       }
@@ -78,7 +74,7 @@ test "of two usual jobs that are available together, the longer is tried first" 
     for id in [copy k.mixer, copy k.dough] { set_usual(k.maria, id, cy.id) }
     add_to_crew(cy, cy, "21:30")
     expect claimed(k) == ["Scrape dough table: Cy 21:00-21:20"]
-    expect plan_seen_by(cy.client)[1] == "Wash mixer: Ann 21:00-21:15"
+    expect plan_seen_by(cy)[1] == "Wash mixer: Ann 21:00-21:15"
   })
 }
 
@@ -98,7 +94,7 @@ test "a usual claim is given back or reassigned like any other, and joining agai
     set_usual(k.maria, k.mop, cy.id)
     add_to_crew(cy, cy, "23:30")
     cy.client.send(Server.work.give_back(k.mop))
-    expect claimed(k).is_empty() and plan_seen_by(cy.client)[3] == "Mop: Bo 22:15-22:35"
+    expect claimed(k).is_empty() and plan_seen_by(cy)[3] == "Mop: Bo 22:15-22:35"
 
     cy.client.send(Server.crew.remove(cy.id, Seen.of(at("23:30"))))
     add_to_crew(cy, cy, "23:30")
@@ -123,7 +119,7 @@ test "someone who is needed for cover joins without their usual job" with test_t
       expect claimed(k) == ["Scrape dough table: Cy 21:00-21:20"]
     } else {
       expect claimed(k).is_empty()
-      expect plan_seen_by(cy.client)[0] == "Scrape dough table: Ann 22:00-22:20"
+      expect plan_seen_by(cy)[0] == "Scrape dough table: Ann 22:00-22:20"
     }
   })
 }
@@ -153,7 +149,7 @@ test "a usual job that's claimed, started or done is left as it is, even by a ma
     k.bo.client.send(Server.work.claim_job(k.oven))
     add_to_crew(if each(true, false) { cy } else { k.maria }, cy, "23:30")
     expect claimed(k) == ["Scrape dough table: Ann since 21:00", "Brush oven: Bo 22:00-22:25"]
-    expect plan_seen_by(cy.client)[1] == "Wash mixer: done by Bo at 21:00"
+    expect plan_seen_by(cy)[1] == "Wash mixer: done by Bo at 21:00"
   })
 }
 

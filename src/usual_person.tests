@@ -3,8 +3,10 @@ import calls { Edit }
 import test_tabs { BrowserTab }
 import server/scenarios { kill, wait }
 import ./account
-import ./board { plan_seen_by }
-import ./helpers { Kitchen, Person, hire, job_with_id, open_kitchen, set_usual, texts, wait_until }
+import ./helpers {
+  Kitchen, Person, hire, job_with_id, open_kitchen, plan_seen_by, schedule_seen_by, set_usual,
+  texts, wait_until,
+}
 import ./jobs
 import ./main { play }
 import ./nights
@@ -25,7 +27,7 @@ fn editing_mop(manager: Person) -> BrowserTab {
 test "everyone sees a job's usual person, and the job stays free" with test_tabs {
   play(() => {
     (cy, k) = (hire("Cy", :crew), open_kitchen())
-    before = plan_seen_by(k.ann.client)
+    before = plan_seen_by(k.ann)
     tab = editing_mop(k.maria)
     expect tab.value("Usually done by") == ""
     tab.type("Usually done by", "Cy")
@@ -35,7 +37,7 @@ test "everyone sees a job's usual person, and the job stays free" with test_tabs
     }
 
     expect job_with_id(k.ann, k.mop).holder is none
-    expect plan_seen_by(k.ann.client) == before and before[3] == "Mop: Bo 22:25-22:45"
+    expect plan_seen_by(k.ann) == before and before[3] == "Mop: Bo 22:25-22:45"
 
     _ = cy.client.send(Server.account.rename(Edit.of("Cy", "Cyrus")))
     expect texts(k.bo.client.open_tab("/"), ".mine .usual") == ["Usually Cyrus"]
@@ -147,7 +149,7 @@ test "a copy keeps each usual person, unless their account is disabled by then" 
     }
 
     expect texts(copied_next_evening(k), ".usual") == kept
-    shown = (k.bo.client.send(Server.board.tonight()) else never).schedule
+    shown = schedule_seen_by(k.bo)
     expect shown.crew.is_empty() and shown.jobs.size == 4
     expect shown.jobs.all(job => job.holder is none)
   })

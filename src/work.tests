@@ -1,7 +1,6 @@
 import tasks
 import server/scenarios { kill }
-import ./board { plan_seen_by }
-import ./helpers { Person, move_leaving, open_kitchen, wait_until }
+import ./helpers { Person, move_leaving, open_kitchen, plan_seen_by, wait_until }
 import ./main { play }
 
 with scenarios
@@ -107,7 +106,7 @@ test "asking for what's already so doesn't restart a job, or move its tick" {
     assigns(k.maria, k.dough, k.ann.id, k.ann.id)
     ticks(k.ann, k.dough, is_done: false)
     ticks(k.maria, k.mixer)
-    expect plan_seen_by(k.ann.client)[..2]
+    expect plan_seen_by(k.ann)[..2]
       == ["Scrape dough table: Ann since 21:00", "Wash mixer: done by Bo at 21:00"]
   })
 }
