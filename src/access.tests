@@ -1,15 +1,14 @@
-import calls { Edit, Seen }
+import calls { Edit }
 import server/access_test { Customer }
 import server/scenarios { anonymous }
 import server/two_worlds
 import ./account { joined, signed_in }
 import ./crew
-import ./helpers { add_job, add_station, open_kitchen, wait_until }
+import ./helpers { add_job, add_station, assigns, first_owner, open_kitchen, ticks, wait_until }
 import ./kitchen_clock { at }
 import ./main { play }
 import ./nights
 import ./people { invited }
-import ./work
 
 // The whole kitchen shares one list, so this checks each export against the roles, and against
 // people who have signed out or left. It finds the exports by itself.
@@ -23,7 +22,8 @@ test "each route is only for those who may use it" with scenarios {
 test "only managers can tell what a member's email address is" with scenarios {
   set_time_limit(5m)
   two_worlds.run(play, worlds => {
-    (admin, k) = (signed_in("admin"), open_kitchen())
+    (owner, k) = (first_owner(), open_kitchen())
+    admin = owner.client
     _ = worlds.secretly_either(
       owner: admin,
       outsiders: [copy k.bo.client, anonymous()],
@@ -35,13 +35,13 @@ test "only managers can tell what a member's email address is" with scenarios {
     everyone = admin.send(Server.people.list())
     cy = everyone.first_where(person => person.email.starts_with("cy"))?.id else never
     admin.send(Server.crew.add(cy, at("23:00")))
-    for id in [copy k.dough, copy k.mop] { admin.send(Server.work.assign(id, Seen.of(none), cy)) }
-    admin.send(Server.work.set_done(k.dough, true))
+    for id in [copy k.dough, copy k.mop] { assigns(owner, id, none, cy) }
+    ticks(owner, k.dough)
     wait_until("20:00")
     admin.send(Server.nights.start(:blank))
     admin.send(Server.crew.add(cy, at("23:00")))
     sweep = add_job(k.maria, "Sweep", add_station(k.maria, "Floor", "21:00"), 5)
-    admin.send(Server.work.assign(sweep, Seen.of(none), cy))
+    assigns(owner, sweep, none, cy)
 
     // The test can't make up a rename by itself.
     for outsider in [copy k.bo.client, anonymous()] {

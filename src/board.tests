@@ -1,14 +1,10 @@
-import calls { Seen }
 import server/scenarios
-import ./crew
 import ./helpers {
-  board_seen_by, move_leaving, open_kitchen, plan_seen_by, remove_jobs, schedule_seen_by,
-  wait_until,
+  board_seen_by, claims, gives_back, move_leaving, open_kitchen, plan_seen_by, remove_jobs,
+  schedule_seen_by, starts, take_off_crew, ticks, wait_until,
 }
-import ./kitchen_clock
 import ./main { play }
 import ./stations
-import ./work
 
 with scenarios
 
@@ -22,11 +18,11 @@ test "the plan follows what people do" {
       "Mop: Bo 22:25-22:45",
     ]
 
-    k.bo.client.send(Server.work.start(k.dough))
-    k.ann.client.send(Server.work.claim_job(k.mixer))
-    k.ann.client.send(Server.work.claim_job(k.oven))
+    starts(k.bo, k.dough)
+    claims(k.ann, k.mixer)
+    claims(k.ann, k.oven)
     wait_until("21:10")
-    k.maria.client.send(Server.work.set_done(k.mixer, true))
+    ticks(k.maria, k.mixer)
     expect plan_seen_by(k.ann) == [
       "Scrape dough table: Bo since 21:00",
       "Wash mixer: done by Ann at 21:10",
@@ -39,7 +35,7 @@ test "the plan follows what people do" {
 test "a job that doesn't fit stays on the list, with the reason" {
   play(() => {
     k = open_kitchen()
-    k.ann.client.send(Server.work.claim_job(k.dough))
+    claims(k.ann, k.dough)
     move_leaving(k.ann, k.ann, "22:30", "21:10")
     move_leaving(k.bo, k.bo, "23:00", "22:40")
     expect plan_seen_by(k.bo) == [
@@ -62,14 +58,14 @@ test "a job that doesn't fit stays on the list, with the reason" {
 test "someone who is on a job that they can't finish isn't counted on for another" {
   play(() => {
     k = open_kitchen()
-    k.ann.client.send(Server.work.start(k.dough))
+    starts(k.ann, k.dough)
     move_leaving(k.ann, k.ann, "22:30", "21:16")
     move_leaving(k.bo, k.bo, "23:00", "21:15")
     expect plan_seen_by(k.bo)[..2]
       == ["Scrape dough table: Ann has it, but leaves at 9:16 PM.", "Wash mixer: Bo 21:00-21:15"]
     expect board_seen_by(k.bo).verdicts.get(k.bo.id) is some(:needed)
 
-    k.ann.client.send(Server.work.give_back(k.dough))
+    gives_back(k.ann, k.dough)
     expect plan_seen_by(k.bo)[1] == "Wash mixer: Ann 21:00-21:15"
   })
 }
@@ -102,9 +98,9 @@ test "the time that someone would have to stay until is only the least that coul
   play(() => {
     k = open_kitchen()
     remove_jobs(k.maria, [copy k.dough, copy k.mixer])
-    k.bo.client.send(Server.crew.remove(k.bo.id, Seen.of(kitchen_clock.at("23:00"))))
+    take_off_crew(k.bo, k.bo, "23:00")
     expect plan_seen_by(k.ann)[1] == "Mop: Someone would have to stay until at least 10:35 PM."
-    expect k.ann.client.send(Server.work.claim_job(k.mop)) fails e
+    expect claims(k.ann, k.mop) fails e
       and e.message == "Ann doesn't have time for that before leaving at 10:30 PM."
 
     move_leaving(k.ann, k.ann, "22:30", "22:35")

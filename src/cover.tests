@@ -1,25 +1,14 @@
 // When the kitchen is short, through the page.
-import calls { Seen }
 import test_tabs { css }
 import server/scenarios { wait }
-import ./crew
 import ./helpers {
-  Person, kitchen_with_oven_taking, move_leaving, set_people, station_named, texts, wait_until,
+  kitchen_with_oven_taking, move_leaving, set_people, shortages_seen_by, starts, station_named,
+  take_off_crew, texts, ticks, wait_until,
 }
-import ./kitchen_clock { at }
 import ./main { play }
 import ./stations
-import ./work
 
 with scenarios
-
-// The lines above the cards.
-pub fn shortages_seen_by(viewer: Person) -> List<Text> {
-  tab = viewer.client.open_tab("/")
-  lines = texts(tab, ".shortages p")
-  tab.close()
-  lines
-}
 
 test "everyone sees each short stretch, and cover doesn't refuse a leaving time" with test_tabs {
   play(() => {
@@ -43,8 +32,8 @@ test "everyone sees each short stretch, and cover doesn't refuse a leaving time"
 test "a shortage is shown with nobody on the crew, until its station closes early" with test_tabs {
   play(() => {
     k = kitchen_with_oven_taking(2)
-    k.ann.client.send(Server.crew.remove(k.ann.id, Seen.of(at("22:30"))))
-    k.bo.client.send(Server.crew.remove(k.bo.id, Seen.of(at("23:00"))))
+    take_off_crew(k.ann, k.ann, "22:30")
+    take_off_crew(k.bo, k.bo, "23:00")
     tab = k.ann.client.open_tab("/")
     expect texts(tab, ".shortages p, .takes, .shortage")
       == ["The kitchen is short by 2 from now to 10:00 PM.", "2", "Short by 2"]
@@ -58,7 +47,7 @@ test "a shortage is shown with nobody on the crew, until its station closes earl
 test "someone on a job that doesn't fit isn't cover, and isn't missed twice" with test_tabs {
   play(() => {
     k = kitchen_with_oven_taking(1)
-    k.ann.client.send(Server.work.start(k.dough))
+    starts(k.ann, k.dough)
     move_leaving(k.ann, k.ann, "22:30", "21:10")
     expect shortages_seen_by(k.bo).is_empty()
     set_people(k.maria, "Oven", 2)
@@ -70,7 +59,7 @@ test "the timeline gives a station's number even if every job comes after it clo
     with test_tabs {
   play(() => {
     k = kitchen_with_oven_taking(2)
-    for id in [copy k.dough, copy k.mixer] { k.ann.client.send(Server.work.set_done(id, true)) }
+    for id in [copy k.dough, copy k.mixer] { ticks(k.ann, id) }
     expect texts(k.bo.client.open_tab("/"), ".station-lane .label, .takes, .shortage, .shortages")
       == ["Oven", "2"]
   })

@@ -1,18 +1,14 @@
 // Who can go home while stations still need people.
 import test_tabs { css }
 import server/scenarios { wait }
-import ./cover { shortages_seen_by }
-import ./crew
 import ./helpers {
-  Kitchen, Person, hire, kitchen_with_oven_taking, move_leaving, schedule_seen_by, set_people,
-  station_named, texts, wait_until,
+  Kitchen, Person, add_to_crew, claims, confirms, hire, kitchen_with_oven_taking, move_leaving,
+  preview_of, schedule_seen_by, set_people, shortages_seen_by, starts, station_named, texts, ticks,
+  wait_until,
 }
-import ./kitchen_clock { at }
 import ./main { play }
 import ./nights
-import ./send_home { agreeing_to, preview_of }
 import ./stations
-import ./work
 
 with scenarios
 
@@ -59,8 +55,8 @@ test "in a kitchen that's short, someone with no job is needed until they've lef
 test "a station's closing is tried, and a shortage before it keeps nobody later" with test_tabs {
   play(() => {
     k = kitchen_with_oven_taking(1)
-    k.ann.client.send(Server.work.start(k.dough))
-    k.bo.client.send(Server.work.claim_job(k.mixer))
+    starts(k.ann, k.dough)
+    claims(k.bo, k.mixer)
     wait_until("21:05")
     set_people(k.maria, "Oven", 2)
     expect shortages_seen_by(k.bo) == ["The kitchen is short by 1 from now to 9:20 PM."]
@@ -71,8 +67,8 @@ test "a station's closing is tried, and a shortage before it keeps nobody later"
 // Ann runs the oven until Bo finishes, at 9:20.
 fn kitchen_with_bo_scraping() -> Kitchen {
   k = kitchen_with_oven_taking(1)
-  k.bo.client.send(Server.work.set_done(k.mixer, true))
-  k.bo.client.send(Server.work.start(k.dough))
+  ticks(k.bo, k.mixer)
+  starts(k.bo, k.dough)
   k
 }
 
@@ -89,9 +85,7 @@ test "on the typical list, one of four cleans at a time, and nobody can go yet" 
     people = [hire("Ann", :crew), hire("Bo", :crew), hire("Cyrus", :crew), copy maria]
     wait_until("21:10")
     maria.client.send(Server.nights.start(:typical))
-    for i, leaves in ["22:30", "23:15", "23:00", "23:30"] {
-      maria.client.send(Server.crew.add(people[i].id, at(leaves)))
-    }
+    for i, leaves in ["22:30", "23:15", "23:00", "23:30"] { add_to_crew(maria, people[i], leaves) }
 
     expect cards_seen_by(maria)
       == ["Can go at 9:35 PM", "Can go at 10:15 PM", "Can go at 10:15 PM", "Can go at 10:30 PM"]
@@ -115,7 +109,7 @@ const has_changed = "The plan has changed since that preview. Check it again fir
 
 fn kitchen_with_only_the_oven_left() -> Kitchen {
   k = kitchen_with_oven_taking(2)
-  for id in [copy k.dough, copy k.mixer] { k.maria.client.send(Server.work.set_done(id, true)) }
+  for id in [copy k.dough, copy k.mixer] { ticks(k.maria, id) }
   k
 }
 
@@ -143,10 +137,10 @@ test "a preview outlasts a passing minute, but not a change to its stretches" {
     k = kitchen_with_only_the_oven_left()
     shown = preview_of(k, k.ann)
     wait_until("21:01")
-    if each(true, false) { return k.maria.client.send(agreeing_to(shown)) }
+    if each(true, false) { return confirms(k.maria, shown) }
 
     set_people(k.maria, "Oven", each(1, 3))
-    expect k.maria.client.send(agreeing_to(shown)) fails e and e.message == has_changed
+    expect confirms(k.maria, shown) fails e and e.message == has_changed
   })
 }
 
@@ -195,7 +189,7 @@ test "a preview doesn't outlast a stretch that grows as a job runs over" {
     wait_until("21:25")
     shown = preview_of(k, k.ann)
     wait_until("21:26")
-    expect k.maria.client.send(agreeing_to(shown)) fails e and e.message == has_changed
+    expect confirms(k.maria, shown) fails e and e.message == has_changed
   })
 }
 

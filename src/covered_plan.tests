@@ -1,9 +1,9 @@
 // How the plan, and what may be claimed or started, keep people on the stations.
-import calls { Seen }
 import tasks
 import server/scenarios
 import ./helpers {
-  kitchen_with_oven_taking, move_leaving, plan_seen_by, set_people, station_named, wait_until,
+  assigns, claims, gives_back, kitchen_with_oven_taking, move_leaving, plan_seen_by, set_people,
+  starts, station_named, ticks, wait_until,
 }
 import ./main { play }
 import ./stations
@@ -48,9 +48,9 @@ test "nobody cleans until an oven that takes everyone closes" {
 test "a job that's under way carries on when the kitchen becomes short, and a claim waits" {
   play(() => {
     k = kitchen_with_oven_taking(1)
-    k.ann.client.send(Server.work.start(k.dough))
-    expect k.bo.client.send(Server.work.start(k.mixer)) fails e and e.message == mixer_is_short
-    k.bo.client.send(Server.work.claim_job(k.mixer))
+    starts(k.ann, k.dough)
+    expect starts(k.bo, k.mixer) fails e and e.message == mixer_is_short
+    claims(k.bo, k.mixer)
     expect plan_seen_by(k.bo)[1] == "Wash mixer: Bo 21:20-21:35"
 
     wait_until("21:05")
@@ -63,12 +63,12 @@ test "a job that's under way carries on when the kitchen becomes short, and a cl
 test "an unplaced job's reason names cover only if there'd otherwise be a gap for it" {
   play(() => {
     k = kitchen_with_oven_taking(1)
-    k.ann.client.send(Server.work.claim_job(k.dough))
+    claims(k.ann, k.dough)
     set_people(k.maria, "Oven", 3)
     move_leaving(k.ann, k.ann, "22:30", "21:30")
     expect plan_seen_by(k.bo)[0] == "Scrape dough table: Ann has it, but is needed for cover."
 
-    k.ann.client.send(Server.work.give_back(k.dough))
+    gives_back(k.ann, k.dough)
     expect plan_seen_by(k.bo)[3] == "Mop: Everyone who stays late enough is busy."
     move_leaving(k.bo, k.bo, "23:00", "22:20")
     expect plan_seen_by(k.bo) == [
@@ -83,10 +83,10 @@ test "an unplaced job's reason names cover only if there'd otherwise be a gap fo
 test "a job can't be started while everyone is needed, but can be ticked off" {
   play(() => {
     k = kitchen_with_oven_taking(each(2, 3))
-    expect k.ann.client.send(Server.work.start(k.dough)) fails e
+    expect starts(k.ann, k.dough) fails e
       and e.message
         == "“Scrape dough table” can't start now, since the kitchen would be short of cover."
-    k.ann.client.send(Server.work.set_done(k.dough, true))
+    ticks(k.ann, k.dough)
   })
 }
 
@@ -94,9 +94,9 @@ test "a job can't be started if even its last minute would be short" {
   play(() => {
     k = kitchen_with_oven_taking(1)
     move_leaving(k.ann, k.ann, "22:30", "21:14")
-    expect k.bo.client.send(Server.work.start(k.mixer)) fails e and e.message == mixer_is_short
+    expect starts(k.bo, k.mixer) fails e and e.message == mixer_is_short
     move_leaving(k.ann, k.ann, "21:14", "21:15")
-    k.bo.client.send(Server.work.start(k.mixer))
+    starts(k.bo, k.mixer)
   })
 }
 
@@ -104,11 +104,11 @@ test "the claim of whoever leaves first goes first, and a start can't push it ou
   play(() => {
     k = kitchen_with_oven_taking(1)
     move_leaving(k.ann, k.ann, "22:30", "21:20")
-    k.bo.client.send(Server.work.claim_job(k.dough))
-    k.ann.client.send(Server.work.claim_job(k.mixer))
+    claims(k.bo, k.dough)
+    claims(k.ann, k.mixer)
     expect plan_seen_by(k.bo)[..2]
       == ["Scrape dough table: Bo 22:00-22:20", "Wash mixer: Ann 21:00-21:15"]
-    expect k.bo.client.send(Server.work.start(k.dough)) fails e
+    expect starts(k.bo, k.dough) fails e
       and e.message == "Ann has claimed “Wash mixer”, which would stop fitting."
   })
 }
@@ -116,18 +116,17 @@ test "the claim of whoever leaves first goes first, and a start can't push it ou
 test "a job can't be claimed or assigned over someone else's claim, unless it's taken from them" {
   play(() => {
     k = kitchen_with_oven_taking(1)
-    k.bo.client.send(Server.work.claim_job(k.dough))
+    claims(k.bo, k.dough)
     move_leaving(k.ann, k.ann, "22:30", "21:30")
     move_leaving(k.bo, k.bo, "23:00", "21:45")
     bos = "Bo has claimed “Scrape dough table”, which would stop fitting."
-    expect k.ann.client.send(Server.work.claim_job(k.mixer)) fails e and e.message == bos
-    expect k.maria.client.send(Server.work.assign(k.mixer, Seen.of(none), k.ann.id)) fails e
-      and e.message == bos
+    expect claims(k.ann, k.mixer) fails e and e.message == bos
+    expect assigns(k.maria, k.mixer, none, k.ann.id) fails e and e.message == bos
 
     move_leaving(k.ann, k.ann, "21:30", "22:30")
-    k.bo.client.send(Server.work.claim_job(k.mixer))
+    claims(k.bo, k.mixer)
     move_leaving(k.ann, k.ann, "22:30", "21:30")
-    k.maria.client.send(Server.work.assign(k.mixer, Seen.of(some(copy k.bo.id)), k.ann.id))
+    assigns(k.maria, k.mixer, k.bo.id, k.ann.id)
     expect plan_seen_by(k.bo)[..2]
       == ["Scrape dough table: Bo has it, but is needed for cover.", "Wash mixer: Ann 21:00-21:15"]
   })
@@ -137,7 +136,7 @@ test "someone who only lacks time for a claim because of cover is told so" {
   play(() => {
     k = kitchen_with_oven_taking(2)
     move_leaving(k.ann, k.ann, "22:30", "22:10")
-    expect k.ann.client.send(Server.work.claim_job(k.mixer)) fails e
+    expect claims(k.ann, k.mixer) fails e
       and e.message
         == "Ann doesn't have time for that before leaving at 10:10 PM, and is needed for cover."
   })
@@ -147,8 +146,8 @@ test "of two people who start at once while one has to cover, exactly one does" 
   play(() => {
     k = kitchen_with_oven_taking(1)
     simulate(only: [], () => {
-      starts = [(copy k.ann.client, copy k.dough), (copy k.bo.client, copy k.mixer)]
-      replies = tasks.map_index(2, i => starts[i].0.post_call(Server.work.start(starts[i].1)))
+      rivals = [(copy k.ann.client, copy k.dough), (copy k.bo.client, copy k.mixer)]
+      replies = tasks.map_index(2, i => rivals[i].0.post_call(Server.work.start(rivals[i].1)))
       expect replies.map(reply => reply.status()).sorted() == [200, 400]
     })
   })

@@ -1,13 +1,12 @@
 import test_tabs
 import server/scenarios { wait }
 import ./helpers {
-  move_leaving, open_kitchen, plan_seen_by, remove_jobs, schedule_seen_by, texts, wait_until,
+  add_to_crew, assigns, claims, confirms, move_leaving, open_kitchen, plan_seen_by, preview_of,
+  remove_jobs, schedule_seen_by, starts, take_off_crew, texts, ticks, wait_until,
 }
 import ./kitchen_clock { at }
 import ./main { play }
 import ./people
-import ./send_home
-import ./work
 
 with scenarios
 
@@ -16,10 +15,8 @@ test "crew set only their own leaving time, and a manager sets anyone's" {
     k = open_kitchen()
     refusal = "Only a manager can change someone else's leaving time."
     expect move_leaving(k.ann, k.bo, "23:00", "23:30") fails e and e.message == refusal
-    expect k.ann.client.send(Server.crew.add(k.maria.id, at("23:00"))) fails e
-      and e.message == refusal
-    expect k.ann.client.send(Server.crew.remove(k.bo.id, Seen.of(at("23:00")))) fails e
-      and e.message == refusal
+    expect add_to_crew(k.ann, k.maria, "23:00") fails e and e.message == refusal
+    expect take_off_crew(k.ann, k.bo, "23:00") fails e and e.message == refusal
 
     move_leaving(k.bo, k.bo, "23:00", "23:30")
     move_leaving(k.maria, k.bo, "23:30", "00:15")
@@ -31,10 +28,9 @@ test "a screen that's behind can't undo a newer leaving time" {
     k = open_kitchen()
     move_leaving(k.maria, k.ann, "22:30", "22:00")
     expect move_leaving(k.ann, k.ann, "22:30", "23:00") fails e and e.code == "changed_elsewhere"
-    expect k.ann.client.send(Server.crew.add(k.ann.id, at("23:00"))) fails e
+    expect add_to_crew(k.ann, k.ann, "23:00") fails e
       and e.message == "Ann is already on tonight's crew."
-    expect k.ann.client.send(Server.crew.remove(k.ann.id, Seen.of(at("22:30")))) fails e
-      and e.code == "changed_elsewhere"
+    expect take_off_crew(k.ann, k.ann, "22:30") fails e and e.code == "changed_elsewhere"
   })
 }
 
@@ -43,7 +39,7 @@ test "a leaving time can't be one that has passed" {
     k = open_kitchen()
     expect move_leaving(k.ann, k.ann, "22:30", "10:30") fails e
       and e.message == "10:30 AM has already passed."
-    expect k.maria.client.send(Server.crew.add(k.maria.id, at("20:59"))) fails e
+    expect add_to_crew(k.maria, k.maria, "20:59") fails e
       and e.message == "8:59 PM has already passed."
     move_leaving(k.ann, k.ann, "22:30", "21:00")
   })
@@ -53,7 +49,7 @@ test "a started job carries on if its person leaves, and then enters a later tim
   play(() => {
     k = open_kitchen()
     remove_jobs(k.maria, [copy k.mixer, copy k.oven, copy k.mop])
-    k.ann.client.send(Server.work.start(k.dough))
+    starts(k.ann, k.dough)
     move_leaving(k.ann, k.ann, "22:30", "21:05")
     wait_until("21:10")
     tab = k.ann.client.open_tab("/list")
@@ -82,10 +78,10 @@ test "someone whose account is disabled comes off the crew, and can't be put bac
 test "coming off the crew frees someone's unfinished jobs, and no others" {
   play(() => {
     k = open_kitchen()
-    for id in [copy k.dough, copy k.mixer] { k.ann.client.send(Server.work.claim_job(id)) }
-    k.ann.client.send(Server.work.set_done(k.mixer, true))
-    k.bo.client.send(Server.work.claim_job(k.mop))
-    k.ann.client.send(Server.crew.remove(k.ann.id, Seen.of(at("22:30"))))
+    for id in [copy k.dough, copy k.mixer] { claims(k.ann, id) }
+    ticks(k.ann, k.mixer)
+    claims(k.bo, k.mop)
+    take_off_crew(k.ann, k.ann, "22:30")
     expect plan_seen_by(k.bo) == [
       "Scrape dough table: Bo 21:00-21:20",
       "Wash mixer: done by Ann at 21:00",
@@ -98,8 +94,8 @@ test "coming off the crew frees someone's unfinished jobs, and no others" {
 test "undoing the tick of someone who has come off the crew leaves the job to the plan" {
   play(() => {
     k = open_kitchen()
-    k.ann.client.send(Server.work.start(k.dough))
-    k.ann.client.send(Server.work.set_done(k.dough, true))
+    starts(k.ann, k.dough)
+    ticks(k.ann, k.dough)
     k.maria.client.send(
       each(
         Server.people.set_disabled(k.ann.id, true),
@@ -107,7 +103,7 @@ test "undoing the tick of someone who has come off the crew leaves the job to th
       )
     )
 
-    k.maria.client.send(Server.work.set_done(k.dough, false))
+    ticks(k.maria, k.dough, is_done: false)
     expect plan_seen_by(k.bo)[0] == "Scrape dough table: Bo 21:00-21:20"
   })
 }
@@ -115,9 +111,7 @@ test "undoing the tick of someone who has come off the crew leaves the job to th
 test "saving someone's leaving time unchanged doesn't forget that they were sent home" {
   play(() => {
     k = open_kitchen()
-    manager = k.maria.client
-    outcome = manager.send(Server.send_home.preview(k.ann.id, at("21:30"))).outcome else never
-    manager.send(Server.send_home.confirm(Seen.of(outcome)))
+    confirms(k.maria, preview_of(k, k.ann, "21:30"))
     move_leaving(k.ann, k.ann, "21:30", "21:30")
     expect schedule_seen_by(k.maria).crew[0].was_sent_home
   })
@@ -131,7 +125,7 @@ test "the plan stops counting on someone whose invitation is withdrawn" {
     manager.send(Server.people.invite("Cy", "cy@example.com", :crew))
     cy = manager.send(Server.crew.not_on_crew()).first_where(it => it.name == "Cy")?.id else never
     manager.send(Server.crew.add(cy, at("23:00")))
-    manager.send(Server.work.assign(k.mop, Seen.of(none), cy))
+    assigns(k.maria, k.mop, none, cy)
     manager.send(Server.people.withdraw(cy))
     expect plan_seen_by(k.maria) == before
   })

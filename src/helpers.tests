@@ -1,8 +1,8 @@
 // The kitchen that most scenes play in.
-import calls { Edit, Seen }
+import calls { Edit, ExportCall, Seen }
 import test_tabs { BrowserTab, css, open_blank_tab }
 import time
-import server/scenarios { TestClient, wait }
+import server/scenarios { TestClient, kill, wait }
 import ./account { signed_in }
 import ./board { Board }
 import ./crew
@@ -12,6 +12,7 @@ import ./nights
 import ./people { id_of, invited }
 import ./roles
 import ./schedule { ListedJob, ListedStation, Schedule }
+import ./send_home { Preview }
 import ./state { Headcount, JobDetails, StationDetails }
 import ./stations
 import ./work
@@ -70,12 +71,12 @@ pub fn kitchen_with_oven_taking(people: Headcount) -> Kitchen {
 // The same kitchen, with only the oven's two jobs left to do. Ann has claimed the brushing.
 pub fn kitchen_with_oven_claimed() -> Kitchen {
   k = open_kitchen()
-  for id in [copy k.dough, copy k.mixer] { k.maria.client.send(Server.work.set_done(id, true)) }
-  k.ann.client.send(Server.work.claim_job(k.oven))
+  for id in [copy k.dough, copy k.mixer] { ticks(k.maria, id) }
+  claims(k.ann, k.oven)
   k
 }
 
-// ## Doing things
+// ## Setting up
 
 pub fn hire(name: Str, role: roles.Role) -> Person {
   (client, id) = invited(name, role)
@@ -140,6 +141,38 @@ pub fn move_leaving(by: Person, person: Person, from: Str, to: Str) {
   _ = by.client.send(Server.crew.set_leaving(person.id, Edit.of(at(from), at(to))))
 }
 
+pub fn take_off_crew(by: Person, person: Person, leaves: Str) {
+  by.client.send(Server.crew.remove(person.id, Seen.of(at(leaves))))
+}
+
+// ## Working
+
+pub fn claims(person: Person, id: Str) { person.client.send(Server.work.claim_job(id)) }
+pub fn starts(person: Person, id: Str) { person.client.send(Server.work.start(id)) }
+pub fn gives_back(person: Person, id: Str) { person.client.send(Server.work.give_back(id)) }
+
+pub fn ticks(person: Person, id: Str, is_done: Bool = true) {
+  person.client.send(Server.work.set_done(id, is_done))
+}
+
+// `from` is who they think has it.
+pub fn assigns(person: Person, id: Str, from: Text?, to: Text?) {
+  person.client.send(Server.work.assign(id, Seen.of(from), to))
+}
+
+// ## Sending someone home
+
+// With no `clock`, they'd leave now.
+pub fn preview_of(k: Kitchen, person: Person, clock: Str? = none) -> Preview {
+  k.maria.client.send(Server.send_home.preview(person.id, clock.map(at)))
+}
+
+pub fn confirms(person: Person, shown: Preview) { person.client.send(agreeing_to(shown)) }
+
+pub fn agreeing_to(shown: Preview) -> ExportCall<()> {
+  Server.send_home.confirm(Seen.of(shown.outcome else panic("they leave by then")))
+}
+
 // ## Reading tonight's board
 
 pub fn board_seen_by(viewer: Person) -> Board {
@@ -188,4 +221,28 @@ pub fn open_tab_in(zone_name: Str, person: Person, address: Str) -> BrowserTab {
 // What each element that matches says, with a plain space before AM or PM.
 pub fn texts(tab: BrowserTab, selector: Str) -> List<Text> {
   tab.texts(css(selector)).map(text => text.replace("\u{202f}", " "))
+}
+
+// Picks an item from the menu of a job, a station or an account.
+pub fn choose(tab: BrowserTab, menu: Str, item: Str) {
+  tab.click("Options for {menu}")
+  tab.click(item)
+}
+
+// The lines above the cards.
+pub fn shortages_seen_by(viewer: Person) -> List<Text> {
+  tab = viewer.client.open_tab("/")
+  lines = texts(tab, ".shortages p")
+  tab.close()
+  lines
+}
+
+// Restarts the server, and returns the Closing list that Maria copies the next evening.
+pub fn copied_next_evening(k: Kitchen) -> BrowserTab {
+  kill()
+  scenarios.start([])
+  wait_until("20:00")
+  tab = k.maria.client.open_tab("/list")
+  tab.click("Start tonight's list")
+  tab
 }

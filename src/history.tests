@@ -3,28 +3,25 @@ import server/backend { fake_user }
 import server/scenarios { kill, start }
 import ./account
 import ./helpers {
-  Kitchen, add_job, add_station, kitchen_with_oven_claimed, open_kitchen, plan_seen_by, texts,
-  wait_until,
+  Kitchen, add_job, add_station, claims, confirms, kitchen_with_oven_claimed, open_kitchen,
+  plan_seen_by, preview_of, texts, ticks, wait_until,
 }
 import ./kitchen_clock { at }
 import ./main { play }
 import ./nights
-import ./send_home
 import ./state { Night }
-import ./work
 
 with scenarios
 
 test "the next morning, everyone can see what was done and what was left" with test_tabs {
   play(() => {
     k = open_kitchen()
-    k.ann.client.send(Server.work.set_done(k.mixer, true))
-    k.bo.client.send(Server.work.claim_job(k.mop))
+    ticks(k.ann, k.mixer)
+    claims(k.bo, k.mop)
     wait_until("22:05")
-    k.ann.client.send(Server.work.set_done(k.dough, true))
-    k.maria.client.send(Server.work.set_done(k.oven, true))
-    outcome = k.maria.client.send(Server.send_home.preview(k.ann.id, none)).outcome else never
-    k.maria.client.send(Server.send_home.confirm(calls.Seen.of(outcome)))
+    ticks(k.ann, k.dough)
+    ticks(k.maria, k.oven)
+    confirms(k.maria, preview_of(k, k.ann))
     expect k.bo.client.send(Server.history.list()).is_empty()
 
     wait_until("07:00")
@@ -63,7 +60,7 @@ test "a night that's over keeps its times, whatever the time zone becomes" {
   play(() => {
     k = open_kitchen()
     maria = copy k.maria.client
-    maria.send(Server.work.set_done(k.dough, true))
+    ticks(k.maria, k.dough)
 
     // The next night ends up on Rome's time, where it's an hour later.
     wait_until("12:00")
@@ -71,7 +68,7 @@ test "a night that's over keeps its times, whatever the time zone becomes" {
     expect ticks_on(k, 1) == [at("21:00")]
     maria.send(Server.nights.start(:blank))
     sweep = add_job(k.maria, "Sweep", add_station(k.maria, "Floor", "09:00"), 5)
-    maria.send(Server.work.set_done(sweep, true))
+    ticks(k.maria, sweep)
     maria.send(Server.nights.set_zone("Europe/Rome"))
 
     wait_until("11:00")
@@ -85,7 +82,7 @@ test "a night that's over keeps the names that people had when it ended" with te
   play(() => {
     k = kitchen_with_oven_claimed()
     wait_until("22:15")
-    k.ann.client.send(Server.work.set_done(k.mop, true))
+    ticks(k.ann, k.mop)
     wait_until("22:20")
     _ = k.ann.client.send(Server.account.rename(calls.Edit.of("Ann", "Annie")))
     expect plan_seen_by(k.bo).has("Mop: done by Annie at 22:15")

@@ -1,12 +1,11 @@
 // The closing list, through the page.
-import test_tabs { BrowserTab, css }
+import test_tabs { css }
 import server/scenarios { becomes_true, wait }
 import ./helpers {
-  add_to_crew, kitchen_with_no_crew, kitchen_with_oven_taking, open_kitchen, remove_jobs,
-  set_people, texts, wait_until,
+  add_to_crew, choose, claims, kitchen_with_no_crew, kitchen_with_oven_taking, open_kitchen,
+  remove_jobs, set_people, starts, texts, ticks, wait_until,
 }
 import ./main { play }
-import ./work
 
 with scenarios
 
@@ -22,7 +21,7 @@ test "the list shows each station, and who has each job" with test_tabs {
 
     tab.click("Start Scrape dough table")
     tab.click("Claim Brush oven")
-    k.bo.client.send(Server.work.set_done(k.mixer, true))
+    ticks(k.bo, k.mixer)
     wait(2s)
     expect texts(tab, ".job-status") == [
       "Ann is on it · until 9:20 PM",
@@ -136,7 +135,7 @@ test "a manager adds a station and a job, edits the job, and removes both" with 
 test "a manager reassigns a claimed job, and crew have no such menu" with test_tabs {
   play(() => {
     k = open_kitchen()
-    k.ann.client.send(Server.work.claim_job(k.dough))
+    claims(k.ann, k.dough)
     tab = k.maria.client.open_tab("/list")
     choose(tab, "Scrape dough table", "Give to Bo")
     expect texts(tab, ".job-status")[0] == "Claimed by Bo · 9:00 PM"
@@ -170,7 +169,7 @@ test "a manager undoes an early close, and the job that was started there stops"
     add_to_crew(k.ann, k.ann, "23:00")
     tab = k.maria.client.open_tab("/list")
     choose(tab, "Oven", "Close it now")
-    k.ann.client.send(Server.work.start(k.oven))
+    starts(k.ann, k.oven)
     wait(2s)
     expect texts(tab, ".job-status") == ["Ann is on it · until 9:25 PM"]
 
@@ -178,9 +177,4 @@ test "a manager undoes an early close, and the job that was started there stops"
     expect texts(tab, ".station .badge, .job-status")[1..]
       == ["In use until 10:00 PM", "Claimed by Ann · 10:00 PM"]
   })
-}
-
-fn choose(tab: BrowserTab, menu: Str, item: Str) {
-  tab.click("Options for {menu}")
-  tab.click(item)
 }

@@ -1,16 +1,13 @@
 import test_tabs { BrowserTab }
 import server/scenarios { wait }
 import ./board
-import ./crew
 import ./helpers {
-  Person, board_seen_by, first_owner, hire, open_kitchen, open_tab_in, plan_seen_by,
-  schedule_seen_by, wait_until,
+  Person, add_to_crew, board_seen_by, claims, first_owner, hire, open_kitchen, open_tab_in,
+  plan_seen_by, schedule_seen_by, ticks, wait_until,
 }
 import ./jobs
-import ./kitchen_clock { at }
 import ./main { play }
 import ./stations
-import ./work
 
 with scenarios
 
@@ -114,16 +111,15 @@ test "a copy has the night's stations and usual jobs, but not what happened on i
     })))
 
     maria.client.send(Server.stations.set_closed_early(before.stations[1].id, true))
-    k.ann.client.send(Server.work.set_done(k.dough, true))
-    k.ann.client.send(Server.work.claim_job(k.oven))
+    ticks(k.ann, k.dough)
+    claims(k.ann, k.oven)
 
     wait_until("20:00")
     maria.client.open_tab("/").click("Start tonight's list")
-    k.bo.client.send(Server.crew.add(k.bo.id, at("23:00")))
+    add_to_crew(k.bo, k.bo, "23:00")
     expect plan_seen_by(maria)
       == ["Scrape dough table: Bo 21:00-21:20", "Brush oven: Bo 22:00-22:25", "Mop: Bo 22:25-22:45"]
-    expect maria.client.send(Server.work.set_done(k.dough, true)) fails e
-      and e.message == "That job isn't on tonight's list."
+    expect ticks(maria, k.dough) fails e and e.message == "That job isn't on tonight's list."
   })
 }
 

@@ -7,14 +7,13 @@ import ./account { signed_in }
 import ./board
 import ./helpers {
   Kitchen, add_to_crew, board_seen_by, hire, move_leaving, open_kitchen, open_tab_in,
-  schedule_seen_by, set_people, set_usual, wait_until,
+  schedule_seen_by, set_people, set_usual, ticks, wait_until,
 }
 import ./jobs
 import ./main { play }
 import ./nights
 import ./state { JobDetails }
 import ./stations
-import ./work
 
 with scenarios
 
@@ -39,7 +38,7 @@ fn bring_about(k: Kitchen, upheaval: Upheaval) {
   shown = schedule_seen_by(k.maria)
   match upheaval {
     :mop_fits => move_leaving(k.bo, k.bo, "22:30", "23:00")
-    :mop_is_ticked => k.bo.client.send(Server.work.set_done(k.mop, true))
+    :mop_is_ticked => ticks(k.bo, k.mop)
     :mop_changes_station => {
       mop = shown.jobs[3].details
       moved = JobDetails { ..mop, station_id: shown.stations[0].id }

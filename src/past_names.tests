@@ -1,17 +1,16 @@
 // Plays drawn series of nights and new names, and compares every past night with a plain record.
-import calls { Edit, Seen }
+import calls { Edit }
 import time
 import time { Date }
 import server/scenarios { wait }
 import ./account
 import ./crew
-import ./helpers { Person, add_job, add_station, hire, wait_until }
+import ./helpers { Person, add_job, add_station, assigns, hire, ticks, wait_until }
 import ./history
 import ./kitchen_clock { at }
 import ./main { play }
 import ./nights
 import ./people
-import ./work
 
 with scenarios
 
@@ -82,8 +81,8 @@ fn work_a_night(maria: Person, ann: Person) {
   for id in [copy ann.id, copy cy] { manager.send(Server.crew.add(id, at("05:59"))) }
 
   floor = add_station(maria, "Floor", "06:00")
-  ann.client.send(Server.work.set_done(add_job(maria, "Sweep", floor, 1), true))
-  manager.send(Server.work.assign(add_job(maria, "Mop", floor, 1), Seen.of(none), cy))
+  ticks(ann, add_job(maria, "Sweep", floor, 1))
+  assigns(maria, add_job(maria, "Mop", floor, 1), none, cy)
 }
 
 fn expect_names(viewer: Person, date: Date, names: Names) {

@@ -1,6 +1,7 @@
 import test_tabs
 import server/scenarios { TestClient, anonymous, checkpoint }
 import ./account { mailed_code, signed_in }
+import ./helpers { choose }
 import ./main { play }
 import ./people
 import ./reset
@@ -32,11 +33,9 @@ test "an owner invites someone as a manager, demotes them, and disables them"
 
     ann = signed_in("ann")
     expect ann.send(Server.people.list()).size == 2
-    office.click("Options for ann@example.com")
-    office.click("Make crew")
+    choose(office, "ann@example.com", "Make crew")
     expect ann.send(Server.people.list()) fails e and e.kind is :forbidden
-    office.click("Options for ann@example.com")
-    office.click("Disable account")
+    choose(office, "ann@example.com", "Disable account")
     expect ann.send(Server.people.list()) fails e and e.kind is :signed_out
   })
 }

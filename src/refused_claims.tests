@@ -1,13 +1,12 @@
 // The reason that's given when a job can't be claimed, started or assigned.
-import calls { Seen }
 import test_tabs { css }
 import server/scenarios { wait }
 import ./helpers {
-  add_job, add_station, add_to_crew, hire, kitchen_with_no_crew, kitchen_with_oven_taking,
-  move_leaving, plan_seen_by, remove_jobs, set_minutes, station_named, texts,
+  add_job, add_station, add_to_crew, assigns, claims, hire, kitchen_with_no_crew,
+  kitchen_with_oven_taking, move_leaving, plan_seen_by, remove_jobs, set_minutes, starts,
+  station_named, texts,
 }
 import ./main { play }
-import ./work
 
 with scenarios
 
@@ -20,16 +19,15 @@ test "someone who can't claim a job that's planned for them is told which claim 
     move_leaving(k.ann, k.ann, "22:30", "22:20")
     move_leaving(k.bo, k.bo, "23:00", "22:00")
     add_to_crew(k.maria, hire("Di", :crew), "21:35")
-    k.ann.client.send(Server.work.claim_job(k.mixer))
+    claims(k.ann, k.mixer)
     expect plan_seen_by(k.ann) == ["Tables: Ann 22:00-22:15", "Wash mixer: Ann 21:00-21:30"]
 
     anns = "Ann has claimed “Wash mixer”, which would stop fitting."
-    expect k.ann.client.send(Server.work.claim_job(tables)) fails e and e.message == anns
-    expect k.maria.client.send(Server.work.assign(tables, Seen.of(none), k.ann.id)) fails e
-      and e.message == anns
+    expect claims(k.ann, tables) fails e and e.message == anns
+    expect assigns(k.maria, tables, none, k.ann.id) fails e and e.message == anns
 
-    k.ann.client.send(Server.work.start(k.mixer))
-    k.ann.client.send(Server.work.claim_job(tables))
+    starts(k.ann, k.mixer)
+    claims(k.ann, tables)
     expect plan_seen_by(k.ann) == ["Tables: Ann 22:00-22:15", "Wash mixer: Ann since 21:00"]
   })
 }
@@ -41,15 +39,15 @@ test "a start names the first of its person's claims that it would push out, bef
     bins = add_job(k.maria, "Bins", table_id, 5)
     sink = add_job(k.maria, "Sink", table_id, 10)
     set_minutes(k.maria, k.dough, 30)
-    k.bo.client.send(Server.work.claim_job(k.mixer))
-    for id in [bins, sink] { k.ann.client.send(Server.work.claim_job(id)) }
+    claims(k.bo, k.mixer)
+    for id in [bins, sink] { claims(k.ann, id) }
     move_leaving(k.bo, k.bo, "23:00", "21:30")
     move_leaving(k.ann, k.ann, "22:30", "21:31")
     expect plan_seen_by(k.ann)[1..4]
       == ["Wash mixer: Bo 21:00-21:15", "Bins: Ann 21:25-21:30", "Sink: Ann 21:15-21:25"]
 
     // All three would stop fitting.
-    expect k.ann.client.send(Server.work.start(k.dough)) fails e
+    expect starts(k.ann, k.dough) fails e
       and e.message == "Ann has claimed “Sink”, which would stop fitting."
   })
 }
@@ -61,7 +59,7 @@ test "a job can't be given to someone who has no leaving time, or who has left" 
     tab = k.maria.client.open_tab("/")
     expect texts(tab, ".job-status") == ["Doesn't fit. Nobody has entered a leaving time."]
     expect tab.count(css(".timeline")) == 0
-    expect k.maria.client.send(Server.work.assign(k.oven, Seen.of(none), k.ann.id)) fails e
+    expect assigns(k.maria, k.oven, none, k.ann.id) fails e
       and e.message == "Enter a leaving time for Ann first."
 
     add_to_crew(k.ann, k.ann, "22:30")
@@ -71,7 +69,7 @@ test "a job can't be given to someone who has no leaving time, or who has left" 
     tab.visit("/list")
     tab.click("Options for Brush oven")
     expect tab.is_visible("Give to Ann") and not tab.is_visible("Give to Bo")
-    expect k.maria.client.send(Server.work.assign(k.oven, Seen.of(none), k.bo.id)) fails e
+    expect assigns(k.maria, k.oven, none, k.bo.id) fails e
       and e.message == "Bo doesn't have time for that before leaving at 9:00 PM."
   })
 }

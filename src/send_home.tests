@@ -3,31 +3,22 @@ import tasks
 import server/backend { fake_user }
 import server/scenarios
 import ./board
-import ./crew
 import ./helpers {
-  Kitchen, Person, describe, move_leaving, open_kitchen, plan_seen_by, remove_jobs, wait_until,
+  add_to_crew, agreeing_to, claims, confirms, describe, move_leaving, open_kitchen, plan_seen_by,
+  preview_of, remove_jobs, starts, wait_until,
 }
 import ./kitchen_clock { at }
 import ./main { play }
 import ./plain_night
 import ./plain_night { busy_night, clock_at, crowded_night, moment_at }
-import ./work
 
 with scenarios
-
-pub fn preview_of(k: Kitchen, person: Person, clock: Str? = none) -> Preview {
-  k.maria.client.send(Server.send_home.preview(person.id, clock.map(at)))
-}
-
-pub fn agreeing_to(shown: Preview) -> calls.ExportCall<()> {
-  Server.send_home.confirm(Seen.of(shown.outcome else panic("they leave by then")))
-}
 
 test "a preview saves nothing, and confirming it gives the plan that it showed" {
   play(() => {
     k = open_kitchen()
-    k.bo.client.send(Server.work.start(k.mixer))
-    k.bo.client.send(Server.work.claim_job(k.oven))
+    starts(k.bo, k.mixer)
+    claims(k.bo, k.oven)
     before = plan_seen_by(k.ann)
     shown = preview_of(k, k.bo, "21:10")
     expected: List<Text> = [
@@ -38,7 +29,7 @@ test "a preview saves nothing, and confirming it gives the plan that it showed" 
     ]
     expect shown.after.jobs.map(describe) == expected and plan_seen_by(k.ann) == before
 
-    k.maria.client.send(agreeing_to(shown))
+    confirms(k.maria, shown)
     expect plan_seen_by(k.ann) == expected
   })
 }
@@ -48,7 +39,7 @@ test "crew can't preview or confirm, even for themselves" {
     k = open_kitchen()
     expect k.ann.client.send(Server.send_home.preview(k.ann.id, none)) fails e
       and e.kind is :forbidden
-    expect k.ann.client.send(agreeing_to(preview_of(k, k.ann))) fails e and e.kind is :forbidden
+    expect confirms(k.ann, preview_of(k, k.ann)) fails e and e.kind is :forbidden
   })
 }
 
@@ -57,10 +48,10 @@ test "a preview lasts while the minutes pass, but not once its outcome changes" 
     k = open_kitchen()
     shown = preview_of(k, k.ann)
     wait_until("21:03")
-    if each(true, false) { return k.maria.client.send(agreeing_to(shown)) }
+    if each(true, false) { return confirms(k.maria, shown) }
 
     move_leaving(k.bo, k.bo, "23:00", "21:20")
-    expect k.maria.client.send(agreeing_to(shown)) fails e
+    expect confirms(k.maria, shown) fails e
       and e.message == "The plan has changed since that preview. Check it again first."
   })
 }
@@ -68,14 +59,14 @@ test "a preview lasts while the minutes pass, but not once its outcome changes" 
 test "a preview outlasts a leaving time that only changes whose stuck claim is tried first" {
   play(() => {
     k = open_kitchen()
-    k.maria.client.send(Server.crew.add(k.maria.id, at("23:00")))
-    k.ann.client.send(Server.work.claim_job(k.oven))
-    k.bo.client.send(Server.work.claim_job(k.mop))
+    add_to_crew(k.maria, k.maria, "23:00")
+    claims(k.ann, k.oven)
+    claims(k.bo, k.mop)
     move_leaving(k.ann, k.ann, "22:30", "22:00")
     move_leaving(k.bo, k.bo, "23:00", "22:05")
     shown = preview_of(k, k.maria, "22:50")
     move_leaving(k.ann, k.ann, "22:00", "22:10")
-    k.maria.client.send(agreeing_to(shown))
+    confirms(k.maria, shown)
   })
 }
 
@@ -83,11 +74,11 @@ test "a preview doesn't outlast its person's claim becoming stuck, though the sa
   play(() => {
     k = open_kitchen()
     remove_jobs(k.maria, [copy k.dough, copy k.mixer, copy k.mop])
-    k.ann.client.send(Server.work.claim_job(k.oven))
+    claims(k.ann, k.oven)
     wait_until("22:05")
     shown = preview_of(k, k.ann)
     wait_until("22:06")
-    expect k.maria.client.send(agreeing_to(shown)) fails e
+    expect confirms(k.maria, shown) fails e
       and e.message == "The plan has changed since that preview. Check it again first."
   })
 }
@@ -112,15 +103,14 @@ test "sending someone home can't keep them later, or backdate their leaving" {
 
     shown = preview_of(k, k.ann, "22:00")
     move_leaving(k.ann, k.ann, "22:30", "21:45")
-    expect k.maria.client.send(agreeing_to(shown)) fails e
-      and e.message == "They're already leaving by then."
+    expect confirms(k.maria, shown) fails e and e.message == "They're already leaving by then."
   })
 }
 
 test "a crash never saves the leaving time without freeing the claims" {
   play(() => {
     k = open_kitchen()
-    k.ann.client.send(Server.work.claim_job(k.dough))
+    claims(k.ann, k.dough)
     confirmation = agreeing_to(preview_of(k, k.ann))
     _ = simulate(() => k.maria.client.post_call(confirmation))
     expect not plan_seen_by(k.bo).any(line => line.contains("Ann has it"))

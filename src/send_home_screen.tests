@@ -1,14 +1,11 @@
 // Sending someone home, through the page.
 import test_tabs { css }
 import server/scenarios { wait }
-import ./crew
 import ./helpers {
-  add_job, hire, move_leaving, open_kitchen, plan_seen_by, remove_jobs, station_named, texts,
-  wait_until,
+  add_job, add_to_crew, claims, hire, move_leaving, open_kitchen, plan_seen_by, remove_jobs, starts,
+  station_named, texts, wait_until,
 }
-import ./kitchen_clock { at }
 import ./main { play }
-import ./work
 
 with scenarios
 
@@ -104,7 +101,7 @@ test "the preview shows the jobs that move to make room, and marks them on the n
   play(() => {
     k = open_kitchen()
     cy = hire("Cy", :crew)
-    cy.client.send(Server.crew.add(cy.id, at("23:30")))
+    add_to_crew(cy, cy, "23:30")
     tab = k.maria.client.open_tab("/send-home/{k.ann.id}")
 
     // Before, Ann has the dough table, Bo the mixer and the mop, and Cy the oven.
@@ -125,7 +122,7 @@ test "the preview shows who inherits a claim that had stopped fitting" with test
   play(() => {
     k = open_kitchen()
     remove_jobs(k.maria, [copy k.dough, copy k.mixer])
-    k.ann.client.send(Server.work.claim_job(k.oven))
+    claims(k.ann, k.oven)
     wait_until("22:10")
     tab = k.maria.client.open_tab("/send-home/{k.ann.id}")
     expect texts(tab, handovers) == ["Bo: Brush oven 10:10 PM to 10:35 PM · was Ann"]
@@ -138,9 +135,9 @@ test "a started job that doesn't fit is inherited, but not a claim that its pers
     k = open_kitchen()
     remove_jobs(k.maria, [copy k.dough, copy k.mixer])
     peels = add_job(k.maria, "Peels", station_named(k.maria, "Oven").id, 5)
-    k.ann.client.send(Server.work.claim_job(peels))
+    claims(k.ann, peels)
     wait_until("22:00")
-    k.ann.client.send(Server.work.start(k.oven))
+    starts(k.ann, k.oven)
     wait_until("22:05")
     move_leaving(k.ann, k.ann, "22:30", "22:20")
     tab = k.maria.client.open_tab("/send-home/{k.ann.id}")

@@ -1,16 +1,15 @@
 // What can be changed about someone's leaving time once they've been sent home.
-import calls { Edit, Seen }
+import calls { Edit }
 import tasks
 import test_tabs
 import server/scenarios { wait }
 import ./crew
 import ./helpers {
-  Kitchen, add_to_crew, kitchen_with_no_crew, kitchen_with_oven_claimed, move_leaving, remove_jobs,
-  schedule_seen_by, texts, wait_until,
+  Kitchen, add_to_crew, agreeing_to, confirms, kitchen_with_no_crew, kitchen_with_oven_claimed,
+  move_leaving, preview_of, remove_jobs, schedule_seen_by, take_off_crew, texts, wait_until,
 }
 import ./kitchen_clock { at }
 import ./main { play }
-import ./send_home { agreeing_to, preview_of }
 
 with scenarios
 
@@ -20,7 +19,7 @@ const refusal =
 // It's 9:00, and Maria has sent Ann home for 9:45.
 fn kitchen_with_ann_sent_home() -> Kitchen {
   k = kitchen_with_oven_claimed()
-  k.maria.client.send(agreeing_to(preview_of(k, k.ann, "21:45")))
+  confirms(k.maria, preview_of(k, k.ann, "21:45"))
   k
 }
 
@@ -34,8 +33,7 @@ test "crew who've been sent home can't stay later or drop out" with test_tabs {
     ] {
       wait_until(clock)
       expect move_leaving(k.ann, k.ann, "21:45", "22:30") fails e and e.message == refusal
-      expect k.ann.client.send(Server.crew.remove(k.ann.id, Seen.of(at("21:45")))) fails e
-        and e.message == refusal
+      expect take_off_crew(k.ann, k.ann, "21:45") fails e and e.message == refusal
 
       tab = k.bo.client.open_tab("/")
       expect texts(tab, ".leaves").has(card)
@@ -88,7 +86,7 @@ test "a manager who has sent themselves home may stay later, which ends the mark
     k = kitchen_with_no_crew()
     remove_jobs(k.maria, [copy k.dough, copy k.mixer, copy k.oven, copy k.mop])
     add_to_crew(k.maria, k.maria, "23:00")
-    k.maria.client.send(agreeing_to(preview_of(k, k.maria, "21:45")))
+    confirms(k.maria, preview_of(k, k.maria, "21:45"))
     tab = k.maria.client.open_tab("/")
     expect texts(tab, ".leaves, .released")
       == ["Going home early, at 9:45 PM", "You're going home early, at 9:45 PM."]
@@ -111,8 +109,8 @@ test "once they've moved their time earlier, they can't move it back" {
 test "a manager can take them off the crew, and they can then join it again" {
   play(() => {
     k = kitchen_with_ann_sent_home()
-    k.maria.client.send(Server.crew.remove(k.ann.id, Seen.of(at("21:45"))))
-    k.ann.client.send(Server.crew.add(k.ann.id, at("22:30")))
+    take_off_crew(k.maria, k.ann, "21:45")
+    add_to_crew(k.ann, k.ann, "22:30")
     move_leaving(k.ann, k.ann, "22:30", "22:45")
   })
 }

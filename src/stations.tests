@@ -2,7 +2,7 @@
 import test_tabs
 import server/scenarios { kill }
 import ./helpers {
-  Person, hire, open_kitchen, schedule_seen_by, set_people, station_named, wait_until,
+  Person, choose, hire, open_kitchen, schedule_seen_by, set_people, station_named, wait_until,
 }
 import ./main { play }
 import ./nights
@@ -41,8 +41,7 @@ test "a new station's form begins at 1, and an old one's at its number" with tes
     tab.type("Closes at", "21:30")
     tab.click("Add station")
 
-    tab.click("Options for Oven")
-    tab.click("Edit station")
+    choose(tab, "Oven", "Edit station")
     expect tab.value("People to run it") == "0"
     tab.type("People to run it", each("10", "-1", "1.5", ""))
     tab.click("Save")

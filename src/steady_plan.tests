@@ -6,8 +6,8 @@ import server/backend { fake_user }
 import server/scenarios { wait }
 import ./closing { Closing }
 import ./helpers {
-  Kitchen, Person, add_to_crew, hire, move_leaving, open_kitchen, plan_seen_by, remove_jobs,
-  schedule_seen_by, set_minutes, texts, wait_until,
+  Kitchen, Person, add_to_crew, claims, hire, move_leaving, open_kitchen, plan_seen_by, remove_jobs,
+  schedule_seen_by, set_minutes, starts, texts, ticks, wait_until,
 }
 import ./kitchen_clock { Minute, minute_of }
 import ./main { play }
@@ -27,13 +27,13 @@ test "ticking a job off on time moves no other job, and keeps everyone who is ne
     set_minutes(k.maria, k.mop, 40)
     move_leaving(k.ann, k.ann, "22:30", "23:00")
     move_leaving(k.bo, k.bo, "23:00", "22:30")
-    k.ann.client.send(Server.work.start(k.dough))
+    starts(k.ann, k.dough)
     rest: List<Text> = ["Brush oven: Bo 22:00-22:25", "Mop: Ann 22:15-22:55"]
     wait_until("21:19")
     expect plan_seen_by(k.ann)[1..] == rest
 
     wait_until("21:20")
-    k.ann.client.send(Server.work.set_done(k.dough, true))
+    ticks(k.ann, k.dough)
     expect plan_seen_by(k.ann)[1..] == rest
     expect texts(k.maria.client.open_tab("/"), ".verdict")
       == ["Can go at 10:55 PM", "Can go at 10:25 PM"]
@@ -51,9 +51,9 @@ fn kitchen_with_a_tie() -> Kitchen {
 test "a job that's under way counts for all its minutes in a tie" {
   play(() => {
     k = kitchen_with_a_tie()
-    k.ann.client.send(Server.work.start(k.dough))
+    starts(k.ann, k.dough)
     wait_until("21:10")
-    k.bo.client.send(Server.work.start(k.mixer))
+    starts(k.bo, k.mixer)
     expect plan_seen_by(k.bo)[2] == "Brush oven: Bo 22:00-22:25"
   })
 }
@@ -61,10 +61,10 @@ test "a job that's under way counts for all its minutes in a tie" {
 test "a ticked job counts in a tie for whoever it shows as done by" {
   play(() => {
     k = kitchen_with_a_tie()
-    k.bo.client.send(Server.work.set_done(k.mixer, true))
+    ticks(k.bo, k.mixer)
     is_claimed = each(true, false)
-    if is_claimed { k.ann.client.send(Server.work.claim_job(k.dough)) }
-    k.maria.client.send(Server.work.set_done(k.dough, true))
+    if is_claimed { claims(k.ann, k.dough) }
+    ticks(k.maria, k.dough)
     expect plan_seen_by(k.bo)[2]
       == "Brush oven: {if is_claimed { "Bo" } else { "Ann" }} 22:00-22:25"
   })
@@ -73,9 +73,9 @@ test "a ticked job counts in a tie for whoever it shows as done by" {
 test "undoing a tick takes that work away" {
   play(() => {
     k = kitchen_with_a_tie()
-    k.ann.client.send(Server.work.set_done(k.mixer, true))
+    ticks(k.ann, k.mixer)
     expect plan_seen_by(k.bo)[0] == "Scrape dough table: Bo 21:00-21:20"
-    k.ann.client.send(Server.work.set_done(k.mixer, false))
+    ticks(k.ann, k.mixer, is_done: false)
     expect plan_seen_by(k.bo)[0] == "Scrape dough table: Ann 21:00-21:20"
   })
 }
@@ -83,8 +83,8 @@ test "undoing a tick takes that work away" {
 test "removing a ticked job takes that work away, tonight and from the past night" with test_tabs {
   play(() => {
     k = kitchen_with_a_tie()
-    k.ann.client.send(Server.work.set_done(k.dough, true))
-    k.bo.client.send(Server.work.set_done(k.mixer, true))
+    ticks(k.ann, k.dough)
+    ticks(k.bo, k.mixer)
     expect plan_seen_by(k.bo).last() == "Brush oven: Bo 22:00-22:25"
     remove_jobs(k.maria, [copy k.dough])
     expect plan_seen_by(k.bo).last() == "Brush oven: Ann 22:00-22:25"
@@ -105,7 +105,7 @@ fn keep_to_the_plan(people: [Person]) {
     shown = schedule_seen_by(person)
     for job in shown.jobs {
       if job.status is :planned(turn) and turn.person.id == person.id and turn.start == shown.now {
-        person.client.send(Server.work.start(job.id))
+        starts(person, job.id)
       }
     }
   }
@@ -115,7 +115,7 @@ fn keep_to_the_plan(people: [Person]) {
   for job in earlier.jobs {
     if job.status is :under_way(turn) and turn.end.minute == earlier.now.minute + 5 {
       person = people.first_where(it => it.id == turn.person.id) else never
-      person.client.send(Server.work.set_done(job.id, true))
+      ticks(person, job.id)
     }
   }
 }
@@ -173,15 +173,15 @@ fn saved_by_the_rules(night: DrawnNight) -> State {
 
 // Returns how many there were.
 fn tick_off_due_jobs(edit db: State, now: Moment) -> Int {
-  var ticks = 0
+  var ticked = 0
   for id, job in Closing.tonight(db, now).jobs {
     if job.progress is :started(at) and minute_of(at) + job.details.minutes <= minute_of(now) {
       work.set_done(fake_user(job.holder else never), edit db, now, id, true)
-      ticks += 1
+      ticked += 1
     }
   }
 
-  ticks
+  ticked
 }
 
 // Returns false if one of them was refused, which makes its person late.
@@ -205,14 +205,14 @@ fn expect_steady(night: DrawnNight) -> Int {
     (earlier, now) = (moment_at(minute), moment_at(minute + 1))
     is_on_time = start_due_jobs(edit db, earlier)
     before = places(Closing.tonight(db, earlier))
-    ticks = tick_off_due_jobs(edit db, now)
+    ticked = tick_off_due_jobs(edit db, now)
     if not is_on_time { continue }
 
     tonight = Closing.tonight(db, now)
     rest = before.filter(place => tonight.jobs.get(place.job_id)?.is_done() == false)
     expect places(tonight) == rest
     if rest.all(place => place.end is none) { break }
-    compared += ticks
+    compared += ticked
   }
 
   compared

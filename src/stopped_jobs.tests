@@ -3,10 +3,9 @@ import calls { Edit }
 import tasks
 import test_tabs { BrowserTab }
 import server/scenarios
-import ./crew
 import ./helpers {
-  Person, add_job, add_station, hire, move_leaving, plan_seen_by, schedule_seen_by, texts,
-  wait_until,
+  Person, add_job, add_station, add_to_crew, hire, move_leaving, plan_seen_by, schedule_seen_by,
+  starts, texts, ticks, wait_until,
 }
 import ./jobs
 import ./kitchen_clock { at }
@@ -31,7 +30,7 @@ fn slow_night() -> SlowNight {
   (maria, bo) = (hire("Maria", :manager), hire("Bo", :crew))
   wait_until("21:00")
   maria.client.send(Server.nights.start(:blank))
-  bo.client.send(Server.crew.add(bo.id, at("23:00")))
+  add_to_crew(bo, bo, "23:00")
   (dough, oven) = (add_station(maria, "Dough table", "21:00"), add_station(maria, "Oven", "22:00"))
   (scrape, brush) = (add_job(maria, "Scrape", dough, 20), add_job(maria, "Brush", oven, 25))
   _ = add_job(maria, "Mop", oven, 20, not_before: "22:15")
@@ -39,8 +38,8 @@ fn slow_night() -> SlowNight {
 }
 
 fn SlowNight.plan(self) -> List<Text> { plan_seen_by(@bo) }
-fn SlowNight.start(self, id: Str) { @bo.client.send(Server.work.start(id)) }
-fn SlowNight.tick(self, id: Str) { @bo.client.send(Server.work.set_done(id, true)) }
+fn SlowNight.start(self, id: Str) { starts(@bo, id) }
+fn SlowNight.tick(self, id: Str) { ticks(@bo, id) }
 
 fn SlowNight.close_oven_early(self, is_closed: Bool) {
   @maria.client.send(Server.stations.set_closed_early(@oven, is_closed))

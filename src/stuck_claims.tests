@@ -1,15 +1,11 @@
 // Who can go while a claimed job doesn't fit. In these scenes Ann never starts on the oven.
 import test_tabs
 import server/scenarios { wait }
-import ./crew
 import ./helpers {
-  Kitchen, kitchen_with_oven_claimed, move_leaving, open_kitchen, plan_seen_by, remove_jobs, texts,
-  wait_until,
+  Kitchen, add_to_crew, choose, claims, confirms, kitchen_with_oven_claimed, move_leaving,
+  open_kitchen, plan_seen_by, preview_of, remove_jobs, starts, texts, ticks, wait_until,
 }
-import ./kitchen_clock { at }
 import ./main { play }
-import ./send_home { agreeing_to, preview_of }
-import ./work
 
 with scenarios
 
@@ -20,7 +16,7 @@ const stuck_line =
 fn kitchen_that_ann_has_left() -> Kitchen {
   k = kitchen_with_oven_claimed()
   wait_until("22:15")
-  k.bo.client.send(Server.work.set_done(k.mop, true))
+  ticks(k.bo, k.mop)
   wait_until("22:30")
   k
 }
@@ -34,8 +30,7 @@ test "the last cook stays for a job that's stuck with someone who has left" with
     expect texts(tab, ".verdict") == ["Can go at 10:55 PM", "Gone home"]
     expect texts(tab, ".stuck") == [stuck_line]
 
-    tab.click("Options for Brush oven")
-    tab.click("Leave it to the plan")
+    choose(tab, "Brush oven", "Leave it to the plan")
     expect plan_seen_by(k.bo).has("Brush oven: Bo 22:30-22:55")
     expect texts(tab, ".stuck, .verdict") == ["Can go at 10:55 PM", "Gone home"]
   })
@@ -72,8 +67,7 @@ test "someone is needed while freeing their stuck claim would push out another j
     expect texts(k.maria.client.open_tab("/send-home/{k.ann.id}"), ".answer p")
       == ["1 job would no longer fit."]
 
-    tab.click("Options for Brush oven")
-    tab.click("Leave it to the plan")
+    choose(tab, "Brush oven", "Leave it to the plan")
     expect texts(tab, ".stuck, .verdict") == ["Can go now", "Can go at 10:35 PM"]
   })
 }
@@ -84,7 +78,7 @@ test "a started job is stuck from the minute that its person leaves, until they 
     k = open_kitchen()
     remove_jobs(k.maria, [copy k.mixer, copy k.oven, copy k.mop])
     move_leaving(k.ann, k.ann, "22:30", "21:20")
-    k.ann.client.send(Server.work.start(k.dough))
+    starts(k.ann, k.dough)
     wait_until("21:19")
     expect texts(k.ann.client.open_tab("/list"), ".job-status") == ["Ann is on it · until 9:20 PM"]
     expect texts(k.bo.client.open_tab("/"), ".stuck, .verdict") == ["Can go now", "Can go now"]
@@ -112,7 +106,7 @@ test "the line counts the stuck claims, and not a free job that doesn't fit" wit
     expect texts(tab, ".stuck, .unplaced .job-name") == ["Mop"]
 
     move_leaving(k.bo, k.bo, "22:30", "23:00")
-    k.bo.client.send(Server.work.claim_job(k.mop))
+    claims(k.bo, k.mop)
     move_leaving(k.bo, k.bo, "23:00", "22:00")
     move_leaving(k.ann, k.ann, "22:30", "22:00")
     wait(2s)
@@ -168,10 +162,10 @@ test "a preview names a job that fits now, and that a freed claim would push out
 test "a preview can't be confirmed once a stuck claim has come to need its person" {
   play(() => {
     k = kitchen_that_ann_has_left()
-    k.maria.client.send(Server.crew.add(k.maria.id, at("23:00")))
+    add_to_crew(k.maria, k.maria, "23:00")
     shown = preview_of(k, k.bo)
     move_leaving(k.maria, k.maria, "23:00", "22:40")
-    expect k.maria.client.send(agreeing_to(shown)) fails e
+    expect confirms(k.maria, shown) fails e
       and e.message == "The plan has changed since that preview. Check it again first."
   })
 }

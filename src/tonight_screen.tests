@@ -1,16 +1,13 @@
 // The first screen, through the page.
-import calls { Seen }
 import test_tabs { BoundingBox, BrowserTab, css }
 import server/scenarios { wait }
-import ./crew
 import ./helpers {
-  Person, add_job, add_station, hire, kitchen_with_oven_taking, move_leaving, open_kitchen,
-  schedule_seen_by, texts, wait_until,
+  Person, add_job, add_station, add_to_crew, choose, claims, hire, kitchen_with_oven_taking,
+  move_leaving, open_kitchen, schedule_seen_by, starts, take_off_crew, texts, wait_until,
 }
 import ./kitchen_clock { at }
 import ./main { play }
 import ./nights
-import ./work
 
 with scenarios
 
@@ -78,7 +75,7 @@ test "whatever time was saved, a manager can change it or remove its row" with t
     (maria, ann) = kitchen_before_the_jump()
     half_hours = List.filled_by(24, hour => Text("{hour.zero_pad(2)}:30"))
     saved = each(half_hours + ["06:00", "05:59", "22:30:15", "22:30:15.250"])
-    ann.client.send(Server.crew.add(ann.id, at(saved)))
+    add_to_crew(ann, ann, saved)
     _ = add_job(maria, "Brush", add_station(maria, "Oven", saved), 20, not_before: saved)
     tab = maria.client.open_tab("/")
     tab.click("Change when Ann leaves")
@@ -95,8 +92,7 @@ test "whatever time was saved, a manager can change it or remove its row" with t
       ("Oven", "Edit station", "Closes at", "22:00"),
       ("Brush", "Edit job", "Not before", "22:40"),
     ] {
-      tab.click("Options for {row}")
-      tab.click(item)
+      choose(tab, row, item)
       tab.type(field, clock)
       tab.click("Save")
     }
@@ -142,7 +138,7 @@ test "the totals and someone's own jobs follow their work" with test_tabs {
 test "a claimed job that stops fitting is shown to everyone" with test_tabs {
   play(() => {
     k = open_kitchen()
-    k.ann.client.send(Server.work.claim_job(k.oven))
+    claims(k.ann, k.oven)
     move_leaving(k.ann, k.ann, "22:30", "22:00")
     for client in [copy k.ann.client, copy k.bo.client, copy k.maria.client] {
       expect texts(client.open_tab("/"), ".unplaced .job-name, .unplaced .job-status")
@@ -168,11 +164,11 @@ test "everyone sees a job that doesn't fit, and the night isn't called all done"
 test "the jobs that don't fit are still shown once the last person drops out" with test_tabs {
   play(() => {
     k = open_kitchen()
-    k.bo.client.send(Server.crew.remove(k.bo.id, Seen.of(at("23:00"))))
+    take_off_crew(k.bo, k.bo, "23:00")
     tab = k.maria.client.open_tab("/")
     expect texts(tab, ".unplaced h2") == ["1 job doesn't fit"]
 
-    k.ann.client.send(Server.crew.remove(k.ann.id, Seen.of(at("22:30"))))
+    take_off_crew(k.ann, k.ann, "22:30")
     wait(2s)
     expect texts(tab, ".unplaced h2") == ["4 jobs don't fit"]
   })
@@ -183,8 +179,7 @@ test "a manager can finish editing a job that begins to fit in the meantime" wit
     k = open_kitchen()
     move_leaving(k.bo, k.bo, "23:00", "22:30")
     tab = k.maria.client.open_tab("/")
-    tab.click("Options for Mop")
-    tab.click("Edit job")
+    choose(tab, "Mop", "Edit job")
     tab.type("Job", "Mop the front")
     move_leaving(k.bo, k.bo, "22:30", "23:00")
     wait(2s)
@@ -202,7 +197,7 @@ fn arrange(person: Person, leaves: Str, presence: Presence) {
     :stays => {}
     :leaving_soon => move_leaving(person, person, leaves, "21:16")
     :has_left => move_leaving(person, person, leaves, "21:00")
-    :off_the_crew => person.client.send(Server.crew.remove(person.id, Seen.of(at(leaves))))
+    :off_the_crew => take_off_crew(person, person, leaves)
   }
 }
 
@@ -211,7 +206,7 @@ test "whoever is there, and whoever looks, both screens show just the jobs that 
   set_time_limit(2m)
   play(() => {
     k = open_kitchen()
-    k.ann.client.send(Server.work.start(k.dough))
+    starts(k.ann, k.dough)
     arrange(k.ann, "22:30", each(Presence.all))
     arrange(k.bo, "23:00", each(Presence.all))
     for viewer in [copy k.ann, copy k.maria] {

@@ -1,15 +1,14 @@
-import calls { Seen }
 import tasks
 import test_tabs
 import server/scenarios
 import ./crew
 import ./helpers {
-  Kitchen, Person, add_job, add_to_crew, board_seen_by, describe, hire, job_with_id, move_leaving,
-  open_kitchen, plan_seen_by, schedule_seen_by, set_people, set_usual, station_named, texts,
+  Kitchen, Person, add_job, add_to_crew, assigns, board_seen_by, claims, copied_next_evening,
+  describe, gives_back, hire, job_with_id, move_leaving, open_kitchen, plan_seen_by,
+  schedule_seen_by, set_people, set_usual, starts, station_named, take_off_crew, texts, ticks,
 }
 import ./kitchen_clock { at }
 import ./main { play }
-import ./usual_person { copied_next_evening }
 import ./work
 
 with scenarios
@@ -93,15 +92,15 @@ test "a usual claim is given back or reassigned like any other, and joining agai
     (k, cy) = kitchen_with_cy()
     set_usual(k.maria, k.mop, cy.id)
     add_to_crew(cy, cy, "23:30")
-    cy.client.send(Server.work.give_back(k.mop))
+    gives_back(cy, k.mop)
     expect claimed(k).is_empty() and plan_seen_by(cy)[3] == "Mop: Bo 22:15-22:35"
 
-    cy.client.send(Server.crew.remove(cy.id, Seen.of(at("23:30"))))
+    take_off_crew(cy, cy, "23:30")
     add_to_crew(cy, cy, "23:30")
     set_usual(k.maria, k.mixer, k.ann.id)
     expect claimed(k) == ["Mop: Cy 22:15-22:35"]
 
-    k.maria.client.send(Server.work.assign(k.mop, Seen.of(some(cy.id)), k.bo.id))
+    assigns(k.maria, k.mop, cy.id, k.bo.id)
     expect claimed(k) == ["Mop: Bo 22:15-22:35"]
   })
 }
@@ -129,7 +128,7 @@ test "a usual job isn't claimed if that would push out someone else's claim" {
     (k, cy) = kitchen_with_cy()
     set_people(k.maria, "Oven", 1)
     move_leaving(k.ann, k.ann, "22:30", "21:20")
-    k.ann.client.send(Server.work.claim_job(k.mixer))
+    claims(k.ann, k.mixer)
     set_people(k.maria, "Oven", 2)
     set_usual(k.maria, k.dough, cy.id)
 
@@ -144,9 +143,9 @@ test "a usual job that's claimed, started or done is left as it is, even by a ma
     (k, cy) = kitchen_with_cy()
     for id in [copy k.dough, copy k.mixer, copy k.oven] { set_usual(k.maria, id, cy.id) }
     set_usual(k.maria, k.mop, k.maria.id)
-    k.ann.client.send(Server.work.start(k.dough))
-    k.bo.client.send(Server.work.set_done(k.mixer, true))
-    k.bo.client.send(Server.work.claim_job(k.oven))
+    starts(k.ann, k.dough)
+    ticks(k.bo, k.mixer)
+    claims(k.bo, k.oven)
     add_to_crew(if each(true, false) { cy } else { k.maria }, cy, "23:30")
     expect claimed(k) == ["Scrape dough table: Ann since 21:00", "Brush oven: Bo 22:00-22:25"]
     expect plan_seen_by(cy)[1] == "Wash mixer: done by Bo at 21:00"

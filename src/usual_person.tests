@@ -1,11 +1,11 @@
 // Setting a job's usual person, who sees it, and what a copied list keeps.
 import calls { Edit }
 import test_tabs { BrowserTab }
-import server/scenarios { kill, wait }
+import server/scenarios { wait }
 import ./account
 import ./helpers {
-  Kitchen, Person, hire, job_with_id, open_kitchen, plan_seen_by, schedule_seen_by, set_usual,
-  texts, wait_until,
+  Person, choose, copied_next_evening, hire, job_with_id, open_kitchen, plan_seen_by,
+  schedule_seen_by, set_usual, texts, wait_until,
 }
 import ./jobs
 import ./main { play }
@@ -19,8 +19,7 @@ const has_left = "That person doesn't work here any more."
 
 fn editing_mop(manager: Person) -> BrowserTab {
   tab = manager.client.open_tab("/list")
-  tab.click("Options for Mop")
-  tab.click("Edit job")
+  choose(tab, "Mop", "Edit job")
   tab
 }
 
@@ -42,8 +41,7 @@ test "everyone sees a job's usual person, and the job stays free" with test_tabs
     _ = cy.client.send(Server.account.rename(Edit.of("Cy", "Cyrus")))
     expect texts(k.bo.client.open_tab("/"), ".mine .usual") == ["Usually Cyrus"]
 
-    tab.click("Options for Mop")
-    tab.click("Edit job")
+    choose(tab, "Mop", "Edit job")
     expect tab.value("Usually done by") == cy.id
     tab.type("Usually done by", "Nobody in particular")
     tab.click("Save")
@@ -120,16 +118,6 @@ test "a past night doesn't show usual people" with test_tabs {
     shown = k.ann.client.open_tab("/nights/2027-03-01").screen()
     expect shown.contains("Mop") and not shown.contains("Cy") and not shown.contains("Usually")
   })
-}
-
-// Restarts the server, and returns the Closing list that Maria copies the next evening.
-pub fn copied_next_evening(k: Kitchen) -> BrowserTab {
-  kill()
-  scenarios.start([])
-  wait_until("20:00")
-  tab = k.maria.client.open_tab("/list")
-  tab.click("Start tonight's list")
-  tab
 }
 
 test "a copy keeps each usual person, unless their account is disabled by then" with test_tabs {

@@ -1,20 +1,11 @@
 import tasks
 import server/scenarios { kill }
-import ./helpers { Person, move_leaving, open_kitchen, plan_seen_by, wait_until }
+import ./helpers {
+  assigns, claims, gives_back, move_leaving, open_kitchen, plan_seen_by, starts, ticks, wait_until,
+}
 import ./main { play }
 
 with scenarios
-
-fn claims(person: Person, id: Str) { person.client.send(Server.work.claim_job(id)) }
-fn starts(person: Person, id: Str) { person.client.send(Server.work.start(id)) }
-
-fn ticks(person: Person, id: Str, is_done: Bool = true) {
-  person.client.send(Server.work.set_done(id, is_done))
-}
-
-fn assigns(person: Person, id: Str, from: Text?, to: Text?) {
-  person.client.send(Server.work.assign(id, Seen.of(from), to))
-}
 
 const anns = "Ann has claimed that job. Only a manager can reassign it."
 
@@ -25,12 +16,12 @@ test "only a manager can reassign a job that someone else has claimed" {
     expect claims(k.bo, k.dough) fails e and e.message == anns
     expect starts(k.bo, k.dough) fails e and e.message == anns
     expect ticks(k.bo, k.dough) fails e and e.message == anns
-    expect k.bo.client.send(Server.work.give_back(k.dough)) fails e and e.message == anns
+    expect gives_back(k.bo, k.dough) fails e and e.message == anns
     expect assigns(k.bo, k.dough, k.ann.id, k.bo.id) fails e and e.kind is :forbidden
 
     assigns(k.maria, k.dough, k.ann.id, k.bo.id)
     expect ticks(k.ann, k.dough) fails e and e.message.starts_with("Bo has claimed")
-    k.bo.client.send(Server.work.give_back(k.dough))
+    gives_back(k.bo, k.dough)
     claims(k.ann, k.dough)
   })
 }
@@ -117,7 +108,7 @@ test "a screen that's behind can't undo a tick by giving the job back, or to som
     claims(k.ann, k.dough)
     ticks(k.ann, k.dough)
     is_done = "That job has already been done."
-    expect k.ann.client.send(Server.work.give_back(k.dough)) fails e and e.message == is_done
+    expect gives_back(k.ann, k.dough) fails e and e.message == is_done
     expect assigns(k.maria, k.dough, k.ann.id, k.bo.id) fails e and e.message == is_done
     expect starts(k.ann, k.dough) fails e and e.message == is_done
   })
