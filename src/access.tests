@@ -35,8 +35,8 @@ test "only managers can tell what a member's email address is" with scenarios {
     everyone = admin.send(Server.people.list())
     cy = everyone.first_where(person => person.email.starts_with("cy"))?.id else never
     admin.send(Server.crew.add(cy, at("23:00")))
-    for id in [copy k.dough, copy k.mop] { assigns(owner, id, none, cy) }
-    ticks(owner, k.dough)
+    for id in [copy k.scrape, copy k.mop] { assigns(owner, id, none, cy) }
+    ticks(owner, k.scrape)
     wait_until("20:00")
     admin.send(Server.nights.start(:blank))
     admin.send(Server.crew.add(cy, at("23:00")))

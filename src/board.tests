@@ -1,10 +1,9 @@
 import server/scenarios
 import ./helpers {
-  board_seen_by, claims, gives_back, move_leaving, open_kitchen, plan_seen_by, remove_jobs,
-  schedule_seen_by, starts, take_off_crew, ticks, wait_until,
+  board_seen_by, claims, close_early, gives_back, move_leaving, open_kitchen, plan_seen_by,
+  remove_jobs, schedule_seen_by, starts, take_off_crew, ticks, wait_until,
 }
 import ./main { play }
-import ./stations
 
 with scenarios
 
@@ -18,9 +17,9 @@ test "the plan follows what people do" {
       "Mop: Bo 22:25-22:45",
     ]
 
-    starts(k.bo, k.dough)
+    starts(k.bo, k.scrape)
     claims(k.ann, k.mixer)
-    claims(k.ann, k.oven)
+    claims(k.ann, k.brush)
     wait_until("21:10")
     ticks(k.maria, k.mixer)
     expect plan_seen_by(k.ann) == [
@@ -35,7 +34,7 @@ test "the plan follows what people do" {
 test "a job that doesn't fit stays on the list, with the reason" {
   play(() => {
     k = open_kitchen()
-    claims(k.ann, k.dough)
+    claims(k.ann, k.scrape)
     move_leaving(k.ann, k.ann, "22:30", "21:10")
     move_leaving(k.bo, k.bo, "23:00", "22:40")
     expect plan_seen_by(k.bo) == [
@@ -58,14 +57,14 @@ test "a job that doesn't fit stays on the list, with the reason" {
 test "someone who is on a job that they can't finish isn't counted on for another" {
   play(() => {
     k = open_kitchen()
-    starts(k.ann, k.dough)
+    starts(k.ann, k.scrape)
     move_leaving(k.ann, k.ann, "22:30", "21:16")
     move_leaving(k.bo, k.bo, "23:00", "21:15")
     expect plan_seen_by(k.bo)[..2]
       == ["Scrape dough table: Ann has it, but leaves at 9:16 PM.", "Wash mixer: Bo 21:00-21:15"]
     expect board_seen_by(k.bo).verdicts.get(k.bo.id) is some(:needed)
 
-    gives_back(k.ann, k.dough)
+    gives_back(k.ann, k.scrape)
     expect plan_seen_by(k.bo)[1] == "Wash mixer: Ann 21:00-21:15"
   })
 }
@@ -73,12 +72,10 @@ test "someone who is on a job that they can't finish isn't counted on for anothe
 test "closing a station early brings its jobs forward, until it's reopened" {
   play(() => {
     k = open_kitchen()
-    manager = k.maria.client
-    oven = schedule_seen_by(k.maria).stations[1].id
     wait_until("21:30")
-    manager.send(Server.stations.set_closed_early(oven, true))
+    close_early(k.maria, k.oven)
     expect plan_seen_by(k.maria).has("Brush oven: Bo 21:45-22:10")
-    manager.send(Server.stations.set_closed_early(oven, false))
+    close_early(k.maria, k.oven, is_closed: false)
     expect plan_seen_by(k.maria).has("Brush oven: Bo 22:00-22:25")
   })
 }
@@ -97,7 +94,7 @@ test "a job becomes available in the minute that its station closes" {
 test "the time that someone would have to stay until is only the least that could do" {
   play(() => {
     k = open_kitchen()
-    remove_jobs(k.maria, [copy k.dough, copy k.mixer])
+    remove_jobs(k.maria, [copy k.scrape, copy k.mixer])
     take_off_crew(k.bo, k.bo, "23:00")
     expect plan_seen_by(k.ann)[1] == "Mop: Someone would have to stay until at least 10:35 PM."
     expect claims(k.ann, k.mop) fails e

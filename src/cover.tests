@@ -2,11 +2,10 @@
 import test_tabs { css }
 import server/scenarios { wait }
 import ./helpers {
-  kitchen_with_oven_taking, move_leaving, set_people, shortages_seen_by, starts, station_named,
+  close_early, kitchen_with_oven_taking, move_leaving, set_people, shortages_seen_by, starts,
   take_off_crew, texts, ticks, wait_until,
 }
 import ./main { play }
-import ./stations
 
 with scenarios
 
@@ -38,7 +37,7 @@ test "a shortage is shown with nobody on the crew, until its station closes earl
     expect texts(tab, ".shortages p, .takes, .shortage")
       == ["The kitchen is short by 2 from now to 10:00 PM.", "2", "Short by 2"]
 
-    k.maria.client.send(Server.stations.set_closed_early(station_named(k.maria, "Oven").id, true))
+    close_early(k.maria, k.oven)
     wait(2s)
     expect tab.count(css(".shortages, .timeline")) == 0
   })
@@ -47,10 +46,10 @@ test "a shortage is shown with nobody on the crew, until its station closes earl
 test "someone on a job that doesn't fit isn't cover, and isn't missed twice" with test_tabs {
   play(() => {
     k = kitchen_with_oven_taking(1)
-    starts(k.ann, k.dough)
+    starts(k.ann, k.scrape)
     move_leaving(k.ann, k.ann, "22:30", "21:10")
     expect shortages_seen_by(k.bo).is_empty()
-    set_people(k.maria, "Oven", 2)
+    set_people(k.maria, k.oven, 2)
     expect shortages_seen_by(k.bo) == ["The kitchen is short by 1 from now to 10:00 PM."]
   })
 }
@@ -59,7 +58,7 @@ test "the timeline gives a station's number even if every job comes after it clo
     with test_tabs {
   play(() => {
     k = kitchen_with_oven_taking(2)
-    for id in [copy k.dough, copy k.mixer] { ticks(k.ann, id) }
+    for id in [copy k.scrape, copy k.mixer] { ticks(k.ann, id) }
     expect texts(k.bo.client.open_tab("/"), ".station-lane .label, .takes, .shortage, .shortages")
       == ["Oven", "2"]
   })

@@ -2,13 +2,12 @@
 import test_tabs { css }
 import server/scenarios { wait }
 import ./helpers {
-  Kitchen, Person, add_to_crew, claims, confirms, hire, kitchen_with_oven_taking, move_leaving,
-  preview_of, schedule_seen_by, set_people, shortages_seen_by, starts, station_named, texts, ticks,
+  Kitchen, Person, add_to_crew, claims, close_early, confirms, hire, kitchen_with_oven_taking,
+  move_leaving, preview_of, schedule_seen_by, set_people, shortages_seen_by, starts, texts, ticks,
   wait_until,
 }
 import ./main { play }
 import ./nights
-import ./stations
 
 with scenarios
 
@@ -26,7 +25,7 @@ test "with one to spare, no card mentions cover" with test_tabs {
     k = kitchen_with_oven_taking(1)
     expect cards_seen_by(k.ann) == ["Can go at 9:20 PM", "Can go at 10:45 PM"]
     expect shortages_seen_by(k.ann).is_empty()
-    set_people(k.maria, "Oven", 0)
+    set_people(k.maria, k.oven, 0)
     expect cards_seen_by(k.ann) == ["Can go now", "Can go at 10:45 PM"]
   })
 }
@@ -37,7 +36,7 @@ test "with none to spare, both are needed for cover until the oven closes" with 
     expect cards_seen_by(k.ann) == ["Can go at 10:20 PM", covering, "Needed to the end", covering]
     expect shortages_seen_by(k.ann).is_empty()
 
-    k.maria.client.send(Server.stations.set_closed_early(station_named(k.maria, "Oven").id, true))
+    close_early(k.maria, k.oven)
     expect cards_seen_by(k.ann)[0] == "Can go now" and not cards_seen_by(k.ann).has(covering)
   })
 }
@@ -55,10 +54,10 @@ test "in a kitchen that's short, someone with no job is needed until they've lef
 test "a station's closing is tried, and a shortage before it keeps nobody later" with test_tabs {
   play(() => {
     k = kitchen_with_oven_taking(1)
-    starts(k.ann, k.dough)
+    starts(k.ann, k.scrape)
     claims(k.bo, k.mixer)
     wait_until("21:05")
-    set_people(k.maria, "Oven", 2)
+    set_people(k.maria, k.oven, 2)
     expect shortages_seen_by(k.bo) == ["The kitchen is short by 1 from now to 9:20 PM."]
     expect cards_seen_by(k.bo) == ["Can go at 10:00 PM", covering, "Can go at 10:35 PM", covering]
   })
@@ -68,7 +67,7 @@ test "a station's closing is tried, and a shortage before it keeps nobody later"
 fn kitchen_with_bo_scraping() -> Kitchen {
   k = kitchen_with_oven_taking(1)
   ticks(k.bo, k.mixer)
-  starts(k.bo, k.dough)
+  starts(k.bo, k.scrape)
   k
 }
 
@@ -109,7 +108,7 @@ const has_changed = "The plan has changed since that preview. Check it again fir
 
 fn kitchen_with_only_the_oven_left() -> Kitchen {
   k = kitchen_with_oven_taking(2)
-  for id in [copy k.dough, copy k.mixer] { ticks(k.maria, id) }
+  for id in [copy k.scrape, copy k.mixer] { ticks(k.maria, id) }
   k
 }
 
@@ -139,7 +138,7 @@ test "a preview outlasts a passing minute, but not a change to its stretches" {
     wait_until("21:01")
     if each(true, false) { return confirms(k.maria, shown) }
 
-    set_people(k.maria, "Oven", each(1, 3))
+    set_people(k.maria, k.oven, each(1, 3))
     expect confirms(k.maria, shown) fails e and e.message == has_changed
   })
 }
@@ -174,7 +173,7 @@ test "if a stretch changes under a manager's finger, they have to press again" w
   play(() => {
     k = kitchen_with_only_the_oven_left()
     tab = k.maria.client.open_tab("/send-home/{k.ann.id}")
-    set_people(k.maria, "Oven", 3)
+    set_people(k.maria, k.oven, 3)
     wait(2s)
     tab.click("Send Ann home now")
     expect tab.has_text(css("body"), "has changed since")
@@ -197,7 +196,7 @@ test "a preview lists a stretch that isn't its person's doing, and still spares 
     with test_tabs {
   play(() => {
     k = kitchen_with_only_the_oven_left()
-    set_people(k.maria, "Oven", 3)
+    set_people(k.maria, k.oven, 3)
     tab = k.maria.client.open_tab("/send-home/{k.ann.id}?at=22:00")
     expect texts(tab, ".answer p, .shortages p")
       == ["Ann can be spared at 10:00 PM.", "The kitchen would be short by 1 from now to 10:00 PM."]

@@ -2,11 +2,10 @@
 import tasks
 import server/scenarios
 import ./helpers {
-  assigns, claims, gives_back, kitchen_with_oven_taking, move_leaving, plan_seen_by, set_people,
-  starts, station_named, ticks, wait_until,
+  assigns, claims, close_early, gives_back, kitchen_with_oven_taking, move_leaving, plan_seen_by,
+  set_people, starts, ticks, wait_until,
 }
 import ./main { play }
-import ./stations
 import ./work
 
 with scenarios
@@ -23,7 +22,7 @@ test "one person cleans while the other runs the oven, unless it takes nobody" {
       "Mop: Bo 22:25-22:45",
     ]
 
-    set_people(k.maria, "Oven", 0)
+    set_people(k.maria, k.oven, 0)
     expect plan_seen_by(k.ann)[1] == "Wash mixer: Bo 21:00-21:15"
   })
 }
@@ -38,7 +37,7 @@ test "nobody cleans until an oven that takes everyone closes" {
       "Mop: Bo 22:40-23:00",
     ]
 
-    k.maria.client.send(Server.stations.set_closed_early(station_named(k.maria, "Oven").id, true))
+    close_early(k.maria, k.oven)
     plan = plan_seen_by(k.ann)
     expect plan.has("Brush oven: Ann 21:00-21:25")
       and plan.has("Scrape dough table: Bo 21:00-21:20")
@@ -48,13 +47,13 @@ test "nobody cleans until an oven that takes everyone closes" {
 test "a job that's under way carries on when the kitchen becomes short, and a claim waits" {
   play(() => {
     k = kitchen_with_oven_taking(1)
-    starts(k.ann, k.dough)
+    starts(k.ann, k.scrape)
     expect starts(k.bo, k.mixer) fails e and e.message == mixer_is_short
     claims(k.bo, k.mixer)
     expect plan_seen_by(k.bo)[1] == "Wash mixer: Bo 21:20-21:35"
 
     wait_until("21:05")
-    set_people(k.maria, "Oven", 2)
+    set_people(k.maria, k.oven, 2)
     expect plan_seen_by(k.bo)[..2]
       == ["Scrape dough table: Ann since 21:00", "Wash mixer: Bo 22:00-22:15"]
   })
@@ -63,12 +62,12 @@ test "a job that's under way carries on when the kitchen becomes short, and a cl
 test "an unplaced job's reason names cover only if there'd otherwise be a gap for it" {
   play(() => {
     k = kitchen_with_oven_taking(1)
-    claims(k.ann, k.dough)
-    set_people(k.maria, "Oven", 3)
+    claims(k.ann, k.scrape)
+    set_people(k.maria, k.oven, 3)
     move_leaving(k.ann, k.ann, "22:30", "21:30")
     expect plan_seen_by(k.bo)[0] == "Scrape dough table: Ann has it, but is needed for cover."
 
-    gives_back(k.ann, k.dough)
+    gives_back(k.ann, k.scrape)
     expect plan_seen_by(k.bo)[3] == "Mop: Everyone who stays late enough is busy."
     move_leaving(k.bo, k.bo, "23:00", "22:20")
     expect plan_seen_by(k.bo) == [
@@ -83,10 +82,10 @@ test "an unplaced job's reason names cover only if there'd otherwise be a gap fo
 test "a job can't be started while everyone is needed, but can be ticked off" {
   play(() => {
     k = kitchen_with_oven_taking(each(2, 3))
-    expect starts(k.ann, k.dough) fails e
+    expect starts(k.ann, k.scrape) fails e
       and e.message
         == "“Scrape dough table” can't start now, since the kitchen would be short of cover."
-    ticks(k.ann, k.dough)
+    ticks(k.ann, k.scrape)
   })
 }
 
@@ -104,11 +103,11 @@ test "the claim of whoever leaves first goes first, and a start can't push it ou
   play(() => {
     k = kitchen_with_oven_taking(1)
     move_leaving(k.ann, k.ann, "22:30", "21:20")
-    claims(k.bo, k.dough)
+    claims(k.bo, k.scrape)
     claims(k.ann, k.mixer)
     expect plan_seen_by(k.bo)[..2]
       == ["Scrape dough table: Bo 22:00-22:20", "Wash mixer: Ann 21:00-21:15"]
-    expect starts(k.bo, k.dough) fails e
+    expect starts(k.bo, k.scrape) fails e
       and e.message == "Ann has claimed “Wash mixer”, which would stop fitting."
   })
 }
@@ -116,7 +115,7 @@ test "the claim of whoever leaves first goes first, and a start can't push it ou
 test "a job can't be claimed or assigned over someone else's claim, unless it's taken from them" {
   play(() => {
     k = kitchen_with_oven_taking(1)
-    claims(k.bo, k.dough)
+    claims(k.bo, k.scrape)
     move_leaving(k.ann, k.ann, "22:30", "21:30")
     move_leaving(k.bo, k.bo, "23:00", "21:45")
     bos = "Bo has claimed “Scrape dough table”, which would stop fitting."
@@ -146,7 +145,7 @@ test "of two people who start at once while one has to cover, exactly one does" 
   play(() => {
     k = kitchen_with_oven_taking(1)
     simulate(only: [], () => {
-      rivals = [(copy k.ann.client, copy k.dough), (copy k.bo.client, copy k.mixer)]
+      rivals = [(copy k.ann.client, copy k.scrape), (copy k.bo.client, copy k.mixer)]
       replies = tasks.map_index(2, i => rivals[i].0.post_call(Server.work.start(rivals[i].1)))
       expect replies.map(reply => reply.status()).sorted() == [200, 400]
     })

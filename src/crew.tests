@@ -48,8 +48,8 @@ test "a leaving time can't be one that has passed" {
 test "a started job carries on if its person leaves, and then enters a later time" with test_tabs {
   play(() => {
     k = open_kitchen()
-    remove_jobs(k.maria, [copy k.mixer, copy k.oven, copy k.mop])
-    starts(k.ann, k.dough)
+    remove_jobs(k.maria, [copy k.mixer, copy k.brush, copy k.mop])
+    starts(k.ann, k.scrape)
     move_leaving(k.ann, k.ann, "22:30", "21:05")
     wait_until("21:10")
     tab = k.ann.client.open_tab("/list")
@@ -78,7 +78,7 @@ test "someone whose account is disabled comes off the crew, and can't be put bac
 test "coming off the crew frees someone's unfinished jobs, and no others" {
   play(() => {
     k = open_kitchen()
-    for id in [copy k.dough, copy k.mixer] { claims(k.ann, id) }
+    for id in [copy k.scrape, copy k.mixer] { claims(k.ann, id) }
     ticks(k.ann, k.mixer)
     claims(k.bo, k.mop)
     take_off_crew(k.ann, k.ann, "22:30")
@@ -94,8 +94,8 @@ test "coming off the crew frees someone's unfinished jobs, and no others" {
 test "undoing the tick of someone who has come off the crew leaves the job to the plan" {
   play(() => {
     k = open_kitchen()
-    starts(k.ann, k.dough)
-    ticks(k.ann, k.dough)
+    starts(k.ann, k.scrape)
+    ticks(k.ann, k.scrape)
     k.maria.client.send(
       each(
         Server.people.set_disabled(k.ann.id, true),
@@ -103,7 +103,7 @@ test "undoing the tick of someone who has come off the crew leaves the job to th
       )
     )
 
-    ticks(k.maria, k.dough, is_done: false)
+    ticks(k.maria, k.scrape, is_done: false)
     expect plan_seen_by(k.bo)[0] == "Scrape dough table: Bo 21:00-21:20"
   })
 }

@@ -19,14 +19,20 @@ import ./work
 
 pub data Person { client: TestClient, id: Text }
 
-// Maria is the manager, and isn't on the crew. The other fields are the jobs' ids.
+// Maria is the manager, and isn't on the crew.
 pub data Kitchen {
   maria: Person,
   ann: Person,
   bo: Person,
-  dough: Text,
-  mixer: Text,
+
+  // The stations' ids.
+  dough_table: Text,
   oven: Text,
+
+  // The jobs' ids.
+  scrape: Text,
+  mixer: Text,
+  brush: Text,
   mop: Text,
 }
 
@@ -40,13 +46,15 @@ pub fn kitchen_with_no_crew() -> Kitchen {
   (maria, ann, bo) = (hire("Maria", :manager), hire("Ann", :crew), hire("Bo", :crew))
   wait_until("21:00")
   maria.client.send(Server.nights.start(:blank))
-  table_id = add_station(maria, "Dough table", "21:00")
-  oven_id = add_station(maria, "Oven", "22:00")
+  dough_table = add_station(maria, "Dough table", "21:00")
+  oven = add_station(maria, "Oven", "22:00")
   Kitchen {
-    dough: add_job(maria, "Scrape dough table", table_id, 20),
-    mixer: add_job(maria, "Wash mixer", table_id, 15),
-    oven: add_job(maria, "Brush oven", oven_id, 25),
-    mop: add_job(maria, "Mop", oven_id, 20, not_before: "22:15"),
+    scrape: add_job(maria, "Scrape dough table", dough_table, 20),
+    mixer: add_job(maria, "Wash mixer", dough_table, 15),
+    brush: add_job(maria, "Brush oven", oven, 25),
+    mop: add_job(maria, "Mop", oven, 20, not_before: "22:15"),
+    dough_table,
+    oven,
     maria,
     ann,
     bo,
@@ -64,15 +72,15 @@ pub fn open_kitchen() -> Kitchen {
 // The same kitchen, where the oven takes this many people to run.
 pub fn kitchen_with_oven_taking(people: Headcount) -> Kitchen {
   k = open_kitchen()
-  set_people(k.maria, "Oven", people)
+  set_people(k.maria, k.oven, people)
   k
 }
 
 // The same kitchen, with only the oven's two jobs left to do. Ann has claimed the brushing.
-pub fn kitchen_with_oven_claimed() -> Kitchen {
+pub fn kitchen_with_brush_claimed() -> Kitchen {
   k = open_kitchen()
-  for id in [copy k.dough, copy k.mixer] { ticks(k.maria, id) }
-  claims(k.ann, k.oven)
+  for id in [copy k.scrape, copy k.mixer] { ticks(k.maria, id) }
+  claims(k.ann, k.brush)
   k
 }
 
@@ -99,10 +107,23 @@ pub fn add_station(manager: Person, name: Str, closes: Str) -> Text {
   manager.client.send(Server.stations.add(StationDetails { name, closes: at(closes) }))
 }
 
-pub fn set_people(by: Person, name: Str, people: Headcount) {
-  saved = station_named(by, name)
-  change = Edit.of(saved.details, StationDetails { ..saved.details, people })
-  _ = by.client.send(Server.stations.update(saved.id, change))
+fn edit_station(by: Person, id: Str, make_edit: fn(edit StationDetails)) {
+  saved = station_with_id(by, id).details
+  var details = copy saved
+  make_edit(edit details)
+  _ = by.client.send(Server.stations.update(id, Edit.of(saved, details)))
+}
+
+pub fn set_people(by: Person, station_id: Str, people: Headcount) {
+  edit_station(by, station_id, station => { station.people = people })
+}
+
+pub fn set_closing(by: Person, station_id: Str, closes: Str) {
+  edit_station(by, station_id, station => { station.closes = at(closes) })
+}
+
+pub fn close_early(by: Person, station_id: Str, is_closed: Bool = true) {
+  by.client.send(Server.stations.set_closed_early(station_id, is_closed))
 }
 
 pub fn add_job(
@@ -122,15 +143,19 @@ pub fn remove_jobs(by: Person, ids: [Text]) {
   }
 }
 
-pub fn set_minutes(by: Person, job_id: Str, minutes: Int) {
-  saved = job_with_id(by, job_id).details
-  _ = by.client.send(Server.jobs.update(job_id, Edit.of(saved, JobDetails { ..saved, minutes })))
+pub fn edit_job(by: Person, id: Str, make_edit: fn(edit JobDetails)) {
+  saved = job_with_id(by, id).details
+  var details = copy saved
+  make_edit(edit details)
+  _ = by.client.send(Server.jobs.update(id, Edit.of(saved, details)))
 }
 
-pub fn set_usual(by: Person, job_id: Str, usual_person_id: Text?) {
-  saved = job_with_id(by, job_id).details
-  change = Edit.of(saved, JobDetails { ..saved, usual_person_id })
-  _ = by.client.send(Server.jobs.update(job_id, change))
+pub fn set_minutes(by: Person, job_id: Str, minutes: Int) {
+  edit_job(by, job_id, job => { job.minutes = minutes })
+}
+
+pub fn set_usual(by: Person, job_id: Str, person_id: Text?) {
+  edit_job(by, job_id, job => { job.usual_person_id = person_id })
 }
 
 pub fn add_to_crew(by: Person, person: Person, leaves: Str) {
@@ -181,9 +206,9 @@ pub fn board_seen_by(viewer: Person) -> Board {
 
 pub fn schedule_seen_by(viewer: Person) -> Schedule { board_seen_by(viewer).schedule }
 
-pub fn station_named(viewer: Person, name: Str) -> ListedStation {
+pub fn station_with_id(viewer: Person, id: Str) -> ListedStation {
   shown = schedule_seen_by(viewer)
-  shown.stations.first_where(it => it.details.name == name) else panic("it isn't there")
+  shown.stations.first_where(it => it.id == id) else panic("it isn't there")
 }
 
 pub fn job_with_id(viewer: Person, id: Str) -> ListedJob {

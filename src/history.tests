@@ -3,7 +3,7 @@ import server/backend { fake_user }
 import server/scenarios { kill, start }
 import ./account
 import ./helpers {
-  Kitchen, add_job, add_station, claims, confirms, kitchen_with_oven_claimed, open_kitchen,
+  Kitchen, add_job, add_station, claims, confirms, kitchen_with_brush_claimed, open_kitchen,
   plan_seen_by, preview_of, texts, ticks, wait_until,
 }
 import ./kitchen_clock { at }
@@ -19,8 +19,8 @@ test "the next morning, everyone can see what was done and what was left" with t
     ticks(k.ann, k.mixer)
     claims(k.bo, k.mop)
     wait_until("22:05")
-    ticks(k.ann, k.dough)
-    ticks(k.maria, k.oven)
+    ticks(k.ann, k.scrape)
+    ticks(k.maria, k.brush)
     confirms(k.maria, preview_of(k, k.ann))
     expect k.bo.client.send(Server.history.list()).is_empty()
 
@@ -60,7 +60,7 @@ test "a night that's over keeps its times, whatever the time zone becomes" {
   play(() => {
     k = open_kitchen()
     maria = copy k.maria.client
-    ticks(k.maria, k.dough)
+    ticks(k.maria, k.scrape)
 
     // The next night ends up on Rome's time, where it's an hour later.
     wait_until("12:00")
@@ -80,7 +80,7 @@ test "a night that's over keeps its times, whatever the time zone becomes" {
 
 test "a night that's over keeps the names that people had when it ended" with test_tabs {
   play(() => {
-    k = kitchen_with_oven_claimed()
+    k = kitchen_with_brush_claimed()
     wait_until("22:15")
     ticks(k.ann, k.mop)
     wait_until("22:20")

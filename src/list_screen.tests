@@ -42,7 +42,7 @@ test "the list shows how many people each station takes, even once it has closed
     k = kitchen_with_oven_taking(1)
     tab = k.ann.client.open_tab("/list")
     expect texts(tab, ".headcount") == ["Takes 0 people to run", "Takes 1 person to run"]
-    set_people(k.maria, "Dough table", 2)
+    set_people(k.maria, k.dough_table, 2)
     wait(2s)
     expect texts(tab, ".headcount") == ["Takes 2 people to run", "Takes 1 person to run"]
   })
@@ -135,7 +135,7 @@ test "a manager adds a station and a job, edits the job, and removes both" with 
 test "a manager reassigns a claimed job, and crew have no such menu" with test_tabs {
   play(() => {
     k = open_kitchen()
-    claims(k.ann, k.dough)
+    claims(k.ann, k.scrape)
     tab = k.maria.client.open_tab("/list")
     choose(tab, "Scrape dough table", "Give to Bo")
     expect texts(tab, ".job-status")[0] == "Claimed by Bo · 9:00 PM"
@@ -165,11 +165,11 @@ test "a manager closes a station early, and then gives it a new time" with test_
 test "a manager undoes an early close, and the job that was started there stops" with test_tabs {
   play(() => {
     k = kitchen_with_no_crew()
-    remove_jobs(k.maria, [copy k.dough, copy k.mixer, copy k.mop])
+    remove_jobs(k.maria, [copy k.scrape, copy k.mixer, copy k.mop])
     add_to_crew(k.ann, k.ann, "23:00")
     tab = k.maria.client.open_tab("/list")
     choose(tab, "Oven", "Close it now")
-    starts(k.ann, k.oven)
+    starts(k.ann, k.brush)
     wait(2s)
     expect texts(tab, ".job-status") == ["Ann is on it · until 9:25 PM"]
 

@@ -2,12 +2,10 @@ import test_tabs { BrowserTab }
 import server/scenarios { wait }
 import ./board
 import ./helpers {
-  Person, add_to_crew, board_seen_by, claims, first_owner, hire, open_kitchen, open_tab_in,
-  plan_seen_by, schedule_seen_by, ticks, wait_until,
+  Person, add_to_crew, board_seen_by, claims, close_early, edit_job, first_owner, hire,
+  open_kitchen, open_tab_in, plan_seen_by, schedule_seen_by, ticks, wait_until,
 }
-import ./jobs
 import ./main { play }
-import ./stations
 
 with scenarios
 
@@ -103,23 +101,17 @@ test "however two first starts cross, one is refused, and the zone is the other'
 test "a copy has the night's stations and usual jobs, but not what happened on it" with test_tabs {
   play(() => {
     k = open_kitchen()
-    (maria, before) = (copy k.maria, schedule_seen_by(k.maria))
-    mixer = before.jobs[1].details
-    _ = maria.client.send(Server.jobs.update(k.mixer, calls.Edit.of(mixer, JobDetails {
-      ..mixer,
-      is_one_off: true,
-    })))
-
-    maria.client.send(Server.stations.set_closed_early(before.stations[1].id, true))
-    ticks(k.ann, k.dough)
-    claims(k.ann, k.oven)
+    edit_job(k.maria, k.mixer, job => { job.is_one_off = true })
+    close_early(k.maria, k.oven)
+    ticks(k.ann, k.scrape)
+    claims(k.ann, k.brush)
 
     wait_until("20:00")
-    maria.client.open_tab("/").click("Start tonight's list")
+    k.maria.client.open_tab("/").click("Start tonight's list")
     add_to_crew(k.bo, k.bo, "23:00")
-    expect plan_seen_by(maria)
+    expect plan_seen_by(k.maria)
       == ["Scrape dough table: Bo 21:00-21:20", "Brush oven: Bo 22:00-22:25", "Mop: Bo 22:25-22:45"]
-    expect ticks(maria, k.dough) fails e and e.message == "That job isn't on tonight's list."
+    expect ticks(k.maria, k.scrape) fails e and e.message == "That job isn't on tonight's list."
   })
 }
 

@@ -1,19 +1,15 @@
 // What happens to a form that's open while other people, and the clock, change the night, and to
 // one that's sent just as it began.
-import calls { Edit }
 import test_tabs
 import server/scenarios { wait }
 import ./account { signed_in }
 import ./board
 import ./helpers {
-  Kitchen, add_to_crew, board_seen_by, hire, move_leaving, open_kitchen, open_tab_in,
-  schedule_seen_by, set_people, set_usual, ticks, wait_until,
+  Kitchen, add_to_crew, board_seen_by, close_early, edit_job, hire, move_leaving, open_kitchen,
+  open_tab_in, set_people, set_usual, ticks, wait_until,
 }
-import ./jobs
 import ./main { play }
 import ./nights
-import ./state { JobDetails }
-import ./stations
 
 with scenarios
 
@@ -34,17 +30,11 @@ table Upheaval        | opened_at: Str {
 }
 
 fn bring_about(k: Kitchen, upheaval: Upheaval) {
-  manager = k.maria.client
-  shown = schedule_seen_by(k.maria)
   match upheaval {
     :mop_fits => move_leaving(k.bo, k.bo, "22:30", "23:00")
     :mop_is_ticked => ticks(k.bo, k.mop)
-    :mop_changes_station => {
-      mop = shown.jobs[3].details
-      moved = JobDetails { ..mop, station_id: shown.stations[0].id }
-      _ = manager.send(Server.jobs.update(k.mop, Edit.of(mop, moved)))
-    }
-    :oven_closes => manager.send(Server.stations.set_closed_early(shown.stations[1].id, true))
+    :mop_changes_station => edit_job(k.maria, k.mop, job => { job.station_id = k.dough_table })
+    :oven_closes => close_early(k.maria, k.oven)
     :ann_leaves => wait_until("22:30")
   }
 }
@@ -81,7 +71,7 @@ test "every form keeps what's typed in it while the night changes behind it" wit
 test "no form that's sent untouched changes a saved value, wherever the browser is" with test_tabs {
   play(() => {
     k = open_kitchen()
-    set_people(k.maria, "Oven", 2)
+    set_people(k.maria, k.oven, 2)
     set_usual(k.maria, k.mop, k.bo.id)
     add_to_crew(k.maria, k.maria, "23:15")
     (address, clicks): (Str, List<Text>) = each(

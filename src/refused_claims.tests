@@ -3,8 +3,7 @@ import test_tabs { css }
 import server/scenarios { wait }
 import ./helpers {
   add_job, add_station, add_to_crew, assigns, claims, hire, kitchen_with_no_crew,
-  kitchen_with_oven_taking, move_leaving, plan_seen_by, remove_jobs, set_minutes, starts,
-  station_named, texts,
+  kitchen_with_oven_taking, move_leaving, plan_seen_by, remove_jobs, set_minutes, starts, texts,
 }
 import ./main { play }
 
@@ -13,7 +12,7 @@ with scenarios
 test "someone who can't claim a job that's planned for them is told which claim is in the way" {
   play(() => {
     k = kitchen_with_oven_taking(2)
-    remove_jobs(k.maria, [copy k.dough, copy k.oven, copy k.mop])
+    remove_jobs(k.maria, [copy k.scrape, copy k.brush, copy k.mop])
     set_minutes(k.maria, k.mixer, 30)
     tables = add_job(k.maria, "Tables", add_station(k.maria, "Dining room", "20:30"), 15)
     move_leaving(k.ann, k.ann, "22:30", "22:20")
@@ -35,10 +34,9 @@ test "someone who can't claim a job that's planned for them is told which claim 
 test "a start names the first of its person's claims that it would push out, before anyone else's" {
   play(() => {
     k = kitchen_with_oven_taking(1)
-    table_id = station_named(k.maria, "Dough table").id
-    bins = add_job(k.maria, "Bins", table_id, 5)
-    sink = add_job(k.maria, "Sink", table_id, 10)
-    set_minutes(k.maria, k.dough, 30)
+    bins = add_job(k.maria, "Bins", k.dough_table, 5)
+    sink = add_job(k.maria, "Sink", k.dough_table, 10)
+    set_minutes(k.maria, k.scrape, 30)
     claims(k.bo, k.mixer)
     for id in [bins, sink] { claims(k.ann, id) }
     move_leaving(k.bo, k.bo, "23:00", "21:30")
@@ -47,7 +45,7 @@ test "a start names the first of its person's claims that it would push out, bef
       == ["Wash mixer: Bo 21:00-21:15", "Bins: Ann 21:25-21:30", "Sink: Ann 21:15-21:25"]
 
     // All three would stop fitting.
-    expect starts(k.ann, k.dough) fails e
+    expect starts(k.ann, k.scrape) fails e
       and e.message == "Ann has claimed “Sink”, which would stop fitting."
   })
 }
@@ -55,11 +53,11 @@ test "a start names the first of its person's claims that it would push out, bef
 test "a job can't be given to someone who has no leaving time, or who has left" with test_tabs {
   play(() => {
     k = kitchen_with_no_crew()
-    remove_jobs(k.maria, [copy k.dough, copy k.mixer, copy k.mop])
+    remove_jobs(k.maria, [copy k.scrape, copy k.mixer, copy k.mop])
     tab = k.maria.client.open_tab("/")
     expect texts(tab, ".job-status") == ["Doesn't fit. Nobody has entered a leaving time."]
     expect tab.count(css(".timeline")) == 0
-    expect assigns(k.maria, k.oven, none, k.ann.id) fails e
+    expect assigns(k.maria, k.brush, none, k.ann.id) fails e
       and e.message == "Enter a leaving time for Ann first."
 
     add_to_crew(k.ann, k.ann, "22:30")
@@ -69,7 +67,7 @@ test "a job can't be given to someone who has no leaving time, or who has left" 
     tab.visit("/list")
     tab.click("Options for Brush oven")
     expect tab.is_visible("Give to Ann") and not tab.is_visible("Give to Bo")
-    expect assigns(k.maria, k.oven, none, k.bo.id) fails e
+    expect assigns(k.maria, k.brush, none, k.bo.id) fails e
       and e.message == "Bo doesn't have time for that before leaving at 9:00 PM."
   })
 }

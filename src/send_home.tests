@@ -18,7 +18,7 @@ test "a preview saves nothing, and confirming it gives the plan that it showed" 
   play(() => {
     k = open_kitchen()
     starts(k.bo, k.mixer)
-    claims(k.bo, k.oven)
+    claims(k.bo, k.brush)
     before = plan_seen_by(k.ann)
     shown = preview_of(k, k.bo, "21:10")
     expected: List<Text> = [
@@ -60,7 +60,7 @@ test "a preview outlasts a leaving time that only changes whose stuck claim is t
   play(() => {
     k = open_kitchen()
     add_to_crew(k.maria, k.maria, "23:00")
-    claims(k.ann, k.oven)
+    claims(k.ann, k.brush)
     claims(k.bo, k.mop)
     move_leaving(k.ann, k.ann, "22:30", "22:00")
     move_leaving(k.bo, k.bo, "23:00", "22:05")
@@ -73,8 +73,8 @@ test "a preview outlasts a leaving time that only changes whose stuck claim is t
 test "a preview doesn't outlast its person's claim becoming stuck, though the same person inherits" {
   play(() => {
     k = open_kitchen()
-    remove_jobs(k.maria, [copy k.dough, copy k.mixer, copy k.mop])
-    claims(k.ann, k.oven)
+    remove_jobs(k.maria, [copy k.scrape, copy k.mixer, copy k.mop])
+    claims(k.ann, k.brush)
     wait_until("22:05")
     shown = preview_of(k, k.ann)
     wait_until("22:06")
@@ -110,7 +110,7 @@ test "sending someone home can't keep them later, or backdate their leaving" {
 test "a crash never saves the leaving time without freeing the claims" {
   play(() => {
     k = open_kitchen()
-    claims(k.ann, k.dough)
+    claims(k.ann, k.scrape)
     confirmation = agreeing_to(preview_of(k, k.ann))
     _ = simulate(() => k.maria.client.post_call(confirmation))
     expect not plan_seen_by(k.bo).any(line => line.contains("Ann has it"))

@@ -3,7 +3,7 @@ import test_tabs { css }
 import server/scenarios { wait }
 import ./helpers {
   add_job, add_to_crew, claims, hire, move_leaving, open_kitchen, plan_seen_by, remove_jobs, starts,
-  station_named, texts, wait_until,
+  texts, wait_until,
 }
 import ./main { play }
 
@@ -38,7 +38,7 @@ test "a manager sees who inherits and what's lost, and picks a time that loses n
 test "someone with no job is spared now, and their own screen says goodnight" with test_tabs {
   play(() => {
     k = open_kitchen()
-    remove_jobs(k.maria, [copy k.dough, copy k.mixer, copy k.mop])
+    remove_jobs(k.maria, [copy k.scrape, copy k.mixer, copy k.mop])
     expect plan_seen_by(k.bo) == ["Brush oven: Ann 22:00-22:25"]
     (tab, bos) = (k.maria.client.open_tab("/send-home/{k.bo.id}"), k.bo.client.open_tab("/"))
     expect texts(tab, ".answer p, .inherited p, .lost p") == [
@@ -121,8 +121,8 @@ const handovers = ".inherited h3, .inherited p, .inherited li div"
 test "the preview shows who inherits a claim that had stopped fitting" with test_tabs {
   play(() => {
     k = open_kitchen()
-    remove_jobs(k.maria, [copy k.dough, copy k.mixer])
-    claims(k.ann, k.oven)
+    remove_jobs(k.maria, [copy k.scrape, copy k.mixer])
+    claims(k.ann, k.brush)
     wait_until("22:10")
     tab = k.maria.client.open_tab("/send-home/{k.ann.id}")
     expect texts(tab, handovers) == ["Bo: Brush oven 10:10 PM to 10:35 PM · was Ann"]
@@ -133,11 +133,11 @@ test "a started job that doesn't fit is inherited, but not a claim that its pers
     with test_tabs {
   play(() => {
     k = open_kitchen()
-    remove_jobs(k.maria, [copy k.dough, copy k.mixer])
-    peels = add_job(k.maria, "Peels", station_named(k.maria, "Oven").id, 5)
+    remove_jobs(k.maria, [copy k.scrape, copy k.mixer])
+    peels = add_job(k.maria, "Peels", k.oven, 5)
     claims(k.ann, peels)
     wait_until("22:00")
-    starts(k.ann, k.oven)
+    starts(k.ann, k.brush)
     wait_until("22:05")
     move_leaving(k.ann, k.ann, "22:30", "22:20")
     tab = k.maria.client.open_tab("/send-home/{k.ann.id}")

@@ -5,7 +5,7 @@ import test_tabs
 import server/scenarios { wait }
 import ./crew
 import ./helpers {
-  Kitchen, add_to_crew, agreeing_to, confirms, kitchen_with_no_crew, kitchen_with_oven_claimed,
+  Kitchen, add_to_crew, agreeing_to, confirms, kitchen_with_brush_claimed, kitchen_with_no_crew,
   move_leaving, preview_of, remove_jobs, schedule_seen_by, take_off_crew, texts, wait_until,
 }
 import ./kitchen_clock { at }
@@ -18,7 +18,7 @@ const refusal =
 
 // It's 9:00, and Maria has sent Ann home for 9:45.
 fn kitchen_with_ann_sent_home() -> Kitchen {
-  k = kitchen_with_oven_claimed()
+  k = kitchen_with_brush_claimed()
   confirms(k.maria, preview_of(k, k.ann, "21:45"))
   k
 }
@@ -84,7 +84,7 @@ test "their banner just states the time, which may be one that they chose" with 
 test "a manager who has sent themselves home may stay later, which ends the mark" with test_tabs {
   play(() => {
     k = kitchen_with_no_crew()
-    remove_jobs(k.maria, [copy k.dough, copy k.mixer, copy k.oven, copy k.mop])
+    remove_jobs(k.maria, [copy k.scrape, copy k.mixer, copy k.brush, copy k.mop])
     add_to_crew(k.maria, k.maria, "23:00")
     confirms(k.maria, preview_of(k, k.maria, "21:45"))
     tab = k.maria.client.open_tab("/")
@@ -117,7 +117,7 @@ test "a manager can take them off the crew, and they can then join it again" {
 
 test "if someone stays later just as they're sent home, only one of the two is saved" {
   play(() => {
-    k = kitchen_with_oven_claimed()
+    k = kitchen_with_brush_claimed()
     sending = agreeing_to(preview_of(k, k.ann, "21:45"))
     staying = Server.crew.set_leaving(k.ann.id, Edit.of(at("22:30"), at("23:00")))
     simulate(only: [], () => {

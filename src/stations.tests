@@ -2,7 +2,8 @@
 import test_tabs
 import server/scenarios { kill }
 import ./helpers {
-  Person, choose, hire, open_kitchen, schedule_seen_by, set_people, station_named, wait_until,
+  Person, choose, close_early, hire, open_kitchen, schedule_seen_by, set_people, station_with_id,
+  wait_until,
 }
 import ./main { play }
 import ./nights
@@ -16,14 +17,13 @@ fn numbers(viewer: Person) -> List<Text> {
 test "only a manager sets a station's number, and only to a whole one from 0 to 9" {
   play(() => {
     k = open_kitchen()
-    expect set_people(k.ann, "Oven", 1) fails e and e.kind is :forbidden
+    expect set_people(k.ann, k.oven, 1) fails e and e.kind is :forbidden
 
-    id = station_named(k.maria, "Oven").id
     oven = `"name":"Oven","closes":"22:00"`
     for (people, status) in [("10", 400), ("-1", 400), ("1.5", 400), ("9", 200)] {
       expect numbers(k.ann) == ["Dough table 0", "Oven 0"]
       change = "\{\"was\":\{{oven}},\"now\":\{{oven},\"people\":{people}}}"
-      body = "\{\"id\":\"{id}\",\"change\":{change}}"
+      body = "\{\"id\":\"{k.oven}\",\"change\":{change}}"
       expect k.maria.client.post("/_calls/stations/update", body).status() == status
     }
 
@@ -56,9 +56,9 @@ test "a new station's form begins at 1, and an old one's at its number" with tes
 test "changing a station's number doesn't take back its early close" {
   play(() => {
     k = open_kitchen()
-    k.maria.client.send(Server.stations.set_closed_early(station_named(k.maria, "Oven").id, true))
-    set_people(k.maria, "Oven", 2)
-    oven = station_named(k.ann, "Oven")
+    close_early(k.maria, k.oven)
+    set_people(k.maria, k.oven, 2)
+    oven = station_with_id(k.ann, k.oven)
     expect oven.details.people == 2 and oven.is_closed and oven.was_closed_early
   })
 }
@@ -70,7 +70,8 @@ test "the typical list has its numbers, and a copy keeps them after a restart" {
     expect numbers(maria).sorted()
       == ["Counter 1", "Dining room 0", "Dish pit 0", "Dough table 0", "Make line 1", "Oven 1"]
 
-    set_people(maria, "Counter", 2)
+    counter = schedule_seen_by(maria).stations.first_where(it => it.details.name == "Counter")?.id
+    set_people(maria, counter else never, 2)
     (first, date) = (numbers(maria), maria.client.send(Server.nights.recent())[0])
     wait_until("07:00")
     kill()

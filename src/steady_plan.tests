@@ -27,13 +27,13 @@ test "ticking a job off on time moves no other job, and keeps everyone who is ne
     set_minutes(k.maria, k.mop, 40)
     move_leaving(k.ann, k.ann, "22:30", "23:00")
     move_leaving(k.bo, k.bo, "23:00", "22:30")
-    starts(k.ann, k.dough)
+    starts(k.ann, k.scrape)
     rest: List<Text> = ["Brush oven: Bo 22:00-22:25", "Mop: Ann 22:15-22:55"]
     wait_until("21:19")
     expect plan_seen_by(k.ann)[1..] == rest
 
     wait_until("21:20")
-    ticks(k.ann, k.dough)
+    ticks(k.ann, k.scrape)
     expect plan_seen_by(k.ann)[1..] == rest
     expect texts(k.maria.client.open_tab("/"), ".verdict")
       == ["Can go at 10:55 PM", "Can go at 10:25 PM"]
@@ -51,7 +51,7 @@ fn kitchen_with_a_tie() -> Kitchen {
 test "a job that's under way counts for all its minutes in a tie" {
   play(() => {
     k = kitchen_with_a_tie()
-    starts(k.ann, k.dough)
+    starts(k.ann, k.scrape)
     wait_until("21:10")
     starts(k.bo, k.mixer)
     expect plan_seen_by(k.bo)[2] == "Brush oven: Bo 22:00-22:25"
@@ -63,8 +63,8 @@ test "a ticked job counts in a tie for whoever it shows as done by" {
     k = kitchen_with_a_tie()
     ticks(k.bo, k.mixer)
     is_claimed = each(true, false)
-    if is_claimed { claims(k.ann, k.dough) }
-    ticks(k.maria, k.dough)
+    if is_claimed { claims(k.ann, k.scrape) }
+    ticks(k.maria, k.scrape)
     expect plan_seen_by(k.bo)[2]
       == "Brush oven: {if is_claimed { "Bo" } else { "Ann" }} 22:00-22:25"
   })
@@ -83,10 +83,10 @@ test "undoing a tick takes that work away" {
 test "removing a ticked job takes that work away, tonight and from the past night" with test_tabs {
   play(() => {
     k = kitchen_with_a_tie()
-    ticks(k.ann, k.dough)
+    ticks(k.ann, k.scrape)
     ticks(k.bo, k.mixer)
     expect plan_seen_by(k.bo).last() == "Brush oven: Bo 22:00-22:25"
-    remove_jobs(k.maria, [copy k.dough])
+    remove_jobs(k.maria, [copy k.scrape])
     expect plan_seen_by(k.bo).last() == "Brush oven: Ann 22:00-22:25"
 
     wait_until("07:00")

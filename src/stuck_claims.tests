@@ -2,7 +2,7 @@
 import test_tabs
 import server/scenarios { wait }
 import ./helpers {
-  Kitchen, add_to_crew, choose, claims, confirms, kitchen_with_oven_claimed, move_leaving,
+  Kitchen, add_to_crew, choose, claims, confirms, kitchen_with_brush_claimed, move_leaving,
   open_kitchen, plan_seen_by, preview_of, remove_jobs, starts, texts, ticks, wait_until,
 }
 import ./main { play }
@@ -14,7 +14,7 @@ const stuck_line =
 
 // It's 10:30, the mopping is done, and Ann has just left.
 fn kitchen_that_ann_has_left() -> Kitchen {
-  k = kitchen_with_oven_claimed()
+  k = kitchen_with_brush_claimed()
   wait_until("22:15")
   ticks(k.bo, k.mop)
   wait_until("22:30")
@@ -49,7 +49,7 @@ test "a stuck claim only keeps someone for as long as they could finish its job"
 
 test "someone whose claim is stuck can go, and whoever would get the job stays" with test_tabs {
   play(() => {
-    k = kitchen_with_oven_claimed()
+    k = kitchen_with_brush_claimed()
     wait_until("22:10")
     expect plan_seen_by(k.bo)[2..]
       == ["Brush oven: Ann has it, but leaves at 10:30 PM.", "Mop: Bo 22:15-22:35"]
@@ -59,7 +59,7 @@ test "someone whose claim is stuck can go, and whoever would get the job stays" 
 
 test "someone is needed while freeing their stuck claim would push out another job" with test_tabs {
   play(() => {
-    k = kitchen_with_oven_claimed()
+    k = kitchen_with_brush_claimed()
     move_leaving(k.bo, k.bo, "23:00", "22:45")
     wait_until("22:10")
     tab = k.maria.client.open_tab("/")
@@ -76,9 +76,9 @@ test "a started job is stuck from the minute that its person leaves, until they 
     with test_tabs {
   play(() => {
     k = open_kitchen()
-    remove_jobs(k.maria, [copy k.mixer, copy k.oven, copy k.mop])
+    remove_jobs(k.maria, [copy k.mixer, copy k.brush, copy k.mop])
     move_leaving(k.ann, k.ann, "22:30", "21:20")
-    starts(k.ann, k.dough)
+    starts(k.ann, k.scrape)
     wait_until("21:19")
     expect texts(k.ann.client.open_tab("/list"), ".job-status") == ["Ann is on it · until 9:20 PM"]
     expect texts(k.bo.client.open_tab("/"), ".stuck, .verdict") == ["Can go now", "Can go now"]
@@ -100,7 +100,7 @@ test "a started job is stuck from the minute that its person leaves, until they 
 
 test "the line counts the stuck claims, and not a free job that doesn't fit" with test_tabs {
   play(() => {
-    k = kitchen_with_oven_claimed()
+    k = kitchen_with_brush_claimed()
     move_leaving(k.bo, k.bo, "23:00", "22:30")
     tab = k.bo.client.open_tab("/")
     expect texts(tab, ".stuck, .unplaced .job-name") == ["Mop"]
@@ -140,7 +140,7 @@ test "a preview names the job that a stuck claim would lose, and the manager may
 
 test "a preview names a job that fits now, and that a freed claim would push out" with test_tabs {
   play(() => {
-    k = kitchen_with_oven_claimed()
+    k = kitchen_with_brush_claimed()
     wait_until("22:10")
     tab = k.maria.client.open_tab("/send-home/{k.bo.id}")
     tab.type("Or at", "22:35")

@@ -138,7 +138,7 @@ test "the totals and someone's own jobs follow their work" with test_tabs {
 test "a claimed job that stops fitting is shown to everyone" with test_tabs {
   play(() => {
     k = open_kitchen()
-    claims(k.ann, k.oven)
+    claims(k.ann, k.brush)
     move_leaving(k.ann, k.ann, "22:30", "22:00")
     for client in [copy k.ann.client, copy k.bo.client, copy k.maria.client] {
       expect texts(client.open_tab("/"), ".unplaced .job-name, .unplaced .job-status")
@@ -206,7 +206,7 @@ test "whoever is there, and whoever looks, both screens show just the jobs that 
   set_time_limit(2m)
   play(() => {
     k = open_kitchen()
-    starts(k.ann, k.dough)
+    starts(k.ann, k.scrape)
     arrange(k.ann, "22:30", each(Presence.all))
     arrange(k.bo, "23:00", each(Presence.all))
     for viewer in [copy k.ann, copy k.maria] {

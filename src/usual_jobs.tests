@@ -5,7 +5,7 @@ import ./crew
 import ./helpers {
   Kitchen, Person, add_job, add_to_crew, assigns, board_seen_by, claims, copied_next_evening,
   describe, gives_back, hire, job_with_id, move_leaving, open_kitchen, plan_seen_by,
-  schedule_seen_by, set_people, set_usual, starts, station_named, take_off_crew, texts, ticks,
+  schedule_seen_by, set_people, set_usual, starts, take_off_crew, texts, ticks,
 }
 import ./kitchen_clock { at }
 import ./main { play }
@@ -50,7 +50,7 @@ test "someone's usual job becomes their claim when they join, or are added" with
 test "usual jobs are tried in order of availability, and only on joining" {
   play(() => {
     (k, cy) = kitchen_with_cy()
-    for id in [copy k.mop, copy k.oven] { set_usual(k.maria, id, cy.id) }
+    for id in [copy k.mop, copy k.brush] { set_usual(k.maria, id, cy.id) }
     leaves = each("22:45", "22:40", "21:30")
     add_to_crew(cy, cy, leaves)
     expect crew_names(k) == ["Ann", "Bo", "Cy"]
@@ -70,7 +70,7 @@ test "usual jobs are tried in order of availability, and only on joining" {
 test "of two usual jobs that are available together, the longer is tried first" {
   play(() => {
     (k, cy) = kitchen_with_cy()
-    for id in [copy k.mixer, copy k.dough] { set_usual(k.maria, id, cy.id) }
+    for id in [copy k.mixer, copy k.scrape] { set_usual(k.maria, id, cy.id) }
     add_to_crew(cy, cy, "21:30")
     expect claimed(k) == ["Scrape dough table: Cy 21:00-21:20"]
     expect plan_seen_by(cy)[1] == "Wash mixer: Ann 21:00-21:15"
@@ -80,8 +80,8 @@ test "of two usual jobs that are available together, the longer is tried first" 
 test "a job that doesn't fit is passed over, and the older of two equal ones is tried first" {
   play(() => {
     (k, cy) = kitchen_with_cy()
-    sweep = add_job(k.maria, "Sweep", station_named(cy, "Dough table").id, 15)
-    for id in [sweep, copy k.mixer, copy k.dough] { set_usual(k.maria, id, cy.id) }
+    sweep = add_job(k.maria, "Sweep", k.dough_table, 15)
+    for id in [sweep, copy k.mixer, copy k.scrape] { set_usual(k.maria, id, cy.id) }
     add_to_crew(cy, cy, "21:15")
     expect claimed(k) == ["Wash mixer: Cy 21:00-21:15"]
   })
@@ -109,8 +109,8 @@ test "someone who is needed for cover joins without their usual job" with test_t
   play(() => {
     (k, cy) = kitchen_with_cy()
     people = each(2, 3)
-    set_people(k.maria, "Oven", people)
-    set_usual(k.maria, k.dough, cy.id)
+    set_people(k.maria, k.oven, people)
+    set_usual(k.maria, k.scrape, cy.id)
     add_to_crew(cy, cy, "21:45")
     expect crew_names(k) == ["Ann", "Bo", "Cy"]
     expect texts(cy.client.open_tab("/list"), ".headcount")[1] == "Takes {people} people to run"
@@ -126,11 +126,11 @@ test "someone who is needed for cover joins without their usual job" with test_t
 test "a usual job isn't claimed if that would push out someone else's claim" {
   play(() => {
     (k, cy) = kitchen_with_cy()
-    set_people(k.maria, "Oven", 1)
+    set_people(k.maria, k.oven, 1)
     move_leaving(k.ann, k.ann, "22:30", "21:20")
     claims(k.ann, k.mixer)
-    set_people(k.maria, "Oven", 2)
-    set_usual(k.maria, k.dough, cy.id)
+    set_people(k.maria, k.oven, 2)
+    set_usual(k.maria, k.scrape, cy.id)
 
     // Only one of the three can be spared. Cy's would go first, since it's the longer.
     add_to_crew(cy, cy, "21:20")
@@ -141,11 +141,11 @@ test "a usual job isn't claimed if that would push out someone else's claim" {
 test "a usual job that's claimed, started or done is left as it is, even by a manager" {
   play(() => {
     (k, cy) = kitchen_with_cy()
-    for id in [copy k.dough, copy k.mixer, copy k.oven] { set_usual(k.maria, id, cy.id) }
+    for id in [copy k.scrape, copy k.mixer, copy k.brush] { set_usual(k.maria, id, cy.id) }
     set_usual(k.maria, k.mop, k.maria.id)
-    starts(k.ann, k.dough)
+    starts(k.ann, k.scrape)
     ticks(k.bo, k.mixer)
-    claims(k.bo, k.oven)
+    claims(k.bo, k.brush)
     add_to_crew(if each(true, false) { cy } else { k.maria }, cy, "23:30")
     expect claimed(k) == ["Scrape dough table: Ann since 21:00", "Brush oven: Bo 22:00-22:25"]
     expect plan_seen_by(cy)[1] == "Wash mixer: done by Bo at 21:00"

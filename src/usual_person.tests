@@ -123,7 +123,7 @@ test "a past night doesn't show usual people" with test_tabs {
 test "a copy keeps each usual person, unless their account is disabled by then" with test_tabs {
   play(() => {
     (cy, k) = (hire("Cy", :crew), open_kitchen())
-    set_usual(k.maria, k.dough, k.ann.id)
+    set_usual(k.maria, k.scrape, k.ann.id)
     set_usual(k.maria, k.mop, cy.id)
     changes: List<Bool> = each([], [true], [true, false])
     for is_disabled in changes {

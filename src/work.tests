@@ -12,26 +12,26 @@ const anns = "Ann has claimed that job. Only a manager can reassign it."
 test "only a manager can reassign a job that someone else has claimed" {
   play(() => {
     k = open_kitchen()
-    claims(k.ann, k.dough)
-    expect claims(k.bo, k.dough) fails e and e.message == anns
-    expect starts(k.bo, k.dough) fails e and e.message == anns
-    expect ticks(k.bo, k.dough) fails e and e.message == anns
-    expect gives_back(k.bo, k.dough) fails e and e.message == anns
-    expect assigns(k.bo, k.dough, k.ann.id, k.bo.id) fails e and e.kind is :forbidden
+    claims(k.ann, k.scrape)
+    expect claims(k.bo, k.scrape) fails e and e.message == anns
+    expect starts(k.bo, k.scrape) fails e and e.message == anns
+    expect ticks(k.bo, k.scrape) fails e and e.message == anns
+    expect gives_back(k.bo, k.scrape) fails e and e.message == anns
+    expect assigns(k.bo, k.scrape, k.ann.id, k.bo.id) fails e and e.kind is :forbidden
 
-    assigns(k.maria, k.dough, k.ann.id, k.bo.id)
-    expect ticks(k.ann, k.dough) fails e and e.message.starts_with("Bo has claimed")
-    gives_back(k.bo, k.dough)
-    claims(k.ann, k.dough)
+    assigns(k.maria, k.scrape, k.ann.id, k.bo.id)
+    expect ticks(k.ann, k.scrape) fails e and e.message.starts_with("Bo has claimed")
+    gives_back(k.bo, k.scrape)
+    claims(k.ann, k.scrape)
   })
 }
 
 test "a manager whose screen is behind doesn't undo a claim" {
   play(() => {
     k = open_kitchen()
-    claims(k.ann, k.dough)
-    expect assigns(k.maria, k.dough, none, k.bo.id) fails e and e.code == "changed_elsewhere"
-    expect claims(k.maria, k.dough) fails e and e.message == anns
+    claims(k.ann, k.scrape)
+    expect assigns(k.maria, k.scrape, none, k.bo.id) fails e and e.code == "changed_elsewhere"
+    expect claims(k.maria, k.scrape) fails e and e.message == anns
   })
 }
 
@@ -40,7 +40,7 @@ test "of two people who claim a job at once, exactly one gets it" {
     k = open_kitchen()
     simulate(only: [], () => {
       rivals = [copy k.ann.client, copy k.bo.client]
-      replies = tasks.map_index(2, i => rivals[i].post_call(Server.work.claim_job(k.dough)))
+      replies = tasks.map_index(2, i => rivals[i].post_call(Server.work.claim_job(k.scrape)))
       expect replies.map(reply => reply.status()).sorted() == [200, 403]
     })
   })
@@ -49,10 +49,10 @@ test "of two people who claim a job at once, exactly one gets it" {
 test "a claim outlasts a crash" {
   play(() => {
     k = open_kitchen()
-    claims(k.ann, k.dough)
+    claims(k.ann, k.scrape)
     kill()
     scenarios.start([])
-    expect claims(k.bo, k.dough) fails e and e.message == anns
+    expect claims(k.bo, k.scrape) fails e and e.message == anns
   })
 }
 
@@ -67,7 +67,7 @@ test "nobody gets a job that they don't have time for, or that squeezes out one 
     // The oven fits by itself, from 10:00 to 10:25, but would push the mop to 10:45.
     move_leaving(k.ann, k.ann, "22:30", "22:40")
     claims(k.ann, k.mop)
-    expect claims(k.ann, k.oven) fails e
+    expect claims(k.ann, k.brush) fails e
       and e.message == "Ann has claimed “Mop”, which would stop fitting."
   })
 }
@@ -76,26 +76,27 @@ test "nobody starts a job that they can't finish, or that squeezes out one of th
   play(() => {
     k = open_kitchen()
     wait_until("21:50")
-    claims(k.ann, k.oven)
-    expect starts(k.ann, k.dough) fails e
+    claims(k.ann, k.brush)
+    expect starts(k.ann, k.scrape) fails e
       and e.message == "Ann has claimed “Brush oven”, which would stop fitting."
     starts(k.ann, k.mixer)  // It ends at 10:05, which just leaves time for the oven.
 
     wait_until("22:41")
-    expect starts(k.bo, k.dough) fails e and e.message.starts_with("Bo doesn't have time")
-    expect starts(k.maria, k.dough) fails e and e.message == "Enter a leaving time for Maria first."
+    expect starts(k.bo, k.scrape) fails e and e.message.starts_with("Bo doesn't have time")
+    expect starts(k.maria, k.scrape) fails e
+      and e.message == "Enter a leaving time for Maria first."
   })
 }
 
 test "asking for what's already so doesn't restart a job, or move its tick" {
   play(() => {
     k = open_kitchen()
-    starts(k.ann, k.dough)
+    starts(k.ann, k.scrape)
     ticks(k.bo, k.mixer)
     wait_until("21:10")
-    claims(k.ann, k.dough)
-    assigns(k.maria, k.dough, k.ann.id, k.ann.id)
-    ticks(k.ann, k.dough, is_done: false)
+    claims(k.ann, k.scrape)
+    assigns(k.maria, k.scrape, k.ann.id, k.ann.id)
+    ticks(k.ann, k.scrape, is_done: false)
     ticks(k.maria, k.mixer)
     expect plan_seen_by(k.ann)[..2]
       == ["Scrape dough table: Ann since 21:00", "Wash mixer: done by Bo at 21:00"]
@@ -105,21 +106,21 @@ test "asking for what's already so doesn't restart a job, or move its tick" {
 test "a screen that's behind can't undo a tick by giving the job back, or to someone else" {
   play(() => {
     k = open_kitchen()
-    claims(k.ann, k.dough)
-    ticks(k.ann, k.dough)
+    claims(k.ann, k.scrape)
+    ticks(k.ann, k.scrape)
     is_done = "That job has already been done."
-    expect gives_back(k.ann, k.dough) fails e and e.message == is_done
-    expect assigns(k.maria, k.dough, k.ann.id, k.bo.id) fails e and e.message == is_done
-    expect starts(k.ann, k.dough) fails e and e.message == is_done
+    expect gives_back(k.ann, k.scrape) fails e and e.message == is_done
+    expect assigns(k.maria, k.scrape, k.ann.id, k.bo.id) fails e and e.message == is_done
+    expect starts(k.ann, k.scrape) fails e and e.message == is_done
   })
 }
 
 test "a claim that has stopped fitting doesn't keep someone from another job" {
   play(() => {
     k = open_kitchen()
-    claims(k.ann, k.oven)
+    claims(k.ann, k.brush)
     move_leaving(k.ann, k.ann, "22:30", "22:00")
-    claims(k.ann, k.dough)
+    claims(k.ann, k.scrape)
   })
 }
 
@@ -128,10 +129,10 @@ test "a job can't be started or ticked off while its station is in use" {
     k = open_kitchen()
     too_soon = "“Brush oven” can't start until 10:00 PM."
     wait_until("21:59")
-    expect starts(k.ann, k.oven) fails e and e.message == too_soon
-    expect ticks(k.maria, k.oven) fails e and e.message == too_soon
+    expect starts(k.ann, k.brush) fails e and e.message == too_soon
+    expect ticks(k.maria, k.brush) fails e and e.message == too_soon
     wait_until("22:00")
-    starts(k.ann, k.oven)
+    starts(k.ann, k.brush)
     expect ticks(k.bo, k.mop) fails e and e.message == "“Mop” can't start until 10:15 PM."
   })
 }
@@ -139,9 +140,9 @@ test "a job can't be started or ticked off while its station is in use" {
 test "someone works on one job at a time" {
   play(() => {
     k = open_kitchen()
-    starts(k.ann, k.dough)
+    starts(k.ann, k.scrape)
     expect starts(k.ann, k.mixer) fails e and e.message.starts_with("Finish or give back")
-    ticks(k.ann, k.dough)
+    ticks(k.ann, k.scrape)
     starts(k.ann, k.mixer)
   })
 }
@@ -150,7 +151,7 @@ test "of two jobs that someone starts at once, exactly one starts" {
   play(() => {
     k = open_kitchen()
     simulate(only: [], () => {
-      ids = [copy k.dough, copy k.mixer]
+      ids = [copy k.scrape, copy k.mixer]
       replies = tasks.map_index(2, i => k.ann.client.post_call(Server.work.start(ids[i])))
       expect replies.map(reply => reply.status()).sorted() == [200, 400]
     })
@@ -160,22 +161,22 @@ test "of two jobs that someone starts at once, exactly one starts" {
 test "a tick is only undone by whoever did the job, or by a manager" {
   play(() => {
     k = open_kitchen()
-    ticks(k.ann, k.dough)
-    expect ticks(k.bo, k.dough, is_done: false) fails e
+    ticks(k.ann, k.scrape)
+    expect ticks(k.bo, k.scrape, is_done: false) fails e
       and e.message == "Ann has already done that job."
-    expect claims(k.ann, k.dough) fails e and e.message == "That job has already been done."
-    ticks(if each(true, false) { k.ann } else { k.maria }, k.dough, is_done: false)
-    claims(k.bo, k.dough)
+    expect claims(k.ann, k.scrape) fails e and e.message == "That job has already been done."
+    ticks(if each(true, false) { k.ann } else { k.maria }, k.scrape, is_done: false)
+    claims(k.bo, k.scrape)
   })
 }
 
 test "a claimed job is still its claimer's when its tick is undone" {
   play(() => {
     k = open_kitchen()
-    starts(k.ann, k.dough)
-    ticks(k.ann, k.dough)
-    ticks(k.maria, k.dough, is_done: false)
-    expect claims(k.bo, k.dough) fails e and e.message == anns
+    starts(k.ann, k.scrape)
+    ticks(k.ann, k.scrape)
+    ticks(k.maria, k.scrape, is_done: false)
+    expect claims(k.bo, k.scrape) fails e and e.message == anns
   })
 }
 
@@ -183,7 +184,7 @@ test "last night's jobs can't be touched" {
   play(() => {
     k = open_kitchen()
     wait_until("06:00")
-    expect ticks(k.maria, k.dough) fails e
+    expect ticks(k.maria, k.scrape) fails e
       and e.message == "Tonight's list hasn't been started yet."
   })
 }
