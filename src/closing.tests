@@ -1,5 +1,9 @@
+import random
 import time
+import ./drawn_nights
+import ./drawn_nights { DrawnNight, Name, busy_night, crowded_night, moment_at }
 import ./kitchen_clock { at }
+import ./plain_night { PlainNight, PlainSlot }
 import ./state { JobDetails, StationDetails }
 
 fn moment(clock: Str) -> Moment { time.Date { year: 2027, month: 3, day: 1 }.at(at(clock)) }
@@ -96,4 +100,62 @@ test "tonight's copy leaves out other nights, and has the crew in the order of t
 
   expect Closing.tonight(db, moment("21:00") + each(0h, 8h)).shifts.keys() == ["2", "3", "1"]
   expect Closing.tonight(db, moment("21:00") + 9h).shifts.keys() == ["4"]
+}
+
+// ## Against the plain model
+
+// The plan, in the plain model's terms.
+pub fn slots_of(closing: Closing) -> List<PlainSlot> {
+  eleven = minute_of(moment_at(0))
+  closing.plan().filter_map(placed => placed.slot.map(slot => PlainSlot {
+    job: placed.task.id.to_int() else never,
+    person: Name.from_name(slot.worker.id) else never,
+    start: slot.start - eleven,
+    end: slot.end - eleven,
+  }))
+}
+
+// How many are shown as missing in each minute from now.
+fn missing_of(closing: Closing) -> List<Int> {
+  stretches = cover.shortages(closing)
+  List.filled_by(100, ahead => stretches.sum(it => {
+    is_in = (it.start?.minute else closing.now) <= closing.now + ahead < it.end.minute
+    if is_in { it.missing } else { 0 }
+  }))
+}
+
+fn blamed_on_cover(closing: Closing) -> List<Int> {
+  plan = closing.plan()
+  plan
+    .filter(placed => placed.slot is none and closing.lacks_only_cover(plan, placed.task))
+    .map(placed => placed.task.id.to_int() else never)
+}
+
+fn expect_as_modeled(night: DrawnNight) {
+  (closing, model) = (night.closing(), PlainNight(night))
+  expect slots_of(closing) == model.plan()
+  expect blamed_on_cover(closing) == model.planned().but_for_cover
+  expect missing_of(closing)
+    == List.filled_by(100, ahead => model.lacking(drawn_nights.now + ahead))
+}
+
+test "on any night, the plan and the short minutes are as in the model" (night: DrawnNight) {
+  expect_as_modeled(night)
+}
+
+test "crowded nights are planned as in the model" {
+  var rng = random.new(1)
+  for _ in 0..500 { expect_as_modeled(crowded_night(edit rng)) }
+}
+
+test "busy nights are planned as in the model, and cover often decides" {
+  var rng = random.new(3), short = 0, unplaced = 0
+  for _ in 0..500 {
+    night = busy_night(edit rng)
+    expect_as_modeled(night)
+    if missing_of(night.closing()).sum() > 0 { short += 1 }
+    if not PlainNight(night).planned().but_for_cover.is_empty() { unplaced += 1 }
+  }
+
+  expect 100 <= short <= 400 and unplaced >= 100
 }

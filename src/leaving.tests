@@ -1,6 +1,10 @@
+import random
 import time
-import ./closing { closing_at, job_at, outline }
+import ./closing { closing_at, job_at, outline, slots_of }
+import ./drawn_nights
+import ./drawn_nights { DrawnNight, Stay, busy_night, crowded_night, moment_at }
 import ./kitchen_clock { KitchenClock, at, minute_of }
+import ./plain_night { PlainNight }
 import ./state { Progress, Station, StationDetails }
 
 fn verdicts(closing: Closing) -> List<Text> {
@@ -137,5 +141,55 @@ test "on any night, someone who can go takes no job with them" (
       some(slot) => expect slot.worker.id != "ann" or slot.end <= minute
       none => expect closing.unplaced().has(placed.task.id) and placed.task.holder != "ann"
     }
+  }
+}
+
+// ## Against the plain model
+
+fn verdict_of(closing: Closing, person_id: Str) -> Text {
+  match verdict(closing, closing.plan(), person_id) {
+    :gone => "gone"
+    :free_now => "now"
+    :free_at(time) => "at {time.clock}"
+    :needed => "needed"
+  }
+}
+
+// Compares each person's verdict, and what sending each home that many minutes from now would do.
+fn expect_as_modeled(night: DrawnNight, ahead: Int) {
+  (closing, model, minute) = (night.closing(), PlainNight(night), drawn_nights.now + ahead)
+  leaves = minute_of(moment_at(minute))
+  for person in drawn_nights.crew {
+    expect verdict_of(closing, person.name) == model.verdict(person)
+    expect is_needed_for_cover(closing, person.name, leaves)
+      == model.is_needed_for_cover(person, minute)
+    expect slots_of(without(closing, person.name, leaves)) == model.sent_home(person, minute).plan()
+    expect lost_if_freed(closing, person.name, leaves).sorted()
+      == model.freed().lost(person, minute).map(job => Text("{job}"))
+  }
+}
+
+test "on any night, who can go is as in the model" (night: DrawnNight, stays: Stay) {
+  expect_as_modeled(night, stays * 5)
+}
+
+test "on crowded nights, who can go is as in the model, and each kind of answer comes up often" {
+  var rng = random.new(1), answers = List<Text>()
+  for _ in 0..500 {
+    night = crowded_night(edit rng)
+    expect_as_modeled(night, rng.below(40))
+    answers.append(drawn_nights.crew.map(person => PlainNight(night).verdict(person)))
+  }
+
+  for kind in ["gone", "now", "at ", "needed"] {
+    expect answers.count(answer => answer.starts_with(kind)) >= 50
+  }
+}
+
+test "on busy nights, who can go is as in the model" {
+  var rng = random.new(3)
+  for _ in 0..500 {
+    night = busy_night(edit rng)
+    expect_as_modeled(night, rng.below(40))
   }
 }

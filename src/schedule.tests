@@ -1,8 +1,8 @@
 // Whether what an unplaced job's reason asks of the crew is true.
 import random
 import server/backend { fake_user }
-import ./plain_night
-import ./plain_night { DrawnNight, busy_night, crowded_night, moment_at }
+import ./drawn_nights
+import ./drawn_nights { DrawnNight, busy_night, crowded_night, moment_at }
 import ./state { Shift }
 
 // Whether the job would fit if some one person stayed until that minute.
@@ -17,7 +17,7 @@ fn fits_with_a_stay(tonight: Closing, job_id: Str, until: Minute) -> Bool {
 // For each reason that names a time to stay until, returns whether that's enough.
 fn expect_true_stays(night: DrawnNight) -> List<Bool> {
   db = night.saved()
-  tonight = Closing.tonight(db, moment_at(plain_night.now))
+  tonight = Closing.tonight(db, moment_at(drawn_nights.now))
   of(tonight, db, fake_user("ann")).jobs.filter_map(job => {
     :unplaced(reason) = job.status else return none
     if not reason.contains("stay until") { return none }

@@ -3,14 +3,14 @@ import tasks
 import server/backend { fake_user }
 import server/scenarios
 import ./board
+import ./drawn_nights
+import ./drawn_nights { busy_night, clock_at, crowded_night, moment_at }
 import ./helpers {
   add_to_crew, agreeing_to, claims, confirms, describe, move_leaving, open_kitchen, plan_seen_by,
   preview_of, remove_jobs, starts, wait_until,
 }
 import ./kitchen_clock { at }
 import ./main { play }
-import ./plain_night
-import ./plain_night { busy_night, clock_at, crowded_night, moment_at }
 
 with scenarios
 
@@ -120,7 +120,7 @@ test "a crash never saves the leaving time without freeing the claims" {
 // The claims say that the same rows are saved. Ties are broken by the rows' order, which they leave
 // out.
 test "on crowded nights, the board afterward is just the one that was previewed" {
-  (viewer, now) = (fake_user("ann"), moment_at(plain_night.now))
+  (viewer, now) = (fake_user("ann"), moment_at(drawn_nights.now))
   var rng = random.new(2), with_moves = 0
   is_busy = each(false, true)
   for _ in 0..300 {
@@ -128,7 +128,7 @@ test "on crowded nights, the board afterward is just the one that was previewed"
     var db = night.saved()
     before = Closing.tonight(db, now)
     asked = if rng.below(3) == 0 { none } else { some(clock_at(rng.below(60))) }
-    trial = try_out(before, plain_night.crew[rng.below(3)].name, asked) else continue
+    trial = try_out(before, drawn_nights.crew[rng.below(3)].name, asked) else continue
     previewed = schedule.of(trial.after, db, viewer)
     save(edit db, before.clock.date, trial.after)
     expect board.tonight(viewer, db, now)?.schedule == previewed

@@ -5,6 +5,8 @@ import test_tabs
 import server/backend { fake_user }
 import server/scenarios { wait }
 import ./closing { Closing }
+import ./drawn_nights
+import ./drawn_nights { DrawnNight, busy_night, crowded_night, moment_at }
 import ./helpers {
   Kitchen, Person, add_to_crew, claims, hire, move_leaving, open_kitchen, plan_seen_by, remove_jobs,
   schedule_seen_by, set_minutes, starts, texts, ticks, wait_until,
@@ -12,8 +14,6 @@ import ./helpers {
 import ./kitchen_clock { Minute, minute_of }
 import ./main { play }
 import ./nights
-import ./plain_night
-import ./plain_night { DrawnNight, busy_night, crowded_night, moment_at }
 import ./state { State }
 import ./work
 
@@ -157,7 +157,7 @@ fn places(tonight: Closing) -> List<Place> {
 // change save either, so here those are only claimed.
 fn saved_by_the_rules(night: DrawnNight) -> State {
   var db = night.saved(), busy = Set<Text>()
-  now = moment_at(plain_night.now)
+  now = moment_at(drawn_nights.now)
   db.stop_unavailable_jobs(db.clock(now).date, now)
   for key in db.jobs.all().keys() {
     person_id = db.jobs.get(key)?.started_by() else continue
@@ -200,8 +200,8 @@ fn start_due_jobs(edit db: State, now: Moment) -> Bool {
 // Returns how many ticks left some of the plan to compare.
 fn expect_steady(night: DrawnNight) -> Int {
   var db = saved_by_the_rules(night), compared = 0
-  _ = tick_off_due_jobs(edit db, moment_at(plain_night.now))
-  for minute in plain_night.now..120 {
+  _ = tick_off_due_jobs(edit db, moment_at(drawn_nights.now))
+  for minute in drawn_nights.now..120 {
     (earlier, now) = (moment_at(minute), moment_at(minute + 1))
     is_on_time = start_due_jobs(edit db, earlier)
     before = places(Closing.tonight(db, earlier))

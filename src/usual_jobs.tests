@@ -1,7 +1,10 @@
+import random
 import tasks
 import test_tabs
 import server/scenarios
 import ./crew
+import ./drawn_nights
+import ./drawn_nights { DrawnNight, Name, busy_night, moment_at }
 import ./helpers {
   Kitchen, Person, add_job, add_to_crew, assigns, board_seen_by, claims, copied_next_evening,
   describe, gives_back, hire, job_with_id, move_leaving, open_kitchen, plan_seen_by,
@@ -9,6 +12,8 @@ import ./helpers {
 }
 import ./kitchen_clock { at }
 import ./main { play }
+import ./plain_night
+import ./plain_night { Taking }
 import ./work
 
 with scenarios
@@ -182,4 +187,40 @@ test "if someone claims a job as its usual person joins, one has it, and the joi
         or (statuses == [200, 403] and holder == "Cy")
     })
   })
+}
+
+// ## Against the plain model
+
+// Compares all of the jobs' rows once this person, who has just joined, has had their turns.
+fn expect_joining_as_modeled(night: DrawnNight, person: Name) {
+  var expected = copy night, db = night.saved()
+  for (id, answer) in plain_night.joining(night, person) {
+    if answer is :accepted { expected.jobs[id].stage = :claimed(person) }
+  }
+
+  claim_for(edit db, moment_at(drawn_nights.now), person.name)
+  expect db.jobs.all().values() == expected.saved().jobs.all().values()
+}
+
+test "on any night, someone who joins gets the jobs that they do in the model" (night: DrawnNight) {
+  for person in drawn_nights.crew { expect_joining_as_modeled(night, person) }
+}
+
+test "on busy nights, joining is as in the model, and each kind of answer comes up often" {
+  var rng = random.new(5), answers = List<Taking>()
+  for _ in 0..1000 {
+    var night = busy_night(edit rng)
+    person = drawn_nights.crew[rng.below(3)]
+    for edit job in night.jobs {
+      job.usual = if rng.below(4) > 0 { person } else { Name.all[rng.below(4)] }
+      if job.stage is :claimed(by) | :started(by, _) and by == person { job.stage = :free }
+    }
+
+    expect_joining_as_modeled(night, person)
+    answers.append(plain_night.joining(night, person).map(((_, answer)) => answer))
+  }
+
+  expect answers.count(answer => answer is :accepted) >= 20
+  expect answers.count(answer => answer is :no_time(_)) >= 20
+  expect answers.count(answer => answer is :anothers_claim(..)) >= 20
 }
