@@ -84,6 +84,30 @@ pub fn kitchen_with_brush_claimed() -> Kitchen {
   k
 }
 
+// The same kitchen at 10:30. Ann has just left, and all that isn't done is her brushing.
+pub fn kitchen_that_ann_has_left() -> Kitchen {
+  k = kitchen_with_brush_claimed()
+  wait_until("22:15")
+  ticks(k.bo, k.mop)
+  wait_until("22:30")
+  k
+}
+
+// The same kitchen, with only the oven's two jobs left to do. It takes both of the crew to run.
+pub fn kitchen_with_only_the_oven_left() -> Kitchen {
+  k = kitchen_with_oven_taking(2)
+  for id in [copy k.scrape, copy k.mixer] { ticks(k.maria, id) }
+  k
+}
+
+// The same kitchen, where the mixer is done, and Ann runs the oven until Bo has scraped, at 9:20.
+pub fn kitchen_with_bo_scraping() -> Kitchen {
+  k = kitchen_with_oven_taking(1)
+  ticks(k.bo, k.mixer)
+  starts(k.bo, k.scrape)
+  k
+}
+
 // ## Setting up
 
 pub fn hire(name: Str, role: roles.Role) -> Person {
@@ -254,13 +278,16 @@ pub fn choose(tab: BrowserTab, menu: Str, item: Str) {
   tab.click(item)
 }
 
-// The lines above the cards.
-pub fn shortages_seen_by(viewer: Person) -> List<Text> {
+// What matches on their first screen, in a tab that's closed again.
+pub fn texts_seen_by(viewer: Person, selector: Str) -> List<Text> {
   tab = viewer.client.open_tab("/")
-  lines = texts(tab, ".shortages p")
+  found = texts(tab, selector)
   tab.close()
-  lines
+  found
 }
+
+// The lines above the cards.
+pub fn shortages_seen_by(viewer: Person) -> List<Text> { texts_seen_by(viewer, ".shortages p") }
 
 // Restarts the server, and returns the Closing list that Maria copies the next evening.
 pub fn copied_next_evening(k: Kitchen) -> BrowserTab {

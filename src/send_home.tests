@@ -1,3 +1,4 @@
+// Previewing and confirming, on the server. send_home_screen.tests has what the preview says.
 import random
 import tasks
 import server/backend { fake_user }
@@ -6,13 +7,16 @@ import ./board
 import ./drawn_nights
 import ./drawn_nights { busy_night, clock_at, crowded_night, moment_at }
 import ./helpers {
-  add_to_crew, agreeing_to, claims, confirms, describe, move_leaving, open_kitchen, plan_seen_by,
-  preview_of, remove_jobs, starts, wait_until,
+  add_to_crew, agreeing_to, claims, confirms, describe, kitchen_that_ann_has_left,
+  kitchen_with_bo_scraping, kitchen_with_only_the_oven_left, move_leaving, open_kitchen,
+  plan_seen_by, preview_of, remove_jobs, set_people, starts, wait_until,
 }
 import ./kitchen_clock { at }
 import ./main { play }
 
 with scenarios
+
+const has_changed = "The plan has changed since that preview. Check it again first."
 
 test "a preview saves nothing, and confirming it gives the plan that it showed" {
   play(() => {
@@ -51,8 +55,7 @@ test "a preview lasts while the minutes pass, but not once its outcome changes" 
     if each(true, false) { return confirms(k.maria, shown) }
 
     move_leaving(k.bo, k.bo, "23:00", "21:20")
-    expect confirms(k.maria, shown) fails e
-      and e.message == "The plan has changed since that preview. Check it again first."
+    expect confirms(k.maria, shown) fails e and e.message == has_changed
   })
 }
 
@@ -78,8 +81,39 @@ test "a preview doesn't outlast its person's claim becoming stuck, though the sa
     wait_until("22:05")
     shown = preview_of(k, k.ann)
     wait_until("22:06")
-    expect confirms(k.maria, shown) fails e
-      and e.message == "The plan has changed since that preview. Check it again first."
+    expect confirms(k.maria, shown) fails e and e.message == has_changed
+  })
+}
+
+test "a preview can't be confirmed once a stuck claim has come to need its person" {
+  play(() => {
+    k = kitchen_that_ann_has_left()
+    add_to_crew(k.maria, k.maria, "23:00")
+    shown = preview_of(k, k.bo)
+    move_leaving(k.maria, k.maria, "23:00", "22:40")
+    expect confirms(k.maria, shown) fails e and e.message == has_changed
+  })
+}
+
+test "a preview outlasts a passing minute, but not a change to its stretches" {
+  play(() => {
+    k = kitchen_with_only_the_oven_left()
+    shown = preview_of(k, k.ann)
+    wait_until("21:01")
+    if each(true, false) { return confirms(k.maria, shown) }
+
+    set_people(k.maria, k.oven, each(1, 3))
+    expect confirms(k.maria, shown) fails e and e.message == has_changed
+  })
+}
+
+test "a preview doesn't outlast a stretch that grows as a job runs over" {
+  play(() => {
+    k = kitchen_with_bo_scraping()
+    wait_until("21:25")
+    shown = preview_of(k, k.ann)
+    wait_until("21:26")
+    expect confirms(k.maria, shown) fails e and e.message == has_changed
   })
 }
 

@@ -2,8 +2,9 @@
 import test_tabs { css }
 import server/scenarios { wait }
 import ./helpers {
-  add_job, add_to_crew, claims, hire, move_leaving, open_kitchen, plan_seen_by, remove_jobs, starts,
-  texts, wait_until,
+  add_job, add_to_crew, claims, hire, kitchen_that_ann_has_left, kitchen_with_bo_scraping,
+  kitchen_with_brush_claimed, kitchen_with_only_the_oven_left, move_leaving, open_kitchen,
+  plan_seen_by, remove_jobs, set_people, starts, texts, texts_seen_by, wait_until,
 }
 import ./main { play }
 
@@ -157,5 +158,121 @@ test "on a phone, a reason wraps so that its time can be read" with test_tabs {
     one_line = tab.bounding_box(css(".lost small")).height
     tab.resize(390, 800)
     expect tab.bounding_box(css(".lost small")).height > 1.5 * one_line
+  })
+}
+
+// ## With a stuck claim
+
+test "a preview names the job that a stuck claim would lose, and the manager may still confirm"
+    with test_tabs {
+  play(() => {
+    k = kitchen_that_ann_has_left()
+    tab = k.maria.client.open_tab("/send-home/{k.bo.id}")
+    warning: List<Text> = [
+      "1 job would need Bo once the stuck claims were freed.",
+      "Brush oven It would fit, but not if they go this early.",
+    ]
+    expect texts(tab, ".answer p, .if-freed li") == warning
+    tab.type("Or at", "22:54")
+    expect texts(tab, ".answer p, .if-freed li") == warning
+    tab.type("Or at", "22:55")
+    expect texts(tab, ".answer p, .if-freed li") == ["Bo can be spared at 10:55 PM."]
+
+    tab.click("Now")
+    tab.click("Send Bo home now")
+    expect texts(tab, ".verdict") == ["Gone home", "Gone home"]
+    expect plan_seen_by(k.bo).has("Brush oven: Ann has it, but left at 10:30 PM.")
+  })
+}
+
+test "a preview names a job that fits now, and that a freed claim would push out" with test_tabs {
+  play(() => {
+    k = kitchen_with_brush_claimed()
+    wait_until("22:10")
+    tab = k.maria.client.open_tab("/send-home/{k.bo.id}")
+    tab.type("Or at", "22:35")
+    expect texts(tab, ".answer p, .if-freed li") == [
+      "1 job would need Bo once the stuck claims were freed.",
+      "Mop It would fit, but not if they go this early.",
+    ]
+
+    tab.click("Now")
+    expect texts(tab, ".answer p, .lost li") == [
+      "1 job would no longer fit.",
+      "Brush oven Ann has it, but leaves at 10:30 PM. Already doesn't fit",
+      "Mop Someone would have to stay until at least 10:35 PM. Stops fitting",
+      "Brush oven It would fit, but not if they go this early.",
+    ]
+  })
+}
+
+// ## With stations that need people
+
+test "a preview that loses no job shows the shortage, and may still be confirmed" with test_tabs {
+  play(() => {
+    k = kitchen_with_only_the_oven_left()
+    expect texts_seen_by(k.ann, ".verdict")[0] == "Can go at 10:00 PM"
+    tab = k.maria.client.open_tab("/send-home/{k.ann.id}")
+    expect texts(tab, ".answer p, .shortages p, .inherited li div, .lost p, .shortage") == [
+      "Ann is needed for cover.",
+      "The kitchen would be short by 1 from now to 10:00 PM.",
+      "Bo: Brush oven 10:00 PM to 10:25 PM · was Ann",
+      "Every job would still get done.",
+      "Short by 1",
+    ]
+
+    wait_until("21:01")
+    tab.click("Send Ann home now")
+    expect texts(tab, ".shortages p") == ["The kitchen is short by 1 from now to 10:00 PM."]
+  })
+}
+
+test "a preview tests cover from the very minute that it's for" with test_tabs {
+  play(() => {
+    k = kitchen_with_bo_scraping()
+    tab = k.maria.client.open_tab("/send-home/{k.ann.id}")
+    tab.type("Or at", "21:20")
+    expect texts(tab, ".answer p, .shortages p") == ["Ann can be spared at 9:20 PM."]
+    tab.type("Or at", "21:19")
+    expect texts(tab, ".answer p, .shortages p")
+      == ["Ann is needed for cover.", "The kitchen would be short by 1 from 9:19 PM to 9:20 PM."]
+  })
+}
+
+test "a preview outlasts a stretch that begins or ends while it's open" with test_tabs {
+  play(() => {
+    k = kitchen_with_only_the_oven_left()
+    wait_until("21:57")
+    tab = k.maria.client.open_tab("/send-home/{k.ann.id}?at=21:58")
+    expect texts(tab, ".shortages p")
+      == ["The kitchen would be short by 1 from 9:58 PM to 10:00 PM."]
+    wait_until(each("21:58", "21:59", "22:00"))
+    wait(45s)
+    tab.click("Send Ann home now")
+    expect texts(tab, ".leaves")[1].starts_with("Went home early")
+  })
+}
+
+test "if a stretch changes under a manager's finger, they have to press again" with test_tabs {
+  play(() => {
+    k = kitchen_with_only_the_oven_left()
+    tab = k.maria.client.open_tab("/send-home/{k.ann.id}")
+    set_people(k.maria, k.oven, 3)
+    wait(2s)
+    tab.click("Send Ann home now")
+    expect tab.has_text(css("body"), "has changed since")
+    tab.click("Send Ann home now")
+    expect texts(tab, ".shortages p") == ["The kitchen is short by 2 from now to 10:00 PM."]
+  })
+}
+
+test "a preview lists a stretch that isn't its person's doing, and still spares them"
+    with test_tabs {
+  play(() => {
+    k = kitchen_with_only_the_oven_left()
+    set_people(k.maria, k.oven, 3)
+    tab = k.maria.client.open_tab("/send-home/{k.ann.id}?at=22:00")
+    expect texts(tab, ".answer p, .shortages p")
+      == ["Ann can be spared at 10:00 PM.", "The kitchen would be short by 1 from now to 10:00 PM."]
   })
 }

@@ -1,25 +1,101 @@
-// Who can go while a claimed job doesn't fit. In these scenes Ann never starts on the oven.
+// What the cards say about who can go home. leaving.tests has the rule itself.
 import test_tabs
 import server/scenarios { wait }
 import ./helpers {
-  Kitchen, add_to_crew, choose, claims, confirms, kitchen_with_brush_claimed, move_leaving,
-  open_kitchen, plan_seen_by, preview_of, remove_jobs, starts, texts, ticks, wait_until,
+  Person, add_to_crew, choose, claims, close_early, hire, kitchen_that_ann_has_left,
+  kitchen_with_bo_scraping, kitchen_with_brush_claimed, kitchen_with_oven_taking, move_leaving,
+  open_kitchen, plan_seen_by, remove_jobs, schedule_seen_by, set_people, shortages_seen_by, starts,
+  texts, texts_seen_by, wait_until,
 }
 import ./main { play }
+import ./nights
 
 with scenarios
 
+// ## While stations need people
+
+const covering = "Needed for cover"
+
+fn cards_seen_by(viewer: Person) -> List<Text> { texts_seen_by(viewer, ".verdict, .covering") }
+
+test "with one to spare, no card mentions cover" with test_tabs {
+  play(() => {
+    k = kitchen_with_oven_taking(1)
+    expect cards_seen_by(k.ann) == ["Can go at 9:20 PM", "Can go at 10:45 PM"]
+    expect shortages_seen_by(k.ann).is_empty()
+    set_people(k.maria, k.oven, 0)
+    expect cards_seen_by(k.ann) == ["Can go now", "Can go at 10:45 PM"]
+  })
+}
+
+test "with none to spare, both are needed for cover until the oven closes" with test_tabs {
+  play(() => {
+    k = kitchen_with_oven_taking(2)
+    expect cards_seen_by(k.ann) == ["Can go at 10:20 PM", covering, "Needed to the end", covering]
+    expect shortages_seen_by(k.ann).is_empty()
+
+    close_early(k.maria, k.oven)
+    expect cards_seen_by(k.ann)[0] == "Can go now" and not cards_seen_by(k.ann).has(covering)
+  })
+}
+
+test "in a kitchen that's short, someone with no job is needed until they've left" with test_tabs {
+  play(() => {
+    k = kitchen_with_oven_taking(3)
+    move_leaving(k.ann, k.ann, "22:30", "21:30")
+    expect cards_seen_by(k.bo) == ["Needed to the end", covering, "Needed to the end", covering]
+    wait_until("21:30")
+    expect cards_seen_by(k.bo) == ["Needed to the end", covering, "Gone home"]
+  })
+}
+
+test "a station's closing is tried, and a shortage before it keeps nobody later" with test_tabs {
+  play(() => {
+    k = kitchen_with_oven_taking(1)
+    starts(k.ann, k.scrape)
+    claims(k.bo, k.mixer)
+    wait_until("21:05")
+    set_people(k.maria, k.oven, 2)
+    expect shortages_seen_by(k.bo) == ["The kitchen is short by 1 from now to 9:20 PM."]
+    expect cards_seen_by(k.bo) == ["Can go at 10:00 PM", covering, "Can go at 10:35 PM", covering]
+  })
+}
+
+test "someone who covers for a started job can go at the next quarter hour" with test_tabs {
+  play(() => {
+    k = kitchen_with_bo_scraping()
+    expect cards_seen_by(k.ann) == ["Can go at 9:30 PM", covering, "Can go at 10:35 PM"]
+  })
+}
+
+test "on the typical list, one of four cleans at a time, and nobody can go yet" with test_tabs {
+  play(() => {
+    maria = hire("Maria", :manager)
+    people = [hire("Ann", :crew), hire("Bo", :crew), hire("Cyrus", :crew), copy maria]
+    wait_until("21:10")
+    maria.client.send(Server.nights.start(:typical))
+    for i, leaves in ["22:30", "23:15", "23:00", "23:30"] { add_to_crew(maria, people[i], leaves) }
+
+    expect cards_seen_by(maria)
+      == ["Can go at 9:35 PM", "Can go at 10:15 PM", "Can go at 10:15 PM", "Can go at 10:30 PM"]
+    shown = schedule_seen_by(maria)
+    turns = shown.jobs.filter_map(job => if job.status is :planned(turn) {
+      some(copy turn)
+    } else {
+      none
+    })
+
+    expect turns.size == 13 and shown.shortages.is_empty()
+    for minute in shown.now.minute..shown.now.minute + 50 {
+      expect turns.count(turn => turn.start.minute <= minute < turn.end.minute) <= 1
+    }
+  })
+}
+
+// ## While a claim is stuck
+
 const stuck_line =
   "A claim is stuck: its job doesn't fit. These answers allow for a manager freeing it."
-
-// It's 10:30, the mopping is done, and Ann has just left.
-fn kitchen_that_ann_has_left() -> Kitchen {
-  k = kitchen_with_brush_claimed()
-  wait_until("22:15")
-  ticks(k.bo, k.mop)
-  wait_until("22:30")
-  k
-}
 
 test "the last cook stays for a job that's stuck with someone who has left" with test_tabs {
   play(() => {
@@ -113,59 +189,5 @@ test "the line counts the stuck claims, and not a free job that doesn't fit" wit
     expect texts(tab, ".stuck") == [
       "2 claims are stuck: their jobs don't fit. These answers allow for a manager freeing them.",
     ]
-  })
-}
-
-test "a preview names the job that a stuck claim would lose, and the manager may still confirm"
-    with test_tabs {
-  play(() => {
-    k = kitchen_that_ann_has_left()
-    tab = k.maria.client.open_tab("/send-home/{k.bo.id}")
-    warning: List<Text> = [
-      "1 job would need Bo once the stuck claims were freed.",
-      "Brush oven It would fit, but not if they go this early.",
-    ]
-    expect texts(tab, ".answer p, .if-freed li") == warning
-    tab.type("Or at", "22:54")
-    expect texts(tab, ".answer p, .if-freed li") == warning
-    tab.type("Or at", "22:55")
-    expect texts(tab, ".answer p, .if-freed li") == ["Bo can be spared at 10:55 PM."]
-
-    tab.click("Now")
-    tab.click("Send Bo home now")
-    expect texts(tab, ".verdict") == ["Gone home", "Gone home"]
-    expect plan_seen_by(k.bo).has("Brush oven: Ann has it, but left at 10:30 PM.")
-  })
-}
-
-test "a preview names a job that fits now, and that a freed claim would push out" with test_tabs {
-  play(() => {
-    k = kitchen_with_brush_claimed()
-    wait_until("22:10")
-    tab = k.maria.client.open_tab("/send-home/{k.bo.id}")
-    tab.type("Or at", "22:35")
-    expect texts(tab, ".answer p, .if-freed li") == [
-      "1 job would need Bo once the stuck claims were freed.",
-      "Mop It would fit, but not if they go this early.",
-    ]
-
-    tab.click("Now")
-    expect texts(tab, ".answer p, .lost li") == [
-      "1 job would no longer fit.",
-      "Brush oven Ann has it, but leaves at 10:30 PM. Already doesn't fit",
-      "Mop Someone would have to stay until at least 10:35 PM. Stops fitting",
-      "Brush oven It would fit, but not if they go this early.",
-    ]
-  })
-}
-
-test "a preview can't be confirmed once a stuck claim has come to need its person" {
-  play(() => {
-    k = kitchen_that_ann_has_left()
-    add_to_crew(k.maria, k.maria, "23:00")
-    shown = preview_of(k, k.bo)
-    move_leaving(k.maria, k.maria, "23:00", "22:40")
-    expect confirms(k.maria, shown) fails e
-      and e.message == "The plan has changed since that preview. Check it again first."
   })
 }
