@@ -1,7 +1,7 @@
 import server/scenarios
 import ./helpers {
-  board_seen_by, claims, close_early, gives_back, move_leaving, open_kitchen, plan_seen_by,
-  remove_jobs, schedule_seen_by, starts, take_off_crew, ticks, wait_until,
+  board_seen_by, claims, gives_back, move_leaving, open_kitchen, plan_seen_by, schedule_seen_by,
+  starts, ticks, wait_until,
 }
 import ./main { play }
 
@@ -31,29 +31,6 @@ test "the plan follows what people do" {
   })
 }
 
-test "a job that doesn't fit stays on the list, with the reason" {
-  play(() => {
-    k = open_kitchen()
-    claims(k.ann, k.scrape)
-    move_leaving(k.ann, k.ann, "22:30", "21:10")
-    move_leaving(k.bo, k.bo, "23:00", "22:40")
-    expect plan_seen_by(k.bo) == [
-      "Scrape dough table: Ann has it, but leaves at 9:10 PM.",
-      "Wash mixer: Bo 21:00-21:15",
-      "Brush oven: Bo 22:00-22:25",
-      "Mop: Everyone who stays late enough is busy.",
-    ]
-
-    wait_until("22:25")
-    expect plan_seen_by(k.bo) == [
-      "Scrape dough table: Ann has it, but left at 9:10 PM.",
-      "Wash mixer: Bo 22:25-22:40",
-      "Brush oven: Someone would have to stay until at least 10:50 PM.",
-      "Mop: Someone would have to stay until at least 10:45 PM.",
-    ]
-  })
-}
-
 test "someone who is on a job that they can't finish isn't counted on for another" {
   play(() => {
     k = open_kitchen()
@@ -69,17 +46,6 @@ test "someone who is on a job that they can't finish isn't counted on for anothe
   })
 }
 
-test "closing a station early brings its jobs forward, until it's reopened" {
-  play(() => {
-    k = open_kitchen()
-    wait_until("21:30")
-    close_early(k.maria, k.oven)
-    expect plan_seen_by(k.maria).has("Brush oven: Bo 21:45-22:10")
-    close_early(k.maria, k.oven, is_closed: false)
-    expect plan_seen_by(k.maria).has("Brush oven: Bo 22:00-22:25")
-  })
-}
-
 test "a job becomes available in the minute that its station closes" {
   play(() => {
     k = open_kitchen()
@@ -88,21 +54,5 @@ test "a job becomes available in the minute that its station closes" {
       jobs = schedule_seen_by(k.ann).jobs
       expect jobs.count(job => job.is_available) == available
     }
-  })
-}
-
-test "the time that someone would have to stay until is only the least that could do" {
-  play(() => {
-    k = open_kitchen()
-    remove_jobs(k.maria, [copy k.scrape, copy k.mixer])
-    take_off_crew(k.bo, k.bo, "23:00")
-    expect plan_seen_by(k.ann)[1] == "Mop: Someone would have to stay until at least 10:35 PM."
-    expect claims(k.ann, k.mop) fails e
-      and e.message == "Ann doesn't have time for that before leaving at 10:30 PM."
-
-    move_leaving(k.ann, k.ann, "22:30", "22:35")
-    expect plan_seen_by(k.ann)[1] == "Mop: Everyone who stays late enough is busy."
-    move_leaving(k.ann, k.ann, "22:35", "22:45")
-    expect plan_seen_by(k.ann)[1] == "Mop: Ann 22:25-22:45"
   })
 }

@@ -108,6 +108,16 @@ pub fn kitchen_with_bo_scraping() -> Kitchen {
   k
 }
 
+pub fn oven_details() -> StationDetails { StationDetails { name: "Oven", closes: at("22:00") } }
+
+// A list that has only an oven. Returns the manager, and a job that they could add.
+pub fn list_with_an_oven() -> (TestClient, JobDetails) {
+  manager = signed_in("admin")
+  manager.send(Server.nights.start(:blank))
+  station_id = manager.send(Server.stations.add(oven_details()))
+  (manager, JobDetails { name: "Scrape", station_id, minutes: 20 })
+}
+
 // ## Setting up
 
 pub fn hire(name: Str, role: roles.Role) -> Person {

@@ -1,10 +1,9 @@
 import test_tabs { css }
 import server/backend { fake_user }
-import server/scenarios { kill, start }
-import ./account
+import server/scenarios
 import ./helpers {
-  Kitchen, add_job, add_station, claims, confirms, kitchen_with_brush_claimed, open_kitchen,
-  plan_seen_by, preview_of, texts, ticks, wait_until,
+  Kitchen, add_job, add_station, claims, confirms, open_kitchen, preview_of, texts, ticks,
+  wait_until,
 }
 import ./kitchen_clock { at }
 import ./main { play }
@@ -76,38 +75,6 @@ test "a night that's over keeps its times, whatever the time zone becomes" {
     maria.send(Server.nights.set_zone("Europe/Helsinki"))
     expect ticks_on(k, 1) == [at("21:00")] and ticks_on(k, 2) == [at("13:00")]
   })
-}
-
-test "a night that's over keeps the names that people had when it ended" with test_tabs {
-  play(() => {
-    k = kitchen_with_brush_claimed()
-    wait_until("22:15")
-    ticks(k.ann, k.mop)
-    wait_until("22:20")
-    _ = k.ann.client.send(Server.account.rename(calls.Edit.of("Ann", "Annie")))
-    expect plan_seen_by(k.bo).has("Mop: done by Annie at 22:15")
-
-    for (clock, from, to) in [("15:00", "Annie", "Bo"), ("14:59", "Bo", "Nan")] {
-      wait_until(clock)
-      _ = k.ann.client.send(Server.account.rename(calls.Edit.of(Text(from), Text(to))))
-      expect_annie_on_first_night(k)
-    }
-
-    kill()
-    start([])
-    expect_annie_on_first_night(k)
-  })
-}
-
-fn expect_annie_on_first_night(k: Kitchen) {
-  tab = k.bo.client.open_tab("/nights/2027-03-01")
-  expect texts(tab, ".past-crew li div")
-    == ["Annie Until 10:30 PM · 1 job", "Bo Until 11:00 PM · 0 jobs"]
-
-  jobs = texts(tab, ".past-jobs li")
-  expect jobs.has("Brush oven Oven Claimed by Annie, not done")
-    and jobs.has("Mop Oven Annie · 10:15 PM")
-  tab.close()
 }
 
 test "the latest 366 nights are listed, and an older one still opens" {

@@ -48,17 +48,6 @@ test "the list shows how many people each station takes, even once it has closed
   })
 }
 
-test "someone who is needed for cover is told why they can't start" with test_tabs {
-  play(() => {
-    tab = kitchen_with_oven_taking(2).ann.client.open_tab("/list")
-    tab.click("Start Scrape dough table")
-    expect tab.is_visible(
-      "“Scrape dough table” can't start now, since the kitchen would be short of cover."
-    )
-    expect texts(tab, ".job-status")[0] == "Planned for Ann · 10:00 PM"
-  })
-}
-
 test "the list keeps up with the clock by itself" with test_tabs {
   play(() => {
     k = open_kitchen()

@@ -1,11 +1,14 @@
-// Plays drawn series of nights and new names, and compares every past night with a plain record.
+// A night that's over keeps the names that people had when it ended.
 import calls { Edit }
-import time
+import test_tabs
 import time { Date }
-import server/scenarios { wait }
+import server/scenarios { kill, start, wait }
 import ./account
 import ./crew
-import ./helpers { Person, add_job, add_station, assigns, hire, ticks, wait_until }
+import ./helpers {
+  Kitchen, Person, add_job, add_station, assigns, hire, kitchen_with_brush_claimed, plan_seen_by,
+  texts, ticks, wait_until,
+}
 import ./history
 import ./kitchen_clock { at }
 import ./main { play }
@@ -13,6 +16,55 @@ import ./nights
 import ./people
 
 with scenarios
+
+test "a night that's over keeps the names that people had when it ended" with test_tabs {
+  play(() => {
+    k = kitchen_with_brush_claimed()
+    wait_until("22:15")
+    ticks(k.ann, k.mop)
+    wait_until("22:20")
+    rename(k.ann, "Ann", "Annie")
+    expect plan_seen_by(k.bo).has("Mop: done by Annie at 22:15")
+
+    for (clock, from, to) in [("15:00", "Annie", "Bo"), ("14:59", "Bo", "Nan")] {
+      wait_until(clock)
+      rename(k.ann, from, to)
+      expect_annie_on_first_night(k)
+    }
+
+    kill()
+    start([])
+    expect_annie_on_first_night(k)
+  })
+}
+
+fn expect_annie_on_first_night(k: Kitchen) {
+  tab = k.bo.client.open_tab("/nights/2027-03-01")
+  expect texts(tab, ".past-crew li div")
+    == ["Annie Until 10:30 PM · 1 job", "Bo Until 11:00 PM · 0 jobs"]
+
+  jobs = texts(tab, ".past-jobs li")
+  expect jobs.has("Brush oven Oven Claimed by Annie, not done")
+    and jobs.has("Mop Oven Annie · 10:15 PM")
+  tab.close()
+}
+
+test "a name that's chosen before the first list is on it, even if its zone is a night behind" {
+  play(() => {
+    maria = hire("Maria", :manager)
+    rename(maria, "Maria", "Mia")
+    maria.client.send(Server.nights.start(:blank, "America/Los_Angeles"))
+    wait_until("15:00")
+    first = Date { year: 2027, month: 2, day: 28 }
+    expect maria.client.send(Server.history.night(first)).started_by == "Mia"
+  })
+}
+
+fn rename(person: Person, from: Text, to: Text) {
+  _ = person.client.send(Server.account.rename(Edit.of(from, to)))
+}
+
+// ## Drawn series of nights and new names, against a plain record
 
 // Cy never accepts his invitation, so he's renamed by being invited again.
 type Who = maria | ann | cy
@@ -52,22 +104,7 @@ test "however people are renamed, each past night has the names that it ended wi
   })
 }
 
-test "a name that's chosen before the first list is on it, even if its zone is a night behind" {
-  play(() => {
-    maria = hire("Maria", :manager)
-    rename(maria, "Maria", "Mia")
-    maria.client.send(Server.nights.start(:blank, "America/Los_Angeles"))
-    wait_until("15:00")
-    first = Date { year: 2027, month: 2, day: 28 }
-    expect maria.client.send(Server.history.night(first)).started_by == "Mia"
-  })
-}
-
 fn tonight() -> Date { time.date(Clock.now() - 6h) }
-
-fn rename(person: Person, from: Text, to: Text) {
-  _ = person.client.send(Server.account.rename(Edit.of(from, to)))
-}
 
 fn invite_cy(manager: Person, name: Text) {
   manager.client.send(Server.people.invite(name, "cy@example.com", :crew))

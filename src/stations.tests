@@ -1,14 +1,69 @@
-// How many people each station takes to run.
 import test_tabs
 import server/scenarios { kill }
+import ./account { signed_in }
 import ./helpers {
-  Person, choose, close_early, hire, open_kitchen, schedule_seen_by, set_people, station_with_id,
-  wait_until,
+  Person, choose, close_early, hire, list_with_an_oven, open_kitchen, oven_details, plan_seen_by,
+  schedule_seen_by, set_people, station_with_id, wait_until,
 }
+import ./jobs
+import ./kitchen_clock { at }
 import ./main { play }
 import ./nights
 
 with scenarios
+
+test "a station needs a list, and a name of its own" {
+  play(() => {
+    expect signed_in("admin").send(Server.stations.add(oven_details())) fails e
+      and e.message == "Tonight's list hasn't been started yet."
+    (manager, _) = list_with_an_oven()
+    expect manager.send(Server.stations.add(StationDetails {
+      ..oven_details(),
+      name: "oven ",
+    })) fails e and e.message == "There's already a station with that name."
+  })
+}
+
+test "a station can't be renamed as another, or removed from a screen that's behind" {
+  play(() => {
+    (manager, _) = list_with_an_oven()
+    sink = StationDetails { ..oven_details(), name: "Sink" }
+    id = manager.send(Server.stations.add(sink))
+    expect manager.send(Server.stations.update(id, Edit.of(sink, oven_details()))) fails e
+      and e.message == "There's already a station with that name."
+
+    later = StationDetails { ..sink, closes: at("23:00") }
+    _ = manager.send(Server.stations.update(id, Edit.of(sink, later)))
+    expect manager.send(Server.stations.remove(id, Seen.of(sink))) fails e
+      and e.code == "changed_elsewhere"
+  })
+}
+
+test "a station is only removed once it has no jobs, and then can't be given one" {
+  play(() => {
+    (manager, scrape) = list_with_an_oven()
+    id = manager.send(Server.jobs.add(scrape))
+    removal = Server.stations.remove(scrape.station_id, Seen.of(oven_details()))
+    expect manager.send(removal) fails e and e.message.contains("still has jobs")
+    manager.send(Server.jobs.remove(id, Seen.of(scrape)))
+    manager.send(removal)
+    expect manager.send(Server.jobs.add(scrape)) fails e
+      and e.message == "That station isn't on tonight's list."
+  })
+}
+
+test "closing a station early brings its jobs forward, until it's reopened" {
+  play(() => {
+    k = open_kitchen()
+    wait_until("21:30")
+    close_early(k.maria, k.oven)
+    expect plan_seen_by(k.maria).has("Brush oven: Bo 21:45-22:10")
+    close_early(k.maria, k.oven, is_closed: false)
+    expect plan_seen_by(k.maria).has("Brush oven: Bo 22:00-22:25")
+  })
+}
+
+// ## How many people each takes to run
 
 fn numbers(viewer: Person) -> List<Text> {
   schedule_seen_by(viewer).stations.map(it => "{it.details.name} {it.details.people}")

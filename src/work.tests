@@ -1,7 +1,8 @@
+// Who may claim, start and tick off a job, and when. fitting.tests has whether they've time for it.
 import tasks
 import server/scenarios { kill }
 import ./helpers {
-  assigns, claims, gives_back, move_leaving, open_kitchen, plan_seen_by, starts, ticks, wait_until,
+  assigns, claims, gives_back, open_kitchen, plan_seen_by, starts, ticks, wait_until,
 }
 import ./main { play }
 
@@ -56,38 +57,6 @@ test "a claim outlasts a crash" {
   })
 }
 
-test "nobody gets a job that they don't have time for, or that squeezes out one of theirs" {
-  play(() => {
-    k = open_kitchen()
-    no_time = "Ann doesn't have time for that before leaving at 10:30 PM."
-    expect claims(k.ann, k.mop) fails e and e.message == no_time
-    expect assigns(k.maria, k.mop, none, k.ann.id) fails e and e.message == no_time
-    expect claims(k.maria, k.mop) fails e and e.message == "Enter a leaving time for Maria first."
-
-    // The oven fits by itself, from 10:00 to 10:25, but would push the mop to 10:45.
-    move_leaving(k.ann, k.ann, "22:30", "22:40")
-    claims(k.ann, k.mop)
-    expect claims(k.ann, k.brush) fails e
-      and e.message == "Ann has claimed “Mop”, which would stop fitting."
-  })
-}
-
-test "nobody starts a job that they can't finish, or that squeezes out one of theirs" {
-  play(() => {
-    k = open_kitchen()
-    wait_until("21:50")
-    claims(k.ann, k.brush)
-    expect starts(k.ann, k.scrape) fails e
-      and e.message == "Ann has claimed “Brush oven”, which would stop fitting."
-    starts(k.ann, k.mixer)  // It ends at 10:05, which just leaves time for the oven.
-
-    wait_until("22:41")
-    expect starts(k.bo, k.scrape) fails e and e.message.starts_with("Bo doesn't have time")
-    expect starts(k.maria, k.scrape) fails e
-      and e.message == "Enter a leaving time for Maria first."
-  })
-}
-
 test "asking for what's already so doesn't restart a job, or move its tick" {
   play(() => {
     k = open_kitchen()
@@ -112,15 +81,6 @@ test "a screen that's behind can't undo a tick by giving the job back, or to som
     expect gives_back(k.ann, k.scrape) fails e and e.message == is_done
     expect assigns(k.maria, k.scrape, k.ann.id, k.bo.id) fails e and e.message == is_done
     expect starts(k.ann, k.scrape) fails e and e.message == is_done
-  })
-}
-
-test "a claim that has stopped fitting doesn't keep someone from another job" {
-  play(() => {
-    k = open_kitchen()
-    claims(k.ann, k.brush)
-    move_leaving(k.ann, k.ann, "22:30", "22:00")
-    claims(k.ann, k.scrape)
   })
 }
 
