@@ -25,7 +25,6 @@
 .sign-in-again[open] { display: grid; gap: 1rem }
 .sign-in-again > .row { order: -1 }
 .sign-in-again::backdrop { background: var(--background) }
-fieldset[name=code] { display: contents }
 
 .not-started { width: 100%; max-width: 30rem; margin: 6vh auto 0 }
 .not-started > svg { width: 2.5rem; height: 2.5rem; color: var(--tomato) }

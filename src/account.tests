@@ -1,53 +1,24 @@
-// Scenes get their users from `joined`, `signed_in` and `join_by_form`, and from people.tests.
+// Scenes get their users from `signed_in`, and from `invited` in people.tests.
+//
+// `Server.FILE.NAME(…)` makes the call that the page would. A client's `send` sends it and returns
+// the result, or fails as it would on the page. `post_call` returns the whole reply.
 import test_tabs { BrowserTab, css, open_tab }
-import server/scenarios {
-  Checkpoint, Reply, TestClient, anonymous, as_user, becomes_true, checkpoint, last_as_reply,
-}
+import server/scenarios { Checkpoint, TestClient, anonymous, as_user, becomes_true, last_as_reply }
 import ./main { play }
 import ./people { invited }
 
-// `Server.FILE.NAME(…)` makes the call that the page would. A client's `send` sends it and returns
-// the result, or fails as it would on the page. `post_call` returns the whole reply.
-pub fn joined(name: Str) -> TestClient {
-  if not anyone_may_join { return invited(name).0 }
-  since = checkpoint()
-  _ = post_join(name, none)
-  as_user(name).with_login(post_join(name, mailed_code(name, since)))
-}
-
-fn post_join(name: Str, code: Text?) -> Reply {
-  anonymous().post_call(Server.account.join(name, "{name}@example.com", "a-password", code))
-}
-
-// Returns the code in the newest mail to them, which starts with that or with a link that ends in
-// it.
+// Returns the code in the newest mail to them, which starts with a link that ends in it.
 pub fn mailed_code(name: Str, since: Checkpoint) -> Text {
   to_them: Text = "MAIL {name.lower_ascii()}@example.com"
   expect becomes_true(20s, () => not since.outgoing_calls(to_them).is_empty())
   line = copy last_as_reply(since.outgoing_calls(to_them)).body.lines()[0]
-  Text(line.cut('#').1 else line)
+  Text(line.cut('#').1 else panic("it has no link"))
 }
 
 // The settings in `play` add an admin, who is `signed_in("admin")`.
 pub fn signed_in(name: Str) -> TestClient {
   signing_in = Server.account.sign_in("{name}@example.com", "a-password")
   as_user(name).with_login(anonymous().post_call(signing_in))
-}
-
-pub fn join_by_form(tab: BrowserTab, name: Str) {
-  if not anyone_may_join {
-    _ = invited(name)
-    return sign_in_by_form(tab, name, "a-password")
-  }
-
-  tab.click("Create an account")
-  tab.type("Email", "{name}@example.com")
-  tab.type("Name", name)
-  tab.type("Password", "a-password")
-  since = checkpoint()
-  tab.click("Join")
-  tab.type("Code", mailed_code(name, since))
-  tab.click("Join")
 }
 
 pub fn sign_in_by_form(tab: BrowserTab, name: Str, password: Str) {
@@ -58,7 +29,7 @@ pub fn sign_in_by_form(tab: BrowserTab, name: Str, password: Str) {
 
 test "signing in takes the right password, which its owner can change" with scenarios, test_tabs {
   play(() => {
-    (_, tab) = (joined("ann"), open_tab("/"))
+    (_, tab) = (invited("ann"), open_tab("/"))
     sign_in_by_form(tab, "ann", "a-wrong-one")
     expect tab.is_visible("Those details don't match an account.")
     sign_in_by_form(tab, "ann", "a-password")
@@ -70,17 +41,6 @@ test "signing in takes the right password, which its owner can change" with scen
   })
 }
 
-test "nobody joins without the code that was mailed to their address" with scenarios {
-  play(() => {
-    since = checkpoint()
-    _ = post_join("ann", none)
-    code = if anyone_may_join { mailed_code("ann", since) } else { "" }
-    refusal = if anyone_may_join { "That code is wrong" } else { "You need an invitation" }
-    expect post_join("bo", code).contains(refusal)
-    expect anonymous().send(Server.account.sign_in("bo@example.com", "a-password")) fails _
-  })
-}
-
 test "a visitor can only sign in, and a request for an account is refused"
     with scenarios, test_tabs {
   play(() => {
@@ -88,9 +48,11 @@ test "a visitor can only sign in, and a request for an account is refused"
     expect tab.texts(css("button, a")) == ["Sign in", "Forgot your password?"]
     expect tab.is_visible("New here? Ask your manager to invite you.")
 
-    request = `{"name":"Bo","email":"bo@example.com","password":"a-password"}`
+    code = each("", `,"code":""`, `,"code":"k7qm-2x9d-ht4b"`)
+    request = `{"name":"Bo","email":"bo@example.com","password":"a-password"` + code + "}"
     reply = anonymous().post("/_calls/account/join", request)
     expect reply.status() == 403 and reply.contains("You need an invitation to join.")
+    expect anonymous().send(Server.account.sign_in("bo@example.com", "a-password")) fails _
   })
 }
 

@@ -36,7 +36,6 @@ pub fn add(edit router: backend.Router) {
   stations.add_routes(edit router)
   work.add_routes(edit router)
   backend.add_sign_out(edit router, database)
-  router.background(() => account_mail.send_codes(database))
   router.background(() => account_mail.send_links(database))
 }
 
