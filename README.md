@@ -1,65 +1,73 @@
 # Who Can Go Home
 
-A pizza kitchen's closing list that shows who can leave early. A manager enters the stations, when each closes, how many people it takes to run, and its jobs. The crew say when they leave, claim jobs and tick them off, and the app places the rest with whoever can finish them first, while keeping enough people on the stations that are still in use. A job can have a usual person, who claims it by joining the crew. Before sending someone home, the manager sees who would inherit their jobs, what wouldn't fit, and when the kitchen would be short. NOTES.md has the rules, and any question that's open.
+This is a closing list for a pizza kitchen. It shares out the night's cleaning among the people who are working, and shows who can leave early. Before sending someone home, a manager can see who would take over their jobs, and what would be left undone.
 
-    ADMIN_EMAIL=you@example.com ADMIN_PASSWORD=a-long-password stet run --watch
+## How it works
+- A **station** is a part of the kitchen, such as the oven. It's in use until its closing time, and takes some number of people to run until then.
+- A **job** is a piece of cleaning at a station, which takes a set number of minutes. It's **available** once its station has closed, and once its own "not before" time has come, if it has one.
+- A **manager** starts each night's list of stations and jobs. An **owner** is a manager who can also give out roles.
+- The **crew** are the people who are working tonight. Someone **joins** the crew by entering the time that they leave, or a manager enters it for them.
+- The **plan** says who will do each job, and when. The app takes the jobs in the order that they become available, and gives each to whoever can finish it first. A job that the plan finds no time for **doesn't fit**, and stays on the screen as **unplaced**.
+- Someone can **claim** a job, which keeps it for them. They start it, which puts it **under way**, and tick it off when it's done. A claim is **stuck** when its job is unfinished and doesn't fit, as when its person has left. Giving the job back to the plan **frees** the claim.
+- A job can have a **usual person**, who claims it just by joining the crew.
+- **Cover** is the people who are there and aren't on a job, and so can run the stations. The kitchen is **short** in any minute in which there are too few of them, even if no more jobs are started.
+- Each of the crew has a **card**, which says when they **can go**: when they could leave without costing a job or leaving the kitchen short.
+- A **preview** shows a manager what sending someone home would do. Whoever would take over one of that person's jobs **inherits** it.
 
-Open http://127.0.0.1:8081, sign in as that owner, and start tonight's list. Invite the crew under People. `stet run` prints their invitations in place of mailing them. It needs Node 22.15 or later, and one test script needs Python 3.
+NOTES.md has the exact rules, and any question that's open.
+
+## Try it
+You need Stet, and Node 22.15 or later. This command starts the server with an empty kitchen, in a temporary folder.
+
+    DATA=$(mktemp -d) ADMIN_EMAIL=you@example.com ADMIN_PASSWORD=a-long-password stet run --watch
+
+1. Open http://127.0.0.1:8081, and sign in with that address and password. You're now an owner, whose name is Owner.
+2. Pick a time zone in which the evening is still to come, so that you see the same times as below. Run `date -u +%H`. If it prints a number from 06 to 17, set "The kitchen's time zone" to UTC, and otherwise set it to Pacific/Auckland. That leaves you over an hour for the rest.
+3. Leave "Begin with" at "A typical pizza kitchen's list", and press **Start tonight's list**. The screen says "13 jobs don't fit", since there's no crew yet.
+4. Under **People**, invite Ann, Bo and Cy as crew, at ann@example.com, bo@example.com and cy@example.com. The server prints their invitations in place of mailing them, and they needn't accept for this example.
+5. Go back to **Tonight**, and use **Add someone** to add each of these four. Once they're all there, their cards say when they can go.
+
+   | Who | Leaves at | Their card says |
+   |-|-|-|
+   | Ann | 10:30 PM | Can go at 8:55 PM |
+   | Bo | 11:00 PM | Can go at 9:45 PM |
+   | Cy | 11:15 PM | Can go at 9:45 PM |
+   | Owner | 11:30 PM | Can go at 9:50 PM |
+
+6. On Bo's card, press **Send home early…**, and enter 9:30 PM beside "Or at". The preview says "1 job would no longer fit.", and lists "Mop the kitchen" under "What wouldn't fit".
+7. Change that time to 10:00 PM. The preview now says "Bo can be spared at 10:00 PM." and "Every job would still get done." It lists these two under "Who inherits their jobs", and then four other jobs that would move.
+
+       Owner: Cover and chill toppings  10:00 PM to 10:20 PM · was Bo
+       Cy: Run the last dishes          10:30 PM to 10:55 PM · was Bo
+
+8. Press **Send Bo home at 10:00 PM**. You're told "Bo can go home at 10:00 PM.", and his card says "Going home early, at 10:00 PM".
+
+Press Ctrl-C to stop the server. For a kitchen that you want to keep, leave out `DATA=…`, so that it's saved in data/, and pick your own time zone.
+
+## Limits of the plan
+- The plan places one job at a time, and never goes back. Sharing the jobs out differently might fit more of them.
+- "Can go" doesn't mean that every job will be done, since a job that doesn't fit anyway, even with the stuck claims freed, keeps nobody. A card also tries only certain times, so someone might be spared sooner than it says.
+- Finishing a job on time moves no other, but starting one can, even at the minute that the plan says. A job that's under way is placed first, so a tie between two people can then fall the other way, and another job can stop fitting.
+- In "Someone would have to stay until at least 10:35 PM", the time is the soonest that the job could end. It doesn't allow for other jobs or for cover, so staying until then may not be enough.
+- Claims are placed in a fixed order, so a claim can be refused although another order would fit them all. That can happen even to a job that the plan has the person doing. The refusal names the claim that would stop fitting.
+- Someone's joining the crew can make a job stop fitting, in two ways. Their usual job becomes a claim even if it takes time that an unclaimed job needed. And one more person means more cover, which moves the plan: one claimed job may move earlier and use up the cover that another had, so that the other is pushed too late to fit.
+
+## What's proved, and what's only tested
+A rule that's proved holds for every night and every request, while one that's tested has only been tried on examples. These commands check both kinds, and the second needs Python 3.
 
     stet prove --thorough
     stet test --thorough --scripts
 
-## Limits of the plan
-- Finishing a job on time moves no other, but starting one can, even at the minute that the plan says. A job that's under way is placed first, so a tie can then fall the other way, and another job can stop fitting.
-- In "Someone would have to stay until at least 10:35 PM", the time is the soonest that the job could end. It doesn't allow for other jobs or for cover, so staying until then may not be enough.
-- Claims are placed in a fixed order, so a claim can be refused although another order would fit them all. That can happen even to a job that the plan has the person doing. The refusal names the claim that would stop fitting.
-
-## What's proved
-Of tonight's plan, as the server sends it (src/board.stet, src/schedule.stet, src/closing.stet, src/cover.stet and src/planner.stet):
-- Each of tonight's jobs is listed once, with its usual person, as done, placed or unplaced, just as the plan has it. The plan is made from all of tonight's stations, jobs and leaving times, and no others.
-- No job is planned before its station closes, before its own earliest time or in the past, or runs past its person's leaving time.
-- A claimed job is never placed with anyone else, and the plan gives nobody two jobs at once. It doesn't count on someone while they're on a started job, even one that doesn't fit.
-- A job that's under way is given the minutes that are left of it, and at least one. Any other job, such as one that had to stop, is given all its minutes.
-- Jobs that are under way are placed first. Other claimed jobs come next, beginning with those of whoever leaves first. The rest follow in order of availability, with the longer first in a tie.
-- In every minute in which the plan has a job that isn't under way, enough people are left to run the stations that are in use. Nobody is counted who has left, is on a planned job, or is on one that's under way, whether or not that fits.
-- When a job's turn comes, it gets the earliest gap that keeps enough cover, among the people who may do it. It's only unplaced if there's none. Sharing the jobs out differently might still fit more of them.
-- Everyone is sent every minute from now on in which the kitchen is short of people, with the right number missing.
-- Someone is marked as needed for cover exactly when a minute between now and their leaving time would be short without them.
-
-Of who can go home (src/leaving.stet):
-- Nobody is told that they can go at a time if any minute from then until they're due to leave would be short without them.
-- Someone who is still there can go now exactly when no such minute would be short, and every job that fits would still fit without them. The jobs are tested twice: as they are, and with every stuck claim freed. A claim is stuck when its job is unfinished and doesn't fit.
-- Otherwise they're given the first of these times that passes the same tests: the ends of their jobs in either of those two plans, each closing of a station that needs people, and each quarter hour until the last of those closings. If none before their leaving time passes, they're needed to the end.
-
-So "can go" doesn't mean that every job will be done, since one that fits in neither plan keeps nobody. And no other times are tried, so someone might be spared sooner than their card says.
-
-Of sending someone home (src/send_home.stet):
-- A preview's plan keeps the same rules as tonight's, and the leaving time that it shows is the one that confirming would save at that moment.
-- It lists exactly the jobs that the plan would give to someone new, and those that wouldn't fit.
-- It marks as inherited exactly those of the person's jobs that someone else would take over. A job is theirs if they've claimed it, even if that claim is stuck, or if the plan has them doing it.
-- It lists exactly the jobs that their leaving would lose if the stuck claims were freed first.
-- It lists exactly the minutes that would be short, and says whether the person is needed for cover between that time and when they were due to leave.
-- The person loses only a started job that they couldn't finish, and any claim that doesn't fit once they've put that down. No job is dropped, and nobody else's claims or leaving time change.
-- A confirmation is accepted exactly when a new preview would list the same jobs, people and short minutes, and the person's leaving time hasn't changed. It then saves just what that new preview shows. Short minutes that have passed don't count as a change, and nor do the jobs' planned times, which move with every minute.
-
-Of joining the crew (src/crew.stet and src/usual_jobs.stet):
-- No job can keep someone from joining. They can join exactly when there's a list, they or a manager asked, they still work here, they aren't on the crew yet, and their time hasn't passed. Telling who still works here is only tested.
-- Their usual jobs that are unfinished and free are tried one at a time, in order of availability, with the longer first in a tie. Each becomes their claim exactly when it would fit without pushing out another claim.
-- They get no other job, and all those that they get fit together.
-
-Joining can still make a job stop fitting. A usual job can push out a job that nobody has claimed. And one more person changes the cover, which moves the plan and can make someone else's claim stop fitting. REVIEWS.md has examples.
-
-Of every change that the server saves (src/state.stet):
-- Only a manager can change a job that someone else has claimed or ticked off, or put one in someone else's name.
-- Only a manager can set someone else's leaving time, start a night, or change the time zone, the stations or what a job is, including its usual person.
-- Once someone has been sent home, only a manager can remove that mark, give them a later minute to leave, or take them off the crew.
-- Only tonight's stations, jobs and leaving times can change.
-- Once any list has been started, a new time zone can't change which night it is. The time zone and the names that earlier nights ended with are kept for good.
-- A job is only ticked off once its station has closed and its own earliest time has come.
-- A started job stops if its station is put back in use, or its earliest time is moved past the present minute. Stopping it keeps its claim, and changes no other job.
-- A tick or a start can't be backdated, so a job that stopped never gets its old start back.
-- Nobody is given a second started job on tonight's list.
-- No unfinished job is given to, or left with, someone who isn't on the crew.
+### What's proved
+The files that are named here have the exact statements.
+- **The plan is safe to follow** (src/board.stet and src/closing.stet). Each of tonight's jobs is listed once. None is planned in the past or before it's available, is given too few minutes, or runs past its person's leaving time. A claimed job never goes to anyone else, and nobody has two jobs at once.
+- **Jobs take their turns** (src/planner.stet). Those under way are placed first, then the other claimed ones, and then the rest as they become available. Each gets the earliest gap that keeps enough cover, and is only unplaced if there's none.
+- **The plan keeps people on the stations** (src/cover.stet). It never plans a new job for a minute in which that would leave too few. Every short minute is reported, with the right number missing.
+- **A card's answer is right** (src/leaving.stet). Someone can go at a time only if no minute before they're due to leave would be short, and every job that fits would still fit, both as things are and with the stuck claims freed. They're given the first such time among those that are tried.
+- **A preview is exact** (src/send_home.stet). It lists just the jobs that would be inherited, would move or wouldn't fit, and the minutes that would be short. Confirming succeeds exactly when a new preview would have the same outcome, and saves just what that shows. The person keeps the claims that still fit, and nobody else's claims or leaving time change.
+- **No job keeps anyone from joining the crew** (src/crew.stet and src/usual_jobs.stet). They get each of their unclaimed usual jobs that fits, when its turn comes, without pushing out another claim. They get no other job.
+- **Some things are only for a manager** (src/state.stet). Nobody else can start a night, change its stations, its time zone or what a job is, touch another person's job or leaving time, or undo being sent home.
+- **The list stays true** (src/state.stet). Only tonight's can change, and earlier nights keep their time zone and their names. A job is only ticked off while it's available, a started job stops when it no longer is, and neither a start nor a tick can be backdated. Nobody has two started jobs, and only someone on the crew has an unfinished one.
 
 ### Where the proofs stop
 - They take the kitchen's clock at its word: which night it is, which minute a time on the wall means, and that its quarter hours are UTC's.
@@ -67,29 +75,21 @@ Of every change that the server saves (src/state.stet):
 - They're about requests that get an answer, so they don't rule out a crash or a timeout. They assume that Stet's store works as it says.
 - The rules about changes don't cover data that an earlier release saved.
 
-## What's only tested
-- The kitchen's clock, including every night of 2027 on which any zone's clocks change.
-- The other ties, such as which of two people gets a job, and the rest of the order among claimed jobs or among someone's usual ones. Drawn, crowded and busy nights are compared with a plain model (src/plain_night.tests), which also checks the short minutes, which unplaced jobs are put down to cover, who can go, what would be lost with the stuck claims freed, and which jobs someone gets by joining.
-- That if nobody is late, then once the jobs that are due have been ticked off, the rest of the plan is as it was a minute before. Drawn nights are played a minute at a time (src/steady_plan.tests).
-- That a disabled account can't join the crew or be made a job's usual person, what a copied list keeps, that nothing but joining claims a usual job, and that the plan takes no notice of usual people.
-- That a job which says that someone would have to stay until at least some time wouldn't fit with a shorter stay (src/schedule.tests).
-- That neighboring minutes which are equally short make one stretch.
-- That what's saved by sending someone home, or by joining, is read back in the same order, so that ties fall as they did when it was worked out.
-- That a change which leaves a started job available doesn't interrupt it. Drawn series of changes are compared with a plain model.
-- That a past night picks the right one of the saved names, everywhere that it shows one. Drawn series of renames and nights are compared with a plain record (src/past_names.tests).
-- That nobody can claim, start or be assigned a job that they have no time for, or that would push out someone else's claim, and that no job starts if one of its minutes would be short. These refusals, and the claim that each names, are compared with the plain model too.
-- That nobody is told that they've no time for a job that the plan has them doing. On drawn nights, everyone claims and starts each job that's planned for them.
-- That other valid requests are accepted, every other refusal, the history, and the whole page, including that it draws every unplaced job, every short stretch, each station's number, each job's usual person, the line about stuck claims, and when a preview says that someone can be spared. The scenes include stale screens, forms that stay open while the night changes, forms that are sent untouched from another time zone, races, lost replies and crashes.
-- That someone who has signed out or been disabled is refused by every route that needs an account.
-- That only managers can learn an email address. One scene is played with two addresses, and what crew and visitors are sent has to be the same.
+### What's only tested
+Everything else is only tested, often by comparing the app with a slow, plain model on nights that are drawn at random.
+- The kitchen's clock is tried on every night of 2027 on which any zone's clocks change.
+- Tests check which of two people gets a job in a tie, that it falls the same way once a change has been saved, and that ticking a job off on time leaves the rest of the plan alone.
+- They check that nobody can claim, start or be given a job that they've no time for or that would push out another claim, and that a job doesn't start if that would leave the kitchen short. They check the reason that's given for each refusal, and for each job that doesn't fit.
+- They check that nobody gets an account without an invitation, that someone who has signed out or been disabled is refused, and that only managers can learn an email address.
+- They cover copied lists, past nights and the whole page, including when a preview says that someone can be spared. They play out stale screens, races, lost replies, crashes, and the example above.
 
-## What's checked as it runs
-That a job's station exists, that a station with jobs isn't removed, and that only a manager sets someone else's name, are checked on every change.
+### What's checked as it runs
+On every change, the server checks that a job's station exists, that a station with jobs isn't removed, and that only a manager sets someone else's name.
 
 No table is private, since everyone in the kitchen may see all of them. Email addresses are kept with the accounts. Any owner can demote or disable another.
 
 ## Finding your way
-Start at src/state.stet for the data and its rules, src/planner.stet for the plan, and src/cover.stet for who is left on the stations. src/access.stet says who may do what, and the files that src/routes.stet lists are what the page calls. The page starts in site/src/app.stet.
+Start at src/state.stet for the data and its rules, src/planner.stet for the plan, and src/cover.stet for who is left on the stations. src/leaving.stet works out who can go, and src/fitting.stet whether someone has time to claim a job. src/access.stet says who may do what, and the files that src/routes.stet lists are what the page calls. The page starts in site/src/app.stet. AGENTS.md says where each rule's tests are.
 
 The page uses Stet's look, icons, avatars, dialogs, menus, toasts, tooltips, combobox and data table. It leaves out extra/sortable, because the planner decides the order of the jobs, and a menu is easier than a drag with wet hands. It leaves out tabs too, since each screen has an address. A person is picked from a plain select, and not a combobox, since a kitchen has few enough to scroll through. The timeline is drawn by hand, as there's no part for charts.
 
