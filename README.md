@@ -62,7 +62,7 @@ A rule that's proved holds for every night and every request, while one that's t
 The files that are named here have the exact statements.
 - **The plan is safe to follow** (src/board.stet and src/closing.stet). Each of tonight's jobs is listed once. None is planned in the past or before it's available, is given too few minutes, or runs past its person's leaving time. A claimed job never goes to anyone else, and nobody has two jobs at once.
 - **Jobs take their turns** (src/planner.stet). Those under way are placed first, then the other claimed ones, and then the rest as they become available. Each gets the earliest gap that keeps enough cover, and is only unplaced if there's none.
-- **The plan keeps people on the stations** (src/cover.stet). It never plans a new job for a minute in which that would leave too few. Every short minute is reported, with the right number missing.
+- **The plan keeps people on the stations** (src/cover.stet). Unless a job is already under way, it's never planned for a minute in which that would leave too few. Every short minute is reported, with the right number missing.
 - **A card's answer is right** (src/leaving.stet). Someone can go at a time only if no minute before they're due to leave would be short, and every job that fits would still fit, both as things are and with the stuck claims freed. They're given the first such time among those that are tried.
 - **A preview is exact** (src/send_home.stet). It lists just the jobs that would be inherited, would move or wouldn't fit, and the minutes that would be short. Confirming succeeds exactly when a new preview would have the same outcome, and saves just what that shows. The person keeps the claims that still fit, and nobody else's claims or leaving time change.
 - **No job keeps anyone from joining the crew** (src/crew.stet and src/usual_jobs.stet). They get each of their unclaimed usual jobs that fits, when its turn comes, without pushing out another claim. They get no other job.

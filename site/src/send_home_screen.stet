@@ -69,9 +69,10 @@ view Decision(name: Str, outcome: Outcome, preview: Preview) {
       <Icon name={if @answer is :spared { icons.circle_check } else { icons.triangle_alert }}/>
       match @answer {
         :loses(count) => "{count.with_noun("job", "jobs")} would no longer fit."
-        :loses_if_freed(
-          count
-        ) => "{count.with_noun("job", "jobs")} would need {name} once the stuck claims were freed."
+        :loses_if_freed(count) => {
+          jobs = count.with_noun("job", "jobs")
+          "{jobs} would need {name} once the stuck claims were freed."
+        }
         :needed_for_cover => "{name} is needed for cover."
         :spared => "{name} can be spared {@when}."
       }
