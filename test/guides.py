@@ -37,9 +37,10 @@ def files_named(text):
 
 def has_name(source, name):
     """Whether Stet code declares a name such as `State.rules`, or takes it from Stet's server."""
+    whole_name = rf"\b{re.escape(name)}(?![\w.])"
     forms = [
-        rf"^(pub |export )?(fn|data|type|const|query|mutation|view) (\w+\.)?{re.escape(name)}\b",
-        rf"^import server/\S+ {{[^}}]*\b{re.escape(name)}\b",
+        rf"^(pub |export )?(fn|data|type|const|query|mutation|view) (\w+\.)?{whole_name}",
+        rf"^import server/\S+ {{[^}}]*{whole_name}",
     ]
     if "." in name:
         owner, method = name.split(".", 1)
